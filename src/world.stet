@@ -1,0 +1,192 @@
+// The facts of the story: who is where, who has what, and what is gone for good. There are no words
+// here. People, things and places are all entities, known by their numbers.
+
+pub type Id = Size
+pub type Kind = person | thing | place
+pub type Manner = eat | slay | wreck
+
+pub type Deed =
+  | go(Id)  // to a place, or to wherever a person or a thing is
+  | leave
+  | pick_up(Id)  // from the ground, or from whoever has it
+  | give(Id, to: Id)
+  | drop(Id)
+  | destroy(Id, Manner)
+  | perish
+  | marry(Id)
+  | meet(Id)
+  | linger  // Anything else that someone does, such as laughing, changes no facts.
+
+pub data Event { actor: Id, deed: Deed, place: Id? = none, tool: Id? = none }
+
+// Why an event can't happen, however far anyone travels first.
+pub type Obstacle = gone(Id) | not_a(Id, Kind) | oneself(Id) | married(Id)
+
+// `spot`, `holder` and `spouse` may name an entity that has since gone, so only World's methods
+// read them. A spot of none is the open road, and a place is its own spot.
+data Entity { kind: Kind, spot: Id?, holder: Id?, spouse: Id? = none, is_gone: Bool = false }
+
+pub type World { entities: List<Entity> }
+
+pub fn World.new() -> World { World { entities: [] } }
+
+pub fn World.size(self) -> Size { @entities.size }
+
+pub fn World.kind(self, id: Id) -> Kind { @entities[id].kind }
+
+pub fn World.is_gone(self, id: Id) -> Bool { @entities[id].is_gone }
+
+fn World.unless_gone(self, id: Id?) -> Id? {
+  known = try id
+  if @is_gone(known) { none } else { known }
+}
+
+pub fn World.holder(self, thing: Id) -> Id? { @unless_gone(@entities[thing].holder) }
+
+pub fn World.spouse(self, person: Id) -> Id? { @unless_gone(@entities[person].spouse) }
+
+// A thing is wherever its holder is, or fell. Whoever was in a place that's gone is on the road.
+pub fn World.spot(self, id: Id) -> Id? {
+  @unless_gone(@entities[@entities[id].holder else id].spot)
+}
+
+pub fn World.are_together(self, a: Id, b: Id) -> Bool { @spot(a) == @spot(b) }
+
+// Returns those of one kind that aren't gone.
+pub fn World.all(self, kind: Kind) -> List<Id> {
+  var found = List<Id>()
+  for id, entity in @entities {
+    if entity.kind == kind and not entity.is_gone { found.push(id) }
+  }
+
+  found
+}
+
+// Adds an entity beside another one, or on the road.
+pub fn World.add(edit self, kind: Kind, beside: Id? = none) -> Id {
+  id = @entities.size
+  spot: Id? = if kind == :place { id } else if beside is some(other) { @spot(other) } else { none }
+  @entities.push(Entity { kind, spot, holder: none })
+  id
+}
+
+pub fn World.add_held(edit self, holder: Id) -> Id {
+  require @kind(holder) == :person
+
+  @entities.push(Entity { kind: :thing, spot: none, holder })
+  @entities.size - 1
+}
+
+// Returns whom or what the deed is done to.
+pub fn Deed.object(self) -> Id? {
+  match self {
+    :go(id) | :pick_up(id) | :give(id, _) | :drop(id) | :destroy(id, _) => id
+    :marry(id) | :meet(id) => id
+    :leave | :perish | :linger => none
+  }
+}
+
+pub fn Deed.receiver(self) -> Id? {
+  if self is :give(_, to) { to } else { none }
+}
+
+pub fn Event.participants(self) -> List<Id> {
+  all: [Id?; 5] = [@actor, @deed.object(), @deed.receiver(), @place, @tool]
+  all.filter_map(id => id)
+}
+
+// Returns none if the event could still happen, now or after some coming and going.
+pub fn World.obstacle(self, event: Event) -> Obstacle? {
+  needs_person =
+    event.deed is not (:perish | :linger) or event.place is not none or event.tool is not none
+  @unfit(event.actor, if needs_person { :person } else { none })
+    else @unfit(event.place, :place)
+    else @unfit(event.tool, :thing)
+    else @deed_obstacle(event.actor, event.deed)
+}
+
+fn World.deed_obstacle(self, actor: Id, deed: Deed) -> Obstacle? {
+  match deed {
+    :leave | :perish | :linger => none
+    :go(id) | :meet(id) | :destroy(id, _) => @unfit(id, none)
+    :pick_up(thing) | :drop(thing) => @unfit(thing, :thing)
+    :give(_, to) | :marry(to) if to == actor => :oneself(actor)
+    :give(thing, to) => @unfit(thing, :thing) else @unfit(to, :person)
+    :marry(other) => @unfit(other, :person) else @taken(actor) else @taken(other)
+  }
+}
+
+fn World.unfit(self, participant: Id?, kind: Kind?) -> Obstacle? {
+  id = try participant
+  if @is_gone(id) { return :gone(id) }
+  if kind is some(needed) and @kind(id) != needed { :not_a(id, needed) } else { none }
+}
+
+fn World.taken(self, person: Id) -> Obstacle? {
+  if @spouse(person) is none { none } else { :married(person) }
+}
+
+// Returns the thing that the deed has to start with in the actor's hands.
+fn World.prop(self, deed: Deed) -> Id? {
+  match deed {
+    :give(thing, _) | :drop(thing) => thing
+    :destroy(id, _) if @kind(id) == :thing => id
+    else => none
+  }
+}
+
+// Returns whom or what the actor has to be beside.
+fn World.counterpart(self, deed: Deed) -> Id? {
+  match deed {
+    :give(_, id) | :pick_up(id) | :marry(id) | :meet(id) => id
+    :destroy(id, _) if @kind(id) != :thing => id
+    else => none
+  }
+}
+
+// Returns where the event has to happen. Only a person can come to the event's place, so any other
+// counterpart decides it.
+fn World.venue(self, event: Event) -> Id? {
+  other = @counterpart(event.deed) else return event.place
+  if @kind(other) == :person { event.place else other } else { other }
+}
+
+fn World.has_in_hand(self, actor: Id, thing: Id?) -> Bool {
+  thing is not some(id) or @holder(id) == actor
+}
+
+fn World.is_beside(self, actor: Id, other: Id?) -> Bool {
+  other is not some(id) or @are_together(actor, id)
+}
+
+// Returns true if the event could be the very next thing to happen.
+pub fn World.is_ready(self, event: Event) -> Bool {
+  @obstacle(event) is none
+    and @has_in_hand(event.actor, @prop(event.deed))
+    and @has_in_hand(event.actor, event.tool)
+    and @is_beside(event.actor, @venue(event))
+    and @is_beside(event.actor, @counterpart(event.deed))
+}
+
+pub fn World.apply(edit self, event: Event) {
+  require @is_ready(event)
+
+  actor = event.actor
+  match event.deed {
+    :go(to) => @entities[actor].spot = @spot(to)
+    :leave => @entities[actor].spot = none
+    :pick_up(thing) => @entities[thing].holder = actor
+    :give(thing, to) => @entities[thing].holder = to
+    :drop(thing) => {
+      @entities[thing].spot = @spot(actor)
+      @entities[thing].holder = none
+    }
+    :destroy(id, _) => @entities[id].is_gone = true
+    :perish => @entities[actor].is_gone = true
+    :marry(other) => {
+      @entities[actor].spouse = other
+      @entities[other].spouse = actor
+    }
+    :meet(_) | :linger => {}
+  }
+}
