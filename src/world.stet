@@ -190,3 +190,38 @@ pub fn World.apply(edit self, event: Event) {
     :meet(_) | :linger => {}
   }
 }
+
+// Does the coming, going and fetching that the event needs, and returns those steps in order.
+pub fn World.prepare(edit self, event: Event) -> List<Event> {
+  require @obstacle(event) is none
+
+  var steps = List<Event>()
+  if @prop(event.deed) is some(thing) { @fetch(event.actor, thing, edit steps) }
+  if event.tool is some(tool) { @fetch(event.actor, tool, edit steps) }
+  if @venue(event) is some(venue) { @travel(event.actor, venue, edit steps) }
+  if @counterpart(event.deed) is some(other) { @travel(other, event.actor, edit steps) }
+  steps
+}
+
+fn World.fetch(edit self, person: Id, thing: Id, edit steps: List<Event>) {
+  if @holder(thing) == person { return }
+  @travel(person, thing, edit steps)
+  @step(Event { actor: person, deed: :pick_up(thing) }, edit steps)
+}
+
+fn World.travel(edit self, person: Id, to: Id, edit steps: List<Event>) {
+  if @are_together(person, to) { return }
+  @step(Event { actor: person, deed: :go(@spot(to) else to) }, edit steps)
+}
+
+fn World.step(edit self, event: Event, edit steps: List<Event>) {
+  @apply(event)
+  steps.push(event)
+}
+
+// Returns the steps that would lead up to the event, or none if it's impossible.
+pub fn World.plan(self, event: Event) -> List<Event>? {
+  if @obstacle(event) is not none { return none }
+  var imagined = copy self
+  imagined.prepare(event)
+}

@@ -67,3 +67,59 @@ test "only people act, and only things are carried" {
   expect world.obstacle(Event { actor: fox, deed: :pick_up(castle) }) == :not_a(castle, :thing)
   expect world.obstacle(Event { actor: key, deed: :perish }) is none
 }
+
+test "a plan fetches what's needed, and brings everyone together" {
+  expect small_world().plan(Event { actor: fox, deed: :give(cake, to: wolf), place: forest }) == [
+    Event { actor: fox, deed: :go(castle) },
+    Event { actor: fox, deed: :pick_up(cake) },
+    Event { actor: fox, deed: :go(forest) },
+  ]
+  expect small_world().plan(Event { actor: fox, deed: :marry(queen), place: forest })
+    == [Event { actor: queen, deed: :go(forest) }]
+  expect after([(queen, :destroy(cake, :eat))]).plan(Event { actor: fox, deed: :drop(cake) })
+    is none
+}
+
+type SmallId = Id where it <= cake
+type Move = go | leave | pick_up | give | drop | destroy | perish | marry | meet | linger
+data Attempt { move: Move, actor: SmallId, a: SmallId, b: SmallId, has_place: Bool, has_tool: Bool }
+
+fn Attempt.event(self) -> Event {
+  deed: Deed = match @move {
+    :go => :go(@a)
+    :leave => :leave
+    :pick_up => :pick_up(@a)
+    :give => :give(@a, to: @b)
+    :drop => :drop(@a)
+    :destroy => :destroy(@a, :wreck)
+    :perish => :perish
+    :marry => :marry(@a)
+    :meet => :meet(@a)
+    :linger => :linger
+  }
+
+  Event {
+    actor: fox + @actor % 4,
+    deed,
+    place: if @has_place { @b % 2 } else { none },
+    tool: if @has_tool { key } else { none },
+  }
+}
+
+test "every plan can be followed to its event, and nothing gone comes back" (
+  attempts: List<Attempt>,
+) {
+  var world = small_world()
+  for attempt in attempts {
+    event = attempt.event()
+    steps = world.plan(event) else continue
+    gone = [forest, castle, fox, queen, wolf, key, cake].filter(id => world.is_gone(id))
+    expect not event.participants().any(id => gone.has(id))
+    for step in steps + [event] {
+      expect world.is_ready(step)
+      world.apply(step)
+    }
+
+    expect gone.all(id => world.is_gone(id))
+  }
+}
