@@ -1,0 +1,180 @@
+// Says what a word can be. A word that isn't in the vocabulary is guessed from its shape, so that
+// the player can bring in any person, thing or place.
+import unicode
+import ./vocabulary { Action }
+import ./world { Kind }
+
+pub type Gender = male | female | either
+pub type Tense = past | stem | ongoing
+
+// A notion has no kind, and nor has a guess until a sentence puts it to use.
+pub data Noun {
+  kind: Kind? = none,
+  gender: Gender = :either,
+  is_guess: Bool = false,
+  needs_article: Bool = true,
+}
+
+pub data Verb { action: Action, tense: Tense }
+
+pub table Class   | words: Str {
+  adjective       | vocabulary.adjectives
+  fate            | vocabulary.fates
+  intensifier     | vocabulary.intensifiers
+  adverb          | vocabulary.adverbs
+  particle        | vocabulary.particles
+  negation        | vocabulary.negations
+  new_determiner  | vocabulary.new_determiners
+  determiner      | vocabulary.determiners
+  subject_pronoun | vocabulary.subject_pronouns
+  object_pronoun  | vocabulary.object_pronouns
+  toward          | vocabulary.toward
+  within          | vocabulary.within
+  preposition     | vocabulary.prepositions
+  conjunction     | vocabulary.conjunctions
+  subordinator    | vocabulary.subordinators
+  keyword         | "with who which named called"
+  unsupported     | vocabulary.unsupported
+  possessive      | ""
+}
+
+// `text` is in lower case. `is_listed` is false if the senses are guesses.
+pub data Word {
+  text: Text,
+  is_listed: Bool = true,
+  is_capitalized: Bool = false,
+  classes: List<Class> = [],
+  noun: Noun? = none,
+  verbs: List<Verb> = [],
+}
+
+pub fn Word.can_be(self, class: Class) -> Bool { @classes.has(class) }
+
+const listed: Map<Text, Word> = build()
+
+fn build() -> Map<Text, Word> {
+  var words = Map<Text, Word>()
+  for class in Class.all {
+    for text in class.words.words() { entry(edit words, text).classes.push(class) }
+  }
+
+  for (list, noun) in noun_lists() {
+    for text in list.words() { entry(edit words, text).noun = noun }
+  }
+
+  for action in Action.all {
+    for forms in vocabulary.verbs(action).words() { add_verb(edit words, forms, action) }
+  }
+
+  words
+}
+
+fn entry(edit words: Map<Text, Word>, text: Str) -> edit Word {
+  words.get_or_insert(text, Word { text })
+}
+
+fn noun_lists() -> List<(Text, Noun)> {
+  [
+    (vocabulary.men, Noun { kind: :person, gender: :male }),
+    (vocabulary.women, Noun { kind: :person, gender: :female }),
+    (vocabulary.folk, Noun { kind: :person }),
+    (vocabulary.beasts, Noun { kind: :person }),
+    (vocabulary.foods, Noun { kind: :thing }),
+    (vocabulary.objects, Noun { kind: :thing }),
+    (vocabulary.stuff, Noun { kind: :thing, needs_article: false }),
+    (vocabulary.places, Noun { kind: :place }),
+    (vocabulary.notions, Noun {}),
+    (vocabulary.abstractions, Noun { needs_article: false }),
+  ]
+}
+
+fn add_verb(edit words: Map<Text, Word>, forms: Str, action: Action) {
+  (stem, irregular) = forms.cut(':')
+  if action == :might {
+    entry(edit words, stem).verbs.push(Verb { action, tense: :past })
+    return
+  }
+
+  past: Text = if irregular is some(form) { form } else { regular_past(stem) }
+  entry(edit words, past).verbs.push(Verb { action, tense: :past })
+  edit word = entry(edit words, stem)
+  word.verbs.push_unique(Verb { action, tense: :stem })
+
+  // As in "a kiss" or "a long walk".
+  can_be_noun = action is :travel | :greet | :emote | :say
+  if can_be_noun and word.noun is none { word.noun = Noun {} }
+}
+
+fn regular_past(stem: Str) -> Text {
+  if stem.ends_with("e") { return "{stem}d" }
+  if stem.strip_suffix("y") is some(start)
+      and not start.ends_with("a")
+      and not start.ends_with("o") {
+    return "{start}ied"
+  }
+
+  "{stem}ed"
+}
+
+pub fn look_up(spelling: Str) -> Word {
+  text = unicode.lower(spelling).replace("’", "'")
+  var word = if listed.get(text) is some(known) { known } else { inflected(text) else guess(text) }
+  word.is_capitalized = spelling.chars.first() is some(first) and unicode.is_upper(first)
+  word
+}
+
+// Recognizes a possessive, a plural, or a listed verb with -ing or -s.
+fn inflected(text: Str) -> Word? {
+  if text.ends_with("'s") or text.ends_with("s'") { return Word { text, classes: [:possessive] } }
+  if without_ending(text, "ing", word => word.verbs.any(verb => verb.tense == :stem))
+      is some(stem) {
+    stems = stem.verbs.filter(verb => verb.tense == :stem)
+    verbs = stems.map(verb => Verb { ..verb, tense: :ongoing })
+    return Word { text, classes: [:adjective], verbs }
+  }
+
+  singular =
+    without_ending(text, "s", is_content_word) else try without_ending(text, "es", is_content_word)
+  noun = singular.noun else return Word { text, classes: [:unsupported] }
+  Word { text, noun: Noun { ..noun, needs_article: false } }
+}
+
+fn is_content_word(word: Word) -> Bool { word.noun is not none or not word.verbs.is_empty() }
+
+// Undoes the changes of spelling in "taking", "running" and "berries".
+fn without_ending(text: Str, ending: Str, fits: fn(Word) -> Bool) -> Word? {
+  start = try text.strip_suffix(ending)
+  var stems: List<Text> = [start]
+  if ending == "ing" { stems.push("{start}e") }
+  if start.strip_suffix("i") is some(rest) { stems.push("{rest}y") }
+  if start.size >= 2 and start.is_ascii() and start[start.size - 1] == start[start.size - 2] {
+    stems.push(start.first_bytes(start.size - 1))
+  }
+
+  for stem in stems {
+    if listed.get(stem) is some(word) and fits(word) { return word }
+  }
+
+  none
+}
+
+fn guess(text: Str) -> Word {
+  var word = Word {
+    text,
+    is_listed: false,
+    classes: [:adjective],
+    noun: Noun { is_guess: true, needs_article: false },
+  }
+
+  if text.ends_with("ly") { word.classes.push(:adverb) }
+  if text.ends_with("ed") { word.verbs.push(Verb { action: :ponder, tense: :past }) }
+  if text.ends_with("ing") { word.verbs.push(Verb { action: :ponder, tense: :ongoing }) }
+  word
+}
+
+// Returns true for a guess whose ending makes it unlikely to be a noun.
+pub fn Word.looks_descriptive(self) -> Bool {
+  not @is_listed
+    and @text.size > 4
+    and "y ous ful ish less ed ing ic al ive able ible est".words().any(end => @text.ends_with(end))
+}

@@ -1,0 +1,191 @@
+// The words that the program knows, in lists. The lexicon is built from them.
+
+// What a verb does in the story. It also decides what can follow the verb.
+pub type Action =
+  | travel
+  | reach
+  | leave
+  | grab
+  | give
+  | drop
+  | eat
+  | slay
+  | wreck
+  | perish
+  | marry
+  | greet   // This needs the other person to be there.
+  | handle  // This needs the thing to be there.
+  | ponder  // This doesn't.
+  | emote
+  | say
+  | be
+  | might
+
+// A verb whose past isn't its stem and -ed is written as stem:past.
+pub table verbs(action: Action) -> Str {
+  :travel => """
+    go:went run:ran walk hurry fly:flew ride:rode sneak creep:crept swim:swam crawl return march
+    wander come:came sail rush jump fall:fell travel move race dash stroll stumble leap:leapt
+    skip:skipped hop:hopped drive:drove tiptoe head gallop slip:slipped step:stepped dive roll
+    """
+  :reach  => "enter reach visit approach follow join chase climb explore cross search invade"
+  :leave  => "leave:left flee:fled escape depart abandon exit quit:quit"
+  :grab   => """
+    take:took steal:stole grab:grabbed snatch find:found seize catch:caught buy:bought win:won
+    get:got have:had hold:held pick wear:wore fetch make:made bake cook build:built carry lift
+    drag:dragged discover borrow keep:kept pocket collect draw:drew pull lead:led receive own
+    """
+  :give   => "give:gave hand offer sell:sold lend:lent bring:brought send:sent pass return feed:fed"
+  :drop   => "drop:dropped hide:hid lose:lost bury put:put throw:threw toss place fling:flung plant"
+  :eat    => "eat:ate devour swallow gobble drink:drank munch gulp"
+  :slay   => "slay:slew kill murder poison behead vanquish strangle drown"
+  :wreck  => "smash break:broke burn destroy melt crush shatter wreck tear:tore ruin demolish"
+  :perish => "die perish drown explode melt crumble shatter vanish disappear break:broke collapse"
+  :marry  => "marry wed:wed"
+  :greet  => """
+    greet kiss hug:hugged tickle meet:met fight:fought bite:bit hit:hit thank tease insult push kick
+    attack scold comfort help wake:woke see:saw watch trick frighten rescue save punch poke warn
+    slap:slapped embrace challenge bless pinch scare defeat ask tell:told teach:taught surprise
+    """
+  :handle => """
+    polish open close touch sniff lick inspect examine shake:shook read:read paint clean wash
+    rub:rubbed taste use play ring:rang lock unlock admire notice spot:spotted guard fix mend
+    cut:cut ride:rode smell write:wrote show
+    """
+  :ponder => """
+    love hate miss remember mourn fear want need seek:sought like forget:forgot envy trust
+    forgive:forgave curse call hear:heard imagine adore blame ignore begin:began start
+    """
+  :emote  => """
+    laugh sing:sang dance sneeze weep:wept cry smile sigh sleep:slept wait yawn snore scream giggle
+    whistle frown tremble glow shine:shone sit:sat stand:stood lie:lay live stay look stare listen
+    wave bow blush faint howl roar growl grin:grinned nod:nodded shrug:shrugged stop:stopped turn
+    decide try refuse agree plan:planned long pretend talk speak:spoke appear arrive rest work
+    wake:woke hide:hid play open close rise:rose ring:rang burp hiccup rattle sparkle pray beg:begged
+    shake:shook fight:fought kiss spin:spun kneel:knelt rain panic:panicked gasp hum:hummed
+    """
+  :say    => """
+    say:said think:thought know:knew whisper shout realize believe hope dream promise wish wonder
+    swear:swore mutter announce explain reply understand:understood
+    """
+  :be     => "be:was be:were become:became seem feel:felt look grow:grew remain get:got"
+  :might  => "could would might must should did couldn't wouldn't didn't"
+}
+
+pub const men = """
+  king prince knight wizard man boy father brother uncle duke lord emperor monk grandfather son
+  husband men
+  """
+
+pub const women = """
+  queen princess witch woman girl mother sister aunt duchess lady empress nun grandmother daughter
+  wife mermaid women
+  """
+
+pub const folk = """
+  stranger baker sailor farmer thief pirate giant ghost robot guard cook doctor poet beggar hunter
+  miller jester captain child baby friend soldier merchant tailor fairy elf troll ogre goblin dwarf
+  vampire alien astronaut detective teacher clown priest shepherd servant hero villain neighbor
+  people children enemy
+  """
+
+pub const beasts = """
+  fox wolf dragon bear cat dog owl crow frog toad goat goose horse mouse rat rabbit badger otter
+  snake spider lion tiger monkey pig cow sheep duck chicken bird eagle elephant unicorn monster
+  donkey penguin walrus squirrel hedgehog turtle whale shark octopus bee beast bat
+  """
+
+pub const foods = """
+  cake pie apple pear plum onion egg turnip sandwich sausage biscuit cookie banana orange carrot
+  mushroom pudding pancake potato pickle lemon muffin peach bean berry pizza
+  """
+
+pub const objects = """
+  key crown ring sword mirror lantern map book letter hat coin rose flower feather bell drum fiddle
+  spoon teapot umbrella ladder rope candle clock cloak boot shoe sock axe spear dagger knife hammer
+  wand shield bow arrow box chest bag basket bottle cup bucket stone rock stick bone jewel diamond
+  pearl necklace potion broom pillow blanket gift present ball doll trumpet harp coat dress gun
+  phone chair table bed boat car cart throne shovel net note picture statue
+  """
+
+// These are things that need no article.
+pub const stuff = """
+  gold silver money treasure bread cheese soup honey tea wine milk water coffee food fish meat jam
+  chocolate butter salt beer poison dinner breakfast lunch supper
+  """
+
+pub const places = """
+  forest castle cave tower garden kitchen market village harbor swamp mill library cellar meadow
+  river lake sea ocean mountain hill island bridge well house hut cottage palace dungeon church inn
+  tavern barn field woods desert beach city town shop school park ship tree pond valley kingdom room
+  hall attic moon farm bakery graveyard jungle prison store zoo orchard
+  """
+
+// These can be spoken of, but the story doesn't keep track of them.
+pub const notions = """
+  day night morning evening time while moment year week hour end idea secret song story tale joke
+  voice eye heart hair face nose mouth foot feet leg arm tail tooth teeth wing sun sky star cloud
+  wind storm snow fire smoke light shadow door window wall floor roof gate ground road path way air
+  noise sound name word truth question answer nap spell life world top edge side middle corner war
+  party wedding feast adventure journey problem mistake tear grass mud
+  """
+
+// These are notions that need no article.
+pub const abstractions = """
+  nothing something everything anything nobody someone somebody everyone everybody anyone love fear
+  joy anger sorrow silence magic music luck trouble help revenge peace darkness midnight dawn noon
+  home himself herself itself themselves
+  """
+
+pub const adjectives = """
+  old young big small little tiny huge tall short long great good bad evil wicked kind brave clever
+  sly wise foolish silly happy sad angry hungry thirsty tired sleepy lonely lovely friendly ugly
+  beautiful pretty handsome rich poor strange odd dark bright cold hot warm wet dry deep quiet loud
+  red blue green yellow black white brown gray grey purple pink orange golden silver wooden shiny
+  rusty dusty magic secret ancient enormous invisible new last first second next other own same fat
+  thin heavy sweet sour bitter soft sharp quick slow strong weak proud shy jealous greedy grumpy
+  afraid alone asleep awake alive lost hidden stolen frozen forgotten empty full free safe sick mad
+  nice fine ready sorry glad gentle fierce wild royal elegant awful excellent best worst favorite
+  smelly jolly holy gone late
+  """
+
+// These are adjectives too, and whoever was one of them is gone for good.
+pub const fates = "dead killed slain murdered eaten devoured destroyed broken smashed"
+
+pub const intensifiers = "very quite rather too so really terribly extremely almost"
+
+// Any other word that ends in -ly is taken for an adverb too.
+pub const adverbs = """
+  then suddenly soon later now again also just still always often sometimes once twice finally
+  meanwhile however instead anyway yesterday today tomorrow tonight forever together alone too
+  first next afterward afterwards already even only perhaps maybe somehow somewhere everywhere here
+  there fast hard well aloud sadly slyly oddly shyly alas yes thus ever
+  """
+
+pub const particles = "up down out off back away around over on in along home inside outside past"
+pub const negations = "not never almost nearly"
+pub const new_determiners = "a an another"
+
+pub const determiners = """
+  the this that these those his her its their some every each no one two three four five six seven
+  ten many several
+  """
+
+pub const subject_pronouns = "he she it they"
+pub const object_pronouns = "him her it them"
+pub const toward = "to into toward towards onto through across over up down in inside for after"
+pub const within = "in at inside into on under near beside behind by beneath down"
+
+pub const prepositions = """
+  for about like of without after before to from against around above below between during until
+  over through across past upon outside toward towards as
+  """
+
+pub const conjunctions = "and but so then yet"
+pub const subordinators = "because while when until after before as although since where"
+
+// These are English, but outside the grammar, so they mustn't be taken for new nouns or names.
+pub const unsupported = """
+  i me my we us our you your is are am has does will can shall may been if or nor what whom whose why
+  how than whether unless all both more most much any such it's i'm don't can't won't wasn't
+  """
