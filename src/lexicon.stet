@@ -17,25 +17,27 @@ pub data Noun {
 
 pub data Verb { action: Action, tense: Tense }
 
-pub table Class   | words: Str {
-  adjective       | vocabulary.adjectives
-  fate            | vocabulary.fates
-  intensifier     | vocabulary.intensifiers
-  adverb          | vocabulary.adverbs
-  particle        | vocabulary.particles
-  negation        | vocabulary.negations
-  new_determiner  | vocabulary.new_determiners
-  determiner      | vocabulary.determiners
-  subject_pronoun | vocabulary.subject_pronouns
-  object_pronoun  | vocabulary.object_pronouns
-  toward          | vocabulary.toward
-  within          | vocabulary.within
-  preposition     | vocabulary.prepositions
-  conjunction     | vocabulary.conjunctions
-  subordinator    | vocabulary.subordinators
-  keyword         | "with who which named called"
-  unsupported     | vocabulary.unsupported
-  possessive      | ""
+pub table Class     | words: Str {
+  adjective         | vocabulary.adjectives
+  fate              | vocabulary.fates
+  intensifier       | vocabulary.intensifiers
+  adverb            | vocabulary.adverbs
+  particle          | vocabulary.particles
+  negation          | vocabulary.negations
+  new_determiner    | vocabulary.new_determiners
+  determiner        | vocabulary.determiners
+  plural_determiner | vocabulary.plural_determiners
+  time              | vocabulary.times
+  subject_pronoun   | vocabulary.subject_pronouns
+  object_pronoun    | vocabulary.object_pronouns
+  toward            | vocabulary.toward
+  within            | vocabulary.within
+  preposition       | vocabulary.prepositions
+  conjunction       | vocabulary.conjunctions
+  subordinator      | vocabulary.subordinators
+  keyword           | "with who which named called"
+  unsupported       | vocabulary.unsupported
+  possessive        | ""
 }
 
 // `text` is in lower case. `is_listed` is false if the senses are guesses.
@@ -83,6 +85,7 @@ fn noun_lists() -> List<(Text, Noun)> {
     (vocabulary.objects, Noun { kind: :thing }),
     (vocabulary.stuff, Noun { kind: :thing, needs_article: false }),
     (vocabulary.places, Noun { kind: :place }),
+    (vocabulary.times, Noun {}),
     (vocabulary.notions, Noun {}),
     (vocabulary.abstractions, Noun { needs_article: false }),
   ]
@@ -167,8 +170,12 @@ fn guess(text: Str) -> Word {
   }
 
   if text.ends_with("ly") { word.classes.push(:adverb) }
-  if text.ends_with("ed") { word.verbs.push(Verb { action: :ponder, tense: :past }) }
-  if text.ends_with("ing") { word.verbs.push(Verb { action: :ponder, tense: :ongoing }) }
+  for (ending, tense) in [("ed", Tense.past), ("ing", Tense.ongoing)] {
+    if text.ends_with(ending) {
+      word.verbs = [Verb { action: :ponder, tense }, Verb { action: :emote, tense }]
+    }
+  }
+
   word
 }
 

@@ -29,7 +29,8 @@ test "a new word is guessed from its shape" {
   expect look_up("wombat").noun is some(noun) and noun.is_guess
   expect not look_up("wombat").looks_descriptive() and look_up("frumious").looks_descriptive()
   expect look_up("frabjously").can_be(:adverb)
-  expect look_up("galumphed").verbs == [Verb { action: :ponder, tense: :past }]
+  expect look_up("galumphed").verbs
+    == [Verb { action: :ponder, tense: :past }, Verb { action: :emote, tense: :past }]
 }
 
 test "any text can be looked up" (text: Text) { _ = look_up(text) }

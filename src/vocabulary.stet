@@ -16,6 +16,7 @@ pub type Action =
   | greet   // This needs the other person to be there.
   | handle  // This needs the thing to be there.
   | ponder  // This doesn't.
+  | intend
   | emote
   | say
   | be
@@ -56,11 +57,15 @@ pub table verbs(action: Action) -> Str {
     love hate miss remember mourn fear want need seek:sought like forget:forgot envy trust
     forgive:forgave curse call hear:heard imagine adore blame ignore begin:began start
     """
+  :intend => """
+    want decide try refuse agree plan:planned long pretend hope promise wish begin:began start need
+    forget:forgot love like
+    """
   :emote  => """
     laugh sing:sang dance sneeze weep:wept cry smile sigh sleep:slept wait yawn snore scream giggle
     whistle frown tremble glow shine:shone sit:sat stand:stood lie:lay live stay look stare listen
     wave bow blush faint howl roar growl grin:grinned nod:nodded shrug:shrugged stop:stopped turn
-    decide try refuse agree plan:planned long pretend talk speak:spoke appear arrive rest work
+    talk speak:spoke appear arrive rest work
     wake:woke hide:hid play open close rise:rose ring:rang burp hiccup rattle sparkle pray beg:begged
     shake:shook fight:fought kiss spin:spun kneel:knelt rain panic:panicked gasp hum:hummed
     """
@@ -121,9 +126,11 @@ pub const places = """
   hall attic moon farm bakery graveyard jungle prison store zoo orchard
   """
 
+pub const times = "day night morning afternoon evening time moment year week hour winter summer"
+
 // These can be spoken of, but the story doesn't keep track of them.
 pub const notions = """
-  day night morning evening time while moment year week hour end idea secret song story tale joke
+  end idea secret song story tale joke
   voice eye heart hair face nose mouth foot feet leg arm tail tooth teeth wing sun sky star cloud
   wind storm snow fire smoke light shadow door window wall floor roof gate ground road path way air
   noise sound name word truth question answer nap spell life world top edge side middle corner war
@@ -167,9 +174,10 @@ pub const negations = "not never almost nearly"
 pub const new_determiners = "a an another"
 
 pub const determiners = """
-  the this that these those his her its their some every each no one two three four five six seven
-  ten many several
+  the this that his her its their some every each no one
   """
+
+pub const plural_determiners = "these those two three four five six seven ten many several"
 
 pub const subject_pronouns = "he she it they"
 pub const object_pronouns = "him her it them"

@@ -1,0 +1,271 @@
+// Reads a sentence a word at a time. A Reading is one way to understand the words so far, and a
+// word turns it into every reading that follows from it, so no grammatical continuation is ruled
+// out early.
+import ./lexicon { Class, Noun, Tense, Word }
+import ./vocabulary { Action }
+
+// What a noun phrase does in its clause. A description or a time names nothing in the story.
+pub type Role =
+  | subject
+  | object
+  | receiver
+  | goal
+  | source
+  | setting
+  | instrument
+  | aside
+  | description
+  | time
+
+pub type Form = definite | indefinite | plural | bare | pronoun
+
+pub data Phrase {
+  role: Role,
+  form: Form,
+  text: Text = "",
+  noun: Noun = Noun {},
+  is_capitalized: Bool = false,
+}
+
+// A clause isn't real if it's denied, or only wished for.
+pub data Clause {
+  phrases: List<Phrase> = [],
+  action: Action = :be,
+  verb: Text = "",
+  is_real: Bool = true,
+}
+
+// Something that a reading expects. An optional slot may be passed over.
+pub type Slot =
+  | phrase(Role)
+  | noun(Role, Form)  // any adjectives, and then a noun
+  | head(Role, Form)  // the second noun of "apple tree"
+  | verb(Tense)
+  | quality  // what someone was
+  | to
+  | from
+  | toward
+  | within
+  | opening  // This one and those below are optional.
+  | adverbs
+  | particle
+  | tail
+
+fn Slot.is_optional(self) -> Bool { self is :opening | :adverbs | :particle | :tail }
+
+// `expected` has the next slot last. `strain` counts how far-fetched the reading is.
+pub type Reading {
+  pub readonly expected: List<Slot>,
+  pub readonly clause: Clause = Clause {},
+  pub readonly strain: Int = 0,
+}
+
+const clause_slots: List<Slot> = [:opening, :phrase(:subject), :adverbs, :verb(:past)]
+
+pub fn Reading.new() -> Reading { Reading { expected: clause_slots.reversed() } }
+
+// Returns the next slot that has to be filled, or none if the sentence could end here.
+pub fn Reading.need(self) -> Slot? { @expected.last_where(slot => not slot.is_optional()) }
+
+// Returns every reading that the word leads to.
+pub fn Reading.advance(self, word: Word) -> List<Reading> {
+  var next = List<Reading>(), rest = copy self
+  while rest.expected.pop() is some(slot) {
+    rest.fill(slot, word, edit next)
+    if not slot.is_optional() { break }
+  }
+
+  next
+}
+
+// Returns a reading that expects these slots first, in this order.
+fn Reading.then(self, slots: [Slot], strain: Int = 0) -> Reading {
+  Reading { ..self, expected: @expected + slots.reversed(), strain: @strain + strain }
+}
+
+fn Reading.fill(self, slot: Slot, word: Word, edit next: List<Reading>) {
+  match slot {
+    :phrase(role) => @start_phrase(role, word, edit next)
+    :noun(role, form) => @continue_phrase(role, form, word, edit next)
+    :head(role, form) => if word.is_listed and word.noun?.kind is not none {
+      @end_phrase(role, form, word, edit next)
+    }
+    :verb(tense) => @fill_verb(tense, word, edit next)
+    :quality => @fill_quality(word, edit next)
+    :to => if word.text == "to" { next.push(self) }
+    :from => if word.text == "from" { next.push(self) }
+    :toward => if word.can_be(:toward) { next.push(self) }
+    :within => if word.can_be(:within) { next.push(self) }
+    :opening => @fill_opening(word, edit next)
+    :adverbs => @fill_adverbs(word, edit next)
+    :particle => if word.can_be(:particle) { next.push(@then([], strain: 1)) }
+    :tail => @fill_tail(word, edit next)
+  }
+}
+
+fn Reading.fill_opening(self, word: Word, edit next: List<Reading>) {
+  if word.can_be(:adverb) or word.can_be(:conjunction) { next.push(@then([:opening])) }
+  if word.can_be(:within) { next.push(@then([:phrase(:setting), :opening])) }
+  if word.can_be(:preposition) { next.push(@then([:phrase(:description), :opening])) }
+
+  // As in "One day" or "The next morning".
+  if word.can_be(:determiner) {
+    strain = if suggests_time(word) { 0 } else { 1 }
+    next.push(@then([:noun(:time, :definite), :opening], strain))
+  }
+}
+
+fn suggests_time(word: Word) -> Bool { word.text is "one" | "every" | "that" }
+
+fn Reading.start_phrase(self, role: Role, word: Word, edit next: List<Reading>) {
+  if word.can_be(:new_determiner) { next.push(@then([:noun(role, :indefinite)])) }
+  if word.can_be(:plural_determiner) { next.push(@then([:noun(role, :plural)])) }
+  if word.can_be(:determiner) or word.can_be(:possessive) {
+    next.push(@then([:noun(role, :definite)], strain: if suggests_time(word) { 1 } else { 0 }))
+  }
+
+  if word.can_be(if role == :subject { :subject_pronoun } else { :object_pronoun }) {
+    next.push(@with_phrase(Phrase { role, form: :pronoun, text: word.text }))
+  }
+
+  if word.noun is some(noun) and not noun.needs_article {
+    @end_phrase(role, :bare, word, edit next)
+  }
+
+  if word.can_be(:adjective) and role != :subject {
+    next.push(@then([:noun(role, :plural)], strain: 2))
+  }
+}
+
+fn Reading.continue_phrase(self, role: Role, form: Form, word: Word, edit next: List<Reading>) {
+  if role != :time or word.can_be(:time) { @end_phrase(role, form, word, edit next) }
+  if word.can_be(:possessive) or word.can_be(:intensifier) {
+    next.push(@then([:noun(role, form)]))
+  } else if adjective_strain(word) is some(strain) {
+    next.push(@then([:noun(role, form)], strain))
+  }
+
+  if word.noun?.kind is not none and role != :time {
+    next.push(@then([:head(role, form)], strain: 2))
+  }
+}
+
+// Returns none if the word can't be an adjective.
+fn adjective_strain(word: Word) -> Int? {
+  if not word.is_listed {
+    return if word.looks_descriptive() { 0 } else { 1 }
+  }
+
+  if word.can_be(:adjective) or word.can_be(:fate) { return 0 }
+  if word.text.ends_with("ed") and not word.verbs.is_empty() { 1 } else { none }
+}
+
+fn Reading.end_phrase(self, role: Role, form: Form, word: Word, edit next: List<Reading>) {
+  noun = word.noun else return
+  var reading =
+    @with_phrase(Phrase { role, form, text: word.text, noun, is_capitalized: word.is_capitalized })
+
+  // A word that could be an adjective more likely is one, unless it's a name.
+  is_name = form == :bare and word.is_capitalized and not word.can_be(:adverb)
+  if not is_name and (word.looks_descriptive() or (word.is_listed and word.can_be(:adjective))) {
+    reading.strain += 1
+  }
+
+  if role == :subject and word.can_be(:time) { reading.strain += 2 }
+  next.push(reading)
+}
+
+fn Reading.with_phrase(self, phrase: Phrase) -> Reading {
+  var reading = copy self
+  if phrase.role is not (:description | :time) { reading.clause.phrases.push(phrase) }
+  reading
+}
+
+// What can follow a verb. A frame that's `is_terse` leaves out something that's usually said.
+data Frame { slots: List<Slot>, is_terse: Bool = false }
+
+fn frames(action: Action) -> List<Frame> {
+  object: List<Slot> = [:particle, :phrase(:object)]
+  goal: List<Slot> = [:adverbs, :toward, :phrase(:goal)]
+  source: List<Slot> = [:adverbs, :from, :phrase(:source)]
+  nothing = Frame { slots: [] }
+  terse = Frame { slots: [], is_terse: true }
+  match action {
+    :travel => [Frame { slots: goal }, Frame { slots: source + goal, is_terse: true }, terse]
+    :reach => [Frame { slots: [:phrase(:goal)] }, terse]
+    :leave => [nothing, Frame { slots: object }, Frame { slots: source }, Frame { slots: goal }]
+    :grab => [
+      Frame { slots: object },
+      Frame { slots: object + source },
+      Frame { slots: object + [:to, :phrase(:goal)] },
+    ]
+    :give => [
+      Frame { slots: object + [:adverbs, :to, :phrase(:receiver)] },
+      Frame { slots: [:phrase(:receiver), :phrase(:object)] },
+      Frame { slots: object, is_terse: true },
+    ]
+    :eat | :marry | :ponder => [Frame { slots: object }, terse]
+    :drop | :slay | :wreck | :greet | :handle => [Frame { slots: object }]
+    :perish | :emote => [nothing]
+    :say => [Frame { slots: [:phrase(:description)], is_terse: true }, terse]
+    :intend => [Frame { slots: [:adverbs, :to, :adverbs, :verb(:stem)] }]
+    :might => [Frame { slots: [:adverbs, :verb(:stem)] }]
+    :be => [
+      Frame { slots: [:adverbs, :quality] },
+      Frame { slots: [:adverbs, :phrase(:description)] },
+      Frame { slots: [:adverbs, :within, :phrase(:setting)] },
+      Frame { slots: [:adverbs, :verb(:ongoing)] },
+    ]
+  }
+}
+
+fn Reading.fill_verb(self, tense: Tense, word: Word, edit next: List<Reading>) {
+  for verb in word.verbs {
+    if verb.tense != tense { continue }
+    var reading = copy self
+    reading.clause.action = verb.action
+    reading.clause.verb = word.text
+    if verb.action == :intend or (verb.action == :might and word.text != "did") {
+      reading.clause.is_real = false
+    }
+
+    if tense == :past { reading.expected.push(:tail) }
+    for frame in frames(verb.action) {
+      next.push(reading.then(frame.slots, strain: if frame.is_terse { 1 } else { 0 }))
+    }
+  }
+}
+
+fn Reading.fill_quality(self, word: Word, edit next: List<Reading>) {
+  if word.can_be(:intensifier) { next.push(@then([:quality])) }
+  var reading = @then([], strain: adjective_strain(word) else return)
+  is_fatal = word.verbs.any(verb => verb.tense == :past and verb.action is :eat | :slay | :wreck)
+  if word.can_be(:fate) or is_fatal { reading.clause.action = :perish }
+
+  // "Was eating" is more likely a verb than a quality.
+  if word.verbs.any(verb => verb.tense == :ongoing) { reading.strain += 1 }
+  next.push(reading)
+}
+
+fn Reading.fill_adverbs(self, word: Word, edit next: List<Reading>) {
+  var reading = @then([:adverbs])
+  if word.can_be(:negation) {
+    reading.clause.is_real = false
+    next.push(reading)
+  } else if word.can_be(:adverb) or (word.can_be(:particle) and @need() is :toward | :to | :from) {
+    next.push(reading)
+  }
+}
+
+// The tail is whatever follows a complete clause.
+fn Reading.fill_tail(self, word: Word, edit next: List<Reading>) {
+  if word.can_be(:adverb) or word.can_be(:particle) {
+    var reading = @then([:tail], strain: if word.can_be(:within) { 1 } else { 0 })
+    if @clause.action == :travel and word.text is "away" | "off" { reading.clause.action = :leave }
+    next.push(reading)
+  }
+
+  if word.can_be(:within) { next.push(@then([:phrase(:setting), :tail])) }
+  if word.text == "with" { next.push(@then([:phrase(:instrument), :tail])) }
+  if word.can_be(:preposition) { next.push(@then([:phrase(:aside), :tail], strain: 2)) }
+}
