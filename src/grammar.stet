@@ -17,7 +17,14 @@ pub type Role =
   | description
   | time
 
-pub type Form = definite | indefinite | plural | bare | pronoun
+pub type Form =
+  | definite
+  | indefinite
+  | plural
+  | bare
+  | pronoun
+  | same_subject  // the subject that's left out after "and"
+  | last_named    // "who"
 
 pub data Phrase {
   role: Role,
@@ -25,6 +32,7 @@ pub data Phrase {
   text: Text = "",
   noun: Noun = Noun {},
   is_capitalized: Bool = false,
+  name: Text? = none,  // as in "a fox named Bob"
 }
 
 // A clause isn't real if it's denied, or only wished for.
@@ -42,6 +50,8 @@ pub type Slot =
   | head(Role, Form)  // the second noun of "apple tree"
   | verb(Tense)
   | quality  // what someone was
+  | name
+  | existed  // the verb of "there was"
   | to
   | from
   | toward
@@ -49,14 +59,19 @@ pub type Slot =
   | opening  // This one and those below are optional.
   | adverbs
   | particle
+  | more(Role)  // what can follow a noun
+  | more_qualities
   | tail
 
-fn Slot.is_optional(self) -> Bool { self is :opening | :adverbs | :particle | :tail }
+fn Slot.is_optional(self) -> Bool {
+  self is :opening | :adverbs | :particle | :more(_) | :more_qualities | :tail
+}
 
 // `expected` has the next slot last. `strain` counts how far-fetched the reading is.
 pub type Reading {
   pub readonly expected: List<Slot>,
   pub readonly clause: Clause = Clause {},
+  finished: List<Clause> = [],
   pub readonly strain: Int = 0,
 }
 
@@ -66,6 +81,9 @@ pub fn Reading.new() -> Reading { Reading { expected: clause_slots.reversed() } 
 
 // Returns the next slot that has to be filled, or none if the sentence could end here.
 pub fn Reading.need(self) -> Slot? { @expected.last_where(slot => not slot.is_optional()) }
+
+// Hands over the clauses that have been followed by another.
+pub fn Reading.take_finished(edit self) -> List<Clause> { replace(edit @finished, []) }
 
 // Returns every reading that the word leads to.
 pub fn Reading.advance(self, word: Word) -> List<Reading> {
@@ -92,6 +110,8 @@ fn Reading.fill(self, slot: Slot, word: Word, edit next: List<Reading>) {
     }
     :verb(tense) => @fill_verb(tense, word, edit next)
     :quality => @fill_quality(word, edit next)
+    :name => if not word.is_listed or word.is_capitalized { next.push(@with_name(word.text)) }
+    :existed => if word.text is "was" | "were" | "lived" | "came" { next.push(self) }
     :to => if word.text == "to" { next.push(self) }
     :from => if word.text == "from" { next.push(self) }
     :toward => if word.can_be(:toward) { next.push(self) }
@@ -99,7 +119,12 @@ fn Reading.fill(self, slot: Slot, word: Word, edit next: List<Reading>) {
     :opening => @fill_opening(word, edit next)
     :adverbs => @fill_adverbs(word, edit next)
     :particle => if word.can_be(:particle) { next.push(@then([], strain: 1)) }
-    :tail => @fill_tail(word, edit next)
+    :more(role) => @fill_more(role, word, edit next)
+    :more_qualities => if word.text is "and" | "but" { next.push(@then([:quality], strain: 1)) }
+    :tail => {
+      @fill_tail(word, edit next)
+      @link_clause(word, edit next)
+    }
   }
 }
 
@@ -107,6 +132,10 @@ fn Reading.fill_opening(self, word: Word, edit next: List<Reading>) {
   if word.can_be(:adverb) or word.can_be(:conjunction) { next.push(@then([:opening])) }
   if word.can_be(:within) { next.push(@then([:phrase(:setting), :opening])) }
   if word.can_be(:preposition) { next.push(@then([:phrase(:description), :opening])) }
+
+  if word.text == "there" {
+    next.push(Reading { ..self, expected: [] }.then([:existed, :phrase(:subject), :tail]))
+  }
 
   // As in "One day" or "The next morning".
   if word.can_be(:determiner) {
@@ -177,8 +206,33 @@ fn Reading.end_phrase(self, role: Role, form: Form, word: Word, edit next: List<
 
 fn Reading.with_phrase(self, phrase: Phrase) -> Reading {
   var reading = copy self
-  if phrase.role is not (:description | :time) { reading.clause.phrases.push(phrase) }
+  if phrase.role is not (:description | :time) {
+    reading.clause.phrases.push(phrase)
+    reading.expected.push(:more(phrase.role))
+  }
+
   reading
+}
+
+fn Reading.with_name(self, name: Str) -> Reading {
+  var reading = copy self
+  reading.clause.phrases[@clause.phrases.size - 1].name = name
+  reading
+}
+
+fn Reading.fill_more(self, role: Role, word: Word, edit next: List<Reading>) {
+  match word.text {
+    "and" if role is :subject | :object | :instrument =>
+      next.push(@then([:phrase(role)], strain: 1))
+    "of" => next.push(@then([:phrase(:description)]))
+    "named" | "called" => next.push(@then([:name], strain: 1))
+
+    // As in "Rufus the fox".
+    "the" if role == :subject and @clause.phrases.last()?.form == :bare => {
+      next.push(@then([:noun(:description, :definite)]))
+    }
+    else => {}
+  }
 }
 
 // What can follow a verb. A frame that's `is_terse` leaves out something that's usually said.
@@ -229,7 +283,7 @@ fn Reading.fill_verb(self, tense: Tense, word: Word, edit next: List<Reading>) {
       reading.clause.is_real = false
     }
 
-    if tense == :past { reading.expected.push(:tail) }
+    if reading.expected.is_empty() { reading.expected.push(:tail) }
     for frame in frames(verb.action) {
       next.push(reading.then(frame.slots, strain: if frame.is_terse { 1 } else { 0 }))
     }
@@ -238,7 +292,7 @@ fn Reading.fill_verb(self, tense: Tense, word: Word, edit next: List<Reading>) {
 
 fn Reading.fill_quality(self, word: Word, edit next: List<Reading>) {
   if word.can_be(:intensifier) { next.push(@then([:quality])) }
-  var reading = @then([], strain: adjective_strain(word) else return)
+  var reading = @then([:more_qualities], strain: adjective_strain(word) else return)
   is_fatal = word.verbs.any(verb => verb.tense == :past and verb.action is :eat | :slay | :wreck)
   if word.can_be(:fate) or is_fatal { reading.clause.action = :perish }
 
@@ -268,4 +322,36 @@ fn Reading.fill_tail(self, word: Word, edit next: List<Reading>) {
   if word.can_be(:within) { next.push(@then([:phrase(:setting), :tail])) }
   if word.text == "with" { next.push(@then([:phrase(:instrument), :tail])) }
   if word.can_be(:preposition) { next.push(@then([:phrase(:aside), :tail], strain: 2)) }
+}
+
+fn Reading.link_clause(self, word: Word, edit next: List<Reading>) {
+  same = Phrase { role: :subject, form: :same_subject }
+  if word.can_be(:conjunction) or word.can_be(:subordinator) {
+    next.push(@next_clause(Clause {}, clause_slots))
+  }
+
+  if word.can_be(:conjunction) {
+    next.push(@next_clause(Clause { phrases: [same] }, [:adverbs, :verb(:past)]))
+  }
+
+  if word.text is "who" | "which" | "that" and @clause.phrases.size > 0 {
+    relative = Clause { phrases: [Phrase { role: :subject, form: :last_named }] }
+    next.push(@next_clause(relative, [:adverbs, :verb(:past)], strain: 1))
+  }
+
+  // Neither a purpose nor what someone says has to come true.
+  if word.text == "to" {
+    purpose = Clause { phrases: [same], is_real: false }
+    next.push(@next_clause(purpose, [:adverbs, :verb(:stem)], strain: 1))
+  }
+
+  if word.text == "that" and @clause.action == :say {
+    next.push(@next_clause(Clause { is_real: false }, clause_slots))
+  }
+}
+
+fn Reading.next_clause(self, clause: Clause, slots: [Slot], strain: Int = 0) -> Reading {
+  Reading { expected: [], clause, finished: @finished + [@clause], strain: @strain }.then(
+    slots, strain,
+  )
 }

@@ -9,8 +9,12 @@ fn readings_of(text: Str) -> List<Reading> {
   readings
 }
 
+fn Phrase.label(self) -> Text {
+  if @text == "" { "{@form.name}" } else { @name else @text }
+}
+
 fn Clause.outline(self) -> Text {
-  parts = @phrases.map(phrase => "{phrase.role.name}={phrase.text}").join(" ")
+  parts = @phrases.map(phrase => "{phrase.role.name}={phrase.label()}").join(" ")
   "{if @is_real { "" } else { "not " }}{@action.name} {parts}"
 }
 
@@ -18,7 +22,7 @@ fn Clause.outline(self) -> Text {
 fn outline(text: Str) -> Text {
   whole = readings_of(text).filter(reading => reading.need() is none)
   best = whole.min_by(reading => reading.strain) else return "no sentence"
-  best.clause.outline()
+  (best.finished + [best.clause]).map(clause => clause.outline()).join("; ")
 }
 
 test outline {
@@ -53,4 +57,21 @@ test "what isn't grammatical has no reading" {
 test "an unfinished sentence isn't whole" {
   expect outline(each("", "the fox", "Mab took", "Mab went to the", "Mab was very"))
     == "no sentence"
+}
+
+test "clauses can be linked" {
+  expect outline("Mab took the key and ran to the cave")
+    == "grab subject=mab object=key; travel subject=same_subject goal=cave"
+  expect outline("There was a fox named Bob who loved cheese")
+    == "be subject=bob; ponder subject=last_named object=cheese"
+  expect outline("Rufus the fox went to the cave to steal it")
+    == "travel subject=rufus goal=cave; not grab subject=same_subject object=it"
+  expect outline("Mab said that the king died") == "say subject=mab; not perish subject=king"
+  expect outline("Mab was tired and hungry") == "be subject=mab"
+}
+
+test "only a later word settles what \"and\" joined" {
+  expect outline("Mab kissed Rufus and the king") == "greet subject=mab object=rufus object=king"
+  expect outline("Mab kissed Rufus and the king wept")
+    == "greet subject=mab object=rufus; emote subject=king"
 }
