@@ -1,0 +1,25 @@
+// A small stage for the tests of other modules.
+import ./stage { Member, Stage }
+import ./world { Id }
+
+pub const forest: Id = 0
+pub const castle: Id = 1
+pub const cave: Id = 2
+pub const rufus: Id = 3
+pub const mab: Id = 4
+pub const dragon: Id = 5
+pub const key: Id = 6
+pub const cake: Id = 7
+
+// Rufus the fox is in the forest, where the key lies. Mab the queen has the cake in the castle, and
+// the dragon is in the cave.
+pub fn small_stage() -> Stage {
+  var scene = Stage.new()
+  for noun in ["forest", "castle", "cave"] { _ = scene.add(Member { noun }, :place) }
+  _ = scene.add(Member { noun: "fox", name: "rufus", gender: :male }, :person, forest)
+  _ = scene.add(Member { noun: "queen", name: "mab", gender: :female }, :person, castle)
+  _ = scene.add(Member { noun: "dragon" }, :person, cave)
+  _ = scene.add(Member { noun: "key" }, :thing, forest)
+  _ = scene.add_held(Member { noun: "cake" }, mab)
+  scene
+}

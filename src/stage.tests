@@ -1,0 +1,34 @@
+import ./sample { cake, castle, dragon, key, mab, rufus, small_stage }
+
+test "the facts say who is where and who has what" {
+  expect small_stage().facts() == [
+    "Rufus is at the forest",
+    "Mab is at the castle",
+    "the dragon is at the cave",
+    "the key is at the forest",
+    "Mab has the cake",
+  ]
+}
+
+test "a noun means the one with no other name, unless that one is gone" {
+  var scene = small_stage()
+  expect scene.find("fox") == rufus and scene.find("rufus") == rufus and scene.find("owl") is none
+
+  other = scene.add(Member { noun: "fox" }, :person)
+  expect scene.find("fox") == other
+  scene.world.apply(Event { actor: other, deed: :perish })
+  expect scene.find("fox") == rufus
+}
+
+test "a pronoun means the latest who fits" {
+  var scene = small_stage()
+  expect scene.antecedents("he", []).is_empty()
+  for id in [dragon, key, rufus, mab] { scene.mention(id) }
+  expect scene.antecedents("he", []) == [rufus] and scene.antecedents("him", [rufus]) == [dragon]
+  expect scene.antecedents("it", []) == [key] and scene.antecedents("they", []) == [mab, rufus]
+}
+
+test "an event is told in words" {
+  expect small_stage().narrate(Event { actor: mab, deed: :give(cake, to: dragon), place: castle })
+    == "Mab gave the cake to the dragon at the castle"
+}
