@@ -110,7 +110,7 @@ fn Reading.fill(self, slot: Slot, word: Word, edit next: List<Reading>) {
     }
     :verb(tense) => @fill_verb(tense, word, edit next)
     :quality => @fill_quality(word, edit next)
-    :name => if not word.is_listed or word.is_capitalized { next.push(@with_name(word.text)) }
+    :name => if not word.is_listed { next.push(@with_name(word.text)) }
     :existed => if word.text is "was" | "were" | "lived" | "came" { next.push(self) }
     :to => if word.text == "to" { next.push(self) }
     :from => if word.text == "from" { next.push(self) }
@@ -150,7 +150,9 @@ fn Reading.start_phrase(self, role: Role, word: Word, edit next: List<Reading>) 
   if word.can_be(:new_determiner) { next.push(@then([:noun(role, :indefinite)])) }
   if word.can_be(:plural_determiner) { next.push(@then([:noun(role, :plural)])) }
   if word.can_be(:determiner) or word.can_be(:possessive) {
-    next.push(@then([:noun(role, :definite)], strain: if suggests_time(word) { 1 } else { 0 }))
+    var reading = @then([:noun(role, :definite)], strain: if suggests_time(word) { 1 } else { 0 })
+    if word.text == "no" and role is :subject | :object { reading.clause.is_real = false }
+    next.push(reading)
   }
 
   if word.can_be(if role == :subject { :subject_pronoun } else { :object_pronoun }) {
@@ -200,6 +202,7 @@ fn Reading.end_phrase(self, role: Role, form: Form, word: Word, edit next: List<
     reading.strain += 1
   }
 
+  if role == :subject and word.text is "nobody" | "nothing" { reading.clause.is_real = false }
   if role == :subject and word.can_be(:time) { reading.strain += 2 }
   next.push(reading)
 }
@@ -315,7 +318,10 @@ fn Reading.fill_adverbs(self, word: Word, edit next: List<Reading>) {
 fn Reading.fill_tail(self, word: Word, edit next: List<Reading>) {
   if word.can_be(:adverb) or word.can_be(:particle) {
     var reading = @then([:tail], strain: if word.can_be(:within) { 1 } else { 0 })
-    if @clause.action == :travel and word.text is "away" | "off" { reading.clause.action = :leave }
+    if @clause.action == :travel and word.text is "away" | "off" | "home" {
+      reading.clause.action = :leave
+    }
+
     next.push(reading)
   }
 

@@ -123,10 +123,19 @@ pub fn Stage.whereabouts(self, id: Id) -> Text {
   "{@label(id)} is {at}"
 }
 
-// Returns a fact about each person and thing, and about each place that's gone.
+// Returns a fact about each person and thing, and about each place that's gone. A new cake
+// takes the place of one that was eaten.
 pub fn Stage.facts(self) -> List<Text> {
   var facts = List<Text>()
   for id in 0..@world.size() {
+    member = @member(id)
+    is_replaced = @world.is_gone(id)
+      and member.name is none
+      and member.noun is some(noun)
+      and @find(noun) is some(other)
+      and other != id
+      and @member(other).name is none
+    if is_replaced { continue }
     if @world.kind(id) != :place or @world.is_gone(id) { facts.push(@whereabouts(id)) }
   }
 

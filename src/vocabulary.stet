@@ -141,7 +141,7 @@ pub const notions = """
 pub const abstractions = """
   nothing something everything anything nobody someone somebody everyone everybody anyone love fear
   joy anger sorrow silence magic music luck trouble help revenge peace darkness midnight dawn noon
-  home himself herself itself themselves
+  home
   """
 
 pub const adjectives = """
@@ -180,7 +180,7 @@ pub const determiners = """
 pub const plural_determiners = "these those two three four five six seven ten many several"
 
 pub const subject_pronouns = "he she it they"
-pub const object_pronouns = "him her it them"
+pub const object_pronouns = "him her it them himself herself itself"
 pub const toward = "to into toward towards onto through across over up down in inside for after"
 pub const within = "in at inside into on under near beside behind by beneath down"
 

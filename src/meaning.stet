@@ -1,0 +1,280 @@
+// Works out what a clause says, and makes it true on the stage.
+import ./grammar { Clause, Phrase, Role }
+import ./stage { Member, Stage }
+import ./vocabulary { Action }
+import ./world { Deed, Event, Id, Kind }
+
+// Why a clause can't be true, in words for the player.
+pub data Objection { reason: Text }
+
+// A stage, and how the clauses of one sentence brought it about.
+pub data Outcome {
+  stage: Stage,
+  events: List<Event> = [],   // Each has the place where it happened, whether or not that was said.
+  skipped: List<Event> = [],  // These weren't told, but must have happened in between.
+  idle_count: Int = 0,        // This counts events such as going where one already is.
+}
+
+// The entities that a clause names.
+data Parts { items: List<(Role, Id)> = [] }
+
+fn Parts.all(self, role: Role) -> List<Id> {
+  @items.filter(item => item.0 == role).map(item => item.1)
+}
+
+fn Parts.first(self, role: Role) -> Id? { (try @items.first_where(item => item.0 == role)).1 }
+
+// If this fails, the outcome is half changed and has to be dropped.
+pub fn Outcome.tell(edit self, clause: Clause) {
+  parts = cast(edit @stage, clause)
+  for event in events_of(@stage, clause, parts) { @enact(event) }
+}
+
+fn Outcome.enact(edit self, event: Event) {
+  edit facts = @stage.world
+  if facts.obstacle(event) is some(obstacle) { fail Objection { reason: @stage.explain(obstacle) } }
+  @skipped.append(facts.prepare(event))
+  @events.push(Event { ..event, place: facts.spot(event.actor) })
+  is_idle = match event.deed {
+    :go(to) => facts.are_together(event.actor, to)
+    :leave => facts.spot(event.actor) is none
+    :pick_up(thing) => facts.holder(thing) == event.actor
+    else => false
+  }
+
+  if is_idle { @idle_count += 1 }
+  facts.apply(event)
+}
+
+// Where a newcomer starts out depends on the roles before it in this order.
+const casting_order: List<Role> = [
+  :setting,
+  :subject,
+  :source,
+  :receiver,
+  :object,
+  :goal,
+  :instrument,
+  :aside,
+]
+
+// Finds whom each phrase means, and brings on any newcomers.
+fn cast(edit scene: Stage, clause: Clause) -> Parts {
+  var parts = Parts {}, last_named: Id? = none
+  for role in casting_order {
+    for index, phrase in clause.phrases {
+      if phrase.role != role { continue }
+      var ids = known(scene, phrase, parts)
+      if ids.is_empty() and introduce(edit scene, clause, phrase, parts) is some(id) {
+        ids.push(id)
+      }
+
+      for id in ids { parts.items.push((role, id)) }
+      if index == clause.phrases.size - 1 { last_named = ids.last() }
+    }
+  }
+
+  // The subject counts as the latest mention, since a following "he" most often means it.
+  for (_, id) in parts.items { scene.mention(id) }
+  scene.subjects = parts.all(:subject)
+  for id in parts.all(:subject) { scene.mention(id) }
+  scene.last_named = last_named
+  parts
+}
+
+fn known(scene: Stage, phrase: Phrase, parts: Parts) -> List<Id> {
+  match phrase.form {
+    :same_subject => scene.subjects
+    :last_named => if scene.last_named is some(id) { [id] } else { [] }
+    :pronoun if phrase.text.ends_with("self") => parts.all(:subject)
+    :pronoun => {
+      ids = scene.antecedents(phrase.text, except: parts.all(:subject))
+      if ids.is_empty() and phrase.text != "it" {
+        fail Objection { reason: "there's nobody for \"{phrase.text}\" to mean" }
+      }
+
+      ids
+    }
+    :definite | :indefinite | :plural | :bare => {
+      id = scene.find(phrase.name else phrase.text) else return []
+
+      // "A fox" isn't Rufus, and "a cake" isn't the one that was eaten.
+      is_another = scene.world.is_gone(id) or scene.member(id).name is not none
+      if phrase.form == :indefinite and phrase.name is none and is_another { [] } else { [id] }
+    }
+  }
+}
+
+// Returns none if the phrase names nothing that the story keeps track of.
+fn introduce(edit scene: Stage, clause: Clause, phrase: Phrase, parts: Parts) -> Id? {
+  if phrase.form is :pronoun | :same_subject | :last_named { return none }
+  kind = try newcomer_kind(clause, phrase)
+  is_name = phrase.form == :bare
+    and phrase.noun.is_guess
+    and (phrase.is_capitalized or phrase.role == :subject)
+  member = if is_name {
+    Member { noun: none, name: phrase.name else phrase.text }
+  } else {
+    Member { noun: phrase.text, name: phrase.name, gender: phrase.noun.gender }
+  }
+
+  if phrase.role == :subject {
+    others = clause.phrases.filter(other => other.role is :object | :receiver)
+    companion = others.filter_map(other => scene.find(other.text)).first()
+    return scene.add(member, kind, parts.first(:setting) else companion else scene.subjects.first())
+  }
+
+  // Whoever is only thought of needn't be here.
+  if not clause.is_real or clause.action == :ponder { return scene.add(member, kind) }
+
+  actor = parts.first(:subject)
+  is_used = phrase.role == :instrument or clause.action is :give | :drop | :eat | :wreck
+  owner = parts.first(:source) else (if is_used { actor } else { none })
+  if kind == :thing and owner is some(holder) and scene.world.kind(holder) == :person {
+    return scene.add_held(member, holder)
+  }
+
+  scene.add(member, kind, parts.first(:source) else parts.first(:setting) else actor)
+}
+
+fn newcomer_kind(clause: Clause, phrase: Phrase) -> Kind? {
+  // A teapot or the wind comes to life if it starts out by doing something.
+  if phrase.role == :subject and needs_agent(clause) { return :person }
+  if phrase.role == :aside and phrase.noun.kind != :person { return none }
+  if phrase.noun.is_guess { likely_kind(phrase.role, clause.action) } else { phrase.noun.kind }
+}
+
+fn needs_agent(clause: Clause) -> Bool {
+  is_inward = clause.action is :perish | :ponder | :emote | :say | :be
+  has_target = clause.phrases.any(phrase => phrase.role is :object | :goal | :receiver)
+  clause.is_real and not is_inward and (has_target or clause.action == :leave)
+}
+
+// Returns what usually fills a role.
+pub fn likely_kind(role: Role, action: Action) -> Kind {
+  match role {
+    :subject | :receiver | :source | :aside | :description => :person
+    :goal | :setting | :time => :place
+    :instrument => :thing
+    :object => match action {
+      :slay | :marry | :greet | :ponder => :person
+      :leave => :place
+      else => :thing
+    }
+  }
+}
+
+fn events_of(scene: Stage, clause: Clause, parts: Parts) -> List<Event> {
+  facts = scene.world
+  subjects = parts.all(:subject)
+  if not clause.is_real { return subjects.map(actor => Event { actor, deed: :linger }) }
+  actor = subjects.first() else return []
+
+  var locations = parts.all(:setting)
+  if clause.action is :travel | :leave { locations += parts.all(:source) + parts.all(:object) }
+  place = locations.first_where(id => facts.kind(id) == :place)
+  tool = parts.all(:instrument).first_where(id => facts.kind(id) == :thing)
+  party = subjects + parts.all(:instrument).filter(id => facts.kind(id) == :person)
+
+  if shared_deed(scene, clause.action, parts) is some(deed) {
+    var events = List<Event>()
+    for member in party {
+      if facts.kind(member) != :person {
+        if place is some(there) { check_is_at(scene, member, there) }
+        events.push(Event { actor: member, deed })
+      } else {
+        // In "jumped in the lake", the lake is where the jump ends.
+        start = if deed.object() == place { none } else { place }
+        events.push(Event {
+          actor: member,
+          deed,
+          place: start,
+          tool: if member == actor { tool } else { none },
+        })
+      }
+    }
+
+    return events
+  }
+
+  var events = List<Event>(), objects = parts.all(:object)
+  if clause.action == :marry and objects.is_empty() { objects = copy party[1..] }
+  for object in objects {
+    events.push(deed_to(scene, clause.action, parts, Event {
+      actor,
+      deed: :meet(object),
+      place,
+      tool,
+    }))
+  }
+
+  if objects.is_empty() { events.push(Event { actor, deed: :linger, place, tool }) }
+  for companion in party[1..] { events.push(Event { actor: companion, deed: :meet(actor) }) }
+
+  // As in "took the key to the cave" or "brought Mab to the cave".
+  led = objects.filter(id => facts.kind(id) == :person)
+  destination = if clause.action == :give and not led.is_empty() {
+    Role.receiver
+  } else {
+    Role.goal
+  }
+
+  if parts.first(destination) is some(goal) {
+    for traveler in party + led { events.push(Event { actor: traveler, deed: :go(goal) }) }
+  }
+
+  events
+}
+
+// Returns the deed if it's one that each of a party does, such as leaving.
+fn shared_deed(scene: Stage, action: Action, parts: Parts) -> Deed? {
+  match action {
+    :travel | :reach => :go(parts.first(:goal) else parts.first(:setting) else return :linger)
+    :leave if parts.all(:object).any(id => scene.world.kind(id) == :thing) => none
+    :leave => if parts.first(:goal) is some(goal) { :go(goal) } else { :leave }
+    :perish => :perish
+    :ponder | :intend | :emote | :say | :be | :might => :linger
+    :grab | :give | :drop | :eat | :slay | :wreck | :marry | :greet | :handle => none
+  }
+}
+
+// Turns a meeting with the clause's object into what the action does to it.
+fn deed_to(scene: Stage, action: Action, parts: Parts, meeting: Event) -> Event {
+  object = meeting.deed.object() else panic("a meeting has an object")
+  kind = scene.world.kind(object)
+  deed: Deed = match action {
+    :eat => :destroy(object, :eat)
+    :slay => :destroy(object, :slay)
+    :wreck => :destroy(object, :wreck)
+    :marry => :marry(object)
+    :drop | :leave if kind == :thing => :drop(object)
+    :drop => :linger  // One can lose or bury someone who is far away or dead.
+    :grab if kind == :thing => {
+      for source in parts.all(:source) { check_is_at(scene, object, source) }
+      if meeting.place is some(place) { check_is_at(scene, object, place) }
+      :pick_up(object)
+    }
+    :give if kind == :thing and parts.first(:receiver) is some(to) => {
+      if scene.world.kind(to) == :place {
+        return Event { ..meeting, deed: :drop(object), place: to }
+      }
+
+      :give(object, to)
+    }
+    else => if kind == :place { :go(object) } else { meeting.deed }
+  }
+
+  Event { ..meeting, deed }
+}
+
+// A thing can't have gone anywhere by itself, so it has to be where the clause says it is.
+fn check_is_at(scene: Stage, thing: Id, source: Id) {
+  facts = scene.world
+  is_there = if facts.kind(source) == :person and not facts.is_gone(source) {
+    facts.holder(thing) == source
+  } else {
+    facts.are_together(thing, source)
+  }
+
+  if not is_there { fail Objection { reason: scene.whereabouts(thing) } }
+}

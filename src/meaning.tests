@@ -1,0 +1,61 @@
+import ./grammar { Reading }
+import ./sample { small_stage }
+
+// Tells each sentence by its least strained reading.
+fn told(story: Str) -> Outcome {
+  var outcome = Outcome { stage: small_stage() }
+  for sentence in story.split('.') {
+    var readings: List<Reading> = [Reading.new()]
+    for word in sentence.words() {
+      readings = readings.flat_map(reading => reading.advance(outcome.stage.look_up(word)))
+    }
+
+    whole = readings.filter(reading => reading.need() is none)
+    var best = copy whole.min_by(reading => reading.strain) else panic("no sentence: {sentence}")
+    for clause in best.take_finished() { outcome.tell(clause) }
+    outcome.tell(best.clause)
+  }
+
+  outcome
+}
+
+// Returns the facts that the story changes, or the objection to it.
+fn changes(story: Str) -> Text {
+  outcome = told(story) catch objection { return "no: {objection.reason}" }
+  before = small_stage().facts()
+  outcome.stage.facts().filter(fact => not before.has(fact)).join("; ")
+}
+
+test changes {
+  "The fox ran to the castle"                      => "Rufus is at the castle"
+  "Rufus took the key and gave it to the dragon"   => "Rufus is at the cave; the dragon has the key"
+  "Rufus and Mab went to the cave"                 => "Rufus is at the cave; Mab is at the cave"
+  "Rufus carried the key to the cave"              => "Rufus is at the cave; Rufus has the key"
+  "Mab threw the cake into the well"               => "Mab is at the well; the cake is at the well"
+  "Mab left the cake. She fled"                    => "Mab is on the road; the cake is at the castle"
+  "Mab ate it"                                     => ""
+  "Mab ate the cake. Rufus baked a cake"           => "Rufus has the cake"
+  "Mab met a wombat named Bob. Bob stole the cake" => "Bob has the cake; Bob is at the castle"
+  "Mab gave a rose to a knight"                    => "the knight is at the castle; the knight has the rose"
+  "The teapot took the key"                        => "the teapot has the key; the teapot is at the forest"
+  "Mab burned the castle"                          => "the castle is gone for good; Mab is on the road"
+  "Mab wanted to eat the cake. Mab never left. Nobody took the key" => ""
+  "The dragon died. Mab mourned the dragon"        => "the dragon is gone for good"
+}
+
+test "a clause that the story rules out is objected to" {
+  expect changes("Mab ate the cake. Rufus took the cake") == "no: the cake is gone for good"
+  expect changes("The dragon ate Rufus. Rufus laughed") == "no: Rufus is gone for good"
+  expect changes("Rufus stole the cake from the dragon") == "no: Mab has the cake"
+  expect changes("Rufus found the key in the cave") == "no: the key is at the forest"
+  expect changes("Rufus and Mab married. The dragon married Mab") == "no: Mab is already married"
+  expect changes("The key ate the cake") == "no: the key is a thing, not a person"
+  expect changes("She laughed") == "no: there's nobody for \"she\" to mean"
+}
+
+test "what a clause skips over is filled in" {
+  outcome = told("Rufus ate the cake")
+  expect outcome.skipped.map(step => outcome.stage.narrate(step))
+    == ["Rufus went to the castle", "Rufus took the cake"]
+  expect told("Mab ate the cake").skipped.is_empty()
+}
