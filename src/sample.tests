@@ -1,4 +1,5 @@
 // A small stage for the tests of other modules.
+import ./draft { Draft }
 import ./stage { Member, Stage }
 import ./world { Id }
 
@@ -22,4 +23,10 @@ pub fn small_stage() -> Stage {
   _ = scene.add(Member { noun: "key" }, :thing, forest)
   _ = scene.add_held(Member { noun: "cake" }, mab)
   scene
+}
+
+pub fn draft_of(text: Str) -> Draft {
+  var sentence = Draft.new(small_stage())
+  for word in text.words() { sentence = sentence.with_word(word) }
+  sentence
 }

@@ -1,0 +1,100 @@
+// A sentence in progress: all of its readings, each with what its finished clauses would bring
+// about.
+import ./grammar { Reading }
+import ./meaning { Objection, Outcome }
+import ./stage { Stage }
+
+pub type Refusal = ungrammatical | unfinished | impossible(Text)
+
+// A reading that has met an objection is kept. If it were dropped, a more far-fetched one would
+// take its place, and "stole the cake from the dragon" would pass when the dragon had no cake.
+data Branch { reading: Reading, outcome: Frozen<Outcome>, objection: Text? = none }
+
+// The least strained branch comes first.
+pub type Draft { start: Frozen<Stage>, branches: List<Branch> }
+
+pub data Sentence { outcome: Outcome, strain: Int }
+
+pub fn Draft.new(scene: Stage) -> Draft {
+  first = Branch { reading: Reading.new(), outcome: Frozen.of(Outcome { stage: scene }) }
+  Draft { start: Frozen.of(scene), branches: [first] }
+}
+
+// Returns the stage as it was before this sentence.
+pub fn Draft.stage(self) -> read Stage { @start.value }
+
+// Visits each reading, with the stage that its last clause starts from.
+pub fn Draft.each_reading(self, visit: fn(Reading, Stage)) {
+  for branch in @branches { visit(branch.reading, branch.outcome.stage) }
+}
+
+pub fn Draft.with_word(self, spelling: Str) -> Draft {
+  word = @start.value.look_up(spelling)
+  var grown = List<Branch>()
+  for branch in @branches {
+    for reading in take branch.reading.advance(word) { grown.push(branch.followed_by(reading)) }
+  }
+
+  if grown.is_empty() { fail Refusal.ungrammatical }
+  grown.sort_by(branch => (branch.reading.strain, branch.objection is not none))
+
+  // Readings that differ only in earlier clauses would multiply with each "and", so the best
+  // stands.
+  var branches = List<Branch>()
+  for branch in take grown {
+    if not branches.any(kept => kept.has_same_future(branch)) { branches.push(branch) }
+  }
+
+  Draft { start: @start, branches }
+}
+
+fn Branch.followed_by(self, take reading: Reading) -> Branch {
+  finished = reading.take_finished()
+  var branch = Branch { reading, outcome: @outcome, objection: @objection }
+  for clause in finished {
+    if branch.objection is not none { break }
+    var outcome = copy branch.outcome.value
+    outcome.tell(clause) catch objection {
+      branch.objection = objection.reason
+      break
+    }
+
+    branch.outcome = Frozen.of(outcome)
+  }
+
+  branch
+}
+
+fn Branch.has_same_future(self, other: Branch) -> Bool {
+  @reading.expected == other.reading.expected and @reading.clause == other.reading.clause
+}
+
+fn Branch.close(self) -> Sentence {
+  if @objection is some(reason) { fail Objection { reason } }
+  var outcome = copy @outcome.value
+  outcome.tell(@reading.clause)
+  Sentence { outcome, strain: @reading.strain }
+}
+
+// Ends the sentence here. It means what the least strained of its whole readings says.
+pub fn Draft.close(self) -> Sentence {
+  var refusal = Refusal.unfinished, least_strain: Int? = none
+  for branch in @branches {
+    if branch.reading.need() is not none { continue }
+    if least_strain is some(least) and branch.reading.strain > least { break }
+    least_strain = branch.reading.strain
+    return branch.close() catch objection {
+      if refusal == :unfinished { refusal = :impossible(objection.reason) }
+      continue
+    }
+  }
+
+  fail refusal
+}
+
+// Adds the words, and ends the sentence.
+pub fn Draft.finish(self, words: [Text]) -> Sentence {
+  var draft = copy self
+  for word in words { draft = draft.with_word(word) }
+  draft.close()
+}
