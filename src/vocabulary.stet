@@ -113,6 +113,11 @@ pub const objects = """
   phone chair table bed boat car cart throne shovel net note picture statue
   """
 
+// These are some of the nouns above, which have a part to play in plots.
+pub const monsters = "dragon wolf troll ogre giant goblin"
+pub const weapons = "sword axe spear dagger hammer"
+pub const treasures = "crown mirror ring harp lantern teapot fiddle"
+
 // These are things that need no article.
 pub const stuff = """
   gold silver money treasure bread cheese soup honey tea wine milk water coffee food fish meat jam

@@ -1,0 +1,106 @@
+// What the partner secretly wants to happen, and how far off it is.
+import random { Rng }
+import ./meaning { Outcome }
+import ./stage { Stage }
+import ./vocabulary
+import ./world { Deed, Event, Id, Kind, World }
+
+// When the story has too little left to make a plot from, the partner hopes for a new character.
+pub type Hope = event(Event) | newcomer
+
+pub fn Hope.is_possible(self, facts: World) -> Bool {
+  self is not :event(wanted) or facts.obstacle(wanted) is none
+}
+
+// Returns true if a sentence that began with `before` made the hope come true.
+pub fn Hope.came_true(self, before: World, outcome: Outcome) -> Bool {
+  after = outcome.stage.world
+  match self {
+    :event(wanted) => outcome.events.any(told => fulfills(told, wanted, after))
+    :newcomer => after.all(:person).any(id => id >= before.size())
+  }
+}
+
+fn fulfills(told: Event, wanted: Event, after: World) -> Bool {
+  is_same_deed = (told.actor == wanted.actor and told.deed == wanted.deed)
+    or (told.deed == :marry(wanted.actor) and wanted.deed == :marry(told.actor))
+
+  // A sentence needn't mention the tool, if it's in hand.
+  has_tool = wanted.tool is not some(tool)
+    or told.tool == tool
+    or (told.tool is none and after.holder(tool) == told.actor)
+  is_same_deed and has_tool and (wanted.place is none or told.place == wanted.place)
+}
+
+// Returns how many more events it would take, or none if the sentence has ruled the hope out.
+pub fn Hope.distance(self, before: World, outcome: Outcome) -> Int? {
+  if @came_true(before, outcome) { return 0 }
+  :event(wanted) = self else return 1
+  (try outcome.stage.world.plan(wanted)).size + 1
+}
+
+pub fn Hope.narrate(self, scene: Stage) -> Text {
+  if self is :event(wanted) { scene.narrate(wanted) } else { "someone new turned up" }
+}
+
+// Returns the steps that lead up to the hope, in words.
+pub fn Hope.narrate_plan(self, scene: Stage) -> List<Text> {
+  :event(wanted) = self else return []
+  steps = scene.world.plan(wanted) else panic("a hope is given up once it's impossible")
+  steps.map(step => scene.narrate(step))
+}
+
+type Plot = gift | wedding | feast | duel | hiding | smashing
+
+const attempts = 30
+
+// A plot with this many steps leaves room for surprises, and still has a chance of coming off.
+const ideal_steps = 2
+
+// Returns a hope that's possible now, and will still be in the world that `soon` describes.
+pub fn invent(scene: Stage, soon: World, edit rng: Rng) -> Hope {
+  var best = Hope.newcomer, least_misfit: Int? = none
+  for _ in 0..attempts {
+    wanted = sketch(scene, edit rng) else continue
+    if scene.world.obstacle(wanted) is not none { continue }
+    steps = soon.plan(wanted) else continue
+    misfit = (steps.size - ideal_steps).abs()
+    if least_misfit is not some(least) or misfit < least {
+      best = :event(wanted)
+      least_misfit = misfit
+    }
+  }
+
+  best
+}
+
+// Returns none if the stage lacks something that the chosen plot needs.
+fn sketch(scene: Stage, edit rng: Rng) -> Event? {
+  people = scene.world.all(:person)
+  things = scene.world.all(:thing)
+  actor = try rng.choice(people)
+  others = people.filter(id => id != actor)
+  place = rng.choice(scene.world.all(:place))
+  match try rng.choice(Plot.all) {
+    :gift => Event { actor, deed: :give(try rng.choice(things), to: try rng.choice(others)) }
+    :wedding => Event { actor, deed: :marry(try rng.choice(others)), place }
+    :feast => {
+      food = try rng.choice(among(scene, things, vocabulary.foods))
+      Event { actor, deed: :destroy(food, :eat), place }
+    }
+    :duel => {
+      monster = try rng.choice(among(scene, others, vocabulary.monsters))
+      weapon = try rng.choice(among(scene, things, vocabulary.weapons))
+      Event { actor, deed: :destroy(monster, :slay), tool: weapon }
+    }
+    :hiding => Event { actor, deed: :drop(try rng.choice(things)), place: try place }
+    :smashing => {
+      thing = try rng.choice(among(scene, things, vocabulary.treasures))
+      Event { actor, deed: :destroy(thing, :wreck) }
+    }
+  }
+}
+
+fn among(scene: Stage, ids: [Id], nouns: Str) -> List<Id> {
+  ids.filter(id => scene.member(id).noun is some(noun) and nouns.words().has(noun))
+}
