@@ -34,6 +34,10 @@ pub fn Stage.mention(edit self, id: Id) {
   @recent.push(id)
 }
 
+pub fn Stage.was_just_named(self, id: Id) -> Bool {
+  @recent.last_items(3).has(id) and @antecedents("it", []) == [id]
+}
+
 // Returns whom a name or a noun means. The living come before the gone, and then "the fox" is the
 // fox who has no other name.
 pub fn Stage.find(self, text: Str) -> Id? {

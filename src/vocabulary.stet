@@ -158,7 +158,7 @@ pub const adjectives = """
   thin heavy sweet sour bitter soft sharp quick slow strong weak proud shy jealous greedy grumpy
   afraid alone asleep awake alive lost hidden stolen frozen forgotten empty full free safe sick mad
   nice fine ready sorry glad gentle fierce wild royal elegant awful excellent best worst favorite
-  smelly jolly holy gone late
+  smelly jolly holy gone late curious suspicious famous
   """
 
 // These are adjectives too, and whoever was one of them is gone for good.

@@ -1,0 +1,327 @@
+// Proposes ways to finish a sentence, for each of its readings. These are only proposals: whether
+// one is possible, and what it brings about, is for the Draft to say.
+//
+// Trying every entity in every role would take too long in a large story. So each role is offered
+// to those in focus, and to a newcomer, about whom the story has ruled nothing out.
+import random { Rng }
+import unicode
+import ./draft { Draft }
+import ./grammar { Form, Reading, Role, Slot }
+import ./hope { Hope }
+import ./lexicon { Tense }
+import ./meaning
+import ./opening { pick }
+import ./stage { Stage, capitalized }
+import ./vocabulary { Action }
+import ./world { Id, Kind }
+
+pub type Words = List<Text>
+
+// The partner's own choice of words, in the past tense and as stems.
+table Stock | past: Str                                         | stem: Str {
+  travel    | "went ran hurried crept wandered marched tiptoed" | "go run sneak"
+  grab      | "took grabbed snatched seized"                    | "take steal"
+  give      | "gave handed offered"                             | "give"
+  greet     | "greeted tickled hugged teased thanked frightened" | "hug trick thank"
+  emote     | "laughed sneezed sighed danced whistled yawned wept" | "sing dance sleep"
+  inanimate | "glowed trembled sparkled waited"                 | "glow sparkle"
+  drop      | "hid buried dropped"                              | "hide bury"
+  eat       | "ate devoured gobbled"                            | "eat"
+  slay      | "slew vanquished"                                 | "slay"
+  wreck     | "smashed shattered"                               | "smash"
+  marry     | "married"                                         | "marry"
+}
+
+const strangers = "stranger monk goat jester ghost tailor frog beggar owl elf otter astronaut"
+const trinkets = "rose feather spoon map hat candle letter boot pearl umbrella egg apple"
+const snacks = "pear biscuit pickle muffin mushroom sandwich apple onion egg"
+const drinks = "potion"
+const haunts = "meadow village barn cellar lake hill island orchard attic inn"
+const moods = "hungry lonely curious afraid jealous sleepy happy"
+const spare_names = "Pip Boris Zelda Mungo Tilda Quill Orla Fergus"
+
+// What one search draws on, and the endings that it has found.
+type Palette {
+  focus: List<Id>,
+  verbs: List<Stock>,
+  wants_newcomer: Bool,
+  last_said: Text,
+  rng: Rng,
+  found: Set<Words> = Set(),
+}
+
+// Returns endings that begin with `lead`. The partner says the first word of each, and every other
+// one after it. An ending is empty if the sentence is already whole.
+pub fn propose(
+  sentence: Draft,
+  last_said: Str,
+  lead: [Text],
+  goal: Hope,
+  edit rng: Rng,
+) -> List<Words> {
+  var led = copy sentence
+  for word in lead {
+    led = led.with_word(word) catch _ { return [] }
+  }
+
+  var palette = Palette {
+    focus: focus_of(sentence.stage(), goal, edit rng),
+    verbs: verbs_for(goal),
+    wants_newcomer: goal == :newcomer,
+    last_said,
+    rng: random.new(rng.next()),
+  }
+
+  led.each_reading((reading, scene) => palette.extend(reading, scene, lead))
+  palette.found.keys()
+}
+
+// Returns those whom the hope is about, whoever has its things, and one bystander of each kind.
+fn focus_of(scene: Stage, goal: Hope, edit rng: Rng) -> List<Id> {
+  var focus = List<Id>()
+  if goal is :event(wanted) {
+    for id in wanted.participants() {
+      focus.push_unique(id)
+      if scene.world.holder(id) is some(holder) { focus.push_unique(holder) }
+      if scene.world.spot(id) is some(place) { focus.push_unique(place) }
+    }
+  }
+
+  for kind in Kind.all {
+    bystanders = scene.world.all(kind).filter(id => not focus.has(id))
+    if rng.choice(bystanders) is some(id) { focus.push(id) }
+  }
+
+  focus
+}
+
+fn verbs_for(goal: Hope) -> List<Stock> {
+  var verbs: List<Stock> = [:travel, :grab, :give, :greet]
+  if goal is :event(wanted) {
+    match wanted.deed {
+      :drop(_) => verbs.push(:drop)
+      :destroy(_, :eat) => verbs.push(:eat)
+      :destroy(_, :slay) => verbs.push(:slay)
+      :destroy(_, :wreck) => verbs.push(:wreck)
+      :marry(_) => verbs.push(:marry)
+      else => {}
+    }
+  }
+
+  verbs + [:emote]
+}
+
+// Each offer fills a slot that has to be filled, and none of the partner's verbs opens another
+// clause, so this only goes a few levels deep.
+fn Palette.extend(edit self, reading: Reading, scene: Stage, words: [Text]) {
+  need = reading.need() else {
+    @found.add(copy words)
+    return
+  }
+
+  for offer in @offers(need, reading, scene, words) {
+    var readings: List<Reading> = [reading]
+    for word in offer {
+      readings = readings.flat_map(each => each.advance(scene.look_up(word)))
+    }
+
+    filled = readings.filter(each => each.need() is not (:noun(_, _) | :head(_, _)))
+    if filled.min_by(each => each.strain) is some(next) { @extend(next, scene, words + offer) }
+  }
+}
+
+fn Palette.offers(
+  edit self,
+  need: Slot,
+  reading: Reading,
+  scene: Stage,
+  words: [Text],
+) -> List<Words> {
+  previous = unicode.lower(words.last() else @last_said)
+  match need {
+    :phrase(:description) | :phrase(:time) => [description(reading, previous, edit @rng)]
+    :phrase(role) => @phrases(role, reading, scene, is_own_turn: words.size % 2 == 0)
+    :noun(role, :plural) => [[plural(kind_for(role, reading))]]
+    :noun(:time, _) => [[pick("day night morning", edit @rng)]]
+    :noun(:description, _) => [agreeing(previous, description_noun(reading, edit @rng))]
+    :noun(role, _) => @nouns(role, reading, scene, previous)
+    :head(_, _) => []  // Making "the cake" into "the cake shop" would be dodging the player's word.
+    :verb(:ongoing) => [[pick("waiting dreaming singing", edit @rng)]]
+    :verb(tense) => @verb_offers(tense, reading)
+    :quality => [[pick(moods, edit @rng)]]
+    :name => spare_names.words().map(name => [name])
+    :existed => [["was"]]
+    :to | :toward => [["to"]]
+    :from => [["from"]]
+    :within => [["in"]]
+    :opening | :adverbs | :particle | :more(_) | :more_qualities | :tail => {
+      panic("an optional slot is never needed")
+    }
+  }
+}
+
+fn Palette.verb_offers(edit self, tense: Tense, reading: Reading) -> List<Words> {
+  is_inanimate = reading.clause.phrases.last() is some(subject)
+    and not subject.noun.is_guess
+    and subject.form is :definite | :indefinite | :plural | :bare
+    and subject.noun.kind != :person
+  stocks: List<Stock> = if is_inanimate { [:inanimate] } else { @verbs }
+  var offers = List<Words>()
+  for stock in stocks {
+    offers.push([pick(if tense == :past { stock.past } else { stock.stem }, edit @rng)])
+  }
+
+  offers
+}
+
+fn kind_for(role: Role, reading: Reading) -> Kind {
+  meaning.likely_kind(role, reading.clause.action)
+}
+
+// Returns those in focus who suit the role.
+fn Palette.candidates(self, role: Role, reading: Reading, scene: Stage) -> List<Id> {
+  facts = scene.world
+  kind = kind_for(role, reading)
+
+  // The only way to name somewhere on the road is by who or what is there.
+  var ids =
+    @focus.filter(id => facts.kind(id) == kind or (role == :goal and facts.spot(id) is none))
+
+  // A thing can only be taken from where it is.
+  if role is :source | :setting {
+    for phrase in reading.clause.phrases {
+      named = if phrase.text == "it" {
+        scene.antecedents("it", []).first()
+      } else {
+        scene.find(phrase.text)
+      }
+
+      id = named else continue
+      if facts.kind(id) != :thing { continue }
+      holder = if role == :source { facts.holder(id) } else { none }
+      if (holder else facts.spot(id)) is some(there) { ids.push_unique(there) }
+    }
+  }
+
+  // Nobody hugs themselves, or gives the key to the key.
+  ids.filter(id => not facts.is_gone(id) and not is_in_clause(id, reading, scene))
+}
+
+fn is_in_clause(id: Id, reading: Reading, scene: Stage) -> Bool {
+  reading.clause.phrases.any(phrase => match phrase.form {
+    :same_subject => scene.subjects.has(id)
+    :last_named => scene.last_named == id
+    :pronoun => scene.antecedents(phrase.text, []).has(id)
+    else => scene.find(phrase.text) == id
+  })
+}
+
+// Where there's a choice, the word that says who is meant falls on the partner's turn.
+fn Palette.phrases(
+  edit self,
+  role: Role,
+  reading: Reading,
+  scene: Stage,
+  is_own_turn: Bool,
+) -> List<Words> {
+  var offers = List<Words>()
+  for id in @candidates(role, reading, scene) {
+    member = scene.member(id)
+    if member.name is some(name) and (is_own_turn or member.noun is none) {
+      offers.push([capitalized(name)])
+    } else if is_own_turn
+        and role == :object
+        and scene.was_just_named(id)
+        and scene.world.kind(id) == :thing {
+      offers.push(["it"])
+    } else if member.noun is some(noun) {
+      offers.push(if scene.find(noun) == id { ["the", noun] } else { [scene.label(id)] })
+    }
+  }
+
+  if role != :subject or @wants_newcomer or offers.is_empty() {
+    noun = @new_noun(role, reading, scene)
+    offers.push([if starts_with_vowel(noun) { "an" } else { "a" }, noun])
+  }
+
+  offers
+}
+
+fn Palette.nouns(
+  edit self,
+  role: Role,
+  reading: Reading,
+  scene: Stage,
+  previous: Str,
+) -> List<Words> {
+  var offers = List<Words>()
+
+  // After "a", the player expects something new.
+  if previous is not ("a" | "an" | "another") or @rng.chance(0.5) {
+    for id in @candidates(role, reading, scene) {
+      if scene.member(id).noun is some(noun) { offers.push(agreeing(previous, noun)) }
+    }
+  }
+
+  noun = @new_noun(role, reading, scene)
+  offers.push(agreeing(previous, noun))
+  if previous is "a" | "the" {
+    offers.push([pick("tiny rusty suspicious purple famous", edit @rng), noun])
+  }
+
+  offers
+}
+
+// Returns a noun that the story hasn't used, for as long as the vocabulary has one.
+fn Palette.new_noun(edit self, role: Role, reading: Reading, scene: Stage) -> Text {
+  (favorites, others) = match kind_for(role, reading) {
+    :person => (strangers, vocabulary.folk)
+    :place => (haunts, vocabulary.places)
+    :thing if reading.clause.verb is "drank" | "drink" | "gulped" => (drinks, snacks)
+    :thing if reading.clause.action == :eat => (snacks, vocabulary.foods)
+    :thing => (trinkets, vocabulary.objects)
+  }
+
+  for list in [favorites, others] {
+    var nouns = list.words().list()
+    @rng.shuffle(edit nouns)
+    if nouns.first_where(noun => scene.find(noun) is none) is some(noun) { return noun }
+  }
+
+  // "A pear" is a new one if the last is gone, and otherwise is that one.
+  pick(favorites, edit @rng)
+}
+
+fn starts_with_vowel(word: Str) -> Bool { word.get(0) is 'a' | 'e' | 'i' | 'o' | 'u' }
+
+// An article that's been said can't change, so an adjective goes between it and a noun that doesn't
+// suit it.
+fn agreeing(previous: Str, noun: Str) -> Words {
+  match (previous, starts_with_vowel(noun)) {
+    ("a", true) => ["little", noun]
+    ("an", false) => ["old", noun]
+    else => [noun]
+  }
+}
+
+table plural(kind: Kind) -> Text {
+  :person => "goats"
+  :thing  => "apples"
+  :place  => "hills"
+}
+
+fn description(reading: Reading, previous: Str, edit rng: Rng) -> Words {
+  match previous {
+    "upon" => ["a", "time"]
+    "of" => [pick("gold cheese magic sorrow", edit rng)]
+    else => ["a", description_noun(reading, edit rng)]
+  }
+}
+
+fn description_noun(reading: Reading, edit rng: Rng) -> Text {
+  if reading.clause.verb == "" {
+    return if reading.clause.phrases.is_empty() { "time" } else { "hero" }
+  }
+
+  pick(if reading.clause.action == :be { "thief poet hero" } else { "secret song" }, edit rng)
+}
