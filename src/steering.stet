@@ -1,0 +1,118 @@
+// Chooses which ending to steer toward.
+import random { Rng }
+import unicode
+import ./draft { Draft, Refusal, Sentence }
+import ./endings { Words }
+import ./hope { Hope }
+import ./lexicon
+import ./meaning { Outcome }
+import ./opening { pick }
+import ./world { World }
+
+// The rest of a sentence, and what the whole would bring about.
+pub data Ending { words: Words, sentence: Sentence }
+
+// Lower is better, and each field matters more than all of those below it.
+data Cost {
+  skipped: Int,  // steps that the sentence would jump over
+  strain: Int,
+  loses_hope: Bool,
+  distance: Int,
+  harm: Int,  // deaths, breakages and weddings that the plot didn't call for, and idle events
+  style: Int,
+}
+
+Cost is Ordered
+
+// `said` is the sentence so far. `expected` is what's left of the last ending that was chosen, if
+// the player has kept to it. This fails if no ending is possible.
+pub fn best_ending(
+  sentence: Draft,
+  said: [Text],
+  goal: Hope,
+  expected: Words?,
+  edit rng: Rng,
+) -> Ending {
+  var proposals = List<Words>()
+  if expected is some(words) { proposals.push(words) }
+  for lead in leads(said, edit rng) {
+    proposals.append(endings.propose(sentence, said.last() else "", lead, goal, edit rng))
+  }
+
+  before = sentence.stage().world
+  distance_now = goal.distance(before, Outcome { stage: sentence.stage() })
+  var best: (Cost, Ending)? = none, refusal = Refusal.ungrammatical
+  var whims = Map<Text, Int>()
+  for words in proposals {
+    finished = sentence.finish(words) catch reason {
+      // The last proposal of the first reading is the most harmless, so it shows the real trouble.
+      if reason is :impossible(_) { refusal = reason }
+      continue
+    }
+
+    distance = goal.distance(before, finished.outcome)
+    is_progress = distance is some(after) and distance_now is some(now) and after < now
+
+    // One whim for each first word, so that a word with many endings isn't favored.
+    whim = whims.get_or_insert_by(words.first() else "", () => rng.below(40))
+    var style = whim + rng.below(8) + 8 * (finished.outcome.stage.world.size() - before.size())
+    if is_progress { style += 20 * exposure(words) }
+    if words == expected { style -= 40 }
+    cost = Cost {
+      skipped: finished.outcome.skipped.size,
+      strain: finished.strain,
+      loses_hope: distance is none,
+      distance: distance else 0,
+      harm: harm(before, finished.outcome),
+      style,
+    }
+
+    if best is not some((least, _)) or cost < least {
+      best = (cost, Ending { words, sentence: finished })
+    }
+  }
+
+  (best else fail refusal).1
+}
+
+const fairy_tale: List<Text> = ["once", "upon", "a", "time"]
+const short_sentence = 6
+
+// Returns the words that the partner might put in before it gets to the point. Besides adding
+// color, one of them changes who gets to say each word that follows.
+fn leads(said: [Text], edit rng: Rng) -> List<Words> {
+  if said.is_empty() {
+    return [[], [pick("then suddenly meanwhile soon later", edit rng)]]
+  }
+
+  if said.size < fairy_tale.size
+      and said.map(word => unicode.lower(word)) == fairy_tale[..said.size] {
+    return [copy fairy_tale[said.size..]]
+  }
+
+  var found: List<Words> = [[]]
+  if said.size <= short_sentence and not said.has("and") and rng.chance(0.4) { found.push(["and"]) }
+  if not said.any(word => word.ends_with("ly")) and rng.chance(0.3) {
+    found.push([pick("quietly boldly secretly nervously gleefully", edit rng)])
+  }
+
+  found
+}
+
+// Counts the nouns and verbs that the player would have to come up with.
+fn exposure(words: [Text]) -> Int {
+  var count = 0
+  for at in 1..words.size by 2 {
+    word = lexicon.look_up(words[at])
+    if word.noun is not none or not word.verbs.is_empty() { count += 1 }
+  }
+
+  count
+}
+
+fn harm(before: World, outcome: Outcome) -> Int {
+  outcome.idle_count + outcome.events.count(event => match event.deed {
+    :destroy(id, _) | :marry(id) => id < before.size()
+    else => false
+  })
+}
