@@ -43,6 +43,11 @@ pub fn Hope.narrate(self, scene: Stage) -> Text {
   if self is :event(wanted) { scene.narrate(wanted) } else { "someone new turned up" }
 }
 
+pub fn Hope.explain_loss(self, scene: Stage) -> Text {
+  :event(wanted) = self else panic("a newcomer is always possible")
+  scene.explain(scene.world.obstacle(wanted) else panic("the hope is still possible"))
+}
+
 // Returns the steps that lead up to the hope, in words.
 pub fn Hope.narrate_plan(self, scene: Stage) -> List<Text> {
   :event(wanted) = self else return []

@@ -1,0 +1,117 @@
+// The partner: it listens, keeps a hope that's still possible, and answers with one word.
+import random { Rng }
+import ./draft { Draft }
+import ./endings { Words }
+import ./hope { Hope }
+import ./stage { Stage, capitalized }
+import ./steering
+import ./story { Word }
+
+// What a finished sentence did. The player is told all of this at once.
+pub data Report { skipped: List<Text>, changes: List<Text>, fulfilled_hope: Text? }
+
+// What the partner keeps to itself until the story is over.
+pub type Thought =
+  | hoped(Text)
+  | planned(List<Text>)
+  | meant(Words)  // the rest of the sentence, of which it spoke the first word
+  | fulfilled
+  | gave_up(reason: Text)
+
+// The partner may end the player's sentence before it speaks, and may end one with its word.
+pub data Reply { before: Report?, word: Word, after: Report? }
+
+pub type Partner {
+  pub readonly sentence: Draft,
+  pub readonly goal: Hope,
+  said: Words = [],
+  expected: Words? = none,   // what's left of the ending that it last chose
+  plan: List<Text>? = none,  // the last one that it noted
+  rng: Rng,
+}
+
+pub fn Partner.new(scene: Stage, take rng: Rng, edit thoughts: List<Thought>) -> Partner {
+  goal = hope.invent(scene, scene.world, edit rng)
+  thoughts.push(:hoped(goal.narrate(scene)))
+  Partner { sentence: Draft.new(scene), goal, rng }
+}
+
+// Adds either side's word to the sentence, and returns it as it's to be written.
+pub fn Partner.hear(edit self, word: Word) -> Word {
+  written = if @said.is_empty() { capitalized_word(word) } else { word }
+  @sentence = @sentence.with_word(written)
+  @said.push(written)
+  @expected = match @expected {
+    some(words) if words.first() is some(next) and next.equals_no_case_ascii(word) =>
+      copy words[1..]
+    else => none
+  }
+
+  written
+}
+
+fn capitalized_word(word: Word) -> Word {
+  Word.of(capitalized(word)) else panic("a letter's capital is a letter")
+}
+
+pub fn Partner.end_sentence(edit self, edit thoughts: List<Thought>) -> Report {
+  before = @sentence.stage()
+  outcome = @sentence.close().outcome
+  after = outcome.stage
+  old_facts = Set.of(before.facts())
+  came_true = @goal.came_true(before.world, outcome)
+  report = Report {
+    skipped: outcome.skipped.map(step => after.narrate(step)),
+    changes: after.facts().filter(fact => not old_facts.has(fact)),
+    fulfilled_hope: if came_true { @goal.narrate(after) } else { none },
+  }
+
+  if came_true or not @goal.is_possible(after.world) {
+    thoughts.push(if came_true { :fulfilled } else { :gave_up(@goal.explain_loss(after)) })
+    @hope_anew(after, after, edit thoughts)
+  }
+
+  @sentence = Draft.new(after)
+  @said = []
+  @expected = none
+  report
+}
+
+fn Partner.hope_anew(edit self, now: Stage, soon: Stage, edit thoughts: List<Thought>) {
+  @goal = hope.invent(now, soon.world, edit @rng)
+  @plan = none
+  thoughts.push(:hoped(@goal.narrate(now)))
+}
+
+// Fails if the words so far leave no possible sentence.
+pub fn Partner.reply(edit self, edit thoughts: List<Thought>) -> Reply {
+  var before: Report? = none, ending = @choose_ending(edit thoughts)
+  if ending.is_empty() {
+    before = @end_sentence(edit thoughts)
+    ending = @choose_ending(edit thoughts) catch _ { panic("a newcomer can always do something") }
+  }
+
+  plan = @goal.narrate_plan(@sentence.stage())
+  if plan != @plan { thoughts.push(:planned(plan)) }
+  @plan = plan
+  thoughts.push(:meant(ending))
+
+  @expected = ending
+  word = @hear(ending[0]) catch _ { panic("the ending was tried, and is grammatical") }
+  if ending.size > 1 { return Reply { before, word, after: none } }
+  after = @end_sentence(edit thoughts) catch _ { panic("the ending was tried, and is possible") }
+  Reply { before, word, after }
+}
+
+// If the player's words have already doomed the hope, it's given up now, and not at the full stop.
+fn Partner.choose_ending(edit self, edit thoughts: List<Thought>) -> Words {
+  ending = steering.best_ending(@sentence, @said, @goal, @expected, edit @rng)
+  now = @sentence.stage()
+  outcome = ending.sentence.outcome
+  if not @goal.came_true(now.world, outcome) and not @goal.is_possible(outcome.stage.world) {
+    thoughts.push(:gave_up(@goal.explain_loss(outcome.stage)))
+    @hope_anew(now, outcome.stage, edit thoughts)
+  }
+
+  ending.words
+}
