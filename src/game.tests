@@ -1,0 +1,81 @@
+import random { Rng }
+import ./opening { pick }
+
+// These are a player's words, with plenty that kill, marry and confuse.
+const player_words = """
+  the the the a an his her it him she they and and but to to from with in of who that there then
+  slowly not away was went ran took stole gave gave ate ate killed burned married died left dropped
+  kissed wanted said could laughed fox queen king cake key sword cave castle well apples wombat Bob
+  galumphed golden dead named himself nobody night two
+  """
+
+fn random_word(session: Game, edit rng: Rng) -> Word {
+  scene = session.improviser.sentence.stage()
+  if rng.chance(0.75) { return pick(player_words, edit rng) }
+  member = scene.member(rng.below(scene.world.size()))
+  member.name else member.noun else panic("a member has a name or a noun")
+}
+
+fn last_ending(session: Game) -> List<Text> {
+  note = session.diary.last_where(note => note.thought is :meant(_)) else panic("no turn yet")
+  :meant(ending) = note.thought else panic("not an ending")
+  ending
+}
+
+test "the rules hold against a wild player" (seed: u32) {
+  set_time_limit(120s)
+  var session = Game.new(seed), rng = random.new(seed)
+  for _ in 0..80 {
+    before = copy session
+    word = random_word(session, edit rng)
+    exchange = session.play(word, if rng.chance(0.15) { :period } else { none }) catch _ {
+      expect session.tale.text() == before.tale.text() and session.diary == before.diary
+      continue
+    }
+
+    // One word each, and the earlier ones stand.
+    count = before.tale.words.size
+    expect session.tale.words.size == count + 2 and session.tale.words[..count] == before.tale.words
+    expect session.tale.words[count].equals_no_case_ascii(word)
+    expect session.tale.words[count + 1] == exchange.reply.word
+
+    // The diary has what was really meant, and that can still be said.
+    ending = last_ending(session)
+    expect ending[0].equals_no_case_ascii(exchange.reply.word)
+    expect session.tale.is_mid_sentence() == (ending.size > 1)
+    if ending.size > 1 {
+      expect session.improviser.sentence.finish(ending[1..]) succeeds
+      var obliging = copy session
+      expect obliging.play(ending[1], none) succeeds
+    }
+
+    was = before.improviser.sentence.stage().world
+    now = session.improviser.sentence.stage().world
+    for id in 0..was.size() { expect now.is_gone(id) or not was.is_gone(id) }
+    if session.improviser.goal is :event(wanted) {
+      expect wanted.participants().all(id => not now.is_gone(id))
+    }
+  }
+}
+
+test "a player who reads the partner's mind soon makes its hope come true" (seed: u32) {
+  set_time_limit(120s)
+  var session = Game.new(seed)
+  _ = session.play("then", none)
+  for _ in 0..20 {
+    ending = last_ending(session)
+    exchange = session.play(ending.get(1) else "then", none)
+    reports = [exchange.reply.before, exchange.reply.after].filter_map(report => report)
+    expect reports.all(report => report.skipped.is_empty())
+    if reports.any(report => report.fulfilled_hope is not none) { return }
+  }
+
+  panic("the plot never came off: {session.tale.text()}")
+}
+
+test "a sentence can't be stopped before it's whole" {
+  var session = Game.new(1)
+  expect session.stop(:period) fails :unfinished
+  expect session.play("the", :period) fails :unfinished
+  expect session.tale.words.is_empty()
+}
