@@ -1,6 +1,6 @@
 // A sentence in progress: all of its readings, each with what its finished clauses would bring
 // about.
-import ./grammar { Reading }
+import ./grammar { Reading, Slot }
 import ./meaning { Objection, Outcome }
 import ./stage { Stage }
 
@@ -22,6 +22,9 @@ pub fn Draft.new(scene: Stage) -> Draft {
 
 // Returns the stage as it was before this sentence.
 pub fn Draft.stage(self) -> read Stage { @start.value }
+
+// Returns what the least strained reading needs next, or none if it's whole.
+pub fn Draft.need(self) -> Slot? { @branches[0].reading.need() }
 
 // Visits each reading, with the stage that its last clause starts from.
 pub fn Draft.each_reading(self, visit: fn(Reading, Stage)) {
