@@ -3,6 +3,7 @@
 // Reads the player's lines, and prints the answers. Only this module uses ports.
 import cli
 import io
+import ./afterword
 import ./dialog
 import ./game { Game }
 
@@ -32,5 +33,6 @@ fn main() -> u8 {
     print(dialog.answer(edit session, typed))
   }
 
+  print(afterword.lines(session) + ["", "For this opening again, use --seed {seed}."])
   0
 }

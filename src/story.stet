@@ -30,7 +30,7 @@ pub fn Story.punctuate(edit self, mark: Mark) {
   @marks[@words.size - 1] = mark
 }
 
-fn Story.is_sentence_start(self, at: Int) -> Bool {
+pub fn Story.is_sentence_start(self, at: Int) -> Bool {
   at == 0 or (@marks.get(at - 1) is some(mark) and mark.ends_sentence)
 }
 
