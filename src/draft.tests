@@ -10,6 +10,7 @@ test "only the end of a sentence changes the stage" {
 
 test "a sentence has to be grammatical, whole and possible" {
   expect draft_of("Rufus the the") fails :ungrammatical
+  expect draft_of("Rufus kissed a Mab") fails :ungrammatical
   expect draft_of("Rufus took the").close() fails :unfinished
   expect draft_of("Rufus died and laughed").close() fails :impossible("Rufus is gone for good")
 }

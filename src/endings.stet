@@ -139,11 +139,11 @@ fn Palette.offers(
 ) -> List<Words> {
   previous = unicode.lower(words.last() else @last_said)
   match need {
-    :phrase(:description) | :phrase(:time) => [description(reading, previous, edit @rng)]
+    :phrase(:description) | :phrase(:time) => [description(reading, scene, previous, edit @rng)]
     :phrase(role) => @phrases(role, reading, scene, is_own_turn: words.size % 2 == 0)
     :noun(role, :plural) => [[plural(kind_for(role, reading))]]
     :noun(:time, _) => [[pick("day night morning", edit @rng)]]
-    :noun(:description, _) => [agreeing(previous, description_noun(reading, edit @rng))]
+    :noun(:description, _) => [agreeing(previous, description_noun(reading, scene, edit @rng))]
     :noun(role, _) => @nouns(role, reading, scene, previous)
     :head(_, _) => []  // Making "the cake" into "the cake shop" would be dodging the player's word.
     :verb(:ongoing) => [[pick("waiting dreaming singing", edit @rng)]]
@@ -154,7 +154,7 @@ fn Palette.offers(
     :to | :toward => [["to"]]
     :from => [["from"]]
     :within => [["in"]]
-    :opening | :adverbs | :particle | :more(_) | :more_qualities | :tail => {
+    :connective | :opening | :adverbs | :particle | :more(_) | :more_qualities | :tail => {
       panic("an optional slot is never needed")
     }
   }
@@ -241,7 +241,9 @@ fn Palette.phrases(
 
   if role != :subject or @wants_newcomer or offers.is_empty() {
     noun = @new_noun(role, reading, scene)
-    offers.push([if starts_with_vowel(noun) { "an" } else { "a" }, noun])
+
+    // "An" would leave the player with few words to choose from.
+    offers.push(["a"] + agreeing("a", noun))
   }
 
   offers
@@ -310,17 +312,21 @@ table plural(kind: Kind) -> Text {
   :place  => "hills"
 }
 
-fn description(reading: Reading, previous: Str, edit rng: Rng) -> Words {
+fn description(reading: Reading, scene: Stage, previous: Str, edit rng: Rng) -> Words {
   match previous {
     "upon" => ["a", "time"]
     "of" => [pick("gold cheese magic sorrow", edit rng)]
-    else => ["a", description_noun(reading, edit rng)]
+    else => ["a", description_noun(reading, scene, edit rng)]
   }
 }
 
-fn description_noun(reading: Reading, edit rng: Rng) -> Text {
+fn description_noun(reading: Reading, scene: Stage, edit rng: Rng) -> Text {
   if reading.clause.verb == "" {
-    return if reading.clause.phrases.is_empty() { "time" } else { "hero" }
+    subject = reading.clause.phrases.last() else return pick("storm feast nap", edit rng)
+
+    // As in "Rufus the fox".
+    id = scene.find(subject.text) else return "hero"
+    return scene.member(id).noun else "hero"
   }
 
   pick(if reading.clause.action == :be { "thief poet hero" } else { "secret song" }, edit rng)

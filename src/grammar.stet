@@ -56,7 +56,8 @@ pub type Slot =
   | from
   | toward
   | within
-  | opening  // This one and those below are optional.
+  | connective  // This one and those below are optional.
+  | opening
   | adverbs
   | particle
   | more(Role)  // what can follow a noun
@@ -64,7 +65,7 @@ pub type Slot =
   | tail
 
 fn Slot.is_optional(self) -> Bool {
-  self is :opening | :adverbs | :particle | :more(_) | :more_qualities | :tail
+  self is :connective | :opening | :adverbs | :particle | :more(_) | :more_qualities | :tail
 }
 
 // `expected` has the next slot last. `strain` counts how far-fetched the reading is.
@@ -77,7 +78,9 @@ pub type Reading {
 
 const clause_slots: List<Slot> = [:opening, :phrase(:subject), :adverbs, :verb(:past)]
 
-pub fn Reading.new() -> Reading { Reading { expected: clause_slots.reversed() } }
+pub fn Reading.new() -> Reading {
+  Reading { expected: clause_slots.reversed() + [:connective] }
+}
 
 // Returns the next slot that has to be filled, or none if the sentence could end here.
 pub fn Reading.need(self) -> Slot? { @expected.last_where(slot => not slot.is_optional()) }
@@ -105,7 +108,7 @@ fn Reading.fill(self, slot: Slot, word: Word, edit next: List<Reading>) {
   match slot {
     :phrase(role) => @start_phrase(role, word, edit next)
     :noun(role, form) => @continue_phrase(role, form, word, edit next)
-    :head(role, form) => if word.is_listed and word.noun?.kind is not none {
+    :head(role, form) => if word.noun?.kind is some(:thing | :place) {
       @end_phrase(role, form, word, edit next)
     }
     :verb(tense) => @fill_verb(tense, word, edit next)
@@ -116,6 +119,7 @@ fn Reading.fill(self, slot: Slot, word: Word, edit next: List<Reading>) {
     :from => if word.text == "from" { next.push(self) }
     :toward => if word.can_be(:toward) { next.push(self) }
     :within => if word.can_be(:within) { next.push(self) }
+    :connective => if word.can_be(:conjunction) { next.push(self) }
     :opening => @fill_opening(word, edit next)
     :adverbs => @fill_adverbs(word, edit next)
     :particle => if word.can_be(:particle) { next.push(@then([], strain: 1)) }
@@ -129,9 +133,9 @@ fn Reading.fill(self, slot: Slot, word: Word, edit next: List<Reading>) {
 }
 
 fn Reading.fill_opening(self, word: Word, edit next: List<Reading>) {
-  if word.can_be(:adverb) or word.can_be(:conjunction) { next.push(@then([:opening])) }
+  if word.can_be(:adverb) { next.push(@then([:opening])) }
   if word.can_be(:within) { next.push(@then([:phrase(:setting), :opening])) }
-  if word.can_be(:preposition) { next.push(@then([:phrase(:description), :opening])) }
+  if word.can_be(:opening_preposition) { next.push(@then([:phrase(:description), :opening])) }
 
   if word.text == "there" {
     next.push(Reading { ..self, expected: [] }.then([:existed, :phrase(:subject), :tail]))
@@ -169,6 +173,7 @@ fn Reading.start_phrase(self, role: Role, word: Word, edit next: List<Reading>) 
 }
 
 fn Reading.continue_phrase(self, role: Role, form: Form, word: Word, edit next: List<Reading>) {
+  if word.is_name { return }
   if role != :time or word.can_be(:time) { @end_phrase(role, form, word, edit next) }
   if word.can_be(:possessive) or word.can_be(:intensifier) {
     next.push(@then([:noun(role, form)]))
@@ -176,7 +181,7 @@ fn Reading.continue_phrase(self, role: Role, form: Form, word: Word, edit next: 
     next.push(@then([:noun(role, form)], strain))
   }
 
-  if word.noun?.kind is not none and role != :time {
+  if word.noun?.kind == :thing and role != :time {
     next.push(@then([:head(role, form)], strain: 2))
   }
 }
@@ -251,11 +256,8 @@ fn frames(action: Action) -> List<Frame> {
     :travel => [Frame { slots: goal }, Frame { slots: source + goal, is_terse: true }, terse]
     :reach => [Frame { slots: [:phrase(:goal)] }, terse]
     :leave => [nothing, Frame { slots: object }, Frame { slots: source }, Frame { slots: goal }]
-    :grab => [
-      Frame { slots: object },
-      Frame { slots: object + source },
-      Frame { slots: object + [:to, :phrase(:goal)] },
-    ]
+    :grab => [Frame { slots: object }, Frame { slots: object + source }]
+    :carry => [Frame { slots: object + [:adverbs, :to, :phrase(:goal)] }]
     :give => [
       Frame { slots: object + [:adverbs, :to, :phrase(:receiver)] },
       Frame { slots: [:phrase(:receiver), :phrase(:object)] },
@@ -327,7 +329,13 @@ fn Reading.fill_tail(self, word: Word, edit next: List<Reading>) {
 
   if word.can_be(:within) { next.push(@then([:phrase(:setting), :tail])) }
   if word.text == "with" { next.push(@then([:phrase(:instrument), :tail])) }
-  if word.can_be(:preposition) { next.push(@then([:phrase(:aside), :tail], strain: 2)) }
+
+  // One can sing to someone, but not eat to them.
+  suits_verb =
+    word.text != "to" or @clause.action is :emote | :say | :ponder | :handle | :be | :drop
+  if word.can_be(:preposition) and suits_verb {
+    next.push(@then([:phrase(:aside), :tail], strain: 2))
+  }
 }
 
 fn Reading.link_clause(self, word: Word, edit next: List<Reading>) {

@@ -54,6 +54,11 @@ test "what isn't grammatical has no reading" {
   expect readings_of(text).is_empty()
 }
 
+test "words aren't strung together just because each is known" {
+  text = each("the queen tower", "then and", "to the cave", "the slowly", "Mab ate it to her")
+  expect readings_of(text).is_empty()
+}
+
 test "an unfinished sentence isn't whole" {
   expect outline(each("", "the fox", "Mab took", "Mab went to the", "Mab was very"))
     == "no sentence"

@@ -17,27 +17,28 @@ pub data Noun {
 
 pub data Verb { action: Action, tense: Tense }
 
-pub table Class     | words: Str {
-  adjective         | vocabulary.adjectives
-  fate              | vocabulary.fates
-  intensifier       | vocabulary.intensifiers
-  adverb            | vocabulary.adverbs
-  particle          | vocabulary.particles
-  negation          | vocabulary.negations
-  new_determiner    | vocabulary.new_determiners
-  determiner        | vocabulary.determiners
-  plural_determiner | vocabulary.plural_determiners
-  time              | vocabulary.times
-  subject_pronoun   | vocabulary.subject_pronouns
-  object_pronoun    | vocabulary.object_pronouns
-  toward            | vocabulary.toward
-  within            | vocabulary.within
-  preposition       | vocabulary.prepositions
-  conjunction       | vocabulary.conjunctions
-  subordinator      | vocabulary.subordinators
-  keyword           | "with who which named called"
-  unsupported       | vocabulary.unsupported
-  possessive        | ""
+pub table Class       | words: Str {
+  adjective           | vocabulary.adjectives
+  fate                | vocabulary.fates
+  intensifier         | vocabulary.intensifiers
+  adverb              | vocabulary.adverbs
+  particle            | vocabulary.particles
+  negation            | vocabulary.negations
+  new_determiner      | vocabulary.new_determiners
+  determiner          | vocabulary.determiners
+  plural_determiner   | vocabulary.plural_determiners
+  time                | vocabulary.times
+  subject_pronoun     | vocabulary.subject_pronouns
+  object_pronoun      | vocabulary.object_pronouns
+  toward              | vocabulary.toward
+  within              | vocabulary.within
+  preposition         | vocabulary.prepositions
+  opening_preposition | vocabulary.opening_prepositions
+  conjunction         | vocabulary.conjunctions
+  subordinator        | vocabulary.subordinators
+  keyword             | "with who which named called"
+  unsupported         | vocabulary.unsupported
+  possessive          | ""
 }
 
 // `text` is in lower case. `is_listed` is false if the senses are guesses.
@@ -45,6 +46,7 @@ pub data Word {
   text: Text,
   is_listed: Bool = true,
   is_capitalized: Bool = false,
+  is_name: Bool = false,
   classes: List<Class> = [],
   noun: Noun? = none,
   verbs: List<Verb> = [],

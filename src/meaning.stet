@@ -234,7 +234,7 @@ fn shared_deed(scene: Stage, action: Action, parts: Parts) -> Deed? {
     :leave => if parts.first(:goal) is some(goal) { :go(goal) } else { :leave }
     :perish => :perish
     :ponder | :intend | :emote | :say | :be | :might => :linger
-    :grab | :give | :drop | :eat | :slay | :wreck | :marry | :greet | :handle => none
+    :grab | :carry | :give | :drop | :eat | :slay | :wreck | :marry | :greet | :handle => none
   }
 }
 
@@ -249,7 +249,7 @@ fn deed_to(scene: Stage, action: Action, parts: Parts, meeting: Event) -> Event 
     :marry => :marry(object)
     :drop | :leave if kind == :thing => :drop(object)
     :drop => :linger  // One can lose or bury someone who is far away or dead.
-    :grab if kind == :thing => {
+    :grab | :carry if kind == :thing => {
       for source in parts.all(:source) { check_is_at(scene, object, source) }
       if meeting.place is some(place) { check_is_at(scene, object, place) }
       :pick_up(object)

@@ -52,8 +52,9 @@ pub fn Stage.find(self, text: Str) -> Id? {
 // Once a guessed word names someone, it can't be anything else.
 pub fn Stage.look_up(self, spelling: Str) -> Word {
   word = lexicon.look_up(spelling)
-  if word.is_listed or @find(word.text) is none { return word }
-  Word { ..word, classes: [], verbs: [] }
+  if word.is_listed { return word }
+  id = @find(word.text) else return word
+  Word { ..word, classes: [], verbs: [], is_name: @member(id).name == word.text }
 }
 
 // Returns the latest to be mentioned whom the pronoun fits, or none if there's nobody.

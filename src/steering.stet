@@ -57,6 +57,7 @@ pub fn best_ending(
     whim = whims.get_or_insert_by(words.first() else "", () => rng.below(40))
     var style = whim + rng.below(8) + 8 * (finished.outcome.stage.world.size() - before.size())
     if is_progress { style += 20 * exposure(words) }
+    if words.size == 1 and said.size <= 2 { style += 15 }  // "Mab sneezed" gives little to go on.
     if words == expected { style -= 40 }
     cost = Cost {
       skipped: finished.outcome.skipped.size,

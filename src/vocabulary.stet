@@ -6,6 +6,7 @@ pub type Action =
   | reach
   | leave
   | grab
+  | carry
   | give
   | drop
   | eat
@@ -36,6 +37,7 @@ pub table verbs(action: Action) -> Str {
     get:got have:had hold:held pick wear:wore fetch make:made bake cook build:built carry lift
     drag:dragged discover borrow keep:kept pocket collect draw:drew pull lead:led receive own
     """
+  :carry  => "take:took carry drag:dragged lead:led pull fetch"
   :give   => "give:gave hand offer sell:sold lend:lent bring:brought send:sent pass return feed:fed"
   :drop   => "drop:dropped hide:hid lose:lost bury put:put throw:threw toss place fling:flung plant"
   :eat    => "eat:ate devour swallow gobble drink:drank munch gulp"
@@ -171,10 +173,13 @@ pub const adverbs = """
   then suddenly soon later now again also just still always often sometimes once twice finally
   meanwhile however instead anyway yesterday today tomorrow tonight forever together alone too
   first next afterward afterwards already even only perhaps maybe somehow somewhere everywhere here
-  there fast hard well aloud sadly slyly oddly shyly alas yes thus ever
+  fast hard well aloud alas yes thus ever sadly slyly oddly shyly slowly quickly quietly loudly
+  happily angrily gently boldly secretly nervously gleefully carefully eventually immediately
   """
 
-pub const particles = "up down out off back away around over on in along home inside outside past"
+pub const particles =
+  "up down out off back away around over on in along home inside outside past there"
+
 pub const negations = "not never almost nearly"
 pub const new_determiners = "a an another"
 
@@ -194,6 +199,7 @@ pub const prepositions = """
   over through across past upon outside toward towards as
   """
 
+pub const opening_prepositions = "upon after before during despite without"
 pub const conjunctions = "and but so then yet"
 pub const subordinators = "because while when until after before as although since where"
 

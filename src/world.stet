@@ -108,9 +108,9 @@ pub fn World.obstacle(self, event: Event) -> Obstacle? {
 fn World.deed_obstacle(self, actor: Id, deed: Deed) -> Obstacle? {
   match deed {
     :leave | :perish | :linger => none
+    :go(to) | :give(_, to) | :marry(to) if to == actor => :oneself(actor)
     :go(id) | :meet(id) | :destroy(id, _) => @unfit(id, none)
     :pick_up(thing) | :drop(thing) => @unfit(thing, :thing)
-    :give(_, to) | :marry(to) if to == actor => :oneself(actor)
     :give(thing, to) => @unfit(thing, :thing) else @unfit(to, :person)
     :marry(other) => @unfit(other, :person) else @taken(actor) else @taken(other)
   }
