@@ -69,7 +69,10 @@ pub fn invent(scene: Stage, soon: World, edit rng: Rng) -> Hope {
     wanted = sketch(scene, edit rng) else continue
     if scene.world.obstacle(wanted) is not none { continue }
     steps = soon.plan(wanted) else continue
-    misfit = (steps.size - ideal_steps).abs()
+
+    // A hero with a name is easier to steer, since one word is enough to say who acts.
+    is_nameless = scene.member(wanted.actor).name is none
+    misfit = (steps.size - ideal_steps).abs() + (if is_nameless { 1 } else { 0 })
     if least_misfit is not some(least) or misfit < least {
       best = :event(wanted)
       least_misfit = misfit

@@ -97,6 +97,8 @@ pub fn Partner.reply(edit self, edit thoughts: List<Thought>) -> Reply {
   thoughts.push(:meant(ending))
 
   @expected = ending
+
+  // allow(slow-guard): this looks at one word on each turn.
   word = @hear(ending[0]) catch _ { panic("the ending was tried, and is grammatical") }
   if ending.size > 1 { return Reply { before, word, after: none } }
   after = @end_sentence(edit thoughts) catch _ { panic("the ending was tried, and is possible") }

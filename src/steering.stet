@@ -15,10 +15,11 @@ pub data Ending { words: Words, sentence: Sentence }
 // Lower is better, and each field matters more than all of those below it.
 data Cost {
   skipped: Int,  // steps that the sentence would jump over
+  idle: Int,     // events such as going where one already is
   strain: Int,
   loses_hope: Bool,
   distance: Int,
-  harm: Int,  // deaths, breakages and weddings that the plot didn't call for, and idle events
+  harm: Int,  // deaths, breakages and weddings among those already in the story
   style: Int,
 }
 
@@ -61,6 +62,7 @@ pub fn best_ending(
     if words == expected { style -= 40 }
     cost = Cost {
       skipped: finished.outcome.skipped.size,
+      idle: finished.outcome.idle_count,
       strain: finished.strain,
       loses_hope: distance is none,
       distance: distance else 0,
@@ -112,7 +114,7 @@ fn exposure(words: [Text]) -> Int {
 }
 
 fn harm(before: World, outcome: Outcome) -> Int {
-  outcome.idle_count + outcome.events.count(event => match event.deed {
+  outcome.events.count(event => match event.deed {
     :destroy(id, _) | :marry(id) => id < before.size()
     else => false
   })

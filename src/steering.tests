@@ -27,6 +27,10 @@ test "it doesn't skip ahead, even to make its hope come true" (seed: u32) {
   expect chosen("Rufus ate the", seed, feast).sentence.outcome.skipped.is_empty()
 }
 
+test "it doesn't send someone to where they already are" (seed: u32) {
+  expect chosen("Rufus ran to the", seed).sentence.outcome.stage.world.spot(rufus) != forest
+}
+
 test "it takes up the player's new word" (seed: u32) {
   expect chosen("The wombat", seed).sentence.outcome.stage.find("wombat") is not none
 }
