@@ -95,6 +95,11 @@ pub fn Draft.close(self) -> Sentence {
   fail refusal
 }
 
+pub fn Draft.can_finish_with(self, words: [Text]) -> Bool {
+  _ = @finish(words) catch _ { return false }
+  true
+}
+
 // Adds the words, and ends the sentence.
 pub fn Draft.finish(self, words: [Text]) -> Sentence {
   var draft = copy self

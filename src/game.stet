@@ -30,6 +30,16 @@ fn notes(position: Size, thoughts: [Thought]) -> List<Note> {
 // Takes the player's turn, and then the partner's. A word is only accepted once the partner has an
 // answer to it, so a word that's refused changes nothing.
 pub fn Game.play(edit self, word: Word, mark: Mark?) -> Exchange {
+  // Each side adds one word, after all of the earlier ones.
+  claim if succeeds {
+    @tale.words.size == old @tale.words.size + 2
+      and @tale.words[..old @tale.words.size] == old @tale.words
+      and @tale.words.last() == result.reply.word
+  }
+
+  claim if succeeds { @improviser.has_way_out() }
+  claim if fails { identical(self, old self) }
+
   var improviser = copy @improviser, thoughts = List<Thought>()
   written = improviser.hear(word)
   report: Report? = if mark is some(stop) and stop.ends_sentence {
@@ -53,6 +63,8 @@ pub fn Game.play(edit self, word: Word, mark: Mark?) -> Exchange {
 // Ends the sentence at the partner's word. It's still the player's turn.
 pub fn Game.stop(edit self, mark: Mark) -> Report {
   require mark.ends_sentence
+
+  claim @tale.words == old @tale.words
 
   var improviser = copy @improviser, thoughts = List<Thought>()
   report = improviser.end_sentence(edit thoughts)

@@ -64,6 +64,8 @@ const ideal_steps = 2
 
 // Returns a hope that's possible now, and will still be in the world that `soon` describes.
 pub fn invent(scene: Stage, soon: World, edit rng: Rng) -> Hope {
+  claim result.is_possible(scene.world) and result.is_possible(soon)
+
   var best = Hope.newcomer, least_misfit: Int? = none
   for _ in 0..attempts {
     wanted = sketch(scene, edit rng) else continue

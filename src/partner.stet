@@ -4,8 +4,9 @@ import ./draft { Draft }
 import ./endings { Words }
 import ./hope { Hope }
 import ./stage { Stage, capitalized }
-import ./steering
+import ./steering { Ending }
 import ./story { Word }
+import ./world { World }
 
 // What a finished sentence did. The player is told all of this at once.
 pub data Report { skipped: List<Text>, changes: List<Text>, fulfilled_hope: Text? }
@@ -29,10 +30,16 @@ pub type Partner {
   plan: List<Text>? = none,  // the last one that it noted
   rng: Rng,
 }
+  // It never holds on to a hope that the finished sentences have made impossible.
+  claim @goal.is_possible(@sentence.stage().world)
+
+// Returns true if no sentence is under way, or the partner knows words that would finish it.
+pub fn Partner.has_way_out(self) -> Bool {
+  @said.is_empty() or (@expected is some(words) and @sentence.can_finish_with(words))
+}
 
 pub fn Partner.new(scene: Stage, take rng: Rng, edit thoughts: List<Thought>) -> Partner {
-  goal = hope.invent(scene, scene.world, edit rng)
-  thoughts.push(:hoped(goal.narrate(scene)))
+  goal = hope_anew(scene, scene.world, edit rng, edit thoughts)
   Partner { sentence: Draft.new(scene), goal, rng }
 }
 
@@ -68,7 +75,8 @@ pub fn Partner.end_sentence(edit self, edit thoughts: List<Thought>) -> Report {
 
   if came_true or not @goal.is_possible(after.world) {
     thoughts.push(if came_true { :fulfilled } else { :gave_up(@goal.explain_loss(after)) })
-    @hope_anew(after, after, edit thoughts)
+    @goal = hope_anew(after, after.world, edit @rng, edit thoughts)
+    @plan = none
   }
 
   @sentence = Draft.new(after)
@@ -77,18 +85,22 @@ pub fn Partner.end_sentence(edit self, edit thoughts: List<Thought>) -> Report {
   report
 }
 
-fn Partner.hope_anew(edit self, now: Stage, soon: Stage, edit thoughts: List<Thought>) {
-  @goal = hope.invent(now, soon.world, edit @rng)
-  @plan = none
-  thoughts.push(:hoped(@goal.narrate(now)))
+fn hope_anew(now: Stage, soon: World, edit rng: Rng, edit thoughts: List<Thought>) -> Hope {
+  goal = hope.invent(now, soon, edit rng)
+  thoughts.push(:hoped(goal.narrate(now)))
+  goal
 }
 
 // Fails if the words so far leave no possible sentence.
 pub fn Partner.reply(edit self, edit thoughts: List<Thought>) -> Reply {
-  var before: Report? = none, ending = @choose_ending(edit thoughts)
+  claim if succeeds { @has_way_out() }
+
+  var before: Report? = none, ending = @choose_ending(edit thoughts).words
   if ending.is_empty() {
     before = @end_sentence(edit thoughts)
-    ending = @choose_ending(edit thoughts) catch _ { panic("a newcomer can always do something") }
+    ending = @choose_ending(edit thoughts).words catch _ {
+      panic("a newcomer can always do something")
+    }
   }
 
   plan = @goal.narrate_plan(@sentence.stage())
@@ -100,20 +112,31 @@ pub fn Partner.reply(edit self, edit thoughts: List<Thought>) -> Reply {
 
   // allow(slow-guard): this looks at one word on each turn.
   word = @hear(ending[0]) catch _ { panic("the ending was tried, and is grammatical") }
-  if ending.size > 1 { return Reply { before, word, after: none } }
+  if ending.size > 1 {
+    if not @has_way_out() { panic("the ending was tried, and finishes the sentence") }
+    return Reply { before, word, after: none }
+  }
+
   after = @end_sentence(edit thoughts) catch _ { panic("the ending was tried, and is possible") }
   Reply { before, word, after }
 }
 
 // If the player's words have already doomed the hope, it's given up now, and not at the full stop.
-fn Partner.choose_ending(edit self, edit thoughts: List<Thought>) -> Words {
+fn Partner.choose_ending(edit self, edit thoughts: List<Thought>) -> Ending {
+  // The hope that it steers by survives the very sentence that it has in mind, or comes true in it.
+  claim if succeeds {
+    @goal.is_possible(result.sentence.outcome.stage.world)
+      or @goal.came_true(@sentence.stage().world, result.sentence.outcome)
+  }
+
   ending = steering.best_ending(@sentence, @said, @goal, @expected, edit @rng)
   now = @sentence.stage()
   outcome = ending.sentence.outcome
   if not @goal.came_true(now.world, outcome) and not @goal.is_possible(outcome.stage.world) {
     thoughts.push(:gave_up(@goal.explain_loss(outcome.stage)))
-    @hope_anew(now, outcome.stage, edit thoughts)
+    @goal = hope_anew(now, outcome.stage.world, edit @rng, edit thoughts)
+    @plan = none
   }
 
-  ending.words
+  ending
 }

@@ -34,6 +34,9 @@ pub fn best_ending(
   expected: Words?,
   edit rng: Rng,
 ) -> Ending {
+  // The ending does finish the sentence, and brings about what it says.
+  claim if succeeds { identical(result.sentence, sentence.finish(result.words)) }
+
   var proposals = List<Words>()
   if expected is some(words) { proposals.push(words) }
   for lead in leads(said, edit rng) {

@@ -27,6 +27,17 @@ pub type Obstacle = gone(Id) | not_a(Id, Kind) | oneself(Id) | married(Id)
 data Entity { kind: Kind, spot: Id?, holder: Id?, spouse: Id? = none, is_gone: Bool = false }
 
 pub type World { entities: List<Entity> }
+  // Only a thing is held, and only by a person. Only a place is somewhere to be.
+  claim every id, entity in @entities {
+    (entity.holder is not some(holder)
+        or (entity.kind == :thing and is_a(@entities, holder, :person)))
+      and (entity.spot is not some(spot) or is_a(@entities, spot, :place))
+      and (entity.kind != :place or entity.spot == id)
+  }
+
+spec fn is_a(entities: [Entity], id: Int, kind: Kind) -> Bool {
+  0 <= id < entities.size and entities[id].kind == kind
+}
 
 pub fn World.new() -> World { World { entities: [] } }
 
@@ -97,6 +108,20 @@ pub fn Event.participants(self) -> List<Id> {
 
 // Returns none if the event could still happen, now or after some coming and going.
 pub fn World.obstacle(self, event: Event) -> Obstacle? {
+  // Nobody who is dead, and nothing that's destroyed, takes any part.
+  claim if result is none {
+    not @is_gone(event.actor)
+      and (event.deed.object() is not some(object) or not @is_gone(object))
+      and (event.deed.receiver() is not some(receiver) or not @is_gone(receiver))
+      and (event.place is not some(place) or not @is_gone(place))
+      and (event.tool is not some(tool) or not @is_gone(tool))
+  }
+
+  // Nobody marries twice.
+  claim if result is none and event.deed is :marry(other) {
+    other != event.actor and @spouse(event.actor) is none and @spouse(other) is none
+  }
+
   needs_person =
     event.deed is not (:perish | :linger) or event.place is not none or event.tool is not none
   @unfit(event.actor, if needs_person { :person } else { none })
@@ -171,6 +196,31 @@ pub fn World.is_ready(self, event: Event) -> Bool {
 pub fn World.apply(edit self, event: Event) {
   require @is_ready(event)
 
+  // What's gone stays gone, and nothing else goes unless the event says so.
+  claim @entities.size == old @entities.size
+  claim every id in 0..@entities.size {
+    @is_gone(id)
+      == ((old self).is_gone(id)
+        or (event.deed is :destroy(victim, _) and victim == id)
+        or (event.deed == :perish and event.actor == id))
+  }
+
+  // A thing that's taken, given or dropped ends up with the right person, or with nobody.
+  claim if event.deed is :pick_up(thing) { @holder(thing) == event.actor }
+  claim if event.deed is :give(thing, to) {
+    (old self).holder(thing) == event.actor and @holder(thing) == to
+  }
+
+  claim if event.deed is :drop(thing) { @holder(thing) is none }
+
+  // Nothing else changes hands.
+  claim every id in 0..@entities.size {
+    event.deed.object() == id or @entities[id].holder == old @entities[id].holder
+  }
+
+  // Whoever goes somewhere gets there.
+  claim if event.deed is :go(to) { @spot(event.actor) == (old self).spot(to) }
+
   actor = event.actor
   match event.deed {
     :go(to) => @entities[actor].spot = @spot(to)
@@ -195,21 +245,54 @@ pub fn World.apply(edit self, event: Event) {
 pub fn World.prepare(edit self, event: Event) -> List<Event> {
   require @obstacle(event) is none
 
+  // So an event with no obstacle really can be brought about.
+  claim @is_ready(event)
+
+  // Getting ready kills nobody, and brings nothing back.
+  claim has_same_lives(self, old self)
+
   var steps = List<Event>()
   if @prop(event.deed) is some(thing) { @fetch(event.actor, thing, edit steps) }
   if event.tool is some(tool) { @fetch(event.actor, tool, edit steps) }
+  prove @obstacle(event) is none
+  prove @has_in_hand(event.actor, @prop(event.deed)) and @has_in_hand(event.actor, event.tool)
   if @venue(event) is some(venue) { @travel(event.actor, venue, edit steps) }
+  prove @obstacle(event) is none
+  prove @has_in_hand(event.actor, @prop(event.deed)) and @has_in_hand(event.actor, event.tool)
+  prove @is_beside(event.actor, @venue(event))
   if @counterpart(event.deed) is some(other) { @travel(other, event.actor, edit steps) }
+  prove @obstacle(event) is none
+  prove @has_in_hand(event.actor, @prop(event.deed)) and @has_in_hand(event.actor, event.tool)
+  prove @is_beside(event.actor, @venue(event))
+  prove @is_beside(event.actor, @counterpart(event.deed))
   steps
 }
 
+spec fn has_same_lives(a: World, b: World) -> Bool {
+  a.entities.size == b.entities.size and every id in 0..a.entities.size {
+    a.entities[id].kind == b.entities[id].kind
+      and a.entities[id].is_gone == b.entities[id].is_gone
+      and a.entities[id].spouse == b.entities[id].spouse
+  }
+}
+
 fn World.fetch(edit self, person: Id, thing: Id, edit steps: List<Event>) {
+  claim @holder(thing) == person and has_same_lives(self, old self)
+  claim every id in 0..@entities.size {
+    id == thing or @entities[id].holder == old @entities[id].holder
+  }
+
   if @holder(thing) == person { return }
   @travel(person, thing, edit steps)
   @step(Event { actor: person, deed: :pick_up(thing) }, edit steps)
 }
 
 fn World.travel(edit self, person: Id, to: Id, edit steps: List<Event>) {
+  claim @are_together(person, to) and has_same_lives(self, old self)
+  claim every id in 0..@entities.size { @entities[id].holder == old @entities[id].holder }
+  claim if (old self).are_together(person, to) { identical(self, old self) }
+  claim every id in 0..@entities.size { id == person or @entities[id] == old @entities[id] }
+
   if @are_together(person, to) { return }
   @step(Event { actor: person, deed: :go(@spot(to) else to) }, edit steps)
 }
