@@ -44,7 +44,6 @@ const spare_names = "Pip Boris Zelda Mungo Tilda Quill Orla Fergus"
 type Palette {
   focus: List<Id>,
   verbs: List<Stock>,
-  wants_newcomer: Bool,
   last_said: Text,
   rng: Rng,
   found: Set<Words> = Set(),
@@ -67,7 +66,6 @@ pub fn propose(
   var palette = Palette {
     focus: focus_of(sentence.stage(), goal, edit rng),
     verbs: verbs_for(goal),
-    wants_newcomer: goal == :newcomer,
     last_said,
     rng: random.new(rng.next()),
   }
@@ -239,14 +237,8 @@ fn Palette.phrases(
     }
   }
 
-  if role != :subject or @wants_newcomer or offers.is_empty() {
-    noun = @new_noun(role, reading, scene)
-
-    // "An" would leave the player with few words to choose from.
-    offers.push(["a"] + agreeing("a", noun))
-  }
-
-  offers
+  // "An" would leave the player with few words to choose from.
+  offers + [["a"] + agreeing("a", @new_noun(role, reading, scene))]
 }
 
 fn Palette.nouns(
