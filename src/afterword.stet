@@ -34,6 +34,8 @@ pub fn lines(session: Game) -> List<Text> {
       }
       :fulfilled => shown.push("  It came true!")
       :gave_up(reason) => shown.push("  I had to give that up: {reason}.")
+      :foresaw_loss(reason) =>
+        shown.push("  I gave that up, as I saw the sentence heading here: {reason}.")
     }
   }
 

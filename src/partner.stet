@@ -18,6 +18,7 @@ pub type Thought =
   | meant(Words)  // the rest of the sentence, of which it spoke the first word
   | fulfilled
   | gave_up(reason: Text)
+  | foresaw_loss(reason: Text)  // It gave up in the middle of a sentence.
 
 // The partner may end the player's sentence before it speaks, and may end one with its word.
 pub data Reply { before: Report?, word: Word, after: Report? }
@@ -133,7 +134,7 @@ fn Partner.choose_ending(edit self, edit thoughts: List<Thought>) -> Ending {
   now = @sentence.stage()
   outcome = ending.sentence.outcome
   if not @goal.came_true(now.world, outcome) and not @goal.is_possible(outcome.stage.world) {
-    thoughts.push(:gave_up(@goal.explain_loss(outcome.stage)))
+    thoughts.push(:foresaw_loss(@goal.explain_loss(outcome.stage)))
     @goal = hope_anew(now, outcome.stage.world, edit @rng, edit thoughts)
     @plan = none
   }

@@ -34,7 +34,7 @@ test "a hope is given up as soon as the words so far rule it out" (seed: u32) {
   var listener = after_hearing("Rufus swallowed the key and then the", seed)
   var thoughts = List<Thought>()
   _ = listener.reply(edit thoughts)
-  expect thoughts[0] == :gave_up("the key is gone for good")
+  expect thoughts[0] == :foresaw_loss("the key is gone for good")
   expect listener.goal is :event(wanted) and not wanted.participants().has(key)
 }
 
