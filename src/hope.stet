@@ -57,7 +57,9 @@ pub fn Hope.narrate_plan(self, scene: Stage) -> List<Text> {
 
 type Plot = gift | wedding | feast | duel | hiding | smashing
 
-const attempts = 30
+// The search for a plot goes on longer if it has found none at all.
+const usual_attempts = 30
+const most_attempts = 1000
 
 // A plot with this many steps leaves room for surprises, and still has a chance of coming off.
 const ideal_steps = 2
@@ -67,7 +69,8 @@ pub fn invent(scene: Stage, soon: World, edit rng: Rng) -> Hope {
   claim result.is_possible(scene.world) and result.is_possible(soon)
 
   var best = Hope.newcomer, least_misfit: Int? = none
-  for _ in 0..attempts {
+  for attempt in 0..most_attempts {
+    if attempt >= usual_attempts and best != :newcomer { break }
     wanted = sketch(scene, edit rng) else continue
     if scene.world.obstacle(wanted) is not none { continue }
     steps = soon.plan(wanted) else continue

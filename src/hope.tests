@@ -30,6 +30,12 @@ test "a new hope avoids what the unfinished sentence is about to rule out" (seed
     and wanted.participants().all(id => not soon.is_gone(id))
 }
 
+test "a run of bad luck doesn't make it give up on plots" {
+  var rng = random.new(1832141620)
+  soon = draft_of("The dragon ate Rufus and the cake").close().outcome.stage.world
+  expect invent(small_stage(), soon, edit rng) is :event(_)
+}
+
 test "with nobody left, the hope is for a newcomer" {
   var rng = random.new(1)
   scene = draft_of("Rufus and Mab and the dragon died").close().outcome.stage
