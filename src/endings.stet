@@ -123,7 +123,11 @@ fn Palette.extend(edit self, reading: Reading, scene: Stage, words: [Text]) {
       readings = readings.flat_map(each => each.advance(scene.look_up(word)))
     }
 
-    filled = readings.filter(each => each.need() is not (:noun(_, _) | :head(_, _)))
+    // "The night" might be read as when, and not who, and would then be offered again without end.
+    filled = readings.filter(each => {
+      each.has_met_need_of(reading) and each.need() is not (:noun(_, _) | :head(_, _))
+    })
+
     if filled.min_by(each => each.strain) is some(next) { @extend(next, scene, words + offer) }
   }
 }

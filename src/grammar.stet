@@ -85,6 +85,12 @@ pub fn Reading.new() -> Reading {
 // Returns the next slot that has to be filled, or none if the sentence could end here.
 pub fn Reading.need(self) -> Slot? { @expected.last_where(slot => not slot.is_optional()) }
 
+// Returns true if the slot that an earlier reading needed has since been filled.
+pub fn Reading.has_met_need_of(self, earlier: Reading) -> Bool {
+  at = earlier.expected.find_last_where(slot => not slot.is_optional()) else return true
+  @expected.get(at) != earlier.expected[at]
+}
+
 // Hands over the clauses that have been followed by another.
 pub fn Reading.take_finished(edit self) -> List<Clause> { replace(edit @finished, []) }
 

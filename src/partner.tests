@@ -38,6 +38,13 @@ test "a hope is given up as soon as the words so far rule it out" (seed: u32) {
   expect listener.goal is :event(wanted) and not wanted.participants().has(key)
 }
 
+test "it goes on when a time of day has become a character" (seed: u32) {
+  var listener = after_hearing("The night killed Rufus and Mab and the dragon", seed)
+  var thoughts = List<Thought>()
+  _ = listener.end_sentence(edit thoughts)
+  expect listener.reply(edit thoughts) succeeds
+}
+
 test "it goes on when it can't spell the only name that's left" (seed: u32) {
   // The capital of a dotless i is "I", which isn't in the grammar.
   var listener = after_hearing("Rufus and Mab and the dragon died and ı laughed", seed)
