@@ -129,6 +129,7 @@ fn refuse_word(session: Game, word: Word, refusal: Refusal) -> Text {
 
 fn refuse_stop(session: Game, refusal: Refusal) -> Text {
   if refusal is :impossible(reason) { return "It can't end there: {reason}." }
+  if not session.tale.is_mid_sentence() { return "There's no sentence to end. Begin one." }
   "The sentence isn't whole yet. Try {suggestion(session.improviser.sentence.need())}."
 }
 

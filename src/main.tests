@@ -20,10 +20,19 @@ test "a line that's refused costs no turn" with scenarios {
     expect output.contains("""
       One word, please, made of letters. /help says more.
       I can't follow "went" there. Try a name, or "the" or "a".
-      The sentence isn't whole yet. Try a name, or "the" or "a".
+      There's no sentence to end. Begin one.
       The sentence can't end at "the". Try it without the mark.
       Me: upon         | Once upon
       """)
+  })
+}
+
+test "the player may end a sentence at the partner's word, but only a whole one" with scenarios {
+  with_tool(() => {
+    output = run_command("--seed 11", input: "Rufus\n.\nto\n.\n").stdout
+    expect output.contains("| Rufus went.\nStill your turn.\n")
+    expect run_command("--seed 11", input: "Then\n.\n").stdout
+      .contains("isn't whole yet. Try a verb")
   })
 }
 
