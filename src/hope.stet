@@ -95,7 +95,11 @@ fn sketch(scene: Stage, edit rng: Rng) -> Event? {
   others = people.filter(id => id != actor)
   place = rng.choice(scene.world.all(:place))
   match try rng.choice(Plot.all) {
-    :gift => Event { actor, deed: :give(try rng.choice(things), to: try rng.choice(others)) }
+    :gift => {
+      thing = try rng.choice(things)
+      to = try rng.choice(others.filter(id => scene.world.holder(thing) != id))
+      Event { actor, deed: :give(thing, to) }
+    }
     :wedding => Event { actor, deed: :marry(try rng.choice(others)), place }
     :feast => {
       food = try rng.choice(among(scene, things, vocabulary.foods))

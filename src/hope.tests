@@ -30,6 +30,13 @@ test "a new hope avoids what the unfinished sentence is about to rule out" (seed
     and wanted.participants().all(id => not soon.is_gone(id))
 }
 
+test "nobody is to be given what they already have" (seed: u32) {
+  var rng = random.new(seed)
+  scene = small_stage()
+  expect invent(scene, scene.world, edit rng) is :event(wanted)
+    and (wanted.deed is not :give(thing, to) or scene.world.holder(thing) != to)
+}
+
 test "a run of bad luck doesn't make it give up on plots" {
   var rng = random.new(1832141620)
   soon = draft_of("The dragon ate Rufus and the cake").close().outcome.stage.world
