@@ -17,3 +17,24 @@
    changes nothing, and whatever is dead or destroyed stays so.
 5. What my partner shows me afterward is what it really meant at each turn, and it keeps that secret
    until then.
+
+## Other rules that a player would notice
+- The player speaks first. A refused line costs no turn, and says why or suggests what would fit.
+- The first word of a sentence gets a capital as it's added. A comma is kept, and means nothing.
+- The story is in the third person and the past tense. There are no questions, quotations or
+  sentences that begin with "when" or "if".
+- The partner jumps over a step, or sends someone to where they already are, only if the words so far
+  leave it no other ending. Next it prefers the plainest reading, even over its own plot.
+- A hope is given up in mid-sentence if the best ending left would rule it out. With too little left
+  for a plot, the partner hopes for a new character.
+- When a hope comes true the partner says so at once, but not what the next one is.
+- Eating, killing, breaking, dying and vanishing are for good. The gone can still be thought of,
+  mourned or buried. Whoever was in a destroyed place, or leaves for nowhere, is on the road.
+- What's denied, wished for or only said doesn't happen. A verb that the program doesn't know changes
+  nothing by itself.
+- A noun names one living thing at a time, so "a key" is the key if there is one. "A cake" is a new
+  one once the last is gone, and "a fox" is never a fox who has a name. A possessive is only color.
+- A new word is a person, a thing or a place according to its first use. Newcomers appear where the
+  action is, and a teapot comes to life if it enters the story by doing something.
+- A thing can only be taken from where it is, or from whoever has it.
+- Only the last 30 words of a longer sentence are repeated on each turn.

@@ -39,3 +39,32 @@ test "the player may end a sentence at the partner's word, but only a whole one"
 test "a wrong option is reported" with scenarios {
   with_tool(() => { expect run_command("--seed x").exit_code == 2 })
 }
+
+test "the README's game" with scenarios {
+  with_tool(() => {
+    played = run_command("--seed 11", input: "Then\nwent\nthe\nThe\nswallowed\nring.\n/end\n")
+    expect played.exit_code == 0 and played.stderr == ""
+    expect played.stdout.contains("""
+      Me: Rufus        | Then Rufus
+      Me: to           | Then Rufus went to
+      Me: garden       | Then Rufus went to the garden.
+                       |   (Now Rufus is at the garden.)
+      Me: goblin       | The goblin
+      Me: a            | The goblin swallowed a
+                       | The goblin swallowed a ring.
+                       |   (Now the ring is gone for good.)
+      Me: Suddenly     | Suddenly
+      """)
+    expect played.stdout.contains("""
+      I wanted a story in which Rufus smashed the ring.
+        Plan: Rufus went to the garden, then Rufus took the ring.
+           1. Then [Rufus] marched to the garden.
+           2. Then Rufus went [to] the garden.
+           3. Then Rufus went to the [garden].
+        New plan: Rufus took the ring.
+           4. The [goblin] offered the ring to the wizard.
+           5. The goblin swallowed [a] little onion.
+        I had to give that up: the ring is gone for good.
+      """)
+  })
+}
