@@ -49,7 +49,7 @@ pub fn best_ending(
   var whims = Map<Text, Int>()
   for words in proposals {
     finished = sentence.finish(words) catch reason {
-      // The last proposal of the first reading is the most harmless, so it shows the real trouble.
+      // Later proposals bring in newcomers, so what stops them lies in the words already said.
       if reason is :impossible(_) { refusal = reason }
       continue
     }
