@@ -5,6 +5,9 @@
   kissed a queen who is somewhere else is believed, and the program says what must have happened in
   between. Only what no journey could put right is impossible: the dead and the destroyed taking
   part, or a second marriage. A player's word that leaves no possible sentence is refused.
+- **Must every word that could be finished somehow be accepted?** Here a word is accepted if the
+  sentence can be finished as it's plainly meant. It's refused if the only way on is a dodge: making
+  "the cake" into "the cake shop", taking a name for an adjective, denying it all, or bad English.
 - **Is a full stop a word?** Here it isn't. Either side may end a sentence before or after its word.
 - **When is "afterward"?** When the player types `/end`, or the input ends. A hope that comes true
   doesn't end the story: the partner takes up another.
@@ -36,5 +39,6 @@
   one once the last is gone, and "a fox" is never a fox who has a name. A possessive is only color.
 - A new word is a person, a thing or a place according to its first use. Newcomers appear where the
   action is, and a teapot comes to life if it enters the story by doing something.
-- A thing can only be taken from where it is, or from whoever has it.
+- A thing can only be taken from where it is, or from whoever has it. Notions such as a shadow aren't
+  kept track of, so the partner falls back on one when no noun says where a thing is.
 - Only the last 30 words of a longer sentence are repeated on each turn.

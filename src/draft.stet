@@ -26,6 +26,9 @@ pub fn Draft.stage(self) -> read Stage { @start.value }
 // Returns what the least strained reading needs next, or none if it's whole.
 pub fn Draft.need(self) -> Slot? { @branches[0].reading.need() }
 
+// Returns how far-fetched the least strained reading is.
+pub fn Draft.strain(self) -> Int { @branches[0].reading.strain }
+
 // Visits each reading, with the stage that its last clause starts from.
 pub fn Draft.each_reading(self, visit: fn(Reading, Stage)) {
   for branch in @branches { visit(branch.reading, branch.outcome.stage) }

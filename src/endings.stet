@@ -38,6 +38,7 @@ const snacks = "pear biscuit pickle muffin mushroom sandwich apple onion egg"
 const drinks = "potion"
 const haunts = "meadow village barn cellar lake hill island orchard attic inn"
 const moods = "hungry lonely curious afraid jealous sleepy happy"
+const notions = "shadow cloud star storm window"
 const spare_names = "Pip Boris Zelda Mungo Tilda Quill Orla Fergus"
 
 // What one search draws on, and the endings that it has found.
@@ -46,6 +47,8 @@ type Palette {
   verbs: List<Stock>,
   last_said: Text,
   rng: Rng,
+  is_last_resort: Bool = false,  // It also offers what the partner would rather not say.
+  least_strain: Int,             // of all the sentence's readings
   found: Set<Words> = Set(),
 }
 
@@ -68,9 +71,34 @@ pub fn propose(
     verbs: verbs_for(goal),
     last_said,
     rng: random.new(rng.next()),
+    least_strain: led.strain(),
   }
 
   led.each_reading((reading, scene) => palette.extend(reading, scene, lead))
+  palette.found.keys()
+}
+
+// Returns the endings to try before a word is refused. They owe nothing to the hope or to chance,
+// so a refusal can't give the hope away. The first ones add nobody who is already in the story, so
+// what stops them lies in the words already said.
+pub fn last_resorts(sentence: Draft, last_said: Str) -> List<Words> {
+  var palette = Palette {
+    focus: [],
+    verbs: verbs_for(:newcomer),
+    last_said,
+    rng: random.new(0),
+    is_last_resort: true,
+    least_strain: sentence.strain(),
+  }
+
+  sentence.each_reading((reading, scene) => palette.extend(reading, scene, []))
+
+  // A long story can use up the nouns for newcomers.
+  for kind in Kind.all {
+    palette.focus.extend(sentence.stage().world.all(kind).last_items(3))
+  }
+
+  sentence.each_reading((reading, scene) => palette.extend(reading, scene, []))
   palette.found.keys()
 }
 
@@ -143,7 +171,10 @@ fn Palette.offers(
   match need {
     :phrase(:description) | :phrase(:time) => [description(reading, scene, previous, edit @rng)]
     :phrase(role) => @phrases(role, reading, scene, is_own_turn: words.size % 2 == 0)
-    :noun(role, :plural) => [[plural(kind_for(role, reading))]]
+    :noun(role, :plural) => {
+      nouns = plurals(kind_for(role, reading)).words().list()
+      nouns.first_items(if @is_last_resort { nouns.size } else { 1 }).map(noun => [noun])
+    }
     :noun(:time, _) => [[pick("day night morning", edit @rng)]]
     :noun(:description, _) => [agreeing(previous, description_noun(reading, scene, edit @rng))]
     :noun(role, _) => @nouns(role, reading, scene, previous)
@@ -167,7 +198,8 @@ fn Palette.verb_offers(edit self, tense: Tense, reading: Reading) -> List<Words>
     and not subject.noun.is_guess
     and subject.form is :definite | :indefinite | :plural | :bare
     and subject.noun.kind != :person
-  stocks: List<Stock> = if is_inanimate { [:inanimate] } else { @verbs }
+  var stocks: List<Stock> = if is_inanimate { [:inanimate] } else { copy @verbs }
+  if is_inanimate and @is_last_resort { stocks.push(:greet) }  // This brings a newcomer to life.
   var offers = List<Words>()
   for stock in stocks {
     offers.push([pick(if tense == :past { stock.past } else { stock.stem }, edit @rng)])
@@ -242,7 +274,17 @@ fn Palette.phrases(
   }
 
   // "An" would leave the player with few words to choose from.
-  offers + [["a"] + agreeing("a", @new_noun(role, reading, scene))]
+  offers.push(["a"] + agreeing("a", @new_noun(role, reading, scene)))
+  if @notion(role, reading, scene) is some(noun) { offers.push(["a", noun]) }
+  offers
+}
+
+// No noun may say where a thing is, as when it lies on the road. But the story doesn't keep track
+// of notions, so anything can be in a shadow, or be taken from one.
+fn Palette.notion(self, role: Role, reading: Reading, scene: Stage) -> Text? {
+  is_somewhere = role is :source | :setting
+  if not @is_last_resort or not is_somewhere or reading.strain > @least_strain { return none }
+  try notions.words().first_where(noun => scene.find(noun) is none)
 }
 
 fn Palette.nouns(
@@ -255,7 +297,7 @@ fn Palette.nouns(
   var offers = List<Words>()
 
   // After "a", the player expects something new.
-  if previous is not ("a" | "an" | "another") or @rng.chance(0.5) {
+  if previous is not ("a" | "an" | "another") or @is_last_resort or @rng.chance(0.5) {
     for id in @candidates(role, reading, scene) {
       if scene.member(id).noun is some(noun) { offers.push(agreeing(previous, noun)) }
     }
@@ -267,6 +309,7 @@ fn Palette.nouns(
     offers.push([pick("tiny rusty suspicious purple famous", edit @rng), noun])
   }
 
+  if @notion(role, reading, scene) is some(notion) { offers.push(agreeing(previous, notion)) }
   offers
 }
 
@@ -302,10 +345,10 @@ fn agreeing(previous: Str, noun: Str) -> Words {
   }
 }
 
-table plural(kind: Kind) -> Text {
-  :person => "goats"
-  :thing  => "apples"
-  :place  => "hills"
+table plurals(kind: Kind) -> Str {
+  :person => "goats monks owls frogs tailors otters"
+  :thing  => "apples spoons candles pearls feathers maps"
+  :place  => "hills meadows islands lakes barns orchards"
 }
 
 fn description(reading: Reading, scene: Stage, previous: Str, edit rng: Rng) -> Words {

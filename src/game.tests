@@ -1,20 +1,4 @@
-import random { Rng }
-import ./opening { pick }
-
-// These are a player's words, with plenty that kill, marry and confuse.
-const player_words = """
-  the the the a an his her it him she they and and but to to from with in of who that there then
-  slowly not away was went ran took stole gave gave ate ate killed burned married died left dropped
-  kissed wanted said could laughed fox queen king cake key sword cave castle well apples wombat Bob
-  galumphed golden dead named himself nobody night day two
-  """
-
-fn random_word(session: Game, edit rng: Rng) -> Word {
-  scene = session.improviser.sentence.stage()
-  if rng.chance(0.75) { return pick(player_words, edit rng) }
-  member = scene.member(rng.below(scene.world.size()))
-  member.name else member.noun else panic("a member has a name or a noun")
-}
+import ./wild
 
 fn last_ending(session: Game) -> List<Text> {
   note = session.diary.last_where(note => note.thought is :meant(_)) else panic("no turn yet")
@@ -27,7 +11,7 @@ test "the rules hold against a wild player" (seed: u32) {
   var session = Game.new(seed), rng = random.new(seed)
   for _ in 0..80 {
     before = copy session
-    word = random_word(session, edit rng)
+    word = wild.word(session.improviser.sentence.stage(), edit rng)
     exchange = session.play(word, if rng.chance(0.15) { :period } else { none }) catch _ {
       expect session.tale.text() == before.tale.text() and session.diary == before.diary
       continue

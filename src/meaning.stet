@@ -168,6 +168,7 @@ fn events_of(scene: Stage, clause: Clause, parts: Parts) -> List<Event> {
   facts = scene.world
   subjects = parts.all(:subject)
   if not clause.is_real { return subjects.map(actor => Event { actor, deed: :linger }) }
+  check_none_gone(scene, parts)
   actor = subjects.first() else return []
 
   var locations = parts.all(:setting)
@@ -224,6 +225,16 @@ fn events_of(scene: Stage, clause: Clause, parts: Parts) -> List<Event> {
   }
 
   events
+}
+
+// A receiver or a place can't be gone, even if the clause has no event that names it.
+fn check_none_gone(scene: Stage, parts: Parts) {
+  for (role, id) in parts.items {
+    is_where = role is :setting | :source and scene.world.kind(id) == :place
+    if (is_where or role == :receiver) and scene.world.is_gone(id) {
+      fail Objection { reason: scene.explain(:gone(id)) }
+    }
+  }
 }
 
 // Returns the deed if it's one that each of a party does, such as leaving.

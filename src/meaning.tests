@@ -53,6 +53,16 @@ test "a clause that the story rules out is objected to" {
   expect changes("She laughed") == "no: there's nobody for \"she\" to mean"
 }
 
+test "nothing happens in a ruined place, and the dead are given nothing" {
+  ruined = each("The key melted in the forest", "Rufus took the key from the forest")
+  expect changes("Rufus burned the forest. {ruined}") == "no: the forest is gone for good"
+
+  gift = each("a kiss", "the cave", "the cake")
+  expect changes("Rufus died. Mab gave Rufus {gift}") == "no: Rufus is gone for good"
+  expect changes("Mab died. Rufus took the cake from Mab")
+    == "Rufus is at the castle; Mab is gone for good; Rufus has the cake"
+}
+
 test "what a clause skips over is filled in" {
   outcome = told("Rufus ate the cake")
   expect outcome.skipped.map(step => outcome.stage.narrate(step))

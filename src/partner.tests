@@ -1,4 +1,6 @@
+import ./draft { Refusal }
 import ./sample { key, mab, rufus, small_stage }
+import ./wild
 import ./world { Event }
 
 const gift = Hope.event(Event { actor: rufus, deed: :give(key, to: mab) })
@@ -59,4 +61,38 @@ test "it goes on when everyone is dead" (seed: u32) {
   _ = listener.end_sentence(edit thoughts)
   expect listener.goal == :newcomer
   expect listener.reply(edit thoughts) succeeds
+}
+
+fn Partner.refusal_of(self, word: Word) -> Refusal? {
+  var listener = copy self, thoughts = List<Thought>()
+  _ = listener.hear(word) catch refusal { return refusal }
+  _ = listener.reply(edit thoughts) catch refusal { return refusal }
+  none
+}
+
+test "partners with different hopes refuse the same words, for the same reasons" (seed: u32) {
+  set_time_limit(120s)
+  var rng = random.new(seed), thoughts = List<Thought>()
+  var listeners = List<Partner>()
+  for _ in 0..3 {
+    listeners.push(Partner.new(small_stage(), random.new(rng.next()), edit thoughts))
+  }
+
+  // They start in the corners where one of them might know of an ending that the others don't.
+  start =
+    rng.choice(["", "Rufus took the key from", "In the cave the", "Mab gave the cake"]) else ""
+  for word in start.words() {
+    for edit listener in listeners { _ = listener.hear(word) }
+  }
+
+  for _ in 0..40 {
+    word = wild.word(listeners[0].sentence.stage(), edit rng)
+    refusal = listeners[0].refusal_of(word)
+    expect listeners[1..].all(other => other.refusal_of(word) == refusal)
+    if refusal is not none { continue }
+    for edit listener in listeners { _ = listener.hear(word) }
+    if listeners[0].sentence.can_finish_with([]) and rng.chance(0.5) {
+      for edit listener in listeners { _ = listener.end_sentence(edit thoughts) }
+    }
+  }
 }

@@ -25,8 +25,13 @@ pub fn small_stage() -> Stage {
   scene
 }
 
+// Any sentences before the last full stop are finished first.
 pub fn draft_of(text: Str) -> Draft {
   var sentence = Draft.new(small_stage())
-  for word in text.words() { sentence = sentence.with_word(word) }
+  for index, words in text.split('.').list() {
+    if index > 0 { sentence = Draft.new(sentence.close().outcome.stage) }
+    for word in words.words() { sentence = sentence.with_word(word) }
+  }
+
   sentence
 }

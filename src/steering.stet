@@ -45,15 +45,10 @@ pub fn best_ending(
 
   before = sentence.stage().world
   distance_now = goal.distance(before, Outcome { stage: sentence.stage() })
-  var best: (Cost, Ending)? = none, refusal = Refusal.ungrammatical
+  var best: (Cost, Ending)? = none
   var whims = Map<Text, Int>()
   for words in proposals {
-    finished = sentence.finish(words) catch reason {
-      // Later proposals bring in newcomers, so what stops them lies in the words already said.
-      if reason is :impossible(_) { refusal = reason }
-      continue
-    }
-
+    finished = sentence.finish(words) catch _ { continue }
     distance = goal.distance(before, finished.outcome)
     is_progress = distance is some(after) and distance_now is some(now) and after < now
 
@@ -78,7 +73,25 @@ pub fn best_ending(
     }
   }
 
-  (best else fail refusal).1
+  if best is some((_, ending)) { ending } else { last_resort(sentence, said.last() else "") }
+}
+
+// Returns the first ending that it can find, or fails with the reason to give the player. It isn't
+// told the hope.
+pub fn last_resort(sentence: Draft, last_said: Str) -> Ending {
+  claim if succeeds { identical(result.sentence, sentence.finish(result.words)) }
+
+  var refusal = Refusal.ungrammatical
+  for words in endings.last_resorts(sentence, last_said) {
+    finished = sentence.finish(words) catch reason {
+      if refusal == :ungrammatical and reason is :impossible(_) { refusal = reason }
+      continue
+    }
+
+    return Ending { words, sentence: finished }
+  }
+
+  fail refusal
 }
 
 const fairy_tale: List<Text> = ["once", "upon", "a", "time"]

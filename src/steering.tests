@@ -42,3 +42,93 @@ test "it says why a sentence can't be finished" {
     "the cake is gone for good"
   )
 }
+
+// Each of these was refused, always or by some hopes and whims.
+test "it finds the endings that its usual search can miss" (seed: u32) {
+  text = each(
+    "Rufus took the key from a",
+    "Rufus took the key from an",
+    "In the cave a well",
+    "Two goats died. Two",
+    "Mab ate two apples. Rufus smashed golden",
+    "Mab left. Mab dropped the cake. Rufus took the cake from",
+    "Mab left. Mab dropped the cake. The cake was in",
+  )
+  expect chosen(text, seed) succeeds
+}
+
+test "a refusal blames the words that were said, and not an ending that it tried" (seed: u32) {
+  expect chosen("Mab ate two apples. Mab offered the cake Bob", seed) fails :impossible(
+    "the cake is a thing, not a person"
+  )
+}
+
+test "a name isn't turned into an adjective to rescue a sentence" (seed: u32) {
+  expect chosen("Rufus stole the cake from Bob", seed) fails :impossible("Mab has the cake")
+}
+
+const pasts: List<Text> = [
+  "",
+  "Rufus married Mab. The dragon took the key. ",
+  "Mab ate the cake. The dragon ate Rufus. ",
+  "Rufus burned the forest. Mab left. Mab dropped the cake. ",
+  "Two goats ate three apples. The goats died. Rufus and Mab and the dragon died. ",
+]
+
+// WHO, WHAT and WHERE stand for a person, a thing and a place.
+const shapes: List<Text> = [
+  "WHO went from WHERE to WHERE",
+  "WHO followed WHO",
+  "WHO left WHAT in WHERE",
+  "WHO stole WHAT from WHO",
+  "WHO took WHAT from WHERE",
+  "WHO found WHAT in WHERE",
+  "In WHERE WHO found WHAT",
+  "WHO carried WHAT to WHERE",
+  "WHO gave WHAT to WHO",
+  "WHO gave WHO WHAT",
+  "WHO and WHO ate WHAT",
+  "WHO killed WHO with WHAT",
+  "WHO married WHO in WHERE",
+  "WHO mourned WHO who laughed",
+  "WHO wanted to eat WHAT",
+  "WHO said that WHO died",
+  "WHO took WHAT and gave it to WHO",
+  "In WHERE WHAT melted",
+  "WHAT was in WHERE",
+  "There was WHO in WHERE",
+]
+
+table fillers(slot: Str) -> Str {
+  "WHO"   => "Rufus,Mab,the fox,a queen,the dragon,Bob,a monk,an elf,two owls,the goats,she"
+  "WHAT"  => "the key,a key,the cake,a cake,an egg,three spoons,the golden wombat,it"
+  "WHERE" => "the forest,a forest,the castle,a castle,the cave,an inn,the hills"
+  else    => slot
+}
+
+test "no word of a possible sentence is refused, whoever says it" (seed: u32) {
+  set_time_limit(120s)
+  var rng = random.new(seed), possible_count = 0
+  for past in pasts {
+    start = draft_of(past)
+    for shape in rng.sample(shapes, 5) {
+      var words = List<Text>()
+      for slot in shape.words() {
+        phrase = rng.choice(fillers(slot).split(',').list()) else panic("no fillers")
+        for word in phrase.words() { words.push(word) }
+      }
+
+      if not start.can_finish_with(words) { continue }
+      possible_count += 1
+      var sentence = copy start
+      for word in words {
+        sentence = sentence.with_word(word)
+        _ = last_resort(sentence, word) catch refusal {
+          panic("\"{word}\" is refused in \"{past}{words.join(" ")}\": {refusal}")
+        }
+      }
+    }
+  }
+
+  expect possible_count > 0
+}
