@@ -35,7 +35,7 @@ const help: List<Text> = [
 ]
 
 pub fn greeting(session: Game) -> List<Text> {
-  scene = session.improviser.sentence.stage()
+  scene = session.stage()
   var lines: List<Text> = ["ONE WORD EACH", ""]
   lines += help + [""] + world_lines(scene)
   lines + ["", "I have something in mind. You begin."]
@@ -64,7 +64,7 @@ pub fn answer(edit session: Game, input: Input) -> List<Text> {
       report = session.stop(mark) catch refusal { return [refuse_stop(session, refusal)] }
       finished(session, session.tale.words.size, report) + ["Still your turn."]
     }
-    :world => world_lines(session.improviser.sentence.stage())
+    :world => world_lines(session.stage())
     :story => if session.tale.words.is_empty() {
       ["Nothing yet."]
     } else {

@@ -3,6 +3,7 @@
 import ./grammar { Reading, Slot }
 import ./meaning { Objection, Outcome }
 import ./stage { Stage }
+import ./world { World }
 
 pub type Refusal = ungrammatical | unfinished | impossible(Text)
 
@@ -12,6 +13,12 @@ data Branch { reading: Reading, outcome: Frozen<Outcome>, objection: Text? = non
 
 // The least strained branch comes first.
 pub type Draft { start: Frozen<Stage>, branches: List<Branch> }
+  // However the sentence is read, it brings nothing back.
+  claim all_follow(@branches, @start.world)
+
+spec fn all_follow(branches: [Branch], start: World) -> Bool {
+  every branch in branches { branch.outcome.stage.world.follows(start) }
+}
 
 pub data Sentence { outcome: Outcome, strain: Int }
 
@@ -35,10 +42,19 @@ pub fn Draft.each_reading(self, visit: fn(Reading, Stage)) {
 }
 
 pub fn Draft.with_word(self, spelling: Str) -> Draft {
+  // A word changes no facts, until the sentence ends.
+  claim if succeeds { identical(result.stage(), @stage()) }
+
   word = @start.value.look_up(spelling)
   var grown = List<Branch>()
   for branch in @branches {
-    for reading in take branch.reading.advance(word) { grown.push(branch.followed_by(reading)) }
+    invariant all_follow(grown, @start.world)
+
+    for reading in take branch.reading.advance(word) {
+      invariant all_follow(grown, @start.world)
+
+      grown.push(branch.followed_by(reading))
+    }
   }
 
   if grown.is_empty() { fail Refusal.ungrammatical }
@@ -47,7 +63,10 @@ pub fn Draft.with_word(self, spelling: Str) -> Draft {
   // Readings that differ only in earlier clauses would multiply with each "and", so the best
   // stands.
   var branches = List<Branch>()
+  prove all_follow(grown, @start.world)
   for branch in take grown {
+    invariant all_follow(branches, @start.world)
+
     if not branches.any(kept => kept.has_same_future(branch)) { branches.push(branch) }
   }
 
@@ -55,6 +74,8 @@ pub fn Draft.with_word(self, spelling: Str) -> Draft {
 }
 
 fn Branch.followed_by(self, take reading: Reading) -> Branch {
+  claim result.outcome.stage.world.follows(@outcome.stage.world)
+
   finished = reading.take_finished()
   var branch = Branch { reading, outcome: @outcome, objection: @objection }
   for clause in finished {
@@ -84,6 +105,8 @@ fn Branch.close(self) -> Sentence {
 
 // Ends the sentence here. It means what the least strained of its whole readings says.
 pub fn Draft.close(self) -> Sentence {
+  claim if succeeds { result.outcome.stage.world.follows(@stage().world) }
+
   var refusal = Refusal.unfinished, least_strain: Int? = none
   for branch in @branches {
     if branch.reading.need() is not none { continue }

@@ -2,6 +2,7 @@
 import random
 import ./opening
 import ./partner { Partner, Reply, Report, Thought }
+import ./stage { Stage }
 import ./story { Mark, Story, Word }
 
 // `position` is how many words the story had when the thought came.
@@ -23,6 +24,9 @@ pub fn Game.new(seed: Int) -> Game {
   Game { tale: Story.new(), improviser, diary: notes(0, thoughts) }
 }
 
+// Returns the stage as the finished sentences have left it.
+pub fn Game.stage(self) -> read Stage { @improviser.sentence.stage() }
+
 fn notes(position: Size, thoughts: [Thought]) -> List<Note> {
   thoughts.map(thought => Note { position, thought })
 }
@@ -39,6 +43,16 @@ pub fn Game.play(edit self, word: Word, mark: Mark?) -> Exchange {
 
   claim if succeeds { @improviser.has_way_out() }
   claim if fails { identical(self, old self) }
+
+  // What's gone stays gone.
+  claim @stage().world.follows(old @stage().world)
+
+  // Nothing changes unless the story shows a sentence ending at one of the two words.
+  claim if succeeds
+      and @tale.is_mid_sentence()
+      and not @tale.is_sentence_start(@tale.words.size - 1) {
+    identical(@stage(), old @stage())
+  }
 
   var improviser = copy @improviser, thoughts = List<Thought>()
   written = improviser.hear(word)
@@ -65,6 +79,8 @@ pub fn Game.stop(edit self, mark: Mark) -> Report {
   require mark.ends_sentence
 
   claim @tale.words == old @tale.words
+  claim if fails { identical(self, old self) }
+  claim @stage().world.follows(old @stage().world)
 
   var improviser = copy @improviser, thoughts = List<Thought>()
   report = improviser.end_sentence(edit thoughts)

@@ -11,7 +11,7 @@ test "the rules hold against a wild player" (seed: u32) {
   var session = Game.new(seed), rng = random.new(seed)
   for _ in 0..80 {
     before = copy session
-    word = wild.word(session.improviser.sentence.stage(), edit rng)
+    word = wild.word(session.stage(), edit rng)
     exchange = session.play(word, if rng.chance(0.15) { :period } else { none }) catch _ {
       expect session.tale.text() == before.tale.text() and session.diary == before.diary
       continue
@@ -33,8 +33,8 @@ test "the rules hold against a wild player" (seed: u32) {
       expect obliging.play(ending[1], none) succeeds
     }
 
-    was = before.improviser.sentence.stage().world
-    now = session.improviser.sentence.stage().world
+    was = before.stage().world
+    now = session.stage().world
     for id in 0..was.size() { expect now.is_gone(id) or not was.is_gone(id) }
     if session.improviser.goal is :event(wanted) {
       expect wanted.participants().all(id => not now.is_gone(id))

@@ -26,11 +26,15 @@ fn Parts.first(self, role: Role) -> Id? { (try @items.first_where(item => item.0
 
 // If this fails, the outcome is half changed and has to be dropped.
 pub fn Outcome.tell(edit self, clause: Clause) {
+  claim @stage.world.follows(old @stage.world)
+
   parts = cast(edit @stage, clause)
   for event in events_of(@stage, clause, parts) { @enact(event) }
 }
 
 fn Outcome.enact(edit self, event: Event) {
+  claim @stage.world.follows(old @stage.world)
+
   edit facts = @stage.world
   if facts.obstacle(event) is some(obstacle) { fail Objection { reason: @stage.explain(obstacle) } }
   @skipped.append(facts.prepare(event))
@@ -60,6 +64,8 @@ const casting_order: List<Role> = [
 
 // Finds whom each phrase means, and brings on any newcomers.
 fn cast(edit scene: Stage, clause: Clause) -> Parts {
+  claim scene.world.follows(old scene.world)
+
   var parts = Parts {}, last_named: Id? = none
   for role in casting_order {
     for index, phrase in clause.phrases {
@@ -107,6 +113,8 @@ fn known(scene: Stage, phrase: Phrase, parts: Parts) -> List<Id> {
 
 // Returns none if the phrase names nothing that the story keeps track of.
 fn introduce(edit scene: Stage, clause: Clause, phrase: Phrase, parts: Parts) -> Id? {
+  claim scene.world.follows(old scene.world)
+
   if phrase.form is :pronoun | :same_subject | :last_named { return none }
   kind = try newcomer_kind(clause, phrase)
   is_name = phrase.form == :bare

@@ -63,6 +63,8 @@ fn capitalized_word(word: Word) -> Word {
 }
 
 pub fn Partner.end_sentence(edit self, edit thoughts: List<Thought>) -> Report {
+  claim @sentence.stage().world.follows(old @sentence.stage().world)
+
   before = @sentence.stage()
   outcome = @sentence.close().outcome
   after = outcome.stage
@@ -95,6 +97,10 @@ fn hope_anew(now: Stage, soon: World, edit rng: Rng, edit thoughts: List<Thought
 // Fails if the words so far leave no possible sentence.
 pub fn Partner.reply(edit self, edit thoughts: List<Thought>) -> Reply {
   claim if succeeds { @has_way_out() }
+  claim @sentence.stage().world.follows(old @sentence.stage().world)
+  claim if succeeds and result.before is none and result.after is none {
+    identical(@sentence.stage(), old @sentence.stage())
+  }
 
   var before: Report? = none, ending = @choose_ending(edit thoughts).words
   if ending.is_empty() {

@@ -47,6 +47,15 @@ pub fn World.kind(self, id: Id) -> Kind { @entities[id].kind }
 
 pub fn World.is_gone(self, id: Id) -> Bool { @entities[id].is_gone }
 
+// Returns true if this could be a later state of the same story: everyone is still what they were,
+// and what was gone is still gone.
+pub spec fn World.follows(self, earlier: World) -> Bool {
+  earlier.entities.size <= @entities.size and every id in 0..earlier.entities.size {
+    @entities[id].kind == earlier.entities[id].kind
+      and (@entities[id].is_gone or not earlier.entities[id].is_gone)
+  }
+}
+
 fn World.unless_gone(self, id: Id?) -> Id? {
   known = try id
   if @is_gone(known) { none } else { known }
@@ -75,6 +84,8 @@ pub fn World.all(self, kind: Kind) -> List<Id> {
 
 // Adds an entity beside another one, or on the road.
 pub fn World.add(edit self, kind: Kind, beside: Id? = none) -> Id {
+  claim @follows(old self)
+
   id = @entities.size
   spot: Id? = if kind == :place { id } else if beside is some(other) { @spot(other) } else { none }
   @entities.push(Entity { kind, spot, holder: none })
@@ -83,6 +94,8 @@ pub fn World.add(edit self, kind: Kind, beside: Id? = none) -> Id {
 
 pub fn World.add_held(edit self, holder: Id) -> Id {
   require @kind(holder) == :person
+
+  claim @follows(old self)
 
   @entities.push(Entity { kind: :thing, spot: none, holder })
   @entities.size - 1
@@ -211,15 +224,33 @@ pub fn World.apply(edit self, event: Event) {
     (old self).holder(thing) == event.actor and @holder(thing) == to
   }
 
-  claim if event.deed is :drop(thing) { @holder(thing) is none }
+  claim if event.deed is :drop(thing) {
+    @holder(thing) is none and @spot(thing) == (old self).spot(event.actor)
+  }
 
   // Nothing else changes hands.
   claim every id in 0..@entities.size {
-    event.deed.object() == id or @entities[id].holder == old @entities[id].holder
+    (event.deed is :pick_up(thing) | :give(thing, _) | :drop(thing) and thing == id)
+      or @entities[id].holder == old @entities[id].holder
   }
 
-  // Whoever goes somewhere gets there.
+  // Whoever goes somewhere gets there, whoever leaves is on the road, and nobody else moves.
   claim if event.deed is :go(to) { @spot(event.actor) == (old self).spot(to) }
+  claim if event.deed == :leave { @spot(event.actor) is none }
+  claim every id in 0..@entities.size {
+    (event.deed is :go(_) | :leave and event.actor == id)
+      or event.deed == :drop(id)
+      or @entities[id].spot == old @entities[id].spot
+  }
+
+  // A wedding joins its two people, and nothing else marries anyone.
+  claim every id in 0..@entities.size {
+    @entities[id].spouse == match event.deed {
+      :marry(other) if id == event.actor => other
+      :marry(other) if id == other => event.actor
+      else => old @entities[id].spouse
+    }
+  }
 
   actor = event.actor
   match event.deed {
