@@ -1,8 +1,10 @@
 // A game is a story, a partner, and the diary of what the partner was thinking.
 import random
+import ./draft { Draft, Refusal }
 import ./opening
 import ./partner { Partner, Reply, Report, Thought }
-import ./stage { Stage }
+import ./stage { Stage, capitalized }
+import ./steering
 import ./story { Mark, Story, Word }
 
 // `position` is how many words the story had when the thought came.
@@ -16,6 +18,10 @@ pub type Game {
   pub readonly improviser: Partner,
   pub readonly diary: List<Note>,
 }
+  // The story and the partner agree on whether a sentence is under way, and one that is can be
+  // finished.
+  claim @tale.is_mid_sentence() == not @improviser.said.is_empty()
+  claim @improviser.has_way_out()
 
 pub fn Game.new(seed: Int) -> Game {
   var rng = random.new(seed), thoughts = List<Thought>()
@@ -41,7 +47,27 @@ pub fn Game.play(edit self, word: Word, mark: Mark?) -> Exchange {
       and @tale.words.last() == result.reply.word
   }
 
-  claim if succeeds { @improviser.has_way_out() }
+  // The player's word is written down as it was typed, but for a capital that begins a sentence.
+  claim if succeeds {
+    @tale.words[old @tale.words.size] == as_written(old @tale, word)
+  }
+
+  // The word that the partner was counting on is accepted, and so is any that makes a whole and
+  // possible sentence.
+  claim if old @tale.is_mid_sentence()
+      and old @improviser.expected is some(words)
+      and words.first() == word
+      and not is_full_stop(mark) {
+    succeeds
+  }
+
+  claim if makes_sentence(old @improviser.sentence, as_written(old @tale, word)) { succeeds }
+
+  // Any other is refused only for a reason that follows from the words, and that changes nothing.
+  claim if fails reason {
+    refusal(old @improviser.sentence, as_written(old @tale, word), mark) == reason
+  }
+
   claim if fails { identical(self, old self) }
 
   // What's gone stays gone.
@@ -74,11 +100,31 @@ pub fn Game.play(edit self, word: Word, mark: Mark?) -> Exchange {
   Exchange { report, reply }
 }
 
+// These four are for the claims above, which are a check on the code, so the code doesn't use them.
+fn as_written(tale: Story, word: Word) -> Text {
+  if tale.is_mid_sentence() { word } else { capitalized(word) }
+}
+
+fn is_full_stop(mark: Mark?) -> Bool { mark is some(:period | :exclamation | :question) }
+
+fn makes_sentence(sentence: Draft, word: Str) -> Bool {
+  _ = sentence.with_word(word).close() catch _ { return false }
+  true
+}
+
+fn refusal(sentence: Draft, word: Str, mark: Mark?) -> Refusal? {
+  longer = sentence.with_word(word) catch reason { return reason }
+  if not is_full_stop(mark) { return steering.refusal(longer, word) }
+  _ = longer.close() catch reason { return reason }
+  none
+}
+
 // Ends the sentence at the partner's word. It's still the player's turn.
 pub fn Game.stop(edit self, mark: Mark) -> Report {
   require mark.ends_sentence
 
   claim @tale.words == old @tale.words
+  claim succeeds == (old @improviser.sentence).can_finish_with([])
   claim if fails { identical(self, old self) }
   claim @stage().world.follows(old @stage().world)
 

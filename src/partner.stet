@@ -26,9 +26,9 @@ pub data Reply { before: Report?, word: Word, after: Report? }
 pub type Partner {
   pub readonly sentence: Draft,
   pub readonly goal: Hope,
-  said: Words = [],
-  expected: Words? = none,   // what's left of the ending that it last chose
-  plan: List<Text>? = none,  // the last one that it noted
+  pub readonly said: Words = [],
+  pub readonly expected: Words? = none,  // what's left of the ending that it last chose
+  plan: List<Text>? = none,              // the last one that it noted
   rng: Rng,
 }
   // It never holds on to a hope that the finished sentences have made impossible.
@@ -36,7 +36,10 @@ pub type Partner {
 
 // Returns true if no sentence is under way, or the partner knows words that would finish it.
 pub fn Partner.has_way_out(self) -> Bool {
-  @said.is_empty() or (@expected is some(words) and @sentence.can_finish_with(words))
+  if @said.is_empty() { return true }
+  words = @expected else return false
+  next = words.first() else return false
+  @sentence.with_word(next).can_finish_with(words[1..]) catch _ { false }
 }
 
 pub fn Partner.new(scene: Stage, take rng: Rng, edit thoughts: List<Thought>) -> Partner {
@@ -96,7 +99,15 @@ fn hope_anew(now: Stage, soon: World, edit rng: Rng, edit thoughts: List<Thought
 
 // Fails if the words so far leave no possible sentence.
 pub fn Partner.reply(edit self, edit thoughts: List<Thought>) -> Reply {
-  claim if succeeds { @has_way_out() }
+  claim if succeeds {
+    @has_way_out() and @said.is_empty() == (result.after is not none)
+  }
+
+  claim if old @expected is some(words) and (old @sentence).can_finish_with(words) { succeeds }
+  claim if fails reason {
+    (old @said).last() is some(last) and steering.refusal(old @sentence, last) == reason
+  }
+
   claim @sentence.stage().world.follows(old @sentence.stage().world)
   claim if succeeds and result.before is none and result.after is none {
     identical(@sentence.stage(), old @sentence.stage())
@@ -105,9 +116,7 @@ pub fn Partner.reply(edit self, edit thoughts: List<Thought>) -> Reply {
   var before: Report? = none, ending = @choose_ending(edit thoughts).words
   if ending.is_empty() {
     before = @end_sentence(edit thoughts)
-    ending = @choose_ending(edit thoughts).words catch _ {
-      panic("a newcomer can always do something")
-    }
+    ending = @choose_ending(edit thoughts).words
   }
 
   plan = @goal.narrate_plan(@sentence.stage())
@@ -136,7 +145,11 @@ fn Partner.choose_ending(edit self, edit thoughts: List<Thought>) -> Ending {
       or @goal.came_true(@sentence.stage().world, result.sentence.outcome)
   }
 
-  ending = steering.best_ending(@sentence, @said, @goal, @expected, edit @rng)
+  ending = steering.best_ending(@sentence, @said, @goal, @expected, edit @rng) catch reason {
+    if @said.is_empty() { panic("a newcomer can always begin a sentence") }
+    fail reason
+  }
+
   now = @sentence.stage()
   outcome = ending.sentence.outcome
   if not @goal.came_true(now.world, outcome) and not @goal.is_possible(outcome.stage.world) {

@@ -37,9 +37,15 @@ pub fn best_ending(
   // The ending does finish the sentence, and brings about what it says.
   claim if succeeds { identical(result.sentence, sentence.finish(result.words)) }
 
+  // It doesn't forget the ending that it had, and a refusal is never its own.
+  claim if expected is some(words) and sentence.can_finish_with(words) { succeeds }
+  claim if fails reason { refusal(sentence, said.last() else "") == reason }
+
   var proposals = List<Words>()
   if expected is some(words) { proposals.push(words) }
   for lead in leads(said, edit rng) {
+    invariant if expected is some(words) { proposals.first() == words }
+
     proposals.append(endings.propose(sentence, said.last() else "", lead, goal, edit rng))
   }
 
@@ -47,7 +53,10 @@ pub fn best_ending(
   distance_now = goal.distance(before, Outcome { stage: sentence.stage() })
   var best: (Cost, Ending)? = none
   var whims = Map<Text, Int>()
-  for words in proposals {
+  prove if expected is some(words) { proposals.first() == words }
+  for at, words in proposals {
+    invariant at == 0 or best is not none or not sentence.can_finish_with(proposals[0])
+
     finished = sentence.finish(words) catch _ { continue }
     distance = goal.distance(before, finished.outcome)
     is_progress = distance is some(after) and distance_now is some(now) and after < now
@@ -80,18 +89,26 @@ pub fn best_ending(
 // told the hope.
 pub fn last_resort(sentence: Draft, last_said: Str) -> Ending {
   claim if succeeds { identical(result.sentence, sentence.finish(result.words)) }
+  claim if sentence.can_finish_with([]) { succeeds }
 
-  var refusal = Refusal.ungrammatical
-  for words in endings.last_resorts(sentence, last_said) {
+  var proposals: List<Words> = [[]], first_reason = Refusal.ungrammatical
+  proposals.append(endings.last_resorts(sentence, last_said))
+  for words in proposals {
     finished = sentence.finish(words) catch reason {
-      if refusal == :ungrammatical and reason is :impossible(_) { refusal = reason }
+      if first_reason == :ungrammatical and reason is :impossible(_) { first_reason = reason }
       continue
     }
 
     return Ending { words, sentence: finished }
   }
 
-  fail refusal
+  fail first_reason
+}
+
+// Returns why the last resort finds no ending, or none if it finds one. This is for claims.
+pub fn refusal(sentence: Draft, last_said: Str) -> Refusal? {
+  _ = last_resort(sentence, last_said) catch reason { return reason }
+  none
 }
 
 const fairy_tale: List<Text> = ["once", "upon", "a", "time"]

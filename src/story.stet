@@ -19,6 +19,7 @@ pub table Mark | text: Str | ends_sentence: Bool = true {
 
 // `marks` has the punctuation that follows a word, by that word's position.
 pub type Story { pub readonly words: List<Word> = [], marks: Map<Int, Mark> = Map() }
+  claim every at, _ in @marks { 0 <= at < @words.size }
 
 pub fn Story.new() -> Story { Story {} }
 
