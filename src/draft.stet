@@ -121,6 +121,9 @@ pub fn Draft.close(self) -> Sentence {
   fail refusal
 }
 
+// Ends the sentence here, and begins another on the stage that it leaves. This is only for claims.
+pub fn Draft.next_sentence(self) -> Draft { Draft.new(@close().outcome.stage) }
+
 pub fn Draft.can_finish_with(self, words: [Text]) -> Bool {
   _ = @finish(words) catch _ { return false }
   true

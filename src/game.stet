@@ -23,6 +23,9 @@ pub type Game {
   claim @tale.is_mid_sentence() == not @improviser.said.is_empty()
   claim @improviser.has_way_out()
 
+  // The diary has one intended ending for each of the partner's words.
+  claim @tale.words.size == 2 * @diary.count(note => note.thought is :meant(_))
+
 pub fn Game.new(seed: Int) -> Game {
   var rng = random.new(seed), thoughts = List<Thought>()
   scene = opening.set_scene(edit rng)
@@ -80,6 +83,28 @@ pub fn Game.play(edit self, word: Word, mark: Mark?) -> Exchange {
     identical(@stage(), old @stage())
   }
 
+  // The facts, and the readings of any sentence under way, follow from the story as it's written.
+  claim if succeeds {
+    identical(
+      @improviser.sentence,
+      read_on(
+        read_on(old @improviser.sentence, @tale, old @tale.words.size),
+        @tale,
+        old @tale.words.size + 1,
+      ),
+    )
+  }
+
+  // The diary is only added to, and gets the ending that the partner has in mind as it speaks.
+  claim (old @diary).is_prefix_of(@diary)
+  claim if succeeds {
+    every note in @diary[old @diary.size..] {
+      note.position == @tale.words.size - 1
+        and (note.thought is not :meant(ending)
+          or @improviser.had_in_mind(ending, result.reply.word))
+    }
+  }
+
   var improviser = copy @improviser, thoughts = List<Thought>()
   written = improviser.hear(word)
   report: Report? = if mark is some(stop) and stop.ends_sentence {
@@ -88,6 +113,7 @@ pub fn Game.play(edit self, word: Word, mark: Mark?) -> Exchange {
     none
   }
 
+  prove partner.has_no_turn(thoughts) and partner.turn_count(thoughts) == 0
   reply = improviser.reply(edit thoughts)
 
   @improviser = improviser
@@ -97,10 +123,15 @@ pub fn Game.play(edit self, word: Word, mark: Mark?) -> Exchange {
   @diary.append(notes(@tale.words.size, thoughts))
   @tale.add(reply.word)
   if reply.after is not none { @tale.punctuate(:period) }
+  spec at = old @tale.words.size
+  prove @tale.words[at] == written and @tale.words[at + 1] == reply.word
+  prove @tale.is_sentence_start(at + 1) == (report is not none or reply.before is not none)
+  prove @tale.is_sentence_start(at + 2) == (reply.after is not none)
+  prove report is none or reply.before is none
   Exchange { report, reply }
 }
 
-// These four are for the claims above, which are a check on the code, so the code doesn't use them.
+// The next five are only for claims. They're a check on the code, so the code mustn't use them.
 fn as_written(tale: Story, word: Word) -> Text {
   if tale.is_mid_sentence() { word } else { capitalized(word) }
 }
@@ -119,6 +150,11 @@ fn refusal(sentence: Draft, word: Str, mark: Mark?) -> Refusal? {
   none
 }
 
+fn read_on(sentence: Draft, tale: Story, at: Size) -> Draft {
+  longer = sentence.with_word(tale.words[at])
+  if tale.is_sentence_start(at + 1) { longer.next_sentence() } else { longer }
+}
+
 // Ends the sentence at the partner's word. It's still the player's turn.
 pub fn Game.stop(edit self, mark: Mark) -> Report {
   require mark.ends_sentence
@@ -126,7 +162,13 @@ pub fn Game.stop(edit self, mark: Mark) -> Report {
   claim @tale.words == old @tale.words
   claim succeeds == (old @improviser.sentence).can_finish_with([])
   claim if fails { identical(self, old self) }
+  claim if succeeds {
+    not @tale.is_mid_sentence()
+      and identical(@improviser.sentence, (old @improviser.sentence).next_sentence())
+  }
+
   claim @stage().world.follows(old @stage().world)
+  claim (old @diary).is_prefix_of(@diary)
 
   var improviser = copy @improviser, thoughts = List<Thought>()
   report = improviser.end_sentence(edit thoughts)

@@ -42,6 +42,26 @@ pub fn Partner.has_way_out(self) -> Bool {
   @sentence.with_word(next).can_finish_with(words[1..]) catch _ { false }
 }
 
+// Returns true if `ending` is the word that it has just spoken, and then all that it expects.
+pub spec fn Partner.had_in_mind(self, ending: [Text], spoken: Str) -> Bool {
+  ending.size > 0
+    and (spoken == ending[0] or spoken == capitalized(ending[0]))
+    and if @expected is some(rest) { ending[1..] == rest } else { ending.size == 1 }
+}
+
+pub spec fn turn_count(thoughts: [Thought]) -> Int {
+  thoughts.count(thought => thought is :meant(_))
+}
+
+pub spec fn has_no_turn(thoughts: [Thought]) -> Bool {
+  every thought in thoughts { thought is not :meant(_) }
+}
+
+// Returns true if whatever has been added to the thoughts isn't an intended ending.
+pub spec fn adds_no_turn(before: [Thought], after: [Thought]) -> Bool {
+  turn_count(after) == turn_count(before) and (has_no_turn(after) or not has_no_turn(before))
+}
+
 pub fn Partner.new(scene: Stage, take rng: Rng, edit thoughts: List<Thought>) -> Partner {
   goal = hope_anew(scene, scene.world, edit rng, edit thoughts)
   Partner { sentence: Draft.new(scene), goal, rng }
@@ -66,7 +86,9 @@ fn capitalized_word(word: Word) -> Word {
 }
 
 pub fn Partner.end_sentence(edit self, edit thoughts: List<Thought>) -> Report {
+  claim if succeeds { identical(@sentence, (old @sentence).next_sentence()) }
   claim @sentence.stage().world.follows(old @sentence.stage().world)
+  claim adds_no_turn(old thoughts, thoughts)
 
   before = @sentence.stage()
   outcome = @sentence.close().outcome
@@ -92,6 +114,8 @@ pub fn Partner.end_sentence(edit self, edit thoughts: List<Thought>) -> Report {
 }
 
 fn hope_anew(now: Stage, soon: World, edit rng: Rng, edit thoughts: List<Thought>) -> Hope {
+  claim adds_no_turn(old thoughts, thoughts)
+
   goal = hope.invent(now, soon, edit rng)
   thoughts.push(:hoped(goal.narrate(now)))
   goal
@@ -113,8 +137,21 @@ pub fn Partner.reply(edit self, edit thoughts: List<Thought>) -> Reply {
     identical(@sentence.stage(), old @sentence.stage())
   }
 
+  // It adds its word to the sentence, and ends a sentence only where the reply says so.
+  claim if succeeds and result.before is not none { not (old @said).is_empty() }
+  claim if succeeds { identical(@sentence, after_reply(old @sentence, result)) }
+
+  // It notes one ending, which is the one that it acts on.
+  claim if succeeds { turn_count(thoughts) == turn_count(old thoughts) + 1 }
+  claim if succeeds and has_no_turn(old thoughts) {
+    every thought in thoughts {
+      thought is not :meant(ending) or @had_in_mind(ending, result.word)
+    }
+  }
+
   var before: Report? = none, ending = @choose_ending(edit thoughts).words
   if ending.is_empty() {
+    if @said.is_empty() { panic("a sentence has at least one word") }
     before = @end_sentence(edit thoughts)
     ending = @choose_ending(edit thoughts).words
   }
@@ -137,6 +174,13 @@ pub fn Partner.reply(edit self, edit thoughts: List<Thought>) -> Reply {
   Reply { before, word, after }
 }
 
+// This is only for claims.
+pub fn after_reply(sentence: Draft, reply: Reply) -> Draft {
+  start = if reply.before is none { copy sentence } else { sentence.next_sentence() }
+  longer = start.with_word(reply.word)
+  if reply.after is none { longer } else { longer.next_sentence() }
+}
+
 // If the player's words have already doomed the hope, it's given up now, and not at the full stop.
 fn Partner.choose_ending(edit self, edit thoughts: List<Thought>) -> Ending {
   // The hope that it steers by survives the very sentence that it has in mind, or comes true in it.
@@ -144,6 +188,8 @@ fn Partner.choose_ending(edit self, edit thoughts: List<Thought>) -> Ending {
     @goal.is_possible(result.sentence.outcome.stage.world)
       or @goal.came_true(@sentence.stage().world, result.sentence.outcome)
   }
+
+  claim adds_no_turn(old thoughts, thoughts)
 
   ending = steering.best_ending(@sentence, @said, @goal, @expected, edit @rng) catch reason {
     if @said.is_empty() { panic("a newcomer can always begin a sentence") }
