@@ -279,6 +279,9 @@ pub fn World.prepare(edit self, event: Event) -> List<Event> {
   // So an event with no obstacle really can be brought about.
   claim @is_ready(event)
 
+  // The steps are all that it does, and each can be taken in its turn.
+  claim (old self).after_all(result) == self
+
   // Getting ready kills nobody, and brings nothing back.
   claim has_same_lives(self, old self)
 
@@ -296,6 +299,21 @@ pub fn World.prepare(edit self, event: Event) -> List<Event> {
   steps
 }
 
+// Returns the world that the steps lead to, or none if one of them can't be taken in its turn.
+spec fn World.after_all(self, steps: [Event]) -> World? {
+  last = steps.last() else return self
+  (try @after_all(steps[..steps.size - 1])).after(last)
+}
+
+// This is only for claims.
+fn World.after(self, step: Event) -> World? {
+  ids: [Id?; 5] = [step.actor, step.deed.object(), step.deed.receiver(), step.place, step.tool]
+  if ids.any(each => each is some(id) and id >= @size()) or not @is_ready(step) { return none }
+  var next = copy self
+  next.apply(step)
+  next
+}
+
 spec fn has_same_lives(a: World, b: World) -> Bool {
   a.entities.size == b.entities.size and every id in 0..a.entities.size {
     a.entities[id].kind == b.entities[id].kind
@@ -310,6 +328,10 @@ fn World.fetch(edit self, person: Id, thing: Id, edit steps: List<Event>) {
     id == thing or @entities[id].holder == old @entities[id].holder
   }
 
+  claim every start: World {
+    if start.after_all(old steps) == old self { start.after_all(steps) == self }
+  }
+
   if @holder(thing) == person { return }
   @travel(person, thing, edit steps)
   @step(Event { actor: person, deed: :pick_up(thing) }, edit steps)
@@ -321,17 +343,30 @@ fn World.travel(edit self, person: Id, to: Id, edit steps: List<Event>) {
   claim if (old self).are_together(person, to) { identical(self, old self) }
   claim every id in 0..@entities.size { id == person or @entities[id] == old @entities[id] }
 
+  claim every start: World {
+    if start.after_all(old steps) == old self { start.after_all(steps) == self }
+  }
+
   if @are_together(person, to) { return }
   @step(Event { actor: person, deed: :go(@spot(to) else to) }, edit steps)
 }
 
 fn World.step(edit self, event: Event, edit steps: List<Event>) {
+  claim every start: World {
+    if start.after_all(old steps) == old self { start.after_all(steps) == self }
+  }
+
   @apply(event)
   steps.push(event)
 }
 
 // Returns the steps that would lead up to the event, or none if it's impossible.
 pub fn World.plan(self, event: Event) -> List<Event>? {
+  claim (result is none) == (@obstacle(event) is not none)
+
+  // The plan can be carried out from here, a step at a time, and then the event can happen.
+  claim if result is some(steps) { @after_all(steps) is some(end) and end.is_ready(event) }
+
   if @obstacle(event) is not none { return none }
   var imagined = copy self
   imagined.prepare(event)
