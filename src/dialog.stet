@@ -1,12 +1,12 @@
 // Turns each line that the player types into the lines that answer it.
 import unicode
-import ./draft { Refusal }
+import ./draft { Draft, Refusal }
 import ./game { Game }
 import ./grammar { Slot }
 import ./lexicon
 import ./partner { Report }
 import ./stage { Stage, capitalized }
-import ./story { Mark, Word }
+import ./story { Mark, Story, Word }
 
 pub type Input = word(Word, Mark?) | stop(Mark) | world | story | help | end | blank | unreadable
 
@@ -61,7 +61,10 @@ pub fn answer(edit session: Game, input: Input) -> List<Text> {
   match input {
     :word(word, mark) => take_turns(edit session, word, mark)
     :stop(mark) => {
-      report = session.stop(mark) catch refusal { return [refuse_stop(session, refusal)] }
+      report = session.stop(mark) catch refusal {
+        return [refuse_stop(session.tale, session.improviser.sentence, refusal)]
+      }
+
       finished(session, session.tale.words.size, report) + ["Still your turn."]
     }
     :world => world_lines(session.stage())
@@ -77,7 +80,10 @@ pub fn answer(edit session: Game, input: Input) -> List<Text> {
 }
 
 fn take_turns(edit session: Game, word: Word, mark: Mark?) -> List<Text> {
-  exchange = session.play(word, mark) catch refusal { return [refuse_word(session, word, refusal)] }
+  exchange = session.play(word, mark) catch refusal {
+    return [refuse_word(session.improviser.sentence, word, refusal)]
+  }
+
   count = session.tale.words.size
   var lines = List<Text>()
   if (exchange.report else exchange.reply.before) is some(report) {
@@ -114,23 +120,24 @@ fn consequences(report: Report) -> List<Text> {
   lines
 }
 
-fn refuse_word(session: Game, word: Word, refusal: Refusal) -> Text {
+// A refusal is made from the story alone, so that it can't give the hope away.
+fn refuse_word(so_far: Draft, word: Word, refusal: Refusal) -> Text {
   match refusal {
     :impossible(reason) => "That can't be: {reason}. Try another word."
     :unfinished => "The sentence can't end at \"{word}\". Try it without the mark."
     :ungrammatical => {
       is_present = lexicon.look_up(word).verbs.any(verb => verb.tense == :stem)
-      need = session.improviser.sentence.need()
+      need = so_far.need()
       if is_present and need == :verb(:past) { return "We're telling this in the past tense." }
       "I can't follow \"{word}\" there. Try {suggestion(need)}."
     }
   }
 }
 
-fn refuse_stop(session: Game, refusal: Refusal) -> Text {
+fn refuse_stop(tale: Story, so_far: Draft, refusal: Refusal) -> Text {
   if refusal is :impossible(reason) { return "It can't end there: {reason}." }
-  if not session.tale.is_mid_sentence() { return "There's no sentence to end. Begin one." }
-  "The sentence isn't whole yet. Try {suggestion(session.improviser.sentence.need())}."
+  if not tale.is_mid_sentence() { return "There's no sentence to end. Begin one." }
+  "The sentence isn't whole yet. Try {suggestion(so_far.need())}."
 }
 
 // These depend on the grammar alone, so they give nothing away.

@@ -6,6 +6,7 @@ import io
 import ./afterword
 import ./dialog
 import ./game { Game }
+import ./secrecy
 
 // Tell a story in alternating words, with a partner who has a plot in mind.
 data Options {
