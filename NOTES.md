@@ -33,8 +33,9 @@
 - When a hope comes true the partner says so at once, but not what the next one is.
 - Eating, killing, breaking, dying and vanishing are for good. The gone can still be thought of,
   mourned or buried. Whoever was in a destroyed place, or leaves for nowhere, is on the road.
-- What's denied, wished for or only said doesn't happen. A verb that the program doesn't know changes
-  nothing by itself.
+- What's denied, wished for or only said doesn't happen, and whoever only seemed dead is alive. What
+  someone says runs on until a clause has a subject of its own. A verb that the program doesn't know
+  changes nothing by itself.
 - A noun names one living thing at a time, so "a key" is the key if there is one. "A cake" is a new
   one once the last is gone, and "a fox" is never a fox who has a name. A possessive is only color.
 - A new word is a person, a thing or a place according to its first use. Newcomers appear where the

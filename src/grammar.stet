@@ -35,12 +35,13 @@ pub data Phrase {
   name: Text? = none,  // as in "a fox named Bob"
 }
 
-// A clause isn't real if it's denied, or only wished for.
+// A clause isn't real if it's denied, only wished for, or hearsay.
 pub data Clause {
   phrases: List<Phrase> = [],
   action: Action = :be,
   verb: Text = "",
   is_real: Bool = true,
+  is_hearsay: Bool = false,
 }
 
 // Something that a reading expects. An optional slot may be passed over.
@@ -305,7 +306,9 @@ fn Reading.fill_quality(self, word: Word, edit next: List<Reading>) {
   if word.can_be(:intensifier) { next.push(@then([:quality])) }
   var reading = @then([:more_qualities], strain: adjective_strain(word) else return)
   is_fatal = word.verbs.any(verb => verb.tense == :past and verb.action is :eat | :slay | :wreck)
-  if word.can_be(:fate) or is_fatal { reading.clause.action = :perish }
+  only_seems = @clause.verb is "seemed" | "seem" | "looked" | "look" | "felt" | "feel" | "seeming"
+    | "looking" | "feeling"
+  if (word.can_be(:fate) or is_fatal) and not only_seems { reading.clause.action = :perish }
 
   // "Was eating" is more likely a verb than a quality.
   if word.verbs.any(verb => verb.tense == :ongoing) { reading.strain += 1 }
@@ -350,23 +353,25 @@ fn Reading.link_clause(self, word: Word, edit next: List<Reading>) {
     next.push(@next_clause(Clause {}, clause_slots))
   }
 
+  // What someone says goes on until a clause has a subject of its own.
+  sequel = Clause { is_real: not @clause.is_hearsay, is_hearsay: @clause.is_hearsay }
   if word.can_be(:conjunction) {
-    next.push(@next_clause(Clause { phrases: [same] }, [:adverbs, :verb(:past)]))
+    next.push(@next_clause(Clause { ..sequel, phrases: [same] }, [:adverbs, :verb(:past)]))
   }
 
   if word.text is "who" | "which" | "that" and @clause.phrases.size > 0 {
-    relative = Clause { phrases: [Phrase { role: :subject, form: :last_named }] }
+    relative = Clause { ..sequel, phrases: [Phrase { role: :subject, form: :last_named }] }
     next.push(@next_clause(relative, [:adverbs, :verb(:past)], strain: 1))
   }
 
   // Neither a purpose nor what someone says has to come true.
   if word.text == "to" {
-    purpose = Clause { phrases: [same], is_real: false }
+    purpose = Clause { ..sequel, phrases: [same], is_real: false }
     next.push(@next_clause(purpose, [:adverbs, :verb(:stem)], strain: 1))
   }
 
   if word.text == "that" and @clause.action == :say {
-    next.push(@next_clause(Clause { is_real: false }, clause_slots))
+    next.push(@next_clause(Clause { is_real: false, is_hearsay: true }, clause_slots))
   }
 }
 

@@ -35,3 +35,9 @@ pub fn draft_of(text: Str) -> Draft {
 
   sentence
 }
+
+// Returns the facts that the sentences change.
+pub fn changes_after(text: Str) -> Text {
+  before = small_stage().facts()
+  draft_of(text).close().outcome.stage.facts().filter(fact => not before.has(fact)).join("; ")
+}

@@ -1,0 +1,187 @@
+// What each verb is taken to mean. The past tenses are written out here, so that a verb which is
+// added, moved or misspelled in the vocabulary is noticed.
+import ./lexicon
+import ./sample { changes_after }
+
+// On the small stage, the sentence makes just these changes, with any of the verbs for VERB.
+data Sense { sentence: Str, changes: Str, pasts: Str }
+
+fn sense(action: Action) -> Sense {
+  match action {
+    :travel => Sense {
+      sentence: "Rufus VERB to the cave",
+      changes: "Rufus is at the cave",
+      pasts: """
+        went ran walked hurried flew rode sneaked crept swam crawled returned marched wandered came
+        sailed rushed jumped fell traveled moved raced dashed strolled stumbled leapt skipped hopped
+        drove tiptoed headed galloped slipped stepped dived rolled
+        """,
+    }
+    :reach => Sense {
+      sentence: "Rufus VERB the dragon",
+      changes: "Rufus is at the cave",
+      pasts: """
+        entered reached visited approached followed joined chased climbed explored crossed searched
+        invaded
+        """,
+    }
+    :leave => Sense {
+      sentence: "Rufus VERB the forest",
+      changes: "Rufus is on the road",
+      pasts: "left fled escaped departed abandoned exited quit",
+    }
+    :grab => Sense {
+      sentence: "Rufus VERB the key",
+      changes: "Rufus has the key",
+      pasts: """
+        took stole grabbed snatched found seized caught bought won got had held picked wore fetched
+        made baked cooked built carried lifted dragged discovered borrowed kept pocketed collected
+        drew pulled led received owned
+        """,
+    }
+    :carry => Sense {
+      sentence: "Rufus VERB the key to the cave",
+      changes: "Rufus is at the cave; Rufus has the key",
+      pasts: "took carried dragged led pulled fetched",
+    }
+    :give => Sense {
+      sentence: "Mab VERB the cake to the dragon",
+      changes: "Mab is at the cave; the dragon has the cake",
+      pasts: "gave handed offered sold lent brought sent passed returned fed",
+    }
+    :drop => Sense {
+      sentence: "Mab VERB the cake in the cave",
+      changes: "Mab is at the cave; the cake is at the cave",
+      pasts: "dropped hid lost buried put threw tossed placed flung planted",
+    }
+    :eat => Sense {
+      sentence: "Mab VERB the cake",
+      changes: "the cake is gone for good",
+      pasts: "ate devoured swallowed gobbled drank munched gulped",
+    }
+    :slay => Sense {
+      sentence: "Rufus VERB the dragon",
+      changes: "Rufus is at the cave; the dragon is gone for good",
+      pasts: "slew killed murdered poisoned beheaded vanquished strangled drowned",
+    }
+    :wreck => Sense {
+      sentence: "Rufus VERB the key",
+      changes: "the key is gone for good",
+      pasts: "smashed broke burned destroyed melted crushed shattered wrecked tore ruined demolished",
+    }
+    :perish => Sense {
+      sentence: "Mab VERB",
+      changes: "Mab is gone for good; the cake is at the castle",
+      pasts: """
+        died perished drowned exploded melted crumbled shattered vanished disappeared broke collapsed
+        """,
+    }
+    :marry => Sense {
+      sentence: "Rufus VERB Mab",
+      changes: "Rufus is at the castle, married to Mab; Mab is at the castle, married to Rufus",
+      pasts: "married wed",
+    }
+    :greet => Sense {
+      sentence: "Rufus VERB Mab",
+      changes: "Rufus is at the castle",
+      pasts: """
+        greeted kissed hugged tickled met fought bit hit thanked teased insulted pushed kicked
+        attacked scolded comforted helped woke saw watched tricked frightened rescued saved punched
+        poked warned slapped embraced challenged blessed pinched scared defeated asked told taught
+        surprised
+        """,
+    }
+    :handle => Sense {
+      sentence: "Rufus VERB the cake",
+      changes: "Rufus is at the castle",
+      pasts: """
+        polished opened closed touched sniffed licked inspected examined shook read painted cleaned
+        washed rubbed tasted used played rang locked unlocked admired noticed spotted guarded fixed
+        mended cut rode smelled wrote showed
+        """,
+    }
+    :ponder => Sense {
+      sentence: "Rufus VERB the cake",
+      changes: "",
+      pasts: """
+        loved hated missed remembered mourned feared wanted needed sought liked forgot envied trusted
+        forgave cursed called heard imagined adored blamed ignored began started
+        """,
+    }
+    :intend => Sense {
+      sentence: "Rufus VERB to eat the cake",
+      changes: "",
+      pasts: """
+        wanted decided tried refused agreed planned longed pretended hoped promised wished began
+        started needed forgot loved liked
+        """,
+    }
+    :emote => Sense {
+      sentence: "Rufus VERB in the cave",
+      changes: "Rufus is at the cave",
+      pasts: """
+        laughed sang danced sneezed wept cried smiled sighed slept waited yawned snored screamed
+        giggled whistled frowned trembled glowed shone sat stood lay lived stayed looked stared
+        listened waved bowed blushed fainted howled roared growled grinned nodded shrugged stopped
+        turned talked spoke appeared arrived rested worked woke hid played opened closed rose rang
+        burped hiccuped rattled sparkled prayed begged shook fought kissed spun knelt rained panicked
+        gasped hummed
+        """,
+    }
+    :say => Sense {
+      sentence: "Mab VERB that Rufus took the key and ate it",
+      changes: "",
+      pasts: """
+        said thought knew whispered shouted realized believed hoped dreamed promised wished wondered
+        swore muttered announced explained replied understood
+        """,
+    }
+    :be => Sense {
+      sentence: "Rufus VERB happy in the cave",
+      changes: "Rufus is at the cave",
+      pasts: "was were became seemed felt looked grew remained got",
+    }
+    :might => Sense {
+      sentence: "Mab VERB laugh",
+      changes: "",
+      pasts: "could would might must should did couldn't wouldn't didn't",
+    }
+  }
+}
+
+test "every verb means what it says, and nothing if it's denied" {
+  Sense { sentence, changes, pasts } = sense(each(Action.all))
+  for verb in pasts.words() {
+    expect (verb, changes_after(sentence.replace("VERB", verb))) == (verb, changes)
+    expect (verb, changes_after(sentence.replace("VERB", "never {verb}"))) == (verb, "")
+  }
+}
+
+test "every verb of the vocabulary is listed here" {
+  action = each(Action.all)
+  pasts = sense(action).pasts.words().list()
+  expect pasts.size == verbs(action).words().count()
+  for past in pasts {
+    expect lexicon.look_up(past).verbs.has(lexicon.Verb { action, tense: :past })
+  }
+}
+
+test "a verb's stem means the same after \"did\", and nothing after the other helping verbs" {
+  action = each(Action.all.filter(action => action != :might))
+  Sense { sentence, changes, .. } = sense(action)
+  for forms in verbs(action).words() {
+    (stem, _) = forms.cut(':')
+    for helper in sense(:might).pasts.words() {
+      verb = "{helper} {stem}"
+      expect (verb, changes_after(sentence.replace("VERB", verb)))
+        == (verb, if helper == "did" { changes } else { "" })
+    }
+  }
+}
+
+test "whoever was dead is gone, but not whoever only seemed so" {
+  fate = each(fates.words().list() + ["poisoned", "burned", "swallowed"])
+  expect changes_after("Rufus was {fate}") == "Rufus is gone for good"
+  doubt = each("was not", "was almost", "was nearly", "seemed", "looked", "felt", "did look")
+  expect changes_after("Rufus {doubt} {fate}") == ""
+}
