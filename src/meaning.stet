@@ -101,14 +101,21 @@ fn known(scene: Stage, phrase: Phrase, parts: Parts) -> List<Id> {
 
       ids
     }
-    :definite | :indefinite | :plural | :bare => {
-      id = scene.find(phrase.name else phrase.text) else return []
-
-      // "A fox" isn't Rufus, and "a cake" isn't the one that was eaten.
-      is_another = scene.world.is_gone(id) or scene.member(id).name is not none
-      if phrase.form == :indefinite and phrase.name is none and is_another { [] } else { [id] }
+    :definite | :indefinite | :plural | :bare => if named(scene, phrase) is some(id) {
+      [id]
+    } else {
+      []
     }
   }
+}
+
+// Returns whom a name or a noun means, or none if it's someone new.
+fn named(scene: Stage, phrase: Phrase) -> Id? {
+  id = try scene.find(phrase.name else phrase.text)
+
+  // "A fox" isn't Rufus, and "a cake" isn't the one that was eaten.
+  is_another = scene.world.is_gone(id) or scene.member(id).name is not none
+  if phrase.form == :indefinite and phrase.name is none and is_another { none } else { id }
 }
 
 // Returns none if the phrase names nothing that the story keeps track of.
@@ -128,7 +135,7 @@ fn introduce(edit scene: Stage, clause: Clause, phrase: Phrase, parts: Parts) ->
 
   if phrase.role == :subject {
     others = clause.phrases.filter(other => other.role is :object | :receiver)
-    companion = others.filter_map(other => scene.find(other.text)).first()
+    companion = others.filter_map(other => named(scene, other)).first()
     return scene.add(member, kind, parts.first(:setting) else companion else scene.subjects.first())
   }
 

@@ -63,6 +63,11 @@ test "nothing happens in a ruined place, and the dead are given nothing" {
     == "Rufus is at the castle; Mab is gone for good; Rufus has the cake"
 }
 
+test "a newcomer isn't drawn to an old cake by a new one" {
+  expect changes("Mab ate the cake. Rufus laughed. An elf hid a cake")
+    == "the elf is at the forest; the cake is at the forest"
+}
+
 test "what a clause skips over is filled in" {
   outcome = told("Rufus ate the cake")
   expect outcome.skipped.map(step => outcome.stage.narrate(step))

@@ -136,10 +136,7 @@ pub fn Stage.facts(self) -> List<Text> {
     member = @member(id)
     is_replaced = @world.is_gone(id)
       and member.name is none
-      and member.noun is some(noun)
-      and @find(noun) is some(other)
-      and other != id
-      and @member(other).name is none
+      and @members.value[id + 1..].any(later => later.name is none and later.noun == member.noun)
     if is_replaced { continue }
     if @world.kind(id) != :place or @world.is_gone(id) { facts.push(@whereabouts(id)) }
   }

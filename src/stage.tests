@@ -1,4 +1,4 @@
-import ./sample { cake, castle, dragon, key, mab, rufus, small_stage }
+import ./sample { cake, castle, changes_after, dragon, key, mab, rufus, small_stage }
 
 test "the facts say who is where and who has what" {
   expect small_stage().facts() == [
@@ -31,4 +31,8 @@ test "a pronoun means the latest who fits" {
 test "an event is told in words" {
   expect small_stage().narrate(Event { actor: mab, deed: :give(cake, to: dragon), place: castle })
     == "Mab gave the cake to the dragon at the castle"
+}
+
+test "two dead foxes are one fact, even while Rufus the fox lives" {
+  expect changes_after("A fox died. A fox died") == "the fox is gone for good"
 }
