@@ -30,7 +30,8 @@
   leave it no other ending. Next it prefers the plainest reading, even over its own plot.
 - A hope is given up in mid-sentence if the best ending left would rule it out. With too little left
   for a plot, the partner hopes for a new character.
-- When a hope comes true the partner says so at once, but not what the next one is.
+- When a hope comes true the partner says so at once, but not what the next one is. A slaying needn't
+  name the hoped-for weapon, if that's in the slayer's hand at the time.
 - Eating, killing, breaking, dying and vanishing are for good. The gone can still be thought of,
   mourned or buried. Whoever was in a destroyed place, or leaves for nowhere, is on the road.
 - What's denied, wished for or only said doesn't happen, and whoever only seemed dead is alive. What

@@ -1,4 +1,6 @@
 import ./dialog
+import ./plain { Act, Facts }
+import ./tame { Finished, Sitting, Step }
 
 test "each turn is shown as it was meant, and nothing of it before" (seed: u32) {
   var session = Game.new(seed), live = dialog.greeting(session), meant = List<Text>()
@@ -22,4 +24,172 @@ test "each turn is shown as it was meant, and nothing of it before" (seed: u32) 
 
 test "a game with no words has nothing to show" {
   expect lines(Game.new(1)) == ["", "No story today."]
+}
+
+// Returns the lines that tell of hopes, plans and turns.
+fn notes_of(session: Game) -> List<Text> {
+  shown = lines(session)
+  start = shown.find_where(line => line.starts_with("I wanted")) else return []
+  expect shown.last() == "  We stopped before it happened."
+  shown[start..shown.size - 1].filter(line => line != "")
+}
+
+// Reads the afterword as the player would, and checks each line against what was seen in the game.
+data Audit {
+  unread: List<Text> = [],
+  wish: Text = "",
+  plan: List<Text>? = none,  // the latest for this wish
+  turn: Int = 0,
+  kinds_seen: Set<Text> = Set(),
+}
+
+// Removes the next line if it has this beginning, and returns the rest without its last mark.
+fn Audit.take_line(edit self, opening: Str) -> Text? {
+  rest: Text = try @unread.first()?.strip_prefix(opening)
+  _ = @unread.remove(0)
+  @kinds_seen.add(opening)
+  rest.first_bytes(rest.size - 1)
+}
+
+fn Audit.take_wish(edit self) {
+  @wish = @take_line("I wanted a story in which ") else panic("a new hope is missing")
+  @plan = none
+}
+
+// Returns the wished-for event, or none if the wish is only for a newcomer.
+fn Audit.wanted(self, facts: Facts) -> Act? {
+  if @wish == "someone new turned up" { return none }
+  (verb, phrases) = plain.parse(facts.clauses(@wish)[0]) else panic("can't read the hope {@wish}")
+  var cast = Map<Text, Text>()
+  for slot, phrase in phrases { cast[slot] = "{phrase.article} {phrase.text}".trim_start() }
+  Act { verb, cast }
+}
+
+fn has_happened(wanted: Act, facts: Facts) -> Bool {
+  facts.acts.any(act => {
+    is_same = "A W T R".words().all(slot => act.who(slot) == wanted.who(slot))
+    is_mutual =
+      act.verb == "married" and (act.who("A"), act.who("W")) == (wanted.who("W"), wanted.who("A"))
+    tool = wanted.who("I")
+    has_tool = tool == "" or act.who("I") == tool or (act.who("I") == "" and act.in_hand.has(tool))
+    is_there = wanted.who("L") == "" or act.place == wanted.who("L")
+    act.verb == wanted.verb and (is_same or is_mutual) and has_tool and is_there
+  })
+}
+
+// Returns each true reason why the event can't happen any more.
+fn reasons_against(wanted: Act, facts: Facts) -> List<Text> {
+  var reasons = List<Text>()
+  for _, label in wanted.cast {
+    if facts.beings[label].is_gone or facts.lost.has(label) {
+      reasons.push("{label} is gone for good")
+    } else if wanted.verb == "married" and facts.beings[label].spouse != "" {
+      reasons.push("{label} is already married")
+    }
+  }
+
+  reasons
+}
+
+// A hope ends with a sentence exactly if that fulfills it or rules it out.
+fn Audit.check_verdict(edit self, ended: Finished) {
+  came_true = @take_line("  It came true") is not none
+  reason = if came_true { none } else { @take_line("  I had to give that up: ") }
+  if ended.was_read and @wanted(ended.before) is some(wanted) {
+    reasons = reasons_against(wanted, ended.after)
+    expect (ended.text, @wish, came_true) == (ended.text, @wish, has_happened(wanted, ended.after))
+    expect if reason is some(given) { reasons.has(given) } else { came_true or reasons.is_empty() }
+  }
+
+  if came_true or reason is not none { @take_wish() }
+}
+
+// A hope is only dropped early if it's still possible, and the intended sentence rules it out.
+fn Audit.check_foresight(edit self, facts: Facts, intended: Str) {
+  reason = @take_line("  I gave that up, as I saw the sentence heading here: ") else return
+  wanted = @wanted(facts) else panic("a newcomer is always possible")
+  expect reasons_against(wanted, Facts { ..facts, lost: [] }) == []
+  if facts.after(tame.bare(intended)) is some(soon) {
+    expect reasons_against(wanted, soon).has(reason) and not has_happened(wanted, soon)
+  }
+
+  @take_wish()
+}
+
+// The plan that stands, whether or not it's new, can be carried out from here with no step missing
+// and none to spare, and then the hope can come true.
+fn Audit.check_plan(edit self, facts: Facts) {
+  if @take_line(if @plan is none { "  Plan: " } else { "  New plan: " }) is some(text) {
+    steps = text.split_text(", then ").map(step => copy step)
+    @plan = steps.filter(step => step != "nothing more to arrange")
+  }
+
+  steps = @plan else panic("there's no plan for {@wish}")
+  wanted = @wanted(facts) else return
+  expect reasons_against(wanted, Facts { ..facts, lost: [] }) == []
+  var imagined = copy facts
+  for step in steps + [@wish] {
+    next = imagined.after(step) else panic("can't do this: {step}")
+    expect (step, next.skipped) == (step, []) and next.lines() != imagined.lines()
+    imagined = next
+  }
+
+  expect has_happened(wanted, imagined)
+}
+
+// `rest` is what the partner was expecting after its word, as seen at the time.
+fn Audit.check_turn(edit self, step: Step, word: Str, rest: [Text]) {
+  intended = "{step.lead} {word} {rest.join(" ")}"
+  @check_foresight(step.facts, intended)
+  @check_plan(step.facts)
+
+  @turn += 1
+  shown = "{step.lead} [{word}] {rest.join(" ")}".trim()
+  expect @unread.remove(0) == "{"{@turn}".pad_start(6)}. {shown}."
+
+  // It didn't mean to spoil its own plot.
+  if @wanted(step.facts) is some(wanted) and step.facts.after(tame.bare(intended)) is some(soon) {
+    expect has_happened(wanted, soon) or reasons_against(wanted, soon) == []
+  }
+}
+
+fn audit_game(seed: Int) -> Audit {
+  var sitting = Sitting.new(seed), audit = Audit {}, notes = List<Text>()
+  for _ in 0..60 {
+    hope = sitting.session.improviser.goal.narrate(sitting.session.stage())
+    step = sitting.step() else continue
+
+    // The earlier lines stand, and the new ones are about this turn.
+    earlier = replace(edit notes, notes_of(sitting.session))
+    expect notes[..earlier.size] == earlier
+    audit.unread = copy notes[earlier.size..]
+    was_fulfilled = audit.unread.count(line => line == "  It came true!")
+    expect step.printed.count(line => line.contains("what I was hoping for")) == was_fulfilled
+
+    if earlier.is_empty() { audit.take_wish() }
+    expect audit.wish == hope
+    if step.first is some(ended) {
+      audit.check_foresight(ended.before, ended.text)
+      audit.check_verdict(ended)
+    }
+
+    improviser = sitting.session.improviser
+    if step.word is some(word) { audit.check_turn(step, word, improviser.expected else []) }
+    if step.second is some(ended) { audit.check_verdict(ended) }
+    expect audit.unread == [] and audit.wish == improviser.goal.narrate(sitting.session.stage())
+  }
+
+  audit
+}
+
+test "every hope, plan, intention and reason agrees with the game as it was played" (seed: u32) {
+  set_time_limit(120s)
+  _ = audit_game(seed)
+}
+
+test "those games have every kind of line that an afterword can have" {
+  set_time_limit(120s)
+  var kinds = Set<Text>()
+  for seed in 0..12 { kinds.add_all(audit_game(seed).kinds_seen) }
+  expect kinds.size == 6
 }

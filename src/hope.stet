@@ -16,19 +16,17 @@ pub fn Hope.is_possible(self, facts: World) -> Bool {
 pub fn Hope.came_true(self, before: World, outcome: Outcome) -> Bool {
   after = outcome.stage.world
   match self {
-    :event(wanted) => outcome.events.any(told => fulfills(told, wanted, after))
+    :event(wanted) => outcome.events.any(told => fulfills(told, wanted))
+      or outcome.implied.any(told => fulfills(told, wanted))
     :newcomer => after.all(:person).any(id => id >= before.size())
   }
 }
 
-fn fulfills(told: Event, wanted: Event, after: World) -> Bool {
+fn fulfills(told: Event, wanted: Event) -> Bool {
   is_same_deed = (told.actor == wanted.actor and told.deed == wanted.deed)
     or (told.deed == :marry(wanted.actor) and wanted.deed == :marry(told.actor))
 
-  // A sentence needn't mention the tool, if it's in hand.
-  has_tool = wanted.tool is not some(tool)
-    or told.tool == tool
-    or (told.tool is none and after.holder(tool) == told.actor)
+  has_tool = wanted.tool is none or told.tool == wanted.tool
   is_same_deed and has_tool and (wanted.place is none or told.place == wanted.place)
 }
 

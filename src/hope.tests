@@ -23,6 +23,13 @@ test "a hope comes true only in its own place, and with its own tool" {
   expect distance_after(duel, "Rufus killed the dragon") is none
 }
 
+test "a tool that isn't mentioned has to be whole and in hand at the time" {
+  duel = Event { actor: rufus, deed: :destroy(dragon, :slay), tool: key }
+  expect distance_after(duel, "Rufus burned the key and killed the dragon") is none
+  expect distance_after(duel, "Rufus killed the dragon and took the key") is none
+  expect distance_after(duel, "Rufus took the key and killed the dragon and dropped the key") == 0
+}
+
 test "a new hope avoids what the unfinished sentence is about to rule out" (seed: u32) {
   var rng = random.new(seed)
   soon = draft_of("The dragon ate Rufus and the cake").close().outcome.stage.world

@@ -12,6 +12,7 @@ pub data Outcome {
   stage: Stage,
   events: List<Event> = [],   // Each has the place where it happened, whether or not that was said.
   skipped: List<Event> = [],  // These weren't told, but must have happened in between.
+  implied: List<Event> = [],  // A slaying with no weapon named is here with each thing in hand.
   idle_count: Int = 0,        // This counts events such as going where one already is.
 }
 
@@ -38,7 +39,13 @@ fn Outcome.enact(edit self, event: Event) {
   edit facts = @stage.world
   if facts.obstacle(event) is some(obstacle) { fail Objection { reason: @stage.explain(obstacle) } }
   @skipped.append(facts.prepare(event))
-  @events.push(Event { ..event, place: facts.spot(event.actor) })
+  told = Event { ..event, place: facts.spot(event.actor) }
+  @events.push(told)
+  if event.deed is :destroy(_, :slay) and event.tool is none {
+    in_hand = facts.all(:thing).filter(thing => facts.holder(thing) == event.actor)
+    @implied.append(in_hand.map(tool => Event { ..told, tool }))
+  }
+
   is_idle = match event.deed {
     :go(to) => facts.are_together(event.actor, to)
     :leave => facts.spot(event.actor) is none

@@ -61,7 +61,7 @@ pub data Being {
 }
 
 // What one clause did. `cast` has the label for each capital of its shape.
-pub data Act { verb: Text, cast: Map<Text, Text>, place: Text = "" }
+pub data Act { verb: Text, cast: Map<Text, Text>, place: Text = "", in_hand: List<Text> = [] }
 
 pub fn Act.who(self, slot: Str) -> Text { @cast.get(slot) else "" }
 
@@ -252,6 +252,7 @@ fn Facts.perform(edit self, take act: Act) {
   @come(other, actor)
 
   act.place = @spot(actor)
+  act.in_hand = @beings.keys().filter(label => @beings[label].holder == actor)
   match act.verb {
     "left" => @beings[actor].at = ""
     "died" => @destroy(actor)
