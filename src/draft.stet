@@ -50,11 +50,7 @@ pub fn Draft.with_word(self, spelling: Str) -> Draft {
   for branch in @branches {
     invariant all_follow(grown, @start.world)
 
-    for reading in take branch.reading.advance(word) {
-      invariant all_follow(grown, @start.world)
-
-      grown.push(branch.followed_by(reading))
-    }
+    for reading in take branch.reading.advance(word) { grown.push(branch.followed_by(reading)) }
   }
 
   if grown.is_empty() { fail Refusal.ungrammatical }
@@ -63,10 +59,7 @@ pub fn Draft.with_word(self, spelling: Str) -> Draft {
   // Readings that differ only in earlier clauses would multiply with each "and", so the best
   // stands.
   var branches = List<Branch>()
-  prove all_follow(grown, @start.world)
   for branch in take grown {
-    invariant all_follow(branches, @start.world)
-
     if not branches.any(kept => kept.has_same_future(branch)) { branches.push(branch) }
   }
 

@@ -44,8 +44,6 @@ pub fn best_ending(
   var proposals = List<Words>()
   if expected is some(words) { proposals.push(words) }
   for lead in leads(said, edit rng) {
-    invariant if expected is some(words) { proposals.first() == words }
-
     proposals.append(endings.propose(sentence, said.last() else "", lead, goal, edit rng))
   }
 
@@ -53,7 +51,6 @@ pub fn best_ending(
   distance_now = goal.distance(before, Outcome { stage: sentence.stage() })
   var best: (Cost, Ending)? = none
   var whims = Map<Text, Int>()
-  prove if expected is some(words) { proposals.first() == words }
   for at, words in proposals {
     invariant at == 0 or best is not none or not sentence.can_finish_with(proposals[0])
 

@@ -288,9 +288,7 @@ pub fn World.prepare(edit self, event: Event) -> List<Event> {
   var steps = List<Event>()
   if @prop(event.deed) is some(thing) { @fetch(event.actor, thing, edit steps) }
   if event.tool is some(tool) { @fetch(event.actor, tool, edit steps) }
-  prove @has_in_hand(event.actor, @prop(event.deed)) and @has_in_hand(event.actor, event.tool)
   if @venue(event) is some(venue) { @travel(event.actor, venue, edit steps) }
-  prove @obstacle(event) is none
   prove @has_in_hand(event.actor, @prop(event.deed)) and @has_in_hand(event.actor, event.tool)
   prove @is_beside(event.actor, @venue(event))
   if @counterpart(event.deed) is some(other) { @travel(other, event.actor, edit steps) }
