@@ -7,7 +7,8 @@
   part, or a second marriage. A player's word that leaves no possible sentence is refused.
 - **Must every word that could be finished somehow be accepted?** Here a word is accepted if the
   sentence can be finished as it's plainly meant. It's refused if the only way on is a dodge: making
-  "the cake" into "the cake shop", taking a name for an adjective, denying it all, or bad English.
+  "the cake" into "the cake shop", taking a name for an adjective, denying it all, nonsense or bad
+  English.
 - **Is a full stop a word?** Here it isn't. Either side may end a sentence before or after its word.
 - **When is "afterward"?** When the player types `/end`, or the input ends. A hope that comes true
   doesn't end the story: the partner takes up another.
@@ -23,7 +24,8 @@
 
 ## Other rules that a player would notice
 - The player speaks first. A refused line costs no turn, and says why or suggests what would fit.
-- The first word of a sentence gets a capital as it's added. A comma is kept, and means nothing.
+- The first word of a sentence gets a capital as it's added. A comma means nothing, and is kept
+  unless a full stop takes its place.
 - The story is in the third person and the past tense. There are no questions, quotations or
   sentences that begin with "when" or "if".
 - The partner jumps over a step, or sends someone to where they already are, only if the words so far
@@ -40,7 +42,9 @@
 - A noun names one living thing at a time, so "a key" is the key if there is one. "A cake" is a new
   one once the last is gone, and "a fox" is never a fox who has a name. A possessive is only color.
 - A new word is a person, a thing or a place according to its first use. Newcomers appear where the
-  action is, and a teapot comes to life if it enters the story by doing something.
+  action is, and a teapot comes to life if it enters the story by doing something. A new subject
+  starts at the place that's named, or else beside its object, or else beside the last subject. A new
+  thing that's given, dropped, eaten, broken or used is already in hand.
 - A thing can only be taken from where it is, or from whoever has it. Notions such as a shadow aren't
   kept track of, so the partner falls back on one when no noun says where a thing is.
 - Only the last 30 words of a longer sentence are repeated on each turn.
