@@ -36,3 +36,7 @@ test "an event is told in words" {
 test "two dead foxes are one fact, even while Rufus the fox lives" {
   expect changes_after("A fox died. A fox died") == "the fox is gone for good"
 }
+
+test "two goats are told of in the plural" {
+  expect changes_after("Two goats went to the cave") == "the goats are at the cave"
+}
