@@ -41,3 +41,10 @@ pub fn changes_after(text: Str) -> Text {
   before = small_stage().facts()
   draft_of(text).close().outcome.stage.facts().filter(fact => not before.has(fact)).join("; ")
 }
+
+// Returns the facts that the sentences change, or why one of them is refused.
+pub fn verdict_on(text: Str) -> Text {
+  changes_after(text) catch refusal {
+    if refusal is :impossible(reason) { "no: {reason}" } else { "no: {refusal}" }
+  }
+}

@@ -1,4 +1,4 @@
-import ./sample { cake, castle, changes_after, dragon, key, mab, rufus, small_stage }
+import ./sample { cake, castle, changes_after, dragon, key, mab, rufus, small_stage, verdict_on }
 
 test "the facts say who is where and who has what" {
   expect small_stage().facts() == [
@@ -39,4 +39,20 @@ test "two dead foxes are one fact, even while Rufus the fox lives" {
 
 test "two goats are told of in the plural" {
   expect changes_after("Two goats went to the cave") == "the goats are at the cave"
+}
+
+test "every fact and objection agrees in number with whom it's about" {
+  singulars = "goat witch princess walrus octopus child wombat albatross platypus"
+  plurals = "goats witches princesses fairies men women children people wolves mice wombats"
+  noun = each(singulars.words().list() + plurals.words().list())
+  (story, of_one, of_several) = each(
+    ("The WHO went to the cave", "is at the cave", "are at the cave"),
+    ("The WHO took the key", "has the key", "have the key"),
+    ("The WHO married Mab", "is at the castle, married", "are at the castle, married"),
+    ("The WHO died", "is gone for good", "are gone for good"),
+    ("The WHO married Mab. The WHO married Rufus", "is already married", "are already married"),
+    ("The WHO married the WHO", "needs someone else", "need someone else"),
+  )
+  told = if plurals.words().has(noun) { of_several } else { of_one }
+  expect verdict_on(story.replace("WHO", noun)).contains("the {noun} {told}")
 }
