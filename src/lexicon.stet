@@ -181,6 +181,12 @@ fn guess(text: Str) -> Word {
   word
 }
 
+// `noun` is in lower case.
+pub fn is_plural(noun: Str) -> Bool {
+  vocabulary.odd_plurals.words().has(noun)
+    or (noun.ends_with("s") and not "ss us is".words().any(end => noun.ends_with(end)))
+}
+
 // Returns true for a guess whose ending makes it unlikely to be a noun.
 pub fn Word.looks_descriptive(self) -> Bool {
   not @is_listed

@@ -6,6 +6,10 @@ import ./world { Event, Id, Kind, Obstacle, World }
 // `noun` and `name` are in lower case. Someone who was only ever named has no noun.
 pub data Member { noun: Text?, name: Text? = none, gender: Gender = :either }
 
+fn Member.is_plural(self) -> Bool {
+  @name is none and @noun is some(noun) and lexicon.is_plural(noun)
+}
+
 // `members` has an item for each entity of the world, and `recent` has the latest mention last.
 pub type Stage {
   pub world: World,
@@ -84,6 +88,11 @@ pub fn Stage.label(self, id: Id) -> Text {
   "the {member.noun else panic("a member has a name or a noun")}"
 }
 
+// Returns the label, and the form of a verb that agrees with it.
+fn Stage.with_verb(self, id: Id, singular: Str, plural: Str) -> Text {
+  "{@label(id)} {if @member(id).is_plural() { plural } else { singular }}"
+}
+
 // Tells an event in the past tense, with no capital or full stop.
 pub fn Stage.narrate(self, event: Event) -> Text {
   deed = match event.deed {
@@ -109,23 +118,23 @@ pub fn Stage.narrate(self, event: Event) -> Text {
 
 pub fn Stage.explain(self, obstacle: Obstacle) -> Text {
   match obstacle {
-    :gone(id) => "{@label(id)} is gone for good"
-    :not_a(id, kind) => "{@label(id)} is a {@world.kind(id).name}, not a {kind.name}"
-    :oneself(id) => "{@label(id)} needs someone else for that"
-    :married(id) => "{@label(id)} is already married"
+    :gone(id) => "{@with_verb(id, "is", "are")} gone for good"
+    :not_a(id, kind) => "{@with_verb(id, "is", "are")} a {@world.kind(id).name}, not a {kind.name}"
+    :oneself(id) => "{@with_verb(id, "needs", "need")} someone else for that"
+    :married(id) => "{@with_verb(id, "is", "are")} already married"
   }
 }
 
 // Says where someone or something is now.
 pub fn Stage.whereabouts(self, id: Id) -> Text {
   if @world.is_gone(id) { return @explain(:gone(id)) }
-  if @world.holder(id) is some(holder) { return "{@label(holder)} has {@label(id)}" }
+  if @world.holder(id) is some(holder) { return "{@with_verb(holder, "has", "have")} {@label(id)}" }
   at = if @world.spot(id) is some(place) { "at {@label(place)}" } else { "on the road" }
   if @world.spouse(id) is some(spouse) {
-    return "{@label(id)} is {at}, married to {@label(spouse)}"
+    return "{@with_verb(id, "is", "are")} {at}, married to {@label(spouse)}"
   }
 
-  "{@label(id)} is {at}"
+  "{@with_verb(id, "is", "are")} {at}"
 }
 
 // Returns a fact about each person and thing, and about each place that's gone. A new cake

@@ -133,6 +133,9 @@ pub const places = """
   hall attic moon farm bakery graveyard jungle prison store zoo orchard
   """
 
+// These are plurals, though they don't end in s.
+pub const odd_plurals = "men women people children mice geese"
+
 pub const times = "day night morning afternoon evening time moment year week hour winter summer"
 
 // These can be spoken of, but the story doesn't keep track of them.
