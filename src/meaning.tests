@@ -1,5 +1,5 @@
 import ./grammar { Reading }
-import ./sample { small_stage }
+import ./sample { small_stage, verdict_on }
 
 // Tells each sentence by its least strained reading.
 fn told(story: Str) -> Outcome {
@@ -73,4 +73,21 @@ test "what a clause skips over is filled in" {
   expect outcome.skipped.map(step => outcome.stage.narrate(step))
     == ["Rufus went to the castle", "Rufus took the cake"]
   expect told("Mab ate the cake").skipped.is_empty()
+}
+
+test "a pronoun doesn't pass over the dead to someone else" {
+  expect verdict_on("The dragon laughed. Rufus died. He died") == "no: Rufus is gone for good"
+}
+
+test "\"they\" and \"them\" can mean a plural" {
+  expect verdict_on("Mab and the dragon laughed. Rufus took two apples. Rufus ate them")
+    == "the apples are gone for good"
+  expect verdict_on("Rufus met two goats. They died") == "the goats are gone for good"
+}
+
+test "\"it\" means the beast or the place that was just named, and not an earlier thing" {
+  expect verdict_on("Rufus took the key. Rufus met the dragon. Rufus slew it")
+    == "Rufus is at the cave; the dragon is gone for good; Rufus has the key"
+  expect verdict_on("Rufus took the key. Rufus went to the inn. Rufus burned it")
+    == "Rufus is on the road; Rufus has the key; the inn is gone for good"
 }
