@@ -1,3 +1,4 @@
+import random
 import ./grammar { Reading }
 import ./sample { small_stage, verdict_on }
 
@@ -90,4 +91,59 @@ test "\"it\" means the beast or the place that was just named, and not an earlie
     == "Rufus is at the cave; the dragon is gone for good; Rufus has the key"
   expect verdict_on("Rufus took the key. Rufus went to the inn. Rufus burned it")
     == "Rufus is on the road; Rufus has the key; the inn is gone for good"
+}
+
+// These fill the story with others whom a pronoun might wrongly mean.
+const distractions: List<Text> = [
+  "Rufus took the key",
+  "Mab dropped a spoon and a hat",
+  "The dragon took two plums",
+  "A monk and a witch sang",
+  "Two owls went to a barn",
+  "A frog died",
+  "Mab smashed a harp",
+]
+
+// X is brought in by one of `first`, and then named again by one of `then`.
+data Usage { first: Str, then: Str }
+
+table usage(kind: Kind) -> Usage {
+  :person => Usage {
+    first: "Mab met X,Mab slew X,X laughed,X died",
+    then: "Mab slew X,Mab ate X,Mab kissed X,Mab gave the cake to X,X died,X stole the cake",
+  }
+  :thing  => Usage {
+    first: "Mab took X,Mab ate X,Mab took X to the cave,The dragon dropped X",
+    then: "Mab ate X,Mab smashed X,Mab burned X,Mab hid X,Mab gave X to Rufus,X melted",
+  }
+  :place  => Usage {
+    first: "Mab went to X,Mab burned X",
+    then: "Mab burned X,Rufus entered X,Rufus slept in X,X collapsed",
+  }
+}
+
+test "a pronoun does just what naming its owner again would do" (seed: u32) {
+  var rng = random.new(seed)
+  past = rng.sample(distractions, rng.below(5)).map(sentence => "{sentence}. ").join("")
+  (kind, new, again, subject, object) = each(
+    (Kind.person, "a knight", "the knight", "he", "him"),
+    (Kind.person, "a wolf", "the wolf", "it", "it"),
+    (Kind.person, "two goats", "the goats", "they", "them"),
+    (Kind.person, "a king and a nun", "the king and the nun", "they", "them"),
+    (Kind.thing, "a pear", "the pear", "it", "it"),
+    (Kind.thing, "two pears", "the pears", "they", "them"),
+    (Kind.thing, "a pear and an egg", "the pear and the egg", "they", "them"),
+    (Kind.place, "an inn", "the inn", "it", "it"),
+  )
+
+  for first in usage(kind).first.split(',') {
+    start = "{past}{first.replace("X", new)}"
+    for then in usage(kind).then.split(',') {
+      // The grammar has only one receiver.
+      if then.ends_with("to X") and again.contains(" and ") { continue }
+      story = "{start}. {then.replace("X", if then.starts_with("X") { subject } else { object })}"
+      expect (story, verdict_on(story))
+        == (story, verdict_on("{start}. {then.replace("X", again)}"))
+    }
+  }
 }
