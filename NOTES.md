@@ -41,6 +41,9 @@
   changes nothing by itself.
 - A noun names one living thing at a time, so "a key" is the key if there is one. "A cake" is a new
   one once the last is gone, and "a fox" is never a fox who has a name. A possessive is only color.
+- A pronoun means the latest to be named whom it fits, even if they're gone. "It" is a thing, a beast,
+  a monster or a place, as suits the verb. "They" are a plural, several who were named side by side,
+  or else the last two.
 - A new word is a person, a thing or a place according to its first use. Newcomers appear where the
   action is, and a teapot comes to life if it enters the story by doing something. A new subject
   starts at the place that's named, or else beside its object, or else beside the last subject. A new

@@ -225,7 +225,7 @@ fn Palette.candidates(self, role: Role, reading: Reading, scene: Stage) -> List<
   if role is :source | :setting {
     for phrase in reading.clause.phrases {
       named = if phrase.text == "it" {
-        scene.antecedents("it", []).first()
+        scene.antecedents("it", [], [:thing]).first()
       } else {
         scene.find(phrase.text)
       }

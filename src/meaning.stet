@@ -77,7 +77,7 @@ fn cast(edit scene: Stage, clause: Clause) -> Parts {
   for role in casting_order {
     for index, phrase in clause.phrases {
       if phrase.role != role { continue }
-      var ids = known(scene, phrase, parts)
+      var ids = known(scene, clause, phrase, parts)
       if ids.is_empty() and introduce(edit scene, clause, phrase, parts) is some(id) {
         ids.push(id)
       }
@@ -87,33 +87,59 @@ fn cast(edit scene: Stage, clause: Clause) -> Parts {
     }
   }
 
-  // The subject counts as the latest mention, since a following "he" most often means it.
-  for (_, id) in parts.items { scene.mention(id) }
   scene.subjects = parts.all(:subject)
-  for id in parts.all(:subject) { scene.mention(id) }
+  others = parts.items.filter(item => item.0 != :subject).map(item => item.1)
+  scene.mention(parts.all(:subject), others)
   scene.last_named = last_named
   parts
 }
 
-fn known(scene: Stage, phrase: Phrase, parts: Parts) -> List<Id> {
+fn known(scene: Stage, clause: Clause, phrase: Phrase, parts: Parts) -> List<Id> {
   match phrase.form {
     :same_subject => scene.subjects
     :last_named => if scene.last_named is some(id) { [id] } else { [] }
     :pronoun if phrase.text.ends_with("self") => parts.all(:subject)
-    :pronoun => {
-      ids = scene.antecedents(phrase.text, except: parts.all(:subject))
-      if ids.is_empty() and phrase.text != "it" {
-        fail Objection { reason: "there's nobody for \"{phrase.text}\" to mean" }
-      }
-
-      ids
-    }
+    :pronoun => antecedents(scene, clause, phrase, except: parts.all(:subject))
     :definite | :indefinite | :plural | :bare => if named(scene, phrase) is some(id) {
       [id]
     } else {
       []
     }
   }
+}
+
+fn antecedents(scene: Stage, clause: Clause, pronoun: Phrase, except: [Id]) -> List<Id> {
+  ids = scene.antecedents(pronoun.text, except, suitable_kinds(clause, pronoun))
+  if ids.is_empty() and pronoun.text != "it" {
+    fail Objection { reason: "there's nobody for \"{pronoun.text}\" to mean" }
+  }
+
+  // "It was dark" and "it rained" needn't be about anything.
+  may_be_empty = pronoun.text == "it" and pronoun.role == :subject and clause.action is :be | :emote
+  ids.filter(id => not (may_be_empty and scene.world.is_gone(id)))
+}
+
+// Returns what "it" or "they" could be in this clause, with the likeliest first.
+fn suitable_kinds(clause: Clause, pronoun: Phrase) -> List<Kind> {
+  is_several = pronoun.text is "they" | "them"
+  match pronoun.role {
+    :subject if needs_agent(clause) => [:person, :thing]
+    :subject if is_several => [:person, :thing, :place]
+    :receiver => [:person]
+    :object => match clause.action {
+      :slay | :marry => [:person, :thing]
+      :leave => [:thing, :place, :person]
+      :wreck if is_form_of(clause.verb, vocabulary.razings) => [:thing, :place, :person]
+      :give | :drop if not is_several => [:thing]
+      :give | :drop | :wreck | :eat | :grab | :carry => [:thing, :person]
+      else => [:thing, :person, :place]
+    }
+    else => [:thing, :person, :place]
+  }
+}
+
+fn is_form_of(verb: Str, starts: Str) -> Bool {
+  starts.words().any(start => verb.starts_with(start))
 }
 
 // Returns whom a name or a noun means, or none if it's someone new.

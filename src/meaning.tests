@@ -114,7 +114,7 @@ table usage(kind: Kind) -> Usage {
   }
   :thing  => Usage {
     first: "Mab took X,Mab ate X,Mab took X to the cave,The dragon dropped X",
-    then: "Mab ate X,Mab smashed X,Mab burned X,Mab hid X,Mab gave X to Rufus,X melted",
+    then: "Mab ate X,Mab smashed X,Mab burned X,Mab hid X,Mab gave X to Rufus,X melted,X left",
   }
   :place  => Usage {
     first: "Mab went to X,Mab burned X",
@@ -141,9 +141,27 @@ test "a pronoun does just what naming its owner again would do" (seed: u32) {
     for then in usage(kind).then.split(',') {
       // The grammar has only one receiver.
       if then.ends_with("to X") and again.contains(" and ") { continue }
+
+      // A dragon can leave, and a pear can't.
+      if then == "X left" and first == "The dragon dropped X" and subject == "it" {
+        expect verdict_on("{start}. It left").contains("the dragon is on the road")
+        continue
+      }
+
       story = "{start}. {then.replace("X", if then.starts_with("X") { subject } else { object })}"
       expect (story, verdict_on(story))
         == (story, verdict_on("{start}. {then.replace("X", again)}"))
     }
   }
+}
+
+test "\"it\" still means the thing in hand where nothing nearer suits" {
+  between = each("Mab went to the inn", "A monk laughed", "Bob laughed", "Two owls laughed")
+  verb = each("ate", "smashed")
+  expect verdict_on("Mab held the cake. {between}. Mab {verb} it").contains("the cake is gone")
+}
+
+test "\"it\" needn't mean what's just gone, if it does nothing" {
+  expect verdict_on("Mab ate the cake. It {each("was dark", "rained")}")
+    == "the cake is gone for good"
 }

@@ -39,7 +39,7 @@ pub fn set_scene(edit rng: Rng) -> Stage {
   }
 
   // This lets the first sentence say "he" or "she".
-  for person in reverse people { scene.mention(person) }
+  for person in reverse people { scene.mention([person]) }
   scene.subjects = [people[0]]
   scene
 }

@@ -1,6 +1,7 @@
 // The world with words attached: what each entity is called, and whom a pronoun would mean.
 import unicode
 import ./lexicon { Gender, Word }
+import ./vocabulary
 import ./world { Event, Id, Kind, Obstacle, World }
 
 // `noun` and `name` are in lower case. Someone who was only ever named has no noun.
@@ -10,11 +11,21 @@ fn Member.is_plural(self) -> Bool {
   @name is none and @noun is some(noun) and lexicon.is_plural(noun)
 }
 
+// A beast or a monster can be "it", but a monk can't.
+fn Member.is_creature(self) -> Bool {
+  noun = @noun else return false
+  is_human = vocabulary.folk.words().has(noun) and not vocabulary.monsters.words().has(noun)
+  @gender == :either and not is_human and not @is_plural()
+}
+
+// `clause` is higher for a later clause.
+data Mention { id: Id, clause: Int, is_subject: Bool }
+
 // `members` has an item for each entity of the world, and `recent` has the latest mention last.
 pub type Stage {
   pub world: World,
   members: Frozen<List<Member>>,
-  recent: List<Id> = [],
+  recent: List<Mention> = [],
   pub subjects: List<Id> = [],
   pub last_named: Id? = none,
 }
@@ -33,13 +44,18 @@ pub fn Stage.add_held(edit self, member: Member, holder: Id) -> Id {
   @world.add_held(holder)
 }
 
-pub fn Stage.mention(edit self, id: Id) {
-  @recent.retain(other => other != id)
-  @recent.push(id)
+// Notes whom one clause named. Its subjects count as the latest, since a following "he" most often
+// means one of them.
+pub fn Stage.mention(edit self, subjects: [Id], others: [Id] = []) {
+  clause = (@recent.last()?.clause else 0) + 1
+  for id in others + subjects {
+    @recent.retain(earlier => earlier.id != id)
+    @recent.push(Mention { id, clause, is_subject: subjects.has(id) })
+  }
 }
 
 pub fn Stage.was_just_named(self, id: Id) -> Bool {
-  @recent.last_items(3).has(id) and @antecedents("it", []) == [id]
+  @recent.last_items(3).any(named => named.id == id) and @antecedents("it", []) == [id]
 }
 
 // Returns whom a name or a noun means. The living come before the gone, and then "the fox" is the
@@ -61,20 +77,53 @@ pub fn Stage.look_up(self, spelling: Str) -> Word {
   Word { ..word, classes: [], verbs: [], is_name: @member(id).name == word.text }
 }
 
-// Returns the latest to be mentioned whom the pronoun fits, or none if there's nobody.
-pub fn Stage.antecedents(self, pronoun: Str, except: [Id]) -> List<Id> {
-  candidates = @recent.reversed().filter(id => not except.has(id) and not @world.is_gone(id))
-  people = candidates.filter(id => @world.kind(id) == :person)
-  if pronoun is "they" | "them" { return copy people.first_items(2) }
+// Returns the latest to be mentioned whom the pronoun fits, even if they're gone. "It" and "they"
+// only mean one of `kinds`, whose order decides among those that the same clause named.
+pub fn Stage.antecedents(
+  self,
+  pronoun: Str,
+  except: [Id],
+  kinds: [Kind] = [:thing, :person, :place],
+) -> List<Id> {
+  candidates = @recent.filter(named => not except.has(named.id))
+  if pronoun is "they" | "them" { return @latest_group(candidates, kinds) }
 
-  fitting = match pronoun {
-    "he" | "him" => people.filter(id => @member(id).gender != :female)
-    "she" | "her" => people.filter(id => @member(id).gender != :male)
-    else => candidates.filter(id => @world.kind(id) == :thing)
-      + candidates.filter(id => @world.kind(id) != :thing and @member(id).gender == :either)
+  fitting = candidates.reversed().filter(named => @fits(pronoun, named.id, kinds))
+  best = fitting.min_by(named => (-named.clause, kinds.find(@world.kind(named.id)) else 0))
+  if best is some(named) { [named.id] } else { [] }
+}
+
+fn Stage.fits(self, pronoun: Str, id: Id, kinds: [Kind]) -> Bool {
+  member = @member(id)
+  kind = @world.kind(id)
+  is_one_person = kind == :person and not member.is_plural()
+  match pronoun {
+    "he" | "him" => is_one_person and member.gender != :female
+    "she" | "her" => is_one_person and member.gender != :male
+    else => kinds.has(kind) and (kind != :person or member.is_creature())
+  }
+}
+
+// Goes back a clause at a time, until it finds a plural, several who were named side by side, or
+// else the last two of one kind.
+fn Stage.latest_group(self, candidates: [Mention], kinds: [Kind]) -> List<Id> {
+  for at, first in reverse candidates {
+    if at > 0 and candidates[at - 1].clause == first.clause { continue }
+    for kind in kinds {
+      since = candidates[at..].filter(named => @world.kind(named.id) == kind)
+      for is_subject in [true, false] {
+        group =
+          since.filter(named => named.clause == first.clause and named.is_subject == is_subject)
+        if group.size > 1 or group.any(named => @member(named.id).is_plural()) {
+          return group.map(named => named.id)
+        }
+      }
+
+      if since.size > 1 { return since.last_items(2).reversed().map(named => named.id) }
+    }
   }
 
-  copy fitting.first_items(1)
+  []
 }
 
 pub fn capitalized(text: Str) -> Text {

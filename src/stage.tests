@@ -23,7 +23,7 @@ test "a noun means the one with no other name, unless that one is gone" {
 test "a pronoun means the latest who fits" {
   var scene = small_stage()
   expect scene.antecedents("he", []).is_empty()
-  for id in [dragon, key, rufus, mab] { scene.mention(id) }
+  for id in [dragon, key, rufus, mab] { scene.mention([id]) }
   expect scene.antecedents("he", []) == [rufus] and scene.antecedents("him", [rufus]) == [dragon]
   expect scene.antecedents("it", []) == [key] and scene.antecedents("they", []) == [mab, rufus]
 }

@@ -79,6 +79,9 @@ pub table verbs(action: Action) -> Str {
   :might  => "could would might must should did couldn't wouldn't didn't"
 }
 
+// Of the verbs that wreck, these can be done to a place.
+pub const razings = "burn destroy demolish ruin wreck"
+
 pub const men = """
   king prince knight wizard man boy father brother uncle duke lord emperor monk grandfather son
   husband men
