@@ -165,3 +165,13 @@ test "\"it\" needn't mean what's just gone, if it does nothing" {
   expect verdict_on("Mab ate the cake. It {each("was dark", "rained")}")
     == "the cake is gone for good"
 }
+
+test "what follows \"no\" isn't there, and nothing is done to it" {
+  story = each(
+    "There was no king",
+    "Rufus went to no castle",
+    "Mab gave the cake to no dragon",
+    "No fox took the key and ate it",
+  )
+  expect verdict_on(story) == ""
+}
