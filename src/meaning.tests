@@ -1,6 +1,7 @@
 import random
 import ./grammar { Reading }
 import ./sample { small_stage, verdict_on }
+import ./vocabulary
 
 // Tells each sentence by its least strained reading.
 fn told(story: Str) -> Outcome {
@@ -174,4 +175,43 @@ test "what follows \"no\" isn't there, and nothing is done to it" {
     "No fox took the key and ate it",
   )
   expect verdict_on(story) == ""
+}
+
+test "whatever is denied does no more than if it had been left out" {
+  // Each sentence is followed by what's left of it without X.
+  (sentence, rest, nouns) = each(
+    ("There was X in the cave", "", "dragon king key sword"),
+    ("X took the key and ate it", "", "fox king"),
+    ("Rufus kissed X who ate the cake", "", "queen king"),
+    ("Rufus took X", "", "key sword"),
+    ("Rufus went to X", "", "cave inn dragon"),
+    ("Rufus took the key to X", "", "cave inn"),
+    ("Rufus gave the cake to X", "", "dragon king"),
+    ("Rufus gave X the cake", "", "dragon king"),
+    ("Rufus and Mab married X", "", "dragon king"),
+    ("Rufus took the key from X", "Rufus took the key", "dragon king cave"),
+    ("Mab ate the cake in X", "Mab ate the cake", "cave inn time"),
+    ("In X Mab ate the cake", "Mab ate the cake", "cave inn"),
+    ("Rufus left with X", "Rufus left", "cake sword queen king"),
+    ("Rufus sang to X", "Rufus sang", "queen king"),
+  )
+
+  for noun in nouns.words() {
+    story = sentence.replace("X", "no {noun}")
+    expect (story, verdict_on(story)) == (story, if rest == "" { "" } else { verdict_on(rest) })
+  }
+}
+
+test "nothing is given to nobody, and nobody is no spouse" {
+  story = each("Rufus gave the cake to nobody", "Rufus and Mab married nobody")
+  expect verdict_on(story) == ""
+}
+
+test "a death that's denied doesn't happen, wherever the grammar lets the denial stand" {
+  words = each("Rufus died", "Rufus was quite dead", "Rufus was tired and dead").words().list()
+  denial = each(vocabulary.negations.words().list())
+  for at in 0..words.size {
+    story = "{words[..at].join(" ")} {denial} {words[at..].join(" ")}"
+    expect (story, verdict_on(story)) is (_, "" | "no: ungrammatical")
+  }
 }
