@@ -38,7 +38,7 @@
   mourned or buried. Whoever was in a destroyed place, or leaves for nowhere, is on the road.
 - What's denied, wished for or only said doesn't happen, and whoever only seemed dead is alive. What
   someone says runs on until a clause has a subject of its own. A verb that the program doesn't know
-  changes nothing by itself.
+  changes nothing by itself. "No king" names nobody.
 - A noun names one living thing at a time, so "a key" is the key if there is one. "A cake" is a new
   one once the last is gone, and "a fox" is never a fox who has a name. A possessive is only color.
 - A pronoun means the latest to be named whom it fits, even if they're gone. "It" is a thing, a beast,

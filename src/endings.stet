@@ -196,7 +196,7 @@ fn Palette.offers(
 fn Palette.verb_offers(edit self, tense: Tense, reading: Reading) -> List<Words> {
   is_inanimate = reading.clause.phrases.last() is some(subject)
     and not subject.noun.is_guess
-    and subject.form is :definite | :indefinite | :plural | :bare
+    and subject.form is :definite | :indefinite | :plural | :bare | :denied
     and subject.noun.kind != :person
   var stocks: List<Stock> = if is_inanimate { [:inanimate] } else { copy @verbs }
   if is_inanimate and @is_last_resort { stocks.push(:greet) }  // This brings a newcomer to life.

@@ -23,6 +23,7 @@ pub type Form =
   | plural
   | bare
   | pronoun
+  | denied        // "no king", which names nobody
   | same_subject  // the subject that's left out after "and"
   | last_named    // "who"
 
@@ -160,10 +161,13 @@ fn suggests_time(word: Word) -> Bool { word.text is "one" | "every" | "that" }
 fn Reading.start_phrase(self, role: Role, word: Word, edit next: List<Reading>) {
   if word.can_be(:new_determiner) { next.push(@then([:noun(role, :indefinite)])) }
   if word.can_be(:plural_determiner) { next.push(@then([:noun(role, :plural)])) }
-  if word.can_be(:determiner) or word.can_be(:possessive) {
-    var reading = @then([:noun(role, :definite)], strain: if suggests_time(word) { 1 } else { 0 })
-    if word.text == "no" and role is :subject | :object { reading.clause.is_real = false }
+  if word.text == "no" {
+    // Someone who ate "in no time" or "with no spoon" still ate.
+    var reading = @then([:noun(role, :denied)])
+    if role is :subject | :object | :receiver | :goal { reading.clause.is_real = false }
     next.push(reading)
+  } else if word.can_be(:determiner) or word.can_be(:possessive) {
+    next.push(@then([:noun(role, :definite)], strain: if suggests_time(word) { 1 } else { 0 }))
   }
 
   if word.can_be(if role == :subject { :subject_pronoun } else { :object_pronoun }) {
@@ -214,7 +218,9 @@ fn Reading.end_phrase(self, role: Role, form: Form, word: Word, edit next: List<
     reading.strain += 1
   }
 
-  if role == :subject and word.text is "nobody" | "nothing" { reading.clause.is_real = false }
+  // Someone who "found nothing in the cave" was still there.
+  is_essential = role is :subject | :receiver or (role == :object and @clause.action == :marry)
+  if is_essential and word.text is "nobody" | "nothing" { reading.clause.is_real = false }
   if role == :subject and word.can_be(:time) { reading.strain += 2 }
   next.push(reading)
 }
@@ -303,7 +309,12 @@ fn Reading.fill_verb(self, tense: Tense, word: Word, edit next: List<Reading>) {
 }
 
 fn Reading.fill_quality(self, word: Word, edit next: List<Reading>) {
-  if word.can_be(:intensifier) { next.push(@then([:quality])) }
+  if word.can_be(:intensifier) {
+    var qualified = @then([:quality])
+    if word.can_be(:negation) and @clause.action != :perish { qualified.clause.is_real = false }
+    next.push(qualified)
+  }
+
   var reading = @then([:more_qualities], strain: adjective_strain(word) else return)
   is_fatal = word.verbs.any(verb => verb.tense == :past and verb.action is :eat | :slay | :wreck)
   only_seems = @clause.verb is "seemed" | "seem" | "looked" | "look" | "felt" | "feel" | "seeming"

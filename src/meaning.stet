@@ -96,6 +96,7 @@ fn cast(edit scene: Stage, clause: Clause) -> Parts {
 
 fn known(scene: Stage, clause: Clause, phrase: Phrase, parts: Parts) -> List<Id> {
   match phrase.form {
+    :denied => []
     :same_subject => scene.subjects
     :last_named => if scene.last_named is some(id) { [id] } else { [] }
     :pronoun if phrase.text.ends_with("self") => parts.all(:subject)
@@ -155,7 +156,7 @@ fn named(scene: Stage, phrase: Phrase) -> Id? {
 fn introduce(edit scene: Stage, clause: Clause, phrase: Phrase, parts: Parts) -> Id? {
   claim scene.world.follows(old scene.world)
 
-  if phrase.form is :pronoun | :same_subject | :last_named { return none }
+  if phrase.form is :pronoun | :denied | :same_subject | :last_named { return none }
   kind = try newcomer_kind(clause, phrase)
   is_name = phrase.form == :bare
     and phrase.noun.is_guess
