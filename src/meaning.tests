@@ -215,3 +215,9 @@ test "a death that's denied doesn't happen, wherever the grammar lets the denial
     expect (story, verdict_on(story)) is (_, "" | "no: ungrammatical")
   }
 }
+
+test "a place can be in another place" {
+  expect verdict_on(each("In the forest a cottage waited", "There was a castle on a hill")) == ""
+  expect verdict_on("The cave collapsed in the forest")
+    == "the cave is gone for good; the dragon is on the road"
+}
