@@ -97,6 +97,10 @@ const shapes: List<Text> = [
   "In WHERE WHAT melted",
   "WHAT was in WHERE",
   "There was WHO in WHERE",
+  "There was WHAT in WHERE",
+  "There was WHERE in WHERE",
+  "In WHERE WHERE trembled",
+  "WHERE collapsed in WHERE",
 ]
 
 table fillers(slot: Str) -> Str {
@@ -131,4 +135,28 @@ test "no word of a possible sentence is refused, whoever says it" (seed: u32) {
   }
 
   expect possible_count > 0
+}
+
+table unused(slot: Str) -> Str {
+  "WHO"   => "a monk,an elf,a nun,two owls,a wolf"
+  "WHAT"  => "an egg,a ring,three spoons"
+  "WHERE" => "an inn,a cottage,the woods,a tree"
+  else    => ""
+}
+
+// The story has said nothing of a newcomer, so there's nothing for such a sentence to contradict.
+test "a sentence that names only newcomers is always possible" (seed: u32) {
+  var rng = random.new(seed)
+  start = draft_of(each(pasts))
+  for shape in shapes {
+    var said = List<Text>()
+    for slot in shape.words() {
+      fresh = unused(slot).split(',').filter(phrase => phrase != "" and not said.has(phrase))
+      said.push(rng.choice(fresh) else slot)
+    }
+
+    _ = start.finish(said.join(" ").words().map(word => "{word}")) catch refusal {
+      panic("\"{said.join(" ")}\" is refused: {refusal}")
+    }
+  }
 }
