@@ -230,7 +230,10 @@ fn events_of(scene: Stage, clause: Clause, parts: Parts) -> List<Event> {
     var events = List<Event>()
     for member in party {
       if facts.kind(member) != :person {
-        if place is some(there) { check_is_at(scene, member, there) }
+        if facts.kind(member) == :thing and place is some(there) {
+          check_is_at(scene, member, there)
+        }
+
         events.push(Event { actor: member, deed })
       } else {
         // In "jumped in the lake", the lake is where the jump ends.
