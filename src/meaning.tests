@@ -221,3 +221,8 @@ test "a place can be in another place" {
   expect verdict_on("The cave collapsed in the forest")
     == "the cave is gone for good; the dragon is on the road"
 }
+
+test "what's gone can be buried, and spoken of" {
+  expect verdict_on("Mab smashed the cake. Mab buried the cake") == "the cake is gone for good"
+  expect verdict_on("Rufus died. Mab knew that Rufus was dead") == "Rufus is gone for good"
+}
