@@ -226,3 +226,30 @@ test "what's gone can be buried, and spoken of" {
   expect verdict_on("Mab smashed the cake. Mab buried the cake") == "the cake is gone for good"
   expect verdict_on("Rufus died. Mab knew that Rufus was dead") == "Rufus is gone for good"
 }
+
+// Each sentence does away with someone or something, which is then named by a noun and a pronoun.
+const losses: List<(Text, Text, Text)> = [
+  ("Rufus took the key. A knight died", "the knight", "him"),
+  ("Rufus took the key. The dragon died", "the dragon", "it"),
+  ("Rufus took the key. Rufus smashed a boat", "the boat", "it"),
+  ("Rufus took the key. Rufus smashed two boxes", "the boxes", "them"),
+]
+
+test "whatever is gone can be thought of, buried or spoken of, and that changes nothing" {
+  (loss, noun, pronoun) = each(losses)
+  sentence = each(
+    "Mab mourned X",
+    "Mab thought about X",
+    "Mab wept for X",
+    "Mab buried X",
+    "Mab did bury X",
+    "Mab was burying X",
+    "Mab wanted to find X",
+    "Mab never saw X",
+    "Mab said that Rufus found X",
+    "Mab dreamed that NOUN went to the cave and vanished",
+  )
+
+  story = "{loss}. {sentence.replace("NOUN", noun).replace("X", each(noun, pronoun))}"
+  expect (story, verdict_on(story)) == (story, verdict_on(loss))
+}
