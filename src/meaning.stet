@@ -131,13 +131,15 @@ fn suitable_kinds(clause: Clause, pronoun: Phrase) -> List<Kind> {
       :slay | :marry => [:person, :thing]
       :leave => [:thing, :place, :person]
       :wreck if is_form_of(clause.verb, vocabulary.razings) => [:thing, :place, :person]
-      :give | :drop if not is_several => [:thing]
+      :give | :drop if not is_several and not is_burial(clause) => [:thing]
       :give | :drop | :wreck | :eat | :grab | :carry => [:thing, :person]
       else => [:thing, :person, :place]
     }
     else => [:thing, :person, :place]
   }
 }
+
+fn is_burial(clause: Clause) -> Bool { is_form_of(clause.verb, "bury buried") }
 
 fn is_form_of(verb: Str, starts: Str) -> Bool {
   starts.words().any(start => verb.starts_with(start))
@@ -216,6 +218,9 @@ pub fn likely_kind(role: Role, action: Action) -> Kind {
 fn events_of(scene: Stage, clause: Clause, parts: Parts) -> List<Event> {
   facts = scene.world
   subjects = parts.all(:subject)
+
+  // Anything can be said of the dead, but they can't so much as wish.
+  if clause.is_hearsay { return [] }
   if not clause.is_real { return subjects.map(actor => Event { actor, deed: :linger }) }
   check_none_gone(scene, parts)
   actor = subjects.first() else return []
@@ -253,12 +258,7 @@ fn events_of(scene: Stage, clause: Clause, parts: Parts) -> List<Event> {
   var events = List<Event>(), objects = parts.all(:object)
   if clause.action == :marry and objects.is_empty() { objects = copy party[1..] }
   for object in objects {
-    events.push(deed_to(scene, clause.action, parts, Event {
-      actor,
-      deed: :meet(object),
-      place,
-      tool,
-    }))
+    events.push(deed_to(scene, clause, parts, Event { actor, deed: :meet(object), place, tool }))
   }
 
   if objects.is_empty() { events.push(Event { actor, deed: :linger, place, tool }) }
@@ -302,14 +302,15 @@ fn shared_deed(scene: Stage, action: Action, parts: Parts) -> Deed? {
 }
 
 // Turns a meeting with the clause's object into what the action does to it.
-fn deed_to(scene: Stage, action: Action, parts: Parts, meeting: Event) -> Event {
+fn deed_to(scene: Stage, clause: Clause, parts: Parts, meeting: Event) -> Event {
   object = meeting.deed.object() else panic("a meeting has an object")
   kind = scene.world.kind(object)
-  deed: Deed = match action {
+  deed: Deed = match clause.action {
     :eat => :destroy(object, :eat)
     :slay => :destroy(object, :slay)
     :wreck => :destroy(object, :wreck)
     :marry => :marry(object)
+    :drop if is_burial(clause) and scene.world.is_gone(object) => :linger
     :drop | :leave if kind == :thing => :drop(object)
     :drop => :linger  // One can lose or bury someone who is far away or dead.
     :grab | :carry if kind == :thing => {
