@@ -253,3 +253,8 @@ test "whatever is gone can be thought of, buried or spoken of, and that changes 
   story = "{loss}. {sentence.replace("NOUN", noun).replace("X", each(noun, pronoun))}"
   expect (story, verdict_on(story)) == (story, verdict_on(loss))
 }
+
+test "nothing happens in a thing that's been destroyed" {
+  expect verdict_on("Rufus burned a boat. In the boat Rufus slept")
+    == "no: the boat is gone for good"
+}
