@@ -258,3 +258,28 @@ test "nothing happens in a thing that's been destroyed" {
   expect verdict_on("Rufus burned a boat. In the boat Rufus slept")
     == "no: the boat is gone for good"
 }
+
+test "a destroyed thing or place has no part to play, in any role" {
+  noun = each("box", "inn")
+  sentence = each(
+    "The X glowed",
+    "Mab touched the X",
+    "Mab went to the X",
+    "Mab went from the X to the cave",
+    "Mab left the X",
+    "Mab fled from the X",
+    "Mab took the key to the X",
+    "Mab took the key from the X",
+    "Mab took a ring from the X",
+    "Mab gave the cake to the X",
+    "Mab put the cake in the X",
+    "Mab slept on the X",
+    "Mab sang with the X",
+    "Mab sang with the key and the X",
+    "In the X Mab ate the cake",
+    "There was a monk in the X",
+  )
+
+  story = "Rufus burned the X. {sentence}".replace("X", noun)
+  expect (story, verdict_on(story)) == (story, "no: the {noun} is gone for good")
+}
