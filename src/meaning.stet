@@ -279,11 +279,12 @@ fn events_of(scene: Stage, clause: Clause, parts: Parts) -> List<Event> {
   events
 }
 
-// A receiver or a place can't be gone, even if the clause has no event that names it.
+// What's gone takes no part, even if the clause has no event that names it. But one can sit beside
+// the dead, or take what they had.
 fn check_none_gone(scene: Stage, parts: Parts) {
   for (role, id) in parts.items {
-    is_where = role is :setting | :source and scene.world.kind(id) == :place
-    if (is_where or role == :receiver) and scene.world.is_gone(id) {
+    is_where = role is :setting | :source and scene.world.kind(id) != :person
+    if (is_where or role is :receiver | :instrument) and scene.world.is_gone(id) {
       fail Objection { reason: scene.explain(:gone(id)) }
     }
   }
