@@ -34,3 +34,7 @@ test "a new word is guessed from its shape" {
 }
 
 test "any text can be looked up" (text: Text) { _ = look_up(text) }
+
+test "James isn't several jams, and planes aren't a verb" {
+  expect not look_up(each("James", "planes")).is_listed
+}
