@@ -38,3 +38,27 @@ test "any text can be looked up" (text: Text) { _ = look_up(text) }
 test "James isn't several jams, and planes aren't a verb" {
   expect not look_up(each("James", "planes")).is_listed
 }
+
+fn with_s(text: Str) -> Text {
+  if "s x z ch sh o".words().any(end => text.ends_with(end)) { return "{text}es" }
+  is_after_vowel = "ay ey oy".words().any(end => text.ends_with(end))
+  if text.strip_suffix("y") is some(start) and not is_after_vowel {
+    "{start}ies"
+  } else {
+    "{text}s"
+  }
+}
+
+test "a new word that ends in s is only taken for a listed one if English spells it so" {
+  stems = listed.keys().filter(text => is_content_word(listed[text]))
+  true_forms = Set.of(stems.map(stem => with_s(stem)) + stems.map(stem => "{stem}s"))
+  for stem in stems {
+    expect (stem, look_up(with_s(stem)).is_listed) == (stem, true)
+
+    (start, last) = (stem.first_bytes(stem.size - 1), stem.last_bytes(1))
+    for text in ["{stem}es", "{stem}{last}s", "{stem}{last}es", "{start}is", "{start}ies"] {
+      if listed.has(text) or true_forms.has(text) { continue }
+      expect (text, look_up(text).is_listed) == (text, false)
+    }
+  }
+}
