@@ -131,31 +131,44 @@ pub fn look_up(spelling: Str) -> Word {
 // Recognizes a possessive, a plural, or a listed verb with -ing or -s.
 fn inflected(text: Str) -> Word? {
   if text.ends_with("'s") or text.ends_with("s'") { return Word { text, classes: [:possessive] } }
-  if without_ending(text, "ing", word => word.verbs.any(verb => verb.tense == :stem))
+  if first_listed(without_ing(text), word => word.verbs.any(verb => verb.tense == :stem))
       is some(stem) {
     stems = stem.verbs.filter(verb => verb.tense == :stem)
     verbs = stems.map(verb => Verb { ..verb, tense: :ongoing })
     return Word { text, classes: [:adjective], verbs }
   }
 
-  singular =
-    without_ending(text, "s", is_content_word) else try without_ending(text, "es", is_content_word)
+  singular = try first_listed(without_s(text), is_content_word)
   noun = singular.noun else return Word { text, classes: [:unsupported] }
   Word { text, noun: Noun { ..noun, needs_article: false } }
 }
 
 fn is_content_word(word: Word) -> Bool { word.noun is not none or not word.verbs.is_empty() }
 
-// Undoes the changes of spelling in "taking", "running" and "berries".
-fn without_ending(text: Str, ending: Str, fits: fn(Word) -> Bool) -> Word? {
-  start = try text.strip_suffix(ending)
-  var stems: List<Text> = [start]
-  if ending == "ing" { stems.push("{start}e") }
-  if start.strip_suffix("i") is some(rest) { stems.push("{rest}y") }
+// Returns what the word might be made from, as "taking" is from "take" and "running" from "run".
+fn without_ing(text: Str) -> List<Text> {
+  start = text.strip_suffix("ing") else return []
+  var stems: List<Text> = [start, "{start}e"]
   if start.size >= 2 and start.is_ascii() and start[start.size - 1] == start[start.size - 2] {
     stems.push(start.first_bytes(start.size - 1))
   }
 
+  stems
+}
+
+// The same for "cakes", "foxes" and "berries". Only some words take -es, so James is no jam.
+fn without_s(text: Str) -> List<Text> {
+  var stems: List<Text> = [text.strip_suffix("s") else return []]
+  if ends_with_any(text, "ses xes zes ches shes oes") { stems.push(text.trim_suffix("es")) }
+
+  if text.strip_suffix("ies") is some(start) and not ends_with_any(start, "a e o u") {
+    stems.push("{start}y")
+  }
+
+  stems
+}
+
+fn first_listed(stems: [Text], fits: fn(Word) -> Bool) -> Word? {
   for stem in stems {
     if listed.get(stem) is some(word) and fits(word) { return word }
   }
@@ -184,12 +197,16 @@ fn guess(text: Str) -> Word {
 // `noun` is in lower case.
 pub fn is_plural(noun: Str) -> Bool {
   vocabulary.odd_plurals.words().has(noun)
-    or (noun.ends_with("s") and not "ss us is".words().any(end => noun.ends_with(end)))
+    or (noun.ends_with("s") and not ends_with_any(noun, "ss us is"))
 }
 
 // Returns true for a guess whose ending makes it unlikely to be a noun.
 pub fn Word.looks_descriptive(self) -> Bool {
   not @is_listed
     and @text.size > 4
-    and "y ous ful ish less ed ing ic al ive able ible est".words().any(end => @text.ends_with(end))
+    and ends_with_any(@text, "y ous ful ish less ed ing ic al ive able ible est")
+}
+
+fn ends_with_any(text: Str, endings: Str) -> Bool {
+  endings.words().any(end => text.ends_with(end))
 }

@@ -41,7 +41,7 @@ test "James isn't several jams, and planes aren't a verb" {
 
 fn with_s(text: Str) -> Text {
   if "s x z ch sh o".words().any(end => text.ends_with(end)) { return "{text}es" }
-  is_after_vowel = "ay ey oy".words().any(end => text.ends_with(end))
+  is_after_vowel = "ay ey oy uy".words().any(end => text.ends_with(end))
   if text.strip_suffix("y") is some(start) and not is_after_vowel {
     "{start}ies"
   } else {
