@@ -283,3 +283,8 @@ test "a destroyed thing or place has no part to play, in any role" {
   story = "Rufus burned the X. {sentence}".replace("X", noun)
   expect (story, verdict_on(story)) == (story, "no: the {noun} is gone for good")
 }
+
+test "a wombat that's chased isn't a place" {
+  expect verdict_on("Rufus chased the wombat. The wombat took the key")
+    == "the wombat has the key; the wombat is at the forest"
+}
