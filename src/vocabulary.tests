@@ -1,7 +1,8 @@
 // What each verb is taken to mean. The past tenses are written out here, so that a verb which is
 // added, moved or misspelled in the vocabulary is noticed.
 import ./lexicon
-import ./sample { changes_after }
+import ./sample { changes_after, draft_of }
+import ./world { Kind }
 
 // On the small stage, the sentence makes just these changes, with any of the verbs for VERB.
 data Sense { sentence: Str, changes: Str, pasts: Str }
@@ -184,4 +185,19 @@ test "whoever was dead is gone, but not whoever only seemed so" {
   expect changes_after("Rufus was {fate}") == "Rufus is gone for good"
   doubt = each("was not", "was almost", "was nearly", "seemed", "looked", "felt", "did look")
   expect changes_after("Rufus {doubt} {fate}") == ""
+}
+
+// These are listed by what they're done to in English, and not by their place in the vocabulary.
+test "a new word is what its verb is usually done to" {
+  (kind, pasts) = each(
+    (Kind.person, "followed joined chased kissed met fought rescued killed married envied"),
+    (Kind.thing, "took found polished opened dropped ate smashed"),
+    (Kind.place, "entered reached climbed explored crossed invaded left"),
+  )
+
+  object = each("the zorb", "Zorb")
+  for verb in pasts.words() {
+    scene = draft_of("Rufus {verb} {object}").close().outcome.stage
+    expect (verb, scene.find("zorb").map(id => scene.world.kind(id))) == (verb, kind)
+  }
 }
