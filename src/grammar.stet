@@ -267,7 +267,7 @@ fn frames(action: Action) -> List<Frame> {
   terse = Frame { slots: [], is_terse: true }
   match action {
     :travel => [Frame { slots: goal }, Frame { slots: source + goal, is_terse: true }, terse]
-    :reach => [Frame { slots: [:phrase(:goal)] }, terse]
+    :reach | :pursue => [Frame { slots: [:phrase(:goal)] }, terse]
     :leave => [nothing, Frame { slots: object }, Frame { slots: source }, Frame { slots: goal }]
     :grab => [Frame { slots: object }, Frame { slots: object + source }]
     :carry => [Frame { slots: object + [:adverbs, :to, :phrase(:goal)] }]

@@ -205,6 +205,7 @@ fn needs_agent(clause: Clause) -> Bool {
 pub fn likely_kind(role: Role, action: Action) -> Kind {
   match role {
     :subject | :receiver | :source | :aside | :description => :person
+    :goal if action == :pursue => :person
     :goal | :setting | :time => :place
     :instrument => :thing
     :object => match action {
@@ -293,7 +294,8 @@ fn check_none_gone(scene: Stage, parts: Parts) {
 // Returns the deed if it's one that each of a party does, such as leaving.
 fn shared_deed(scene: Stage, action: Action, parts: Parts) -> Deed? {
   match action {
-    :travel | :reach => :go(parts.first(:goal) else parts.first(:setting) else return :linger)
+    :travel | :reach | :pursue =>
+      :go(parts.first(:goal) else parts.first(:setting) else return :linger)
     :leave if parts.all(:object).any(id => scene.world.kind(id) == :thing) => none
     :leave => if parts.first(:goal) is some(goal) { :go(goal) } else { :leave }
     :perish => :perish

@@ -4,6 +4,7 @@
 pub type Action =
   | travel
   | reach
+  | pursue  // This is reaching someone, and not somewhere.
   | leave
   | grab
   | carry
@@ -30,7 +31,8 @@ pub table verbs(action: Action) -> Str {
     wander come:came sail rush jump fall:fell travel move race dash stroll stumble leap:leapt
     skip:skipped hop:hopped drive:drove tiptoe head gallop slip:slipped step:stepped dive roll
     """
-  :reach  => "enter reach visit approach follow join chase climb explore cross search invade"
+  :reach  => "enter reach visit approach climb explore cross search invade"
+  :pursue => "follow join chase"
   :leave  => "leave:left flee:fled escape depart abandon exit quit:quit"
   :grab   => """
     take:took steal:stole grab:grabbed snatch find:found seize catch:caught buy:bought win:won

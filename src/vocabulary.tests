@@ -21,10 +21,12 @@ fn sense(action: Action) -> Sense {
     :reach => Sense {
       sentence: "Rufus VERB the dragon",
       changes: "Rufus is at the cave",
-      pasts: """
-        entered reached visited approached followed joined chased climbed explored crossed searched
-        invaded
-        """,
+      pasts: "entered reached visited approached climbed explored crossed searched invaded",
+    }
+    :pursue => Sense {
+      sentence: "Rufus VERB the dragon",
+      changes: "Rufus is at the cave",
+      pasts: "followed joined chased",
     }
     :leave => Sense {
       sentence: "Rufus VERB the forest",
