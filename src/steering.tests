@@ -67,6 +67,20 @@ test "a name isn't turned into an adjective to rescue a sentence" (seed: u32) {
   expect chosen("Rufus stole the cake from Bob", seed) fails :impossible("Mab has the cake")
 }
 
+test "whether a word is accepted doesn't depend on a whim to say \"and\"" {
+  sentence = draft_of("Rufus married Mab. The dragon met Rufus. They married a night")
+  accepted = List.filled_by(40, seed => {
+    var rng = random.new(seed)
+    _ = best_ending(sentence, ["They", "married", "a", "night"], gift, none, edit rng) catch _ {
+      return false
+    }
+
+    true
+  })
+
+  expect accepted.all(answer => answer == accepted[0])
+}
+
 const pasts: List<Text> = [
   "",
   "Rufus married Mab. The dragon took the key. ",
