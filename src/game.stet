@@ -73,6 +73,11 @@ pub fn Game.play(edit self, word: Word, mark: Mark?) -> Exchange {
 
   claim if fails { identical(self, old self) }
 
+  // A word that has such a reason is refused, unless it's the one that the partner was counting on.
+  claim if succeeds and not is_expected(old @improviser, word) {
+    refusal(old @improviser.sentence, as_written(old @tale, word), mark) is none
+  }
+
   // What's gone stays gone.
   claim @stage().world.follows(old @stage().world)
 
@@ -131,12 +136,16 @@ pub fn Game.play(edit self, word: Word, mark: Mark?) -> Exchange {
   Exchange { report, reply }
 }
 
-// The next five are only for claims. They're a check on the code, so the code mustn't use them.
+// The next six are only for claims. They're a check on the code, so the code mustn't use them.
 fn as_written(tale: Story, word: Word) -> Text {
   if tale.is_mid_sentence() { word } else { capitalized(word) }
 }
 
 fn is_full_stop(mark: Mark?) -> Bool { mark is some(:period | :exclamation | :question) }
+
+fn is_expected(improviser: Partner, word: Str) -> Bool {
+  improviser.expected?.first() is some(next) and next.equals_no_case_ascii(word)
+}
 
 fn makes_sentence(sentence: Draft, word: Str) -> Bool {
   _ = sentence.with_word(word).close() catch _ { return false }

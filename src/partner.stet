@@ -132,6 +132,10 @@ pub fn Partner.reply(edit self, edit thoughts: List<Thought>) -> Reply {
     (old @said).last() is some(last) and steering.refusal(old @sentence, last) == reason
   }
 
+  claim if succeeds and old @expected is none and (old @said).last() is some(last) {
+    steering.refusal(old @sentence, last) is none
+  }
+
   claim @sentence.stage().world.follows(old @sentence.stage().world)
   claim if succeeds and result.before is none and result.after is none {
     identical(@sentence.stage(), old @sentence.stage())

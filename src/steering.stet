@@ -41,6 +41,11 @@ pub fn best_ending(
   claim if expected is some(words) and sentence.can_finish_with(words) { succeeds }
   claim if fails reason { refusal(sentence, said.last() else "") == reason }
 
+  // Nor does the hope, or luck, let in an unexpected word that another partner would refuse.
+  claim if succeeds and expected is none and said.last() is some(last) {
+    refusal(sentence, last) is none
+  }
+
   var proposals = List<Words>()
   if expected is some(words) { proposals.push(words) }
   for lead in leads(said, edit rng) {
