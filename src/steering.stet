@@ -46,6 +46,9 @@ pub fn best_ending(
     refusal(sentence, last) is none
   }
 
+  // The search that isn't told the hope has the first say on a surprise.
+  if expected is none and said.last() is some(last) { _ = last_resort(sentence, last) }
+
   var proposals = List<Words>()
   if expected is some(words) { proposals.push(words) }
   for lead in leads(said, edit rng) {
