@@ -130,7 +130,18 @@ pub fn World.obstacle(self, event: Event) -> Obstacle? {
       and (event.tool is not some(tool) or not @is_gone(tool))
   }
 
-  // Nobody marries twice.
+  // An event is only ruled out for a true reason, about someone or something that takes part in it.
+  claim match result {
+    none => true
+    some(:gone(id)) => takes_part(event, id) and @is_gone(id)
+    some(:not_a(id, kind)) => takes_part(event, id) and @kind(id) != kind
+    some(:oneself(id)) =>
+      id == event.actor and (event.deed.receiver() else event.deed.object()) == id
+    some(:married(id)) =>
+      takes_part(event, id) and event.deed is :marry(_) and @spouse(id) is not none
+  }
+
+  // Nobody marries while they have a living spouse.
   claim if result is none and event.deed is :marry(other) {
     other != event.actor and @spouse(event.actor) is none and @spouse(other) is none
   }
@@ -141,6 +152,14 @@ pub fn World.obstacle(self, event: Event) -> Obstacle? {
     else @unfit(event.place, :place)
     else @unfit(event.tool, :thing)
     else @deed_obstacle(event.actor, event.deed)
+}
+
+spec fn takes_part(event: Event, id: Id) -> Bool {
+  event.actor == id
+    or event.deed.object() == id
+    or event.deed.receiver() == id
+    or event.place == id
+    or event.tool == id
 }
 
 fn World.deed_obstacle(self, actor: Id, deed: Deed) -> Obstacle? {
