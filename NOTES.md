@@ -4,11 +4,26 @@
 - **May the player skip ahead?** The spec only binds the partner. A player who says that the fox
   kissed a queen who is somewhere else is believed, and the program says what must have happened in
   between. Only what no journey could put right is impossible: the dead and the destroyed taking
-  part, or a second marriage. A player's word that leaves no possible sentence is refused.
+  part, or marrying while a spouse lives. A player's word that leaves no possible sentence is refused.
 - **Must every word that could be finished somehow be accepted?** Here a word is accepted if the
   sentence can be finished as it's plainly meant. It's refused if the only way on is a dodge: making
   "the cake" into "the cake shop", taking a name for an adjective, denying it all, nonsense or bad
   English.
+- **May the gone be described?** Here they can't be a subject, except in what someone says, so "The
+  cake was delicious" is refused once it's eaten. Allowing it would also let in "Rufus was hungry"
+  after his death.
+- **Is a new name always a person?** Here it's whatever its place in the sentence usually holds. That
+  suits "took Excalibur" and "went to Camelot", but "took Alice" makes her a thing and "went to Alice"
+  a place, for good. A name that's a listed word, such as Rose, or that follows "the", is read as a
+  noun. If every name were a person, Camelot would have to be "a castle named Camelot".
+- **How much English must it get right?** Here a verb has one sense for each shape of clause, and
+  there's no passive but for deaths. So "Rufus collapsed" kills him, "looked at the moon" takes him
+  there, "was stolen" moves nothing, "hid Mab" leaves her where she was, and "someone" becomes a
+  character. Some nonsense is accepted too, such as "gave the key goats". Each could be mended or
+  refused, one at a time.
+- **Should the partner leave a whole sentence open?** Here it ends one as soon as its word makes it
+  whole, so the player can seldom add "with Mab", "in the cave" or "that ...", though the grammar has
+  them. It could instead leave the full stop to the player.
 - **Is a full stop a word?** Here it isn't. Either side may end a sentence before or after its word.
 - **When is "afterward"?** When the player types `/end`, or the input ends. A hope that comes true
   doesn't end the story: the partner takes up another.
@@ -35,7 +50,7 @@
 - When a hope comes true the partner says so at once, but not what the next one is. A slaying needn't
   name the hoped-for weapon, if that's in the slayer's hand at the time.
 - Eating, killing, breaking, dying and vanishing are for good. The gone can still be thought of,
-  mourned or buried. Whoever was in a destroyed place, or leaves for nowhere, is on the road.
+  spoken of, mourned or buried. Whoever was in a destroyed place, or leaves for nowhere, is on the road.
 - What's denied, wished for or only said doesn't happen, and whoever only seemed dead is alive. What
   someone says runs on until a clause has a subject of its own. A verb that the program doesn't know
   changes nothing by itself. "No king" names nobody.
@@ -43,7 +58,7 @@
   one once the last is gone, and "a fox" is never a fox who has a name. A possessive is only color.
 - A pronoun means the latest to be named whom it fits, even if they're gone. "It" is a thing, a beast,
   a monster or a place, as suits the verb. "They" are a plural, several who were named side by side,
-  or else the last two.
+  or else the last two. "It was dark" needn't be about anything.
 - A new word is a person, a thing or a place according to its first use. Newcomers appear where the
   action is, and a teapot comes to life if it enters the story by doing something. A new subject
   starts at the place that's named, or else beside its object, or else beside the last subject. A new
