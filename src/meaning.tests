@@ -288,3 +288,14 @@ test "a wombat that's chased isn't a place" {
   expect verdict_on("Rufus chased the wombat. The wombat took the key")
     == "the wombat has the key; the wombat is at the forest"
 }
+
+test "a newcomer doesn't stand in for what's gone, in the clause that brings it on" {
+  (loss, sentence) = each(
+    ("Rufus burned the forest", "The forest collapsed in a forest"),
+    ("Rufus burned the forest", "Mab went from a forest to the forest"),
+    ("The dragon died", "A dragon ate the dragon"),
+    ("Mab ate the cake", "Mab smashed a cake with the cake"),
+  )
+
+  expect verdict_on("{loss}. {sentence}").starts_with("no: the")
+}
