@@ -73,11 +73,19 @@ const casting_order: List<Role> = [
 fn cast(edit scene: Stage, clause: Clause) -> Parts {
   claim scene.world.follows(old scene.world)
 
+  // "The forest" is still the one that burned, even if this clause brings on another.
+  departed = clause.phrases.map(phrase => gone_one(scene, phrase))
+
   var parts = Parts {}, last_named: Id? = none
   for role in casting_order {
     for index, phrase in clause.phrases {
       if phrase.role != role { continue }
-      var ids = known(scene, clause, phrase, parts)
+      var ids: List<Id> = if departed[index] is some(id) {
+        [id]
+      } else {
+        known(scene, clause, phrase, parts)
+      }
+
       if ids.is_empty() and introduce(edit scene, clause, phrase, parts) is some(id) {
         ids.push(id)
       }
@@ -152,6 +160,12 @@ fn named(scene: Stage, phrase: Phrase) -> Id? {
   // "A fox" isn't Rufus, and "a cake" isn't the one that was eaten.
   is_another = scene.world.is_gone(id) or scene.member(id).name is not none
   if phrase.form == :indefinite and phrase.name is none and is_another { none } else { id }
+}
+
+fn gone_one(scene: Stage, phrase: Phrase) -> Id? {
+  if phrase.form is not (:definite | :plural | :bare) { return none }
+  id = try named(scene, phrase)
+  if scene.world.is_gone(id) { id } else { none }
 }
 
 // Returns none if the phrase names nothing that the story keeps track of.
