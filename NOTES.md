@@ -1,32 +1,7 @@
 # Notes
 
 ## Open questions about the spec
-- **May the player skip ahead?** The spec only binds the partner. A player who says that the fox
-  kissed a queen who is somewhere else is believed, and the program says what must have happened in
-  between. Only what no journey could put right is impossible: the dead and the destroyed taking
-  part, or marrying while a spouse lives. A player's word that leaves no possible sentence is refused.
-- **Must every word that could be finished somehow be accepted?** Here a word is accepted if the
-  sentence can be finished as it's plainly meant. It's refused if the only way on is a dodge: making
-  "the cake" into "the cake shop", taking a name for an adjective, denying it all, nonsense or bad
-  English.
-- **May the gone be described?** Here they can't be a subject, except in what someone says, so "The
-  cake was delicious" is refused once it's eaten. Allowing it would also let in "Rufus was hungry"
-  after his death.
-- **Is a new name always a person?** Here it's whatever its place in the sentence usually holds. That
-  suits "took Excalibur" and "went to Camelot", but "took Alice" makes her a thing and "went to Alice"
-  a place, for good. A name that's a listed word, such as Rose, or that follows "the", is read as a
-  noun. If every name were a person, Camelot would have to be "a castle named Camelot".
-- **How much English must it get right?** Here a verb has one sense for each shape of clause, and
-  there's no passive but for deaths. So "Rufus collapsed" kills him, "looked at the moon" takes him
-  there, "was stolen" moves nothing, "hid Mab" leaves her where she was, and "someone" becomes a
-  character. Some nonsense is accepted too, such as "gave the key goats". Each could be mended or
-  refused, one at a time.
-- **Should the partner leave a whole sentence open?** Here it ends one as soon as its word makes it
-  whole, so the player can seldom add "with Mab", "in the cave" or "that ...", though the grammar has
-  them. It could instead leave the full stop to the player.
-- **Is a full stop a word?** Here it isn't. Either side may end a sentence before or after its word.
-- **When is "afterward"?** When the player types `/end`, or the input ends. A hope that comes true
-  doesn't end the story: the partner takes up another.
+None.
 
 ## Rules that must always hold
 1. My partner adds exactly one word on each turn, and no earlier word ever changes.
@@ -36,9 +11,21 @@
    changes nothing, and whatever is dead or destroyed stays so.
 5. What my partner shows me afterward is what it really meant at each turn, and it keeps that secret
    until then.
+6. My partner never has the dead or the destroyed do anything, whether it names them or says "it".
+7. Nobody moves, dies or is carried off unless the sentence says so or needs it.
 
 ## Other rules that a player would notice
 - The player speaks first. A refused line costs no turn, and says why or suggests what would fit.
+- The player may skip ahead, and the program says what must have happened in between. Only what no
+  journey could put right is impossible: the dead and the destroyed taking part, or marrying while a
+  spouse lives.
+- A word is accepted if the sentence can be finished as it's plainly meant. It's refused if the only
+  way on is a dodge: making "the cake" into "the cake shop", taking a name for an adjective, denying
+  it all, nonsense or bad English.
+- A full stop isn't a word. Either side may end a sentence before or after its word, and the partner
+  may end one as soon as it's whole.
+- The afterword comes when the player types `/end`, or the input ends. A hope that comes true doesn't
+  end the story: the partner takes up another.
 - The first word of a sentence gets a capital as it's added. A comma means nothing, and is kept
   unless a full stop takes its place.
 - The story is in the third person and the past tense. There are no questions, quotations or
@@ -51,6 +38,8 @@
   name the hoped-for weapon, if that's in the slayer's hand at the time.
 - Eating, killing, breaking, dying and vanishing are for good. The gone can still be thought of,
   spoken of, mourned or buried. Whoever was in a destroyed place, or leaves for nowhere, is on the road.
+- The gone can't be described by name, except in what someone says, so "The cake was delicious" is
+  refused once it's eaten.
 - What's denied, wished for or only said doesn't happen, and whoever only seemed dead is alive. What
   someone says runs on until a clause has a subject of its own. A verb that the program doesn't know
   changes nothing by itself. "No king" names nobody.
