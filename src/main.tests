@@ -68,3 +68,10 @@ test "the README's game" with scenarios {
       """)
   })
 }
+
+test "the partner doesn't make the dead goblin dance" with scenarios {
+  with_tool(() => {
+    output = run_command("--seed 11", input: "Then\nkilled\ngoblin.\nit\n").stdout
+    expect ["was", "rained", "snowed"].any(verb => output.contains("| Suddenly it {verb}"))
+  })
+}

@@ -1,0 +1,40 @@
+// Whole sentences on the opening of seed 11, whoever says each word. Rufus is at the cave with the
+// sausage, Ivy is at the castle, and the goblin is at the garden with the axe and the ring.
+import ./draft { Draft }
+import ./game { Game }
+import ./stage { Stage }
+import ./steering
+
+// Each word has to be accepted in its turn, as it does in a game.
+fn stage_after(story: Str) -> Stage {
+  var scene = copy Game.new(11).stage()
+  for text in story.split('.') {
+    var sentence = Draft.new(scene)
+    for word in text.words() {
+      sentence = sentence.with_word(word)
+      _ = steering.last_resort(sentence, word)
+    }
+
+    scene = sentence.close().outcome.stage
+  }
+
+  scene
+}
+
+// Returns the facts that the story changes, or why it's refused.
+fn verdict(story: Str) -> Text {
+  before = Game.new(11).stage().facts()
+  scene = stage_after(story) catch refusal {
+    return if refusal is :impossible(reason) { "no: {reason}" } else { "no: {refusal}" }
+  }
+
+  scene.facts().filter(fact => not before.has(fact)).join("; ")
+}
+
+test "\"it\" doesn't dance once the goblin is dead" {
+  killing = "Rufus killed the goblin"
+  expect verdict("{killing}. It {each("danced", "was dancing")}")
+    == "no: the goblin is gone for good"
+  expect verdict("{killing}. It {each("was dark", "rained", "snowed")}") == verdict(killing)
+  expect verdict("Rufus teased the goblin. It danced") == "Rufus is at the garden"
+}
