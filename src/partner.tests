@@ -1,4 +1,5 @@
 import ./draft { Refusal }
+import ./lexicon
 import ./sample { key, mab, rufus, small_stage }
 import ./wild
 import ./world { Event }
@@ -93,6 +94,30 @@ test "partners with different hopes refuse the same words, for the same reasons"
     for edit listener in listeners { _ = listener.hear(word) }
     if listeners[0].sentence.can_finish_with([]) and rng.chance(0.5) {
       for edit listener in listeners { _ = listener.end_sentence(edit thoughts) }
+    }
+  }
+}
+
+test "it only means to describe or tell the weather, after an \"it\" for what's gone" (seed: u32) {
+  set_time_limit(120s)
+  for loss in ["Rufus slew the dragon", "Mab ate the cake", "The cave collapsed"] {
+    for start in [
+      "It", "Then it", "It quietly", "It was", "It could", "It began", "It rained and",
+    ] {
+      var listener = after_hearing(loss, seed), thoughts = List<Thought>()
+      _ = listener.end_sentence(edit thoughts)
+      for word in start.words() { _ = listener.hear(word) }
+      _ = listener.reply(edit thoughts)
+      some(:meant(ending)) =
+        thoughts.first_where(thought => thought is :meant(_)) else panic("no ending")
+
+      // Any verb is about "it", until someone else is named.
+      for word in ending {
+        if word is "the" | "a" | "Rufus" | "Mab" { break }
+        is_allowed = word is "was" | "be" | "rained" | "rain" | "snowed" | "snow"
+        expect (start, ending, is_allowed or lexicon.look_up(word).verbs.is_empty())
+          == (start, ending, true)
+      }
     }
   }
 }

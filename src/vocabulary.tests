@@ -1,7 +1,8 @@
 // What each verb is taken to mean. The past tenses are written out here, so that a verb which is
 // added, moved or misspelled in the vocabulary is noticed.
 import ./lexicon
-import ./sample { changes_after, draft_of }
+import ./sample { changes_after, draft_of, verdict_on }
+import ./steering
 import ./world { Kind }
 
 // On the small stage, the sentence makes just these changes, with any of the verbs for VERB.
@@ -202,4 +203,73 @@ test "a new word is what its verb is usually done to" {
     scene = draft_of("Rufus {verb} {object}").close().outcome.stage
     expect (verb, scene.find("zorb").map(id => scene.world.kind(id))) == (verb, kind)
   }
+}
+
+// Each sentence does away with what "it" would then mean.
+const losses: List<(Text, Text)> = [
+  ("Rufus slew a wolf", "the wolf"),
+  ("Mab ate a pear", "the pear"),
+  ("A barn collapsed", "the barn"),
+]
+
+test "what's gone does nothing as \"it\", whatever the verb and however it's put" {
+  set_time_limit(120s)
+  (loss, noun) = each(losses)
+  action = each(Action.all.filter(action => action is not (:be | :might)))
+  Sense { sentence, pasts, .. } = sense(action)
+  rest = sentence.cut_text("VERB").1 else panic("no verb")
+  for at, past in pasts.words().list() {
+    if past is "rained" | "snowed" { continue }
+    stem = verbs(action).words().list()[at].cut(':').0
+    for verb in [
+      "{past}",
+      "never {past}",
+      "could {stem}",
+      "began to {stem}",
+      "was {stem}ing",
+      "was dark and then {past}",
+      "rained and then {past}",
+      "and Mab {past}",
+    ] {
+      story = "{loss}. It {verb}{rest}"
+      expect (story, verdict_on(story)) == (story, "no: {noun} is gone for good")
+    }
+
+    // Nor can the verb be passed off as an adjective, or as the start of a name.
+    if stem is "begin" | "start" | "look" | "get" { continue }
+    for verb in ["{past}", "was {stem}ing"] {
+      story = "{loss}. It {verb}"
+      refusal = steering.refusal(draft_of(story), verb.words().last() else "")
+      expect (story, refusal) == (story, :impossible("{noun} is gone for good"))
+    }
+  }
+}
+
+test "a verb that can begin a description lets \"it\" off only where it does" {
+  (loss, noun) = each(losses)
+  for deed in ["got the key", "felt the key", "grew a rose", "looked at Mab", "wanted to be cold"] {
+    expect (deed, verdict_on("{loss}. It {deed}")) == (deed, "no: {noun} is gone for good")
+  }
+
+  descriptions = sense(:be).pasts.words().map(verb => "{verb} dark") + [
+    "was a cold night",
+    "was dark in the cave",
+    "was too dark to see the key",
+    "was not cold",
+    "could be cold",
+    "began to get dark",
+    "was raining",
+    "never snowed",
+    "did rain",
+    "started to snow",
+    "was dark and then snowed",
+  ]
+
+  for text in descriptions {
+    expect (text, verdict_on("{loss}. It {text}")) == (text, verdict_on(loss))
+  }
+}
+
+test "the weather moves nobody, even if \"it\" could mean them" {
+  expect verdict_on("The dragon laughed. It {each("rained", "was snowing")} in the castle") == ""
 }
