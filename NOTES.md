@@ -47,7 +47,11 @@ None.
   one once the last is gone, and "a fox" is never a fox who has a name. A possessive is only color.
 - A pronoun means the latest to be named whom it fits, even if they're gone. "It" is a thing, a beast,
   a monster or a place, as suits the verb. "They" are a plural, several who were named side by side,
-  or else the last two. "It was dark" needn't be about anything.
+  or else the last two.
+- "It" stands for nothing if it rained or snowed. Where it would mean something gone, it also does in
+  a description ("It was dark"), and any other verb is refused as it would be with the noun, even
+  after "and". A word in -ing straight after "was" counts as a verb. As a subject, "it" never passes
+  over a place that's just been destroyed.
 - A new word is a person, a thing or a place according to its first use. Newcomers appear where the
   action is, and a teapot comes to life if it enters the story by doing something. A new subject
   starts at the place that's named, or else beside its object, or else beside the last subject. A new

@@ -18,18 +18,20 @@ import ./world { Id, Kind }
 pub type Words = List<Text>
 
 // The partner's own choice of words, in the past tense and as stems.
-table Stock | past: Str                                         | stem: Str {
+table Stock | past: Str                         | stem: Str {
   travel    | "went ran hurried crept wandered marched tiptoed" | "go run sneak"
-  grab      | "took grabbed snatched seized"                    | "take steal"
-  give      | "gave handed offered"                             | "give"
+  grab      | "took grabbed snatched seized"    | "take steal"
+  give      | "gave handed offered"             | "give"
   greet     | "greeted tickled hugged teased thanked frightened" | "hug trick thank"
   emote     | "laughed sneezed sighed danced whistled yawned wept" | "sing dance sleep"
-  inanimate | "glowed trembled sparkled waited"                 | "glow sparkle"
-  drop      | "hid buried dropped"                              | "hide bury"
-  eat       | "ate devoured gobbled"                            | "eat"
-  slay      | "slew vanquished"                                 | "slay"
-  wreck     | "smashed shattered"                               | "smash"
-  marry     | "married"                                         | "marry"
+  inanimate | "glowed trembled sparkled waited" | "glow sparkle"
+  weather   | "rained snowed"                   | "rain snow"
+  be        | "was"                             | "be"
+  drop      | "hid buried dropped"              | "hide bury"
+  eat       | "ate devoured gobbled"            | "eat"
+  slay      | "slew vanquished"                 | "slay"
+  wreck     | "smashed shattered"               | "smash"
+  marry     | "married"                         | "marry"
 }
 
 const strangers = "stranger monk goat jester ghost tailor frog beggar owl elf otter astronaut"
@@ -38,6 +40,7 @@ const snacks = "pear biscuit pickle muffin mushroom sandwich apple onion egg"
 const drinks = "potion"
 const haunts = "meadow village barn cellar lake hill island orchard attic inn"
 const moods = "hungry lonely curious afraid jealous sleepy happy"
+const conditions = "dark cold quiet late"
 const notions = "shadow cloud star storm window"
 const spare_names = "Pip Boris Zelda Mungo Tilda Quill Orla Fergus"
 
@@ -171,6 +174,8 @@ fn Palette.offers(
   match need {
     :phrase(:description) | :phrase(:time) => [description(reading, scene, previous, edit @rng)]
     :phrase(role) => @phrases(role, reading, scene, is_own_turn: words.size % 2 == 0)
+    // Making "was dancing" into "was dancing goats" would be dodging the player's word.
+    :noun(:description, :plural) if reading.strain > @least_strain => []
     :noun(role, :plural) => {
       nouns = plurals(kind_for(role, reading)).words().list()
       nouns.first_items(if @is_last_resort { nouns.size } else { 1 }).map(noun => [noun])
@@ -180,7 +185,8 @@ fn Palette.offers(
     :noun(role, _) => @nouns(role, reading, scene, previous)
     :head(_, _) => []  // Making "the cake" into "the cake shop" would be dodging the player's word.
     :verb(:ongoing) => [[pick("waiting dreaming singing", edit @rng)]]
-    :verb(tense) => @verb_offers(tense, reading)
+    :verb(tense) => @verb_offers(tense, reading, scene)
+    :quality if meaning.has_gone_it(scene, reading.clause) => [[pick(conditions, edit @rng)]]
     :quality => [[pick(moods, edit @rng)]]
     :name => spare_names.words().map(name => [name])
     :existed => [["was"]]
@@ -193,13 +199,14 @@ fn Palette.offers(
   }
 }
 
-fn Palette.verb_offers(edit self, tense: Tense, reading: Reading) -> List<Words> {
+fn Palette.verb_offers(edit self, tense: Tense, reading: Reading, scene: Stage) -> List<Words> {
   is_inanimate = reading.clause.phrases.last() is some(subject)
     and not subject.noun.is_guess
     and subject.form is :definite | :indefinite | :plural | :bare | :denied
     and subject.noun.kind != :person
   var stocks: List<Stock> = if is_inanimate { [:inanimate] } else { copy @verbs }
   if is_inanimate and @is_last_resort { stocks.push(:greet) }  // This brings a newcomer to life.
+  if meaning.has_gone_it(scene, reading.clause) { stocks += [:weather, :be] }
   var offers = List<Words>()
   for stock in stocks {
     offers.push([pick(if tense == :past { stock.past } else { stock.stem }, edit @rng)])

@@ -2,7 +2,7 @@
 // word turns it into every reading that follows from it, so no grammatical continuation is ruled
 // out early.
 import ./lexicon { Class, Noun, Tense, Word }
-import ./vocabulary { Action }
+import ./vocabulary { Action, is_form_of }
 
 // What a noun phrase does in its clause. A description or a time names nothing in the story.
 pub type Role =
@@ -36,11 +36,15 @@ pub data Phrase {
   name: Text? = none,  // as in "a fox named Bob"
 }
 
+// What a clause tells. Only a deed has to have someone or something to do it.
+pub type Gist = description | weather | deed
+
 // A clause isn't real if it's denied, only wished for, or hearsay.
 pub data Clause {
   phrases: List<Phrase> = [],
   action: Action = :be,
   verb: Text = "",
+  gist: Gist = :description,
   is_real: Bool = true,
   is_hearsay: Bool = false,
 }
@@ -303,9 +307,32 @@ fn Reading.fill_verb(self, tense: Tense, word: Word, edit next: List<Reading>) {
 
     if reading.expected.is_empty() { reading.expected.push(:tail) }
     for frame in frames(verb.action) {
-      next.push(reading.then(frame.slots, strain: if frame.is_terse { 1 } else { 0 }))
+      var framed = reading.then(frame.slots, strain: if frame.is_terse { 1 } else { 0 })
+
+      // A purpose is no deed of the subject's in "it was too dark to see".
+      is_purpose = tense == :stem and @clause.verb == ""
+      if not is_purpose and not only_leads_on(word, verb.action, frame) {
+        framed.clause.note_verb(word)
+      }
+
+      next.push(framed)
     }
   }
+}
+
+// Returns true if the verb leaves the clause's gist to what follows, as "was" and "began to" do.
+fn only_leads_on(word: Word, action: Action, frame: Frame) -> Bool {
+  match action {
+    :might => true
+    :intend => is_form_of(word.text, vocabulary.beginnings)
+    :be => frame.slots.has(:quality) or not is_form_of(word.text, vocabulary.loose_links)
+    else => false
+  }
+}
+
+fn Clause.note_verb(edit self, verb: Word) {
+  is_weather = @gist != :deed and verb.is_listed and is_form_of(verb.text, vocabulary.weather)
+  @gist = if is_weather { :weather } else { :deed }
 }
 
 fn Reading.fill_quality(self, word: Word, edit next: List<Reading>) {
@@ -319,10 +346,17 @@ fn Reading.fill_quality(self, word: Word, edit next: List<Reading>) {
   is_fatal = word.verbs.any(verb => verb.tense == :past and verb.action is :eat | :slay | :wreck)
   only_seems = @clause.verb is "seemed" | "seem" | "looked" | "look" | "felt" | "feel" | "seeming"
     | "looking" | "feeling"
-  if (word.can_be(:fate) or is_fatal) and not only_seems { reading.clause.action = :perish }
+  if (word.can_be(:fate) or is_fatal) and not only_seems {
+    reading.clause.action = :perish
+    reading.clause.gist = :deed
+  }
 
   // "Was eating" is more likely a verb than a quality.
-  if word.verbs.any(verb => verb.tense == :ongoing) { reading.strain += 1 }
+  if word.verbs.any(verb => verb.tense == :ongoing) {
+    reading.strain += 1
+    if word.is_listed { reading.clause.note_verb(word) }
+  }
+
   next.push(reading)
 }
 

@@ -1,7 +1,7 @@
 // Works out what a clause says, and makes it true on the stage.
 import ./grammar { Clause, Phrase, Role }
 import ./stage { Member, Stage }
-import ./vocabulary { Action }
+import ./vocabulary { Action, is_form_of }
 import ./world { Deed, Event, Id, Kind }
 
 // Why a clause can't be true, in words for the player.
@@ -76,7 +76,7 @@ fn cast(edit scene: Stage, clause: Clause) -> Parts {
   // "The forest" is still the one that burned, even if this clause brings on another.
   departed = clause.phrases.map(phrase => gone_one(scene, phrase))
 
-  var parts = Parts {}, last_named: Id? = none
+  var parts = Parts {}, last_named: Id? = none, passed_over: Id? = none
   for role in casting_order {
     for index, phrase in clause.phrases {
       if phrase.role != role { continue }
@@ -90,14 +90,21 @@ fn cast(edit scene: Stage, clause: Clause) -> Parts {
         ids.push(id)
       }
 
-      for id in ids { parts.items.push((role, id)) }
       if index == clause.phrases.size - 1 { last_named = ids.last() }
+      for id in ids {
+        if role == :subject and stands_for_nothing(scene, clause, id) {
+          passed_over = id
+        } else {
+          parts.items.push((role, id))
+        }
+      }
     }
   }
 
   scene.subjects = parts.all(:subject)
   others = parts.items.filter(item => item.0 != :subject).map(item => item.1)
   scene.mention(parts.all(:subject), others)
+  scene.passed_over = passed_over
   scene.last_named = last_named
   parts
 }
@@ -105,7 +112,7 @@ fn cast(edit scene: Stage, clause: Clause) -> Parts {
 fn known(scene: Stage, clause: Clause, phrase: Phrase, parts: Parts) -> List<Id> {
   match phrase.form {
     :denied => []
-    :same_subject => scene.subjects
+    :same_subject => if scene.passed_over is some(id) { [id] } else { scene.subjects }
     :last_named => if scene.last_named is some(id) { [id] } else { [] }
     :pronoun if phrase.text.ends_with("self") => parts.all(:subject)
     :pronoun => antecedents(scene, clause, phrase, except: parts.all(:subject))
@@ -118,14 +125,44 @@ fn known(scene: Stage, clause: Clause, phrase: Phrase, parts: Parts) -> List<Id>
 }
 
 fn antecedents(scene: Stage, clause: Clause, pronoun: Phrase, except: [Id]) -> List<Id> {
+  // A place can't go or take, but "it" doesn't pass over a ruin to someone who can.
+  if pronoun.text == "it" and pronoun.role == :subject {
+    latest = scene.antecedents("it", except, [:person, :thing, :place])
+    if latest.any(id => scene.world.kind(id) == :place and scene.world.is_gone(id)) {
+      return latest
+    }
+  }
+
   ids = scene.antecedents(pronoun.text, except, suitable_kinds(clause, pronoun))
   if ids.is_empty() and pronoun.text != "it" {
     fail Objection { reason: "there's nobody for \"{pronoun.text}\" to mean" }
   }
 
-  // "It was dark" and "it rained" needn't be about anything.
-  may_be_empty = pronoun.text == "it" and pronoun.role == :subject and clause.action is :be | :emote
-  ids.filter(id => not (may_be_empty and scene.world.is_gone(id)))
+  ids
+}
+
+// "It rained" isn't about the one whom "it" would mean, and nor is "it was dark" if they're gone.
+fn stands_for_nothing(scene: Stage, clause: Clause, id: Id) -> Bool {
+  lone_it(scene, clause) is not none and match clause.gist {
+    :weather => true
+    :description => scene.world.is_gone(id)
+    :deed => false
+  }
+}
+
+// Returns the subject if it's just "it", or is left out after an "it" that stood for nothing.
+fn lone_it(scene: Stage, clause: Clause) -> Phrase? {
+  [subject] = clause.phrases.filter(phrase => phrase.role == :subject) else return none
+  is_it = subject.text == "it" and subject.name is none
+  is_sequel = subject.form == :same_subject and scene.passed_over is not none
+  if is_it or is_sequel { subject } else { none }
+}
+
+// Returns true if the subject is an "it" that would mean something gone, as the clause stands.
+pub fn has_gone_it(scene: Stage, clause: Clause) -> Bool {
+  subject = lone_it(scene, clause) else return false
+  ids = known(scene, clause, subject, Parts {}) catch _ { panic("\"it\" is never objected to") }
+  ids.any(id => scene.world.is_gone(id))
 }
 
 // Returns what "it" or "they" could be in this clause, with the likeliest first.
@@ -148,10 +185,6 @@ fn suitable_kinds(clause: Clause, pronoun: Phrase) -> List<Kind> {
 }
 
 fn is_burial(clause: Clause) -> Bool { is_form_of(clause.verb, "bury buried") }
-
-fn is_form_of(verb: Str, starts: Str) -> Bool {
-  starts.words().any(start => verb.starts_with(start))
-}
 
 // Returns whom a name or a noun means, or none if it's someone new.
 fn named(scene: Stage, phrase: Phrase) -> Id? {

@@ -27,6 +27,7 @@ pub type Stage {
   members: Frozen<List<Member>>,
   recent: List<Mention> = [],
   pub subjects: List<Id> = [],
+  pub passed_over: Id? = none,  // whom the last subject would have meant, if it stood for nothing
   pub last_named: Id? = none,
 }
 

@@ -71,7 +71,7 @@ pub table verbs(action: Action) -> Str {
     wave bow blush faint howl roar growl grin:grinned nod:nodded shrug:shrugged stop:stopped turn
     talk speak:spoke appear arrive rest work
     wake:woke hide:hid play open close rise:rose ring:rang burp hiccup rattle sparkle pray beg:begged
-    shake:shook fight:fought kiss spin:spun kneel:knelt rain panic:panicked gasp hum:hummed
+    shake:shook fight:fought kiss spin:spun kneel:knelt rain snow panic:panicked gasp hum:hummed
     """
   :say    => """
     say:said think:thought know:knew whisper shout realize believe hope dream promise wish wonder
@@ -83,6 +83,17 @@ pub table verbs(action: Action) -> Str {
 
 // Of the verbs that wreck, these can be done to a place.
 pub const razings = "burn destroy demolish ruin wreck"
+
+// These verbs need nobody to do them.
+pub const weather = "rain snow"
+pub const beginnings = "begin began start"
+
+// Before anything but an adjective, these do more than describe, as in "got the key".
+pub const loose_links = "get got grow grew feel felt look"
+
+pub fn is_form_of(verb: Str, starts: Str) -> Bool {
+  starts.words().any(start => verb.starts_with(start))
+}
 
 pub const men = """
   king prince knight wizard man boy father brother uncle duke lord emperor monk grandfather son

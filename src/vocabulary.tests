@@ -128,8 +128,8 @@ fn sense(action: Action) -> Sense {
         giggled whistled frowned trembled glowed shone sat stood lay lived stayed looked stared
         listened waved bowed blushed fainted howled roared growled grinned nodded shrugged stopped
         turned talked spoke appeared arrived rested worked woke hid played opened closed rose rang
-        burped hiccuped rattled sparkled prayed begged shook fought kissed spun knelt rained panicked
-        gasped hummed
+        burped hiccuped rattled sparkled prayed begged shook fought kissed spun knelt rained snowed
+        panicked gasped hummed
         """,
     }
     :say => Sense {
