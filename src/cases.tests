@@ -38,3 +38,9 @@ test "\"it\" doesn't dance once the goblin is dead" {
   expect verdict("{killing}. It {each("was dark", "rained", "snowed")}") == verdict(killing)
   expect verdict("Rufus teased the goblin. It danced") == "Rufus is at the garden"
 }
+
+test "looking at a place moves nobody, but laughing in one does" {
+  story = each("Rufus looked quietly at the moon", "Rufus saw a castle")
+  expect verdict(story) == ""
+  expect verdict("Rufus laughed in the garden") == "Rufus is at the garden"
+}
