@@ -299,3 +299,53 @@ test "a newcomer doesn't stand in for what's gone, in the clause that brings it 
 
   expect verdict_on("{loss}. {sentence}").starts_with("no: the")
 }
+
+const looks = """
+  saw,watched,noticed,spotted,admired,did see,was watching,was noticing,looked at,stared at
+  pointed at,looked up at,stared sadly at,did look at,was staring at,was pointing at,gazed at
+  """.replace("\n", ",")
+
+test "to look at a place does no more than to think of it" {
+  set_time_limit(120s)
+  look = each(looks.split(',').list())
+  for place in ["the cave", "the moon", "a castle", "two towers"] {
+    for sentence in [
+      "Rufus VERB X",
+      "Rufus and Mab VERB X",
+      "Rufus VERB X with Mab",
+      "In the castle Rufus VERB X",
+      "Rufus VERB X at the inn",
+      "Rufus took the key and VERB X and dropped the key",
+      "Mab loved X. Rufus VERB it",
+    ] {
+      story = sentence.replace("X", place)
+      expect (look, story, verdict_on(story.replace("VERB", look)))
+        == (look, story, verdict_on(story.replace("VERB", "loved")))
+    }
+
+    expect (look, verdict_on("Rufus laughed. A monk {look} {place}"))
+      == (look, "the monk is at the forest")
+  }
+
+  expect verdict_on("Rufus burned the inn. Mab {look} the inn") == "no: the inn is gone for good"
+}
+
+test "a look at someone or something, or in a place, is no look at a place" {
+  (story, expected) = each(
+    ("Rufus saw Mab", "Rufus is at the castle"),
+    ("Rufus admired the cake", "Rufus is at the castle"),
+    ("Rufus saw the cave and Mab", "Rufus is at the castle"),
+    ("Rufus looked at Mab", ""),
+    ("A monk looked at Mab", "the monk is at the castle"),
+    ("Mab ate the cake. Rufus looked at the cake", "no: the cake is gone for good"),
+    ("The key saw the cave", "no: the key is a thing, not a person"),
+    ("Rufus looked in the cave", "Rufus is at the cave"),
+    ("Rufus looked at Mab at the cave", "Rufus is at the cave"),
+    ("Rufus looked for the cake at the cave", "Rufus is at the cave"),
+    ("Rufus looked happy at the cave", "Rufus is at the cave"),
+    ("Rufus waited at the cave", "Rufus is at the cave"),
+    ("Rufus guarded the cave", "Rufus is at the cave"),
+  )
+
+  expect verdict_on(story) == expected
+}
