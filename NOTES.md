@@ -58,5 +58,8 @@ None.
   thing that's given, dropped, eaten, broken or used is already in hand.
 - A thing can only be taken from where it is, or from whoever has it. Notions such as a shadow aren't
   kept track of, so the partner falls back on one when no noun says where a thing is.
+- To see, watch, notice, spot or admire a place, or to look, stare, point, gaze, glance, peer or glare
+  at one, moves nobody. A destroyed place can't be looked at. To see a person or a thing, one has to
+  be there.
 - A place may be said to be in another, but they stay two places.
 - Only the last 30 words of a longer sentence are repeated on each turn.

@@ -12,6 +12,7 @@ pub type Role =
   | goal
   | source
   | setting
+  | sight  // what's looked at
   | instrument
   | aside
   | description
@@ -130,7 +131,7 @@ fn Reading.fill(self, slot: Slot, word: Word, edit next: List<Reading>) {
     :to => if word.text == "to" { next.push(self) }
     :from => if word.text == "from" { next.push(self) }
     :toward => if word.can_be(:toward) { next.push(self) }
-    :within => if word.can_be(:within) { next.push(self) }
+    :within => if word.can_be(:within) and not @clause.is_looking_at(word) { next.push(self) }
     :connective => if word.can_be(:conjunction) { next.push(self) }
     :opening => @fill_opening(word, edit next)
     :adverbs => @fill_adverbs(word, edit next)
@@ -381,7 +382,12 @@ fn Reading.fill_tail(self, word: Word, edit next: List<Reading>) {
     next.push(reading)
   }
 
-  if word.can_be(:within) { next.push(@then([:phrase(:setting), :tail])) }
+  if @clause.action != :be and @clause.is_looking_at(word) {
+    next.push(@then([:phrase(:sight), :tail]))
+  } else if word.can_be(:within) {
+    next.push(@then([:phrase(:setting), :tail]))
+  }
+
   if word.text == "with" { next.push(@then([:phrase(:instrument), :tail])) }
 
   // One can sing to someone, but not eat to them.
@@ -390,6 +396,14 @@ fn Reading.fill_tail(self, word: Word, edit next: List<Reading>) {
   if word.can_be(:preposition) and suits_verb {
     next.push(@then([:phrase(:aside), :tail], strain: 2))
   }
+}
+
+// In "looked for the key at the inn" and "looked at Mab at the inn", the inn is where the looking
+// is.
+fn Clause.is_looking_at(self, word: Word) -> Bool {
+  word.text == "at"
+    and is_form_of(@verb, vocabulary.looks)
+    and not @phrases.any(phrase => phrase.role is :sight | :aside)
 }
 
 fn Reading.link_clause(self, word: Word, edit next: List<Reading>) {

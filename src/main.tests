@@ -79,6 +79,6 @@ test "the partner doesn't make the dead goblin dance" with scenarios {
 test "no journey is reported for a look at the moon" with scenarios {
   with_tool(() => {
     output = run_command("--seed 11", input: "Then\nlooked\nat\nmoon.\n").stdout
-    expect output.contains("| Then Rufus looked quietly at the moon.\nMe: ")
+    expect output.contains("| Then Rufus looked quietly at a moon.\nMe: ")
   })
 }

@@ -60,6 +60,7 @@ fn Outcome.enact(edit self, event: Event) {
 // Where a newcomer starts out depends on the roles before it in this order.
 const casting_order: List<Role> = [
   :setting,
+  :sight,
   :subject,
   :source,
   :receiver,
@@ -95,7 +96,7 @@ fn cast(edit scene: Stage, clause: Clause) -> Parts {
         if role == :subject and stands_for_nothing(scene, clause, id) {
           passed_over = id
         } else {
-          parts.items.push((role, id))
+          parts.items.push((part_played(clause, role, scene.world.kind(id)), id))
         }
       }
     }
@@ -107,6 +108,16 @@ fn cast(edit scene: Stage, clause: Clause) -> Parts {
   scene.passed_over = passed_over
   scene.last_named = last_named
   parts
+}
+
+// Only a place is seen from afar. Anyone or anything else that's looked at is part of the setting.
+fn part_played(clause: Clause, role: Role, kind: Kind) -> Role {
+  if role == :sight and kind != :place { return :setting }
+  if role == :object and kind == :place and is_sighting(clause) { :sight } else { role }
+}
+
+fn is_sighting(clause: Clause) -> Bool {
+  clause.action is :greet | :handle and is_form_of(clause.verb, vocabulary.sightings)
 }
 
 fn known(scene: Stage, clause: Clause, phrase: Phrase, parts: Parts) -> List<Id> {
@@ -218,7 +229,10 @@ fn introduce(edit scene: Stage, clause: Clause, phrase: Phrase, parts: Parts) ->
 
   if phrase.role == :subject {
     others = clause.phrases.filter(other => other.role is :object | :receiver)
-    companion = others.filter_map(other => named(scene, other)).first()
+    companion = others
+      .filter_map(other => named(scene, other))
+      .first_where(id => { part_played(clause, :object, scene.world.kind(id)) != :sight })
+
     return scene.add(member, kind, parts.first(:setting) else companion else scene.subjects.first())
   }
 
@@ -253,7 +267,7 @@ pub fn likely_kind(role: Role, action: Action) -> Kind {
   match role {
     :subject | :receiver | :source | :aside | :description => :person
     :goal if action == :pursue => :person
-    :goal | :setting | :time => :place
+    :goal | :setting | :sight | :time => :place
     :instrument => :thing
     :object => match action {
       :slay | :marry | :greet | :ponder => :person
@@ -272,6 +286,9 @@ fn events_of(scene: Stage, clause: Clause, parts: Parts) -> List<Event> {
   if not clause.is_real { return subjects.map(actor => Event { actor, deed: :linger }) }
   check_none_gone(scene, parts)
   actor = subjects.first() else return []
+  if is_sighting(clause) and parts.first(:sight) is not none and facts.kind(actor) != :person {
+    fail Objection { reason: scene.explain(:not_a(actor, :person)) }
+  }
 
   var locations = parts.all(:setting)
   if clause.action is :travel | :leave { locations += parts.all(:source) + parts.all(:object) }
@@ -331,7 +348,7 @@ fn events_of(scene: Stage, clause: Clause, parts: Parts) -> List<Event> {
 // the dead, or take what they had.
 fn check_none_gone(scene: Stage, parts: Parts) {
   for (role, id) in parts.items {
-    is_where = role is :setting | :source and scene.world.kind(id) != :person
+    is_where = role is :setting | :sight | :source and scene.world.kind(id) != :person
     if (is_where or role is :receiver | :instrument) and scene.world.is_gone(id) {
       fail Objection { reason: scene.explain(:gone(id)) }
     }
@@ -347,6 +364,7 @@ fn shared_deed(scene: Stage, action: Action, parts: Parts) -> Deed? {
     :leave => if parts.first(:goal) is some(goal) { :go(goal) } else { :leave }
     :perish => :perish
     :ponder | :intend | :emote | :say | :be | :might => :linger
+    :greet | :handle if parts.first(:object) is none and parts.first(:sight) is not none => :linger
     :grab | :carry | :give | :drop | :eat | :slay | :wreck | :marry | :greet | :handle => none
   }
 }

@@ -84,6 +84,10 @@ pub table verbs(action: Action) -> Str {
 // Of the verbs that wreck, these can be done to a place.
 pub const razings = "burn destroy demolish ruin wreck"
 
+// One can do these to a place from afar, and the second lot "at" one.
+pub const sightings = "see saw watch notic spot admir"
+pub const looks = "look stare staring point gaze gazing glanc peer glare glaring"
+
 // These verbs need nobody to do them.
 pub const weather = "rain snow"
 pub const beginnings = "begin began start"
