@@ -44,3 +44,9 @@ test "looking at a place moves nobody, but laughing in one does" {
   expect verdict(story) == ""
   expect verdict("Rufus laughed in the garden") == "Rufus is at the garden"
 }
+
+test "Rufus gets over a collapse, but the castle doesn't" {
+  expect verdict("Rufus collapsed") == ""
+  expect verdict("Rufus collapsed. Rufus went to the garden") == "Rufus is at the garden"
+  expect verdict("The castle collapsed") == "the castle is gone for good; Ivy is on the road"
+}
