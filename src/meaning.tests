@@ -349,3 +349,24 @@ test "a look at someone or something, or in a place, is no look at a place" {
 
   expect verdict_on(story) == expected
 }
+
+test "a collapse or a breakdown destroys each thing and place, and harms no person" {
+  verb =
+    each("collapsed", "broke", "broke down", "did break down", "was collapsing", "was breaking")
+  for (sentence, expected) in [
+    ("Mab VERB", ""),
+    ("The dragon VERB. It VERB", ""),
+    ("Rufus and Mab VERB", ""),
+    ("Mab VERB in the cave", "Mab is at the cave"),
+    ("Rufus laughed. Bob VERB", "Bob is at the forest"),
+    ("The cake VERB", "the cake is gone for good"),
+    ("A teapot VERB", "the teapot is gone for good"),
+    ("Rufus and the key VERB", "the key is gone for good"),
+    ("The key and Rufus VERB", "the key is gone for good"),
+    ("The cave VERB with the dragon", "the cave is gone for good; the dragon is on the road"),
+    ("Mab died. Mab VERB", "no: Mab is gone for good"),
+  ] {
+    story = sentence.replace("VERB", verb)
+    expect (story, verdict_on(story)) == (story, expected)
+  }
+}
