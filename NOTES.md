@@ -36,8 +36,10 @@ None.
   for a plot, the partner hopes for a new character.
 - When a hope comes true the partner says so at once, but not what the next one is. A slaying needn't
   name the hoped-for weapon, if that's in the slayer's hand at the time.
-- Eating, killing, breaking, dying and vanishing are for good. The gone can still be thought of,
+- Eating, killing, smashing, dying and vanishing are for good. The gone can still be thought of,
   spoken of, mourned or buried. Whoever was in a destroyed place, or leaves for nowhere, is on the road.
+- A person who collapses, breaks or breaks down lives, and keeps what they have. A thing or a place
+  that does is destroyed.
 - The gone can't be described by name, except in what someone says, so "The cake was delicious" is
   refused once it's eaten.
 - What's denied, wished for or only said doesn't happen, and whoever only seemed dead is alive. What

@@ -283,7 +283,7 @@ fn frames(action: Action) -> List<Frame> {
     ]
     :eat | :marry | :ponder => [Frame { slots: object }, terse]
     :drop | :slay | :wreck | :greet | :handle => [Frame { slots: object }]
-    :perish | :emote => [nothing]
+    :perish | :collapse | :emote => [nothing]
     :say => [Frame { slots: [:phrase(:description)], is_terse: true }, terse]
     :intend => [Frame { slots: [:adverbs, :to, :adverbs, :verb(:stem)] }]
     :might => [Frame { slots: [:adverbs, :verb(:stem)] }]

@@ -257,7 +257,7 @@ fn newcomer_kind(clause: Clause, phrase: Phrase) -> Kind? {
 }
 
 fn needs_agent(clause: Clause) -> Bool {
-  is_inward = clause.action is :perish | :ponder | :emote | :say | :be
+  is_inward = clause.action is :perish | :collapse | :ponder | :emote | :say | :be
   has_target = clause.phrases.any(phrase => phrase.role is :object | :goal | :receiver)
   clause.is_real and not is_inward and (has_target or clause.action == :leave)
 }
@@ -310,7 +310,7 @@ fn events_of(scene: Stage, clause: Clause, parts: Parts) -> List<Event> {
         start = if deed.object() == place { none } else { place }
         events.push(Event {
           actor: member,
-          deed,
+          deed: if clause.action == :collapse { :linger } else { deed },
           place: start,
           tool: if member == actor { tool } else { none },
         })
@@ -362,7 +362,7 @@ fn shared_deed(scene: Stage, action: Action, parts: Parts) -> Deed? {
       :go(parts.first(:goal) else parts.first(:setting) else return :linger)
     :leave if parts.all(:object).any(id => scene.world.kind(id) == :thing) => none
     :leave => if parts.first(:goal) is some(goal) { :go(goal) } else { :leave }
-    :perish => :perish
+    :perish | :collapse => :perish
     :ponder | :intend | :emote | :say | :be | :might => :linger
     :greet | :handle if parts.first(:object) is none and parts.first(:sight) is not none => :linger
     :grab | :carry | :give | :drop | :eat | :slay | :wreck | :marry | :greet | :handle => none

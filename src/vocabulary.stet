@@ -14,6 +14,7 @@ pub type Action =
   | slay
   | wreck
   | perish
+  | collapse  // This is the end of a thing or a place, but not of a person.
   | marry
   | greet   // This needs the other person to be there.
   | handle  // This needs the thing to be there.
@@ -26,46 +27,47 @@ pub type Action =
 
 // A verb whose past isn't its stem and -ed is written as stem:past.
 pub table verbs(action: Action) -> Str {
-  :travel => """
+  :travel   => """
     go:went run:ran walk hurry fly:flew ride:rode sneak creep:crept swim:swam crawl return march
     wander come:came sail rush jump fall:fell travel move race dash stroll stumble leap:leapt
     skip:skipped hop:hopped drive:drove tiptoe head gallop slip:slipped step:stepped dive roll
     """
-  :reach  => "enter reach visit approach climb explore cross search invade"
-  :pursue => "follow join chase"
-  :leave  => "leave:left flee:fled escape depart abandon exit quit:quit"
-  :grab   => """
+  :reach    => "enter reach visit approach climb explore cross search invade"
+  :pursue   => "follow join chase"
+  :leave    => "leave:left flee:fled escape depart abandon exit quit:quit"
+  :grab     => """
     take:took steal:stole grab:grabbed snatch find:found seize catch:caught buy:bought win:won
     get:got have:had hold:held pick wear:wore fetch make:made bake cook build:built carry lift
     drag:dragged discover borrow keep:kept pocket collect draw:drew pull lead:led receive own
     """
-  :carry  => "take:took carry drag:dragged lead:led pull fetch"
-  :give   => "give:gave hand offer sell:sold lend:lent bring:brought send:sent pass return feed:fed"
-  :drop   => "drop:dropped hide:hid lose:lost bury put:put throw:threw toss place fling:flung plant"
-  :eat    => "eat:ate devour swallow gobble drink:drank munch gulp"
-  :slay   => "slay:slew kill murder poison behead vanquish strangle drown"
-  :wreck  => "smash break:broke burn destroy melt crush shatter wreck tear:tore ruin demolish"
-  :perish => "die perish drown explode melt crumble shatter vanish disappear break:broke collapse"
-  :marry  => "marry wed:wed"
-  :greet  => """
+  :carry    => "take:took carry drag:dragged lead:led pull fetch"
+  :give     => "give:gave hand offer sell:sold lend:lent bring:brought send:sent pass return feed:fed"
+  :drop     => "drop:dropped hide:hid lose:lost bury put:put throw:threw toss place fling:flung plant"
+  :eat      => "eat:ate devour swallow gobble drink:drank munch gulp"
+  :slay     => "slay:slew kill murder poison behead vanquish strangle drown"
+  :wreck    => "smash break:broke burn destroy melt crush shatter wreck tear:tore ruin demolish"
+  :perish   => "die perish drown explode melt crumble shatter vanish disappear"
+  :collapse => "break:broke collapse"
+  :marry    => "marry wed:wed"
+  :greet    => """
     greet kiss hug:hugged tickle meet:met fight:fought bite:bit hit:hit thank tease insult push kick
     attack scold comfort help wake:woke see:saw watch trick frighten rescue save punch poke warn
     slap:slapped embrace challenge bless pinch scare defeat ask tell:told teach:taught surprise
     """
-  :handle => """
+  :handle   => """
     polish open close touch sniff lick inspect examine shake:shook read:read paint clean wash
     rub:rubbed taste use play ring:rang lock unlock admire notice spot:spotted guard fix mend
     cut:cut ride:rode smell write:wrote show
     """
-  :ponder => """
+  :ponder   => """
     love hate miss remember mourn fear want need seek:sought like forget:forgot envy trust
     forgive:forgave curse call hear:heard imagine adore blame ignore begin:began start
     """
-  :intend => """
+  :intend   => """
     want decide try refuse agree plan:planned long pretend hope promise wish begin:began start need
     forget:forgot love like
     """
-  :emote  => """
+  :emote    => """
     laugh sing:sang dance sneeze weep:wept cry smile sigh sleep:slept wait yawn snore scream giggle
     whistle frown tremble glow shine:shone sit:sat stand:stood lie:lay live stay look stare listen
     wave bow blush faint howl roar growl grin:grinned nod:nodded shrug:shrugged stop:stopped turn
@@ -73,12 +75,12 @@ pub table verbs(action: Action) -> Str {
     wake:woke hide:hid play open close rise:rose ring:rang burp hiccup rattle sparkle pray beg:begged
     shake:shook fight:fought kiss spin:spun kneel:knelt rain snow panic:panicked gasp hum:hummed
     """
-  :say    => """
+  :say      => """
     say:said think:thought know:knew whisper shout realize believe hope dream promise wish wonder
     swear:swore mutter announce explain reply understand:understood
     """
-  :be     => "be:was be:were become:became seem feel:felt look grow:grew remain get:got"
-  :might  => "could would might must should did couldn't wouldn't didn't"
+  :be       => "be:was be:were become:became seem feel:felt look grow:grew remain get:got"
+  :might    => "could would might must should did couldn't wouldn't didn't"
 }
 
 // Of the verbs that wreck, these can be done to a place.

@@ -76,9 +76,12 @@ fn sense(action: Action) -> Sense {
     :perish => Sense {
       sentence: "Mab VERB",
       changes: "Mab is gone for good; the cake is at the castle",
-      pasts: """
-        died perished drowned exploded melted crumbled shattered vanished disappeared broke collapsed
-        """,
+      pasts: "died perished drowned exploded melted crumbled shattered vanished disappeared",
+    }
+    :collapse => Sense {
+      sentence: "Mab and the key VERB",
+      changes: "the key is gone for good",
+      pasts: "broke collapsed",
     }
     :marry => Sense {
       sentence: "Rufus VERB Mab",
