@@ -50,3 +50,15 @@ test "Rufus gets over a collapse, but the castle doesn't" {
   expect verdict("Rufus collapsed. Rufus went to the garden") == "Rufus is at the garden"
   expect verdict("The castle collapsed") == "the castle is gone for good; Ivy is on the road"
 }
+
+test "Alice is a person, but Excalibur and Camelot aren't" {
+  meeting = each("Rufus seized Alice", "Rufus danced with Alice")
+  expect verdict(meeting) == "Alice is at the cave"
+  expect verdict("{meeting}. Alice went to the castle") == "Alice is at the castle"
+  expect verdict("Rufus took a sword named Excalibur") == "Rufus has Excalibur"
+  expect verdict("Rufus went to Camelot") == "Rufus is at Camelot"
+}
+
+test "O'Brien keeps both of his capitals" {
+  expect verdict("O'Brien teased the wizard") == "O'Brien is at the cave"
+}

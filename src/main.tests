@@ -82,3 +82,10 @@ test "no journey is reported for a look at the moon" with scenarios {
     expect output.contains("| Then Rufus looked quietly at a moon.\nMe: ")
   })
 }
+
+test "Alice isn't carried off when she's seized" with scenarios {
+  with_tool(() => {
+    output = run_command("--seed 6", input: "Otto\nAlice.\n").stdout
+    expect output.contains("| Otto seized Alice.\n                 |   (Now Alice is at the ")
+  })
+}
