@@ -61,3 +61,9 @@ test "every part of the grammar can be finished" (seed: u32) {
     true
   })
 }
+
+test "the partner spells a name as it was first written" {
+  sentence = draft_of("Rufus and Mab and the dragon died. McCoy and d'Arcy sang. Then")
+  endings = last_resorts(sentence, "Then")
+  expect ["McCoy", "d'Arcy"].all(name => endings.any(words => words.has(name)))
+}

@@ -56,3 +56,18 @@ test "every fact and objection agrees in number with whom it's about" {
   told = if plurals.words().has(noun) { of_several } else { of_one }
   expect verdict_on(story.replace("WHO", noun)).contains("the {noun} {told}")
 }
+
+test "a name is printed as it was first written, however it's written later" {
+  name = each("O'Brien", "O’Neil", "McCoy", "Mary-Jane", "ZED", "d'Arcy", "ÉLise")
+  (story, fact) = each(
+    ("Then NAME went to the cave. Then AGAIN took the key", "NAME has the key"),
+    ("Rufus met NAME. Rufus slew AGAIN. Then AGAIN laughed", "no: NAME is gone for good"),
+    ("Rufus met an owl named NAME. Then AGAIN left", "NAME is on the road"),
+    ("Rufus took a sword called NAME. Mab took AGAIN", "Mab has NAME"),
+    ("Rufus went to an inn named NAME. Mab went to AGAIN", "Mab is at NAME"),
+  )
+
+  text =
+    story.replace("NAME", name).replace("AGAIN", each(unicode.lower(name), unicode.upper(name)))
+  expect verdict_on(text).contains(fact.replace("NAME", name))
+}

@@ -194,18 +194,50 @@ test "whoever was dead is gone, but not whoever only seemed so" {
 }
 
 // These are listed by what they're done to in English, and not by their place in the vocabulary.
-test "a new word is what its verb is usually done to" {
+test "a new word is what its verb is usually done to, but a name is never a thing" {
   (kind, pasts) = each(
     (Kind.person, "followed joined chased kissed met fought rescued killed married envied"),
     (Kind.thing, "took found polished opened dropped ate smashed"),
     (Kind.place, "entered reached climbed explored crossed invaded left"),
   )
 
-  object = each("the zorb", "Zorb")
+  object = each("the zorb", "the Zorb", "zorb", "Zorb")
+  expected = if object == "Zorb" and kind == :thing { Kind.person } else { kind }
   for verb in pasts.words() {
     scene = draft_of("Rufus {verb} {object}").close().outcome.stage
-    expect (verb, scene.find("zorb").map(id => scene.world.kind(id))) == (verb, kind)
+    expect (verb, scene.find("zorb").map(id => scene.world.kind(id))) == (verb, expected)
   }
+}
+
+test "a new name is a person or a place, after any verb and in any role" {
+  set_time_limit(120s)
+  (ending, role_kind) = each(
+    ("Zorb", Kind.person),
+    ("Mab Zorb", Kind.person),
+    ("Zorb to Mab", Kind.person),
+    ("with Zorb", Kind.person),
+    ("the key with Zorb", Kind.person),
+    ("the key and Zorb", Kind.person),
+    ("about Zorb", Kind.person),
+    ("in Zorb", Kind.place),
+  )
+
+  var possible_count = 0
+  for action in Action.all.filter(action => action is not (:say | :be)) {
+    for verb in sense(action).pasts.words() {
+      story = "Rufus {verb} {ending}"
+      scene = draft_of(story).close().outcome.stage catch _ { continue }
+
+      // After these, a name can be just a description.
+      if lexicon.look_up(verb).verbs.any(each => each.action is :say | :be) { continue }
+      possible_count += 1
+      id = scene.find("zorb") else panic("nobody is Zorb in: {story}")
+      is_where = action is :reach | :leave and ending is "Zorb" | "the key and Zorb" | "Zorb to Mab"
+      expect (story, scene.world.kind(id)) == (story, if is_where { :place } else { role_kind })
+    }
+  }
+
+  expect possible_count > 5
 }
 
 // Each sentence does away with what "it" would then mean.
