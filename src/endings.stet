@@ -173,7 +173,7 @@ fn Palette.offers(
   previous = unicode.lower(words.last() else @last_said)
   match need {
     :phrase(:description) | :phrase(:time) => [description(reading, scene, previous, edit @rng)]
-    :phrase(role) => @phrases(role, reading, scene, is_own_turn: words.size % 2 == 0)
+    :phrase(role) => @phrases(role, reading, scene, words)
     // Making "was dancing" into "was dancing goats" would be dodging the player's word.
     :noun(:description, :plural) if reading.strain > @least_strain => []
     :noun(role, :plural) => {
@@ -263,13 +263,17 @@ fn Palette.phrases(
   role: Role,
   reading: Reading,
   scene: Stage,
-  is_own_turn: Bool,
+  words: [Text],
 ) -> List<Words> {
+  is_own_turn = words.size % 2 == 0
+
+  // A first word is tried with the capital that it will get, which can make it another word.
+  is_first = words.is_empty() and @last_said == ""
   var offers = List<Words>()
   for id in @candidates(role, reading, scene) {
     member = scene.member(id)
     if member.name is some(name) and (is_own_turn or member.noun is none) {
-      offers.push([capitalized(name)])
+      offers.push([if is_first { capitalized(name.spelling) } else { name.spelling }])
     } else if is_own_turn
         and role == :object
         and scene.was_just_named(id)

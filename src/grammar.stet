@@ -1,7 +1,7 @@
 // Reads a sentence a word at a time. A Reading is one way to understand the words so far, and a
 // word turns it into every reading that follows from it, so no grammatical continuation is ruled
 // out early.
-import ./lexicon { Class, Noun, Tense, Word }
+import ./lexicon { Class, Name, Noun, Tense, Word }
 import ./vocabulary { Action, is_form_of }
 
 // What a noun phrase does in its clause. A description or a time names nothing in the story.
@@ -32,9 +32,10 @@ pub data Phrase {
   role: Role,
   form: Form,
   text: Text = "",
+  spelling: Text = "",
   noun: Noun = Noun {},
   is_capitalized: Bool = false,
-  name: Text? = none,  // as in "a fox named Bob"
+  name: Name? = none,  // as in "a fox named Bob"
 }
 
 // What a clause tells. Only a deed has to have someone or something to do it.
@@ -126,7 +127,7 @@ fn Reading.fill(self, slot: Slot, word: Word, edit next: List<Reading>) {
     }
     :verb(tense) => @fill_verb(tense, word, edit next)
     :quality => @fill_quality(word, edit next)
-    :name => if not word.is_listed { next.push(@with_name(word.text)) }
+    :name => if not word.is_listed { next.push(@with_name(Name(word.spelling))) }
     :existed => if word.text is "was" | "were" | "lived" | "came" { next.push(self) }
     :to => if word.text == "to" { next.push(self) }
     :from => if word.text == "from" { next.push(self) }
@@ -214,8 +215,14 @@ fn adjective_strain(word: Word) -> Int? {
 
 fn Reading.end_phrase(self, role: Role, form: Form, word: Word, edit next: List<Reading>) {
   noun = word.noun else return
-  var reading =
-    @with_phrase(Phrase { role, form, text: word.text, noun, is_capitalized: word.is_capitalized })
+  var reading = @with_phrase(Phrase {
+    role,
+    form,
+    text: word.text,
+    spelling: word.spelling,
+    noun,
+    is_capitalized: word.is_capitalized,
+  })
 
   // A word that could be an adjective more likely is one, unless it's a name.
   is_name = form == :bare and word.is_capitalized and not word.can_be(:adverb)
@@ -240,7 +247,7 @@ fn Reading.with_phrase(self, phrase: Phrase) -> Reading {
   reading
 }
 
-fn Reading.with_name(self, name: Str) -> Reading {
+fn Reading.with_name(self, name: Name) -> Reading {
   var reading = copy self
   reading.clause.phrases[@clause.phrases.size - 1].name = name
   reading

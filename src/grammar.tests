@@ -10,7 +10,7 @@ fn readings_of(text: Str) -> List<Reading> {
 }
 
 fn Phrase.label(self) -> Text {
-  if @text == "" { "{@form.name}" } else { @name else @text }
+  if @text == "" { "{@form.name}" } else { @name?.text else @text }
 }
 
 fn Clause.outline(self) -> Text {

@@ -41,9 +41,17 @@ pub table Class       | words: Str {
   possessive          | ""
 }
 
+// A name is looked up by `text`, which is in lower case, and printed by its `spelling`.
+pub data Name { text: Text, spelling: Text }
+
+pub fn Name.new(spelling: Str) -> Name { Name { text: folded(spelling), spelling } }
+
+fn folded(spelling: Str) -> Text { unicode.lower(spelling).replace("’", "'") }
+
 // `text` is in lower case. `is_listed` is false if the senses are guesses.
 pub data Word {
   text: Text,
+  spelling: Text = "",  // This is only kept for a guess, which may be a name.
   is_listed: Bool = true,
   is_capitalized: Bool = false,
   is_name: Bool = false,
@@ -122,8 +130,9 @@ fn regular_past(stem: Str) -> Text {
 }
 
 pub fn look_up(spelling: Str) -> Word {
-  text = unicode.lower(spelling).replace("’", "'")
+  text = folded(spelling)
   var word = if listed.get(text) is some(known) { known } else { inflected(text) else guess(text) }
+  if not word.is_listed { word.spelling = spelling }
   word.is_capitalized = spelling.chars.first() is some(first) and unicode.is_upper(first)
   word
 }

@@ -1,5 +1,6 @@
 // Works out what a clause says, and makes it true on the stage.
 import ./grammar { Clause, Phrase, Role }
+import ./lexicon { Name }
 import ./stage { Member, Stage }
 import ./vocabulary { Action, is_form_of }
 import ./world { Deed, Event, Id, Kind }
@@ -199,7 +200,7 @@ fn is_burial(clause: Clause) -> Bool { is_form_of(clause.verb, "bury buried") }
 
 // Returns whom a name or a noun means, or none if it's someone new.
 fn named(scene: Stage, phrase: Phrase) -> Id? {
-  id = try scene.find(phrase.name else phrase.text)
+  id = try scene.find(phrase.name?.text else phrase.text)
 
   // "A fox" isn't Rufus, and "a cake" isn't the one that was eaten.
   is_another = scene.world.is_gone(id) or scene.member(id).name is not none
@@ -218,11 +219,8 @@ fn introduce(edit scene: Stage, clause: Clause, phrase: Phrase, parts: Parts) ->
 
   if phrase.form is :pronoun | :denied | :same_subject | :last_named { return none }
   kind = try newcomer_kind(clause, phrase)
-  is_name = phrase.form == :bare
-    and phrase.noun.is_guess
-    and (phrase.is_capitalized or phrase.role == :subject)
-  member = if is_name {
-    Member { noun: none, name: phrase.name else phrase.text }
+  member = if is_name(phrase) {
+    Member { noun: none, name: phrase.name else Name(phrase.spelling) }
   } else {
     Member { noun: phrase.text, name: phrase.name, gender: phrase.noun.gender }
   }
@@ -249,11 +247,23 @@ fn introduce(edit scene: Stage, clause: Clause, phrase: Phrase, parts: Parts) ->
   scene.add(member, kind, parts.first(:source) else parts.first(:setting) else actor)
 }
 
+fn is_name(phrase: Phrase) -> Bool {
+  phrase.form == :bare
+    and phrase.noun.is_guess
+    and (phrase.is_capitalized or phrase.role == :subject)
+}
+
 fn newcomer_kind(clause: Clause, phrase: Phrase) -> Kind? {
   // A teapot or the wind comes to life if it starts out by doing something.
   if phrase.role == :subject and needs_agent(clause) { return :person }
+
+  likely = likely_kind(phrase.role, clause.action)
+  if is_name(phrase) {
+    return if likely == :place { :place } else { :person }
+  }
+
   if phrase.role == :aside and phrase.noun.kind != :person { return none }
-  if phrase.noun.is_guess { likely_kind(phrase.role, clause.action) } else { phrase.noun.kind }
+  if phrase.noun.is_guess { likely } else { phrase.noun.kind }
 }
 
 fn needs_agent(clause: Clause) -> Bool {

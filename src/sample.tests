@@ -1,5 +1,6 @@
 // A small stage for the tests of other modules.
 import ./draft { Draft }
+import ./lexicon { Name }
 import ./stage { Member, Stage }
 import ./world { Id }
 
@@ -17,8 +18,8 @@ pub const cake: Id = 7
 pub fn small_stage() -> Stage {
   var scene = Stage.new()
   for noun in ["forest", "castle", "cave"] { _ = scene.add(Member { noun }, :place) }
-  _ = scene.add(Member { noun: "fox", name: "rufus", gender: :male }, :person, forest)
-  _ = scene.add(Member { noun: "queen", name: "mab", gender: :female }, :person, castle)
+  _ = scene.add(Member { noun: "fox", name: Name("Rufus"), gender: :male }, :person, forest)
+  _ = scene.add(Member { noun: "queen", name: Name("Mab"), gender: :female }, :person, castle)
   _ = scene.add(Member { noun: "dragon" }, :person, cave)
   _ = scene.add(Member { noun: "key" }, :thing, forest)
   _ = scene.add_held(Member { noun: "cake" }, mab)

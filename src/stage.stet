@@ -1,11 +1,11 @@
 // The world with words attached: what each entity is called, and whom a pronoun would mean.
 import unicode
-import ./lexicon { Gender, Word }
+import ./lexicon { Gender, Name, Word }
 import ./vocabulary
 import ./world { Event, Id, Kind, Obstacle, World }
 
-// `noun` and `name` are in lower case. Someone who was only ever named has no noun.
-pub data Member { noun: Text?, name: Text? = none, gender: Gender = :either }
+// `noun` is in lower case. Someone who was only ever named has no noun.
+pub data Member { noun: Text?, name: Name? = none, gender: Gender = :either }
 
 fn Member.is_plural(self) -> Bool {
   @name is none and @noun is some(noun) and lexicon.is_plural(noun)
@@ -64,7 +64,7 @@ pub fn Stage.was_just_named(self, id: Id) -> Bool {
 pub fn Stage.find(self, text: Str) -> Id? {
   var found = List<Id>()
   for id, member in @members.value {
-    if member.name == text or member.noun == text { found.push(id) }
+    if member.name?.text == text or member.noun == text { found.push(id) }
   }
 
   found.reversed().min_by(id => (@world.is_gone(id), @member(id).name is not none))
@@ -75,7 +75,7 @@ pub fn Stage.look_up(self, spelling: Str) -> Word {
   word = lexicon.look_up(spelling)
   if word.is_listed { return word }
   id = @find(word.text) else return word
-  Word { ..word, classes: [], verbs: [], is_name: @member(id).name == word.text }
+  Word { ..word, classes: [], verbs: [], is_name: @member(id).name?.text == word.text }
 }
 
 // Returns the latest to be mentioned whom the pronoun fits, even if they're gone. "It" and "they"
@@ -134,7 +134,7 @@ pub fn capitalized(text: Str) -> Text {
 
 pub fn Stage.label(self, id: Id) -> Text {
   member = @member(id)
-  if member.name is some(name) { return capitalized(name) }
+  if member.name is some(name) { return name.spelling }
   "the {member.noun else panic("a member has a name or a noun")}"
 }
 

@@ -61,7 +61,8 @@ test "a name is printed as it was first written, however it's written later" {
   name = each("O'Brien", "O’Neil", "McCoy", "Mary-Jane", "ZED", "d'Arcy", "ÉLise")
   (story, fact) = each(
     ("Then NAME went to the cave. Then AGAIN took the key", "NAME has the key"),
-    ("Rufus met NAME. Rufus slew AGAIN. Then AGAIN laughed", "no: NAME is gone for good"),
+    ("Then NAME sang. Rufus slew AGAIN. Then AGAIN laughed", "no: NAME is gone for good"),
+    ("Rufus met Von-NAME. Then von-AGAIN left", "Von-NAME is on the road"),
     ("Rufus met an owl named NAME. Then AGAIN left", "NAME is on the road"),
     ("Rufus took a sword called NAME. Mab took AGAIN", "Mab has NAME"),
     ("Rufus went to an inn named NAME. Mab went to AGAIN", "Mab is at NAME"),

@@ -58,7 +58,7 @@ test "it finds the endings that its usual search can miss" (seed: u32) {
 }
 
 test "a refusal blames the words that were said, and not an ending that it tried" (seed: u32) {
-  expect chosen("Mab ate two apples. Mab offered the cake Bob", seed) fails :impossible(
+  expect chosen("Mab ate two apples. Mab offered the cake zorb", seed) fails :impossible(
     "the cake is a thing, not a person"
   )
 }

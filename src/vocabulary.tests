@@ -219,7 +219,7 @@ test "a new name is a person or a place, after any verb and in any role" {
     ("the key with Zorb", Kind.person),
     ("the key and Zorb", Kind.person),
     ("about Zorb", Kind.person),
-    ("in Zorb", Kind.place),
+    ("at Zorb", Kind.place),
   )
 
   var possible_count = 0

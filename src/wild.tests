@@ -15,5 +15,5 @@ const player_words = """
 pub fn word(scene: Stage, edit rng: Rng) -> Word {
   if rng.chance(0.75) { return pick(player_words, edit rng) }
   member = scene.member(rng.below(scene.world.size()))
-  member.name else member.noun else panic("a member has a name or a noun")
+  member.name?.text else member.noun else panic("a member has a name or a noun")
 }
