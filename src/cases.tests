@@ -62,3 +62,10 @@ test "Alice is a person, but Excalibur and Camelot aren't" {
 test "O'Brien keeps both of his capitals" {
   expect verdict("O'Brien teased the wizard") == "O'Brien is at the cave"
 }
+
+test "someone can be a character, but everyone can't" {
+  expect verdict("Someone stole the ring") == "someone has the ring; someone is at the garden"
+  story = each("Everyone went to the castle", "Everyone died", "Rufus slew everyone")
+  expect verdict(story) == "no: you'd have to say who is meant by \"everyone\""
+  expect verdict("Everyone laughed") == ""
+}

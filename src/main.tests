@@ -89,3 +89,14 @@ test "Alice isn't carried off when she's seized" with scenarios {
     expect output.contains("| Otto seized Alice.\n                 |   (Now Alice is at the ")
   })
 }
+
+test "neither \"the everyone\" nor \"the someone\" is printed" with scenarios {
+  with_tool(() => {
+    expect run_command("--seed 4", input: "Everyone\nwent\n").stdout
+      .contains("That can't be: you'd have to say who is meant by \"everyone\". Try another word.")
+
+    output = run_command("--seed 4", input: "Someone\nstole\nteapot.\n/world\n").stdout
+    expect output.contains("(Now someone has the teapot, and someone is at the tavern.)")
+    expect output.contains("\n  Someone has the teapot.\n")
+  })
+}
