@@ -1,5 +1,6 @@
 // What each verb is taken to mean. The past tenses are written out here, so that a verb which is
 // added, moved or misspelled in the vocabulary is noticed.
+import ./endings
 import ./lexicon
 import ./sample { changes_after, draft_of, verdict_on }
 import ./steering
@@ -307,4 +308,73 @@ test "a verb that can begin a description lets \"it\" off only where it does" {
 
 test "the weather moves nobody, even if \"it\" could mean them" {
   expect verdict_on("The dragon laughed. It {each("rained", "was snowing")} in the castle") == ""
+}
+
+fn asking_who(crowd: Str) -> Text { "no: you'd have to say who is meant by \"{crowd}\"" }
+
+test "everyone is never a character, and is refused wherever it would matter who" {
+  set_time_limit(120s)
+  crowd = each("everyone", "everybody")
+  action = each(Action.all)
+  Sense { sentence, pasts, .. } = sense(action)
+  rest = sentence.cut_text("VERB").1 else panic("no verb")
+  matters = action is :travel | :reach | :pursue | :leave | :grab | :carry | :give | :drop | :eat
+    | :slay | :wreck | :perish | :marry
+  for verb in pasts.words() {
+    for subject in [crowd, "{crowd} laughed and", "Rufus loved {crowd} who"] {
+      story = "{subject} {verb}{rest}"
+      expect (story, verdict_on(story)) == (story, if matters { asking_who(crowd) } else { "" })
+    }
+
+    if matters {
+      expect verdict_on("The dragon and {crowd} {verb}{rest}") == asking_who(crowd)
+    }
+
+    expect (verb, verdict_on("{crowd} never {verb}{rest}")) == (verb, "")
+  }
+}
+
+test "nothing that matters is done to everyone, or with them" {
+  crowd = each("everyone", "everybody")
+  for sentence in [
+    "Rufus slew X",
+    "Rufus ate Mab and X",
+    "Rufus burned X",
+    "Rufus married X",
+    "Mab gave X the cake",
+    "Mab gave the cake to X",
+    "Rufus led X to the cave",
+    "Rufus brought X to the cave",
+    "Rufus went to the cave with X",
+    "Rufus vanished with X",
+    "X and Mab married",
+    "X went",
+    "X ran away",
+    "X jumped in the lake",
+    "X was killed",
+  ] {
+    story = sentence.replace("X", crowd)
+    expect (story, verdict_on(story)) == (story, asking_who(crowd))
+  }
+
+  expect steering.refusal(draft_of("{crowd} was dead"), "dead") is some(:impossible(_))
+  for sentence in ["Rufus thanked X", "Rufus danced with X", "X jumped", "X ate", "X broke down"] {
+    expect (sentence, verdict_on(sentence.replace("X", crowd))) == (sentence, "")
+  }
+
+  expect verdict_on("Mab died. {crowd} kissed Mab") == "no: Mab is gone for good"
+  expect verdict_on("Rufus laughed. {crowd} kissed a frog") == "the frog is at the forest"
+}
+
+test "a word such as \"someone\" never gets \"the\", from the remarks or from the partner" {
+  who = each("someone", "somebody", "anyone", "something", "anything", "everything")
+  expect verdict_on("Rufus laughed. {who} took the key")
+    == "{who} has the key; {who} is at the forest"
+
+  for start in ["", "Then", "The", "A monk gave the key to", "A monk kissed the", "{who} the"] {
+    sentence = draft_of("{who} ate Rufus and Mab and the dragon. {start}")
+    offered = endings.last_resorts(sentence, start.words().last() else "")
+    texts = offered.map(words => "{start} {words.join(" ")}".lower_ascii())
+    expect (start, texts.filter(text => text.contains("the {who}"))) == (start, [])
+  }
 }
