@@ -61,6 +61,11 @@ None.
   action is, and a teapot comes to life if it enters the story by doing something. A new subject
   starts at the place that's named, or else beside its object, or else beside the last subject. A new
   thing that's given, dropped, eaten, broken or used is already in hand.
+- "Someone" and "somebody" may be characters, and are printed without "the", as are "anyone",
+  "something", "anything" and "everything".
+- "Everyone" and "everybody" are never a character. They're refused, with a reason that asks who,
+  where they would go somewhere, take, give, put down or be given something, marry, destroy or die.
+  Anything else that they do changes nothing, even "Everyone laughed in the garden".
 - A thing can only be taken from where it is, or from whoever has it. Notions such as a shadow aren't
   kept track of, so the partner falls back on one when no noun says where a thing is.
 - To see, watch, notice, spot or admire a place, or to look, stare, point, gaze, glance, peer or glare

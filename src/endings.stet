@@ -272,15 +272,17 @@ fn Palette.phrases(
   var offers = List<Words>()
   for id in @candidates(role, reading, scene) {
     member = scene.member(id)
-    if member.name is some(name) and (is_own_turn or member.noun is none) {
+    if member.name is some(name) and (is_own_turn or member.common_noun() is none) {
       offers.push([if is_first { capitalized(name.spelling) } else { name.spelling }])
     } else if is_own_turn
         and role == :object
         and scene.was_just_named(id)
         and scene.world.kind(id) == :thing {
       offers.push(["it"])
-    } else if member.noun is some(noun) {
-      offers.push(if scene.find(noun) == id { ["the", noun] } else { [scene.label(id)] })
+    } else if member.common_noun() is some(noun) and scene.find(noun) == id {
+      offers.push(["the", noun])
+    } else {
+      offers.push([scene.label(id)])
     }
   }
 
@@ -310,7 +312,7 @@ fn Palette.nouns(
   // After "a", the player expects something new.
   if previous is not ("a" | "an" | "another") or @is_last_resort or @rng.chance(0.5) {
     for id in @candidates(role, reading, scene) {
-      if scene.member(id).noun is some(noun) { offers.push(agreeing(previous, noun)) }
+      if scene.member(id).common_noun() is some(noun) { offers.push(agreeing(previous, noun)) }
     }
   }
 
@@ -376,7 +378,7 @@ fn description_noun(reading: Reading, scene: Stage, edit rng: Rng) -> Text {
 
     // As in "Rufus the fox".
     id = scene.find(subject.text) else return "hero"
-    return scene.member(id).noun else "hero"
+    return scene.member(id).common_noun() else "hero"
   }
 
   pick(if reading.clause.action == :be { "thief poet hero" } else { "secret song" }, edit rng)

@@ -38,6 +38,8 @@ pub data Phrase {
   name: Name? = none,  // as in "a fox named Bob"
 }
 
+pub fn Phrase.is_crowd(self) -> Bool { vocabulary.crowds.words().has(@text) }
+
 // What a clause tells. Only a deed has to have someone or something to do it.
 pub type Gist = description | weather | deed
 
@@ -50,6 +52,8 @@ pub data Clause {
   is_real: Bool = true,
   is_hearsay: Bool = false,
 }
+
+pub fn Clause.has(self, role: Role) -> Bool { @phrases.any(phrase => phrase.role == role) }
 
 // Something that a reading expects. An optional slot may be passed over.
 pub type Slot =
@@ -408,13 +412,11 @@ fn Reading.fill_tail(self, word: Word, edit next: List<Reading>) {
 // In "looked for the key at the inn" and "looked at Mab at the inn", the inn is where the looking
 // is.
 fn Clause.is_looking_at(self, word: Word) -> Bool {
-  word.text == "at"
-    and is_form_of(@verb, vocabulary.looks)
-    and not @phrases.any(phrase => phrase.role is :sight | :aside)
+  word.text == "at" and is_form_of(@verb, vocabulary.looks) and not (@has(:sight) or @has(:aside))
 }
 
 fn Reading.link_clause(self, word: Word, edit next: List<Reading>) {
-  same = Phrase { role: :subject, form: :same_subject }
+  same = implied_subject(:same_subject, @clause.phrases.filter(phrase => phrase.role == :subject))
   if word.can_be(:conjunction) or word.can_be(:subordinator) {
     next.push(@next_clause(Clause {}, clause_slots))
   }
@@ -426,7 +428,11 @@ fn Reading.link_clause(self, word: Word, edit next: List<Reading>) {
   }
 
   if word.text is "who" | "which" | "that" and @clause.phrases.size > 0 {
-    relative = Clause { ..sequel, phrases: [Phrase { role: :subject, form: :last_named }] }
+    relative = Clause {
+      ..sequel,
+      phrases: [implied_subject(:last_named, @clause.phrases.last_items(1))],
+    }
+
     next.push(@next_clause(relative, [:adverbs, :verb(:past)], strain: 1))
   }
 
@@ -438,6 +444,15 @@ fn Reading.link_clause(self, word: Word, edit next: List<Reading>) {
 
   if word.text == "that" and @clause.action == :say {
     next.push(@next_clause(Clause { is_real: false, is_hearsay: true }, clause_slots))
+  }
+}
+
+// The stage has no record of "everyone", so that word is carried over from the earlier clause.
+fn implied_subject(form: Form, earlier: [Phrase]) -> Phrase {
+  Phrase {
+    role: :subject,
+    form,
+    text: earlier.first_where(phrase => phrase.is_crowd())?.text else "",
   }
 }
 

@@ -218,6 +218,7 @@ fn introduce(edit scene: Stage, clause: Clause, phrase: Phrase, parts: Parts) ->
   claim scene.world.follows(old scene.world)
 
   if phrase.form is :pronoun | :denied | :same_subject | :last_named { return none }
+  if phrase.is_crowd() { return none }
   kind = try newcomer_kind(clause, phrase)
   member = if is_name(phrase) {
     Member { noun: none, name: phrase.name else Name(phrase.spelling) }
@@ -244,7 +245,9 @@ fn introduce(edit scene: Stage, clause: Clause, phrase: Phrase, parts: Parts) ->
     return scene.add_held(member, holder)
   }
 
-  scene.add(member, kind, parts.first(:source) else parts.first(:setting) else actor)
+  // "Everyone" is nowhere in particular, so whom they meet starts beside the last subject.
+  near = if phrase.role == :object { actor else scene.subjects.first() } else { actor }
+  scene.add(member, kind, parts.first(:source) else parts.first(:setting) else near)
 }
 
 fn is_name(phrase: Phrase) -> Bool {
@@ -294,7 +297,8 @@ fn events_of(scene: Stage, clause: Clause, parts: Parts) -> List<Event> {
   // Anything can be said of the dead, but they can't so much as wish.
   if clause.is_hearsay { return [] }
   if not clause.is_real { return subjects.map(actor => Event { actor, deed: :linger }) }
-  check_none_gone(scene, parts)
+  check_no_crowd(clause)
+  check_none_gone(scene, clause, parts)
   actor = subjects.first() else return []
   if is_sighting(clause) and parts.first(:sight) is not none and facts.kind(actor) != :person {
     fail Objection { reason: scene.explain(:not_a(actor, :person)) }
@@ -354,12 +358,44 @@ fn events_of(scene: Stage, clause: Clause, parts: Parts) -> List<Event> {
   events
 }
 
+fn check_no_crowd(clause: Clause) {
+  for phrase in clause.phrases {
+    if phrase.is_crowd() and matters_who(clause, phrase.role) {
+      fail Objection { reason: "you'd have to say who is meant by \"{phrase.text}\"" }
+    }
+  }
+}
+
+// Returns true if whoever has the role would go somewhere, take, give or be given something, marry,
+// destroy or die.
+fn matters_who(clause: Clause, role: Role) -> Bool {
+  match role {
+    :receiver => true
+    :object => clause.action is :carry | :give | :eat | :slay | :wreck | :marry
+    :subject | :instrument => match clause.action {
+      // One can jump or run on the spot, but not go.
+      :travel | :reach | :pursue =>
+        clause.has(:goal) or clause.has(:setting) or is_form_of(clause.verb, "go went")
+      :leave | :carry | :perish => true
+      :marry => role == :subject
+      :grab | :give | :drop | :eat | :slay | :wreck => role == :subject and clause.has(:object)
+
+      // "Got the key" can also be read as a description.
+      :be => role == :subject and clause.gist == :deed and is_form_of(clause.verb, "get got")
+      :collapse | :greet | :handle | :ponder | :intend | :emote | :say | :might => false
+    }
+    :goal | :source | :setting | :sight | :aside | :description | :time => false
+  }
+}
+
 // What's gone takes no part, even if the clause has no event that names it. But one can sit beside
 // the dead, or take what they had.
-fn check_none_gone(scene: Stage, parts: Parts) {
+fn check_none_gone(scene: Stage, clause: Clause, parts: Parts) {
+  is_met_by_crowd = parts.first(:subject) is none and clause.action is :greet | :handle
   for (role, id) in parts.items {
     is_where = role is :setting | :sight | :source and scene.world.kind(id) != :person
-    if (is_where or role is :receiver | :instrument) and scene.world.is_gone(id) {
+    is_met = role == :object and is_met_by_crowd
+    if (is_where or is_met or role is :receiver | :instrument) and scene.world.is_gone(id) {
       fail Objection { reason: scene.explain(:gone(id)) }
     }
   }

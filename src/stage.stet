@@ -11,6 +11,12 @@ fn Member.is_plural(self) -> Bool {
   @name is none and @noun is some(noun) and lexicon.is_plural(noun)
 }
 
+// Returns the noun, unless it's one such as "someone", which can't follow an article.
+pub fn Member.common_noun(self) -> Text? {
+  noun = try @noun
+  if vocabulary.somebodies.words().has(noun) { none } else { noun }
+}
+
 // A beast or a monster can be "it", but a monk can't.
 fn Member.is_creature(self) -> Bool {
   noun = @noun else return false
@@ -135,7 +141,8 @@ pub fn capitalized(text: Str) -> Text {
 pub fn Stage.label(self, id: Id) -> Text {
   member = @member(id)
   if member.name is some(name) { return name.spelling }
-  "the {member.noun else panic("a member has a name or a noun")}"
+  if member.common_noun() is some(noun) { return "the {noun}" }
+  member.noun else panic("a member has a name or a noun")
 }
 
 // Returns the label, and the form of a verb that agrees with it.

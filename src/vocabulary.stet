@@ -176,6 +176,10 @@ pub const abstractions = """
   home
   """
 
+// Of those, the first lot can be characters but never take "the", and the second lot can't be.
+pub const somebodies = "someone somebody anyone something anything everything"
+pub const crowds = "everyone everybody"
+
 pub const adjectives = """
   old young big small little tiny huge tall short long great good bad evil wicked kind brave clever
   sly wise foolish silly happy sad angry hungry thirsty tired sleepy lonely lovely friendly ugly
