@@ -69,3 +69,9 @@ test "someone can be a character, but everyone can't" {
   expect verdict(story) == "no: you'd have to say who is meant by \"everyone\""
   expect verdict("Everyone laughed") == ""
 }
+
+test "two thieves both go to the ring, and one thief gets both prizes" {
+  expect verdict("Then Rufus and Ivy stole a ring")
+    == "Rufus is at the garden; Ivy is at the garden; Rufus has the ring"
+  expect verdict("Then Rufus stole a ring and gold") == "Rufus has the ring; Rufus has the gold"
+}

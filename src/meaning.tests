@@ -370,3 +370,60 @@ test "a collapse or a breakdown destroys each thing and place, and harms no pers
     expect (story, verdict_on(story)) == (story, expected)
   }
 }
+
+test "a deed is done to each of its objects" {
+  (sentence, nouns, fact) = each(
+    ("Rufus took X", "key cake gold ring", "Rufus has the NOUN"),
+    ("Rufus carried X to the cave", "key cake gold ring", "Rufus has the NOUN"),
+    ("Rufus gave X to the dragon", "key cake gold ring", "the dragon has the NOUN"),
+    ("Rufus hid X in the inn", "key cake gold ring", "the NOUN is at the inn"),
+    ("Rufus ate X", "key cake gold dragon", "the NOUN is gone for good"),
+    ("Rufus burned X", "key cake cave inn", "the NOUN is gone for good"),
+    ("Rufus slew X", "dragon monk wolf", "the NOUN is gone for good"),
+    ("Rufus led X to the inn", "dragon monk wolf", "the NOUN is at the inn"),
+  )
+
+  for objects in groups(nouns.words().map(noun => "{noun}")) {
+    story = sentence.replace("X", objects.map(noun => "the {noun}").join(" and "))
+    facts = verdict_on(story).split_text("; ").map(each => "{each}")
+    for noun in nouns.words() {
+      expect (story, noun, facts.has(fact.replace("NOUN", noun)))
+        == (story, noun, objects.has(noun))
+    }
+  }
+}
+
+test "all who do a deed together end up where it's done, and nobody else does" {
+  (deed, place) = each(
+    ("took a ring in the inn", "inn"),
+    ("stole the harp", "barn"),
+    ("smashed the harp", "barn"),
+    ("kissed the monk", "barn"),
+    ("gave the key to the monk", "barn"),
+    ("carried the key to the inn", "inn"),
+    ("went to the inn", "inn"),
+  )
+
+  people: List<Text> = ["Rufus", "Mab", "the dragon"]
+  for party in groups(people) {
+    companions = party[1..].map(person => " and {person}").join("")
+    for sentence in [
+      "{party[0]}{companions} {deed}",
+      "{party[0]} {deed}{companions.replace(" and", " with")}",
+    ] {
+      story = "A monk hid a harp in a barn. {sentence}"
+      facts = verdict_on(story)
+      for person in people {
+        is_there = facts.contains("{person} is at the {place}")
+        expect (story, person, is_there) == (story, person, party.has(person))
+      }
+    }
+  }
+}
+
+// Returns each choice of one or more of the items, forward and backward.
+fn groups(items: [Text]) -> List<List<Text>> {
+  var chosen: List<List<Text>> = [[]]
+  for item in items { chosen += chosen.map(group => group + [item]) }
+  chosen[1..].flat_map(group => [group, group.reversed()])
+}
