@@ -174,3 +174,21 @@ test "a sentence that names only newcomers is always possible" (seed: u32) {
     }
   }
 }
+
+test "it doesn't use an adverb to leave the player a verb that few words would fit" (seed: u32) {
+  set_time_limit(120s)
+  for text in [
+    "Mab ate the cake. It",
+    "The dragon died. Then it",
+    "Mab held the cake. It",
+    "The key",
+    "Rufus and the cave",
+    "Mab took the key to",
+    "Mab wanted to",
+  ] {
+    said = text.cut_last('.').1 else text
+    var rng = random.new(seed)
+    ending = best_ending(draft_of(text), said.words().map(word => "{word}"), gift, none, edit rng)
+    expect (text, ending.words[0].ends_with("ly")) == (text, false)
+  }
+}

@@ -1,6 +1,6 @@
 #!/bin/sh
-# Plays two very long games with the built program, $PROGRAM, and checks that the story, the turns
-# and the afterword agree.
+# Plays two very long games with the built program, $PROGRAM, and checks that each keeps moving to
+# its end, and that the story, the turns and the afterword agree.
 set -eu
 
 # Prints 10,000 lines drawn from the given words. NEW stands for a word that's never been used.
@@ -21,7 +21,10 @@ player() {
 check() {
   player "$1" | "$PROGRAM" --seed 5 > out
   sed -n 's/^Me: \([^ ]*\) .*/\1/p' out > spoken
-  [ "$(wc -l < spoken)" -gt 500 ]
+  [ "$(wc -l < spoken)" -gt 2500 ]
+
+  # A line that isn't indented is a turn or a refusal. A game has stalled after 200 refusals in a row.
+  awk '/^Me: / { refused = 0 } /^OUR STORY$/ { exit } /^[^ ]/ && ++refused > 200 { exit 1 }' out
 
   # Every second word of the final story is the one that the partner spoke at the time.
   sed -n '/^OUR STORY$/,/^WHAT I WAS/p' out | grep '^  ' | tr -d '.,' | tr -s ' ' '\n' | grep . \
