@@ -32,6 +32,8 @@ None.
   sentences that begin with "when" or "if".
 - The partner jumps over a step, or sends someone to where they already are, only if the words so far
   leave it no other ending. Next it prefers the plainest reading, even over its own plot.
+- The partner puts no adverb before a verb's stem, or between a verb and a subject that the story
+  knows as a thing, a place or gone, since the player would have few verbs to choose from.
 - A hope is given up in mid-sentence if the best ending left would rule it out. With too little left
   for a plot, the partner hopes for a new character.
 - When a hope comes true the partner says so at once, but not what the next one is. A slaying needn't

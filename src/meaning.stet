@@ -155,26 +155,30 @@ fn antecedents(scene: Stage, clause: Clause, pronoun: Phrase, except: [Id]) -> L
 
 // "It rained" isn't about the one whom "it" would mean, and nor is "it was dark" if they're gone.
 fn stands_for_nothing(scene: Stage, clause: Clause, id: Id) -> Bool {
-  lone_it(scene, clause) is not none and match clause.gist {
+  has_lone_it(scene, clause) and match clause.gist {
     :weather => true
     :description => scene.world.is_gone(id)
     :deed => false
   }
 }
 
-// Returns the subject if it's just "it", or is left out after an "it" that stood for nothing.
-fn lone_it(scene: Stage, clause: Clause) -> Phrase? {
-  [subject] = clause.phrases.filter(phrase => phrase.role == :subject) else return none
-  is_it = subject.text == "it" and subject.name is none
-  is_sequel = subject.form == :same_subject and scene.passed_over is not none
-  if is_it or is_sequel { subject } else { none }
+// Returns true if the subject is just "it", or is left out after an "it" that stood for nothing.
+fn has_lone_it(scene: Stage, clause: Clause) -> Bool {
+  [subject] = clause.phrases.filter(phrase => phrase.role == :subject) else return false
+  if subject.form == :same_subject { return scene.passed_over is not none }
+  subject.text == "it" and subject.name is none
 }
 
 // Returns true if the subject is an "it" that would mean something gone, as the clause stands.
 pub fn has_gone_it(scene: Stage, clause: Clause) -> Bool {
-  subject = lone_it(scene, clause) else return false
-  ids = known(scene, clause, subject, Parts {}) catch _ { panic("\"it\" is never objected to") }
-  ids.any(id => scene.world.is_gone(id))
+  has_lone_it(scene, clause) and known_subjects(scene, clause).any(id => scene.world.is_gone(id))
+}
+
+// Returns those of the clause's subjects who are already in the story.
+pub fn known_subjects(scene: Stage, clause: Clause) -> List<Id> {
+  clause.phrases.filter(phrase => phrase.role == :subject).flat_map(subject => {
+    known(scene, clause, subject, Parts {}) catch _ { [] }  // This pronoun means nobody.
+  })
 }
 
 // Returns what "it" or "they" could be in this clause, with the likeliest first.

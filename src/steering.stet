@@ -51,7 +51,7 @@ pub fn best_ending(
 
   var proposals = List<Words>()
   if expected is some(words) { proposals.push(words) }
-  for lead in leads(said, edit rng) {
+  for lead in leads(sentence, said, edit rng) {
     proposals.append(endings.propose(sentence, said.last() else "", lead, goal, edit rng))
   }
 
@@ -121,7 +121,7 @@ const short_sentence = 6
 
 // Returns the words that the partner might put in before it gets to the point. Besides adding
 // color, one of them changes who gets to say each word that follows.
-fn leads(said: [Text], edit rng: Rng) -> List<Words> {
+fn leads(sentence: Draft, said: [Text], edit rng: Rng) -> List<Words> {
   if said.is_empty() {
     return [[], [pick("then suddenly meanwhile soon later", edit rng)]]
   }
@@ -133,11 +133,28 @@ fn leads(said: [Text], edit rng: Rng) -> List<Words> {
 
   var found: List<Words> = [[]]
   if said.size <= short_sentence and not said.has("and") and rng.chance(0.4) { found.push(["and"]) }
-  if not said.any(word => word.ends_with("ly")) and rng.chance(0.3) {
+  if not said.any(word => word.ends_with("ly"))
+      and rng.chance(0.3)
+      and not needs_rare_verb(sentence) {
     found.push([pick("quietly boldly secretly nervously gleefully", edit rng)])
   }
 
   found
+}
+
+// Returns true if few verbs could come next: only a stem, or one for a thing, a place or what's
+// gone. The partner says such a verb itself, since an adverb would leave the player to hunt for it.
+fn needs_rare_verb(sentence: Draft) -> Bool {
+  var is_rare = false
+  sentence.each_reading((reading, scene) => {
+    if reading.need() is some(:verb(tense)) {
+      subjects = meaning.known_subjects(scene, reading.clause)
+      can_act = subjects.all(id => scene.world.kind(id) == :person and not scene.world.is_gone(id))
+      if tense == :stem or not can_act { is_rare = true }
+    }
+  })
+
+  is_rare
 }
 
 // Counts the nouns and verbs that the player would have to come up with.
