@@ -214,6 +214,7 @@ test "a new name is a person or a place, after any verb and in any role" {
   set_time_limit(120s)
   (ending, role_kind) = each(
     ("Zorb", Kind.person),
+    ("poor Zorb", Kind.person),
     ("Mab Zorb", Kind.person),
     ("Zorb to Mab", Kind.person),
     ("with Zorb", Kind.person),
@@ -233,7 +234,8 @@ test "a new name is a person or a place, after any verb and in any role" {
       if lexicon.look_up(verb).verbs.any(each => each.action is :say | :be) { continue }
       possible_count += 1
       id = scene.find("zorb") else panic("nobody is Zorb in: {story}")
-      is_where = action is :reach | :leave and ending is "Zorb" | "the key and Zorb" | "Zorb to Mab"
+      is_where = action is :reach | :leave
+        and ending is "Zorb" | "poor Zorb" | "the key and Zorb" | "Zorb to Mab"
       expect (story, scene.world.kind(id)) == (story, if is_where { :place } else { role_kind })
     }
   }
