@@ -255,9 +255,13 @@ fn introduce(edit scene: Stage, clause: Clause, phrase: Phrase, parts: Parts) ->
 }
 
 fn is_name(phrase: Phrase) -> Bool {
-  phrase.form == :bare
-    and phrase.noun.is_guess
-    and (phrase.is_capitalized or phrase.role == :subject)
+  phrase.noun.is_guess and match phrase.form {
+    :bare => phrase.is_capitalized or phrase.role == :subject
+
+    // Any noun that has an adjective and no article has this form, as in "poor Alice".
+    :plural => phrase.is_capitalized and not lexicon.is_plural(phrase.text)
+    else => false
+  }
 }
 
 fn newcomer_kind(clause: Clause, phrase: Phrase) -> Kind? {
