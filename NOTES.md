@@ -55,7 +55,8 @@ None.
 - "It" stands for nothing if it rained or snowed. Where it would mean something gone, it also does in
   a description ("It was dark"), and any other verb is refused as it would be with the noun, even
   after "and". A word in -ing straight after "was" counts as a verb. As a subject, "it" never passes
-  over a place that's just been destroyed.
+  over a place that's just been destroyed. While "it" means someone or something that isn't gone, a
+  description is about them, so "It was dark in the cave" puts a beast there.
 - A new capitalized name with no article is a place where the sentence calls for one ("went to
   Camelot", "slept in Camelot", "left Camelot"), and otherwise a person. A thing gets a name only by
   "named" or "called". A name is always printed as it was written when its owner came into the story.
@@ -67,11 +68,12 @@ None.
   "something", "anything" and "everything".
 - "Everyone" and "everybody" are never a character. They're refused, with a reason that asks who,
   where they would go somewhere, take, give, put down or be given something, marry, destroy or die.
-  Anything else that they do changes nothing, even "Everyone laughed in the garden".
+  Anything else that they do changes nothing, even "Everyone laughed in the garden". "They" never
+  means them.
 - A thing can only be taken from where it is, or from whoever has it. Notions such as a shadow aren't
   kept track of, so the partner falls back on one when no noun says where a thing is.
 - To see, watch, notice, spot or admire a place, or to look, stare, point, gaze, glance, peer or glare
   at one, moves nobody. A destroyed place can't be looked at. To see a person or a thing, one has to
-  be there.
+  be there. "In the forest" still says where the looker is, even in "saw a cottage in the forest".
 - A place may be said to be in another, but they stay two places.
 - Only the last 30 words of a longer sentence are repeated on each turn.

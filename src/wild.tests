@@ -9,7 +9,8 @@ const player_words = """
   the the the a an his her it him she they and and but to to from with in of who that there then
   slowly not away was went ran took stole gave gave ate ate killed burned married died left dropped
   kissed wanted said could laughed fox queen king cake key sword cave castle well apples wombat Bob
-  galumphed golden dead named himself nobody night day two
+  galumphed golden dead named himself nobody night day two everyone someone saw looked at collapsed rained
+  O'Brien d'Arcy
   """
 
 pub fn word(scene: Stage, edit rng: Rng) -> Word {
