@@ -102,7 +102,8 @@ test "it only means to describe or tell the weather, after an \"it\" for what's 
   set_time_limit(120s)
   for loss in ["Rufus slew the dragon", "Mab ate the cake", "The cave collapsed"] {
     for start in [
-      "It", "Then it", "It quietly", "It was", "It could", "It began", "It rained and",
+      "It", "Then it", "It quietly", "It was", "It could", "It began",
+      "It was quick to", "It rained and",
     ] {
       var listener = after_hearing(loss, seed), thoughts = List<Thought>()
       _ = listener.end_sentence(edit thoughts)

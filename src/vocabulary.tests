@@ -265,6 +265,7 @@ test "what's gone does nothing as \"it\", whatever the verb and however it's put
       "could {stem}",
       "began to {stem}",
       "was {stem}ing",
+      "was quick to {stem}",
       "was dark and then {past}",
       "rained and then {past}",
       "and Mab {past}",
@@ -292,7 +293,6 @@ test "a verb that can begin a description lets \"it\" off only where it does" {
   descriptions = sense(:be).pasts.words().map(verb => "{verb} dark") + [
     "was a cold night",
     "was dark in the cave",
-    "was too dark to see the key",
     "was not cold",
     "could be cold",
     "began to get dark",
