@@ -54,16 +54,16 @@ None.
   or else the last two.
 - "It" stands for nothing if it rained or snowed. Where it would mean something gone, it also does in
   a description ("It was dark"), and any other verb is refused as it would be with the noun, even
-  after "and". A word in -ing straight after "was" counts as a verb. As a subject, "it" never passes
-  over a place that's just been destroyed. While "it" means someone or something that isn't gone, a
-  description is about them, so "It was dark in the cave" puts a beast there.
+  after "and" or "to". A word in -ing straight after "was" counts as a verb. As a subject, "it" never
+  passes over a place that's just been destroyed. While "it" means someone or something that isn't
+  gone, a description is about them, so "It was dark in the cave" puts a beast there.
 - A new capitalized name with no article is a place where the sentence calls for one ("went to
   Camelot", "slept in Camelot", "left Camelot"), and otherwise a person. A thing gets a name only by
   "named" or "called". A name is always printed as it was written when its owner came into the story.
-- Any other new word is a person, a thing or a place according to its first use. Newcomers appear where the
-  action is, and a teapot comes to life if it enters the story by doing something. A new subject
-  starts at the place that's named, or else beside its object, or else beside the last subject. A new
-  thing that's given, dropped, eaten, broken or used is already in hand.
+- Any other new word is a person, a thing or a place according to its first use. Newcomers appear
+  where the action is, and a teapot comes to life if it enters the story by doing something. A new
+  subject starts at the place that's named, or else beside its object, or else beside the last
+  subject. A new thing that's given, dropped, eaten, broken or used is already in hand.
 - "Someone" and "somebody" may be characters, and are printed without "the", as are "anyone",
   "something", "anything" and "everything".
 - "Everyone" and "everybody" are never a character. They're refused, with a reason that asks who,

@@ -320,13 +320,7 @@ fn Reading.fill_verb(self, tense: Tense, word: Word, edit next: List<Reading>) {
     if reading.expected.is_empty() { reading.expected.push(:tail) }
     for frame in frames(verb.action) {
       var framed = reading.then(frame.slots, strain: if frame.is_terse { 1 } else { 0 })
-
-      // A purpose is no deed of the subject's in "it was too dark to see".
-      is_purpose = tense == :stem and @clause.verb == ""
-      if not is_purpose and not only_leads_on(word, verb.action, frame) {
-        framed.clause.note_verb(word)
-      }
-
+      if not only_leads_on(word, verb.action, frame) { framed.clause.note_verb(word) }
       next.push(framed)
     }
   }
