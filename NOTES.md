@@ -13,6 +13,9 @@ None.
    until then.
 6. My partner never has the dead or the destroyed do anything, whether it names them or says "it".
 7. Nobody moves, dies or is carried off unless the sentence says so or needs it.
+8. No offer is dropped while it's possible, and the afterword tells truly what became of each.
+9. My partner never steers toward the impossible, even if I wished it or it was set aside earlier.
+10. Until the afterword, no refusal, hint or message shows which offer it's working on.
 
 ## Other rules that a player would notice
 - The player speaks first. A refused line costs no turn, and says why or suggests what would fit.
@@ -23,9 +26,11 @@ None.
   way on is a dodge: making "the cake" into "the cake shop", taking a name for an adjective, denying
   it all, nonsense or bad English.
 - A full stop isn't a word. Either side may end a sentence before or after its word, and the partner
-  may end one as soon as it's whole.
+  may end one as soon as it's whole, but not straight after a verb that it doesn't know.
 - The afterword comes when the player types `/end`, or the input ends. A hope that comes true doesn't
   end the story: the partner takes up another.
+- Everyday irregular past tenses such as "shot" and "froze" count as verbs that the program doesn't
+  know, and can still be nouns. After a wishing verb's "to", so does any new word with no capital.
 - The first word of a sentence gets a capital as it's added. A comma means nothing, and is kept
   unless a full stop takes its place.
 - The story is in the third person and the past tense. There are no questions, quotations or
@@ -34,10 +39,11 @@ None.
   leave it no other ending. Next it prefers the plainest reading, even over its own plot.
 - The partner puts no adverb before a verb's stem, or between a verb and a subject that the story
   knows as a thing, a place or gone, since the player would have few verbs to choose from.
-- A hope is given up in mid-sentence if the best ending left would rule it out. With too little left
-  for a plot, the partner hopes for a new character.
-- When a hope comes true the partner says so at once, but not what the next one is. A slaying needn't
-  name the hoped-for weapon, if that's in the slayer's hand at the time.
+- A hope is given up in mid-sentence if the best ending left would rule it out. If it was for an
+  offer, the partner comes back to it should the sentence end otherwise. With too little left for a
+  plot, the partner hopes for a new character.
+- When its current hope comes true the partner says so at once, but not what the next one is. A deed
+  needn't name the hoped-for weapon, if that's in the doer's hand at the time.
 - Eating, killing, smashing, dying and vanishing are for good. The gone can still be thought of,
   spoken of, mourned or buried. Whoever was in a destroyed place, or leaves for nowhere, is on the road.
 - A person who collapses, breaks or breaks down lives, and keeps what they have. A thing or a place
@@ -77,3 +83,27 @@ None.
   be there. "In the forest" still says where the looker is, even in "saw a cottage in the forest".
 - A place may be said to be in another, but they stay two places.
 - Only the last 30 words of a longer sentence are repeated on each turn.
+
+### Offers
+- A wish is someone's wanting, wishing, longing, hoping, deciding, planning or promising to go to a
+  place, or to take, give, put down, eat, kill, wreck or marry, whoever says the words. "Wanted the
+  ring" is a wish to take it. Of several wishers or objects, the first counts.
+- A place or a weapon that the wish's clause names is part of it, but not where a journey starts or
+  whom or where a thing is to be taken from. A wish to take the ring to the castle is a wish to go
+  there with it, and needs both.
+- A wish is no offer if it's denied, hearsay, already open, already so, or impossible at the full
+  stop. Nor is one that its own sentence goes on to fulfill. A gift is already so if the receiver has
+  it, and a putting down if the thing lies at the named place. Ivy's wish to marry Rufus is the same as
+  his to marry her.
+- A newcomer is an offer if the player typed the noun or the name that brought them in, they aren't
+  gone at the full stop, and they have no part in a wish that the sentence offers.
+- A wish pays off when it happens. One to go or take also does once the wisher is there or has the
+  thing, even in passing. A newcomer pays off when the partner's current hope comes true with them in it.
+- An offer that's impossible at a full stop is lost for good, even if a spouse later dies.
+- After each full stop the partner hopes for the latest open wish, or else a plot for an open
+  newcomer, or else its own plot. Newcomers go by people, things and places, and then the oldest. One
+  for whom there's no plot yet waits.
+- A newcomer's plot has someone or something from the partner's own plot if it can, or from its last
+  one if that's over. The partner returns to any plot that it set aside, unless that has meanwhile
+  happened or become impossible.
+- The afterword lists the offers of one sentence in the order of their words.
