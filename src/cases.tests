@@ -75,3 +75,9 @@ test "two thieves both go to the ring, and one thief gets both prizes" {
     == "Rufus is at the garden; Ivy is at the garden; Rufus has the ring"
   expect verdict("Then Rufus stole a ring and gold") == "Rufus has the ring; Rufus has the gold"
 }
+
+test "an irregular past is accepted, and a shot is still a thing" {
+  expect verdict(each("Rufus shot the goblin", "Ivy cast a spell", "Rufus froze")) == ""
+  expect verdict("Rufus took a shot") == "Rufus has the shot"
+  expect verdict("Rufus had a wound") == "Rufus has the wound"
+}

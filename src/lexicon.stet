@@ -194,14 +194,19 @@ fn guess(text: Str) -> Word {
   }
 
   if text.ends_with("ly") { word.classes.push(:adverb) }
-  for (ending, tense) in [("ed", Tense.past), ("ing", Tense.ongoing)] {
-    if text.ends_with(ending) {
-      word.verbs = [Verb { action: :ponder, tense }, Verb { action: :emote, tense }]
-    }
-  }
-
+  if text.ends_with("ed") or word.is_irregular_past() { word.verbs = unknown_verb(:past) }
+  if text.ends_with("ing") { word.verbs = unknown_verb(:ongoing) }
   word
 }
+
+// It may have an object, and changes nothing.
+fn unknown_verb(tense: Tense) -> List<Verb> {
+  [Verb { action: :ponder, tense }, Verb { action: :emote, tense }]
+}
+
+const irregular_pasts: Set<Text> = Set.of(vocabulary.irregular_pasts.words().map(past => "{past}"))
+
+pub fn Word.is_irregular_past(self) -> Bool { irregular_pasts.has(@text) }
 
 // `noun` is in lower case.
 pub fn is_plural(noun: Str) -> Bool {

@@ -76,12 +76,15 @@ pub fn Stage.find(self, text: Str) -> Id? {
   found.reversed().min_by(id => (@world.is_gone(id), @member(id).name is not none))
 }
 
-// Once a guessed word names someone, it can't be anything else.
+// Once a guessed word names someone, it can't be anything else. But "shot" is still a verb after "a
+// shot".
 pub fn Stage.look_up(self, spelling: Str) -> Word {
   word = lexicon.look_up(spelling)
   if word.is_listed { return word }
   id = @find(word.text) else return word
-  Word { ..word, classes: [], verbs: [], is_name: @member(id).name?.text == word.text }
+  is_name = @member(id).name?.text == word.text
+  verbs = if word.is_irregular_past() and not is_name { copy word.verbs } else { [] }
+  Word { ..word, classes: [], verbs, is_name }
 }
 
 // Returns the latest to be mentioned whom the pronoun fits, even if they're gone. "It" and "they"

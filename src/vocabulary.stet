@@ -83,6 +83,14 @@ pub table verbs(action: Action) -> Str {
   :might    => "could would might must should did couldn't wouldn't didn't"
 }
 
+// These are only known to be past tenses. In all else they're guessed at, as any new word is.
+pub const irregular_pasts = """
+  meant let paid set spent chose shot cast struck stuck swung dug froze blew bent lit slid sank sprang
+  laid shut split spat stung swept wound arose awoke beat bet bore bound burst clung cost dealt dreamt
+  forbade hung hurt learnt mistook overcame overheard shrank slit spilt spread stank strode thrust
+  undid upset withdrew wove wrung
+  """
+
 // Of the verbs that wreck, these can be done to a place.
 pub const razings = "burn destroy demolish ruin wreck"
 

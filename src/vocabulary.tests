@@ -380,3 +380,35 @@ test "a word such as \"someone\" never gets \"the\", from the remarks or from th
     expect (start, texts.filter(text => text.contains("the {who}"))) == (start, [])
   }
 }
+
+const everyday_pasts = """
+  meant let paid set spent chose shot cast struck stuck swung dug froze blew bent lit slid sank sprang
+  laid shut split spat stung swept wound
+  """
+
+test "an irregular past does just what an unknown verb would" {
+  set_time_limit(120s)
+  for past in everyday_pasts.words().list() + irregular_pasts.words().list() {
+    for sentence in [
+      "Rufus VERB",
+      "Rufus VERB the dragon",
+      "The dragon VERB the cake",
+      "Mab laughed and VERB it",
+    ] {
+      expect (past, verdict_on(sentence.replace("VERB", past))) == (past, "")
+    }
+
+    for sentence in ["Rufus VERB a monk in the cave", "Mab died. Mab VERB", "A wombat VERB Bob"] {
+      expect (past, verdict_on(sentence.replace("VERB", past)))
+        == (past, verdict_on(sentence.replace("VERB", "galumphed")))
+    }
+  }
+}
+
+test "an irregular past can be a noun, and then a verb again" {
+  for past in everyday_pasts.words() {
+    expect verdict_on("Rufus took a {past}. Rufus {past} the dragon") == "Rufus has the {past}"
+  }
+
+  expect verdict_on("Rufus met Bent. Rufus Bent") == "no: ungrammatical"
+}
