@@ -81,3 +81,5 @@ test "an irregular past is accepted, and a shot is still a thing" {
   expect verdict("Rufus took a shot") == "Rufus has the shot"
   expect verdict("Rufus had a wound") == "Rufus has the wound"
 }
+
+test "Rufus may want to tame the goblin" { expect verdict("Rufus wanted to tame the goblin") == "" }

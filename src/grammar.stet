@@ -55,6 +55,11 @@ pub data Clause {
 
 pub fn Clause.has(self, role: Role) -> Bool { @phrases.any(phrase => phrase.role == role) }
 
+// Returns true if the latest verb is one such as the "wanted" of "wanted to".
+fn Clause.is_wishing(self) -> Bool {
+  @action == :intend and is_form_of(@verb, vocabulary.wishings)
+}
+
 // Something that a reading expects. An optional slot may be passed over.
 pub type Slot =
   | phrase(Role)
@@ -308,9 +313,13 @@ fn frames(action: Action) -> List<Frame> {
 }
 
 fn Reading.fill_verb(self, tense: Tense, word: Word, edit next: List<Reading>) {
-  for verb in word.verbs {
+  // A stem has no ending to be known by, so one is only guessed at in "wanted to tame".
+  is_guessed_stem = @clause.is_wishing() and word.is_new() and not word.is_capitalized
+  verbs = if is_guessed_stem { lexicon.unknown_verb(:stem) } else { copy word.verbs }
+  for verb in verbs {
     if verb.tense != tense { continue }
     var reading = copy self
+    if is_guessed_stem and word.can_be(:adverb) { reading.strain += 1 }
     reading.clause.action = verb.action
     reading.clause.verb = word.text
     if verb.action == :intend or (verb.action == :might and word.text != "did") {

@@ -62,6 +62,9 @@ pub data Word {
 
 pub fn Word.can_be(self, class: Class) -> Bool { @classes.has(class) }
 
+// Returns true for a guess that names nobody in the story, since one that does has no classes.
+pub fn Word.is_new(self) -> Bool { not @is_listed and not @classes.is_empty() }
+
 const listed: Map<Text, Word> = build()
 
 fn build() -> Map<Text, Word> {
@@ -200,7 +203,7 @@ fn guess(text: Str) -> Word {
 }
 
 // It may have an object, and changes nothing.
-fn unknown_verb(tense: Tense) -> List<Verb> {
+pub fn unknown_verb(tense: Tense) -> List<Verb> {
   [Verb { action: :ponder, tense }, Verb { action: :emote, tense }]
 }
 

@@ -98,6 +98,9 @@ pub const razings = "burn destroy demolish ruin wreck"
 pub const sightings = "see saw watch notic spot admir"
 pub const looks = "look stare staring point gaze gazing glanc peer glare glaring"
 
+// Of the verbs that intend, these tell a wish.
+pub const wishings = "want wish long hop decid plan promis"
+
 // These verbs need nobody to do them.
 pub const weather = "rain snow"
 pub const beginnings = "begin began start"

@@ -412,3 +412,28 @@ test "an irregular past can be a noun, and then a verb again" {
 
   expect verdict_on("Rufus met Bent. Rufus Bent") == "no: ungrammatical"
 }
+
+const wishing_verbs = "wanted wished longed hoped decided planned promised"
+
+test "a new word can be a verb after a wishing verb's \"to\", and after no other" {
+  denial = each("", "never")
+  for past in sense(:intend).pasts.words() {
+    for rest in [
+      "tame the dragon",
+      "quietly tame it",
+      "bully Mab",
+      "shoot the dragon in the cave",
+    ] {
+      story = "Rufus {denial} {past} to {rest}"
+      expect (story, verdict_on(story) == "") == (story, wishing_verbs.words().has(past))
+    }
+  }
+
+  expect verdict_on("Rufus wanted to juggle") == ""
+  expect verdict_on("Rufus could tame the dragon") == "no: ungrammatical"
+}
+
+test "a name, or a noun that the story knows, isn't taken for such a verb" {
+  expect verdict_on("Rufus promised to Bob") == "Bob is at the forest"
+  expect verdict_on("Rufus met a wombat. Rufus wanted to wombat Mab") == "no: ungrammatical"
+}
