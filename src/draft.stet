@@ -20,7 +20,7 @@ spec fn all_follow(branches: [Branch], start: World) -> Bool {
   every branch in branches { branch.outcome.stage.world.follows(start) }
 }
 
-pub data Sentence { outcome: Outcome, strain: Int }
+pub data Sentence { outcome: Outcome, strain: Int, ends_in_unknown_verb: Bool }
 
 pub fn Draft.new(scene: Stage) -> Draft {
   first = Branch { reading: Reading.new(), outcome: Frozen.of(Outcome { stage: scene }) }
@@ -93,7 +93,7 @@ fn Branch.close(self) -> Sentence {
   if @objection is some(reason) { fail Objection { reason } }
   var outcome = copy @outcome.value
   outcome.tell(@reading.clause)
-  Sentence { outcome, strain: @reading.strain }
+  Sentence { outcome, strain: @reading.strain, ends_in_unknown_verb: @reading.ends_in_unknown_verb }
 }
 
 // Ends the sentence here. It means what the least strained of its whole readings says.

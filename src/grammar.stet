@@ -91,6 +91,7 @@ pub type Reading {
   pub readonly clause: Clause = Clause {},
   finished: List<Clause> = [],
   pub readonly strain: Int = 0,
+  pub readonly ends_in_unknown_verb: Bool = false,
 }
 
 const clause_slots: List<Slot> = [:opening, :phrase(:subject), :adverbs, :verb(:past)]
@@ -113,7 +114,7 @@ pub fn Reading.take_finished(edit self) -> List<Clause> { replace(edit @finished
 
 // Returns every reading that the word leads to.
 pub fn Reading.advance(self, word: Word) -> List<Reading> {
-  var next = List<Reading>(), rest = copy self
+  var next = List<Reading>(), rest = Reading { ..self, ends_in_unknown_verb: false }
   while rest.expected.pop() is some(slot) {
     rest.fill(slot, word, edit next)
     if not slot.is_optional() { break }
@@ -320,6 +321,7 @@ fn Reading.fill_verb(self, tense: Tense, word: Word, edit next: List<Reading>) {
     if verb.tense != tense { continue }
     var reading = copy self
     if is_guessed_stem and word.can_be(:adverb) { reading.strain += 1 }
+    reading.ends_in_unknown_verb = not word.is_listed
     reading.clause.action = verb.action
     reading.clause.verb = word.text
     if verb.action == :intend or (verb.action == :might and word.text != "did") {

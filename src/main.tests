@@ -100,3 +100,12 @@ test "neither \"the everyone\" nor \"the someone\" is printed" with scenarios {
     expect output.contains("\n  Someone has the teapot.\n")
   })
 }
+
+test "only the player may end a sentence at an unknown verb" with scenarios {
+  with_tool(() => {
+    expect run_command("--seed 11", input: "Then\nstabbed\n").stdout
+      .contains("| Then Rufus stabbed ")
+    expect run_command("--seed 11", input: "Then\nstabbed.\n").stdout
+      .contains("| Then Rufus stabbed.\nMe: ")
+  })
+}

@@ -14,8 +14,9 @@ pub data Ending { words: Words, sentence: Sentence }
 
 // Lower is better, and each field matters more than all of those below it.
 data Cost {
-  skipped: Int,  // steps that the sentence would jump over
-  idle: Int,     // events such as going where one already is
+  is_abrupt: Bool,  // "Rufus stabbed" may be waiting for its object.
+  skipped: Int,     // steps that the sentence would jump over
+  idle: Int,        // events such as going where one already is
   strain: Int,
   loses_hope: Bool,
   distance: Int,
@@ -73,6 +74,7 @@ pub fn best_ending(
     if words.size == 1 and said.size <= 2 { style += 15 }  // "Mab sneezed" gives little to go on.
     if words == expected { style -= 40 }
     cost = Cost {
+      is_abrupt: finished.ends_in_unknown_verb,
       skipped: finished.outcome.skipped.size,
       idle: finished.outcome.idle_count,
       strain: finished.strain,

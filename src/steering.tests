@@ -192,3 +192,28 @@ test "it doesn't use an adverb to leave the player a verb that few words would f
     expect (text, ending.words[0].ends_with("ly")) == (text, false)
   }
 }
+
+test "it puts no full stop straight after an unknown verb" (seed: u32) {
+  set_time_limit(120s)
+  var rng = random.new(seed)
+  past = rng.choice(pasts) else panic("no pasts")
+  for start in [
+    "A monk stabbed",
+    "A monk froze",
+    "A monk was juggling",
+    "A monk wanted to tame",
+    "A teapot wobbled",
+    "Everyone shot",
+    "A monk took a hat and stabbed",
+    "A monk met a nun who galumphed",
+    "A monk said that a nun galumphed",
+  ] {
+    expect draft_of("{past}{start}").can_finish_with([])
+    expect (start, chosen("{past}{start}", seed).words.is_empty()) == (start, false)
+  }
+}
+
+test "it may still stop after such a word, where that isn't a verb" {
+  text = each("Rufus took a shot", "Rufus was exhausted", "Rufus kissed Fred")
+  expect List.filled_by(20, seed => chosen(text, seed).words).has([])
+}
