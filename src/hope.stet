@@ -16,18 +16,10 @@ pub fn Hope.is_possible(self, facts: World) -> Bool {
 pub fn Hope.came_true(self, before: World, outcome: Outcome) -> Bool {
   after = outcome.stage.world
   match self {
-    :event(wanted) => outcome.events.any(told => fulfills(told, wanted))
-      or outcome.implied.any(told => fulfills(told, wanted))
+    :event(wanted) => outcome.events.any(told => told.fulfills(wanted))
+      or outcome.implied.any(told => told.fulfills(wanted))
     :newcomer => after.all(:person).any(id => id >= before.size())
   }
-}
-
-fn fulfills(told: Event, wanted: Event) -> Bool {
-  is_same_deed = (told.actor == wanted.actor and told.deed == wanted.deed)
-    or (told.deed == :marry(wanted.actor) and wanted.deed == :marry(told.actor))
-
-  has_tool = wanted.tool is none or told.tool == wanted.tool
-  is_same_deed and has_tool and (wanted.place is none or told.place == wanted.place)
 }
 
 // Returns how many more events it would take, or none if the sentence has ruled the hope out.

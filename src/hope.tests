@@ -1,4 +1,4 @@
-import ./sample { castle, draft_of, dragon, key, mab, rufus, small_stage }
+import ./sample { cake, castle, cave, draft_of, dragon, key, mab, rufus, small_stage }
 
 fn distance_after(wanted: Event, text: Str) -> Int? {
   Hope.event(wanted).distance(small_stage().world, draft_of(text).close().outcome)
@@ -55,4 +55,45 @@ test "with nobody left, the hope is for a newcomer" {
   scene = draft_of("Rufus and Mab and the dragon died").close().outcome.stage
   expect invent(scene, scene.world, edit rng) == :newcomer
   expect Hope.newcomer.came_true(small_stage().world, draft_of("A monk sang").close().outcome)
+}
+
+test "a hope to go somewhere comes true however one gets there, even in passing" {
+  visit = Event { actor: rufus, deed: :go(castle) }
+  text = each(
+    "Rufus went to the castle",
+    "Rufus took the cake",
+    "Rufus followed Mab and left",
+    "Mab led Rufus to the castle",
+    "Rufus gave the cake to the dragon",
+  )
+
+  expect distance_after(visit, text) == 0
+  expect distance_after(visit, each("Rufus saw the castle", "Mab kissed Rufus")) == 1
+}
+
+test "a hope to take something comes true however one comes by it, even in passing" {
+  theft = Event { actor: rufus, deed: :pick_up(cake), place: each(none, some(castle)) }
+  text = each(
+    "Rufus stole the cake",
+    "Mab gave the cake to Rufus",
+    "Mab gave the cake to Rufus and he dropped it",
+    "Rufus ate the cake",
+  )
+
+  expect distance_after(theft, text) == 0
+  expect distance_after(theft, "Rufus touched the cake") == 1
+}
+
+test "a hope to go somewhere with something needs both at once" {
+  delivery = Event { actor: rufus, deed: :go(cave), tool: key }
+  expect distance_after(delivery, "Rufus took the key to the cave") == 0
+  expect distance_after(delivery, "Rufus went to the cave and the dragon gave him the key") == 0
+  expect distance_after(delivery, "Rufus went to the cave and took the key") == 1
+  expect distance_after(delivery, "Rufus left the key in the cave") == 0
+}
+
+test "any deed can be done with a weapon in hand" {
+  smashing = Event { actor: rufus, deed: :destroy(cake, :wreck), tool: key }
+  expect distance_after(smashing, "Rufus took the key and smashed the cake") == 0
+  expect distance_after(smashing, "Rufus smashed the cake") is none
 }

@@ -3,7 +3,7 @@ import ./grammar { Clause, Phrase, Role }
 import ./lexicon { Name }
 import ./stage { Member, Stage }
 import ./vocabulary { Action, is_form_of }
-import ./world { Deed, Event, Id, Kind }
+import ./world { Deed, Event, Id, Kind, World }
 
 // Why a clause can't be true, in words for the player.
 pub data Objection { reason: Text }
@@ -13,7 +13,7 @@ pub data Outcome {
   stage: Stage,
   events: List<Event> = [],   // Each has the place where it happened, whether or not that was said.
   skipped: List<Event> = [],  // These weren't told, but must have happened in between.
-  implied: List<Event> = [],  // A slaying with no weapon named is here with each thing in hand.
+  implied: List<Event> = [],  // These are other true ways to tell what happened.
   idle_count: Int = 0,        // This counts events such as going where one already is.
 }
 
@@ -37,14 +37,22 @@ pub fn Outcome.tell(edit self, clause: Clause) {
 fn Outcome.enact(edit self, event: Event) {
   claim @stage.world.follows(old @stage.world)
 
-  edit facts = @stage.world
-  if facts.obstacle(event) is some(obstacle) { fail Objection { reason: @stage.explain(obstacle) } }
-  @skipped.append(facts.prepare(event))
+  if @stage.world.obstacle(event) is some(obstacle) {
+    fail Objection { reason: @stage.explain(obstacle) }
+  }
+
+  for step in @stage.world.plan(event) else panic("a possible event has a plan") {
+    @skipped.push(step)
+    @apply(step)
+  }
+
+  facts = @stage.world
   told = Event { ..event, place: facts.spot(event.actor) }
   @events.push(told)
-  if event.deed is :destroy(_, :slay) and event.tool is none {
-    in_hand = facts.all(:thing).filter(thing => facts.holder(thing) == event.actor)
-    @implied.append(in_hand.map(tool => Event { ..told, tool }))
+
+  // A deed with no weapon named may have been done with anything in hand.
+  if event.tool is none and event.deed is not (:go(_) | :meet(_) | :linger) {
+    @implied.append(with_each_tool(facts, told))
   }
 
   is_idle = match event.deed {
@@ -55,7 +63,27 @@ fn Outcome.enact(edit self, event: Event) {
   }
 
   if is_idle { @idle_count += 1 }
-  facts.apply(event)
+  @apply(event)
+}
+
+// However someone comes by a thing or gets to a place, they've as good as taken it or gone there.
+fn Outcome.apply(edit self, event: Event) {
+  claim @stage.world.follows(old @stage.world)
+
+  @stage.world.apply(event)
+  if event.deed is not (:go(_) | :pick_up(_) | :give(_, _)) { return }
+  actor = event.deed.receiver() else event.actor
+  if event.deed is :pick_up(thing) | :give(thing, _) {
+    @implied.push(Event { actor, deed: :pick_up(thing) })
+  }
+
+  arrival = Event { actor, deed: :go(@stage.world.spot(actor) else return) }
+  @implied.push(arrival)
+  @implied.append(with_each_tool(@stage.world, arrival))
+}
+
+fn with_each_tool(facts: World, event: Event) -> List<Event> {
+  facts.in_hand(event.actor).map(tool => Event { ..event, tool })
 }
 
 // Where a newcomer starts out depends on the roles before it in this order.

@@ -82,6 +82,16 @@ pub fn World.all(self, kind: Kind) -> List<Id> {
   found
 }
 
+// Returns the things that someone has.
+pub fn World.in_hand(self, person: Id) -> List<Id> {
+  var found = List<Id>()
+  for id, entity in @entities {
+    if entity.holder == person and not entity.is_gone { found.push(id) }
+  }
+
+  found
+}
+
 // Adds an entity beside another one, or on the road.
 pub fn World.add(edit self, kind: Kind, beside: Id? = none) -> Id {
   claim @follows(old self)
@@ -117,6 +127,16 @@ pub fn Deed.receiver(self) -> Id? {
 pub fn Event.participants(self) -> List<Id> {
   all: [Id?; 5] = [@actor, @deed.object(), @deed.receiver(), @place, @tool]
   all.filter_map(id => id)
+}
+
+pub fn Event.fulfills(self, wanted: Event) -> Bool {
+  is_same_deed = (@actor == wanted.actor and @deed == wanted.deed)
+    or (@deed == :marry(wanted.actor) and wanted.deed == :marry(@actor))
+
+  // Whoever has the thing that they wanted doesn't mind how or where they got it.
+  if wanted.deed is :pick_up(_) { return is_same_deed }
+  has_tool = wanted.tool is none or @tool == wanted.tool
+  is_same_deed and has_tool and (wanted.place is none or @place == wanted.place)
 }
 
 // Returns none if the event could still happen, now or after some coming and going.
