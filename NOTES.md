@@ -87,7 +87,8 @@ None.
 ### Offers
 - A wish is someone's wanting, wishing, longing, hoping, deciding, planning or promising to go to a
   place, or to take, give, put down, eat, kill, wreck or marry, whoever says the words. "Wanted the
-  ring" is a wish to take it. Of several wishers or objects, the first counts.
+  ring" is a wish to take it, so a new noun there is a thing. Of several wishers or objects, the first
+  counts.
 - A place or a weapon that the wish's clause names is part of it, but not where a journey starts or
   whom or where a thing is to be taken from. A wish to take the ring to the castle is a wish to go
   there with it, and needs both.

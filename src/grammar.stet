@@ -43,7 +43,8 @@ pub fn Phrase.is_crowd(self) -> Bool { vocabulary.crowds.words().has(@text) }
 // What a clause tells. Only a deed has to have someone or something to do it.
 pub type Gist = description | weather | deed
 
-// A clause isn't real if it's denied, only wished for, or hearsay.
+// A clause isn't real if it's denied, only wished for, or hearsay. If it tells a wish that's none
+// of the others, `wished_at` is the position of the wishing verb in the sentence.
 pub data Clause {
   phrases: List<Phrase> = [],
   action: Action = :be,
@@ -51,6 +52,12 @@ pub data Clause {
   gist: Gist = :description,
   is_real: Bool = true,
   is_hearsay: Bool = false,
+  wished_at: Size? = none,
+}
+
+fn Clause.deny(edit self) {
+  @is_real = false
+  @wished_at = none
 }
 
 pub fn Clause.has(self, role: Role) -> Bool { @phrases.any(phrase => phrase.role == role) }
@@ -58,6 +65,11 @@ pub fn Clause.has(self, role: Role) -> Bool { @phrases.any(phrase => phrase.role
 // Returns true if the latest verb is one such as the "wanted" of "wanted to".
 fn Clause.is_wishing(self) -> Bool {
   @action == :intend and is_form_of(@verb, vocabulary.wishings)
+}
+
+// Returns true if the latest verb is the "wanted" of "wanted the ring".
+pub fn Clause.is_wanting(self) -> Bool {
+  @action == :ponder and @verb is "want" | "wanted" | "wanting"
 }
 
 // Something that a reading expects. An optional slot may be passed over.
@@ -91,6 +103,7 @@ pub type Reading {
   pub readonly clause: Clause = Clause {},
   finished: List<Clause> = [],
   pub readonly strain: Int = 0,
+  word_count: Size = 0,
   pub readonly ends_in_unknown_verb: Bool = false,
 }
 
@@ -120,6 +133,7 @@ pub fn Reading.advance(self, word: Word) -> List<Reading> {
     if not slot.is_optional() { break }
   }
 
+  for edit reading in next { reading.word_count = @word_count + 1 }
   next
 }
 
@@ -180,7 +194,7 @@ fn Reading.start_phrase(self, role: Role, word: Word, edit next: List<Reading>) 
   if word.text == "no" {
     // Someone who ate "in no time" or "with no spoon" still ate.
     var reading = @then([:noun(role, :denied)])
-    if role is :subject | :object | :receiver | :goal { reading.clause.is_real = false }
+    if role is :subject | :object | :receiver | :goal { reading.clause.deny() }
     next.push(reading)
   } else if word.can_be(:determiner) or word.can_be(:possessive) {
     next.push(@then([:noun(role, :definite)], strain: if suggests_time(word) { 1 } else { 0 }))
@@ -242,7 +256,7 @@ fn Reading.end_phrase(self, role: Role, form: Form, word: Word, edit next: List<
 
   // Someone who "found nothing in the cave" was still there.
   is_essential = role is :subject | :receiver or (role == :object and @clause.action == :marry)
-  if is_essential and word.text is "nobody" | "nothing" { reading.clause.is_real = false }
+  if is_essential and word.text is "nobody" | "nothing" { reading.clause.deny() }
   if role == :subject and word.can_be(:time) { reading.strain += 2 }
   next.push(reading)
 }
@@ -325,7 +339,11 @@ fn Reading.fill_verb(self, tense: Tense, word: Word, edit next: List<Reading>) {
     reading.clause.action = verb.action
     reading.clause.verb = word.text
     if verb.action == :intend or (verb.action == :might and word.text != "did") {
-      reading.clause.is_real = false
+      reading.clause.deny()
+    }
+
+    if @clause.is_real and (reading.clause.is_wishing() or reading.clause.is_wanting()) {
+      reading.clause.wished_at = @word_count
     }
 
     if reading.expected.is_empty() { reading.expected.push(:tail) }
@@ -355,7 +373,7 @@ fn Clause.note_verb(edit self, verb: Word) {
 fn Reading.fill_quality(self, word: Word, edit next: List<Reading>) {
   if word.can_be(:intensifier) {
     var qualified = @then([:quality])
-    if word.can_be(:negation) and @clause.action != :perish { qualified.clause.is_real = false }
+    if word.can_be(:negation) and @clause.action != :perish { qualified.clause.deny() }
     next.push(qualified)
   }
 
@@ -380,7 +398,7 @@ fn Reading.fill_quality(self, word: Word, edit next: List<Reading>) {
 fn Reading.fill_adverbs(self, word: Word, edit next: List<Reading>) {
   var reading = @then([:adverbs])
   if word.can_be(:negation) {
-    reading.clause.is_real = false
+    reading.clause.deny()
     next.push(reading)
   } else if word.can_be(:adverb) or (word.can_be(:particle) and @need() is :toward | :to | :from) {
     next.push(reading)

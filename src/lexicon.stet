@@ -158,9 +158,10 @@ fn inflected(text: Str) -> Word? {
 fn is_content_word(word: Word) -> Bool { word.noun is not none or not word.verbs.is_empty() }
 
 // Returns what the word might be made from, as "taking" is from "take" and "running" from "run".
+// "Hoping" is from "hope", and not from "hop".
 fn without_ing(text: Str) -> List<Text> {
   start = text.strip_suffix("ing") else return []
-  var stems: List<Text> = [start, "{start}e"]
+  var stems: List<Text> = ["{start}e", start]
   if start.size >= 2 and start.is_ascii() and start[start.size - 1] == start[start.size - 2] {
     stems.push(start.first_bytes(start.size - 1))
   }

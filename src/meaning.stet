@@ -8,6 +8,9 @@ import ./world { Deed, Event, Id, Kind, World }
 // Why a clause can't be true, in words for the player.
 pub data Objection { reason: Text }
 
+// `at` is the position of the wishing verb in its sentence.
+pub data Wish { event: Event, at: Size }
+
 // A stage, and how the clauses of one sentence brought it about.
 pub data Outcome {
   stage: Stage,
@@ -15,6 +18,7 @@ pub data Outcome {
   skipped: List<Event> = [],  // These weren't told, but must have happened in between.
   implied: List<Event> = [],  // These are other true ways to tell what happened.
   idle_count: Int = 0,        // This counts events such as going where one already is.
+  wishes: List<Wish> = [],    // These weren't so when they were told, and haven't happened since.
 }
 
 // The entities that a clause names.
@@ -26,12 +30,26 @@ fn Parts.all(self, role: Role) -> List<Id> {
 
 fn Parts.first(self, role: Role) -> Id? { (try @items.first_where(item => item.0 == role)).1 }
 
+fn Parts.first_of_kind(self, role: Role, kind: Kind, facts: World) -> Id? {
+  try @all(role).first_where(id => facts.kind(id) == kind)
+}
+
+// Returns the subjects, and whoever is with them.
+fn Parts.party(self, facts: World) -> List<Id> {
+  @all(:subject) + @all(:instrument).filter(id => facts.kind(id) == :person)
+}
+
 // If this fails, the outcome is half changed and has to be dropped.
 pub fn Outcome.tell(edit self, clause: Clause) {
   claim @stage.world.follows(old @stage.world)
 
   parts = cast(edit @stage, clause)
   for event in events_of(@stage, clause, parts) { @enact(event) }
+  if clause.wished_at is some(at)
+      and wish_of(@stage, clause, parts) is some(event)
+      and not @stage.world.is_so(event) {
+    @wishes.push(Wish { event, at })
+  }
 }
 
 fn Outcome.enact(edit self, event: Event) {
@@ -41,6 +59,7 @@ fn Outcome.enact(edit self, event: Event) {
     fail Objection { reason: @stage.explain(obstacle) }
   }
 
+  earlier_count = @implied.size
   for step in @stage.world.plan(event) else panic("a possible event has a plan") {
     @skipped.push(step)
     @apply(step)
@@ -64,6 +83,10 @@ fn Outcome.enact(edit self, event: Event) {
 
   if is_idle { @idle_count += 1 }
   @apply(event)
+  @wishes.retain(wish => {
+    not told.fulfills(wish.event)
+      and not @implied[earlier_count..].any(each => each.fulfills(wish.event))
+  })
 }
 
 // However someone comes by a thing or gets to a place, they've as good as taken it or gone there.
@@ -296,7 +319,8 @@ fn newcomer_kind(clause: Clause, phrase: Phrase) -> Kind? {
   // A teapot or the wind comes to life if it starts out by doing something.
   if phrase.role == :subject and needs_agent(clause) { return :person }
 
-  likely = likely_kind(phrase.role, clause.action)
+  // To want something is to wish to take it.
+  likely = likely_kind(phrase.role, if clause.is_wanting() { :grab } else { clause.action })
   if is_name(phrase) {
     return if likely == :place { :place } else { :person }
   }
@@ -343,8 +367,8 @@ fn events_of(scene: Stage, clause: Clause, parts: Parts) -> List<Event> {
   var locations = parts.all(:setting)
   if clause.action is :travel | :leave { locations += parts.all(:source) + parts.all(:object) }
   place = locations.first_where(id => facts.kind(id) == :place)
-  tool = parts.all(:instrument).first_where(id => facts.kind(id) == :thing)
-  party = subjects + parts.all(:instrument).filter(id => facts.kind(id) == :person)
+  tool = parts.first_of_kind(:instrument, :thing, facts)
+  party = parts.party(facts)
 
   if shared_deed(scene, clause.action, parts) is some(deed) {
     var events = List<Event>()
@@ -370,10 +394,16 @@ fn events_of(scene: Stage, clause: Clause, parts: Parts) -> List<Event> {
     return events
   }
 
-  var events = List<Event>(), objects = parts.all(:object)
-  if clause.action == :marry and objects.is_empty() { objects = copy party[1..] }
+  var events = List<Event>()
+  objects = objects_of(clause, parts, party)
   for object in objects {
-    events.push(deed_to(scene, clause, parts, Event { actor, deed: :meet(object), place, tool }))
+    event = deed_to(scene, clause, parts, Event { actor, deed: :meet(object), place, tool })
+    if event.deed is :pick_up(thing) {
+      for source in parts.all(:source) { check_is_at(scene, thing, source) }
+      if place is some(there) { check_is_at(scene, thing, there) }
+    }
+
+    events.push(event)
   }
 
   if objects.is_empty() { events.push(Event { actor, deed: :linger, place, tool }) }
@@ -392,6 +422,40 @@ fn events_of(scene: Stage, clause: Clause, parts: Parts) -> List<Event> {
   }
 
   events
+}
+
+// In "Rufus and Mab married", Mab is the object.
+fn objects_of(clause: Clause, parts: Parts, party: [Id]) -> List<Id> {
+  objects = parts.all(:object)
+  if clause.action == :marry and objects.is_empty() { copy party[1..] } else { objects }
+}
+
+// Returns what the first subject wishes for, or none if the story doesn't keep track of such a
+// deed. It may be impossible.
+fn wish_of(scene: Stage, clause: Clause, parts: Parts) -> Event? {
+  facts = scene.world
+  actor = try parts.first(:subject)
+  tool = parts.first_of_kind(:instrument, :thing, facts)
+  if clause.action == :carry and parts.first_of_kind(:goal, :place, facts) is some(goal) {
+    return Event { actor, deed: :go(goal), tool: parts.first_of_kind(:object, :thing, facts) }
+  }
+
+  if not clause.is_wanting() and shared_deed(scene, clause.action, parts) is some(deed) {
+    is_journey = deed is :go(to) and facts.kind(to) == :place
+    return if is_journey { Event { actor, deed, tool } } else { none }
+  }
+
+  object = try objects_of(clause, parts, parts.party(facts)).first()
+
+  // What's done to a place is done there, whatever it's said to be in.
+  place = if facts.kind(object) == :place {
+    none
+  } else {
+    parts.first_of_kind(:setting, :place, facts)
+  }
+
+  event = deed_to(scene, clause, parts, Event { actor, deed: :meet(object), place, tool })
+  if event.deed is :go(_) | :meet(_) | :linger { none } else { event }
 }
 
 fn check_no_crowd(clause: Clause) {
@@ -463,11 +527,8 @@ fn deed_to(scene: Stage, clause: Clause, parts: Parts, meeting: Event) -> Event 
     :drop if is_burial(clause) and scene.world.is_gone(object) => :linger
     :drop | :leave if kind == :thing => :drop(object)
     :drop => :linger  // One can lose or bury someone who is far away or dead.
-    :grab | :carry if kind == :thing => {
-      for source in parts.all(:source) { check_is_at(scene, object, source) }
-      if meeting.place is some(place) { check_is_at(scene, object, place) }
-      :pick_up(object)
-    }
+    :grab | :carry if kind == :thing => :pick_up(object)
+    :ponder if clause.is_wanting() => :pick_up(object)
     :give if kind == :thing and parts.first(:receiver) is some(to) => {
       if scene.world.kind(to) == :place {
         return Event { ..meeting, deed: :drop(object), place: to }

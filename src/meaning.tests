@@ -1,6 +1,6 @@
 import random
 import ./grammar { Reading }
-import ./sample { small_stage, verdict_on }
+import ./sample { small_stage, verdict_on, wishes_in }
 import ./vocabulary
 
 // Tells each sentence by its least strained reading.
@@ -426,4 +426,80 @@ fn groups(items: [Text]) -> List<List<Text>> {
   var chosen: List<List<Text>> = [[]]
   for item in items { chosen += chosen.map(group => group + [item]) }
   chosen[1..].flat_map(group => [group, group.reversed()])
+}
+
+fn wished(story: Str) -> Text { wishes_in(story) }
+
+test wished {
+  "Rufus wanted the cake"                                   => "Rufus took the cake"
+  "Mab ate the cake. Rufus wanted a cake"                   => "Rufus took the cake"
+  "Mab held the cake. Rufus was wanting it"                 => "Rufus took the cake"
+  "Rufus wanted to steal a hat from Mab"                    => "Rufus took the hat"
+  "Rufus was hoping to marry Mab in the cave"               => "Rufus married Mab at the cave"
+  "Rufus and Mab did decide to marry"                       => "Rufus married Mab"
+  "Rufus and Mab wanted the key and the cake"               => "Rufus took the key"
+  "Rufus planned to kill the dragon with the key"           => "Rufus slew the dragon with the key"
+  "Rufus longed to go from the cave to the castle"          => "Rufus went to the castle"
+  "Rufus promised to take the key to the cave"              => "Rufus went to the cave with the key"
+  "Rufus wanted to take the cake to the dragon"             => "Rufus took the cake"
+  "Mab wished to give Rufus the cake"                       => "Mab gave the cake to Rufus"
+  "Mab wished to bring the cake to the cave"                => "Mab hid the cake at the cave"
+  "Mab wanted to burn the cave in the forest"               => "Mab smashed the cave"
+  "Rufus met Mab who wanted the key and he wanted the cake" => "Mab took the key; Rufus took the cake"
+}
+
+test "what's denied, hearsay or not quite wished for is no wish" {
+  story = each(
+    "Rufus never wanted the cake",
+    "Rufus almost decided to marry Mab",
+    "Rufus did not want to marry Mab",
+    "Rufus decided not to marry Mab",
+    "Rufus decided to never marry Mab",
+    "Rufus wanted no cake",
+    "Rufus wanted to give the cake to nobody",
+    "Rufus and Mab wanted to marry no king",
+    "No fox wanted the cake",
+    "Mab said that Rufus wanted the cake",
+    "Mab said that Rufus laughed and wanted to marry her",
+    "Rufus would want the cake",
+    "Rufus pretended to want the cake",
+    "Rufus decided to refuse to marry Mab",
+    "Rufus went to the castle to take the cake",
+    "Rufus needed the cake",
+    "Rufus wantoned the cake",
+  )
+
+  expect wishes_in(story) == ""
+}
+
+test "nor is a wish for what the story doesn't keep track of" {
+  story = each(
+    "Rufus wanted to sing in the cave",
+    "Rufus wanted to tame the dragon",
+    "Rufus wanted to go to Mab",
+    "Rufus wanted to see the cave",
+    "Rufus wanted to take the castle",
+    "Rufus wanted to leave",
+    "Rufus wanted to marry",
+    "Rufus wanted a nap",
+    "Everyone wanted the cake",
+  )
+
+  expect wishes_in(story) == ""
+}
+
+test "nor is one for what's already so, or what the sentence goes on to tell" {
+  story = each(
+    "Mab wanted the cake",
+    "Mab wanted the cake and dropped it",
+    "Mab wanted to go to the castle",
+    "Rufus wanted to give the cake to Mab",
+    "Rufus wanted to put the key in the forest",
+    "Rufus wanted the key and took it and dropped it",
+    "Mab wanted to drop the cake and dropped it",
+  )
+
+  expect wishes_in(story) == ""
+  expect wishes_in("Rufus took the key and dropped it and wanted it and wept")
+    == "Rufus took the key"
 }

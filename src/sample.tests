@@ -43,6 +43,12 @@ pub fn changes_after(text: Str) -> Text {
   draft_of(text).close().outcome.stage.facts().filter(fact => not before.has(fact)).join("; ")
 }
 
+// Returns the wishes that the last sentence tells.
+pub fn wishes_in(text: Str) -> Text {
+  outcome = draft_of(text).close().outcome
+  outcome.wishes.map(wish => outcome.stage.narrate(wish.event)).join("; ")
+}
+
 // Returns the facts that the sentences change, or why one of them is refused.
 pub fn verdict_on(text: Str) -> Text {
   changes_after(text) catch refusal {

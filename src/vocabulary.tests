@@ -2,7 +2,7 @@
 // added, moved or misspelled in the vocabulary is noticed.
 import ./endings
 import ./lexicon
-import ./sample { changes_after, draft_of, verdict_on }
+import ./sample { changes_after, draft_of, verdict_on, wishes_in }
 import ./steering
 import ./world { Kind }
 
@@ -198,7 +198,7 @@ test "whoever was dead is gone, but not whoever only seemed so" {
 test "a new word is what its verb is usually done to, but a name is never a thing" {
   (kind, pasts) = each(
     (Kind.person, "followed joined chased kissed met fought rescued killed married envied"),
-    (Kind.thing, "took found polished opened dropped ate smashed"),
+    (Kind.thing, "took found polished opened dropped ate smashed wanted"),
     (Kind.place, "entered reached climbed explored crossed invaded left"),
   )
 
@@ -436,4 +436,35 @@ test "a new word can be a verb after a wishing verb's \"to\", and after no other
 test "a name, or a noun that the story knows, isn't taken for such a verb" {
   expect verdict_on("Rufus promised to Bob") == "Bob is at the forest"
   expect verdict_on("Rufus met a wombat. Rufus wanted to wombat Mab") == "no: ungrammatical"
+}
+
+test "only the wishing verbs tell a wish" {
+  for past in sense(:intend).pasts.words() {
+    expected = if wishing_verbs.words().has(past) { "Rufus married Mab" } else { "" }
+    expect (past, wishes_in("Rufus {past} to marry Mab")) == (past, expected)
+  }
+}
+
+// Returns the wish that's told by putting "wanted to" before the verb of the action's sentence.
+table wish_for(action: Action) -> Str {
+  :travel => "Rufus went to the cave"
+  :grab   => "Rufus took the key"
+  :carry  => "Rufus went to the cave with the key"
+  :give   => "Mab gave the cake to the dragon"
+  :drop   => "Mab hid the cake at the cave"
+  :eat    => "Mab ate the cake"
+  :slay   => "Rufus slew the dragon"
+  :wreck  => "Rufus smashed the key"
+  :marry  => "Rufus married Mab"
+  else    => ""
+}
+
+test "every verb can be wished for if the story keeps track of its deed, and no other can" {
+  action = each(Action.all.filter(action => action != :might))
+  for forms in verbs(action).words() {
+    stem = forms.cut(':').0
+    if stem == "want" { continue }
+    story = sense(action).sentence.replace("VERB", "wanted to {stem}")
+    expect (story, wishes_in(story), changes_after(story)) == (story, wish_for(action), "")
+  }
 }

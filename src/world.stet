@@ -236,6 +236,18 @@ fn World.is_beside(self, actor: Id, other: Id?) -> Bool {
   other is not some(id) or @are_together(actor, id)
 }
 
+// Returns true if things already stand as the event would leave them. A death or a wedding that's
+// already so is impossible instead.
+pub fn World.is_so(self, event: Event) -> Bool {
+  match event.deed {
+    :go(to) => @are_together(event.actor, to) and @has_in_hand(event.actor, event.tool)
+    :pick_up(thing) => @holder(thing) == event.actor
+    :give(thing, to) => @holder(thing) == to
+    :drop(thing) => @holder(thing) is none and event.place is some(place) and @spot(thing) == place
+    :leave | :destroy(_, _) | :perish | :marry(_) | :meet(_) | :linger => false
+  }
+}
+
 // Returns true if the event could be the very next thing to happen.
 pub fn World.is_ready(self, event: Event) -> Bool {
   @obstacle(event) is none
