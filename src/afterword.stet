@@ -1,6 +1,9 @@
-// Shows, once the story is over, what the partner had been trying to say at each turn.
+// Shows, once the story is over, what the partner had been trying to say at each turn, and what
+// became of the player's offers.
 import ./dialog
 import ./game { Game }
+import ./offers { Offer }
+import ./stage { Stage }
 import ./story { Story }
 
 pub fn lines(session: Game) -> List<Text> {
@@ -39,7 +42,20 @@ pub fn lines(session: Game) -> List<Text> {
     }
   }
 
-  shown + ["  We stopped before it happened."]
+  shown += ["  We stopped before it happened.", "", "YOUR OFFERS", ""]
+  made = session.improviser.offers.all
+  if made.is_empty() { shown.push("  None this time.") }
+  shown + made.map(offer => "  {account_of(offer, session.stage())}")
+}
+
+pub fn account_of(offer: Offer, scene: Stage) -> Text {
+  fate = match offer.fate {
+    :open => "still open"
+    :paid_off(sentence) => "paid off in sentence {sentence}"
+    :lost(obstacle) => "lost, as {scene.explain(obstacle)}"
+  }
+
+  "Sentence {offer.sentence}, {offer.idea.narrate(scene)}: {fate}."
 }
 
 // The partner's word is the one at `position`, and the ending begins with it.

@@ -30,8 +30,9 @@ test "a game with no words has nothing to show" {
 fn notes_of(session: Game) -> List<Text> {
   shown = lines(session)
   start = shown.find_where(line => line.starts_with("I wanted")) else return []
-  expect shown.last() == "  We stopped before it happened."
-  shown[start..shown.size - 1].filter(line => line != "")
+  end = shown.find("  We stopped before it happened.") else panic("the last hope has no end")
+  expect shown[end + 1..end + 4] == ["", "YOUR OFFERS", ""]
+  shown[start..end].filter(line => line != "")
 }
 
 // Reads the afterword as the player would, and checks each line against what was seen in the game.

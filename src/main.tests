@@ -109,3 +109,12 @@ test "only the player may end a sentence at an unknown verb" with scenarios {
       .contains("| Then Rufus stabbed.\nMe: ")
   })
 }
+
+test "the afterword ends with the offers" with scenarios {
+  with_tool(() => {
+    expect run_command("--seed 11", input: "Then\nwanted\nmarry\n").stdout
+      .contains("\nYOUR OFFERS\n\n  Sentence 1, Rufus married Ivy: still open.\n\nFor this opening")
+    expect run_command("--seed 11", input: "Then\nwanted\n").stdout
+      .contains("\nYOUR OFFERS\n\n  None this time.\n\nFor this opening")
+  })
+}

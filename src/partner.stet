@@ -3,6 +3,7 @@ import random { Rng }
 import ./draft { Draft }
 import ./endings { Words }
 import ./hope { Hope }
+import ./offers { Offers }
 import ./stage { Stage, capitalized }
 import ./steering { Ending }
 import ./story { Word }
@@ -28,7 +29,8 @@ pub type Partner {
   pub readonly goal: Hope,
   pub readonly said: Words = [],
   pub readonly expected: Words? = none,  // what's left of the ending that it last chose
-  plan: List<Text>? = none,              // the last one that it noted
+  pub readonly offers: Offers = Offers.new(),
+  plan: List<Text>? = none,  // the last one that it noted
   rng: Rng,
 }
   // It never holds on to a hope that the finished sentences have made impossible.
@@ -101,6 +103,7 @@ pub fn Partner.end_sentence(edit self, edit thoughts: List<Thought>) -> Report {
     fulfilled_hope: if came_true { @goal.narrate(after) } else { none },
   }
 
+  @offers.note_sentence(before.world, outcome)
   if came_true or not @goal.is_possible(after.world) {
     thoughts.push(if came_true { :fulfilled } else { :gave_up(@goal.explain_loss(after)) })
     @goal = hope_anew(after, after.world, edit @rng, edit thoughts)
