@@ -22,8 +22,15 @@ pub fn lines(session: Game) -> List<Text> {
   var turn = 0, has_planned = false
   for note in session.diary {
     match note.thought {
-      :hoped(wish) => {
-        shown += ["", "I wanted a story in which {wish}."]
+      :hoped(wish, origin) => {
+        shown.push("")
+        match origin {
+          :fresh => {}
+          :resumed => shown.push("Back to my own idea.")
+          :offered(idea) => shown.push("You offered: {idea.narrate(session.stage())}.")
+        }
+
+        shown.push("I wanted a story in which {wish}.")
         has_planned = false
       }
       :planned(steps) => {
@@ -36,6 +43,7 @@ pub fn lines(session: Game) -> List<Text> {
         shown.push("{"{turn}".pad_start(6)}. {intention(tale, note.position, ending)}")
       }
       :fulfilled => shown.push("  It came true!")
+      :set_aside => shown.push("  I set that aside for your offer.")
       :gave_up(reason) => shown.push("  I had to give that up: {reason}.")
       :foresaw_loss(reason) =>
         shown.push("  I gave that up, as I saw the sentence heading here: {reason}.")

@@ -17,7 +17,7 @@ test "each turn is shown as it was meant, and nothing of it before" (seed: u32) 
     expect line.contains(" {index + 1}. ") and line.contains(meant[index])
   }
 
-  :hoped(wish) = session.diary[0].thought else panic("a game begins with a hope")
+  :hoped(wish, _) = session.diary[0].thought else panic("a game begins with a hope")
   expect shown.has("I wanted a story in which {wish}.")
   expect not live.any(line => line.contains(wish))
 }
@@ -157,7 +157,7 @@ fn Audit.check_turn(edit self, step: Step, word: Str, rest: [Text]) {
 fn audit_game(seed: Int) -> Audit {
   var sitting = Sitting.new(seed), audit = Audit {}, notes = List<Text>()
   for _ in 0..60 {
-    hope = sitting.session.improviser.goal.narrate(sitting.session.stage())
+    hope = sitting.session.improviser.aim.hope.narrate(sitting.session.stage())
     step = sitting.step() else continue
 
     // The earlier lines stand, and the new ones are about this turn.
@@ -177,7 +177,7 @@ fn audit_game(seed: Int) -> Audit {
     improviser = sitting.session.improviser
     if step.word is some(word) { audit.check_turn(step, word, improviser.expected else []) }
     if step.second is some(ended) { audit.check_verdict(ended) }
-    expect audit.unread == [] and audit.wish == improviser.goal.narrate(sitting.session.stage())
+    expect audit.unread == [] and audit.wish == improviser.aim.hope.narrate(sitting.session.stage())
   }
 
   audit

@@ -4,6 +4,7 @@ import ./draft { Draft }
 import ./game { Game }
 import ./stage { Stage }
 import ./steering
+import ./telling { Telling }
 
 // Each word has to be accepted in its turn, as it does in a game.
 fn stage_after(story: Str) -> Stage {
@@ -83,3 +84,57 @@ test "an irregular past is accepted, and a shot is still a thing" {
 }
 
 test "Rufus may want to tame the goblin" { expect verdict("Rufus wanted to tame the goblin") == "" }
+
+const own_plot = "Rufus smashed the ring"
+
+test "the latest wish comes first, until it's lost" {
+  var game = Telling.new()
+  expect game.tell("Rufus wanted to marry Ivy. Ivy wanted the ring") == "Ivy took the ring"
+  expect game.tell("The goblin swallowed the ring") == "Rufus married Ivy"
+  expect not game.tell("Rufus married Ivy").contains("ring")
+  expect game.thoughts.last() is some(:hoped(_, :fresh))
+  expect game.offers() == [
+    "Sentence 1, Rufus married Ivy: paid off in sentence 4.",
+    "Sentence 2, Ivy took the ring: lost, as the ring is gone for good.",
+  ]
+}
+
+test "a wish pays off whatever the partner hopes for, and by any means" {
+  var game = Telling.new()
+  expect game.tell("Rufus wanted to marry Ivy. Ivy decided to go to the garden. Ivy married Rufus")
+    == "Ivy went to the garden"
+  expect game.cheers == []
+  expect game.offers()[0] == "Sentence 1, Rufus married Ivy: paid off in sentence 3."
+  _ = game.tell("Ivy took the axe")
+  expect game.cheers == [4]
+  expect game.offers()[1] == "Sentence 2, Ivy went to the garden: paid off in sentence 4."
+}
+
+test "a wish that's denied, hearsay, so, untracked or impossible is no offer" {
+  story = """
+    Rufus never wanted to marry Ivy. Ivy said that Rufus wanted the ring. Rufus wanted the sausage.
+    Rufus wanted to sing. Rufus killed the goblin. Ivy wanted to marry the goblin
+    """
+
+  expect stage_after(story) succeeds
+  var game = Telling.new()
+  for sentence in story.split('.') { expect game.tell(sentence) == own_plot }
+  expect game.offers() == []
+}
+
+test "a wish is offered once, and is lost with its weapon" {
+  var game = Telling.new()
+  _ = game.tell("Ivy wanted a hat. Ivy wanted the hat. The goblin gave the hat to Ivy")
+  expect game.offers() == ["Sentence 1, Ivy took the hat: paid off in sentence 3."]
+
+  game = Telling.new()
+  _ = game.tell("Ivy planned to kill the goblin with the axe. Rufus smashed the axe")
+  expect game.offers()
+    == ["Sentence 1, Ivy slew the goblin with the axe: lost, as the axe is gone for good."]
+}
+
+test "an unknown verb makes no offer" {
+  var game = Telling.new()
+  story = "Rufus shot the goblin. Ivy cast a spell. Rufus froze. Rufus wanted to tame the goblin"
+  expect game.tell(story) == own_plot and game.offers() == []
+}

@@ -36,7 +36,7 @@ test "the rules hold against a wild player" (seed: u32) {
     was = before.stage().world
     now = session.stage().world
     for id in 0..was.size() { expect now.is_gone(id) or not was.is_gone(id) }
-    if session.improviser.goal is :event(wanted) {
+    if session.improviser.aim.hope is :event(wanted) {
       expect wanted.participants().all(id => not now.is_gone(id))
     }
   }

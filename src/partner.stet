@@ -1,23 +1,24 @@
 // The partner: it listens, keeps a hope that's still possible, and answers with one word.
 import random { Rng }
+import ./agenda { Agenda, Aim, Origin }
 import ./draft { Draft }
 import ./endings { Words }
-import ./hope { Hope }
+import ./hope
 import ./offers { Offers }
 import ./stage { Stage, capitalized }
 import ./steering { Ending }
 import ./story { Word }
-import ./world { World }
 
 // What a finished sentence did. The player is told all of this at once.
 pub data Report { skipped: List<Text>, changes: List<Text>, fulfilled_hope: Text? }
 
 // What the partner keeps to itself until the story is over.
 pub type Thought =
-  | hoped(Text)
+  | hoped(Text, Origin)
   | planned(List<Text>)
   | meant(Words)  // the rest of the sentence, of which it spoke the first word
   | fulfilled
+  | set_aside
   | gave_up(reason: Text)
   | foresaw_loss(reason: Text)  // It gave up in the middle of a sentence.
 
@@ -26,7 +27,8 @@ pub data Reply { before: Report?, word: Word, after: Report? }
 
 pub type Partner {
   pub readonly sentence: Draft,
-  pub readonly goal: Hope,
+  pub readonly aim: Aim,
+  pub readonly agenda: Agenda,
   pub readonly said: Words = [],
   pub readonly expected: Words? = none,  // what's left of the ending that it last chose
   pub readonly offers: Offers = Offers.new(),
@@ -34,7 +36,7 @@ pub type Partner {
   rng: Rng,
 }
   // It never holds on to a hope that the finished sentences have made impossible.
-  claim @goal.is_possible(@sentence.stage().world)
+  claim @aim.hope.is_possible(@sentence.stage().world)
 
 // Returns true if no sentence is under way, or the partner knows words that would finish it.
 pub fn Partner.has_way_out(self) -> Bool {
@@ -65,8 +67,9 @@ pub spec fn adds_no_turn(before: [Thought], after: [Thought]) -> Bool {
 }
 
 pub fn Partner.new(scene: Stage, take rng: Rng, edit thoughts: List<Thought>) -> Partner {
-  goal = hope_anew(scene, scene.world, edit rng, edit thoughts)
-  Partner { sentence: Draft.new(scene), goal, rng }
+  own = hope.invent(scene, scene.world, edit rng)
+  thoughts.push(:hoped(own.narrate(scene), :fresh))
+  Partner { sentence: Draft.new(scene), aim: Aim { hope: own }, agenda: Agenda.new(own), rng }
 }
 
 // Adds either side's word to the sentence, and returns it as it's to be written.
@@ -96,17 +99,25 @@ pub fn Partner.end_sentence(edit self, edit thoughts: List<Thought>) -> Report {
   outcome = @sentence.close().outcome
   after = outcome.stage
   old_facts = Set.of(before.facts())
-  came_true = @goal.came_true(before.world, outcome)
+  came_true = @aim.hope.came_true(before.world, outcome)
   report = Report {
     skipped: outcome.skipped.map(step => after.narrate(step)),
     changes: after.facts().filter(fact => not old_facts.has(fact)),
-    fulfilled_hope: if came_true { @goal.narrate(after) } else { none },
+    fulfilled_hope: if came_true { @aim.hope.narrate(after) } else { none },
+  }
+
+  is_over = came_true or not @aim.hope.is_possible(after.world)
+  if is_over {
+    thoughts.push(if came_true { :fulfilled } else { :gave_up(@aim.hope.explain_loss(after)) })
   }
 
   @offers.note_sentence(before.world, outcome)
-  if came_true or not @goal.is_possible(after.world) {
-    thoughts.push(if came_true { :fulfilled } else { :gave_up(@goal.explain_loss(after)) })
-    @goal = hope_anew(after, after.world, edit @rng, edit thoughts)
+  @agenda.note_sentence(before.world, outcome)
+  (aim, origin) = @agenda.choose(@offers, after, after.world, edit @rng)
+  if is_over or aim != @aim {
+    if not is_over and origin is :offered(_) { thoughts.push(:set_aside) }
+    thoughts.push(:hoped(aim.hope.narrate(after), origin))
+    @aim = aim
     @plan = none
   }
 
@@ -114,14 +125,6 @@ pub fn Partner.end_sentence(edit self, edit thoughts: List<Thought>) -> Report {
   @said = []
   @expected = none
   report
-}
-
-fn hope_anew(now: Stage, soon: World, edit rng: Rng, edit thoughts: List<Thought>) -> Hope {
-  claim adds_no_turn(old thoughts, thoughts)
-
-  goal = hope.invent(now, soon, edit rng)
-  thoughts.push(:hoped(goal.narrate(now)))
-  goal
 }
 
 // Fails if the words so far leave no possible sentence.
@@ -163,7 +166,7 @@ pub fn Partner.reply(edit self, edit thoughts: List<Thought>) -> Reply {
     ending = @choose_ending(edit thoughts).words
   }
 
-  plan = @goal.narrate_plan(@sentence.stage())
+  plan = @aim.hope.narrate_plan(@sentence.stage())
   if plan != @plan { thoughts.push(:planned(plan)) }
   @plan = plan
   thoughts.push(:meant(ending))
@@ -192,22 +195,26 @@ pub fn after_reply(sentence: Draft, reply: Reply) -> Draft {
 fn Partner.choose_ending(edit self, edit thoughts: List<Thought>) -> Ending {
   // The hope that it steers by survives the very sentence that it has in mind, or comes true in it.
   claim if succeeds {
-    @goal.is_possible(result.sentence.outcome.stage.world)
-      or @goal.came_true(@sentence.stage().world, result.sentence.outcome)
+    @aim.hope.is_possible(result.sentence.outcome.stage.world)
+      or @aim.hope.came_true(@sentence.stage().world, result.sentence.outcome)
   }
 
   claim adds_no_turn(old thoughts, thoughts)
 
-  ending = steering.best_ending(@sentence, @said, @goal, @expected, edit @rng) catch reason {
+  ending = steering.best_ending(@sentence, @said, @aim.hope, @expected, edit @rng) catch reason {
     if @said.is_empty() { panic("a newcomer can always begin a sentence") }
     fail reason
   }
 
   now = @sentence.stage()
   outcome = ending.sentence.outcome
-  if not @goal.came_true(now.world, outcome) and not @goal.is_possible(outcome.stage.world) {
-    thoughts.push(:foresaw_loss(@goal.explain_loss(outcome.stage)))
-    @goal = hope_anew(now, outcome.stage.world, edit @rng, edit thoughts)
+  if not @aim.hope.came_true(now.world, outcome)
+      and not @aim.hope.is_possible(outcome.stage.world) {
+    thoughts.push(:foresaw_loss(@aim.hope.explain_loss(outcome.stage)))
+    @agenda.give_up(@aim)
+    (aim, origin) = @agenda.choose(@offers, now, outcome.stage.world, edit @rng)
+    thoughts.push(:hoped(aim.hope.narrate(now), origin))
+    @aim = aim
     @plan = none
   }
 

@@ -1,4 +1,5 @@
 import ./draft { Refusal }
+import ./hope { Hope }
 import ./lexicon
 import ./sample { key, mab, rufus, small_stage }
 import ./wild
@@ -7,7 +8,13 @@ import ./world { Event }
 const gift = Hope.event(Event { actor: rufus, deed: :give(key, to: mab) })
 
 fn after_hearing(text: Str, seed: Int = 1) -> Partner {
-  var listener = Partner { sentence: Draft.new(small_stage()), goal: gift, rng: random.new(seed) }
+  var listener = Partner {
+    sentence: Draft.new(small_stage()),
+    aim: Aim { hope: gift },
+    agenda: Agenda.new(gift),
+    rng: random.new(seed),
+  }
+
   for word in text.words() { _ = listener.hear(word) }
   listener
 }
@@ -20,7 +27,7 @@ test "a finished sentence is reported, with what it skipped" {
     fulfilled_hope: "Rufus gave the key to Mab",
   }
 
-  expect thoughts is [:fulfilled, :hoped(_)]
+  expect thoughts is [:fulfilled, :hoped(_, :fresh)]
 }
 
 test "a surprise forces a new plan" {
@@ -28,7 +35,7 @@ test "a surprise forces a new plan" {
   var thoughts = List<Thought>()
   _ = listener.end_sentence(edit thoughts)
   _ = listener.reply(edit thoughts)
-  expect listener.goal == gift
+  expect listener.aim.hope == gift
   expect thoughts[0]
     == :planned(["Rufus went to the cave", "Rufus took the key", "Rufus went to the castle"])
 }
@@ -38,7 +45,7 @@ test "a hope is given up as soon as the words so far rule it out" (seed: u32) {
   var thoughts = List<Thought>()
   _ = listener.reply(edit thoughts)
   expect thoughts[0] == :foresaw_loss("the key is gone for good")
-  expect listener.goal is :event(wanted) and not wanted.participants().has(key)
+  expect listener.aim.hope is :event(wanted) and not wanted.participants().has(key)
 }
 
 test "it goes on when a time of day has become a character" (seed: u32) {
@@ -60,7 +67,7 @@ test "it goes on when everyone is dead" (seed: u32) {
   var listener = after_hearing("Rufus and Mab and the dragon died", seed)
   var thoughts = List<Thought>()
   _ = listener.end_sentence(edit thoughts)
-  expect listener.goal == :newcomer
+  expect listener.aim.hope == :newcomer
   expect listener.reply(edit thoughts) succeeds
 }
 
@@ -121,4 +128,31 @@ test "it only means to describe or tell the weather, after an \"it\" for what's 
       }
     }
   }
+}
+
+fn Partner.hear_to_end(edit self, text: Str) -> List<Thought> {
+  var thoughts = List<Thought>()
+  for word in text.words() { _ = @hear(word) }
+  _ = @end_sentence(edit thoughts)
+  thoughts
+}
+
+test "a wish that seems doomed is only lost at the full stop, and so is what it displaced" (
+  seed: u32,
+) {
+  var listener = after_hearing("The dragon wanted the key", seed), thoughts = List<Thought>()
+  _ = listener.hear_to_end("")
+  wish = listener.aim
+  for word in "Rufus ate the key".words() { _ = listener.hear(word) }
+  _ = listener.choose_ending(edit thoughts)
+  expect thoughts is [:foresaw_loss("the key is gone for good"), :hoped(_, :fresh)]
+  expect listener.offers.all[0].fate == :open
+
+  // If the key is eaten after all, it keeps the plot that it has just thought of.
+  var doomed = copy listener
+  expect doomed.hear_to_end("") == [] and doomed.offers.all[0].fate == :lost(:gone(key))
+
+  expect listener.hear_to_end("ring") is [:set_aside, :hoped(_, :offered(_))]
+  expect listener.aim == wish
+  expect listener.agenda.plots[0].hope == gift
 }

@@ -1,0 +1,21 @@
+// Whole sentences, and what the partner hopes for after each.
+import ./telling { Telling }
+
+test "it goes back through the wishes, latest first, and then to its own plot" {
+  var game = Telling.new()
+  expect game.tell("Rufus wanted the ring. Ivy wanted the axe. The goblin wanted the sausage")
+    == "the goblin took the sausage"
+  expect game.tell("The goblin gave the axe to Ivy") == "the goblin took the sausage"
+  expect game.tell("The goblin stole the sausage") == "Rufus took the ring"
+  expect game.tell("Rufus stole the ring") == "Rufus smashed the ring"
+  expect game.cheers == [5, 6]
+}
+
+test "it doesn't return to a plot that has happened meanwhile" (seed: u32) {
+  var game = Telling.new(seed)
+  own = game.listener.aim.hope
+  _ = game.tell("A monk wanted to go to an inn. {game.hope()}")
+  expect game.cheers == [] and not game.listener.agenda.plots.any(plot => plot.hope == own)
+  _ = game.tell("The monk went to the inn")
+  expect game.thoughts.last() is some(:hoped(_, :fresh))
+}
