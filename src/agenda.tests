@@ -19,3 +19,28 @@ test "it doesn't return to a plot that has happened meanwhile" (seed: u32) {
   _ = game.tell("The monk went to the inn")
   expect game.thoughts.last() is some(:hoped(_, :fresh))
 }
+
+test "the partner can steer to any kind of wish" (seed: u32) {
+  set_time_limit(120s)
+  wish = each(
+    "go to an inn",
+    "take a hat",
+    "take a hat in an inn",
+    "carry a hat to an inn",
+    "give a hat to a monk",
+    "put a hat in an inn",
+    "drop a hat",
+    "eat a monk",
+    "eat a pear with a spoon",
+    "kill a monk with a spoon in an inn",
+    "kill a hat",
+    "kill himself",
+    "burn an inn",
+    "smash a monk",
+    "marry a nun with a rose",
+  )
+
+  var game = Telling.new(seed)
+  _ = game.tell("He wanted to {wish}")
+  expect game.oblige(partner_begins: seed % 2 == 0) <= 10
+}

@@ -138,3 +138,16 @@ test "an unknown verb makes no offer" {
   story = "Rufus shot the goblin. Ivy cast a spell. Rufus froze. Rufus wanted to tame the goblin"
   expect game.tell(story) == own_plot and game.offers() == []
 }
+
+test "on any opening, an obliging player has the two wed within four sentences of his deciding" {
+  set_time_limit(120s)
+  partner_begins = each(true, false)
+  for seed in 0..200 {
+    var game = Telling.new(seed)
+    scene = copy game.listener.sentence.stage()
+    [him, her, _] = scene.world.all(:person) else panic("an opening has three people")
+    _ = game.tell("{scene.label(him)} decided to marry {scene.label(her)}")
+    expect (seed, game.oblige(partner_begins) <= 4) == (seed, true)
+    expect game.listener.sentence.stage().world.spouse(him) == her
+  }
+}

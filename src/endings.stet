@@ -8,7 +8,7 @@ import unicode
 import ./draft { Draft }
 import ./grammar { Form, Reading, Role, Slot }
 import ./hope { Hope }
-import ./lexicon { Tense }
+import ./lexicon { Gender, Tense }
 import ./meaning
 import ./opening { pick }
 import ./stage { Stage, capitalized }
@@ -48,6 +48,7 @@ const spare_names = "Pip Boris Zelda Mungo Tilda Quill Orla Fergus"
 type Palette {
   focus: List<Id>,
   verbs: List<Stock>,
+  goal: Hope = :newcomer,
   last_said: Text,
   rng: Rng,
   is_last_resort: Bool = false,  // It also offers what the partner would rather not say.
@@ -72,6 +73,7 @@ pub fn propose(
   var palette = Palette {
     focus: focus_of(sentence.stage(), goal, edit rng),
     verbs: verbs_for(goal),
+    goal,
     last_said,
     rng: random.new(rng.next()),
     least_strain: led.strain(),
@@ -228,6 +230,9 @@ fn Palette.candidates(self, role: Role, reading: Reading, scene: Stage) -> List<
   var ids =
     @focus.filter(id => facts.kind(id) == kind or (role == :goal and facts.spot(id) is none))
 
+  // One can wish to eat a goblin or wreck a castle, though that's usually done to things.
+  if @victim_in(role, reading) is some(id) { ids.push_unique(id) }
+
   // A thing can only be taken from where it is.
   if role is :source | :setting {
     for phrase in reading.clause.phrases {
@@ -246,6 +251,20 @@ fn Palette.candidates(self, role: Role, reading: Reading, scene: Stage) -> List<
 
   // Nobody hugs themselves, or gives the key to the key.
   ids.filter(id => not facts.is_gone(id) and not is_in_clause(id, reading, scene))
+}
+
+// Returns whom or what the hope would do away with, if the role is theirs in just such a deed.
+fn Palette.victim_in(self, role: Role, reading: Reading) -> Id? {
+  :event(wanted) = @goal else return none
+  :destroy(victim, manner) = wanted.deed else return none
+  is_same_deed = (manner, reading.clause.action) is (:eat, :eat) | (:slay, :slay) | (:wreck, :wreck)
+  if role == :object and is_same_deed { victim } else { none }
+}
+
+table reflexive(gender: Gender) -> Str {
+  :male   => "himself"
+  :female => "herself"
+  :either => "itself"
 }
 
 fn is_in_clause(id: Id, reading: Reading, scene: Stage) -> Bool {
@@ -284,6 +303,10 @@ fn Palette.phrases(
     } else {
       offers.push([scene.label(id)])
     }
+  }
+
+  if @victim_in(role, reading) is some(id) and @goal is :event(wanted) and wanted.actor == id {
+    offers.push([reflexive(scene.member(id).gender)])
   }
 
   // "An" would leave the player with few words to choose from.

@@ -34,3 +34,17 @@ pub fn Telling.tell(edit self, story: Str) -> Text {
 pub fn Telling.offers(self) -> List<Text> {
   @listener.offers.all.map(offer => afterword.account_of(offer, @listener.sentence.stage()))
 }
+
+// Begins each sentence with "Then" unless the partner begins it, and otherwise says what the
+// partner expects. Returns how many more sentences it takes for the latest offer to pay off.
+pub fn Telling.oblige(edit self, partner_begins: Bool) -> Int {
+  at = @listener.offers.all.size - 1
+  if partner_begins { _ = @listener.reply(edit @thoughts) }
+  for _ in 0..60 {
+    if @listener.offers.all[at].fate is :paid_off(sentence) { return sentence - @count }
+    @hear(@listener.expected?.first() else "Then")
+    _ = @listener.reply(edit @thoughts)
+  }
+
+  panic("the offer never paid off: {@offers()[at]}")
+}
