@@ -36,7 +36,8 @@ None.
 - The story is in the third person and the past tense. There are no questions, quotations or
   sentences that begin with "when" or "if".
 - The partner jumps over a step, or sends someone to where they already are, only if the words so far
-  leave it no other ending. Next it prefers the plainest reading, even over its own plot.
+  leave it no other ending, or none that spares the open wishes. Next it prefers the plainest reading,
+  even over its own plot.
 - The partner puts no adverb before a verb's stem, or between a verb and a subject that the story
   knows as a thing, a place or gone, since the player would have few verbs to choose from.
 - A hope is given up in mid-sentence if the best ending left would rule it out. If it was for an
@@ -107,4 +108,6 @@ None.
 - A newcomer's plot has someone or something from the partner's own plot if it can, or from its last
   one if that's over. The partner returns to any plot that it set aside, unless that has meanwhile
   happened or become impossible.
+- The partner rules out an open wish only if the words so far leave it no choice, or to make its
+  current hope come true. So after "Ivy married the" it names whom she wished for, however far off.
 - The afterword lists the offers of one sentence in the order of their words.

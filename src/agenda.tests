@@ -44,3 +44,27 @@ test "the partner can steer to any kind of wish" (seed: u32) {
   _ = game.tell("He wanted to {wish}")
   expect game.oblige(partner_begins: seed % 2 == 0) <= 10
 }
+
+test "it would rather jump over a step than spoil a wish, even an earlier one" (seed: u32) {
+  var game = Telling.new(seed)
+  scene = copy game.listener.sentence.stage()
+  [him, her, _] = scene.world.all(:person).map(id => scene.label(id)) else panic("not three people")
+  _ = game.tell("{him} wanted to marry {her}{each("", ". {him} wanted a hat")}")
+
+  // The first can end as it stands, which marries nobody.
+  (words, fate) = each(("married", "still open"), ("married the", "paid off"))
+  game.hear("Then {her} {words}")
+  _ = game.listener.reply(edit game.thoughts)
+  if game.listener.expected is some(rest) and not game.listener.sentence.can_finish_with([]) {
+    _ = game.tell(rest.join(" "))
+  }
+
+  expect game.offers()[0].contains(fate)
+}
+
+test "but it carries out the latest wish, even if that spoils an earlier one" (seed: u32) {
+  var game = Telling.new(seed)
+  _ = game.tell("A nun wanted to marry a monk. The nun wanted to kill the monk")
+  _ = game.oblige(partner_begins: false)
+  expect game.offers()[0].ends_with("lost, as the monk is gone for good.")
+}

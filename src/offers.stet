@@ -55,11 +55,14 @@ fn Idea.pays_off(self, before: World, outcome: Outcome) -> Bool {
   }
 }
 
-fn Offers.is_open(self, wanted: Event) -> Bool {
-  @all.any(offer => {
-    offer.fate == :open
-      and offer.idea is :wish(other)
-      and other.fulfills(wanted)
-      and wanted.fulfills(other)
+pub fn Offers.open_wishes(self) -> List<Event> {
+  @all.filter_map(offer => if offer.fate == :open and offer.idea is :wish(wanted) {
+    wanted
+  } else {
+    none
   })
+}
+
+fn Offers.is_open(self, wanted: Event) -> Bool {
+  @open_wishes().any(other => other.fulfills(wanted) and wanted.fulfills(other))
 }

@@ -201,7 +201,15 @@ fn Partner.choose_ending(edit self, edit thoughts: List<Thought>) -> Ending {
 
   claim adds_no_turn(old thoughts, thoughts)
 
-  ending = steering.best_ending(@sentence, @said, @aim.hope, @expected, edit @rng) catch reason {
+  wishes = @offers.open_wishes()
+  ending = steering.best_ending(
+    @sentence,
+    @said,
+    @aim.hope,
+    @expected,
+    edit @rng,
+    wishes,
+  ) catch reason {
     if @said.is_empty() { panic("a newcomer can always begin a sentence") }
     fail reason
   }

@@ -7,7 +7,7 @@ import ./hope { Hope }
 import ./lexicon
 import ./meaning { Outcome }
 import ./opening { pick }
-import ./world { World }
+import ./world { Event, World }
 
 // The rest of a sentence, and what the whole would bring about.
 pub data Ending { words: Words, sentence: Sentence }
@@ -15,6 +15,7 @@ pub data Ending { words: Words, sentence: Sentence }
 // Lower is better, and each field matters more than all of those below it.
 data Cost {
   is_abrupt: Bool,  // "Rufus stabbed" may be waiting for its object.
+  spoiled: Int,     // open wishes that the sentence would rule out
   skipped: Int,     // steps that the sentence would jump over
   idle: Int,        // events such as going where one already is
   strain: Int,
@@ -27,13 +28,14 @@ data Cost {
 Cost is Ordered
 
 // `said` is the sentence so far. `expected` is what's left of the last ending that was chosen, if
-// the player has kept to it. This fails if no ending is possible.
+// the player has kept to it. `wishes` are the open ones. This fails if no ending is possible.
 pub fn best_ending(
   sentence: Draft,
   said: [Text],
   goal: Hope,
   expected: Words?,
   edit rng: Rng,
+  wishes: [Event] = [],
 ) -> Ending {
   // The ending does finish the sentence, and brings about what it says.
   claim if succeeds { identical(result.sentence, sentence.finish(result.words)) }
@@ -75,6 +77,8 @@ pub fn best_ending(
     if words == expected { style -= 40 }
     cost = Cost {
       is_abrupt: finished.ends_in_unknown_verb,
+      // The hope comes before any wish that it's at odds with.
+      spoiled: if distance == 0 { 0 } else { spoiled(wishes, before, finished.outcome) },
       skipped: finished.outcome.skipped.size,
       idle: finished.outcome.idle_count,
       strain: finished.strain,
@@ -168,6 +172,13 @@ fn exposure(words: [Text]) -> Int {
   }
 
   count
+}
+
+fn spoiled(wishes: [Event], before: World, outcome: Outcome) -> Int {
+  wishes.count(wish => {
+    outcome.stage.world.obstacle(wish) is not none
+      and not Hope.event(wish).came_true(before, outcome)
+  })
 }
 
 fn harm(before: World, outcome: Outcome) -> Int {

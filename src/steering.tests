@@ -1,5 +1,4 @@
 import ./sample { cake, draft_of, forest, key, mab, rufus }
-import ./world { Event }
 
 const gift = Hope.event(Event { actor: rufus, deed: :give(key, to: mab) })
 
