@@ -63,3 +63,28 @@ test "a sentence can't be stopped before it's whole" {
   expect session.play("the", :period) fails :unfinished
   expect session.tale.words.is_empty()
 }
+
+test "a newcomer is offered just if the player's own word brought it in" (seed: u32) {
+  set_time_limit(120s)
+  var session = Game.new(seed), rng = random.new(seed)
+  for _ in 0..60 {
+    _ = session.play(wild.word(session.stage(), edit rng), none) catch _ { continue }
+  }
+
+  scene = session.stage()
+  var typed = Set<Text>(), spoken = Set<Text>()
+  for at, word in session.tale.words {
+    if at % 2 == 0 { typed.add(word.lower_ascii()) } else { spoken.add(word.lower_ascii()) }
+  }
+
+  made = session.improviser.offers.all
+  for id in Game.new(seed).stage().world.size()..scene.world.size() {
+    words = [scene.member(id).noun, scene.member(id).name?.text].filter_map(word => word)
+    is_offer = made.any(offer => offer.idea == :newcomer(id))
+    is_wished = made.any(offer => offer.idea is :wish(wanted) and wanted.has_part_for(id))
+    if not words.any(word => typed.has(word)) { expect not is_offer }
+    if not words.any(word => spoken.has(word)) and not scene.world.is_gone(id) {
+      expect is_offer or is_wished
+    }
+  }
+}

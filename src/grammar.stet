@@ -36,6 +36,8 @@ pub data Phrase {
   noun: Noun = Noun {},
   is_capitalized: Bool = false,
   name: Name? = none,  // as in "a fox named Bob"
+  at: Size = 0,        // the position of its noun in the sentence
+  named_at: Size? = none,
 }
 
 pub fn Phrase.is_crowd(self) -> Bool { vocabulary.crowds.words().has(@text) }
@@ -246,6 +248,7 @@ fn Reading.end_phrase(self, role: Role, form: Form, word: Word, edit next: List<
     spelling: word.spelling,
     noun,
     is_capitalized: word.is_capitalized,
+    at: @word_count,
   })
 
   // A word that could be an adjective more likely is one, unless it's a name.
@@ -273,7 +276,9 @@ fn Reading.with_phrase(self, phrase: Phrase) -> Reading {
 
 fn Reading.with_name(self, name: Name) -> Reading {
   var reading = copy self
-  reading.clause.phrases[@clause.phrases.size - 1].name = name
+  edit phrase = reading.clause.phrases[@clause.phrases.size - 1]
+  phrase.name = name
+  phrase.named_at = @word_count
   reading
 }
 

@@ -22,6 +22,10 @@ pub fn Hope.came_true(self, before: World, outcome: Outcome) -> Bool {
   }
 }
 
+pub fn Hope.has_part_for(self, id: Id) -> Bool {
+  self is :event(wanted) and wanted.has_part_for(id)
+}
+
 // Returns how many more events it would take, or none if the sentence has ruled the hope out.
 pub fn Hope.distance(self, before: World, outcome: Outcome) -> Int? {
   if @came_true(before, outcome) { return 0 }

@@ -11,6 +11,9 @@ pub data Objection { reason: Text }
 // `at` is the position of the wishing verb in its sentence.
 pub data Wish { event: Event, at: Size }
 
+// `at` and `named_at` are the positions of the words that brought them into the story.
+pub data Newcomer { id: Id, at: Size, named_at: Size? }
+
 // A stage, and how the clauses of one sentence brought it about.
 pub data Outcome {
   stage: Stage,
@@ -19,10 +22,11 @@ pub data Outcome {
   implied: List<Event> = [],  // These are other true ways to tell what happened.
   idle_count: Int = 0,        // This counts events such as going where one already is.
   wishes: List<Wish> = [],    // These weren't so when they were told, and haven't happened since.
+  newcomers: List<Newcomer> = [],
 }
 
 // The entities that a clause names.
-data Parts { items: List<(Role, Id)> = [] }
+data Parts { items: List<(Role, Id)> = [], newcomers: List<Newcomer> = [] }
 
 fn Parts.all(self, role: Role) -> List<Id> {
   @items.filter(item => item.0 == role).map(item => item.1)
@@ -44,6 +48,7 @@ pub fn Outcome.tell(edit self, clause: Clause) {
   claim @stage.world.follows(old @stage.world)
 
   parts = cast(edit @stage, clause)
+  @newcomers.extend(parts.newcomers)
   for event in events_of(@stage, clause, parts) { @enact(event) }
   if clause.wished_at is some(at)
       and wish_of(@stage, clause, parts) is some(event)
@@ -141,6 +146,7 @@ fn cast(edit scene: Stage, clause: Clause) -> Parts {
 
       if ids.is_empty() and introduce(edit scene, clause, phrase, parts) is some(id) {
         ids.push(id)
+        parts.newcomers.push(Newcomer { id, at: phrase.at, named_at: phrase.named_at })
       }
 
       if index == clause.phrases.size - 1 { last_named = ids.last() }

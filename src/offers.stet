@@ -1,10 +1,10 @@
 // The offers that the finished sentences have made, and what has become of each.
 import ./hope { Hope }
-import ./meaning { Outcome }
+import ./meaning { Newcomer, Outcome, Wish }
 import ./stage { Stage }
-import ./world { Event, Obstacle, World }
+import ./world { Event, Id, Obstacle, World }
 
-pub type Idea = wish(Event)
+pub type Idea = wish(Event) | newcomer(Id)
 pub type Fate = open | paid_off(sentence: Size) | lost(Obstacle)
 
 // Sentences count from 1.
@@ -18,41 +18,70 @@ pub fn Offers.new() -> Offers { Offers {} }
 pub fn Idea.obstacle(self, facts: World) -> Obstacle? {
   match self {
     :wish(wanted) => facts.obstacle(wanted)
+    :newcomer(id) => if facts.is_gone(id) { :gone(id) } else { none }
   }
 }
 
 pub fn Idea.narrate(self, scene: Stage) -> Text {
   match self {
     :wish(wanted) => scene.narrate(wanted)
+    :newcomer(id) => scene.label(id)
   }
 }
 
-// Takes in a finished sentence, which began with `before`.
-pub fn Offers.note_sentence(edit self, before: World, outcome: Outcome) {
+// `goal` is what the partner was hoping for as the sentence ended.
+fn Idea.pays_off(self, before: World, outcome: Outcome, goal: Hope) -> Bool {
+  match self {
+    :wish(wanted) => Hope.event(wanted).came_true(before, outcome)
+    :newcomer(id) => goal.has_part_for(id) and goal.came_true(before, outcome)
+  }
+}
+
+// Takes in a finished sentence, which began with `before`. `spoken` has the positions of the
+// partner's words in it.
+pub fn Offers.note_sentence(
+  edit self,
+  before: World,
+  outcome: Outcome,
+  goal: Hope,
+  spoken: [Size],
+) {
   @sentence_count += 1
   after = outcome.stage.world
   for edit offer in @all {
     if offer.fate != :open { continue }
-    if offer.idea.pays_off(before, outcome) {
+    if offer.idea.pays_off(before, outcome, goal) {
       offer.fate = :paid_off(@sentence_count)
     } else if offer.idea.obstacle(after) is some(obstacle) {
       offer.fate = :lost(obstacle)
     }
   }
 
-  for wish in outcome.wishes {
-    if after.obstacle(wish.event) is none
-        and not after.is_so(wish.event)
-        and not @is_open(wish.event) {
-      @all.push(Offer { sentence: @sentence_count, idea: :wish(wish.event) })
-    }
+  for idea in ideas_in(outcome, @open_wishes(), spoken) {
+    @all.push(Offer { sentence: @sentence_count, idea })
   }
 }
 
-fn Idea.pays_off(self, before: World, outcome: Outcome) -> Bool {
-  match self {
-    :wish(wanted) => Hope.event(wanted).came_true(before, outcome)
+// Returns what the sentence offers, in the order of its words.
+fn ideas_in(outcome: Outcome, take open: List<Event>, spoken: [Size]) -> List<Idea> {
+  after = outcome.stage.world
+  var found = List<(Size, Idea)>(), wished_for = List<Id>()
+  for Wish { event, at } in outcome.wishes {
+    is_open = open.any(other => other.fulfills(event) and event.fulfills(other))
+    if is_open or after.obstacle(event) is not none or after.is_so(event) { continue }
+    open.push(event)
+    wished_for.append(event.participants())
+    found.push((at, :wish(event)))
   }
+
+  for Newcomer { id, at, named_at } in outcome.newcomers {
+    was_typed = not spoken.has(at) or (named_at is some(other) and not spoken.has(other))
+    if was_typed and not after.is_gone(id) and not wished_for.has(id) {
+      found.push((at, :newcomer(id)))
+    }
+  }
+
+  found.sorted_by(each => each.0).map(each => each.1)
 }
 
 pub fn Offers.open_wishes(self) -> List<Event> {
@@ -61,8 +90,4 @@ pub fn Offers.open_wishes(self) -> List<Event> {
   } else {
     none
   })
-}
-
-fn Offers.is_open(self, wanted: Event) -> Bool {
-  @open_wishes().any(other => other.fulfills(wanted) and wanted.fulfills(other))
 }

@@ -32,6 +32,7 @@ pub type Partner {
   pub readonly said: Words = [],
   pub readonly expected: Words? = none,  // what's left of the ending that it last chose
   pub readonly offers: Offers = Offers.new(),
+  spoken: List<Size> = [],   // the positions of its own words in `said`
   plan: List<Text>? = none,  // the last one that it noted
   rng: Rng,
 }
@@ -111,7 +112,7 @@ pub fn Partner.end_sentence(edit self, edit thoughts: List<Thought>) -> Report {
     thoughts.push(if came_true { :fulfilled } else { :gave_up(@aim.hope.explain_loss(after)) })
   }
 
-  @offers.note_sentence(before.world, outcome)
+  @offers.note_sentence(before.world, outcome, @aim.hope, @spoken)
   @agenda.note_sentence(before.world, outcome)
   (aim, origin) = @agenda.choose(@offers, after, after.world, edit @rng)
   if is_over or aim != @aim {
@@ -123,6 +124,7 @@ pub fn Partner.end_sentence(edit self, edit thoughts: List<Thought>) -> Report {
 
   @sentence = Draft.new(after)
   @said = []
+  @spoken = []
   @expected = none
   report
 }
@@ -172,6 +174,7 @@ pub fn Partner.reply(edit self, edit thoughts: List<Thought>) -> Reply {
   thoughts.push(:meant(ending))
 
   @expected = ending
+  @spoken.push(@said.size)
 
   // allow(slow-guard): this looks at one word on each turn.
   word = @hear(ending[0]) catch _ { panic("the ending was tried, and is grammatical") }

@@ -129,6 +129,12 @@ pub fn Event.participants(self) -> List<Id> {
   all.filter_map(id => id)
 }
 
+pub fn Event.has_part_for(self, id: Id) -> Bool {
+  claim result == takes_part(self, id)
+
+  @actor == id or @deed.object() == id or @deed.receiver() == id or @place == id or @tool == id
+}
+
 pub fn Event.fulfills(self, wanted: Event) -> Bool {
   is_same_deed = (@actor == wanted.actor and @deed == wanted.deed)
     or (@deed == :marry(wanted.actor) and wanted.deed == :marry(@actor))
