@@ -39,7 +39,9 @@ fn notes_of(session: Game) -> List<Text> {
 data Audit {
   unread: List<Text> = [],
   wish: Text = "",
-  plan: List<Text>? = none,  // the latest for this wish
+  is_own: Bool = true,
+  set_aside: List<Text> = [],  // its own plots
+  plan: List<Text>? = none,    // the latest for this wish
   turn: Int = 0,
   kinds_seen: Set<Text> = Set(),
 }
@@ -53,7 +55,15 @@ fn Audit.take_line(edit self, opening: Str) -> Text? {
 }
 
 fn Audit.take_wish(edit self) {
+  offer = @take_line("You offered: ")
+  is_resumed = offer is none and @take_line("Back to my own idea") is not none
   @wish = @take_line("I wanted a story in which ") else panic("a new hope is missing")
+  expect offer is not some(text) or @wish.contains(text)
+  if is_resumed {
+    _ = @set_aside.remove(@set_aside.find(@wish) else panic("never set aside: {@wish}"))
+  }
+
+  @is_own = offer is none
   @plan = none
 }
 
@@ -92,7 +102,8 @@ fn reasons_against(wanted: Act, facts: Facts) -> List<Text> {
   reasons
 }
 
-// A hope ends with a sentence exactly if that fulfills it or rules it out.
+// A hope ends with a sentence exactly if that fulfills it or rules it out. Any other can only be
+// set aside for an offer.
 fn Audit.check_verdict(edit self, ended: Finished) {
   came_true = @take_line("  It came true") is not none
   reason = if came_true { none } else { @take_line("  I had to give that up: ") }
@@ -102,7 +113,13 @@ fn Audit.check_verdict(edit self, ended: Finished) {
     expect if reason is some(given) { reasons.has(given) } else { came_true or reasons.is_empty() }
   }
 
-  if came_true or reason is not none { @take_wish() }
+  if came_true or reason is not none {
+    @take_wish()
+  } else if @take_line("  I set that aside for your offer") is not none {
+    if @is_own { @set_aside.push(@wish) }
+    @take_wish()
+    expect not @is_own
+  }
 }
 
 // A hope is only dropped early if it's still possible, and the intended sentence rules it out.
@@ -191,6 +208,6 @@ test "every hope, plan, intention and reason agrees with the game as it was play
 test "those games have every kind of line that an afterword can have" {
   set_time_limit(120s)
   var kinds = Set<Text>()
-  for seed in 0..12 { kinds.add_all(audit_game(seed).kinds_seen) }
-  expect kinds.size == 6
+  for seed in 0..42 { kinds.add_all(audit_game(seed).kinds_seen) }
+  expect kinds.size == 9
 }

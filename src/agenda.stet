@@ -4,7 +4,7 @@ import ./hope { Hope }
 import ./meaning { Outcome }
 import ./offers { Idea, Offers }
 import ./stage { Stage }
-import ./world { World }
+import ./world { Id, World }
 
 // `offer` is the position of the offer that the hope is for, or none if it's the partner's own.
 pub data Aim { hope: Hope, offer: Size? = none }
@@ -13,14 +13,17 @@ pub data Aim { hope: Hope, offer: Size? = none }
 pub type Origin = fresh | resumed | offered(Idea)
 
 // `plots` has those that the partner has thought up, oldest first, until they happen or can't.
-pub type Agenda { pub readonly plots: List<Aim> = [] }
+// `latest_own` stands in for its own plot while it has none.
+pub type Agenda { pub readonly plots: List<Aim>, latest_own: Hope }
 
-pub fn Agenda.new(own: Hope) -> Agenda { Agenda { plots: [Aim { hope: own }] } }
+pub fn Agenda.new(own: Hope) -> Agenda { Agenda { plots: [Aim { hope: own }], latest_own: own } }
 
-// Takes in a finished sentence, which began with `before`.
-pub fn Agenda.note_sentence(edit self, before: World, outcome: Outcome) {
+// Takes in a finished sentence, which began with `before`, once the offers have.
+pub fn Agenda.note_sentence(edit self, offered: Offers, before: World, outcome: Outcome) {
   @plots.retain(plot => {
-    plot.hope.is_possible(outcome.stage.world) and not plot.hope.came_true(before, outcome)
+    plot.hope.is_possible(outcome.stage.world)
+      and not plot.hope.came_true(before, outcome)
+      and (plot.offer is not some(at) or offered.all[at].fate == :open)
   })
 }
 
@@ -45,10 +48,38 @@ pub fn Agenda.choose(
     }
   }
 
+  if @plot_for_newcomer(offered, now, soon, edit rng) is some((plot, id)) {
+    return (plot, :offered(:newcomer(id)))
+  }
+
   if @kept(none, now.world, soon) is some(plot) { return (plot, :resumed) }
   plot = Aim { hope: hope.invent(now, soon, edit rng) }
   @plots.push(plot)
+  @latest_own = plot.hope
   (plot, :fresh)
+}
+
+// Returns a plot for the first open newcomer who can have one, and that newcomer.
+fn Agenda.plot_for_newcomer(
+  edit self,
+  offered: Offers,
+  now: Stage,
+  soon: World,
+  edit rng: Rng,
+) -> (Aim, Id)? {
+  newcomers = offered.open_newcomers(now.world)
+  if newcomers.is_empty() { return none }
+  own = @plots.first_where(plot => plot.offer is none)?.hope else @latest_own
+  extras = hope.extras(now, soon, edit rng)
+  for (offer, id) in newcomers {
+    if @kept(offer, now.world, soon) is some(plot) { return (plot, id) }
+    wanted = hope.invent_for(id, own, extras, now, soon, edit rng) else continue
+    plot = Aim { hope: :event(wanted), offer }
+    @plots.push(plot)
+    return (plot, id)
+  }
+
+  none
 }
 
 fn Agenda.kept(self, offer: Size?, now: World, soon: World) -> Aim? {

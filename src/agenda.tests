@@ -68,3 +68,44 @@ test "but it carries out the latest wish, even if that spoils an earlier one" (s
   _ = game.oblige(partner_begins: false)
   expect game.offers()[0].ends_with("lost, as the monk is gone for good.")
 }
+
+test "newcomers take their turns by kind and then by age, each with some of its own plot" (
+  seed: u32,
+) {
+  set_time_limit(120s)
+  var game = Telling.new(seed)
+  :event(own) = game.listener.aim.hope else panic("an opening has a plot")
+  _ = game.tell("He saw an inn. He found a hat. He met a monk and a nun. He found a boot")
+  for noun in ["monk", "nun", "hat", "boot", "inn"] {
+    expect game.thoughts.last() is some(:hoped(_, :offered(idea)))
+      and idea.narrate(game.listener.sentence.stage()) == "the {noun}"
+    plot = game.hope()
+    expect plot.contains("the {noun}")
+    expect own.participants().any(id => game.listener.aim.hope.has_part_for(id))
+    expect game.tell("It rained") == plot
+    _ = game.tell("The {noun} vanished")
+  }
+
+  expect game.listener.aim.hope == :event(own) and game.thoughts.last() is some(:hoped(_, :resumed))
+}
+
+test "a newcomer's plot waits for a wish, and pays off when the partner has steered to it" (
+  seed: u32,
+) {
+  set_time_limit(120s)
+  var game = Telling.new(seed)
+  plot = game.tell("He saw {each("a monk", "a hat", "an inn", "two pears", "Bob")}")
+  var steered = copy game
+  expect steered.oblige(partner_begins: false) <= 10
+
+  expect game.tell("She wanted a boot").ends_with("took the boot")
+  expect game.tell("The boot vanished") == plot
+}
+
+test "a newcomer for whom there's no plot waits, and stays open" {
+  var game = Telling.new()
+  expect game.tell("Rufus found a hat. Rufus and Ivy and the goblin died")
+    == "someone new turned up"
+  expect game.tell("A monk sang").contains("the monk")
+  expect game.offers() == ["Sentence 1, the hat: still open.", "Sentence 3, the monk: still open."]
+}

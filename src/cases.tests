@@ -151,3 +151,15 @@ test "on any opening, an obliging player has the two wed within four sentences o
     expect game.listener.sentence.stage().world.spouse(him) == her
   }
 }
+
+test "a newcomer gets a plot, and a person comes before a thing" {
+  var game = Telling.new()
+  plot = game.tell("Rufus found a hat")
+  expect plot.contains("the hat") and (plot.contains("Rufus") or plot.contains("the ring"))
+  expect game.tell("Ivy met a dragon").contains("the dragon")
+  expect game.tell("The dragon died").contains("the hat")
+  expect game.offers() == [
+    "Sentence 1, the hat: still open.",
+    "Sentence 2, the dragon: lost, as the dragon is gone for good.",
+  ]
+}

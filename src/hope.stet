@@ -67,11 +67,7 @@ pub fn invent(scene: Stage, soon: World, edit rng: Rng) -> Hope {
     if attempt >= usual_attempts and best != :newcomer { break }
     wanted = sketch(scene, edit rng) else continue
     if scene.world.obstacle(wanted) is not none { continue }
-    steps = soon.plan(wanted) else continue
-
-    // A hero with a name is easier to steer, since one word is enough to say who acts.
-    is_nameless = scene.member(wanted.actor).name is none
-    misfit = (steps.size - ideal_steps).abs() + (if is_nameless { 1 } else { 0 })
+    misfit = misfit_of(wanted, soon.plan(wanted) else continue, scene)
     if least_misfit is not some(least) or misfit < least {
       best = :event(wanted)
       least_misfit = misfit
@@ -79,6 +75,97 @@ pub fn invent(scene: Stage, soon: World, edit rng: Rng) -> Hope {
   }
 
   best
+}
+
+fn misfit_of(wanted: Event, steps: [Event], scene: Stage) -> Int {
+  // A hero with a name is easier to steer, since one word is enough to say who acts.
+  is_nameless = scene.member(wanted.actor).name is none
+  (steps.size - ideal_steps).abs() + (if is_nameless { 1 } else { 0 })
+}
+
+// Returns a plot for the newcomer that's possible now and soon, or none if the others here can't
+// make one with them. If it can, it has someone or something from the partner's `own` plot.
+pub fn invent_for(
+  newcomer: Id,
+  own: Hope,
+  extras: [Id],
+  scene: Stage,
+  soon: World,
+  edit rng: Rng,
+) -> Event? {
+  familiar: List<Id> = if own is :event(wanted) { wanted.participants() } else { [] }
+  var plots = every_plot(scene, Set.of([newcomer] + familiar + extras).keys()).filter(plot => {
+    plot.has_part_for(newcomer)
+      and scene.world.obstacle(plot) is none
+      and soon.obstacle(plot) is none
+  })
+
+  rng.shuffle(edit plots)
+  plots.sort_by(plot => remoteness(plot, familiar, scene.world))
+  try plots.first_items(usual_attempts).min_by(plot => {
+    steps = soon.plan(plot) else panic("a possible event has a plan")
+    (remoteness(plot, familiar, scene.world), misfit_of(plot, steps, scene))
+  })
+}
+
+// A place in common is better than nothing.
+fn remoteness(plot: Event, familiar: [Id], facts: World) -> Int {
+  common = familiar.filter(id => plot.has_part_for(id))
+  if common.any(id => facts.kind(id) != :place) { 0 } else if common.is_empty() { 2 } else { 1 }
+}
+
+// Trying everyone with a newcomer would take too long in a large story. This returns a few who are
+// enough to make a plot, if anyone is.
+pub fn extras(scene: Stage, soon: World, edit rng: Rng) -> List<Id> {
+  people = scene.world.all(:person).filter(id => not soon.is_gone(id))
+  things = scene.world.all(:thing).filter(id => not soon.is_gone(id))
+  places = scene.world.all(:place).filter(id => not soon.is_gone(id))
+  singles = people.filter(id => scene.world.spouse(id) is none and soon.spouse(id) is none)
+  fragile = among(scene, things, "{vocabulary.foods} {vocabulary.treasures}")
+  var found = List<Id>()
+  for pool in [people, singles, things, fragile, places] {
+    found += rng.sample(pool, min(2, pool.size))
+  }
+
+  found
+}
+
+// Returns all that `sketch` could make of a small cast.
+fn every_plot(scene: Stage, cast: [Id]) -> List<Event> {
+  people = cast.filter(id => scene.world.kind(id) == :person)
+  things = cast.filter(id => scene.world.kind(id) == :thing)
+  places = cast.filter(id => scene.world.kind(id) == :place)
+  settings: List<Id?> = if places.is_empty() { [none] } else { places.map(id => some(id)) }
+  foods = among(scene, things, vocabulary.foods)
+  weapons = among(scene, things, vocabulary.weapons)
+  treasures = among(scene, things, vocabulary.treasures)
+  var plots = List<Event>()
+  for actor in people {
+    others = people.filter(id => id != actor)
+    for plot in Plot.all {
+      plots += match plot {
+        :gift => things.flat_map(thing => {
+          receivers = others.filter(id => scene.world.holder(thing) != id)
+          receivers.map(to => Event { actor, deed: :give(thing, to) })
+        })
+        :wedding =>
+          others.flat_map(id => settings.map(place => Event { actor, deed: :marry(id), place }))
+        :feast => foods.flat_map(id => settings.map(place => Event {
+          actor,
+          deed: :destroy(id, :eat),
+          place,
+        }))
+        :duel => among(scene, others, vocabulary.monsters).flat_map(id => {
+          weapons.map(tool => Event { actor, deed: :destroy(id, :slay), tool })
+        })
+        :hiding =>
+          things.flat_map(id => places.map(place => Event { actor, deed: :drop(id), place }))
+        :smashing => treasures.map(id => Event { actor, deed: :destroy(id, :wreck) })
+      }
+    }
+  }
+
+  plots
 }
 
 // Returns none if the stage lacks something that the chosen plot needs.

@@ -97,3 +97,38 @@ test "any deed can be done with a weapon in hand" {
   expect distance_after(smashing, "Rufus took the key and smashed the cake") == 0
   expect distance_after(smashing, "Rufus smashed the cake") is none
 }
+
+test "a newcomer has a plot whenever anyone could make one with them" (seed: u32) {
+  set_time_limit(120s)
+  var rng = random.new(seed)
+  mishaps: List<Text> = [
+    "Rufus married Mab",
+    "The dragon died",
+    "The key and the cake vanished",
+    "The forest and the castle and the cave vanished",
+    "Rufus and Mab died",
+    "A king married a nun",
+    "There was a hat and a boot and a sock",
+    "There was a pear",
+  ]
+
+  story = mishaps.filter(_ => rng.chance(0.6)) + ["There was {each("a monk", "a spoon", "an inn")}"]
+  scene = draft_of(story.join(".")).close().outcome.stage
+  facts = scene.world
+  newcomer = facts.size() - 1
+  own = invent(small_stage(), small_stage().world, edit rng)
+  :event(own_plot) = own else panic("the small stage has a plot")
+  everyone = Kind.all.flat_map(kind => facts.all(kind))
+  plots = every_plot(scene, everyone)
+    .filter(plot => { plot.has_part_for(newcomer) and facts.obstacle(plot) is none })
+
+  found = invent_for(newcomer, own, extras(scene, facts, edit rng), scene, facts, edit rng)
+  expect (found is none) == plots.is_empty()
+  if plots.any(plot => own_plot.participants().any(id => plot.has_part_for(id))) {
+    expect found is some(plot) and own_plot.participants().any(id => plot.has_part_for(id))
+  }
+
+  for _ in 0..50 {
+    if sketch(scene, edit rng) is some(plot) { expect every_plot(scene, everyone).has(plot) }
+  }
+}

@@ -2,7 +2,7 @@
 import ./hope { Hope }
 import ./meaning { Newcomer, Outcome, Wish }
 import ./stage { Stage }
-import ./world { Event, Id, Obstacle, World }
+import ./world { Event, Id, Kind, Obstacle, World }
 
 pub type Idea = wish(Event) | newcomer(Id)
 pub type Fate = open | paid_off(sentence: Size) | lost(Obstacle)
@@ -90,4 +90,19 @@ pub fn Offers.open_wishes(self) -> List<Event> {
   } else {
     none
   })
+}
+
+// Returns the open newcomers, each after the position of their offer. People come before things,
+// and things before places, and then the oldest is first.
+pub fn Offers.open_newcomers(self, facts: World) -> List<(Size, Id)> {
+  var found = List<(Size, Id)>()
+  for kind in [Kind.person, Kind.thing, Kind.place] {
+    for at, offer in @all {
+      if offer.fate == :open and offer.idea is :newcomer(id) and facts.kind(id) == kind {
+        found.push((at, id))
+      }
+    }
+  }
+
+  found
 }

@@ -113,7 +113,7 @@ pub fn Partner.end_sentence(edit self, edit thoughts: List<Thought>) -> Report {
   }
 
   @offers.note_sentence(before.world, outcome, @aim.hope, @spoken)
-  @agenda.note_sentence(before.world, outcome)
+  @agenda.note_sentence(@offers, before.world, outcome)
   (aim, origin) = @agenda.choose(@offers, after, after.world, edit @rng)
   if is_over or aim != @aim {
     if not is_over and origin is :offered(_) { thoughts.push(:set_aside) }
