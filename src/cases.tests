@@ -87,6 +87,13 @@ test "Rufus may want to tame the goblin" { expect verdict("Rufus wanted to tame 
 
 const own_plot = "Rufus smashed the ring"
 
+test "a wish displaces the partner's plot until it comes true" {
+  var game = Telling.new()
+  expect game.tell("Then Rufus wanted to marry Ivy") == "Rufus married Ivy"
+  expect game.tell("Rufus married Ivy") == own_plot and game.cheers == [2]
+  expect game.offers() == ["Sentence 1, Rufus married Ivy: paid off in sentence 2."]
+}
+
 test "the latest wish comes first, until it's lost" {
   var game = Telling.new()
   expect game.tell("Rufus wanted to marry Ivy. Ivy wanted the ring") == "Ivy took the ring"

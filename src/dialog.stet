@@ -31,6 +31,8 @@ const help: List<Text> = [
   "Type one word on each line, and I'll add the next. We tell it in the past tense.",
   "End a sentence with a full stop, after your word or on a line of its own.",
   "Bring in anyone or anything that you like. I'll guess at the words that I don't know.",
+  "Make me an offer, and I'll build on it: have someone want or decide to do something,",
+  "as in \"She wanted to go to the sea\", or bring in a new person, thing or place.",
   "/world shows who is where, /story shows it all so far, and /end shows what I was up to.",
 ]
 

@@ -92,3 +92,10 @@ test "the plain reader follows nearly all of a tame game, and meets each of its 
   verbs = Set.of(followed.flat_map(ended => ended.after.acts.map(act => act.verb)))
   expect verbs.size == plain.synonyms.lines().size
 }
+
+test "the greeting and /help say how to make offers" {
+  var session = Game.new(11)
+  for lines in [greeting(session), answer(edit session, :help)] {
+    expect ["offer", "want", "new person"].all(word => lines.join(" ").contains(word))
+  }
+}

@@ -118,3 +118,32 @@ test "the afterword ends with the offers" with scenarios {
       .contains("\nYOUR OFFERS\n\n  None this time.\n\nFor this opening")
   })
 }
+
+test "a wish is taken up without a word, and only the afterword says so" with scenarios {
+  with_tool(() => {
+    input = "Then\nwanted\nmarry\n/world\nRufus\nto\ncastle\nmarried\n"
+    output = run_command("--seed 11", input).stdout
+    start = output.cut_text("up to.\n\n").1 else panic("no greeting")
+    world = start.cut_text("\n\n").0
+    expect output.contains("| Then Rufus wanted to marry Ivy.\n{world}\nMe: went ")
+    expect output.contains("married to Rufus.)\nThat's just what I was hoping for!")
+    expect output.contains("""
+           3. Then Rufus wanted to marry [Ivy].
+        I set that aside for your offer.
+
+      You offered: Rufus married Ivy.
+      I wanted a story in which Rufus married Ivy.
+      """)
+    expect output.contains("""
+        It came true!
+
+      Back to my own idea.
+      I wanted a story in which Rufus smashed the ring.
+        We stopped before it happened.
+
+      YOUR OFFERS
+
+        Sentence 1, Rufus married Ivy: paid off in sentence 3.
+      """)
+  })
+}
