@@ -1,5 +1,5 @@
 import ./dialog
-import ./plain { Act, Facts }
+import ./plain { Facts, has_happened, reasons_against }
 import ./tame { Finished, Sitting, Step }
 
 test "each turn is shown as it was meant, and nothing of it before" (seed: u32) {
@@ -67,47 +67,12 @@ fn Audit.take_wish(edit self) {
   @plan = none
 }
 
-// Returns the wished-for event, or none if the wish is only for a newcomer.
-fn Audit.wanted(self, facts: Facts) -> Act? {
-  if @wish == "someone new turned up" { return none }
-  (verb, phrases) = plain.parse(facts.clauses(@wish)[0]) else panic("can't read the hope {@wish}")
-  var cast = Map<Text, Text>()
-  for slot, phrase in phrases { cast[slot] = "{phrase.article} {phrase.text}".trim_start() }
-  Act { verb, cast }
-}
-
-fn has_happened(wanted: Act, facts: Facts) -> Bool {
-  facts.acts.any(act => {
-    is_same = "A W T R".words().all(slot => act.who(slot) == wanted.who(slot))
-    is_mutual =
-      act.verb == "married" and (act.who("A"), act.who("W")) == (wanted.who("W"), wanted.who("A"))
-    tool = wanted.who("I")
-    has_tool = tool == "" or act.who("I") == tool or (act.who("I") == "" and act.in_hand.has(tool))
-    is_there = wanted.who("L") == "" or act.place == wanted.who("L")
-    act.verb == wanted.verb and (is_same or is_mutual) and has_tool and is_there
-  })
-}
-
-// Returns each true reason why the event can't happen any more.
-fn reasons_against(wanted: Act, facts: Facts) -> List<Text> {
-  var reasons = List<Text>()
-  for _, label in wanted.cast {
-    if facts.beings[label].is_gone or facts.lost.has(label) {
-      reasons.push("{label} is gone for good")
-    } else if wanted.verb == "married" and facts.beings[label].spouse != "" {
-      reasons.push("{label} is already married")
-    }
-  }
-
-  reasons
-}
-
 // A hope ends with a sentence exactly if that fulfills it or rules it out. Any other can only be
 // set aside for an offer.
 fn Audit.check_verdict(edit self, ended: Finished) {
   came_true = @take_line("  It came true") is not none
   reason = if came_true { none } else { @take_line("  I had to give that up: ") }
-  if ended.was_read and @wanted(ended.before) is some(wanted) {
+  if ended.was_read and ended.before.wanted(@wish) is some(wanted) {
     reasons = reasons_against(wanted, ended.after)
     expect (ended.text, @wish, came_true) == (ended.text, @wish, has_happened(wanted, ended.after))
     expect if reason is some(given) { reasons.has(given) } else { came_true or reasons.is_empty() }
@@ -125,7 +90,7 @@ fn Audit.check_verdict(edit self, ended: Finished) {
 // A hope is only dropped early if it's still possible, and the intended sentence rules it out.
 fn Audit.check_foresight(edit self, facts: Facts, intended: Str) {
   reason = @take_line("  I gave that up, as I saw the sentence heading here: ") else return
-  wanted = @wanted(facts) else panic("a newcomer is always possible")
+  wanted = facts.wanted(@wish) else panic("a newcomer is always possible")
   expect reasons_against(wanted, Facts { ..facts, lost: [] }) == []
   if facts.after(tame.bare(intended)) is some(soon) {
     expect reasons_against(wanted, soon).has(reason) and not has_happened(wanted, soon)
@@ -143,7 +108,7 @@ fn Audit.check_plan(edit self, facts: Facts) {
   }
 
   steps = @plan else panic("there's no plan for {@wish}")
-  wanted = @wanted(facts) else return
+  wanted = facts.wanted(@wish) else return
   expect reasons_against(wanted, Facts { ..facts, lost: [] }) == []
   var imagined = copy facts
   for step in steps + [@wish] {
@@ -166,7 +131,8 @@ fn Audit.check_turn(edit self, step: Step, word: Str, rest: [Text]) {
   expect @unread.remove(0) == "{"{@turn}".pad_start(6)}. {shown}."
 
   // It didn't mean to spoil its own plot.
-  if @wanted(step.facts) is some(wanted) and step.facts.after(tame.bare(intended)) is some(soon) {
+  if step.facts.wanted(@wish) is some(wanted)
+      and step.facts.after(tame.bare(intended)) is some(soon) {
     expect has_happened(wanted, soon) or reasons_against(wanted, soon) == []
   }
 }

@@ -1,6 +1,9 @@
+import random { Rng }
 import ./afterword
 import ./draft { Draft }
+import ./plain { Act, Facts, has_happened, reasons_against }
 import ./sample { mab, rufus, small_stage }
+import ./telling { Telling }
 
 // Returns what the afterword would say of the story's offers. The partner says the words in
 // brackets.
@@ -102,4 +105,207 @@ test "a newcomer pays off only in the partner's hope, even one that does away wi
   )
 
   expect listed("Rufus found a hat. {sequel}", goal) == "Sentence 1, the hat: {fate}."
+}
+
+// The rest is a plain model of offers and hopes, written from the ticket. It works on printed
+// words. An offer's `text` is a wish, or a newcomer's label. It's open while it has no `fates`, and
+// else any of those is true.
+data Entry { sentence: Int, text: Text, wish: Act?, fates: List<Text> = [] }
+
+// `own` is the partner's own plot while it has one, and `plot` is for the newcomer who comes first.
+data Model { facts: Facts, entries: List<Entry> = [], own: Text?, plot: (Text, Text)? = none }
+
+// Each has a deed as it's told, and as it's wished for.
+const deeds: List<(Text, Text)> = [
+  ("A went to L", "go to L"),
+  ("A took T", "steal T"),
+  ("A gave T to R", "give T to R"),
+  ("A hid T at L", "put T in L"),
+  ("A ate T", "eat T"),
+  ("A smashed T", "smash T"),
+  ("A slew W with I", "kill W with I"),
+  ("A married W", "marry W"),
+  ("A married W at L", "marry W in L"),
+]
+
+const unused_nouns = """
+  monk nun king frog otter tailor hat boot egg spoon pear candle inn barn lake hill
+  """
+
+// Returns who is to stand for each capital. They're all different, and may be gone.
+fn draw_cast(shape: Str, facts: Facts, may_be_new: Bool, edit rng: Rng) -> Map<Text, Text>? {
+  var cast = Map<Text, Text>()
+  for slot in shape.words().filter(word => not plain.kinds_for(word).is_empty()) {
+    var labels = facts.beings.keys().filter(label => {
+      plain.kinds_for(slot).has(facts.beings[label].kind)
+        and (not facts.beings[label].is_gone or rng.chance(0.1))
+    })
+
+    if may_be_new and rng.chance(0.15) {
+      nouns = unused_nouns.words().filter(noun => not facts.beings.has("the {noun}"))
+      labels =
+        nouns.map(noun => "a {noun}").filter(label => plain.begins(slot, facts.clauses(label)[0]))
+    }
+
+    cast[slot] = try rng.choice(labels.filter(label => not cast.values().has(label)))
+  }
+
+  cast
+}
+
+fn filled(shape: Str, cast: Map<Text, Text>) -> Text {
+  shape.words().map(word => cast.get(word) else "{word}").join(" ")
+}
+
+fn is_so(wish: Act, facts: Facts) -> Bool {
+  match wish.verb {
+    "went" => facts.beings[wish.who("A")].at == wish.who("G")
+    "took" => facts.beings[wish.who("T")].holder == wish.who("A")
+    "gave" => facts.beings[wish.who("T")].holder == wish.who("R")
+    "hid" =>
+      facts.beings[wish.who("T")].holder == "" and facts.beings[wish.who("T")].at == wish.who("L")
+    else => false
+  }
+}
+
+// One can go somewhere or take something by any means, and in passing.
+fn happened(text: Str, wish: Act, facts: Facts) -> Bool {
+  if wish.verb is not ("went" | "took") { return has_happened(wish, facts) }
+  is_so(wish, facts) or facts.skipped.has(text)
+}
+
+fn is_over(hope: Str, before: Facts, after: Facts) -> Bool {
+  wanted = before.wanted(hope) else return after.beings.any(
+    (label, being) => being.kind == :person and not before.beings.has(label)
+  )
+  has_happened(wanted, after) or not reasons_against(wanted, after).is_empty()
+}
+
+// Returns true if the sentence made the hope come true.
+fn Model.follow(edit self, number: Int, after: Facts, hope: Str) -> Bool {
+  before = replace(edit @facts, after)
+  wanted = before.wanted(hope)
+  came_true = if wanted is some(act) {
+    happened(hope, act, after)
+  } else {
+    is_over(hope, before, after)
+  }
+
+  for edit entry in @entries {
+    if not entry.fates.is_empty() { continue }
+    has_paid = if entry.wish is some(wish) {
+      happened(entry.text, wish, after)
+    } else {
+      came_true and wanted is some(act) and act.cast.values().has(entry.text)
+    }
+
+    reasons = reasons_against(
+      entry.wish else Act { verb: "", cast: Map.of_pairs([("A", entry.text)]) },
+      after,
+    )
+    entry.fates = if has_paid {
+      ["paid off in sentence {number}"]
+    } else {
+      reasons.map(reason => "lost, as {reason}")
+    }
+  }
+
+  if @own is some(own) and is_over(own, before, after) { @own = none }
+  if @plot is some((_, plot)) and is_over(plot, before, after) { @plot = none }
+  came_true
+}
+
+fn Model.hear_wish(edit self, number: Int, text: Str) {
+  wish = @facts.wanted(text) else panic("not a wish: {text}")
+  mirrored = filled("W married A", wish.cast)
+    + (if wish.who("L") == "" { "" } else { " at {wish.who("L")}" })
+  is_open = @entries.any(
+    entry => entry.fates.is_empty()
+      and (entry.text == text or (wish.verb == "married" and entry.text == mirrored))
+  )
+  if not is_open and not is_so(wish, @facts) and reasons_against(wish, @facts).is_empty() {
+    @entries.push(Entry { sentence: number, text, wish })
+  }
+}
+
+fn Model.check_hope(edit self, hope: Text) {
+  open = @entries.filter(entry => entry.fates.is_empty())
+  if open.last_where(entry => entry.wish is not none) is some(latest) {
+    expect hope == latest.text
+    return
+  }
+
+  kinds: List<Kind> = [:person, :thing, :place]
+  if open.min_by(entry => kinds.find(@facts.beings[entry.text].kind) else 0) is some(first) {
+    expect @facts.wanted(hope) is some(plot) and plot.cast.values().has(first.text)
+    expect @plot is not some((newcomer, plot)) or newcomer != first.text or plot == hope
+    @plot = (first.text, hope)
+    return
+  }
+
+  expect hope == (@own else hope)
+  @own = hope
+}
+
+// Returns what became of the offers.
+fn check_drawn_story(seed: Int) -> List<Text> {
+  var game = Telling.new(seed), rng = random.new(seed + 1)
+  var model = Model { facts: Facts.of(game.listener.sentence.stage()), own: game.hope() }
+  for _ in 0..40 {
+    is_wish = rng.chance(0.25)
+    (told, wished) = rng.choice(deeds) else panic("no deeds")
+    cast = draw_cast(told, model.facts, may_be_new: not is_wish, edit rng) else continue
+    hope = game.hope()
+    deed = if not is_wish and rng.chance(0.4) { copy hope } else { filled(told, cast) }
+    sentence = if is_wish { filled("A wanted to {wished}", cast) } else { copy deed }
+    if not game.listener.sentence.can_finish_with(sentence.words().map(word => "{word}")) {
+      continue
+    }
+
+    after = if is_wish {
+      Facts { ..model.facts, acts: [], skipped: [], lost: [] }
+    } else {
+      model.facts.after(deed) else continue
+    }
+
+    // With fewer left, a newcomer may have no plot.
+    if Kind.all.any(
+      kind => after.beings.count((_, being) => being.kind == kind and not being.is_gone) < 2
+    ) {
+      continue
+    }
+
+    known = model.facts.beings.keys()
+    _ = game.tell(sentence)
+    expect (sentence, game.cheers.has(game.count))
+      == (sentence, model.follow(game.count, after, hope))
+    if is_wish { model.hear_wish(game.count, deed) }
+    for label in sentence.words().map(word => "the {word}") {
+      if not known.has(label) and after.beings.get(label)?.is_gone == false {
+        model.entries.push(Entry { sentence: game.count, text: label, wish: none })
+      }
+    }
+
+    model.check_hope(game.hope())
+    expect game.offers().size == model.entries.size
+    for at, line in game.offers() {
+      entry = model.entries[at]
+      fates: List<Text> = if entry.fates.is_empty() { ["still open"] } else { copy entry.fates }
+      expect fates.map(fate => "Sentence {entry.sentence}, {entry.text}: {fate}.").has(line)
+    }
+  }
+
+  model.entries.map(entry => {
+    "{if entry.wish is none { "newcomer" } else { "wish" }} {entry.fates.first()?.first_bytes(4) else "open"}"
+  })
+}
+
+test "the offers and the hopes agree with a plain model" (seed: u32) {
+  set_time_limit(120s)
+  _ = check_drawn_story(seed)
+}
+
+test "those stories have wishes and newcomers that pay off, are lost and stay open" {
+  set_time_limit(120s)
+  expect Set.of(List.filled_by(20, seed => check_drawn_story(seed)).join([])).size == 6
 }

@@ -299,3 +299,38 @@ fn Facts.destroy(edit self, label: Str) {
   @beings[label].is_gone = true
   @lost.push(label)
 }
+
+// Returns the event that a hope tells, or none if the hope is only for a newcomer.
+pub fn Facts.wanted(self, hope: Str) -> Act? {
+  if hope == "someone new turned up" { return none }
+  (verb, phrases) = parse(@clauses(hope)[0]) else panic("can't read the hope {hope}")
+  var cast = Map<Text, Text>()
+  for slot, phrase in phrases { cast[slot] = "{phrase.article} {phrase.text}".trim_start() }
+  Act { verb, cast }
+}
+
+pub fn has_happened(wanted: Act, facts: Facts) -> Bool {
+  facts.acts.any(act => {
+    is_same = "A W T R".words().all(slot => act.who(slot) == wanted.who(slot))
+    is_mutual =
+      act.verb == "married" and (act.who("A"), act.who("W")) == (wanted.who("W"), wanted.who("A"))
+    tool = wanted.who("I")
+    has_tool = tool == "" or act.who("I") == tool or (act.who("I") == "" and act.in_hand.has(tool))
+    is_there = wanted.who("L") == "" or act.place == wanted.who("L")
+    act.verb == wanted.verb and (is_same or is_mutual) and has_tool and is_there
+  })
+}
+
+// Returns each true reason why the event can't happen any more.
+pub fn reasons_against(wanted: Act, facts: Facts) -> List<Text> {
+  var reasons = List<Text>()
+  for _, label in wanted.cast {
+    if facts.beings[label].is_gone or facts.lost.has(label) {
+      reasons.push("{label} is gone for good")
+    } else if wanted.verb == "married" and facts.beings[label].spouse != "" {
+      reasons.push("{label} is already married")
+    }
+  }
+
+  reasons
+}
