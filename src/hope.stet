@@ -93,7 +93,8 @@ pub fn invent_for(
   soon: World,
   edit rng: Rng,
 ) -> Event? {
-  familiar: List<Id> = if own is :event(wanted) { wanted.participants() } else { [] }
+  var familiar: List<Id> = if own is :event(wanted) { wanted.participants() } else { [] }
+  familiar.retain(id => not soon.is_gone(id))
   var plots = every_plot(scene, Set.of([newcomer] + familiar + extras).keys()).filter(plot => {
     plot.has_part_for(newcomer)
       and scene.world.obstacle(plot) is none
@@ -123,9 +124,7 @@ pub fn extras(scene: Stage, soon: World, edit rng: Rng) -> List<Id> {
   singles = people.filter(id => scene.world.spouse(id) is none and soon.spouse(id) is none)
   fragile = among(scene, things, "{vocabulary.foods} {vocabulary.treasures}")
   var found = List<Id>()
-  for pool in [people, singles, things, fragile, places] {
-    found += rng.sample(pool, min(2, pool.size))
-  }
+  for pool in [people, singles, things, fragile, places] { found += rng.sample(pool, 2) }
 
   found
 }

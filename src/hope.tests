@@ -132,3 +132,13 @@ test "a newcomer has a plot whenever anyone could make one with them" (seed: u32
     if sketch(scene, edit rng) is some(plot) { expect every_plot(scene, everyone).has(plot) }
   }
 }
+
+test "a ruined place from its own plot doesn't keep a lone newcomer from a feast" {
+  var rng = random.new(1)
+  story = "The forest and the castle and the cave and Rufus and Mab and the dragon vanished"
+  scene = draft_of("{story}. There was a monk").close().outcome.stage
+  own = Hope.event(Event { actor: rufus, deed: :drop(key), place: castle })
+  monk = scene.world.size() - 1
+  expect invent_for(monk, own, [cake], scene, scene.world, edit rng)
+    == Event { actor: monk, deed: :destroy(cake, :eat) }
+}
