@@ -39,6 +39,14 @@ test "the rules hold against a wild player" (seed: u32) {
     if session.improviser.aim.hope is :event(wanted) {
       expect wanted.participants().all(id => not now.is_gone(id))
     }
+
+    // No offer goes missing, and none is left open once it's impossible.
+    made = session.improviser.offers.all
+    for at, earlier in before.improviser.offers.all {
+      expect made[at].idea == earlier.idea and (earlier.fate == :open or made[at] == earlier)
+    }
+
+    expect made.all(offer => offer.fate != :open or offer.idea.obstacle(now) is none)
   }
 }
 

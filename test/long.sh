@@ -1,5 +1,5 @@
 #!/bin/sh
-# Plays two very long games with the built program, $PROGRAM, and checks that each keeps moving to
+# Plays three very long games with the built program, $PROGRAM, and checks that each keeps moving to
 # its end, and that the story, the turns and the afterword agree.
 set -eu
 
@@ -36,4 +36,7 @@ check() {
 }
 
 check 'the the a to and took gave ate killed burned married went met it NEW NEW NEW.'
+check 'then he she the a wanted wanted to to marry kill take go ate stabbed it NEW NEW.'
+grep -q '^You offered: .* married ' out
+
 check 'and and the a very wobbly who kissed took to'
