@@ -40,6 +40,16 @@ pub fn Agenda.choose(
   soon: World,
   edit rng: Rng,
 ) -> (Aim, Origin) {
+  claim result.0.hope.is_possible(now.world) and result.0.hope.is_possible(soon)
+
+  // Only a wish that's ruled out is passed over.
+  claim if every offer in offered.all {
+    offer.fate != :open
+      or (offer.idea.obstacle(now.world) is none and offer.idea.obstacle(soon) is none)
+  } {
+    offered.is_heeded_by(result.0.hope)
+  }
+
   for at, offer in reverse offered.all {
     if offer.fate == :open
         and offer.idea is :wish(wanted)
@@ -67,6 +77,10 @@ fn Agenda.plot_for_newcomer(
   soon: World,
   edit rng: Rng,
 ) -> (Aim, Id)? {
+  claim if result is some((plot, _)) {
+    plot.hope.is_possible(now.world) and plot.hope.is_possible(soon)
+  }
+
   newcomers = offered.open_newcomers(now.world)
   if newcomers.is_empty() { return none }
   own = @plots.first_where(plot => plot.offer is none)?.hope else @latest_own

@@ -93,6 +93,12 @@ pub fn invent_for(
   soon: World,
   edit rng: Rng,
 ) -> Event? {
+  claim if result is some(plot) {
+    plot.has_part_for(newcomer)
+      and scene.world.obstacle(plot) is none
+      and soon.obstacle(plot) is none
+  }
+
   var familiar: List<Id> = if own is :event(wanted) { wanted.participants() } else { [] }
   familiar.retain(id => not soon.is_gone(id))
   var plots = every_plot(scene, Set.of([newcomer] + familiar + extras).keys()).filter(plot => {
@@ -103,6 +109,12 @@ pub fn invent_for(
 
   rng.shuffle(edit plots)
   plots.sort_by(plot => remoteness(plot, familiar, scene.world))
+  prove every plot in plots {
+    plot.has_part_for(newcomer)
+      and scene.world.obstacle(plot) is none
+      and soon.obstacle(plot) is none
+  }
+
   try plots.first_items(usual_attempts).min_by(plot => {
     steps = soon.plan(plot) else panic("a possible event has a plan")
     (remoteness(plot, familiar, scene.world), misfit_of(plot, steps, scene))

@@ -46,6 +46,35 @@ pub fn Offers.note_sentence(
   goal: Hope,
   spoken: [Size],
 ) {
+  // No offer goes missing or changes, and what became of one is settled once.
+  claim @sentence_count == old @sentence_count + 1 and @all.size >= old @all.size
+  claim every at, earlier in old @all {
+    @all[at].idea == earlier.idea
+      and @all[at].sentence == earlier.sentence
+      and (earlier.fate == :open or @all[at].fate == earlier.fate)
+  }
+
+  // An open offer pays off if it can, and is otherwise lost just if it's impossible, for that
+  // reason.
+  claim every at, earlier in old @all {
+    earlier.fate != :open or match @all[at].fate {
+      :paid_off(sentence) =>
+        sentence == @sentence_count and earlier.idea.pays_off(before, outcome, goal)
+      :lost(reason) => not earlier.idea.pays_off(before, outcome, goal)
+        and earlier.idea.obstacle(outcome.stage.world) == reason
+      :open => not earlier.idea.pays_off(before, outcome, goal)
+    }
+  }
+
+  // New offers start out open, and none that's open is impossible.
+  claim every offer in @all[old @all.size..] {
+    offer.fate == :open and offer.sentence == @sentence_count
+  }
+
+  claim every offer in @all {
+    offer.fate != :open or offer.idea.obstacle(outcome.stage.world) is none
+  }
+
   @sentence_count += 1
   after = outcome.stage.world
   for edit offer in @all {
@@ -64,6 +93,8 @@ pub fn Offers.note_sentence(
 
 // Returns what the sentence offers, in the order of its words.
 fn ideas_in(outcome: Outcome, take open: List<Event>, spoken: [Size]) -> List<Idea> {
+  claim every idea in result { idea.obstacle(outcome.stage.world) is none }
+
   after = outcome.stage.world
   var found = List<(Size, Idea)>(), wished_for = List<Id>()
   for Wish { event, at } in outcome.wishes {
@@ -105,4 +136,16 @@ pub fn Offers.open_newcomers(self, facts: World) -> List<(Size, Id)> {
   }
 
   found
+}
+
+// Returns true if the hope is just the latest open wish, or there's no open wish.
+pub spec fn Offers.is_heeded_by(self, goal: Hope) -> Bool {
+  every at, offer in @all {
+    offer.fate != :open
+      or offer.idea is not :wish(wanted)
+      or goal == :event(wanted)
+      or any later in at + 1..@all.size {
+        @all[later].fate == :open and @all[later].idea is :wish(_)
+      }
+  }
 }

@@ -96,6 +96,9 @@ pub fn Partner.end_sentence(edit self, edit thoughts: List<Thought>) -> Report {
   claim @sentence.stage().world.follows(old @sentence.stage().world)
   claim adds_no_turn(old thoughts, thoughts)
 
+  // After a full stop, it hopes for the latest open wish, just as it was wished.
+  claim if succeeds { @offers.is_heeded_by(@aim.hope) }
+
   before = @sentence.stage()
   outcome = @sentence.close().outcome
   after = outcome.stage
