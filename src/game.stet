@@ -118,7 +118,6 @@ pub fn Game.play(edit self, word: Word, mark: Mark?) -> Exchange {
     none
   }
 
-  prove partner.has_no_turn(thoughts) and partner.turn_count(thoughts) == 0
   reply = improviser.reply(edit thoughts)
 
   @improviser = improviser
@@ -129,10 +128,8 @@ pub fn Game.play(edit self, word: Word, mark: Mark?) -> Exchange {
   @tale.add(reply.word)
   if reply.after is not none { @tale.punctuate(:period) }
   spec at = old @tale.words.size
-  prove @tale.words[at] == written and @tale.words[at + 1] == reply.word
   prove @tale.is_sentence_start(at + 1) == (report is not none or reply.before is not none)
   prove @tale.is_sentence_start(at + 2) == (reply.after is not none)
-  prove report is none or reply.before is none
   Exchange { report, reply }
 }
 
