@@ -1,7 +1,9 @@
 # Notes
 
 ## Open questions about the spec
-None.
+- A wish to go pays off "once the wisher is there", but a named weapon is "part of the wish". For now,
+  a wish to go somewhere with a thing needs both. A wish to take pays off wherever and however the
+  wisher gets the thing, though it's lost with its named place or weapon.
 
 ## Rules that must always hold
 1. My partner adds exactly one word on each turn, and no earlier word ever changes.
@@ -46,7 +48,8 @@ None.
 - When its current hope comes true the partner says so at once, but not what the next one is. A deed
   needn't name the hoped-for weapon, if that's in the doer's hand at the time.
 - Eating, killing, smashing, dying and vanishing are for good. The gone can still be thought of,
-  spoken of, mourned or buried. Whoever was in a destroyed place, or leaves for nowhere, is on the road.
+  spoken of, mourned or buried. Whoever was in a destroyed place, or leaves for nowhere, is on the
+  road.
 - A person who collapses, breaks or breaks down lives, and keeps what they have. A thing or a place
   that does is destroyed.
 - The gone can't be described by name, except in what someone says, so "The cake was delicious" is
@@ -94,13 +97,14 @@ None.
   whom or where a thing is to be taken from. A wish to take the ring to the castle is a wish to go
   there with it, and needs both.
 - A wish is no offer if it's denied, hearsay, already open, already so, or impossible at the full
-  stop. Nor is one that its own sentence goes on to fulfill. A gift is already so if the receiver has
-  it, and a putting down if the thing lies at the named place. Ivy's wish to marry Rufus is the same as
-  his to marry her.
+  stop. Nor is one that its own sentence goes on to fulfill. A gift is already so if the receiver
+  has it, and a putting down if the thing lies at the named place. Ivy's wish to marry Rufus is the
+  same as his to marry her.
 - A newcomer is an offer if the player typed the noun or the name that brought them in, they aren't
   gone at the full stop, and they have no part in a wish that the sentence offers.
 - A wish pays off when it happens. One to go or take also does once the wisher is there or has the
-  thing, even in passing. A newcomer pays off when the partner's current hope comes true with them in it.
+  thing, even in passing. A newcomer pays off when the partner's current hope comes true with them
+  in it.
 - An offer that's impossible at a full stop is lost for good, even if a spouse later dies.
 - After each full stop the partner hopes for the latest open wish, or else a plot for an open
   newcomer, or else its own plot. Newcomers go by people, things and places, and then the oldest. One

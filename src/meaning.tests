@@ -466,6 +466,9 @@ test "what's denied, hearsay or not quite wished for is no wish" {
     "Rufus decided to refuse to marry Mab",
     "Rufus went to the castle to take the cake",
     "Rufus needed the cake",
+    "Rufus wished for the cake",
+    "Rufus chose to go to the cave",
+    "Rufus decided to try to go to the cave",
     "Rufus wantoned the cake",
   )
 
