@@ -263,7 +263,7 @@ fn check_drawn_story(seed: Int) -> List<Text> {
     }
 
     after = if is_wish {
-      Facts { ..model.facts, acts: [], skipped: [], lost: [] }
+      Facts { ..model.facts, subject: cast["A"], acts: [], skipped: [], lost: [] }
     } else {
       model.facts.after(deed) else continue
     }
@@ -308,4 +308,8 @@ test "the offers and the hopes agree with a plain model" (seed: u32) {
 test "those stories have wishes and newcomers that pay off, are lost and stay open" {
   set_time_limit(120s)
   expect Set.of(List.filled_by(20, seed => check_drawn_story(seed)).join([])).size == 6
+}
+
+test "the model starts a newcomer beside the last subject, even one who only wished" {
+  _ = check_drawn_story(2852073362)
 }
