@@ -141,6 +141,8 @@ fn draw_cast(shape: Str, facts: Facts, may_be_new: Bool, edit rng: Rng) -> Map<T
         and (not facts.beings[label].is_gone or rng.chance(0.1))
     })
 
+    // Once the nameless king is dead, "the king" means one who has a name.
+    labels.retain(label => facts.known(facts.clauses(label)[0][0]) == label)
     if may_be_new and rng.chance(0.15) {
       nouns = unused_nouns.words().filter(noun => not facts.beings.has("the {noun}"))
       labels =
@@ -310,6 +312,6 @@ test "those stories have wishes and newcomers that pay off, are lost and stay op
   expect Set.of(List.filled_by(20, seed => check_drawn_story(seed)).join([])).size == 6
 }
 
-test "the model starts a newcomer beside the last subject, even one who only wished" {
-  _ = check_drawn_story(2852073362)
+test "the model follows two stories that once misled it" {
+  _ = check_drawn_story(each(2852073362, 1087751468))
 }

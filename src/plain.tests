@@ -177,7 +177,7 @@ pub fn Facts.after(self, sentence: Str) -> Facts? {
 }
 
 // Returns whom the phrase means, or none for a newcomer.
-fn Facts.known(self, phrase: Token) -> Text? {
+pub fn Facts.known(self, phrase: Token) -> Text? {
   if phrase.text == "-" { return @subject }
   if phrase.text == "it" { return @it }
   if phrase.article == "" { return phrase.text }
