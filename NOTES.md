@@ -1,9 +1,7 @@
 # Notes
 
 ## Open questions about the spec
-- A wish to go pays off "once the wisher is there", but a named weapon is "part of the wish". For now,
-  a wish to go somewhere with a thing needs both. A wish to take pays off wherever and however the
-  wisher gets the thing, though it's lost with its named place or weapon.
+None.
 
 ## Rules that must always hold
 1. My partner adds exactly one word on each turn, and no earlier word ever changes.
@@ -95,7 +93,9 @@
   counts.
 - A place or a weapon that the wish's clause names is part of it, but not where a journey starts or
   whom or where a thing is to be taken from. A wish to take the ring to the castle is a wish to go
-  there with it, and needs both.
+  there with it.
+- A wish to go somewhere with a thing needs both. A wish to take pays off wherever and however the
+  wisher gets the thing, though it's lost with its named place or weapon.
 - A wish is no offer if it's denied, hearsay, already open, already so, or impossible at the full
   stop. Nor is one that its own sentence goes on to fulfill. A gift is already so if the receiver
   has it, and a putting down if the thing lies at the named place. Ivy's wish to marry Rufus is the
