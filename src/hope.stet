@@ -12,6 +12,10 @@ pub fn Hope.is_possible(self, facts: World) -> Bool {
   self is not :event(wanted) or facts.obstacle(wanted) is none
 }
 
+pub fn Hope.weds_child(self, scene: Stage) -> Bool {
+  self is :event(wanted) and scene.weds_child(wanted)
+}
+
 // Returns true if a sentence that began with `before` made the hope come true.
 pub fn Hope.came_true(self, before: World, outcome: Outcome) -> Bool {
   after = outcome.stage.world
@@ -61,6 +65,7 @@ const ideal_steps = 2
 // Returns a hope that's possible now, and will still be in the world that `soon` describes.
 pub fn invent(scene: Stage, soon: World, edit rng: Rng) -> Hope {
   claim result.is_possible(scene.world) and result.is_possible(soon)
+  claim result is not :event(plot) or scene.is_seemly(plot)
 
   var best = Hope.newcomer, least_misfit: Int? = none
   for attempt in 0..most_attempts {
@@ -97,6 +102,7 @@ pub fn invent_for(
     plot.has_part_for(newcomer)
       and scene.world.obstacle(plot) is none
       and soon.obstacle(plot) is none
+      and scene.is_seemly(plot)
   }
 
   var familiar: List<Id> = if own is :event(wanted) { wanted.participants() } else { [] }

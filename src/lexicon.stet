@@ -218,6 +218,11 @@ pub fn is_plural(noun: Str) -> Bool {
     or (noun.ends_with("s") and not ends_with_any(noun, "ss us is"))
 }
 
+// Returns true if `noun`, which is in lower case, is one of the nouns or the plural of one.
+pub fn is_among(noun: Str, nouns: Str) -> Bool {
+  nouns.words().has(noun) or without_s(noun).any(singular => nouns.words().has(singular))
+}
+
 // Returns true for a guess whose ending makes it unlikely to be a noun.
 pub fn Word.looks_descriptive(self) -> Bool {
   not @is_listed

@@ -24,6 +24,19 @@ fn Member.is_creature(self) -> Bool {
   @gender == :either and not is_human and not @is_plural()
 }
 
+// A subject with no article is taken for a name, as in "Kids laughed".
+fn Member.is_child(self) -> Bool {
+  (@noun else @name?.text) is some(noun) and lexicon.is_among(noun, vocabulary.children)
+}
+
+// Returns true if the partner may think up a wedding for them.
+pub fn Member.is_eligible(self) -> Bool {
+  noun = @common_noun() else return false
+  not @is_child()
+    and not lexicon.is_among(noun, vocabulary.relatives)
+    and lexicon.look_up(noun).is_listed
+}
+
 // `clause` is higher for a later clause.
 data Mention { id: Id, clause: Int, is_subject: Bool }
 
@@ -40,6 +53,16 @@ pub type Stage {
 pub fn Stage.new() -> Stage { Stage { world: World.new(), members: Frozen.of([]) } }
 
 pub fn Stage.member(self, id: Id) -> read Member { @members.value[id] }
+
+pub fn Stage.weds_child(self, event: Event) -> Bool {
+  event.deed is :marry(other) and (@member(event.actor).is_child() or @member(other).is_child())
+}
+
+// Returns false for a wedding that the partner mustn't think up.
+pub fn Stage.is_seemly(self, event: Event) -> Bool {
+  event.deed is not :marry(other)
+    or (@member(event.actor).is_eligible() and @member(other).is_eligible())
+}
 
 pub fn Stage.add(edit self, member: Member, kind: Kind, beside: Id? = none) -> Id {
   @members.edit_value(members => members.push(member))

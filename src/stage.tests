@@ -1,4 +1,6 @@
-import ./sample { cake, castle, changes_after, dragon, key, mab, rufus, small_stage, verdict_on }
+import ./sample {
+  cake, castle, changes_after, draft_of, dragon, key, mab, rufus, small_stage, verdict_on,
+}
 
 test "the facts say who is where and who has what" {
   expect small_stage().facts() == [
@@ -71,4 +73,33 @@ test "a name is printed as it was first written, however it's written later" {
   text =
     story.replace("NAME", name).replace("AGAIN", each(unicode.lower(name), unicode.upper(name)))
   expect verdict_on(text).contains(fact.replace("NAME", name))
+}
+
+// Says what the last to come into the story is, as far as weddings go.
+fn standing(story: Str) -> Text {
+  scene = draft_of(story).close().outcome.stage
+  member = scene.member(scene.world.size() - 1)
+  if member.is_child() { "child" } else if member.is_eligible() { "eligible" } else { "neither" }
+}
+
+test "a child or a relative is known by the noun, however many there are and whatever the name" {
+  children = """
+    baby babies child children boy boys girl girls kid kids toddler toddlers infant infants lasses
+    """
+
+  relatives = "father mother brother sister son daughter uncle aunt grandfather grandmother sons"
+  noun = each(children.words().list() + relatives.words().list())
+  expect standing("Rufus met the {noun}{each("", " named Alice")}")
+    == if children.words().has(noun) { "child" } else { "neither" }
+}
+
+test standing {
+  "Rufus met a farmer"         => "eligible"
+  "Rufus met two dogs"         => "eligible"
+  "Rufus met a goat named Kid" => "eligible"
+  "Rufus met an innkeeper"     => "neither"
+  "Rufus met Alice"            => "neither"
+  "Someone took the key"       => "neither"
+  "Rufus met a little GIRL"    => "child"
+  "Kids laughed"               => "child"
 }

@@ -153,6 +153,14 @@ pub const monsters = "dragon wolf troll ogre giant goblin"
 pub const weapons = "sword axe spear dagger hammer"
 pub const treasures = "crown mirror ring harp lantern teapot fiddle"
 
+// These say who isn't to be married off. Being here doesn't list a noun, so "kid" is still a guess.
+pub const children = """
+  baby child children boy girl kid toddler infant newborn tot lad lass youngster teen teenager
+  schoolboy schoolgirl schoolchild schoolchildren
+  """
+
+pub const relatives = "father mother brother sister son daughter uncle aunt grandfather grandmother"
+
 // These are things that need no article.
 pub const stuff = """
   gold silver money treasure bread cheese soup honey tea wine milk water coffee food fish meat jam

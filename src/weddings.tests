@@ -1,6 +1,8 @@
 // Whom the partner marries off, and whom it doesn't. Seed 11's opening is told in cases.tests.
+import random
 import ./afterword
 import ./game { Game }
+import ./opening { pick }
 import ./telling { Telling }
 
 fn is_wedding(game: Telling) -> Bool { game.hope().contains(" married ") }
@@ -80,5 +82,73 @@ test "Alice is never meant to marry, however long I go along with the partner" {
         expect (seed, line, is_hers and clause.contains("marr")) == (seed, line, false)
       }
     }
+  }
+}
+
+// These are from the ticket, and the last two are nouns that the program doesn't know.
+const wards = """
+  baby child children boy girl kid toddler infant father mother brother sister son daughter uncle
+  aunt grandfather grandmother innkeeper wombat
+  """
+
+// Returns a game on a drawn opening, in which he has met a ward, and may wish to marry her.
+fn with_ward(seed: Int, ward: Str, edit rng: random.Rng) -> Telling {
+  var game = Telling.new(seed)
+  [him, her, _] = game.listener.sentence.stage().world
+      .all(:person)
+      .map(id => { game.listener.sentence.stage().label(id) })
+    else panic("an opening has three people")
+
+  _ = game.tell("{him} met the {ward}{if rng.chance(0.3) { " named Alice" } else { "" }}")
+  if rng.chance(0.5) { _ = game.tell("{him} wanted to marry {her}") }
+  game
+}
+
+test "no plot marries off a ward, whoever else comes and goes" (seed: u32) {
+  set_time_limit(120s)
+  var rng = random.new(seed)
+  ward = pick(wards, edit rng)
+  var game = with_ward(seed, ward, edit rng)
+  for _ in 0..12 {
+    plot = game.hope()
+    is_theirs = plot.contains("the {ward}") or plot.contains("Alice")
+    expect (plot, is_wedding(game) and is_theirs) == (plot, false)
+    noun = pick("monk nun hat pear inn barn", edit rng)
+    if plot == "someone new turned up" or rng.chance(0.3) {
+      _ = game.tell("There was a {noun}")
+    } else {
+      _ = game.tell(plot)
+    }
+  }
+}
+
+// Returns the rest of the sentence, as the partner means it to go.
+fn meant_after(take game: Telling, start: Str) -> Text {
+  game.hear(start)
+  game.thoughts.clear()
+  _ = game.listener.reply(edit game.thoughts)
+  some(:meant(ending)) = game.thoughts.last_where(each => each is :meant(_)) else panic("no turn")
+  if game.listener.said.size == 1 { "" } else { ending.join(" ") }
+}
+
+test "the partner's words neither give a ward a spouse nor make one of them" (seed: u32) {
+  set_time_limit(120s)
+  var rng = random.new(seed)
+  ward = pick(wards, edit rng)
+  game = with_ward(seed, ward, edit rng)
+  verbs =
+    "married,wed,wanted to marry,refused to marry,was marrying,left to marry".split(',').list()
+  verb = rng.choice(verbs) else panic("no verbs")
+  for article in ["", " the", " a"] {
+    ending = meant_after(game, "A monk {verb}{article}")
+    expect (verb, ending, ending.words().any(word => word == "Alice" or wards.words().has(word)))
+      == (verb, ending, false)
+  }
+
+  // Anyone who was named next would be the ward's spouse.
+  ending = meant_after(game, "The {ward} {verb}")
+  expect (verb, ending, ending == "" or ending.starts_with("and ")) == (verb, ending, true)
+  for start in ["The {ward}", "The {ward} wanted", "He and the {ward}", "He met the {ward} who"] {
+    expect not meant_after(game, start).contains("marr")
   }
 }
