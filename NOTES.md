@@ -16,6 +16,7 @@ None.
 8. No offer is dropped while it's possible, and the afterword tells truly what became of each.
 9. My partner never steers toward the impossible, even if I wished it or it was set aside earlier.
 10. Until the afterword, no refusal, hint or message shows which offer it's working on.
+11. My partner never hopes for a child's wedding, whoever brought the child in or wished for it.
 
 ## Other rules that a player would notice
 - The player speaks first. A refused line costs no turn, and says why or suggests what would fit.
@@ -115,3 +116,12 @@ None.
 - The partner rules out an open wish only if the words so far leave it no choice, or to make its
   current hope come true. So after "Ivy married the" it names whom she wished for, however far off.
 - The afterword lists the offers of one sentence in the order of their words.
+
+### Weddings
+- A child is a baby, child, boy, girl, kid, toddler, infant, newborn, tot, lad, lass, youngster, teen,
+  teenager, schoolboy, schoolgirl or schoolchild. A relative is a father, mother, brother, sister,
+  son, daughter, uncle, aunt, grandfather or grandmother. Plurals count, and a name makes no
+  difference.
+- The partner thinks up no wedding for a child, a relative, or someone whose noun it doesn't know.
+  That includes "someone", and whoever has only a name. Such newcomers get another plot.
+- A wish for a wedding in which either is a child is no offer. Any other wedding may be wished for.

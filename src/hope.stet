@@ -71,7 +71,7 @@ pub fn invent(scene: Stage, soon: World, edit rng: Rng) -> Hope {
   for attempt in 0..most_attempts {
     if attempt >= usual_attempts and best != :newcomer { break }
     wanted = sketch(scene, edit rng) else continue
-    if scene.world.obstacle(wanted) is not none { continue }
+    if scene.world.obstacle(wanted) is not none or not scene.is_seemly(wanted) { continue }
     misfit = misfit_of(wanted, soon.plan(wanted) else continue, scene)
     if least_misfit is not some(least) or misfit < least {
       best = :event(wanted)
@@ -111,6 +111,7 @@ pub fn invent_for(
     plot.has_part_for(newcomer)
       and scene.world.obstacle(plot) is none
       and soon.obstacle(plot) is none
+      and scene.is_seemly(plot)
   })
 
   rng.shuffle(edit plots)
@@ -119,6 +120,7 @@ pub fn invent_for(
     plot.has_part_for(newcomer)
       and scene.world.obstacle(plot) is none
       and soon.obstacle(plot) is none
+      and scene.is_seemly(plot)
   }
 
   try plots.first_items(usual_attempts).min_by(plot => {
@@ -139,7 +141,10 @@ pub fn extras(scene: Stage, soon: World, edit rng: Rng) -> List<Id> {
   people = scene.world.all(:person).filter(id => not soon.is_gone(id))
   things = scene.world.all(:thing).filter(id => not soon.is_gone(id))
   places = scene.world.all(:place).filter(id => not soon.is_gone(id))
-  singles = people.filter(id => scene.world.spouse(id) is none and soon.spouse(id) is none)
+  singles = people.filter(id => {
+    scene.world.spouse(id) is none and soon.spouse(id) is none and scene.member(id).is_eligible()
+  })
+
   fragile = among(scene, things, "{vocabulary.foods} {vocabulary.treasures}")
   var found = List<Id>()
   for pool in [people, singles, things, fragile, places] { found += rng.sample(pool, 2) }

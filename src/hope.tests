@@ -110,9 +110,11 @@ test "a newcomer has a plot whenever anyone could make one with them" (seed: u32
     "A king married a nun",
     "There was a hat and a boot and a sock",
     "There was a pear",
+    "There was a baby and a sister and an innkeeper",
   ]
 
-  story = mishaps.filter(_ => rng.chance(0.6)) + ["There was {each("a monk", "a spoon", "an inn")}"]
+  story = mishaps.filter(_ => rng.chance(0.6))
+    + ["There was {each("a monk", "a boy", "a spoon", "an inn")}"]
   scene = draft_of(story.join(".")).close().outcome.stage
   facts = scene.world
   newcomer = facts.size() - 1
@@ -121,6 +123,7 @@ test "a newcomer has a plot whenever anyone could make one with them" (seed: u32
   everyone = Kind.all.flat_map(kind => facts.all(kind))
   plots = every_plot(scene, everyone)
     .filter(plot => { plot.has_part_for(newcomer) and facts.obstacle(plot) is none })
+    .filter(plot => scene.is_seemly(plot))
 
   found = invent_for(newcomer, own, extras(scene, facts, edit rng), scene, facts, edit rng)
   expect (found is none) == plots.is_empty()

@@ -91,6 +91,11 @@ test offered {
   "Mab met a monk and wanted the key"     => "the monk; Mab took the key;"
   "Mab wanted a hat and took it"          => "the hat;"
   "Mab [wanted] a [hat]"                  => "Mab took the hat;"
+  "Mab wanted to marry a boy"             => "the boy;"
+  "A girl named Alice longed to wed Bob"  => "Alice; Bob;"
+  "Two kids wanted to marry Mab"          => "the kids;"
+  "A baby wanted the key"                 => "the baby took the key;"
+  "Mab wanted to marry an uncle"          => "Mab married the uncle;"
 }
 
 test "a newcomer pays off only in the partner's hope, even one that does away with them" {
