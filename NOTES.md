@@ -124,4 +124,6 @@ None.
   difference.
 - The partner thinks up no wedding for a child, a relative, or someone whose noun it doesn't know.
   That includes "someone", and whoever has only a name. Such newcomers get another plot.
+- Any other new person's plot has at most a 30% chance of being a wedding, unless no other plot is as
+  close to the partner's own.
 - A wish for a wedding in which either is a child is no offer. Any other wedding may be wished for.

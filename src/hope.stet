@@ -88,6 +88,10 @@ fn misfit_of(wanted: Event, steps: [Event], scene: Stage) -> Int {
   (steps.size - ideal_steps).abs() + (if is_nameless { 1 } else { 0 })
 }
 
+// A wedding suits almost any two people, so it would crowd out a new person's other plots if it
+// were always in the running.
+const wedding_chance = 0.3
+
 // Returns a plot for the newcomer that's possible now and soon, or none if the others here can't
 // make one with them. If it can, it has someone or something from the partner's `own` plot.
 pub fn invent_for(
@@ -114,8 +118,9 @@ pub fn invent_for(
       and scene.is_seemly(plot)
   })
 
+  shuns_wedding = scene.world.kind(newcomer) == :person and not rng.chance(wedding_chance)
   rng.shuffle(edit plots)
-  plots.sort_by(plot => remoteness(plot, familiar, scene.world))
+  plots.sort_by(plot => rank(plot, familiar, shuns_wedding, scene.world))
   prove every plot in plots {
     plot.has_part_for(newcomer)
       and scene.world.obstacle(plot) is none
@@ -125,8 +130,13 @@ pub fn invent_for(
 
   try plots.first_items(usual_attempts).min_by(plot => {
     steps = soon.plan(plot) else panic("a possible event has a plan")
-    (remoteness(plot, familiar, scene.world), misfit_of(plot, steps, scene))
+    (rank(plot, familiar, shuns_wedding, scene.world), misfit_of(plot, steps, scene))
   })
+}
+
+// Lower is better.
+fn rank(plot: Event, familiar: [Id], shuns_wedding: Bool, facts: World) -> (Int, Bool) {
+  (remoteness(plot, familiar, facts), shuns_wedding and plot.deed is :marry(_))
 }
 
 // A place in common is better than nothing.

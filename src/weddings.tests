@@ -42,7 +42,7 @@ test "a wish to marry a child is no offer, but one to marry an innkeeper is" {
 
 test "a farmer or a dog gets a wedding on some openings, but on half at most" {
   set_time_limit(120s)
-  noun = each("farmer", "dog")
+  noun = each("farmer", "dog", "king named Bob")
   var count = 0
   for seed in 0..300 {
     var game = Telling.new(seed)
