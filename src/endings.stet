@@ -11,7 +11,7 @@ import ./hope { Hope }
 import ./lexicon { Gender, Tense }
 import ./meaning
 import ./opening { pick }
-import ./stage { Stage, capitalized }
+import ./stage { Member, Stage, capitalized }
 import ./vocabulary { Action }
 import ./world { Id, Kind }
 
@@ -43,6 +43,11 @@ const moods = "hungry lonely curious afraid jealous sleepy happy"
 const conditions = "dark cold quiet late"
 const notions = "shadow cloud star storm window"
 const spare_names = "Pip Boris Zelda Mungo Tilda Quill Orla Fergus"
+
+const spouses: Text =
+  "{vocabulary.folk} {vocabulary.men} {vocabulary.women} {vocabulary.beasts}".words()
+    .filter(noun => Member { noun }.is_eligible())
+    .join(" ")
 
 // What one search draws on, and the endings that it has found.
 type Palette {
@@ -351,7 +356,9 @@ fn Palette.nouns(
 
 // Returns a noun that the story hasn't used, for as long as the vocabulary has one.
 fn Palette.new_noun(edit self, role: Role, reading: Reading, scene: Stage) -> Text {
+  is_spouse = role == :object and reading.clause.action == :marry and not @is_last_resort
   (favorites, others) = match kind_for(role, reading) {
+    :person if is_spouse => (strangers, spouses)
     :person => (strangers, vocabulary.folk)
     :place => (haunts, vocabulary.places)
     :thing if reading.clause.verb is "drank" | "drink" | "gulped" => (drinks, snacks)
@@ -365,8 +372,21 @@ fn Palette.new_noun(edit self, role: Role, reading: Reading, scene: Stage) -> Te
     if nouns.first_where(noun => scene.find(noun) is none) is some(noun) { return noun }
   }
 
+  if is_spouse
+      and spouses.words().first_where(noun => is_free(noun, reading, scene)) is some(noun) {
+    return noun
+  }
+
   // "A pear" is a new one if the last is gone, and otherwise is that one.
   pick(favorites, edit @rng)
+}
+
+// Returns true if the noun means someone whom the clause's subject could marry.
+fn is_free(noun: Str, reading: Reading, scene: Stage) -> Bool {
+  scene.find(noun) is some(id)
+    and not scene.world.is_gone(id)
+    and scene.world.spouse(id) is none
+    and not is_in_clause(id, reading, scene)
 }
 
 fn starts_with_vowel(word: Str) -> Bool { word.get(0) is 'a' | 'e' | 'i' | 'o' | 'u' }

@@ -14,6 +14,10 @@ pub data Wish { event: Event, at: Size }
 // `at` and `named_at` are the positions of the words that brought them into the story.
 pub data Newcomer { id: Id, at: Size, named_at: Size? }
 
+// Whom a clause speaks of marrying, whether or not it happens. `couple` is empty unless it says who
+// is to marry whom.
+pub data Match { subjects: List<Id>, couple: List<Id> }
+
 // A stage, and how the clauses of one sentence brought it about.
 pub data Outcome {
   stage: Stage,
@@ -23,6 +27,7 @@ pub data Outcome {
   idle_count: Int = 0,        // This counts events such as going where one already is.
   wishes: List<Wish> = [],    // These weren't so when they were told, and haven't happened since.
   newcomers: List<Newcomer> = [],
+  matches: List<Match> = [],
 }
 
 // The entities that a clause names.
@@ -49,6 +54,7 @@ pub fn Outcome.tell(edit self, clause: Clause) {
 
   parts = cast(edit @stage, clause)
   @newcomers.extend(parts.newcomers)
+  if clause.action == :marry { @matches.push(match_of(@stage, clause, parts)) }
   for event in events_of(@stage, clause, parts) { @enact(event) }
   if clause.wished_at is some(at)
       and wish_of(@stage, clause, parts) is some(event)
@@ -434,6 +440,13 @@ fn events_of(scene: Stage, clause: Clause, parts: Parts) -> List<Event> {
 fn objects_of(clause: Clause, parts: Parts, party: [Id]) -> List<Id> {
   objects = parts.all(:object)
   if clause.action == :marry and objects.is_empty() { copy party[1..] } else { objects }
+}
+
+fn match_of(scene: Stage, clause: Clause, parts: Parts) -> Match {
+  subjects = parts.all(:subject)
+  spouses = objects_of(clause, parts, parts.party(scene.world))
+  if spouses.is_empty() { return Match { subjects, couple: [] } }
+  Match { subjects, couple: subjects.first_items(1) + spouses }
 }
 
 // Returns what the first subject wishes for, or none if the story doesn't keep track of such a

@@ -7,6 +7,7 @@ import ./hope { Hope }
 import ./lexicon
 import ./meaning { Outcome }
 import ./opening { pick }
+import ./stage { Member }
 import ./world { Event, World }
 
 // The rest of a sentence, and what the whole would bring about.
@@ -15,6 +16,7 @@ pub data Ending { words: Words, sentence: Sentence }
 // Lower is better, and each field matters more than all of those below it.
 data Cost {
   is_abrupt: Bool,  // "Rufus stabbed" may be waiting for its object.
+  mismatched: Int,  // children, relatives and unknowns whom its words would marry off
   spoiled: Int,     // open wishes that the sentence would rule out
   skipped: Int,     // steps that the sentence would jump over
   idle: Int,        // events such as going where one already is
@@ -60,6 +62,7 @@ pub fn best_ending(
 
   before = sentence.stage().world
   distance_now = goal.distance(before, Outcome { stage: sentence.stage() })
+  mismatched_now = mismatched_so_far(sentence, wishes)
   var best: (Cost, Ending)? = none
   var whims = Map<Text, Int>()
   for at, words in proposals {
@@ -77,6 +80,7 @@ pub fn best_ending(
     if words == expected { style -= 40 }
     cost = Cost {
       is_abrupt: finished.ends_in_unknown_verb,
+      mismatched: count_added(mismatched_now, mismatched(wishes, finished.outcome)),
       // The hope comes before any wish that it's at odds with.
       spoiled: if distance == 0 { 0 } else { spoiled(wishes, before, finished.outcome) },
       skipped: finished.outcome.skipped.size,
@@ -172,6 +176,36 @@ fn exposure(words: [Text]) -> Int {
   }
 
   count
+}
+
+// Returns those who aren't eligible, once for each time that they're the subject of a verb for
+// marrying or one of a couple. So "The baby married" is better left as it is than given an object.
+// A couple whose wedding is wished for doesn't count.
+fn mismatched(wishes: [Event], outcome: Outcome) -> List<Member> {
+  ids = outcome.matches.flat_map(told => {
+    is_wished = told.couple is [one, other]
+      and wishes.any(wish => wish.has_deed_of(Event { actor: one, deed: :marry(other) }))
+    (told.subjects + told.couple).filter(id => not (is_wished and told.couple.has(id)))
+  })
+
+  ids
+    .filter(id => not outcome.stage.member(id).is_eligible())
+    .map(id => copy outcome.stage.member(id))
+}
+
+// What the words so far already say is allowed to stand. Otherwise the partner would get out of
+// "Rufus married the innkeeper" by adding "goat".
+fn mismatched_so_far(sentence: Draft, wishes: [Event]) -> List<Member> {
+  whole = sentence.close() catch _ { return [] }
+  mismatched(wishes, whole.outcome)
+}
+
+fn count_added(before: [Member], take after: List<Member>) -> Int {
+  for member in before {
+    if after.find(member) is some(at) { _ = after.remove(at) }
+  }
+
+  after.size
 }
 
 fn spoiled(wishes: [Event], before: World, outcome: Outcome) -> Int {

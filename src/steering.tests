@@ -1,4 +1,6 @@
-import ./sample { cake, draft_of, forest, key, mab, rufus }
+import ./sample { cake, draft_of, forest, key, mab, rufus, small_stage }
+import ./vocabulary
+import ./world { Id }
 
 const gift = Hope.event(Event { actor: rufus, deed: :give(key, to: mab) })
 
@@ -215,4 +217,51 @@ test "it puts no full stop straight after an unknown verb" (seed: u32) {
 test "it may still stop after such a word, where that isn't a verb" {
   text = each("Rufus took a shot", "Rufus was exhausted", "Rufus kissed Fred")
   expect List.filled_by(20, seed => chosen(text, seed).words).has([])
+}
+
+fn spouse_after(text: Str, person: Id, seed: Int) -> Text? {
+  scene = chosen(text, seed).sentence.outcome.stage
+  scene.label(try scene.world.spouse(person))
+}
+
+test "it lets a wedding stand that the player's words have told" (seed: u32) {
+  noun = each("innkeeper", "toddler", "sister")
+  expect spouse_after("Rufus married the {noun}", rufus, seed) == "the {noun}"
+  wishes = chosen("Rufus wanted to marry the {noun}", seed).sentence.outcome.wishes
+  expect wishes is [wish] and wish.event.deed == :marry(small_stage().world.size())
+}
+
+test "it finds another spouse where a full stop would marry a child" (seed: u32) {
+  expect spouse_after("Rufus and the baby married", rufus, seed) is some(spouse)
+    and spouse != "the baby"
+}
+
+test "it doesn't get out of a wedding by taking the player's verb for an adjective" (seed: u32) {
+  words = chosen(each("The innkeeper married", "Bob kissed Mab and married"), seed).words
+  expect words.is_empty() or words[0] == "and" or (words is [word] and word.ends_with("ly"))
+}
+
+test "it still finishes a child's wedding if there's no other way" (seed: u32) {
+  expect chosen("The baby married the", seed) succeeds
+}
+
+test "it finds an eligible spouse when its nouns for newcomers are used up" {
+  set_time_limit(120s)
+  var scene = small_stage()
+  nouns = each(vocabulary.folk, "{vocabulary.folk} {vocabulary.men} {vocabulary.women}")
+  for noun in "{nouns} monk {vocabulary.beasts}".words().filter(noun => scene.find(noun) is none) {
+    id = scene.add(Member { noun }, :person, forest)
+    if noun is "baby" | "child" | "children" | "boy" | "girl" | "bat" { continue }
+    spouse = scene.add(Member { noun: "wombat" }, :person, forest)
+    scene.world.apply(Event { actor: id, deed: :marry(spouse) })
+  }
+
+  var sentence = Draft.new(scene)
+  said: List<Text> = ["Rufus", "married", "the"]
+  for word in said { sentence = sentence.with_word(word) }
+  for seed in 0..30 {
+    var rng = random.new(seed)
+    after = best_ending(sentence, said, :newcomer, none, edit rng).sentence.outcome.stage
+    expect after.world.spouse(rufus) is some(id) and after.member(id).is_eligible()
+  }
 }

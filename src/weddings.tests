@@ -149,7 +149,9 @@ test "the partner's words neither give a ward a spouse nor make one of them" (se
 
   // Anyone who was named next would be the ward's spouse.
   ending = meant_after(game, "The {ward} {verb}")
-  expect (verb, ending, ending == "" or ending.starts_with("and ")) == (verb, ending, true)
+  is_adverb = ending.ends_with("ly") and not ending.contains(" ")
+  expect (verb, ending, ending == "" or ending.starts_with("and ") or is_adverb)
+    == (verb, ending, true)
   for start in ["The {ward}", "The {ward} wanted", "He and the {ward}", "He met the {ward} who"] {
     expect not meant_after(game, start).contains("marr")
   }

@@ -135,9 +135,14 @@ pub fn Event.has_part_for(self, id: Id) -> Bool {
   @actor == id or @deed.object() == id or @deed.receiver() == id or @place == id or @tool == id
 }
 
+// Returns true if the same people do the same thing in both, wherever and with whatever.
+pub fn Event.has_deed_of(self, other: Event) -> Bool {
+  (@actor == other.actor and @deed == other.deed)
+    or (@deed == :marry(other.actor) and other.deed == :marry(@actor))
+}
+
 pub fn Event.fulfills(self, wanted: Event) -> Bool {
-  is_same_deed = (@actor == wanted.actor and @deed == wanted.deed)
-    or (@deed == :marry(wanted.actor) and wanted.deed == :marry(@actor))
+  is_same_deed = @has_deed_of(wanted)
 
   // Whoever has the thing that they wanted doesn't mind how or where they got it.
   if wanted.deed is :pick_up(_) { return is_same_deed }
