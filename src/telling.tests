@@ -30,6 +30,15 @@ pub fn Telling.tell(edit self, story: Str) -> Text {
   @hope()
 }
 
+// Returns the rest of the sentence, as the partner would mean it to go if the player said `start`.
+pub fn Telling.meant_after(self, start: Str) -> Text {
+  var game = copy self
+  game.hear(start)
+  reply = game.listener.reply(edit game.thoughts)
+  some(:meant(ending)) = game.thoughts.last_where(each => each is :meant(_)) else panic("no turn")
+  if reply.before is none { ending.join(" ") } else { "" }
+}
+
 // Returns what the afterword would say of each offer.
 pub fn Telling.offers(self) -> List<Text> {
   @listener.offers.all.map(offer => afterword.account_of(offer, @listener.sentence.stage()))

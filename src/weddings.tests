@@ -124,15 +124,6 @@ test "no plot marries off a ward, whoever else comes and goes" (seed: u32) {
   }
 }
 
-// Returns the rest of the sentence, as the partner means it to go.
-fn meant_after(take game: Telling, start: Str) -> Text {
-  game.hear(start)
-  game.thoughts.clear()
-  _ = game.listener.reply(edit game.thoughts)
-  some(:meant(ending)) = game.thoughts.last_where(each => each is :meant(_)) else panic("no turn")
-  if game.listener.said.size == 1 { "" } else { ending.join(" ") }
-}
-
 test "the partner's words neither give a ward a spouse nor make one of them" (seed: u32) {
   set_time_limit(120s)
   var rng = random.new(seed)
@@ -142,17 +133,17 @@ test "the partner's words neither give a ward a spouse nor make one of them" (se
     "married,wed,wanted to marry,refused to marry,was marrying,left to marry".split(',').list()
   verb = rng.choice(verbs) else panic("no verbs")
   for article in ["", " the", " a"] {
-    ending = meant_after(game, "A monk {verb}{article}")
+    ending = game.meant_after("A monk {verb}{article}")
     expect (verb, ending, ending.words().any(word => word == "Alice" or wards.words().has(word)))
       == (verb, ending, false)
   }
 
   // Anyone who was named next would be the ward's spouse.
-  ending = meant_after(game, "The {ward} {verb}")
+  ending = game.meant_after("The {ward} {verb}")
   is_adverb = ending.ends_with("ly") and not ending.contains(" ")
   expect (verb, ending, ending == "" or ending.starts_with("and ") or is_adverb)
     == (verb, ending, true)
   for start in ["The {ward}", "The {ward} wanted", "He and the {ward}", "He met the {ward} who"] {
-    expect not meant_after(game, start).contains("marr")
+    expect not game.meant_after(start).contains("marr")
   }
 }
