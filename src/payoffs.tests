@@ -1,8 +1,11 @@
 // The player hands the partner a wish's verb. Seed 11's opening is told in cases.tests.
+import random { Rng }
 import ./afterword
 import ./dialog
 import ./game { Game }
+import ./opening { pick }
 import ./telling { Telling }
+import ./world
 
 // Returns the answer to the last line, and the afterword.
 fn played(seed: Int, typed: Str) -> (List<Text>, List<Text>) {
@@ -59,4 +62,111 @@ test "it still doesn't jump over steps for its own plot" {
   (_, notes) = played(11, "Then smashed")
   expect notes.has("I wanted a story in which Rufus smashed the ring.")
   expect notes.any(line => line.contains("2. Then Rufus smashed [") and not line.contains("ring"))
+}
+
+// The rest draws wishes and verbs, and works out from the ticket's words what has to come of them.
+// A is the wisher, W someone else, T and I things, and L a place.
+table Sort  | wished: Str          | told: Str            | verbs: Str {
+  journey   | "go to L"            | "went to L"          | "went ran entered fled"
+  delivery  | "carry T to L"       | "went to L with T"   | "went ran entered fled took carried brought"
+  theft     | "steal T"            | "stole T"            | "stole took carried found"
+  gift      | "give T to W"        | "gave T to W"        | "gave brought"
+  tryst     | "give T to W in L"   | "gave T to W at L"   | "gave brought"
+  dropping  | "drop T"             | "dropped T"          | "hid dropped left"
+  hiding    | "put T in L"         | "hid T at L"         | "hid dropped left brought"
+  feast     | "eat T"              | "ate T"              | "ate swallowed"
+  devouring | "eat W in L"         | "ate W at L"         | "ate swallowed"
+  smashing  | "smash T with I"     | "smashed T with I"   | "smashed burned"
+  razing    | "burn L"             | "burned L"           | "smashed burned"
+  murder    | "kill W"             | "slew W"             | "killed slew"
+  duel      | "kill W with I in L" | "slew W with I at L" | "killed slew"
+  wedding   | "marry W"            | "married W"          | "married wed"
+  ceremony  | "marry W in L"       | "married W at L"     | "married wed"
+}
+
+// `at` is the position of its offer, and `told` has a sentence for each who could be its doer.
+data Drawn { at: Size, sort: Sort, told: Map<Text, Text> }
+
+fn filled(shape: Str, cast: Map<Text, Text>) -> Text {
+  shape.words().map(word => cast.get(word) else "{word}").join(" ")
+}
+
+// Returns none if the wish is no offer.
+fn draw_wish(edit game: Telling, edit rng: Rng) -> Drawn? {
+  scene = copy game.listener.sentence.stage()
+  var cast = Map<Text, Text>()
+  for (slots, kind) in [
+    ("A W", world.Kind.person),
+    ("T I", world.Kind.thing),
+    ("L", world.Kind.place),
+  ] {
+    for index, id in rng.sample(scene.world.all(kind), slots.words().count()) {
+      cast[slots.words().list()[index]] = scene.label(id)
+    }
+  }
+
+  sort = try rng.choice(Sort.all)
+  at = game.offers().size
+  _ = game.tell(filled("A wanted to {sort.wished}", cast))
+  if game.offers().size == at { return none }
+  var told = Map.of_pairs([(cast["A"], filled("A {sort.told}", cast))])
+  if sort is :wedding | :ceremony {
+    told[cast["W"]] = filled("W {sort.told.replace("W", "A")}", cast)
+  }
+
+  Drawn { at, sort, told }
+}
+
+fn spoils(game: Telling, sentence: Str) -> Bool {
+  var after = copy game
+  _ = after.tell(sentence)
+  after.cheers.is_empty() and after.offers().any(line => line.contains("lost"))
+}
+
+// Returns true if there was a payoff to take.
+fn check_drawn_payoff(seed: Int) -> Bool {
+  var game = Telling.new(seed), rng = random.new(seed + 1)
+  wishes =
+    List.filled_by(1 + rng.below(5), _ => draw_wish(edit game, edit rng)).filter_map(each => each)
+  one = rng.choice(wishes) else return false
+  doer = rng.choice(one.told.keys()) else panic("a wish has a wisher")
+  verb = pick(
+    (if rng.chance(0.8) { one.sort } else { rng.choice(Sort.all) else one.sort }).verbs,
+    edit rng,
+  )
+  due = wishes.last_where(wish => {
+    verbs = wish.sort.verbs + (if wish.sort is :journey | :delivery { " left" } else { "" })
+    verbs.words().has(verb) and wish.told.get(doer) is some(told) and not spoils(game, told)
+  })
+
+  // The player says what the partner expects, for as long as the sentence lasts.
+  start = "Then {doer} {verb}"
+  sentence = "{start} {game.meant_after(start)}"
+  expect (sentence, spoils(game, sentence)) == (sentence, false)
+  game.hear(start)
+  var reply = game.listener.reply(edit game.thoughts)
+  while (reply.before else reply.after) is none {
+    game.hear(game.listener.expected?.first() else panic("a sentence is under way"))
+    reply = game.listener.reply(edit game.thoughts)
+  }
+
+  wish = due else {
+    expect (sentence, (reply.before else reply.after)?.skipped) == (sentence, [])
+    return false
+  }
+
+  expect (sentence, game.offers(), game.offers()[wish.at].contains("paid off"))
+    == (sentence, game.offers(), true)
+  true
+}
+
+test "the latest wish that fits the doer and the verb pays off, unless it spoils another" (
+  seed: u32,
+) {
+  _ = check_drawn_payoff(seed)
+}
+
+test "most of those draws have a payoff to take, but not all" {
+  set_time_limit(120s)
+  expect 200 <= List.filled_by(400, seed => check_drawn_payoff(seed)).count(each => each) < 380
 }
