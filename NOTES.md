@@ -37,7 +37,7 @@ None.
 - The story is in the third person and the past tense. There are no questions, quotations or
   sentences that begin with "when" or "if".
 - The partner jumps over a step, or sends someone to where they already are, only if the words so far
-  leave it no other ending, or none that spares the open wishes. Next it prefers the plainest reading,
+  leave it no other ending, or none that spares the open wishes, or to take a payoff. Next it prefers the plainest reading,
   even over its own plot.
 - The partner puts no adverb before a verb's stem, or between a verb and a subject that the story
   knows as a thing, a place or gone, since the player would have few verbs to choose from.
@@ -114,7 +114,15 @@ None.
   one if that's over. The partner returns to any plot that it set aside, unless that has meanwhile
   happened or become impossible.
 - The partner rules out an open wish only if the words so far leave it no choice, or to make its
-  current hope come true. So after "Ivy married the" it names whom she wished for, however far off.
+  current hope come true.
+- The player hands the partner a payoff by typing a verb for an open wish's deed, in a clause whose
+  subject is the wisher, or either of the two for a wedding. Any verb that could have told the wish
+  will do, so "fled" is for going, and "brought" for getting a thing to a place. A denial, a wish or
+  hearsay hands it nothing.
+- The partner takes a payoff by the fewest words, whatever steps that jumps over, and keeps to it for
+  as long as the player's words allow. It names the wished weapon or place only if it has to. It may
+  say "it" for a thing that's just been named, but never "him" or "her". Of several wishes that fit,
+  it takes the latest that it can without ruling out another, as above.
 - The afterword lists the offers of one sentence in the order of their words.
 
 ### Weddings

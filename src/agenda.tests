@@ -51,15 +51,13 @@ test "it would rather jump over a step than spoil a wish, even an earlier one" (
   [him, her, _] = scene.world.all(:person).map(id => scene.label(id)) else panic("not three people")
   _ = game.tell("{him} wanted to marry {her}{each("", ". {him} wanted a hat")}")
 
-  // The first can end as it stands, which marries nobody.
-  (words, fate) = each(("married", "still open"), ("married the", "paid off"))
-  game.hear("Then {her} {words}")
+  game.hear("Then {her} {each("married", "married the")}")
   _ = game.listener.reply(edit game.thoughts)
   if game.listener.expected is some(rest) and not game.listener.sentence.can_finish_with([]) {
     _ = game.tell(rest.join(" "))
   }
 
-  expect game.offers()[0].contains(fate)
+  expect game.offers()[0].contains("paid off")
 }
 
 test "but it carries out the latest wish, even if that spoils an earlier one" (seed: u32) {

@@ -6,14 +6,14 @@
 import random { Rng }
 import unicode
 import ./draft { Draft }
-import ./grammar { Form, Reading, Role, Slot }
+import ./grammar { Clause, Form, Reading, Role, Slot }
 import ./hope { Hope }
 import ./lexicon { Gender, Tense }
 import ./meaning
 import ./opening { pick }
 import ./stage { Member, Stage, capitalized }
-import ./vocabulary { Action }
-import ./world { Id, Kind }
+import ./vocabulary { Action, is_form_of }
+import ./world { Event, Id, Kind, Manner }
 
 pub type Words = List<Text>
 
@@ -57,6 +57,7 @@ type Palette {
   last_said: Text,
   rng: Rng,
   is_last_resort: Bool = false,  // It also offers what the partner would rather not say.
+  is_payoff: Bool = false,       // The verb has been said, and the goal is to come true by it.
   least_strain: Int,             // of all the sentence's readings
   found: Set<Words> = Set(),
 }
@@ -112,17 +113,77 @@ pub fn last_resorts(sentence: Draft, last_said: Str) -> List<Words> {
   palette.found.keys()
 }
 
-// Returns those whom the hope is about, whoever has its things, and one bystander of each kind.
-fn focus_of(scene: Stage, goal: Hope, edit rng: Rng) -> List<Id> {
-  var focus = List<Id>()
-  if goal is :event(wanted) {
-    for id in wanted.participants() {
-      focus.push_unique(id)
-      if scene.world.holder(id) is some(holder) { focus.push_unique(holder) }
-      if scene.world.spot(id) is some(place) { focus.push_unique(place) }
+// Returns endings that may carry out the wish, shortest first, if the clause under way plainly has
+// its doer and a verb for its deed. `spoken` has the positions of the partner's own words in
+// `said`, and the verb mustn't be one of those.
+pub fn payoffs(sentence: Draft, said: [Text], spoken: [Size], wish: Event) -> List<Words> {
+  var found = List<Words>()
+  sentence.each_reading((reading, scene) => {
+    if reading.strain > sentence.strain() or not is_cue_for(wish, reading.clause, scene) { return }
+    verb_at = said.find_last_where(word => unicode.lower(word) == reading.clause.verb)
+    if verb_at is not some(at) or spoken.has(at) { return }
+
+    var palette = Palette {
+      focus: surroundings(scene, wish),
+      verbs: [],
+      goal: :event(wish),
+      last_said: said.last() else "",
+      rng: random.new(0),
+      is_payoff: true,
+      least_strain: reading.strain,
     }
+
+    palette.extend(reading, scene, [])
+    var endings = palette.found.keys()
+    for (preposition, part) in [("with", wish.tool), ("at", wish.place)] {
+      tail = "{preposition} {scene.label(part else continue)}".words().map(word => "{word}")
+      endings += endings.map(words => words + tail)
+    }
+
+    found += endings
+  })
+
+  found.sorted_by(words => words.size)
+}
+
+// A verb is for a deed if the wish could have been told with it.
+fn is_cue_for(wish: Event, clause: Clause, scene: Stage) -> Bool {
+  is_delivery = clause.action == :give and is_form_of(clause.verb, vocabulary.deliveries)
+  has_verb = match wish.deed {
+    :go(_) => clause.action is :travel | :reach | :leave
+      or (wish.tool is not none and (clause.action == :carry or is_delivery))
+    :pick_up(_) => clause.action == :grab
+    :give(_, _) => clause.action == :give
+    :drop(_) => clause.action is :drop | :leave or (wish.place is not none and is_delivery)
+    :destroy(_, manner) => is_manner_of(manner, clause.action)
+    :marry(_) => clause.action == :marry
+    :leave | :perish | :meet(_) | :linger => false
   }
 
+  // An earlier clause may have seen to it.
+  if not has_verb or not clause.is_real or scene.world.is_so(wish) { return false }
+  meaning.known_subjects(scene, clause).any(id => id == wish.actor or wish.deed == :marry(id))
+}
+
+fn is_manner_of(manner: Manner, action: Action) -> Bool {
+  (manner, action) is (:eat, :eat) | (:slay, :slay) | (:wreck, :wreck)
+}
+
+// Returns those whom the event is about, whoever has its things, and where they are.
+fn surroundings(scene: Stage, event: Event) -> List<Id> {
+  var found = List<Id>()
+  for id in event.participants() {
+    found.push_unique(id)
+    if scene.world.holder(id) is some(holder) { found.push_unique(holder) }
+    if scene.world.spot(id) is some(place) { found.push_unique(place) }
+  }
+
+  found
+}
+
+// Returns the hope's surroundings, and one bystander of each kind.
+fn focus_of(scene: Stage, goal: Hope, edit rng: Rng) -> List<Id> {
+  var focus: List<Id> = if goal is :event(wanted) { surroundings(scene, wanted) } else { [] }
   for kind in Kind.all {
     bystanders = scene.world.all(kind).filter(id => not focus.has(id))
     if rng.choice(bystanders) is some(id) { focus.push(id) }
@@ -179,6 +240,9 @@ fn Palette.offers(
 ) -> List<Words> {
   previous = unicode.lower(words.last() else @last_said)
   match need {
+    :phrase(role) | :noun(role, _) if @is_payoff and role is :object | :goal | :receiver => {
+      @wished_offers(need, role, reading, scene, words, previous)
+    }
     :phrase(:description) | :phrase(:time) => [description(reading, scene, previous, edit @rng)]
     :phrase(role) => @phrases(role, reading, scene, words)
     // Making "was dancing" into "was dancing goats" would be dodging the player's word.
@@ -203,6 +267,46 @@ fn Palette.offers(
     :connective | :opening | :adverbs | :particle | :more(_) | :more_qualities | :tail => {
       panic("an optional slot is never needed")
     }
+  }
+}
+
+// In a payoff, only the one whom the wish names will do.
+fn Palette.wished_offers(
+  self,
+  need: Slot,
+  role: Role,
+  reading: Reading,
+  scene: Stage,
+  words: [Text],
+  previous: Str,
+) -> List<Words> {
+  :event(wish) = @goal else panic("a payoff is for a wish")
+  id = wished_for(role, wish, reading, scene) else return []
+  if need is :noun(_, _) {
+    return [agreeing(previous, scene.member(id).common_noun() else return [])]
+  }
+
+  if id == wish.actor and role == :object and wish.deed is :destroy(_, _) {
+    return [[reflexive(scene.member(id).gender)]]
+  }
+
+  // "It" may turn out to mean something else, and "gave the goblin it" is bad English.
+  var offers: List<Words> = [@naming(id, scene, words)]
+  if can_be_it(id, role, scene, words) and not reading.clause.has(:receiver) { offers.push(["it"]) }
+  offers
+}
+
+fn wished_for(role: Role, wish: Event, reading: Reading, scene: Stage) -> Id? {
+  // A thing is brought to a place, but a place isn't brought a thing.
+  is_destination = role == :goal or (role == :receiver and reading.clause.has(:object))
+  match wish.deed {
+    :go(_) if role == :object => wish.tool
+    :marry(other) if role == :object and is_in_clause(other, reading, scene) => wish.actor
+    _ if role == :object => wish.deed.object()
+    :give(_, to) if role == :receiver => to
+    :go(to) if is_destination => to
+    :drop(_) if is_destination and role == :receiver => wish.place
+    else => none
   }
 }
 
@@ -262,8 +366,7 @@ fn Palette.candidates(self, role: Role, reading: Reading, scene: Stage) -> List<
 fn Palette.victim_in(self, role: Role, reading: Reading) -> Id? {
   :event(wanted) = @goal else return none
   :destroy(victim, manner) = wanted.deed else return none
-  is_same_deed = (manner, reading.clause.action) is (:eat, :eat) | (:slay, :slay) | (:wreck, :wreck)
-  if role == :object and is_same_deed { victim } else { none }
+  if role == :object and is_manner_of(manner, reading.clause.action) { victim } else { none }
 }
 
 table reflexive(gender: Gender) -> Str {
@@ -282,6 +385,28 @@ fn is_in_clause(id: Id, reading: Reading, scene: Stage) -> Bool {
 }
 
 // Where there's a choice, the word that says who is meant falls on the partner's turn.
+fn Palette.naming(self, id: Id, scene: Stage, words: [Text]) -> Words {
+  member = scene.member(id)
+  if member.name is some(name) and (is_own_turn(words) or member.common_noun() is none) {
+    // A first word is tried with the capital that it will get, which can make it another word.
+    is_first = words.is_empty() and @last_said == ""
+    return [if is_first { capitalized(name.spelling) } else { name.spelling }]
+  }
+
+  if member.common_noun() is some(noun) and scene.find(noun) == id { return ["the", noun] }
+  [scene.label(id)]
+}
+
+fn is_own_turn(words: [Text]) -> Bool { words.size % 2 == 0 }
+
+fn can_be_it(id: Id, role: Role, scene: Stage, words: [Text]) -> Bool {
+  is_own_turn(words)
+    and scene.member(id).name is none
+    and role == :object
+    and scene.was_just_named(id)
+    and scene.world.kind(id) == :thing
+}
+
 fn Palette.phrases(
   edit self,
   role: Role,
@@ -289,25 +414,9 @@ fn Palette.phrases(
   scene: Stage,
   words: [Text],
 ) -> List<Words> {
-  is_own_turn = words.size % 2 == 0
-
-  // A first word is tried with the capital that it will get, which can make it another word.
-  is_first = words.is_empty() and @last_said == ""
   var offers = List<Words>()
   for id in @candidates(role, reading, scene) {
-    member = scene.member(id)
-    if member.name is some(name) and (is_own_turn or member.common_noun() is none) {
-      offers.push([if is_first { capitalized(name.spelling) } else { name.spelling }])
-    } else if is_own_turn
-        and role == :object
-        and scene.was_just_named(id)
-        and scene.world.kind(id) == :thing {
-      offers.push(["it"])
-    } else if member.common_noun() is some(noun) and scene.find(noun) == id {
-      offers.push(["the", noun])
-    } else {
-      offers.push([scene.label(id)])
-    }
+    offers.push(if can_be_it(id, role, scene, words) { ["it"] } else { @naming(id, scene, words) })
   }
 
   if @victim_in(role, reading) is some(id) and @goal is :event(wanted) and wanted.actor == id {
@@ -338,7 +447,7 @@ fn Palette.nouns(
   var offers = List<Words>()
 
   // After "a", the player expects something new.
-  if previous is not ("a" | "an" | "another") or @is_last_resort or @rng.chance(0.5) {
+  if previous is not ("a" | "an" | "another") or @is_last_resort or @is_payoff or @rng.chance(0.5) {
     for id in @candidates(role, reading, scene) {
       if scene.member(id).common_noun() is some(noun) { offers.push(agreeing(previous, noun)) }
     }

@@ -218,6 +218,7 @@ fn Partner.choose_ending(edit self, edit thoughts: List<Thought>) -> Ending {
     @expected,
     edit @rng,
     wishes,
+    @spoken,
   ) catch reason {
     if @said.is_empty() { panic("a newcomer can always begin a sentence") }
     fail reason

@@ -139,20 +139,27 @@ fn check_drawn_payoff(seed: Int) -> Bool {
     verbs.words().has(verb) and wish.told.get(doer) is some(told) and not spoils(game, told)
   })
 
-  // The player says what the partner expects, for as long as the sentence lasts.
   start = "Then {doer} {verb}"
   sentence = "{start} {game.meant_after(start)}"
   expect (sentence, spoils(game, sentence)) == (sentence, false)
-  game.hear(start)
-  var reply = game.listener.reply(edit game.thoughts)
-  while (reply.before else reply.after) is none {
-    game.hear(game.listener.expected?.first() else panic("a sentence is under way"))
-    reply = game.listener.reply(edit game.thoughts)
+  wish = due else {
+    outcome = game.listener.sentence.finish(sentence.words().map(word => "{word}")).outcome
+    expect (sentence, outcome.skipped) == (sentence, [])
+    return false
   }
 
-  wish = due else {
-    expect (sentence, (reply.before else reply.after)?.skipped) == (sentence, [])
-    return false
+  // The player says what the partner expects, and it keeps to the ending that it first meant.
+  game.hear(start)
+  for index, word in game.meant_after("").words().list() {
+    if index % 2 == 1 {
+      game.hear(word)
+    } else {
+      expect game.listener.reply(edit game.thoughts).word == word
+    }
+  }
+
+  if not game.listener.said.is_empty() {
+    expect game.listener.reply(edit game.thoughts).before is not none
   }
 
   expect (sentence, game.offers(), game.offers()[wish.at].contains("paid off"))
@@ -169,4 +176,55 @@ test "the latest wish that fits the doer and the verb pays off, unless it spoils
 test "most of those draws have a payoff to take, but not all" {
   set_time_limit(120s)
   expect 200 <= List.filled_by(400, seed => check_drawn_payoff(seed)).count(each => each) < 380
+}
+
+// Each row has the earlier sentences, the words so far, and the rest as the partner means it.
+test meant {
+  "Rufus wanted to kill the goblin with the axe", "Rufus slew"        => "the goblin with the axe"
+  "Rufus wanted to kill the goblin with the sausage", "Rufus slew"    => "the goblin"
+  "Rufus wanted to marry Ivy in the garden", "Ivy wed"                => "Rufus at the garden"
+  "Rufus wanted to marry Ivy in the castle", "Rufus wed"              => "Ivy"
+  "Rufus wanted to marry Ivy in the garden", "Ivy wed Rufus in"       => "the garden"
+  "Rufus wanted to marry Ivy in the garden", "Ivy wed Rufus quietly"  => "at the garden"
+  "Rufus wanted to marry Ivy", "Rufus and Ivy married"                => ""
+  "Rufus wanted to marry the innkeeper", "The innkeeper married"      => "Rufus"
+  "Rufus wanted to marry a nanny", "Rufus married"                    => "the nanny"
+  "Rufus wanted to kill the goblin", "Rufus killed a"                 => "goblin"
+  "Rufus wanted to kill the goblin", "Rufus was killing the ugly"     => "goblin"
+  "Rufus wanted to kill the goblin", "Ivy kissed Rufus who killed"    => "the goblin"
+  "Rufus wanted to kill himself", "Rufus killed"                      => "himself"
+  "Ivy wanted to steal the ring with the axe", "Ivy laughed and took" => "the ring"
+  "Ivy wanted the ring. Ivy wanted the axe. It rained. Rufus met the goblin", "Ivy took the" => "axe"
+  "Ivy wanted to give the sausage to the goblin", "Ivy gave"          => "it to the goblin"
+  "Ivy wanted to bring the ring to the cave", "Ivy brought"           => "it to the cave"
+  "Ivy wanted to go to the cave", "Ivy left"                          => "to the cave"
+  "Ivy wanted the ring. Rufus wanted to kill the goblin", "Rufus ate the ring and slew" => "the goblin"
+  "Ivy wanted the ring. Rufus wanted to kill Ivy", "Rufus killed"     => "Ivy"
+}
+
+test "it takes no payoff from another doer, another deed, a denial or another victim" {
+  start = each(
+    "Ivy killed",
+    "Rufus ate",
+    "Rufus never killed",
+    "Rufus tried to kill",
+    "Rufus killed the monk",
+    "Rufus killed the wombat",
+  )
+
+  var game = Telling.new()
+  _ = game.tell("Rufus wanted to kill the goblin. Ivy wanted the ring")
+  _ = game.tell("{start} {game.meant_after(start)}")
+  expect game.offers()[0].ends_with("still open.")
+}
+
+test "a verb that the partner said itself hands it nothing" {
+  var game = Telling.new()
+  _ = game.tell("Rufus wanted to take the axe to the castle")
+  expect game.meant_after("Rufus went to") == "the castle with the axe"
+
+  // Left to itself, it sets off for the axe.
+  game.hear("Rufus")
+  expect game.listener.reply(edit game.thoughts).word == "wandered"
+  expect game.meant_after("to") == "the garden"
 }

@@ -18,6 +18,7 @@ data Cost {
   is_abrupt: Bool,  // "Rufus stabbed" may be waiting for its object.
   mismatched: Int,  // children, relatives and unknowns whom its words would marry off
   spoiled: Int,     // open wishes that the sentence would rule out
+  payoff: Int,      // lowest for the latest of the wishes that the player's verb calls for
   skipped: Int,     // steps that the sentence would jump over
   idle: Int,        // events such as going where one already is
   strain: Int,
@@ -30,7 +31,8 @@ data Cost {
 Cost is Ordered
 
 // `said` is the sentence so far. `expected` is what's left of the last ending that was chosen, if
-// the player has kept to it. `wishes` are the open ones. This fails if no ending is possible.
+// the player has kept to it. `wishes` are the open ones, oldest first, and `spoken` has the
+// positions of the partner's own words in `said`. This fails if no ending is possible.
 pub fn best_ending(
   sentence: Draft,
   said: [Text],
@@ -38,6 +40,7 @@ pub fn best_ending(
   expected: Words?,
   edit rng: Rng,
   wishes: [Event] = [],
+  spoken: [Size] = [],
 ) -> Ending {
   // The ending does finish the sentence, and brings about what it says.
   claim if succeeds { identical(result.sentence, sentence.finish(result.words)) }
@@ -59,6 +62,9 @@ pub fn best_ending(
   for lead in leads(sentence, said, edit rng) {
     proposals.append(endings.propose(sentence, said.last() else "", lead, goal, edit rng))
   }
+
+  handed = payoffs(sentence, said, spoken, wishes)
+  for wordings in handed { proposals.extend(wordings) }
 
   before = sentence.stage().world
   distance_now = goal.distance(before, Outcome { stage: sentence.stage() })
@@ -83,6 +89,7 @@ pub fn best_ending(
       mismatched: count_added(mismatched_now, mismatched(wishes, finished.outcome)),
       // The hope comes before any wish that it's at odds with.
       spoiled: if distance == 0 { 0 } else { spoiled(wishes, before, finished.outcome) },
+      payoff: handed.find_where(wordings => wordings.has(words)) else handed.size,
       skipped: finished.outcome.skipped.size,
       idle: finished.outcome.idle_count,
       strain: finished.strain,
@@ -98,6 +105,28 @@ pub fn best_ending(
   }
 
   if best is some((_, ending)) { ending } else { last_resort(sentence, said.last() else "") }
+}
+
+// Returns the shortest endings that carry out each wish whose verb the player has said, with the
+// latest wish first. It looks no further than one that spoils no other.
+fn payoffs(sentence: Draft, said: [Text], spoken: [Size], wishes: [Event]) -> List<List<Words>> {
+  before = sentence.stage().world
+  var found = List<List<Words>>()
+  for wish in reverse wishes {
+    var shortest = List<Words>(), is_harmless = false
+    for words in endings.payoffs(sentence, said, spoken, wish) {
+      if shortest.any(earlier => earlier.size < words.size) { break }
+      finished = sentence.finish(words) catch _ { continue }
+      if not Hope.event(wish).came_true(before, finished.outcome) { continue }
+      shortest.push(words)
+      if spoiled(wishes, before, finished.outcome) == 0 { is_harmless = true }
+    }
+
+    if not shortest.is_empty() { found.push(shortest) }
+    if is_harmless { break }
+  }
+
+  found
 }
 
 // Returns the first ending that it can find, or fails with the reason to give the player. It isn't

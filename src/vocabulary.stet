@@ -101,6 +101,9 @@ pub const looks = "look stare staring point gaze gazing glanc peer glare glaring
 // Of the verbs that intend, these tell a wish.
 pub const wishings = "want wish long hop decid plan promis"
 
+// Of the verbs that give, these can also get a thing to a place.
+pub const deliveries = "bring brought send sent return"
+
 // These verbs need nobody to do them.
 pub const weather = "rain snow"
 pub const beginnings = "begin began start"
