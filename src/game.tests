@@ -38,6 +38,10 @@ test "the rules hold against a wild player" (seed: u32) {
     for id in 0..was.size() { expect now.is_gone(id) or not was.is_gone(id) }
     if session.improviser.aim.hope is :event(wanted) {
       expect wanted.participants().all(id => not now.is_gone(id))
+      expect wanted.deed is not :marry(other)
+        or [wanted.actor, other].all(
+          id => session.stage().member(id).noun is not ("baby" | "toddler")
+        )
     }
 
     // No offer goes missing, and none is left open once it's impossible.

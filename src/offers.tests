@@ -134,8 +134,13 @@ const deeds: List<(Text, Text)> = [
 ]
 
 const unused_nouns = """
-  monk nun king frog otter tailor hat boot egg spoon pear candle inn barn lake hill
+  monk nun king frog otter tailor baby girl uncle hat boot egg spoon pear candle inn barn lake hill
   """
+
+// Returns true for a wedding of one of these.
+fn weds(act: Act, labels: [Str]) -> Bool {
+  act.verb == "married" and labels.any(label => act.cast.values().has(label))
+}
 
 // Returns who is to stand for each capital. They're all different, and may be gone.
 fn draw_cast(shape: Str, facts: Facts, may_be_new: Bool, edit rng: Rng) -> Map<Text, Text>? {
@@ -224,6 +229,7 @@ fn Model.follow(edit self, number: Int, after: Facts, hope: Str) -> Bool {
 
 fn Model.hear_wish(edit self, number: Int, text: Str) {
   wish = @facts.wanted(text) else panic("not a wish: {text}")
+  if weds(wish, ["the baby", "the girl"]) { return }
   mirrored = filled("W married A", wish.cast)
     + (if wish.who("L") == "" { "" } else { " at {wish.who("L")}" })
   is_open = @entries.any(
@@ -242,6 +248,8 @@ fn Model.check_hope(edit self, hope: Text) {
     return
   }
 
+  expect @facts.wanted(hope) is not some(act)
+    or not weds(act, ["the baby", "the girl", "the uncle"])
   kinds: List<Kind> = [:person, :thing, :place]
   if open.min_by(entry => kinds.find(@facts.beings[entry.text].kind) else 0) is some(first) {
     expect @facts.wanted(hope) is some(plot) and plot.cast.values().has(first.text)

@@ -10,7 +10,7 @@ const player_words = """
   slowly not away was went ran took stole gave gave ate ate killed burned married died left dropped
   kissed wanted said could laughed fox queen king cake key sword cave castle well apples wombat Bob
   galumphed golden dead named himself nobody night day two everyone someone saw looked at collapsed rained
-  O'Brien d'Arcy wanted decided to go take give kill marry tame shot
+  O'Brien d'Arcy wanted decided to go take give kill marry tame shot baby toddler sister
   """
 
 pub fn word(scene: Stage, edit rng: Rng) -> Word {
