@@ -16,10 +16,16 @@ pub type Origin = fresh | resumed | offered(Idea)
 // `latest_own` stands in for its own plot while it has none.
 pub type Agenda { pub readonly plots: List<Aim>, latest_own: Hope }
 
+pub spec fn Agenda.spares_children(self, scene: Stage) -> Bool {
+  every plot in @plots { plot.hope.spares_children(scene) }
+}
+
 pub fn Agenda.new(own: Hope) -> Agenda { Agenda { plots: [Aim { hope: own }], latest_own: own } }
 
 // Takes in a finished sentence, which began with `before`, once the offers have.
 pub fn Agenda.note_sentence(edit self, offered: Offers, before: World, outcome: Outcome) {
+  claim if (old self).spares_children(outcome.stage) { @spares_children(outcome.stage) }
+
   @plots.retain(plot => {
     plot.hope.is_possible(outcome.stage.world)
       and not plot.hope.came_true(before, outcome)
@@ -41,6 +47,10 @@ pub fn Agenda.choose(
   edit rng: Rng,
 ) -> (Aim, Origin) {
   claim result.0.hope.is_possible(now.world) and result.0.hope.is_possible(soon)
+
+  claim if (old self).spares_children(now) and offered.spares_children(now) {
+    result.0.hope.spares_children(now) and @spares_children(now)
+  }
 
   // Only a wish that's ruled out is passed over.
   claim if every offer in offered.all {
@@ -79,6 +89,10 @@ fn Agenda.plot_for_newcomer(
 ) -> (Aim, Id)? {
   claim if result is some((plot, _)) {
     plot.hope.is_possible(now.world) and plot.hope.is_possible(soon)
+  }
+
+  claim if (old self).spares_children(now) {
+    @spares_children(now) and (result is not some((plot, _)) or plot.hope.spares_children(now))
   }
 
   newcomers = offered.open_newcomers(now.world)

@@ -3,7 +3,6 @@
 import ./grammar { Reading, Slot }
 import ./meaning { Objection, Outcome }
 import ./stage { Stage }
-import ./world { World }
 
 pub type Refusal = ungrammatical | unfinished | impossible(Text)
 
@@ -13,11 +12,11 @@ data Branch { reading: Reading, outcome: Frozen<Outcome>, objection: Text? = non
 
 // The least strained branch comes first.
 pub type Draft { start: Frozen<Stage>, branches: List<Branch> }
-  // However the sentence is read, it brings nothing back.
-  claim all_follow(@branches, @start.world)
+  // However the sentence is read, it brings nothing back and changes nobody's noun.
+  claim all_follow(@branches, @start.value)
 
-spec fn all_follow(branches: [Branch], start: World) -> Bool {
-  every branch in branches { branch.outcome.stage.world.follows(start) }
+spec fn all_follow(branches: [Branch], start: Stage) -> Bool {
+  every branch in branches { branch.outcome.stage.follows(start) }
 }
 
 pub data Sentence { outcome: Outcome, strain: Int, ends_in_unknown_verb: Bool }
@@ -48,7 +47,7 @@ pub fn Draft.with_word(self, spelling: Str) -> Draft {
   word = @start.value.look_up(spelling)
   var grown = List<Branch>()
   for branch in @branches {
-    invariant all_follow(grown, @start.world)
+    invariant all_follow(grown, @start.value)
 
     for reading in take branch.reading.advance(word) { grown.push(branch.followed_by(reading)) }
   }
@@ -67,7 +66,7 @@ pub fn Draft.with_word(self, spelling: Str) -> Draft {
 }
 
 fn Branch.followed_by(self, take reading: Reading) -> Branch {
-  claim result.outcome.stage.world.follows(@outcome.stage.world)
+  claim result.outcome.stage.follows(@outcome.stage)
 
   finished = reading.take_finished()
   var branch = Branch { reading, outcome: @outcome, objection: @objection }
@@ -98,7 +97,7 @@ fn Branch.close(self) -> Sentence {
 
 // Ends the sentence here. It means what the least strained of its whole readings says.
 pub fn Draft.close(self) -> Sentence {
-  claim if succeeds { result.outcome.stage.world.follows(@stage().world) }
+  claim if succeeds { result.outcome.stage.follows(@stage()) }
 
   var refusal = Refusal.unfinished, least_strain: Int? = none
   for branch in @branches {

@@ -112,6 +112,8 @@ pub fn Game.play(edit self, word: Word, mark: Mark?) -> Exchange {
 
   var improviser = copy @improviser, thoughts = List<Thought>()
   written = improviser.hear(word)
+  prove identical(improviser.sentence, @improviser.sentence.with_word(written))
+  prove improviser.said.last() == written
   report: Report? = if mark is some(stop) and stop.ends_sentence {
     improviser.end_sentence(edit thoughts)
   } else {
@@ -119,6 +121,8 @@ pub fn Game.play(edit self, word: Word, mark: Mark?) -> Exchange {
   }
 
   reply = improviser.reply(edit thoughts)
+  prove improviser.agenda.spares_children(improviser.sentence.stage())
+  prove improviser.offers.spares_children(improviser.sentence.stage())
 
   @improviser = improviser
   @tale.add(written)

@@ -12,8 +12,8 @@ pub fn Hope.is_possible(self, facts: World) -> Bool {
   self is not :event(wanted) or facts.obstacle(wanted) is none
 }
 
-pub fn Hope.weds_child(self, scene: Stage) -> Bool {
-  self is :event(wanted) and scene.weds_child(wanted)
+pub spec fn Hope.spares_children(self, scene: Stage) -> Bool {
+  self is not :event(wanted) or scene.spares_children(wanted)
 }
 
 // Returns true if a sentence that began with `before` made the hope come true.
@@ -66,6 +66,7 @@ const ideal_steps = 2
 pub fn invent(scene: Stage, soon: World, edit rng: Rng) -> Hope {
   claim result.is_possible(scene.world) and result.is_possible(soon)
   claim result is not :event(plot) or scene.is_seemly(plot)
+  claim result.spares_children(scene)
 
   var best = Hope.newcomer, least_misfit: Int? = none
   for attempt in 0..most_attempts {
@@ -107,16 +108,16 @@ pub fn invent_for(
       and scene.world.obstacle(plot) is none
       and soon.obstacle(plot) is none
       and scene.is_seemly(plot)
+      and scene.spares_children(plot)
   }
 
   var familiar: List<Id> = if own is :event(wanted) { wanted.participants() } else { [] }
   familiar.retain(id => not soon.is_gone(id))
-  var plots = every_plot(scene, Set.of([newcomer] + familiar + extras).keys()).filter(plot => {
-    plot.has_part_for(newcomer)
-      and scene.world.obstacle(plot) is none
-      and soon.obstacle(plot) is none
-      and scene.is_seemly(plot)
-  })
+  var plots = List<Event>()
+  for plot in every_plot(scene, Set.of([newcomer] + familiar + extras).keys()) {
+    is_possible = scene.world.obstacle(plot) is none and soon.obstacle(plot) is none
+    if plot.has_part_for(newcomer) and is_possible and scene.is_seemly(plot) { plots.push(plot) }
+  }
 
   shuns_wedding = scene.world.kind(newcomer) == :person and not rng.chance(wedding_chance)
   rng.shuffle(edit plots)
@@ -126,6 +127,7 @@ pub fn invent_for(
       and scene.world.obstacle(plot) is none
       and soon.obstacle(plot) is none
       and scene.is_seemly(plot)
+      and scene.spares_children(plot)
   }
 
   try plots.first_items(usual_attempts).min_by(plot => {

@@ -50,7 +50,7 @@ fn Parts.party(self, facts: World) -> List<Id> {
 
 // If this fails, the outcome is half changed and has to be dropped.
 pub fn Outcome.tell(edit self, clause: Clause) {
-  claim @stage.world.follows(old @stage.world)
+  claim @stage.follows(old @stage)
 
   parts = cast(edit @stage, clause)
   @newcomers.extend(parts.newcomers)
@@ -64,7 +64,7 @@ pub fn Outcome.tell(edit self, clause: Clause) {
 }
 
 fn Outcome.enact(edit self, event: Event) {
-  claim @stage.world.follows(old @stage.world)
+  claim @stage.follows(old @stage)
 
   if @stage.world.obstacle(event) is some(obstacle) {
     fail Objection { reason: @stage.explain(obstacle) }
@@ -102,7 +102,7 @@ fn Outcome.enact(edit self, event: Event) {
 
 // However someone comes by a thing or gets to a place, they've as good as taken it or gone there.
 fn Outcome.apply(edit self, event: Event) {
-  claim @stage.world.follows(old @stage.world)
+  claim @stage.follows(old @stage)
 
   @stage.world.apply(event)
   if event.deed is not (:go(_) | :pick_up(_) | :give(_, _)) { return }
@@ -135,7 +135,7 @@ const casting_order: List<Role> = [
 
 // Finds whom each phrase means, and brings on any newcomers.
 fn cast(edit scene: Stage, clause: Clause) -> Parts {
-  claim scene.world.follows(old scene.world)
+  claim scene.follows(old scene)
 
   // "The forest" is still the one that burned, even if this clause brings on another.
   departed = clause.phrases.map(phrase => gone_one(scene, phrase))
@@ -282,7 +282,7 @@ fn gone_one(scene: Stage, phrase: Phrase) -> Id? {
 
 // Returns none if the phrase names nothing that the story keeps track of.
 fn introduce(edit scene: Stage, clause: Clause, phrase: Phrase, parts: Parts) -> Id? {
-  claim scene.world.follows(old scene.world)
+  claim scene.follows(old scene)
 
   if phrase.form is :pronoun | :denied | :same_subject | :last_named { return none }
   if phrase.is_crowd() { return none }

@@ -75,6 +75,9 @@ pub fn Offers.note_sentence(
     offer.fate != :open or offer.idea.obstacle(outcome.stage.world) is none
   }
 
+  // A wish for a child's wedding is no offer.
+  claim if (old self).spares_children(outcome.stage) { @spares_children(outcome.stage) }
+
   @sentence_count += 1
   after = outcome.stage.world
   for edit offer in @all {
@@ -94,6 +97,9 @@ pub fn Offers.note_sentence(
 // Returns what the sentence offers, in the order of its words.
 fn ideas_in(outcome: Outcome, take open: List<Event>, spoken: [Size]) -> List<Idea> {
   claim every idea in result { idea.obstacle(outcome.stage.world) is none }
+  claim every idea in result {
+    idea is not :wish(wanted) or outcome.stage.spares_children(wanted)
+  }
 
   after = outcome.stage.world
   var found = List<(Size, Idea)>(), wished_for = List<Id>()
@@ -148,5 +154,11 @@ pub spec fn Offers.is_heeded_by(self, goal: Hope) -> Bool {
       or any later in at + 1..@all.size {
         @all[later].fate == :open and @all[later].idea is :wish(_)
       }
+  }
+}
+
+pub spec fn Offers.spares_children(self, scene: Stage) -> Bool {
+  every offer in @all {
+    offer.idea is not :wish(wanted) or scene.spares_children(wanted)
   }
 }

@@ -39,8 +39,9 @@ pub type Partner {
   // It never holds on to a hope that the finished sentences have made impossible.
   claim @aim.hope.is_possible(@sentence.stage().world)
 
-  // Nor does it ever hope for a child's wedding.
-  claim not @aim.hope.weds_child(@sentence.stage())
+  // Nor does it ever hope for a child's wedding, or keep one for later.
+  claim @aim.hope.spares_children(@sentence.stage())
+  claim @agenda.spares_children(@sentence.stage()) and @offers.spares_children(@sentence.stage())
 
 // Returns true if no sentence is under way, or the partner knows words that would finish it.
 pub fn Partner.has_way_out(self) -> Bool {

@@ -54,12 +54,34 @@ pub fn Stage.new() -> Stage { Stage { world: World.new(), members: Frozen.of([])
 
 pub fn Stage.member(self, id: Id) -> read Member { @members.value[id] }
 
+// Returns true if this could be a later state of the same story, with everyone called as before.
+pub spec fn Stage.follows(self, earlier: Stage) -> Bool {
+  @world.follows(earlier.world)
+    and earlier.members.value.size <= @members.value.size
+    and every id in 0..earlier.members.value.size {
+      @members.value[id] == earlier.members.value[id]
+    }
+}
+
+// Returns true if the event is no wedding, or one of two people in the story who aren't children.
+pub spec fn Stage.spares_children(self, event: Event) -> Bool {
+  event.deed is not :marry(other) or (@is_grown(event.actor) and @is_grown(other))
+}
+
+spec fn Stage.is_grown(self, id: Id) -> Bool {
+  id < @members.value.size and not @members.value[id].is_child()
+}
+
 pub fn Stage.weds_child(self, event: Event) -> Bool {
+  claim result or @spares_children(event)
+
   event.deed is :marry(other) and (@member(event.actor).is_child() or @member(other).is_child())
 }
 
 // Returns false for a wedding that the partner mustn't think up.
 pub fn Stage.is_seemly(self, event: Event) -> Bool {
+  claim if result { @spares_children(event) }
+
   event.deed is not :marry(other)
     or (@member(event.actor).is_eligible() and @member(other).is_eligible())
 }
