@@ -439,7 +439,8 @@ fn events_of(scene: Stage, clause: Clause, parts: Parts) -> List<Event> {
 // In "Rufus and Mab married", Mab is the object.
 fn objects_of(clause: Clause, parts: Parts, party: [Id]) -> List<Id> {
   objects = parts.all(:object)
-  if clause.action == :marry and objects.is_empty() { copy party[1..] } else { objects }
+  is_mutual = clause.action == :marry and objects.is_empty() and party.size > 1
+  if is_mutual { copy party[1..] } else { objects }
 }
 
 fn match_of(scene: Stage, clause: Clause, parts: Parts) -> Match {

@@ -147,3 +147,8 @@ test "the partner's words neither give a ward a spouse nor make one of them" (se
     expect not game.meant_after(start).contains("marr")
   }
 }
+
+test "a verb for marrying needs no subject that the story keeps track of" {
+  start = each("Nobody married", "No king married", "Everyone wanted to marry", "It wanted to wed")
+  expect Telling.new().meant_after(start) succeeds
+}
