@@ -134,7 +134,8 @@ None.
   That includes "someone", and whoever has only a name. Such newcomers get another plot.
 - Nor does it choose words that have one of them marry or be married, even in a wish or a denial,
   unless an open wish is for that couple or the words so far leave no other ending. So it adds no
-  spouse to "The baby married". What the player's words already say is left to stand.
+  spouse to "The baby married", and no "baby" to "the married". What the player's words already say
+  is left to stand.
 - Any other new person's plot has at most a 30% chance of being a wedding, unless no other plot is as
   close to the partner's own.
 - A wish for a wedding in which either is a child is no offer. Any other wedding may be wished for.

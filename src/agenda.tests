@@ -38,6 +38,8 @@ test "the partner can steer to any kind of wish" (seed: u32) {
     "burn an inn",
     "smash a monk",
     "marry a nun with a rose",
+    "marry an innkeeper",
+    "marry an aunt in an inn",
   )
 
   var game = Telling.new(seed)

@@ -460,6 +460,12 @@ fn Palette.nouns(
   }
 
   if @notion(role, reading, scene) is some(notion) { offers.push(agreeing(previous, notion)) }
+
+  // "The married baby" tells of no wedding, but it's no better than one.
+  if previous is "married" | "wed" | "wedded" and not @is_last_resort {
+    offers.retain(words => words.all(word => Member { noun: word }.is_eligible()))
+  }
+
   offers
 }
 

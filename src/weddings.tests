@@ -138,6 +138,8 @@ test "the partner's words neither give a ward a spouse nor make one of them" (se
       == (verb, ending, false)
   }
 
+  expect game.meant_after("Then the married").cut(' ').0 != ward
+
   // Anyone who was named next would be the ward's spouse.
   ending = game.meant_after("The {ward} {verb}")
   is_adverb = ending.ends_with("ly") and not ending.contains(" ")
