@@ -154,7 +154,9 @@ fn is_cue_for(wish: Event, clause: Clause, scene: Stage) -> Bool {
       or (wish.tool is not none and (clause.action == :carry or is_delivery))
     :pick_up(_) => clause.action == :grab
     :give(_, _) => clause.action == :give
-    :drop(_) => clause.action is :drop | :leave or (wish.place is not none and is_delivery)
+    :drop(_) => clause.action == :drop
+      or (clause.action == :leave and is_form_of(clause.verb, vocabulary.leavings))
+      or (wish.place is not none and is_delivery)
     :destroy(_, manner) => is_manner_of(manner, clause.action)
     :marry(_) => clause.action == :marry
     :leave | :perish | :meet(_) | :linger => false

@@ -218,6 +218,12 @@ test "it takes no payoff from another doer, another deed, a denial or another vi
   expect game.offers()[0].ends_with("still open.")
 }
 
+test "one can leave a thing behind, but not flee it" {
+  expect meant("Ivy wanted to drop the ring", "Ivy {each("left", "abandoned")}") == "it"
+  ending = meant("Ivy wanted to drop the ring", "Ivy fled")
+  expect ending != "it" and not ending.contains("ring")
+}
+
 test "a verb that the partner said itself hands it nothing" {
   var game = Telling.new()
   _ = game.tell("Rufus wanted to take the axe to the castle")

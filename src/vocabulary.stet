@@ -104,6 +104,9 @@ pub const wishings = "want wish long hop decid plan promis"
 // Of the verbs that give, these can also get a thing to a place.
 pub const deliveries = "bring brought send sent return"
 
+// Of the verbs that leave, these can put a thing down.
+pub const leavings = "leav left abandon"
+
 // These verbs need nobody to do them.
 pub const weather = "rain snow"
 pub const beginnings = "begin began start"
