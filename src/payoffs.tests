@@ -134,11 +134,12 @@ fn check_drawn_payoff(seed: Int) -> Bool {
     (if rng.chance(0.8) { one.sort } else { rng.choice(Sort.all) else one.sort }).verbs,
     edit rng,
   )
-  due = wishes.last_where(wish => {
+  fitting = wishes.filter(wish => {
     verbs = wish.sort.verbs + (if wish.sort is :journey | :delivery { " left" } else { "" })
-    verbs.words().has(verb) and wish.told.get(doer) is some(told) and not spoils(game, told)
+    verbs.words().has(verb) and wish.told.has(doer)
   })
 
+  due = fitting.last_where(wish => not spoils(game, wish.told[doer]))
   start = "Then {doer} {verb}"
   sentence = "{start} {game.meant_after(start)}"
   expect (sentence, spoils(game, sentence)) == (sentence, false)
@@ -148,14 +149,23 @@ fn check_drawn_payoff(seed: Int) -> Bool {
     return false
   }
 
-  // The player says what the partner expects, and it keeps to the ending that it first meant.
+  // The player says what the partner expects. It keeps to the ending that it first meant, unless
+  // it can stop short with both its hope and a later wish come true.
   game.hear(start)
   for index, word in game.meant_after("").words().list() {
     if index % 2 == 1 {
       game.hear(word)
-    } else {
-      expect game.listener.reply(edit game.thoughts).word == word
+      continue
     }
+
+    reply = game.listener.reply(edit game.thoughts)
+    if reply.before is some(report) {
+      expect report.fulfilled_hope is not none
+      expect fitting.any(later => later.at > wish.at and game.offers()[later.at].contains("paid"))
+      return true
+    }
+
+    expect reply.word == word
   }
 
   if not game.listener.said.is_empty() {
@@ -172,6 +182,8 @@ test "the latest wish that fits the doer and the verb pays off, unless it spoils
 ) {
   _ = check_drawn_payoff(seed)
 }
+
+test "two draws that once failed" { _ = check_drawn_payoff(each(624396704, 23523)) }
 
 test "most of those draws have a payoff to take, but not all" {
   set_time_limit(120s)
