@@ -35,8 +35,14 @@ check() {
   cmp spoken explained
 }
 
-check 'the the a to and took gave ate killed burned married went met it NEW NEW NEW.'
+# The first game takes longest, so it's played beside the others.
+mkdir first
+(cd first; check 'the the a to and took gave ate killed burned married went met it NEW NEW NEW.') &
+first=$!
+trap wait EXIT
+
 check 'then he she the a wanted wanted to to marry kill take go ate stabbed it NEW NEW.'
 grep -q '^You offered: .* married ' out
 
 check 'and and the a very wobbly who kissed took to'
+wait "$first"
