@@ -114,6 +114,10 @@ pub fn Game.play(edit self, word: Word, mark: Mark?) -> Exchange {
   written = improviser.hear(word)
   prove identical(improviser.sentence, @improviser.sentence.with_word(written))
   prove improviser.said.last() == written
+  prove if makes_sentence(@improviser.sentence, as_written(@tale, word)) {
+    improviser.sentence.can_finish_with([])
+  }
+
   report: Report? = if mark is some(stop) and stop.ends_sentence {
     improviser.end_sentence(edit thoughts)
   } else {
