@@ -486,6 +486,12 @@ fn Palette.new_noun(edit self, role: Role, reading: Reading, scene: Stage) -> Te
   for list in [favorites, others] {
     var nouns = list.words().list()
     @rng.shuffle(edit nouns)
+
+    // The frog in "A frog married the" isn't on the stage yet, but can't marry itself.
+    if is_spouse {
+      nouns.retain(noun => reading.clause.phrases.all(phrase => phrase.text != noun))
+    }
+
     if nouns.first_where(noun => scene.find(noun) is none) is some(noun) { return noun }
   }
 

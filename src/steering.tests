@@ -265,3 +265,11 @@ test "it finds an eligible spouse when its nouns for newcomers are used up" {
     expect after.world.spouse(rufus) is some(id) and after.member(id).is_eligible()
   }
 }
+
+test "a newcomer's own noun isn't the only eligible spouse that it thinks of" {
+  set_time_limit(120s)
+  text = "Rufus and Mab and the dragon died. There was a baby. A frog married the"
+  for seed in 0..200 {
+    expect (seed, chosen(text, seed).words.has("baby")) == (seed, false)
+  }
+}
