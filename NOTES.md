@@ -17,6 +17,8 @@ None.
 9. My partner never steers toward the impossible, even if I wished it or it was set aside earlier.
 10. Until the afterword, no refusal, hint or message shows which offer it's working on.
 11. My partner never hopes for a child's wedding, whoever brought the child in or wished for it.
+12. Every word that a hint offers is accepted if I type it next.
+13. Asking for a hint changes nothing. The game and its afterword go on exactly as they would have.
 
 ## Other rules that a player would notice
 - The player speaks first. A refused line costs no turn, and says why or suggests what would fit.
@@ -139,3 +141,18 @@ None.
 - Any other new person's plot has at most a 30% chance of being a wedding, unless no other plot is as
   close to the partner's own.
 - A wish for a wedding in which either is a child is no offer. Any other wedding may be wished for.
+
+### Hints
+- A hint has three different words, or as many as it can find. It mentions a full stop exactly if one
+  would be accepted. Asking again gives the same answer.
+- It's made from the story alone, and knows nothing of hopes or offers. If that left it with no word
+  at all, it would say so, since the word that the partner expects is a secret.
+- Where the plainest reading needs a verb, it has only verbs. Adverbs, and adjectives before a noun,
+  only make up the three.
+- After "the", those who are in the story come before new ones, even if the verb doesn't suit them.
+  Of those, the gone come last.
+- The best bet comes first. A player who ends the sentence whenever that's offered, and otherwise
+  types the first word, gets no sentence of more than 20 words.
+- It leaves out any word that would marry off a child, a relative or an unknown noun, even one who is
+  in the story or whose wedding is wished for, unless it has no other word.
+- A name is spelled as it was first written. Any other word is in lower case, even to begin a sentence.
