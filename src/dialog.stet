@@ -3,12 +3,22 @@ import unicode
 import ./draft { Draft, Refusal }
 import ./game { Game }
 import ./grammar { Slot }
+import ./hint { Hint }
 import ./lexicon
 import ./partner { Report }
 import ./stage { Stage, capitalized }
 import ./story { Mark, Story, Word }
 
-pub type Input = word(Word, Mark?) | stop(Mark) | world | story | help | end | blank | unreadable
+pub type Input =
+  | word(Word, Mark?)
+  | stop(Mark)
+  | world
+  | story
+  | hint
+  | help
+  | end
+  | blank
+  | unreadable
 
 pub fn read(line: Str) -> Input {
   text = unicode.trim(line)
@@ -16,6 +26,7 @@ pub fn read(line: Str) -> Input {
     "" => return :blank
     "/world" => return :world
     "/story" => return :story
+    "/hint" => return :hint
     "/help" => return :help
     "/end" | "/quit" => return :end
     else => {}
@@ -33,6 +44,7 @@ const help: List<Text> = [
   "Bring in anyone or anything that you like. I'll guess at the words that I don't know.",
   "Make me an offer, and I'll build on it: have someone want or decide to do something,",
   "as in \"She wanted to go to the sea\", or bring in a new person, thing or place.",
+  "If you're stuck, /hint suggests some words that would fit.",
   "/world shows who is where, /story shows it all so far, and /end shows what I was up to.",
 ]
 
@@ -75,6 +87,7 @@ pub fn answer(edit session: Game, input: Input) -> List<Text> {
     } else {
       wrap(session.tale.text())
     }
+    :hint => hint_lines(hint.for_player(session.tale, session.improviser.sentence))
     :help => help
     :blank | :end => []
     :unreadable => ["One word, please, made of letters. /help says more."]
@@ -119,6 +132,18 @@ fn consequences(report: Report) -> List<Text> {
     )
   }
 
+  lines
+}
+
+fn hint_lines(given: Hint) -> List<Text> {
+  quoted = given.words.map(word => "\"{word}\"")
+  var lines: List<Text> = match quoted {
+    [] => ["I can't think of a word either."]
+    [only] => ["You could say {only}."]
+    [.., last] => ["You could say {quoted[..quoted.size - 1].join(", ")} or {last}."]
+  }
+
+  if given.can_stop { lines.push("Or end the sentence with a full stop.") }
   lines
 }
 

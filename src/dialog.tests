@@ -6,6 +6,7 @@ test read {
   "  fox ! " => :word("fox", :exclamation)
   "fox,"     => :word("fox", :comma)
   "."        => :stop(:period)
+  "/hInT"    => :hint
   "/END"     => :end
   ""         => :blank
   ","        => :unreadable
@@ -98,4 +99,25 @@ test "the greeting and /help say how to make offers" {
   for lines in [greeting(session), answer(edit session, :help)] {
     expect ["offer", "want", "new person"].all(word => lines.join(" ").contains(word))
   }
+}
+
+test "the greeting and /help mention /hint" {
+  var session = Game.new(11)
+  for lines in [greeting(session), answer(edit session, :help)] {
+    expect lines.any(line => line.contains("/hint"))
+  }
+}
+
+fn printed_hint(words: List<Word>, can_stop: Bool = false) -> Text {
+  hint_lines(Hint { words, can_stop }).join("\n")
+}
+
+test "a hint's words are listed in plain English" {
+  expect printed_hint(["went", "took", "gave"]) == `You could say "went", "took" or "gave".`
+  expect printed_hint(["time"]) == `You could say "time".`
+  expect printed_hint([]) == "I can't think of a word either."
+  expect printed_hint(["to", "home"], can_stop: true) == """
+    You could say "to" or "home".
+    Or end the sentence with a full stop.
+    """
 }

@@ -67,6 +67,8 @@ pub fn Word.is_new(self) -> Bool { not @is_listed and not @classes.is_empty() }
 
 const listed: Map<Text, Word> = build()
 
+pub fn listed_words() -> List<Text> { listed.keys() }
+
 fn build() -> Map<Text, Word> {
   var words = Map<Text, Word>()
   for class in Class.all {

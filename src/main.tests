@@ -147,3 +147,17 @@ test "a wish is taken up without a word, and only the afterword says so" with sc
       """)
   })
 }
+
+test "the README's game is the same with a hint before each line" with scenarios {
+  with_tool(() => {
+    typed = "Then went the The swallowed ring. /end".words().list()
+    plain = run_command("--seed 11", input: typed.map(line => "{line}\n").join(""))
+    hinted = run_command("--seed 11", input: typed.map(line => "/hint\n{line}\n").join(""))
+    expect hinted.exit_code == 0 and hinted.stderr == ""
+    lines = hinted.stdout.lines()
+    expect lines.count(line => line.starts_with("You could say ")) == typed.size
+    expect plain.stdout.lines() == lines.filter(line => {
+      not line.starts_with("You could say ") and line != "Or end the sentence with a full stop."
+    })
+  })
+}

@@ -1,0 +1,103 @@
+// Finds words that the player could say next. It's only shown the story and the sentence, so a hint
+// can't give the hope away.
+import random { Rng }
+import unicode
+import ./draft { Draft }
+import ./endings { Words }
+import ./lexicon
+import ./stage { capitalized }
+import ./steering
+import ./story { Story, Word }
+
+// The best bet comes first.
+pub data Hint { words: List<Word>, can_stop: Bool }
+
+const most_words = 3
+
+pub fn for_player(tale: Story, sentence: Draft) -> Hint {
+  previous: Text = if tale.is_mid_sentence() { tale.words[tale.words.size - 1] } else { "" }
+
+  // Hints vary as the story grows, but not between two askings.
+  var rng = random.new(tale.words.size), words = List<Word>()
+  for word in candidates(sentence, previous, edit rng) {
+    written: Text = if tale.is_mid_sentence() { word } else { capitalized(word) }
+    if is_accepted(sentence, written) { words.push(word) }
+    if words.size == most_words { break }
+  }
+
+  Hint { words, can_stop: sentence.can_finish_with([]) }
+}
+
+// This is how the partner judges a word that it didn't expect.
+fn is_accepted(sentence: Draft, written: Str) -> Bool {
+  _ = steering.last_resort(sentence.with_word(written), written) catch _ { return false }
+  true
+}
+
+// These are the least like padding of the words that no ending begins with.
+const spares = "the a another some not never"
+
+// Returns every word that's worth trying, once each, with the best first.
+fn candidates(sentence: Draft, previous: Str, edit rng: Rng) -> List<Word> {
+  texts = proposed(sentence, previous, edit rng)
+    + spares.words().map(word => "{word}")
+    + lexicon.listed_words()
+  var seen = Set<Text>()
+  texts.filter(text => seen.add(unicode.lower(text))).filter_map(text => Word.of(text))
+}
+
+// Lower is better, and each field matters more than all of those below it.
+data Cost {
+  is_padding: Bool,
+  strain: Int,
+  skipped: Int,
+  idle: Int,
+  is_uneventful: Bool,
+  round: Int,  // A round has one verb of each kind, so this keeps out "went", "ran" or "hurried".
+  newcomers: Int,
+  whim: Int,
+}
+
+Cost is Ordered
+
+// One round of proposals has just one bystander and one new noun for each role.
+const rounds = 6
+
+// These carry on a sentence that's already whole.
+const links = "and but with"
+
+// Returns the first words of the endings that a partner with no plot might choose.
+fn proposed(sentence: Draft, previous: Str, edit rng: Rng) -> List<Text> {
+  var leads: List<Words> = [[]]
+  if sentence.can_finish_with([]) { leads += links.words().map(link => [link]) }
+
+  var ranked = List<(Cost, Text)>()
+  for round in 0..rounds {
+    for lead in leads {
+      for words in endings.propose(sentence, previous, lead, :newcomer, edit rng) {
+        first = words.first() else continue
+        finished = sentence.finish(words) catch _ { continue }
+        outcome = finished.outcome
+        cost = Cost {
+          is_padding: words.size > 1 and is_mere_adjective(first),
+          strain: finished.strain,
+          skipped: outcome.skipped.size,
+          idle: outcome.idle_count,
+          is_uneventful: outcome.events.all(event => event.deed == :linger),
+          round,
+          newcomers: outcome.newcomers.size,
+          whim: rng.below(100),
+        }
+
+        ranked.push((cost, first))
+      }
+    }
+  }
+
+  ranked.sorted().map(((_, word)) => word)
+}
+
+fn is_mere_adjective(text: Str) -> Bool {
+  word = lexicon.look_up(text)
+  word.can_be(:adjective) and word.noun is none
+}
