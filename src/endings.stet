@@ -328,7 +328,7 @@ fn Palette.verb_offers(edit self, tense: Tense, reading: Reading, scene: Stage) 
   offers
 }
 
-fn kind_for(role: Role, reading: Reading) -> Kind {
+pub fn kind_for(role: Role, reading: Reading) -> Kind {
   meaning.likely_kind(role, reading.clause.action)
 }
 

@@ -15,7 +15,11 @@ pub data Hint { words: List<Word>, can_stop: Bool }
 const most_words = 3
 
 pub fn for_player(tale: Story, sentence: Draft) -> Hint {
-  previous: Text = if tale.is_mid_sentence() { tale.words[tale.words.size - 1] } else { "" }
+  previous = if tale.is_mid_sentence() {
+    unicode.lower(tale.words[tale.words.size - 1])
+  } else {
+    ""
+  }
 
   // Hints vary as the story grows, but not between two askings.
   var rng = random.new(tale.words.size), words = List<Word>()
@@ -39,11 +43,46 @@ const spares = "the a another some not never"
 
 // Returns every word that's worth trying, once each, with the best first.
 fn candidates(sentence: Draft, previous: Str, edit rng: Rng) -> List<Word> {
-  texts = proposed(sentence, previous, edit rng)
+  known = known_words(sentence)
+  var texts = proposed(sentence, previous, edit rng)
     + spares.words().map(word => "{word}")
+    + known.keys()
     + lexicon.listed_words()
+  if previous == "the" {
+    texts.sort_by(text => Int(known.get(text) else Standing.new))
+  }
+
   var seen = Set<Text>()
   texts.filter(text => seen.add(unicode.lower(text))).filter_map(text => Word.of(text))
+}
+
+// After "the", words come in this order.
+type Standing = living | gone | new
+
+// Returns the names and nouns of those in the story, even if an earlier clause of this sentence
+// brought them in. Those who suit the sentence come first, and then the latest.
+fn known_words(sentence: Draft) -> Map<Text, Standing> {
+  var known = Map<Text, Standing>()
+  sentence.each_reading((reading, scene) => {
+    if reading.strain > sentence.strain() { return }
+    facts = scene.world
+    ids = List.filled_by(facts.size(), id => id).sorted_by(id => {
+      is_suitable = reading.need() is some(:phrase(role) | :noun(role, _))
+        and facts.kind(id) == endings.kind_for(role, reading)
+      (facts.is_gone(id), not is_suitable, -id)
+    })
+
+    for id in ids {
+      member = scene.member(id)
+      for word in [member.name?.spelling, member.common_noun()].filter_map(word => word) {
+        if not known.has(word) {
+          known[word] = if facts.is_gone(id) { :gone } else { :living }
+        }
+      }
+    }
+  })
+
+  known
 }
 
 // Lower is better, and each field matters more than all of those below it.

@@ -1,6 +1,7 @@
 // These tests go by what's typed and printed. Seed 11's opening is told in cases.tests.
 import ./dialog
 import ./game { Game }
+import ./sample
 
 fn Game.type_line(edit self, line: Str) -> List<Text> {
   dialog.answer(edit self, dialog.read(line))
@@ -65,4 +66,47 @@ test "a full stop is offered while the sentence is whole" {
   given = session.ask()
   expect has_three_words(given) and not given.can_stop
   expect given.words.all(word => session.accepts(word))
+}
+
+test "after \"the\", those in the story come first" {
+  var session = game_after("Then feared")
+  expect session.tale.text() == "Then Rufus feared the ..."
+  given = session.ask()
+  expect has_three_words(given)
+  known = "wizard witch goblin sausage axe ring cave castle garden".words().list()
+  expect given.words.all(word => known.has(word))
+}
+
+// Returns the hint for a story on the small stage, whoever would have said each word.
+fn hint_after(text: Str) -> Hint {
+  var tale = Story.new()
+  for index, words in text.split('.').list() {
+    if index > 0 { tale.punctuate(:period) }
+    for word in words.words() { tale.add(word) }
+  }
+
+  for_player(tale, sample.draft_of(text))
+}
+
+fn sorted_hint(text: Str) -> Text { hint_after(text).words.sorted().join(" ") }
+
+test "of those in the story, it offers the ones who suit the sentence" {
+  expect sorted_hint("The") == "dragon fox queen"
+  expect sorted_hint("A monk slept in the") == "castle cave forest"
+  expect sorted_hint("Rufus found a wombat and Mab hid the") == "cake key wombat"
+  expect hint_after("Rufus stole the cake from the").words[0] == "queen"
+  expect hint_after("Rufus went to the").words[0] != "forest"
+}
+
+test "the gone come after the living and before new ones, but only where they'd be accepted" {
+  past = "Mab ate the cake. Mab smashed the key. Mab burned the forest and the cave. Rufus died"
+  words = hint_after("{past}. The castle collapsed. A monk mourned the").words
+  expect words[..2].sorted() == ["dragon", "queen"] and words[2] == "fox"
+  expect not hint_after("{past}. The").words.has("fox")
+}
+
+test "a name is spelled as it was first written" {
+  past = "Rufus and Mab and the dragon died. McCoy laughed"
+  expect hint_after("{past}. ").words.has("McCoy")
+  expect hint_after("{past}. A monk greeted").words.has("McCoy")
 }
