@@ -516,7 +516,7 @@ fn starts_with_vowel(word: Str) -> Bool { word.get(0) is 'a' | 'e' | 'i' | 'o' |
 
 // An article that's been said can't change, so an adjective goes between it and a noun that doesn't
 // suit it.
-fn agreeing(previous: Str, noun: Str) -> Words {
+pub fn agreeing(previous: Str, noun: Str) -> Words {
   match (previous, starts_with_vowel(noun)) {
     ("a", true) => ["little", noun]
     ("an", false) => ["old", noun]

@@ -22,24 +22,41 @@ pub fn for_player(tale: Story, sentence: Draft) -> Hint {
   }
 
   // Hints vary as the story grows, but not between two askings.
-  var rng = random.new(tale.words.size), words = List<Word>()
-  for word in candidates(sentence, previous, edit rng) {
-    written: Text = if tale.is_mid_sentence() { word } else { capitalized(word) }
-    if is_accepted(sentence, written) { words.push(word) }
-    if words.size == most_words { break }
-  }
-
+  var rng = random.new(tale.words.size)
+  all = candidates(sentence, previous, edit rng)
+  var words = first_accepted(tale, sentence, all.filter(word => fits(word, sentence, previous)))
+  if words.is_empty() { words = first_accepted(tale, sentence, all) }
   Hint { words, can_stop: sentence.can_finish_with([]) }
 }
 
-// This is how the partner judges a word that it didn't expect.
-fn is_accepted(sentence: Draft, written: Str) -> Bool {
-  _ = steering.last_resort(sentence.with_word(written), written) catch _ { return false }
-  true
+// A word is judged just as the partner judges one that it didn't expect.
+fn first_accepted(tale: Story, sentence: Draft, words: [Word]) -> List<Word> {
+  var accepted = List<Word>()
+  for word in words {
+    written: Text = if tale.is_mid_sentence() { word } else { capitalized(word) }
+    _ = steering.last_resort(sentence.with_word(written), written) catch _ { continue }
+    accepted.push(word)
+    if accepted.size == most_words { break }
+  }
+
+  accepted
+}
+
+// Returns false for "a apple", and for anything but a verb where one is needed.
+fn fits(word: Str, sentence: Draft, previous: Str) -> Bool {
+  if sentence.need() is some(:verb(tense)) {
+    return sentence.stage().look_up(word).verbs.any(verb => verb.tense == tense)
+  }
+
+  endings.agreeing(previous, word).size == 1
 }
 
 // These are the least like padding of the words that no ending begins with.
 const spares = "the a another some not never"
+
+// The whole vocabulary, with its nouns and verbs first.
+const listed_words: List<Text> =
+  lexicon.listed_words().sorted_by(text => not lexicon.is_content_word(lexicon.look_up(text)))
 
 // Returns every word that's worth trying, once each, with the best first.
 fn candidates(sentence: Draft, previous: Str, edit rng: Rng) -> List<Word> {
@@ -47,7 +64,7 @@ fn candidates(sentence: Draft, previous: Str, edit rng: Rng) -> List<Word> {
   var texts = proposed(sentence, previous, edit rng)
     + spares.words().map(word => "{word}")
     + known.keys()
-    + lexicon.listed_words()
+    + listed_words
   if previous == "the" {
     texts.sort_by(text => Int(known.get(text) else Standing.new))
   }

@@ -110,3 +110,64 @@ test "a name is spelled as it was first written" {
   expect hint_after("{past}. ").words.has("McCoy")
   expect hint_after("{past}. A monk greeted").words.has("McCoy")
 }
+
+test "it has three verbs wherever one is needed, even if few would do" {
+  set_time_limit(120s)
+  (text, tense) = each(
+    ("Then the key", lexicon.Tense.past),
+    ("Everyone", :past),
+    ("Mab ate the cake. Then it", :past),
+    ("Rufus kissed the frog who", :past),
+    ("Rufus wanted to", :stem),
+    ("The cave could", :stem),
+    ("Mab ate the cake. It began to", :stem),
+  )
+
+  // Each earlier word gives the hint other luck.
+  for count in 0..10 {
+    given = hint_after("Mab laughed{" again".repeat(count)}. {text}")
+    expect (given, has_three_words(given) and given.words.all(word => is_verb_in(word, tense)))
+      == (given, true)
+  }
+}
+
+test "it doesn't pad the sentence while it has anything better" {
+  set_time_limit(120s)
+  text =
+    each("Rufus found a", "Rufus went", "Rufus laughed", "Rufus decided", "Once upon a", "Then")
+  for count in 0..10 {
+    given = hint_after("Mab laughed{" again".repeat(count)}. {text}")
+    expect has_three_words(given)
+    for word in given.words {
+      senses = sample.small_stage().look_up(word)
+      is_padding = senses.can_be(:adverb) or (senses.can_be(:adjective) and senses.noun is none)
+      is_jarring = text.ends_with(" a") and "aeiou".has(word[0])
+      expect (text, word, is_padding or is_jarring) == (text, word, false)
+    }
+  }
+}
+
+// Takes the best bet each time, and returns the most words that this put in one sentence.
+fn Game.follow_hints(edit self, times: Int) -> Int {
+  start = @tale.words.size
+  for _ in 0..times {
+    given = @ask()
+    before = @tale.text()
+    _ = @type_line(if given.can_stop { "." } else { given.words[0] })
+    expect @tale.text() != before
+  }
+
+  var longest = 0, length = 0
+  for at in start..@tale.words.size {
+    length = if @tale.is_sentence_start(at) { 1 } else { length + 1 }
+    longest = max(longest, length)
+  }
+
+  longest
+}
+
+test "following the hints is never refused, and keeps each sentence to 20 words" {
+  set_time_limit(120s)
+  var session = Game.new(each(0..100))
+  expect session.follow_hints(100) <= 20
+}
