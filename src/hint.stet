@@ -6,7 +6,7 @@ import ./draft { Draft }
 import ./endings { Words }
 import ./lexicon
 import ./stage { capitalized }
-import ./steering
+import ./steering { Ending }
 import ./story { Story, Word }
 
 // The best bet comes first.
@@ -24,18 +24,26 @@ pub fn for_player(tale: Story, sentence: Draft) -> Hint {
   // Hints vary as the story grows, but not between two askings.
   var rng = random.new(tale.words.size)
   all = candidates(sentence, previous, edit rng)
-  var words = first_accepted(tale, sentence, all.filter(word => fits(word, sentence, previous)))
-  if words.is_empty() { words = first_accepted(tale, sentence, all) }
+  fitting = all.filter(word => fits(word, sentence, previous))
+  settled = steering.mismatched_anyway(sentence, previous)
+  var words = first_accepted(tale, sentence, fitting, ending => not ending.adds_mismatch(settled))
+  if words.is_empty() { words = first_accepted(tale, sentence, all, _ => true) }
   Hint { words, can_stop: sentence.can_finish_with([]) }
 }
 
-// A word is judged just as the partner judges one that it didn't expect.
-fn first_accepted(tale: Story, sentence: Draft, words: [Word]) -> List<Word> {
+// A word is judged just as the partner judges one that it didn't expect. `is_wanted` is given the
+// plain ending that it leaves.
+fn first_accepted(
+  tale: Story,
+  sentence: Draft,
+  words: [Word],
+  is_wanted: fn(Ending) -> Bool,
+) -> List<Word> {
   var accepted = List<Word>()
   for word in words {
     written: Text = if tale.is_mid_sentence() { word } else { capitalized(word) }
-    _ = steering.last_resort(sentence.with_word(written), written) catch _ { continue }
-    accepted.push(word)
+    ending = steering.last_resort(sentence.with_word(written), written) catch _ { continue }
+    if is_wanted(ending) { accepted.push(word) }
     if accepted.size == most_words { break }
   }
 

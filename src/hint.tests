@@ -171,3 +171,33 @@ test "following the hints is never refused, and keeps each sentence to 20 words"
   var session = Game.new(each(0..100))
   expect session.follow_hints(100) <= 20
 }
+
+test "it offers no child, relative or unknown noun for a spouse" {
+  set_time_limit(120s)
+  ward = each("baby", "sister", "innkeeper")
+  past = "The dragon died. Rufus met the {ward} named Alice"
+  for text in [
+    "Rufus married",
+    "Rufus married the",
+    "Rufus married a",
+    "Rufus wanted to marry",
+    "Rufus refused to marry the",
+    "Rufus married with the",
+    "Bob married the",
+  ] {
+    given = hint_after("{past}. {text}")
+    expect (text, given, has_three_words(given)) == (text, given, true)
+    expect (text, given.words.has(ward) or given.words.has("Alice")) == (text, false)
+  }
+}
+
+test "nor does it offer such a one a spouse" {
+  set_time_limit(120s)
+  given = hint_after(each("The baby married", "The sister wanted to marry", "Bob married"))
+  expect has_three_words(given) and given.can_stop
+  expect given.words.all(word => word is "and" | "but" | "with" | "in")
+}
+
+test "a wedding that the words have settled is finished plainly" {
+  expect sorted_hint("The innkeeper married the") == "dragon fox queen"
+}

@@ -229,6 +229,18 @@ fn mismatched_so_far(sentence: Draft, wishes: [Event]) -> List<Member> {
   mismatched(wishes, whole.outcome)
 }
 
+// Returns those whom even the plainest ending would mismatch, such as the innkeeper in "The
+// innkeeper married the".
+pub fn mismatched_anyway(sentence: Draft, last_said: Str) -> List<Member> {
+  plain = last_resort(sentence, last_said) catch _ { return [] }
+  mismatched([], plain.sentence.outcome)
+}
+
+// Returns true if it marries off a child, a relative or an unknown noun, besides `settled`.
+pub fn Ending.adds_mismatch(self, settled: [Member]) -> Bool {
+  count_added(settled, mismatched([], @sentence.outcome)) > 0
+}
+
 fn count_added(before: [Member], take after: List<Member>) -> Int {
   for member in before {
     if after.find(member) is some(at) { _ = after.remove(at) }
