@@ -99,7 +99,10 @@ fn known_words(sentence: Draft) -> Map<Text, Standing> {
 
     for id in ids {
       member = scene.member(id)
-      for word in [member.name?.spelling, member.common_noun()].filter_map(word => word) {
+
+      // The grammar would let "the Bob" pass, until the sentence that brings Bob in is over.
+      name: Text? = if reading.need() is :noun(_, _) { none } else { member.name?.spelling }
+      for word in [name, member.common_noun()].filter_map(word => word) {
         if not known.has(word) {
           known[word] = if facts.is_gone(id) { :gone } else { :living }
         }

@@ -2,6 +2,8 @@
 import ./dialog
 import ./game { Game }
 import ./sample
+import ./vocabulary
+import ./wild
 
 fn Game.type_line(edit self, line: Str) -> List<Text> {
   dialog.answer(edit self, dialog.read(line))
@@ -111,6 +113,17 @@ test "a name is spelled as it was first written" {
   expect hint_after("{past}. A monk greeted").words.has("McCoy")
 }
 
+test "a name isn't offered after \"the\", even if this sentence brought it in" {
+  expect not hint_after("Mab died. D'Arcy laughed and a monk greeted the").words.has("D'Arcy")
+}
+
+test "new nouns make up the three, if too few of the story's would be accepted" {
+  past = "Mab ate the cake. Mab smashed the key. Rufus died. Mab burned the forest and the cave"
+  words = hint_after("{past}. The castle collapsed. A monk kissed the").words
+  expect words.size == 3 and words[..2].sorted() == ["dragon", "queen"]
+  expect sample.small_stage().find(words[2]) is none
+}
+
 test "it has three verbs wherever one is needed, even if few would do" {
   set_time_limit(120s)
   (text, tense) = each(
@@ -200,4 +213,62 @@ test "nor does it offer such a one a spouse" {
 
 test "a wedding that the words have settled is finished plainly" {
   expect sorted_hint("The innkeeper married the") == "dragon fox queen"
+}
+
+fn Game.say_anything(edit self, edit rng: Rng) {
+  _ = @type_line("{wild.word(@stage(), edit rng)}{if rng.chance(0.15) { "." } else { "" }}")
+}
+
+fn nouns_of(scene: stage.Stage) -> List<Text> {
+  List.filled_by(scene.world.size(), id => id).filter_map(id => scene.member(id).noun)
+}
+
+test "the rules for hints hold against a wild player" (seed: u32) {
+  set_time_limit(120s)
+  var session = Game.new(seed), rng = random.new(seed)
+  for _ in 0..60 {
+    before = copy session
+    session.say_anything(edit rng)
+    story = session.tale.text()
+    if story == before.tale.text() { continue }
+
+    given = session.ask()
+    expect (story, given, has_three_words(given)) == (story, given, true)
+    expect (story, given.words.filter(word => not session.accepts(word))) == (story, [])
+    expect (story, given.can_stop) == (story, session.accepts("."))
+
+    // What a refusal asks for is what the hint has.
+    var refused = copy session
+    advice = refused.type_line("whom")[0]
+    if advice.contains("Try a verb") {
+      tense: lexicon.Tense = if advice.contains("past tense") { :past } else { :stem }
+      expect (story, given.words.filter(word => not is_verb_in(word, tense))) == (story, [])
+    }
+
+    // After "the", a new noun means that each of the story's has been offered or would be refused.
+    // Only a wedding can rule out any other.
+    sentence = session.tale.sentence_up_to(session.tale.words.size).lower_ascii()
+    known = nouns_of(session.stage())
+    new_at = given.words.find_where(word => not known.has(word) and not sentence.contains(word))
+    is_after_the = " {sentence}".ends_with(" the") and not sentence.contains("marr")
+    missed = known.filter(noun => {
+      is_after_the
+        and new_at is some(at)
+        and not given.words[..at].has(noun)
+        and not vocabulary.somebodies.words().has(noun)
+        and session.accepts(noun)
+    })
+
+    expect (story, given, missed) == (story, given, [])
+  }
+}
+
+test "following the hints keeps each sentence to 20 words, after a wild past" (seed: u32) {
+  set_time_limit(120s)
+  var session = Game.new(seed), rng = random.new(seed)
+  for _ in 0..rng.below(200) { session.say_anything(edit rng) }
+
+  // This counts what the hints add to the sentence that the wild player left, too.
+  longest = session.follow_hints(30)
+  expect (session.tale.text(), longest <= 20) == (session.tale.text(), true)
 }
