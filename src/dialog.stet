@@ -72,6 +72,9 @@ fn sentence(text: Str) -> Text { "{capitalized(text)}." }
 
 // The caller deals with `:end`.
 pub fn answer(edit session: Game, input: Input) -> List<Text> {
+  // Asking for a hint changes nothing.
+  claim if input == :hint { identical(session, old session) }
+
   match input {
     :word(word, mark) => take_turns(edit session, word, mark)
     :stop(mark) => {
@@ -87,7 +90,7 @@ pub fn answer(edit session: Game, input: Input) -> List<Text> {
     } else {
       wrap(session.tale.text())
     }
-    :hint => hint_lines(hint.for_player(session.tale, session.improviser.sentence))
+    :hint => hint_lines(session.hint())
     :help => help
     :blank | :end => []
     :unreadable => ["One word, please, made of letters. /help says more."]

@@ -1,6 +1,7 @@
 // A game is a story, a partner, and the diary of what the partner was thinking.
 import random
 import ./draft { Draft, Refusal }
+import ./hint { Hint }
 import ./opening
 import ./partner { Partner, Reply, Report, Thought }
 import ./stage { Stage, capitalized }
@@ -35,6 +36,8 @@ pub fn Game.new(seed: Int) -> Game {
 
 // Returns the stage as the finished sentences have left it.
 pub fn Game.stage(self) -> read Stage { @improviser.sentence.stage() }
+
+pub fn Game.hint(self) -> Hint { hint.for_player(@tale, @improviser.sentence) }
 
 fn notes(position: Size, thoughts: [Thought]) -> List<Note> {
   thoughts.map(thought => Note { position, thought })
@@ -190,4 +193,22 @@ pub fn Game.stop(edit self, mark: Mark) -> Report {
   @tale.punctuate(mark)
   @diary.append(notes(@tale.words.size, thoughts))
   report
+}
+
+// A proof that each word of a hint is accepted if it's played next. Nothing calls this.
+pub fn accepts_hinted_word(take session: Game, at: Size) -> Bool {
+  claim result
+
+  word = session.hint().words.get(at) else return true
+  _ = session.play(word, none) catch _ { return false }
+  true
+}
+
+// A proof that a hint offers a full stop exactly if one would be accepted. Nothing calls this.
+pub fn hints_at_stop_truly(take session: Game) -> Bool {
+  claim result
+
+  can_stop = session.hint().can_stop
+  _ = session.stop(:period) catch _ { return not can_stop }
+  can_stop
 }

@@ -15,6 +15,8 @@ pub data Hint { words: List<Word>, can_stop: Bool }
 const most_words = 3
 
 pub fn for_player(tale: Story, sentence: Draft) -> Hint {
+  claim every word in result.words { has_ending(tale, sentence, word) }
+
   previous = if tale.is_mid_sentence() {
     unicode.lower(tale.words[tale.words.size - 1])
   } else {
@@ -39,6 +41,8 @@ fn first_accepted(
   words: [Word],
   is_wanted: fn(Ending) -> Bool,
 ) -> List<Word> {
+  claim every word in result { has_ending(tale, sentence, word) }
+
   var accepted = List<Word>()
   for word in words {
     written: Text = if tale.is_mid_sentence() { word } else { capitalized(word) }
@@ -48,6 +52,13 @@ fn first_accepted(
   }
 
   accepted
+}
+
+// This is only for claims.
+pub fn has_ending(tale: Story, sentence: Draft, word: Word) -> Bool {
+  written: Text = if tale.is_mid_sentence() { word } else { capitalized(word) }
+  longer = sentence.with_word(written) catch _ { return false }
+  steering.refusal(longer, written) is none
 }
 
 // Returns false for "a apple", and for anything but a verb where one is needed.

@@ -4,7 +4,7 @@ import ./game { Game }
 
 // Takes two games that have the same story so far, but any hopes, plans, diaries and luck. They
 // greet the player alike. Unless a line adds to the story in one of them, they answer it alike too,
-// which covers refusals, suggestions, /world, /story and /help.
+// which covers refusals, suggestions, /hint, /world, /story and /help.
 pub fn keeps_secret(take one: Game, take other: Game, input: Input) -> ProofOnly<Bool>
     fails nothing {
   claim result
