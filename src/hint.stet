@@ -73,9 +73,9 @@ fn fits(word: Str, sentence: Draft, previous: Str) -> Bool {
 // These are the least like padding of the words that no ending begins with.
 const spares = "the a another some not never"
 
-// The whole vocabulary, with its nouns and verbs first.
+// The whole vocabulary, beginning with the words that can only be nouns or verbs.
 const listed_words: List<Text> =
-  lexicon.listed_words().sorted_by(text => not lexicon.is_content_word(lexicon.look_up(text)))
+  lexicon.listed_words().sorted_by(text => not lexicon.look_up(text).classes.is_empty())
 
 // Returns every word that's worth trying, once each, with the best first.
 fn candidates(sentence: Draft, previous: Str, edit rng: Rng) -> List<Word> {
@@ -126,7 +126,6 @@ fn known_words(sentence: Draft) -> Map<Text, Standing> {
 
 // Lower is better, and each field matters more than all of those below it.
 data Cost {
-  is_padding: Bool,
   strain: Int,
   skipped: Int,
   idle: Int,
@@ -144,7 +143,7 @@ const rounds = 6
 // These carry on a sentence that's already whole.
 const links = "and but with"
 
-// Returns the first words of the endings that a partner with no plot might choose.
+// Returns the first words of the endings that a partner with no plot might choose, but for padding.
 fn proposed(sentence: Draft, previous: Str, edit rng: Rng) -> List<Text> {
   var leads: List<Words> = [[]]
   if sentence.can_finish_with([]) { leads += links.words().map(link => [link]) }
@@ -154,10 +153,10 @@ fn proposed(sentence: Draft, previous: Str, edit rng: Rng) -> List<Text> {
     for lead in leads {
       for words in endings.propose(sentence, previous, lead, :newcomer, edit rng) {
         first = words.first() else continue
+        if words.size > 1 and is_mere_adjective(first) { continue }
         finished = sentence.finish(words) catch _ { continue }
         outcome = finished.outcome
         cost = Cost {
-          is_padding: words.size > 1 and is_mere_adjective(first),
           strain: finished.strain,
           skipped: outcome.skipped.size,
           idle: outcome.idle_count,

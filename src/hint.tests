@@ -146,8 +146,16 @@ test "it has three verbs wherever one is needed, even if few would do" {
 
 test "it doesn't pad the sentence while it has anything better" {
   set_time_limit(120s)
-  text =
-    each("Rufus found a", "Rufus went", "Rufus laughed", "Rufus decided", "Once upon a", "Then")
+  text = each(
+    "Rufus found a",
+    "Rufus drank a",
+    "Rufus stole the cake from a",
+    "Rufus went",
+    "Rufus laughed",
+    "Rufus decided",
+    "Once upon a",
+    "Then",
+  )
   for count in 0..10 {
     given = hint_after("Mab laughed{" again".repeat(count)}. {text}")
     expect has_three_words(given)

@@ -157,7 +157,7 @@ fn inflected(text: Str) -> Word? {
   Word { text, noun: Noun { ..noun, needs_article: false } }
 }
 
-pub fn is_content_word(word: Word) -> Bool { word.noun is not none or not word.verbs.is_empty() }
+fn is_content_word(word: Word) -> Bool { word.noun is not none or not word.verbs.is_empty() }
 
 // Returns what the word might be made from, as "taking" is from "take" and "running" from "run".
 // "Hoping" is from "hope", and not from "hop".
