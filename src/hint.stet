@@ -96,7 +96,7 @@ fn candidates(sentence: Draft, previous: Str, edit rng: Rng) -> List<Word> {
 type Standing = living | gone | new
 
 // Returns the names and nouns of those in the story, even if an earlier clause of this sentence
-// brought them in. Those who suit the sentence come first, and then the latest.
+// brought them in. Those who suit the clause and aren't in it yet come first, and then the latest.
 fn known_words(sentence: Draft) -> Map<Text, Standing> {
   var known = Map<Text, Standing>()
   sentence.each_reading((reading, scene) => {
@@ -105,7 +105,11 @@ fn known_words(sentence: Draft) -> Map<Text, Standing> {
     ids = List.filled_by(facts.size(), id => id).sorted_by(id => {
       is_suitable = reading.need() is some(:phrase(role) | :noun(role, _))
         and facts.kind(id) == endings.kind_for(role, reading)
-      (facts.is_gone(id), not is_suitable, -id)
+      member = scene.member(id)
+      is_repeat = reading.clause.phrases.any(
+        phrase => member.noun == phrase.text or member.name?.text == phrase.text
+      )
+      (facts.is_gone(id), is_repeat, not is_suitable, -id)
     })
 
     for id in ids {

@@ -96,7 +96,8 @@ test "of those in the story, it offers the ones who suit the sentence" {
   expect sorted_hint("The") == "dragon fox queen"
   expect sorted_hint("A monk slept in the") == "castle cave forest"
   expect sorted_hint("Rufus found a wombat and Mab hid the") == "cake key wombat"
-  expect hint_after("Rufus stole the cake from the").words[0] == "queen"
+  expect hint_after("Rufus stole the cake from the").words[..2] == ["queen", "castle"]
+  expect not hint_after("Rufus feared the").words.has("fox")
   expect hint_after("Rufus went to the").words[0] != "forest"
 }
 
