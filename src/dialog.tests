@@ -43,7 +43,7 @@ fn take_consequences(edit lines: List<Text>, ended: Finished) {
     == (ended.text, ended.after.lines().filter(fact => not was.has(fact)))
 }
 
-// Every printed line is accounted for, so none of them can be a hint.
+// Every printed line is accounted for, so none of them can be a clue to the hope.
 test "the remarks and /world agree with a plain reading of the sentences" (seed: u32) {
   set_time_limit(120s)
   var sitting = Sitting.new(seed)
