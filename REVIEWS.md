@@ -51,3 +51,67 @@ Each input is the seed, and then the lines to type.
   witch.", so the puppy is no newcomer. It is one if it's typed with a full stop.
 - **A new person who is gone to becomes a place,** as README.md says. Seed 11: `Then`, `went`, `Alice.` It
   can't be undone, and the partner then hopes that "Rufus hid the ring at Alice".
+
+## 2027-01-09, at 17891a6
+
+The code is the same as in the review above, so its bugs are still open. These are others.
+
+### What I tried
+- About 200 sentences and short stories, each aimed at over many seeds in the built program: "named",
+  several doers or objects, a place at the start of a sentence, wishes that are shared, and new nouns
+  once they're gone. The partner often ends a sentence early, so I never reached the cases that I
+  wanted of "after", "put on" or "saw the goblin with the axe". Those and hearsay are untried.
+- 1,500 random games about weddings, children and deaths, with a hint after each line. No panic, each
+  hint had three words, and neither a hint nor the partner named a baby, boy or girl as a spouse.
+- Hints at the end of four games of 5,000 lines, full of newcomers, deaths, wishes or weddings. Each
+  took about 20 ms or less.
+
+### Bugs, worst first
+Each input is the seed, and then the lines to type.
+
+1. **The partner gives one character's name to another, and then mixes the two up.** So it can hope
+   for a baby's wedding. Seed 469: `Then`, `met`, `baby.`, `laughed.`, `the`, `named`, `laughed.`,
+   `laughed.`, `the`, `named`, `wanted`, `marry`, `/end`
+   - Right: a baby's wish to marry is no offer, and the partner adds no spouse to it (rule 11).
+   - Seen: after "the pirate named Orla laughed" comes "the baby named Orla wanted to marry Bruno."
+     The partner said "baby", both "Orla"s and "Bruno". The afterword has "I wanted a story in which
+     Orla married Bruno."
+   - It also kills the wrong one. Seed 8: `Boris`, `laughed.`, `the`, `named`, `died.`, `/world`. The
+     partner makes it "the ogre named Boris died." An ogre should die (rule 4). Instead the player's
+     own Boris is gone for good, that offer is lost, and the only ogre lives on.
+2. **A wish that's carried out with someone else is called lost.** Seed 64: `Then`, `wanted`, `eat`,
+   `sausage.`, `and`, `ate`, `sausage.`, `/end`
+   - Right: "Otto wanted to eat the sausage. Mab and Otto ate a sausage." pays off his wish, as a wish
+     "pays off when it happens", and the afterword tells that truly (rule 8).
+   - Seen: "Otto ate the sausage: lost, as the sausage is gone for good." Likewise on seed 188, `Then`,
+     `wanted`, `kill`, `troll.`, `wanted`, `teapot.`, `and`, `killed`, `troll.` gives "Ada and Rufus
+     killed a troll.", and "Rufus slew the troll: lost".
+3. **Joining or visiting someone in a place ends somewhere else.** Seed 20: `In`, `tower`, `joined`,
+   `ogre.`
+   - Right: "In the tower Wanda joined the ogre." leaves both at the tower (rule 4).
+   - Seen: Wanda, who was at the tower, leaves it: "Now Wanda is at the swamp." On seed 13, `In`,
+     `cave`, `visited`, `ogre.` likewise takes Jasper from the cave to the tavern.
+4. **What's gone is accepted if its noun isn't listed, and the partner dodges it.** Seed 9: `Then`,
+   `ate`, `donut.`, `took`, `donut`, `.`
+   - Right: the second `donut` is refused, as NOTES.md says of making "the cake" into "the cake shop".
+     With a full stop, `donut.` is rightly refused: "the donut is gone for good".
+   - Seen: "Nell took the donut apple.", and "Now Nell has the apple."
+5. **A newcomer doesn't appear where the action is,** though NOTES.md says so. Seed 575: `Bruno`, `in`,
+   `box.`, `/world`
+   - Right: after "Bruno hid in the box.", the box is with Bruno at the forest.
+   - Seen: "Now the box is on the road.", while Bruno is still at the forest. The partner then means
+     to say "Bruno ran to the box." Seed 11, `In`, `box`, `laughed.` does the same.
+   - Also on seed 15, `Wanda`, `Jasper`, `Alice.` gives "Wanda greeted Jasper and Alice." Jasper is at
+     the mill, so all three should end up there. Instead Alice appears at the market, and "So first
+     Wanda went to the mill, and Wanda went to the market", a journey that nothing needs (rule 7).
+6. **A name that ends in -ed is lost after "and".** Seed 15: `Wanda`, `Jasper`, `Fred.`, `/end`
+   - Right: "Wanda greeted Jasper and Fred." brings in Fred, as a person and an offer, as it does Alice.
+   - Seen: no Fred comes into the story, and the offers are "None this time." So too with Ned and Alfred.
+
+### For the owner to decide
+- **A thing that's sold to nobody is kept.** Seed 36: `Then`, `sold`, `fiddle.`, `/world` gives "Then Otto
+  sold the fiddle.", and still "Otto has the fiddle." Should it leave his hands, as one that's lost does?
+- **"Perhaps" and "maybe" tell facts.** Seed 0: `Perhaps`, `died.` gives "Perhaps Greta died.", and "Now
+  Greta is gone for good." It can't be undone. Should it count as only said?
+- **Poisoning food destroys it.** Seed 3: `Then`, `poisoned`, `pancake.` gives "Now the pancake is gone for
+  good.", so nobody can go on to eat it.
