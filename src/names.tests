@@ -1,4 +1,5 @@
 // The names that the partner gives. Seed 11's opening is told in cases.tests.
+import random
 import ./afterword
 import ./dialog
 import ./game { Game }
@@ -58,4 +59,54 @@ test "thirty characters get thirty names, though some of them die" {
   }
 
   expect game.listener.sentence.stage().world.all(:person).size == 3 + 20
+}
+
+// NAME is put to use in each, whether or not the story keeps track of its owner.
+const uses: List<Text> = [
+  "NAME laughed",
+  "NAME died",
+  "A monk met a nun named NAME",
+  "A monk smashed a harp called NAME",
+  "A monk went to NAME",
+  "A monk took a NAME",
+  "A monk took NAME's hat",
+  "A monk loved a song named NAME",
+  "A monk met no king named NAME",
+  "A monk was NAME",
+  "A monk said that NAME laughed",
+]
+
+// In these, it's used in the very clause that asks for another name.
+const askings: List<Text> = [
+  "NAME greeted an owl named",
+  "NAME and an owl named",
+  "An elf named NAME met an owl called",
+  "In NAME an owl named",
+  "NAME's owl named",
+]
+
+// Each round finds out which name the partner has ready, and uses it before the partner can.
+test "a name that the partner gives is new to the story, however its words were used" (seed: u32) {
+  set_time_limit(120s)
+  var game = Telling.new(seed), rng = random.new(seed)
+  var written = game.listener.sentence.stage().facts().join(" ")
+  for _ in 0..12 {
+    ready = game.meant_after("An owl named").cut(' ').0
+    use = rng.choice(uses) else panic("no uses")
+    shape = match rng.below(3) {
+      0 => rng.choice(askings) else panic("no askings")
+      1 => "{use} and an owl named"
+      else => "{use}. An owl named"
+    }
+
+    start = shape.replace("NAME", ready)
+    (past, last) = start.cut('.')
+    if last is not none { _ = game.tell(past) }
+    game.hear(last else past)
+    written.add(" {start.replace(".", "").replace("'s", "")}")
+    name = game.listener.reply(edit game.thoughts).word
+    expect (start, name, written.words().has(name)) == (start, name, false)
+    written.add(" {name}")
+    if not game.listener.said.is_empty() { _ = game.tell("laughed") }
+  }
 }
