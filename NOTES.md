@@ -71,6 +71,9 @@ None.
 - A new capitalized name with no article is a place where the sentence calls for one ("went to
   Camelot", "slept in Camelot", "left Camelot"), and otherwise a person. A thing gets a name only by
   "named" or "called". A name is always printed as it was written when its owner came into the story.
+- A name that the partner gives is never one that the story has used, for anyone or anything, living
+  or gone, even in the same sentence. It makes names up once its usual ones are taken. A name that
+  the player types means whoever has it.
 - Any other new word is a person, a thing or a place according to its first use. Newcomers appear
   where the action is, and a teapot comes to life if it enters the story by doing something. A new
   subject starts at the place that's named, or else beside its object, or else beside the last

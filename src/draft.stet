@@ -10,8 +10,9 @@ pub type Refusal = ungrammatical | unfinished | impossible(Text)
 // take its place, and "stole the cake from the dragon" would pass when the dragon had no cake.
 data Branch { reading: Reading, outcome: Frozen<Outcome>, objection: Text? = none }
 
-// The least strained branch comes first.
-pub type Draft { start: Frozen<Stage>, branches: List<Branch> }
+// The least strained branch comes first. `used_names` has each word of the story so far that could
+// be a name, since the stage lacks those of the clause under way, and those it doesn't track.
+pub type Draft { start: Frozen<Stage>, branches: List<Branch>, used_names: Frozen<Set<Text>> }
   // However the sentence is read, it brings nothing back and changes nobody's noun.
   claim all_follow(@branches, @start.value)
 
@@ -23,7 +24,12 @@ pub data Sentence { outcome: Outcome, strain: Int, ends_in_unknown_verb: Bool }
 
 pub fn Draft.new(scene: Stage) -> Draft {
   first = Branch { reading: Reading.new(), outcome: Frozen.of(Outcome { stage: scene }) }
-  Draft { start: Frozen.of(scene), branches: [first] }
+  Draft { start: Frozen.of(scene), branches: [first], used_names: Frozen.of(Set<Text>()) }
+}
+
+// Begins the story's next sentence, on the stage that this one leaves.
+pub fn Draft.sequel(self, scene: Stage) -> Draft {
+  Draft { ..Draft.new(scene), used_names: @used_names }
 }
 
 // Returns the stage as it was before this sentence.
@@ -34,6 +40,11 @@ pub fn Draft.need(self) -> Slot? { @branches[0].reading.need() }
 
 // Returns how far-fetched the least strained reading is.
 pub fn Draft.strain(self) -> Int { @branches[0].reading.strain }
+
+// Returns true if the name, which is in lower case, may be or have been anyone's or anything's.
+pub fn Draft.is_taken(self, name: Str) -> Bool {
+  @used_names.value.has(name) or @stage().find(name) is not none
+}
 
 // Visits each reading, with the stage that its last clause starts from.
 pub fn Draft.each_reading(self, visit: fn(Reading, Stage)) {
@@ -62,7 +73,12 @@ pub fn Draft.with_word(self, spelling: Str) -> Draft {
     if not branches.any(kept => kept.has_same_future(branch)) { branches.push(branch) }
   }
 
-  Draft { start: @start, branches }
+  var used_names = copy @used_names
+  if word.as_name() is some(name) and not used_names.value.has(name) {
+    _ = used_names.edit_value(names => names.add(name))
+  }
+
+  Draft { start: @start, branches, used_names }
 }
 
 fn Branch.followed_by(self, take reading: Reading) -> Branch {
@@ -114,7 +130,7 @@ pub fn Draft.close(self) -> Sentence {
 }
 
 // Ends the sentence here, and begins another on the stage that it leaves. This is only for claims.
-pub fn Draft.next_sentence(self) -> Draft { Draft.new(@close().outcome.stage) }
+pub fn Draft.next_sentence(self) -> Draft { @sequel(@close().outcome.stage) }
 
 pub fn Draft.can_finish_with(self, words: [Text]) -> Bool {
   _ = @finish(words) catch _ { return false }

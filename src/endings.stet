@@ -43,6 +43,8 @@ const moods = "hungry lonely curious afraid jealous sleepy happy"
 const conditions = "dark cold quiet late"
 const notions = "shadow cloud star storm window"
 const spare_names = "Pip Boris Zelda Mungo Tilda Quill Orla Fergus"
+const name_starts = "Bel Cor Dar Fen Gil Hal Jor Kel Lin Mar Nor Pel Ros Tam Vel Wil"
+const name_ends = "da win na mund ra vin ka ton"
 
 const spouses: Text =
   "{vocabulary.folk} {vocabulary.men} {vocabulary.women} {vocabulary.beasts}".words()
@@ -51,6 +53,7 @@ const spouses: Text =
 
 // What one search draws on, and the endings that it has found.
 type Palette {
+  sentence: read Draft,
   focus: List<Id>,
   verbs: List<Stock>,
   goal: Hope = :newcomer,
@@ -77,6 +80,7 @@ pub fn propose(
   }
 
   var palette = Palette {
+    sentence,
     focus: focus_of(sentence.stage(), goal, edit rng),
     verbs: verbs_for(goal),
     goal,
@@ -94,6 +98,7 @@ pub fn propose(
 // what stops them lies in the words already said.
 pub fn last_resorts(sentence: Draft, last_said: Str) -> List<Words> {
   var palette = Palette {
+    sentence,
     focus: [],
     verbs: verbs_for(:newcomer),
     last_said,
@@ -124,6 +129,7 @@ pub fn payoffs(sentence: Draft, said: [Text], spoken: [Size], wish: Event) -> Li
     if verb_at is not some(at) or spoken.has(at) { return }
 
     var palette = Palette {
+      sentence,
       focus: surroundings(scene, wish),
       verbs: [],
       goal: :event(wish),
@@ -261,7 +267,7 @@ fn Palette.offers(
     :verb(tense) => @verb_offers(tense, reading, scene)
     :quality if meaning.has_gone_it(scene, reading.clause) => [[pick(conditions, edit @rng)]]
     :quality => [[pick(moods, edit @rng)]]
-    :name => spare_names.words().map(name => [name])
+    :name => new_names(@sentence).map(name => [name])
     :existed => [["was"]]
     :to | :toward => [["to"]]
     :from => [["from"]]
@@ -269,6 +275,33 @@ fn Palette.offers(
     :connective | :opening | :adverbs | :particle | :more(_) | :more_qualities | :tail => {
       panic("an optional slot is never needed")
     }
+  }
+}
+
+// How many names the partner, or a hint, has to choose from.
+const name_choices = 8
+
+fn new_names(sentence: Draft) -> List<Text> {
+  var names = List<Text>(), number = 0
+  while names.size < name_choices {
+    name = spare_names.words().get(number) else made_up_name(number)
+    word = lexicon.look_up(name)
+    if not word.is_listed and not sentence.is_taken(word.text) { names.push(name) }
+    number += 1
+  }
+
+  names
+}
+
+// Each number has a different name, so they never run out.
+fn made_up_name(number: Size) -> Text {
+  starts = name_starts.words().list()
+  ends = name_ends.words().list()
+  var name: Text = starts[number % starts.size], rest = number / starts.size
+  loop {
+    name.add(ends[rest % ends.size])
+    rest /= ends.size
+    if rest == 0 { return name }
   }
 }
 

@@ -65,6 +65,12 @@ pub fn Word.can_be(self, class: Class) -> Bool { @classes.has(class) }
 // Returns true for a guess that names nobody in the story, since one that does has no classes.
 pub fn Word.is_new(self) -> Bool { not @is_listed and not @classes.is_empty() }
 
+// Returns the name that the word could be, or be the possessive of, in lower case.
+pub fn Word.as_name(self) -> Text? {
+  if @can_be(:possessive) { return @text.trim_suffix("'s").trim_suffix("'") }
+  if @is_listed { none } else { @text }
+}
+
 const listed: Map<Text, Word> = build()
 
 pub fn listed_words() -> List<Text> { listed.keys() }

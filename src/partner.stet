@@ -129,7 +129,7 @@ pub fn Partner.end_sentence(edit self, edit thoughts: List<Thought>) -> Report {
     @plan = none
   }
 
-  @sentence = Draft.new(after)
+  @sentence = @sentence.sequel(after)
   @said = []
   @spoken = []
   @expected = none
