@@ -1,15 +1,8 @@
 // The names that the partner gives. Seed 11's opening is told in cases.tests.
 import random
 import ./afterword
-import ./dialog
 import ./game { Game }
-import ./telling { Telling }
-
-fn game_after(seed: Int, typed: Str) -> Game {
-  var session = Game.new(seed)
-  for line in typed.words() { _ = dialog.answer(edit session, dialog.read(line)) }
-  session
-}
+import ./telling { Telling, game_after }
 
 // Returns the word after each "named".
 fn names_given(session: Game) -> List<Text> {

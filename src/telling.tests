@@ -1,7 +1,15 @@
 // Tells whole sentences to a partner, for the tests of other modules.
 import ./afterword
+import ./dialog
 import ./game { Game }
 import ./partner { Partner, Thought }
+
+// Types each of the words on a line of its own.
+pub fn game_after(seed: Int, typed: Str) -> Game {
+  var session = Game.new(seed)
+  for line in typed.words() { _ = dialog.answer(edit session, dialog.read(line)) }
+  session
+}
 
 // `cheers` has the numbers of the sentences that made the current hope come true.
 pub data Telling {

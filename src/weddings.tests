@@ -3,7 +3,7 @@ import random
 import ./afterword
 import ./game { Game }
 import ./opening { pick }
-import ./telling { Telling }
+import ./telling { Telling, game_after }
 
 fn is_wedding(game: Telling) -> Bool { game.hope().contains(" married ") }
 
@@ -153,4 +153,17 @@ test "the partner's words neither give a ward a spouse nor make one of them" (se
 test "a verb for marrying needs no subject that the story keeps track of" {
   start = each("Nobody married", "No king married", "Everyone wanted to marry", "It wanted to wed")
   expect Telling.new().meant_after(start) succeeds
+}
+
+test "a wish to marry a schoolboy is no offer" {
+  session = game_after(16, "Then wanted marry schoolboy .")
+  expect session.tale.text().starts_with("Then Felix wanted to marry a schoolboy.")
+  expect session.stage().find("schoolboy") is not none and session.stage().find("frog") is none
+  expect not afterword.lines(session).any(line => line.contains("married"))
+}
+
+test "a schoolboy isn't made into a witch" {
+  session = game_after(11, "Then met schoolboy .")
+  expect session.tale.words[5] != "witch"
+  expect session.stage().facts().has("the schoolboy is at the cave")
 }
