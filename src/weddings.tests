@@ -1,9 +1,13 @@
 // Whom the partner marries off, and whom it doesn't. Seed 11's opening is told in cases.tests.
 import random
 import ./afterword
+import ./draft { Draft }
 import ./game { Game }
 import ./opening { pick }
+import ./sample { draft_of }
+import ./steering
 import ./telling { Telling, game_after }
+import ./vocabulary
 
 fn is_wedding(game: Telling) -> Bool { game.hope().contains(" married ") }
 
@@ -166,4 +170,70 @@ test "a schoolboy isn't made into a witch" {
   session = game_after(11, "Then met schoolboy .")
   expect session.tale.words[5] != "witch"
   expect session.stage().facts().has("the schoolboy is at the cave")
+}
+
+// These are all that NOTES.md lists, and some plurals.
+const listed_wards = """
+  baby child boy girl kid toddler infant newborn tot lad lass youngster teen teenager schoolboy
+  schoolgirl schoolchild father mother brother sister son daughter uncle aunt grandfather
+  grandmother children schoolboys schoolchildren lasses kids sons
+  """
+
+// X is where a new word could be taken for an adjective, a thing or a place.
+const ward_starts: List<Text> = [
+  "The X",
+  "One X",
+  "Rufus met the X",
+  "Rufus met the little X",
+  "Rufus wanted to marry the X",
+  "Rufus took the X",
+  "Rufus went to the X",
+  "Rufus danced with the X",
+  "Rufus sang to the X",
+  "Rufus and the X",
+]
+
+test "a child's or a relative's noun is that person, and no noun can follow it in its phrase" {
+  set_time_limit(120s)
+  ward = each(listed_wards.words().list())
+  for past in ["", "Mab met the {ward}. "] {
+    for start in ward_starts {
+      text = "{past}{start.replace("X", ward)}"
+      sentence = draft_of(text)
+      expect (text, ["frog", "apple", "day"].filter(noun => can_follow(noun, sentence)))
+        == (text, [])
+
+      scene = steering.last_resort(sentence, ward).sentence.outcome.stage
+      expect (text, scene.find(ward).map(id => scene.world.kind(id))) == (text, :person)
+    }
+  }
+}
+
+fn can_follow(word: Str, sentence: Draft) -> Bool {
+  _ = sentence.with_word(word) catch _ { return false }
+  true
+}
+
+test "no word that the partner adds gets a child's wedding hoped for" (seed: u32) {
+  set_time_limit(120s)
+  var game = Telling.new(seed), rng = random.new(seed)
+  child = pick(vocabulary.children, edit rng)
+  if rng.chance(0.3) { _ = game.tell("He met the {child}") }
+
+  // Each has the words before the partner's, and those that come after it if it leaves room.
+  (start, rest) = each(
+    ("He wanted to marry the X", ""),
+    ("He wanted to marry Y", ""),
+    ("He wanted to marry the X named", ""),
+    ("The X named", "wanted to marry her"),
+    ("Y named", "wanted to marry her"),
+  )
+
+  game.hear(start.replace("X", child).replace("Y", pick("boys kids schoolboys", edit rng)))
+  reply = game.listener.reply(edit game.thoughts)
+  if reply.before is none and reply.after is none {
+    _ = game.tell(if rest == "" { (game.listener.expected else []).join(" ") } else { rest })
+  }
+
+  expect (child, game.offers().filter(line => line.contains("married"))) == (child, [])
 }
