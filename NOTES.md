@@ -134,7 +134,7 @@ None.
 - A child is a baby, child, boy, girl, kid, toddler, infant, newborn, tot, lad, lass, youngster, teen,
   teenager, schoolboy, schoolgirl or schoolchild. A relative is a father, mother, brother, sister,
   son, daughter, uncle, aunt, grandfather or grandmother. Plurals count, and a name makes no
-  difference.
+  difference. Each of these nouns is always a person, and never an adjective, so no noun follows it.
 - The partner thinks up no wedding for a child, a relative, or someone whose noun it doesn't know.
   That includes "someone", and whoever has only a name. Such newcomers get another plot.
 - Nor does it choose words that have one of them marry or be married, even in a wish or a denial,

@@ -231,7 +231,7 @@ fn Reading.continue_phrase(self, role: Role, form: Form, word: Word, edit next: 
 
 // Returns none if the word can't be an adjective.
 fn adjective_strain(word: Word) -> Int? {
-  if not word.is_listed {
+  if word.is_guess() {
     return if word.looks_descriptive() { 0 } else { 1 }
   }
 

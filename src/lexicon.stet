@@ -48,10 +48,10 @@ pub fn Name.new(spelling: Str) -> Name { Name { text: folded(spelling), spelling
 
 fn folded(spelling: Str) -> Text { unicode.lower(spelling).replace("’", "'") }
 
-// `text` is in lower case. `is_listed` is false if the senses are guesses.
+// `text` is in lower case. Only a word that isn't listed can be a name.
 pub data Word {
   text: Text,
-  spelling: Text = "",  // This is only kept for a guess, which may be a name.
+  spelling: Text = "",  // This is only kept for a word that isn't listed.
   is_listed: Bool = true,
   is_capitalized: Bool = false,
   is_name: Bool = false,
@@ -61,6 +61,9 @@ pub data Word {
 }
 
 pub fn Word.can_be(self, class: Class) -> Bool { @classes.has(class) }
+
+// Any word that isn't listed is guessed at, except a child's noun.
+pub fn Word.is_guess(self) -> Bool { @noun?.is_guess == true }
 
 // Returns true for a guess that names nobody in the story, since one that does has no classes.
 pub fn Word.is_new(self) -> Bool { not @is_listed and not @classes.is_empty() }
@@ -198,6 +201,10 @@ fn first_listed(stems: [Text], fits: fn(Word) -> Bool) -> Word? {
 }
 
 fn guess(text: Str) -> Word {
+  if is_among(text, vocabulary.children) {
+    return Word { text, is_listed: false, noun: Noun { kind: :person, needs_article: false } }
+  }
+
   var word = Word {
     text,
     is_listed: false,
@@ -233,7 +240,7 @@ pub fn is_among(noun: Str, nouns: Str) -> Bool {
 
 // Returns true for a guess whose ending makes it unlikely to be a noun.
 pub fn Word.looks_descriptive(self) -> Bool {
-  not @is_listed
+  @is_guess()
     and @text.size > 4
     and ends_with_any(@text, "y ous ful ish less ed ing ic al ive able ible est")
 }

@@ -24,7 +24,7 @@ fn Member.is_creature(self) -> Bool {
   @gender == :either and not is_human and not @is_plural()
 }
 
-// A subject with no article is taken for a name, as in "Kids laughed".
+// One who has only a name goes by that.
 fn Member.is_child(self) -> Bool {
   (@noun else @name?.text) is some(noun) and lexicon.is_among(noun, vocabulary.children)
 }

@@ -167,9 +167,10 @@ test "a wish to marry a schoolboy is no offer" {
 }
 
 test "a schoolboy isn't made into a witch" {
-  session = game_after(11, "Then met schoolboy .")
+  session = game_after(11, "Then met schoolboy")
   expect session.tale.words[5] != "witch"
-  expect session.stage().facts().has("the schoolboy is at the cave")
+  meant = session.improviser.sentence.finish(session.improviser.expected else [])
+  expect meant.outcome.stage.facts().has("the schoolboy is at the cave")
 }
 
 // These are all that NOTES.md lists, and some plurals.
