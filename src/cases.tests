@@ -4,7 +4,7 @@ import ./draft { Draft }
 import ./game { Game }
 import ./stage { Stage }
 import ./steering
-import ./telling { Telling }
+import ./telling { Telling, game_after }
 
 // Each word has to be accepted in its turn, as it does in a game.
 fn stage_after(story: Str) -> Stage {
@@ -169,4 +169,26 @@ test "a newcomer gets a plot, and a person comes before a thing" {
     "Sentence 1, the hat: still open.",
     "Sentence 2, the dragon: lost, as the dragon is gone for good.",
   ]
+}
+
+test "Otto eats in the tower, and leaves it standing" {
+  word = each("in", "inside")
+  session = game_after(20, "Otto {word} tower.")
+  expect session.tale.text().starts_with("Otto ate {word} ")
+  facts = session.stage().facts()
+  expect ["Otto", "Wanda", "the cake"].all(who => facts.has("{who} is at the tower"))
+  expect not facts.any(fact => fact.contains("gone"))
+}
+
+test "Rufus drinks in the castle, and kills nothing in the garden" {
+  expect verdict("Rufus drank in the castle") == "Rufus is at the castle"
+  expect verdict("Rufus killed in the garden") == "Rufus is at the garden"
+}
+
+test "he can still eat up a sausage, and burn down a castle" {
+  expect verdict("Rufus ate up the sausage") == "the sausage is gone for good"
+  expect verdict("Rufus ate the sausage in the castle")
+    == "Rufus is at the castle; the sausage is gone for good"
+  expect verdict("Rufus burned down the castle")
+    == "the castle is gone for good; Rufus is on the road; Ivy is on the road"
 }
