@@ -468,3 +468,70 @@ test "every verb can be wished for if the story keeps track of its deed, and no 
     expect (story, wishes_in(story), changes_after(story)) == (story, wish_for(action), "")
   }
 }
+
+const verbs_with_objects: List<Action> = [
+  :grab,
+  :carry,
+  :give,
+  :drop,
+  :eat,
+  :slay,
+  :wreck,
+  :marry,
+  :greet,
+  :handle,
+  :ponder,
+]
+
+test "what follows \"in\" or \"inside\" is only where a deed was done, whatever the verb" {
+  set_time_limit(120s)
+  action = each(verbs_with_objects)
+  for verb in sense(action).pasts.words() {
+    // These can also be said of the doer alone, who then doesn't survive.
+    if sense(:perish).pasts.words().has(verb) { continue }
+    for rest in [
+      "in the cave",
+      "inside the cave",
+      "in an inn",
+      "in Camelot",
+      "in the cake",
+      "inside a box",
+      "inside the dragon",
+    ] {
+      story = "Rufus {verb} {rest}"
+      expect (story, verdict_on(story)) == (story, verdict_on("Rufus laughed {rest}"))
+    }
+  }
+
+  for forms in verbs(action).words() {
+    story = "Rufus wanted to {forms.cut(':').0} in the cave"
+    expect (story, wishes_in(story)) == (story, "")
+  }
+}
+
+// These are listed from English, and not from the vocabulary.
+const where_words = """
+  in inside into at on onto over under around along outside past near beside behind by beneath above
+  below across through upon
+  """
+
+test "nothing is destroyed for being where someone ate, killed or wrecked" {
+  set_time_limit(120s)
+  for verb in sense(each(Action.eat, Action.slay, Action.wreck)).pasts.words() {
+    for word in where_words.words() {
+      if (verb, word) == ("munched", "on") { continue }
+      for noun in ["castle", "key", "dragon"] {
+        story = "Rufus {verb} {word} the {noun}"
+        expect (story, verdict_on(story).contains("the {noun} is gone")) == (story, false)
+      }
+    }
+  }
+
+  expect verdict_on("Mab ate off the key") == ""
+}
+
+test "a particle that's part of the verb still leads to its object" {
+  verb = each("ate up", "gulped down", "munched on", "killed off", "tore up", "burned away")
+  expect verdict_on("Mab {verb} the cake") == "the cake is gone for good"
+  expect verdict_on("Mab handed over the cake to Rufus").contains("Rufus has the cake")
+}
