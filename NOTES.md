@@ -51,6 +51,9 @@ None.
 - Eating, killing, smashing, dying and vanishing are for good. The gone can still be thought of,
   spoken of, mourned or buried. Whoever was in a destroyed place, or leaves for nowhere, is on the
   road.
+- What follows "in" or "inside" is where a deed was done, after any verb, so "killed in the garden"
+  only puts the doer there. Nor is anything eaten, killed or wrecked for following "on", "over",
+  "around", "along", "outside" or "past", or eaten for following "off". One can still munch on a pear.
 - A person who collapses, breaks or breaks down lives, and keeps what they have. A thing or a place
   that does is destroyed.
 - The gone can't be described by name, except in what someone says, so "The cake was delicious" is

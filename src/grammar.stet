@@ -162,7 +162,7 @@ fn Reading.fill(self, slot: Slot, word: Word, edit next: List<Reading>) {
     :connective => if word.can_be(:conjunction) { next.push(self) }
     :opening => @fill_opening(word, edit next)
     :adverbs => @fill_adverbs(word, edit next)
-    :particle => if word.can_be(:particle) { next.push(@then([], strain: 1)) }
+    :particle => if word.can_be(:particle) { next.push(@after_particle(word)) }
     :more(role) => @fill_more(role, word, edit next)
     :more_qualities => if word.text is "and" | "but" { next.push(@then([:quality], strain: 1)) }
     :tail => {
@@ -373,6 +373,24 @@ fn only_leads_on(word: Word, action: Action, frame: Frame) -> Bool {
 fn Clause.note_verb(edit self, verb: Word) {
   is_weather = @gist != :deed and verb.is_listed and is_form_of(verb.text, vocabulary.weather)
   @gist = if is_weather { :weather } else { :deed }
+}
+
+// "Ate up the cake" has an object, but "ate in the tower" has none, and needs none.
+fn Reading.after_particle(self, word: Word) -> Reading {
+  if not @clause.is_placed_by(word) { return @then([], strain: 1) }
+  Reading { ..self, expected: [] }.then([:phrase(:setting), :tail], strain: 1)
+}
+
+// Returns true if the particle, straight after the verb, leads on to where the deed was done.
+fn Clause.is_placed_by(self, particle: Word) -> Bool {
+  destroys = @action is :eat | :slay | :wreck
+  match particle.text {
+    "in" | "inside" => true
+    "over" | "around" | "along" | "outside" | "past" => destroys
+    "on" => destroys and not is_form_of(@verb, "munch")
+    "off" => @action == :eat
+    else => false
+  }
 }
 
 fn Reading.fill_quality(self, word: Word, edit next: List<Reading>) {

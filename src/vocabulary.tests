@@ -489,6 +489,7 @@ test "what follows \"in\" or \"inside\" is only where a deed was done, whatever 
   for verb in sense(action).pasts.words() {
     // These can also be said of the doer alone, who then doesn't survive.
     if sense(:perish).pasts.words().has(verb) { continue }
+    plain = if sense(:travel).pasts.words().has(verb) { "ran" } else { "laughed" }
     for rest in [
       "in the cave",
       "inside the cave",
@@ -499,13 +500,15 @@ test "what follows \"in\" or \"inside\" is only where a deed was done, whatever 
       "inside the dragon",
     ] {
       story = "Rufus {verb} {rest}"
-      expect (story, verdict_on(story)) == (story, verdict_on("Rufus laughed {rest}"))
+      expect (story, verdict_on(story)) == (story, verdict_on("Rufus {plain} {rest}"))
     }
   }
 
   for forms in verbs(action).words() {
     story = "Rufus wanted to {forms.cut(':').0} in the cave"
-    expect (story, wishes_in(story)) == (story, "")
+    is_journey = verbs(:travel).words().has(forms)
+    expect (story, wishes_in(story))
+      == (story, if is_journey { "Rufus went to the cave" } else { "" })
   }
 }
 
