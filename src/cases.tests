@@ -192,3 +192,24 @@ test "he can still eat up a sausage, and burn down a castle" {
   expect verdict("Rufus burned down the castle")
     == "the castle is gone for good; Rufus is on the road; Ivy is on the road"
 }
+
+test "Otto's wish pays off when he eats with Mab, but not when she eats alone" {
+  var game = Telling.new(64)
+  _ = game.tell("Then Otto wanted to eat the sausage")
+  var alone = copy game
+  _ = game.tell("Mab and Otto ate a sausage")
+  expect game.cheers == [2]
+  expect game.offers() == ["Sentence 1, Otto ate the sausage: paid off in sentence 2."]
+
+  _ = alone.tell("Mab ate a sausage")
+  expect alone.offers()
+    == ["Sentence 1, Otto ate the sausage: lost, as the sausage is gone for good."]
+}
+
+test "Rufus's earlier wish pays off when he helps Ada to kill the troll" {
+  var game = Telling.new(188)
+  _ = game.tell(
+    "Then Rufus wanted to kill a troll. Rufus wanted the teapot. Ada and Rufus killed a troll"
+  )
+  expect game.offers()[0] == "Sentence 1, Rufus slew the troll: paid off in sentence 3."
+}
