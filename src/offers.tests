@@ -2,7 +2,7 @@ import random { Rng }
 import ./afterword
 import ./draft { Draft }
 import ./plain { Act, Facts, has_happened, reasons_against }
-import ./sample { mab, rufus, small_stage }
+import ./sample { draft_of, mab, rufus, small_stage, wishes_in }
 import ./telling { Telling }
 
 // Returns what the afterword would say of the story's offers. The partner says the words in
@@ -110,6 +110,67 @@ test "a newcomer pays off only in the partner's hope, even one that does away wi
   )
 
   expect listed("Rufus found a hat. {sequel}", goal) == "Sentence 1, the hat: {fate}."
+}
+
+// Each has a deed as it's wished for, and as it's told.
+const joint_deeds: List<(Text, Text)> = [
+  ("eat the cake", "ate the cake"),
+  ("eat the cake", "ate the key and the cake"),
+  ("eat the cake in the cave", "ate the cake in the cave"),
+  ("kill the dragon", "slew the dragon"),
+  ("kill the dragon with the key", "slew the dragon with the key"),
+  ("kill the dragon with the key", "slew the dragon with a spoon and the key"),
+  ("smash the key", "smashed the key"),
+  ("burn the cave", "burned the cave"),
+  ("give the key to the dragon", "gave the key to the dragon"),
+  ("put the key in the cave", "hid the key in the cave"),
+]
+
+test "a wish and a hope come true for each who does the deed, and for nobody else" {
+  set_time_limit(120s)
+  (wished, told) = each(joint_deeds)
+  for (sentence, doers) in [
+    ("Rufus DEED", "Rufus"),
+    ("Rufus and Mab DEED", "Rufus Mab"),
+    ("Bob and Mab and Rufus DEED", "Rufus Mab Bob"),
+    ("Mab DEED with Bob", "Mab Bob"),
+    ("Mab and Bob laughed and DEED", "Mab Bob"),
+    ("Mab and Bob laughed and they DEED", "Mab Bob"),
+    ("Rufus kissed Mab and Bob laughed and DEED", "Bob"),
+    ("Mab DEED beside Bob", "Mab"),
+    ("Rufus and Mab never DEED", ""),
+  ] {
+    for wisher in ["Rufus", "Mab", "Bob"] {
+      past = "Bob laughed. {wisher} wanted to {wished}"
+      text = sentence.replace("DEED", told)
+      did_it = doers.words().has(wisher)
+      expect (past, text, listed("{past}. {text}").contains("paid off in sentence 3"))
+        == (past, text, did_it)
+
+      wishing = draft_of(past).close().outcome
+      outcome = draft_of("{past}. {text}").close().outcome
+      expect Hope.event(wishing.wishes[0].event).came_true(wishing.stage.world, outcome) == did_it
+
+      // Nor is it an offer, if its own sentence goes on to tell it.
+      if did_it { expect wishes_in("{past} but {text}") == "" }
+    }
+  }
+}
+
+test "a wished weapon that isn't named has to be in the wisher's own hand" {
+  (wished, told) = each(
+    ("kill the dragon", "slew the dragon"),
+    ("marry Mab", "married"),
+    ("eat the cake", "ate the cake"),
+  )
+  doers = each("Rufus and Mab", "Mab and Rufus")
+  holder = each("Rufus", "Mab")
+  account = listed("Rufus wanted to {wished} with the key. {holder} took the key. {doers} {told}")
+  expect account.contains(if holder == "Rufus" { "paid off" } else { "lost" })
+}
+
+test "of two who take a thing, only the one who gets it has their wish" {
+  expect listed("Rufus wanted the key. Mab and Rufus took the key").ends_with("still open.")
 }
 
 // The rest is a plain model of offers and hopes, written from the ticket. It works on printed
