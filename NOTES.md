@@ -1,7 +1,11 @@
 # Notes
 
 ## Open questions about the spec
-None.
+Both are about rule 15, and are left as they were before it.
+- After "Mab and Otto took the ring", only Mab has it. So Otto's wish to take it, or to carry it
+  somewhere, stays open and may yet be lost. Should it pay off, as a wish to eat it would?
+- A wish to marry is lost for good once either marries another. If that spouse dies, and the two do
+  marry, the afterword still calls it lost. Should it say that it paid off after all?
 
 ## Rules that must always hold
 1. My partner adds exactly one word on each turn, and no earlier word ever changes.
@@ -16,9 +20,12 @@ None.
 8. No offer is dropped while it's possible, and the afterword tells truly what became of each.
 9. My partner never steers toward the impossible, even if I wished it or it was set aside earlier.
 10. Until the afterword, no refusal, hint or message shows which offer it's working on.
-11. My partner never hopes for a child's wedding, whoever brought the child in or wished for it.
+11. My partner never hopes for a child's wedding, whoever brought the child in or wished for it, and
+    whatever words it has added itself.
 12. Every word that a hint offers is accepted if I type it next.
 13. Asking for a hint changes nothing. The game and its afterword go on exactly as they would have.
+14. A deed kills or destroys only what it was done to.
+15. The afterword never calls a wish lost if the wisher did what they wished while it was open.
 
 ## Other rules that a player would notice
 - The player speaks first. A refused line costs no turn, and says why or suggests what would fit.
@@ -114,6 +121,9 @@ None.
 - A wish pays off when it happens. One to go or take also does once the wisher is there or has the
   thing, even in passing. A newcomer pays off when the partner's current hope comes true with them
   in it.
+- Eating, killing, wrecking, giving and putting down are done by each of the subjects, and by whoever
+  is "with" them, so a wish or a hope comes true for any of those. A wished weapon has to be named, or
+  be in the wisher's own hand, or for a joint wedding in either's.
 - An offer that's impossible at a full stop is lost for good, even if a spouse later dies.
 - After each full stop the partner hopes for the latest open wish, or else a plot for an open
   newcomer, or else its own plot. Newcomers go by people, things and places, and then the oldest. One

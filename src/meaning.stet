@@ -55,7 +55,7 @@ pub fn Outcome.tell(edit self, clause: Clause) {
   parts = cast(edit @stage, clause)
   @newcomers.extend(parts.newcomers)
   if clause.action == :marry { @matches.push(match_of(@stage, clause, parts)) }
-  for event in events_of(@stage, clause, parts) { @enact(event) }
+  for event in events_of(@stage, clause, parts) { @enact(event, parts) }
   if clause.wished_at is some(at)
       and wish_of(@stage, clause, parts) is some(event)
       and not @stage.world.is_so(event) {
@@ -63,7 +63,7 @@ pub fn Outcome.tell(edit self, clause: Clause) {
   }
 }
 
-fn Outcome.enact(edit self, event: Event) {
+fn Outcome.enact(edit self, event: Event, parts: Parts) {
   claim @stage.follows(old @stage)
 
   if @stage.world.obstacle(event) is some(obstacle) {
@@ -80,9 +80,8 @@ fn Outcome.enact(edit self, event: Event) {
   told = Event { ..event, place: facts.spot(event.actor) }
   @events.push(told)
 
-  // A deed with no weapon named may have been done with anything in hand.
-  if event.tool is none and event.deed is not (:go(_) | :meet(_) | :linger) {
-    @implied.append(with_each_tool(facts, told))
+  if event.deed is not (:go(_) | :meet(_) | :linger) {
+    @implied.append(retellings(facts, told, parts))
   }
 
   is_idle = match event.deed {
@@ -98,6 +97,26 @@ fn Outcome.enact(edit self, event: Event) {
     not told.fulfills(wish.event)
       and not @implied[earlier_count..].any(each => each.fulfills(wish.event))
   })
+}
+
+// Returns the deed as each of its doers did it, with each weapon that's named. If none is, they may
+// have used anything in their own hands.
+fn retellings(facts: World, told: Event, parts: Parts) -> List<Event> {
+  named_tools = parts.all(:instrument).filter(id => facts.kind(id) == :thing)
+  parts.party(facts).filter_map(doer => share_of(doer, told)).flat_map(share => {
+    tools = if told.tool is none { facts.in_hand(share.actor) } else { copy named_tools }
+    [share] + tools.map(tool => Event { ..share, tool })
+  })
+}
+
+// Of several doers, only the first gets the thing that's taken, or the spouse who's named.
+fn share_of(doer: Id, told: Event) -> Event? {
+  match told.deed {
+    _ if doer == told.actor => told
+    :destroy(_, _) | :give(_, _) | :drop(_) => Event { ..told, actor: doer }
+    :marry(other) if other == doer => Event { ..told, actor: doer, deed: :marry(told.actor) }
+    else => none
+  }
 }
 
 // However someone comes by a thing or gets to a place, they've as good as taken it or gone there.

@@ -166,7 +166,9 @@ test "a wished weapon that isn't named has to be in the wisher's own hand" {
   doers = each("Rufus and Mab", "Mab and Rufus")
   holder = each("Rufus", "Mab")
   account = listed("Rufus wanted to {wished} with the key. {holder} took the key. {doers} {told}")
-  expect account.contains(if holder == "Rufus" { "paid off" } else { "lost" })
+
+  // His wish to marry her is the same as hers to marry him.
+  expect account.contains(if holder == "Rufus" or told == "married" { "paid off" } else { "lost" })
 }
 
 test "of two who take a thing, only the one who gets it has their wish" {
