@@ -5,6 +5,7 @@ import ./draft { Draft }
 import ./game { Game }
 import ./opening { pick }
 import ./sample { draft_of }
+import ./stage { Stage }
 import ./steering
 import ./telling { Telling, game_after }
 import ./vocabulary
@@ -237,4 +238,28 @@ test "no word that the partner adds gets a child's wedding hoped for" (seed: u32
   }
 
   expect (child, game.offers().filter(line => line.contains("married"))) == (child, [])
+}
+
+test "Ivy and Rufus marry each other, as he wished, and no spouse is named" {
+  session = game_after(11, "Then wanted marry Then and married .")
+  expect session.tale.text().contains("Then Ivy and Rufus married.")
+  expect session.stage().facts().has("Rufus is at the cave, married to Ivy")
+  expect afterword.lines(session).last()
+    == "  Sentence 1, Rufus married Ivy: paid off in sentence 2."
+}
+
+// Returns the stage after the sentence that the partner has in mind, if the player says `start`.
+fn stage_meant(game: Telling, start: Str) -> Stage {
+  var after = copy game
+  _ = after.tell("{start} {game.meant_after(start)}")
+  after.listener.sentence.stage()
+}
+
+test "they marry each other with no wish too, and there's no beggar" {
+  session = game_after(11, "Then and married")
+  expect session.tale.text().starts_with("Then Rufus and Ivy married")
+  expect not afterword.lines(session).any(line => line.contains("beggar"))
+  expect stage_meant(Telling.new(), "Then Rufus and Ivy married")
+    .facts()
+    .has("Rufus is at the castle, married to Ivy")
 }
