@@ -263,3 +263,60 @@ test "they marry each other with no wish too, and there's no beggar" {
     .facts()
     .has("Rufus is at the castle, married to Ivy")
 }
+
+test "it adds no spouse to a couple, whatever it hopes for and whatever is wished" (seed: u32) {
+  set_time_limit(120s)
+  var game = Telling.new(seed), rng = random.new(seed)
+  scene = copy game.listener.sentence.stage()
+  people = scene.world.all(:person).map(id => scene.label(id)) + ["the monk", "the nun"]
+  for _ in 0..rng.below(4) {
+    [one, other] = rng.sample(people, 2) else panic("not two people")
+    _ = game.tell("{one} wanted to {pick("marry marry kill", edit rng)} {other}")
+  }
+
+  [one, other] = rng.sample(people, 2) else panic("not two people")
+  for start in [
+    "X married",
+    "X wed",
+    "X did marry",
+    "X laughed and married",
+    "X sang and they wed",
+  ] {
+    text = start.replace("X", "{one} and {other}")
+    after = stage_meant(game, text)
+    spouses = after.world.all(:person).filter(id => after.world.spouse(id) is not none)
+    expect (text, spouses.map(id => after.label(id)).sorted()) == (text, [one, other].sorted())
+  }
+
+  // Nothing that names anyone comes straight after the verb, even if it isn't to happen.
+  for verb in ["married", "wanted to marry", "never married"] {
+    next = game.meant_after("{one} and {other} {verb}").cut(' ').0
+    expect (verb, next, next is "" | "and" or next.ends_with("ly")) == (verb, next, true)
+  }
+}
+
+test "a couple's wished wedding gets its place, and needs no known nouns" {
+  var game = Telling.new()
+  (wish, couple, rest) = each(
+    ("Rufus wanted to marry Ivy in the garden", "Ivy and Rufus", "at the garden"),
+    ("Rufus wanted to marry Ivy in the garden", "Rufus and Ivy", "at the garden"),
+    ("Rufus wanted to marry the innkeeper", "The innkeeper and Rufus", ""),
+    ("Rufus wanted to marry the aunt. Ivy wanted the ring", "Rufus and the aunt", ""),
+  )
+
+  _ = game.tell(wish)
+  expect game.meant_after("{couple} married") == rest
+}
+
+test "two who aren't free to marry each other aren't given someone else" {
+  couple = each("Rufus and Mab", "Mab and Rufus")
+  expect steering.refusal(draft_of("Mab married the dragon. {couple} married"), "married")
+    == :impossible("Mab is already married")
+}
+
+test "it still finds another spouse for one who is named with a ward" (seed: u32) {
+  var rng = random.new(seed)
+  ward = pick(wards, edit rng)
+  after = stage_meant(with_ward(seed, ward, edit rng), "A monk and the {ward} married")
+  expect after.find(ward) is some(id) and after.world.spouse(id) is none
+}
