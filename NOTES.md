@@ -154,6 +154,10 @@ Both are about rule 15, and are left as they were before it.
   unless an open wish is for that couple or the words so far leave no other ending. So it adds no
   spouse to "The baby married", and no "baby" to "the married". What the player's words already say
   is left to stand.
+- After two subjects and a verb for marrying, it names no spouse, even in a wish or a denial, and even
+  if their wedding rules out a wish. So "Ivy and Rufus married" is refused if either has a spouse.
+  It may still name one if either is a child, a relative or an unknown noun, unless an open wish is
+  for that couple.
 - Any other new person's plot has at most a 30% chance of being a wedding, unless no other plot is as
   close to the partner's own.
 - A wish for a wedding in which either is a child is no offer. Any other wedding may be wished for.

@@ -219,7 +219,7 @@ fn verbs_for(goal: Hope) -> List<Stock> {
 // Each offer fills a slot that has to be filled, and none of the partner's verbs opens another
 // clause, so this only goes a few levels deep.
 fn Palette.extend(edit self, reading: Reading, scene: Stage, words: [Text]) {
-  need = reading.need() else {
+  need = @need_of(reading, scene) else {
     @found.add(copy words)
     return
   }
@@ -237,6 +237,16 @@ fn Palette.extend(edit self, reading: Reading, scene: Stage, words: [Text]) {
 
     if filled.min_by(each => each.strain) is some(next) { @extend(next, scene, words + offer) }
   }
+}
+
+// "Ivy and Rufus married" needs no spouse, unless theirs is a wedding that the partner keeps clear
+// of.
+fn Palette.need_of(self, reading: Reading, scene: Stage) -> Slot? {
+  need = try reading.need()
+  is_couple = need == :phrase(:object)
+    and meaning.wedding_of_subjects(scene, reading.clause) is some((wedding, imagined))
+    and (imagined.is_seemly(wedding) or (@goal is :event(wish) and wish.has_deed_of(wedding)))
+  if is_couple { none } else { need }
 }
 
 fn Palette.offers(

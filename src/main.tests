@@ -143,7 +143,7 @@ test "a wish is taken up without a word, and only the afterword says so" with sc
 
       YOUR OFFERS
 
-        Sentence 1, Rufus married Ivy: paid off in sentence 3.
+        Sentence 1, Rufus married Ivy: paid off in sentence 2.
       """)
   })
 }

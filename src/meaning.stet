@@ -462,6 +462,16 @@ fn objects_of(clause: Clause, parts: Parts, party: [Id]) -> List<Id> {
   if is_mutual { copy party[1..] } else { objects }
 }
 
+// If the clause is about marrying, and has just two subjects and no spouse so far, this returns
+// their wedding, and the stage with any newcomers on it.
+pub fn wedding_of_subjects(scene: Stage, clause: Clause) -> (Event, Stage)? {
+  if clause.action != :marry or clause.has(:object) { return none }
+  var imagined = copy scene
+  parts = cast(edit imagined, clause) catch _ { return none }  // A pronoun means nobody.
+  [actor, other] = parts.all(:subject) else return none
+  (Event { actor, deed: :marry(other) }, imagined)
+}
+
 fn match_of(scene: Stage, clause: Clause, parts: Parts) -> Match {
   subjects = parts.all(:subject)
   spouses = objects_of(clause, parts, parts.party(scene.world))
