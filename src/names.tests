@@ -1,4 +1,4 @@
-// The names that the partner gives. Seed 11's opening is told in cases.tests.
+// The names that the partner gives, and those that the player types.
 import random
 import ./afterword
 import ./game { Game }
@@ -102,4 +102,24 @@ test "a name that the partner gives is new to the story, however its words were 
     written.add(" {name}")
     if not game.listener.said.is_empty() { _ = game.tell("laughed") }
   }
+}
+
+test "Emily and her like can begin a sentence, as Alice can" {
+  name = each("Alice Emily Sally Molly Billy Lily Kelly Polly Holly".words().list())
+  var session = game_after(0, name)
+  while session.stage().world.size() == Game.new(0).stage().world.size()
+      and session.tale.words.size < 20 {
+    _ = session.play(session.improviser.expected?.first() else "Then", none)
+  }
+
+  expect session.tale.words[1] != "Greta"
+  expect session.stage().facts().any(fact => fact.starts_with("{name} is at "))
+  expect afterword.lines(session).any(line => line.starts_with("  Sentence 1, {name}: "))
+}
+
+test "Grimly and Truly are nobody" {
+  word = each("Grimly", "Truly")
+  session = game_after(0, "{word} laughed.")
+  expect session.tale.text().starts_with("{word} Greta laughed.")
+  expect session.stage().find(word.lower_ascii()) is none
 }
