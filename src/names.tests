@@ -2,6 +2,7 @@
 import random
 import ./afterword
 import ./game { Game }
+import ./sample { draft_of, verdict_on, wishes_in }
 import ./telling { Telling, game_after }
 
 // Returns the word after each "named".
@@ -122,4 +123,51 @@ test "Grimly and Truly are nobody" {
   session = game_after(0, "{word} laughed.")
   expect session.tale.text().starts_with("{word} Greta laughed.")
   expect session.stage().find(word.lower_ascii()) is none
+}
+
+// Returns what the story changes and wishes, and how far-fetched it is, with X for the word.
+fn sense_of(story: Str, word: Str) -> Text {
+  text = story.replace("X", word)
+  sentence = draft_of(text).close() catch refusal { return "no: {refusal}" }
+  "{verdict_on(text)}, {wishes_in(text)}, {sentence.strain}".replace(word, "X")
+}
+
+const places_for_a_word: List<Text> = [
+  "X laughed",
+  "X Rufus laughed",
+  "Then X took the key",
+  "X and Rufus went to the cave",
+  "Rufus and X went to the cave",
+  "Rufus laughed and X took the key",
+  "Rufus X took the key",
+  "Rufus kissed X",
+  "Rufus laughed X",
+  "Mab gave the cake to X",
+  "Rufus wanted to marry X",
+  "X laughed. Rufus slew X",
+]
+
+test "a short name in -ly does just what Alice does, wherever it stands" {
+  set_time_limit(120s)
+  names = "Emily Sally Molly Billy Lily Kelly Polly Holly Dolly Nelly Tilly Wally SALLY"
+  for story in places_for_a_word {
+    for name in names.words() {
+      expect (story, name, sense_of(story, name)) == (story, name, sense_of(story, "Alice"))
+    }
+  }
+}
+
+test "an adverb stays one, however short it is and however like a name it ends" {
+  adverbs = """
+    Grimly Truly Madly Dimly Aptly Wryly Newly Duly Luckily Easily Lazily Totally Wholly Equally Fully
+    Dully Daily Gaily Icily Drily
+    """
+
+  for adverb in adverbs.words() {
+    expect (adverb, verdict_on("{adverb} Rufus took the key")) == (adverb, "Rufus has the key")
+  }
+}
+
+test "a lily with no capital is no name" {
+  expect verdict_on("Rufus took a lily") == "Rufus has the lily"
 }
