@@ -145,9 +145,15 @@ fn regular_past(stem: Str) -> Text {
 
 pub fn look_up(spelling: Str) -> Word {
   text = folded(spelling)
-  var word = if listed.get(text) is some(known) { known } else { inflected(text) else guess(text) }
+  is_capitalized = spelling.chars.first() is some(first) and unicode.is_upper(first)
+  var word = if listed.get(text) is some(known) {
+    known
+  } else {
+    inflected(text) else guess(text, is_capitalized)
+  }
+
   if not word.is_listed { word.spelling = spelling }
-  word.is_capitalized = spelling.chars.first() is some(first) and unicode.is_upper(first)
+  word.is_capitalized = is_capitalized
   word
 }
 
@@ -200,7 +206,7 @@ fn first_listed(stems: [Text], fits: fn(Word) -> Bool) -> Word? {
   none
 }
 
-fn guess(text: Str) -> Word {
+fn guess(text: Str, is_capitalized: Bool) -> Word {
   if is_among(text, vocabulary.children) {
     return Word { text, is_listed: false, noun: Noun { kind: :person, needs_article: false } }
   }
@@ -212,10 +218,20 @@ fn guess(text: Str) -> Word {
     noun: Noun { is_guess: true, needs_article: false },
   }
 
-  if text.ends_with("ly") { word.classes.push(:adverb) }
+  if text.ends_with("ly") and not (is_capitalized and is_like_emily(text)) {
+    word.classes.push(:adverb)
+  }
+
   if text.ends_with("ed") or word.is_irregular_past() { word.verbs = unknown_verb(:past) }
   if text.ends_with("ing") { word.verbs = unknown_verb(:ongoing) }
   word
+}
+
+// A capital doesn't make a name by itself, since the first word of a sentence always has one.
+fn is_like_emily(text: Str) -> Bool {
+  text.char_count() <= 5
+    and ends_with_any(text, "ily lly")
+    and not vocabulary.namelike_adverbs.words().has(text)
 }
 
 // It may have an object, and changes nothing.

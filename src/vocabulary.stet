@@ -223,7 +223,7 @@ pub const fates = "dead killed slain murdered eaten devoured destroyed broken sm
 
 pub const intensifiers = "very quite rather too so really terribly extremely almost"
 
-// Any other word that ends in -ly is taken for an adverb too.
+// Any other word that ends in -ly is taken for an adverb too, unless it's a name like Emily.
 pub const adverbs = """
   then suddenly soon later now again also just still always often sometimes once twice finally
   meanwhile however instead anyway yesterday today tomorrow tonight forever together alone too
@@ -231,6 +231,9 @@ pub const adverbs = """
   fast hard well aloud alas yes thus ever sadly slyly oddly shyly slowly quickly quietly loudly
   happily angrily gently boldly secretly nervously gleefully carefully eventually immediately
   """
+
+// These are spelled as Emily and Sally are, but aren't names.
+pub const namelike_adverbs = "daily drily gaily icily dully fully"
 
 pub const particles =
   "up down out off back away around over on in along home inside outside past there"
