@@ -132,7 +132,7 @@ Both are about rule 15, and are left as they were before it.
   one if that's over. The partner returns to any plot that it set aside, unless that has meanwhile
   happened or become impossible.
 - The partner rules out an open wish only if the words so far leave it no choice, or to make its
-  current hope come true.
+  current hope come true, or to let a couple's wedding stand.
 - The player hands the partner a payoff by typing a verb for an open wish's deed, in a clause whose
   subject is the wisher, or either of the two for a wedding. Any verb that could have told the wish
   will do, so "fled" is for going, and "brought" for getting a thing to a place. A denial, a wish or

@@ -115,3 +115,10 @@ Each input is the seed, and then the lines to type.
   Greta is gone for good." It can't be undone. Should it count as only said?
 - **Poisoning food destroys it.** Seed 3: `Then`, `poisoned`, `pancake.` gives "Now the pancake is gone for
   good.", so nobody can go on to eat it.
+
+## What became of these
+
+The owner has settled all eight questions: each stays as it is, and README.md's limits give them.
+
+Bugs 1 to 3 of the first review are fixed, and so are bugs 1 and 2 of the second. Still open are bug 4
+of the first, and bugs 3 to 6 of the second.
