@@ -239,8 +239,7 @@ fn Palette.extend(edit self, reading: Reading, scene: Stage, words: [Text]) {
   }
 }
 
-// "Ivy and Rufus married" needs no spouse, unless theirs is a wedding that the partner keeps clear
-// of.
+// "Ivy and Rufus married" needs no spouse, unless the partner keeps clear of that couple's wedding.
 fn Palette.need_of(self, reading: Reading, scene: Stage) -> Slot? {
   need = try reading.need()
   is_couple = need == :phrase(:object)
