@@ -1,34 +1,28 @@
 # Notes
 
-## Open questions about the spec
-Both are about rule 15, and are left as they were before it.
-- After "Mab and Otto took the ring", only Mab has it. So Otto's wish to take it, or to carry it
-  somewhere, stays open and may yet be lost. Should it pay off, as a wish to eat it would?
-- A wish to marry is lost for good once either marries another. If that spouse dies, and the two do
-  marry, the afterword still calls it lost. Should it say that it paid off after all?
-
 ## Rules that must always hold
 1. My partner adds exactly one word on each turn, and no earlier word ever changes.
 2. My partner never leaves me with a sentence that can't be finished.
-3. My partner never steers toward something that our story has made impossible.
+3. My partner never steers toward something that our story has made impossible, even if I wished it
+   or it was set aside earlier.
 4. A finished sentence changes who is where and who has what, just as it says. An unfinished one
    changes nothing, and whatever is dead or destroyed stays so.
-5. What my partner shows me afterward is what it really meant at each turn, and it keeps that secret
-   until then.
+5. What my partner shows me afterward is what it really meant at each turn. Until then it keeps that
+   secret, and no refusal, hint or message shows which offer it's working on.
 6. My partner never has the dead or the destroyed do anything, whether it names them or says "it".
-7. Nobody moves, dies or is carried off unless the sentence says so or needs it.
-8. No offer is dropped while it's possible, and the afterword tells truly what became of each.
-9. My partner never steers toward the impossible, even if I wished it or it was set aside earlier.
-10. Until the afterword, no refusal, hint or message shows which offer it's working on.
-11. My partner never hopes for a child's wedding, whoever brought the child in or wished for it, and
-    whatever words it has added itself.
-12. Every word that a hint offers is accepted if I type it next.
-13. Asking for a hint changes nothing. The game and its afterword go on exactly as they would have.
-14. A deed kills or destroys only what it was done to.
-15. The afterword never calls a wish lost if the wisher did what they wished while it was open.
+7. Nobody moves, dies or is carried off unless the sentence says so or needs it, and a deed kills or
+   destroys only what it was done to.
+8. No offer is dropped while it's possible, and the afterword tells truly what became of each. It
+   never calls a wish lost if the wisher did what they wished while it was open.
+9. My partner never hopes for a child's wedding, whoever brought the child in or wished for it, and
+   whatever words it has added itself.
+10. Every word that a hint offers is accepted if I type it next.
+11. Asking for a hint changes nothing. The game and its afterword go on exactly as they would have.
 
 ## Other rules that a player would notice
-- The player speaks first. A refused line costs no turn, and says why or suggests what would fit.
+
+### Sentences
+- A refused line costs no turn, and says why or suggests what would fit.
 - The player may skip ahead, and the program says what must have happened in between. Only what no
   journey could put right is impossible: the dead and the destroyed taking part, or marrying while a
   spouse lives.
@@ -37,30 +31,35 @@ Both are about rule 15, and are left as they were before it.
   it all, nonsense or bad English.
 - A full stop isn't a word. Either side may end a sentence before or after its word, and the partner
   may end one as soon as it's whole, but not straight after a verb that it doesn't know.
-- The afterword comes when the player types `/end`, or the input ends. A hope that comes true doesn't
-  end the story: the partner takes up another.
 - Everyday irregular past tenses such as "shot" and "froze" count as verbs that the program doesn't
   know, and can still be nouns. After a wishing verb's "to", so does any new word with no capital.
 - The first word of a sentence gets a capital as it's added. A comma means nothing, and is kept
   unless a full stop takes its place.
-- The story is in the third person and the past tense. There are no questions, quotations or
-  sentences that begin with "when" or "if".
+- The story is in the third person. There are no questions, quotations or sentences that begin with
+  "when" or "if".
+- Only the last 30 words of a longer sentence are repeated on each turn.
+
+### The partner
 - The partner jumps over a step, or sends someone to where they already are, only if the words so far
-  leave it no other ending, or none that spares the open wishes, or to take a payoff. Next it prefers the plainest reading,
-  even over its own plot.
+  leave it no other ending, or none that spares the open wishes, or to take a payoff. Next it prefers
+  the plainest reading, even over its own plot.
 - The partner puts no adverb before a verb's stem, or between a verb and a subject that the story
   knows as a thing, a place or gone, since the player would have few verbs to choose from.
 - A hope is given up in mid-sentence if the best ending left would rule it out. If it was for an
   offer, the partner comes back to it should the sentence end otherwise. With too little left for a
   plot, the partner hopes for a new character.
-- When its current hope comes true the partner says so at once, but not what the next one is. A deed
-  needn't name the hoped-for weapon, if that's in the doer's hand at the time.
+- When its current hope comes true the partner says so at once, and takes up another without saying
+  what it is. A deed needn't name the hoped-for weapon, if that's in the doer's hand at the time.
+- A name that the partner gives is never one that the story has used, for anyone or anything, living
+  or gone, even in the same sentence. It makes names up once its usual ones are taken.
+
+### What a sentence means
 - Eating, killing, smashing, dying and vanishing are for good. The gone can still be thought of,
   spoken of, mourned or buried. Whoever was in a destroyed place, or leaves for nowhere, is on the
   road.
-- What follows "in" or "inside" is where a deed was done, after any verb, so "killed in the garden"
-  only puts the doer there. Nor is anything eaten, killed or wrecked for following "on", "over",
-  "around", "along", "outside" or "past", or eaten for following "off". One can still munch on a pear.
+- "Killed in the garden" only puts the doer there. Nor is anything eaten, killed or wrecked for
+  following "on", "over", "around", "along", "outside" or "past", or eaten for following "off". The
+  one exception is "munched on", which eats.
 - A person who collapses, breaks or breaks down lives, and keeps what they have. A thing or a place
   that does is destroyed.
 - The gone can't be described by name, except in what someone says, so "The cake was delicious" is
@@ -80,10 +79,9 @@ Both are about rule 15, and are left as they were before it.
   gone, a description is about them, so "It was dark in the cave" puts a beast there.
 - A new capitalized name with no article is a place where the sentence calls for one ("went to
   Camelot", "slept in Camelot", "left Camelot"), and otherwise a person. A thing gets a name only by
-  "named" or "called". A name is always printed as it was written when its owner came into the story.
-- A name that the partner gives is never one that the story has used, for anyone or anything, living
-  or gone, even in the same sentence. It makes names up once its usual ones are taken. A name that
-  the player types means whoever has it.
+  "named" or "called".
+- A name that the player types means whoever has it. It's always printed as it was written when its
+  owner came into the story.
 - Any other new word is a person, a thing or a place according to its first use. Newcomers appear
   where the action is, and a teapot comes to life if it enters the story by doing something. A new
   subject starts at the place that's named, or else beside its object, or else beside the last
@@ -100,13 +98,10 @@ Both are about rule 15, and are left as they were before it.
   at one, moves nobody. A destroyed place can't be looked at. To see a person or a thing, one has to
   be there. "In the forest" still says where the looker is, even in "saw a cottage in the forest".
 - A place may be said to be in another, but they stay two places.
-- Only the last 30 words of a longer sentence are repeated on each turn.
 
 ### Offers
-- A wish is someone's wanting, wishing, longing, hoping, deciding, planning or promising to go to a
-  place, or to take, give, put down, eat, kill, wreck or marry, whoever says the words. "Wanted the
-  ring" is a wish to take it, so a new noun there is a thing. Of several wishers or objects, the first
-  counts.
+- A wish counts whichever side says its words. "Wanted the ring" is a wish to take it, so a new noun
+  there is a thing. Of several wishers or objects, the first counts.
 - A place or a weapon that the wish's clause names is part of it, but not where a journey starts or
   whom or where a thing is to be taken from. A wish to take the ring to the castle is a wish to go
   there with it.
@@ -124,10 +119,12 @@ Both are about rule 15, and are left as they were before it.
 - Eating, killing, wrecking, giving and putting down are done by each of the subjects, and by whoever
   is "with" them, so a wish or a hope comes true for any of those. A wished weapon has to be named, or
   be in the wisher's own hand, or for a joint wedding in either's.
-- An offer that's impossible at a full stop is lost for good, even if a spouse later dies.
-- After each full stop the partner hopes for the latest open wish, or else a plot for an open
-  newcomer, or else its own plot. Newcomers go by people, things and places, and then the oldest. One
-  for whom there's no plot yet waits.
+- Of several who take or carry a thing, only the one who gets it has their wish. Another's stays open,
+  and may yet be lost.
+- An offer that's impossible at a full stop is lost for good. So a lost wish to marry stays lost, even
+  if a spouse later dies and the two do marry.
+- Of the open newcomers, the partner takes people first, then things, then places, and the oldest of
+  each. One for whom there's no plot yet waits.
 - A newcomer's plot has someone or something from the partner's own plot if it can, or from its last
   one if that's over. The partner returns to any plot that it set aside, unless that has meanwhile
   happened or become impossible.
@@ -148,31 +145,28 @@ Both are about rule 15, and are left as they were before it.
   teenager, schoolboy, schoolgirl or schoolchild. A relative is a father, mother, brother, sister,
   son, daughter, uncle, aunt, grandfather or grandmother. Plurals count, and a name makes no
   difference. Each of these nouns is always a person, and never an adjective, so no noun follows it.
-- The partner thinks up no wedding for a child, a relative, or someone whose noun it doesn't know.
-  That includes "someone", and whoever has only a name. Such newcomers get another plot.
-- Nor does it choose words that have one of them marry or be married, even in a wish or a denial,
-  unless an open wish is for that couple or the words so far leave no other ending. So it adds no
-  spouse to "The baby married", and no "baby" to "the married". What the player's words already say
-  is left to stand.
+- Children, relatives and those whose noun the partner doesn't know are *ineligible*. That includes
+  "someone", and whoever has only a name. An ineligible newcomer gets a plot that isn't a wedding.
+- The partner chooses no words that have someone ineligible marry or be married, even in a wish or a
+  denial, unless an open wish is for that couple or the words so far leave no other ending. So it adds
+  no spouse to "The baby married", and no "baby" to "the married". It doesn't try to undo what the
+  player's words already say.
 - After two subjects and a verb for marrying, it names no spouse, even in a wish or a denial, and even
   if their wedding rules out a wish. So "Ivy and Rufus married" is refused if either has a spouse.
-  It may still name one if either is a child, a relative or an unknown noun, unless an open wish is
-  for that couple.
-- Any other new person's plot has at most a 30% chance of being a wedding, unless no other plot is as
+  It may name one if either is ineligible, unless an open wish is for that couple.
+- An eligible newcomer's plot has at most a 30% chance of being a wedding, unless no other plot is as
   close to the partner's own.
-- A wish for a wedding in which either is a child is no offer. Any other wedding may be wished for.
 
 ### Hints
-- A hint has three different words, or as many as it can find. It mentions a full stop exactly if one
-  would be accepted. Asking again gives the same answer.
-- It's made from the story alone, and knows nothing of hopes or offers. If that left it with no word
-  at all, it would say so, since the word that the partner expects is a secret.
+- A hint has three different words, or as many as it can find. Asking again gives the same answer.
+- If the story alone left it with no word at all, it would say so, since the word that the partner
+  expects is a secret.
 - Where the plainest reading needs a verb, it has only verbs. Adverbs, and adjectives before a noun,
   only make up the three.
 - After "the", those who are in the story come before new ones, even if the verb doesn't suit them.
   Of those, the gone come last.
-- The best bet comes first. A player who ends the sentence whenever that's offered, and otherwise
-  types the first word, gets no sentence of more than 20 words.
-- It leaves out any word that would marry off a child, a relative or an unknown noun, even one who is
-  in the story or whose wedding is wished for, unless it has no other word.
+- A player who ends the sentence whenever that's offered, and otherwise types the first word, gets no
+  sentence of more than 20 words.
+- It leaves out any word that would marry off someone ineligible, even one who is in the story or
+  whose wedding is wished for, unless it has no other word.
 - A name is spelled as it was first written. Any other word is in lower case, even to begin a sentence.
