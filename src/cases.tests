@@ -46,6 +46,21 @@ test "looking at a place moves nobody, but laughing in one does" {
   expect verdict("Rufus laughed in the garden") == "Rufus is at the garden"
 }
 
+test "some verbs that the vocabulary lacks are known to be looks, but squinting isn't" {
+  expect verdict("Rufus {each("peered", "glanced", "was glaring")} at the castle") == ""
+  expect verdict("Rufus squinted at the castle") == "Rufus is at the castle"
+}
+
+test "Rufus lives if he was only seeming dead, but not if he became so" {
+  expect verdict("Rufus was {each("seeming", "feeling")} dead") == ""
+  expect verdict("Rufus became dead") == "Rufus is gone for good; the sausage is at the cave"
+}
+
+test "to munch on a sausage is to eat it, but to gobble on one isn't" {
+  expect verdict("Rufus was munching on the sausage") == "the sausage is gone for good"
+  expect verdict("Rufus gobbled on the sausage") == ""
+}
+
 test "Rufus gets over a collapse, but the castle doesn't" {
   expect verdict("Rufus collapsed") == ""
   expect verdict("Rufus collapsed. Rufus went to the garden") == "Rufus is at the garden"

@@ -36,6 +36,48 @@ test "the player may end a sentence at the partner's word, but only a whole one"
   })
 }
 
+test "/QUIT ends the game as /end does, and no later line is played" with scenarios {
+  with_tool(() => {
+    quit = run_command("--seed 11", input: "/story\n/QUIT\nThen\n")
+    expect quit.stdout.contains("You begin.\nNothing yet.\n\nNo story today.\n")
+    expect quit == run_command("--seed 11", input: "/story\n/end\n")
+  })
+}
+
+test "a verb that isn't in the past tense is refused, with advice" with scenarios {
+  with_tool(() => {
+    expect run_command("--seed 11", input: "Then\ngo\nruns\nwent\n/story\n").stdout.contains("""
+      Me: Rufus        | Then Rufus
+      We're telling this in the past tense.
+      I can't follow "runs" there. Try a verb in the past tense, such as "went" or "stole".
+      Me: to           | Then Rufus went to
+        Then Rufus went to ...
+      """)
+  })
+}
+
+test "/story shows the marks that were typed" with scenarios {
+  with_tool(() => {
+    expect run_command("--seed 11", input: "Then,\nlaughed!\n/story\n").stdout
+      .contains("| The\n  Then, Rufus laughed! The ...\n")
+  })
+}
+
+test "a full stop is refused if it would make the sentence impossible" with scenarios {
+  with_tool(() => {
+    expect run_command("--seed 11", input: "a\nkilled\nring.\nit\n.\n").stdout
+      .contains("| Then it went\nIt can't end there: the ring is gone for good.\n")
+  })
+}
+
+test "the partner has a potion in mind for whoever drank or gulped" with scenarios {
+  verb = each("drank", "gulped")
+  with_tool(() => {
+    expect run_command("--seed 11", input: "Then\n{verb}\n/end\n").stdout
+      .contains(" 2. Then Rufus {verb} [a] potion.\n")
+  })
+}
+
 test "a wrong option is reported" with scenarios {
   with_tool(() => { expect run_command("--seed x").exit_code == 2 })
 }
