@@ -1,35 +1,15 @@
 // Whole sentences on the opening of seed 11, whoever says each word. Rufus is at the cave with the
 // sausage, Ivy is at the castle, and the goblin is at the garden with the axe and the ring.
-import ./draft { Draft }
 import ./game { Game }
-import ./stage { Stage }
+import ./sample
 import ./steering
 import ./telling { Telling, game_after }
 
 // Each word has to be accepted in its turn, as it does in a game.
-fn stage_after(story: Str) -> Stage {
-  var scene = copy Game.new(11).stage()
-  for text in story.split('.') {
-    var sentence = Draft.new(scene)
-    for word in text.words() {
-      sentence = sentence.with_word(word)
-      _ = steering.last_resort(sentence, word)
-    }
-
-    scene = sentence.close().outcome.stage
-  }
-
-  scene
-}
-
-// Returns the facts that the story changes, or why it's refused.
 fn verdict(story: Str) -> Text {
-  before = Game.new(11).stage().facts()
-  scene = stage_after(story) catch refusal {
-    return if refusal is :impossible(reason) { "no: {reason}" } else { "no: {refusal}" }
-  }
-
-  scene.facts().filter(fact => not before.has(fact)).join("; ")
+  sample.verdict_from(Game.new(11).stage(), story, (sentence, word) => {
+    _ = steering.last_resort(sentence, word)
+  })
 }
 
 test "\"it\" doesn't dance once the goblin is dead" {
@@ -138,7 +118,8 @@ test "a wish that's denied, hearsay, so, untracked or impossible is no offer" {
     Rufus wanted to sing. Rufus killed the goblin. Ivy wanted to marry the goblin
     """
 
-  expect stage_after(story) succeeds
+  expect verdict(story)
+    == "Rufus is at the garden; the goblin is gone for good; the axe is at the garden; the ring is at the garden"
   var game = Telling.new()
   for sentence in story.split('.') { expect game.tell(sentence) == own_plot }
   expect game.offers() == []

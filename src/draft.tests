@@ -1,4 +1,4 @@
-import ./sample { cave, changes_after, draft_of, key, rufus }
+import ./sample { cave, draft_of, key, rufus, verdict_on }
 
 test "only the end of a sentence changes the stage" {
   open = draft_of("Rufus took the key and ran to the cave")
@@ -26,7 +26,7 @@ test "readings don't multiply in a long sentence" {
   expect long.branches.size < 10
 }
 
-test changes_after {
+test verdict_on {
   "Mab said that Rufus kissed the dragon who ate the cake" => ""
   "Mab said that Rufus stopped to sing and died"           => ""
   "Mab said that Rufus died and she left"                  => "Mab is on the road"

@@ -1,34 +1,8 @@
 import random
-import ./grammar { Reading }
-import ./sample { small_stage, verdict_on, wishes_in }
+import ./sample { draft_of, verdict_on, wishes_in }
 import ./vocabulary
 
-// Tells each sentence by its least strained reading.
-fn told(story: Str) -> Outcome {
-  var outcome = Outcome { stage: small_stage() }
-  for sentence in story.split('.') {
-    var readings: List<Reading> = [Reading.new()]
-    for word in sentence.words() {
-      readings = readings.flat_map(reading => reading.advance(outcome.stage.look_up(word)))
-    }
-
-    whole = readings.filter(reading => reading.need() is none)
-    var best = copy whole.min_by(reading => reading.strain) else panic("no sentence: {sentence}")
-    for clause in best.take_finished() { outcome.tell(clause) }
-    outcome.tell(best.clause)
-  }
-
-  outcome
-}
-
-// Returns the facts that the story changes, or the objection to it.
-fn changes(story: Str) -> Text {
-  outcome = told(story) catch objection { return "no: {objection.reason}" }
-  before = small_stage().facts()
-  outcome.stage.facts().filter(fact => not before.has(fact)).join("; ")
-}
-
-test changes {
+test verdict_on {
   "The fox ran to the castle"                      => "Rufus is at the castle"
   "Rufus took the key and gave it to the dragon"   => "Rufus is at the cave; the dragon has the key"
   "Rufus and Mab went to the cave"                 => "Rufus is at the cave; Mab is at the cave"
@@ -46,35 +20,35 @@ test changes {
 }
 
 test "a clause that the story rules out is objected to" {
-  expect changes("Mab ate the cake. Rufus took the cake") == "no: the cake is gone for good"
-  expect changes("The dragon ate Rufus. Rufus laughed") == "no: Rufus is gone for good"
-  expect changes("Rufus stole the cake from the dragon") == "no: Mab has the cake"
-  expect changes("Rufus found the key in the cave") == "no: the key is at the forest"
-  expect changes("Rufus and Mab married. The dragon married Mab") == "no: Mab is already married"
-  expect changes("The key ate the cake") == "no: the key is a thing, not a person"
-  expect changes("She laughed") == "no: there's nobody for \"she\" to mean"
+  expect verdict_on("Mab ate the cake. Rufus took the cake") == "no: the cake is gone for good"
+  expect verdict_on("The dragon ate Rufus. Rufus laughed") == "no: Rufus is gone for good"
+  expect verdict_on("Rufus stole the cake from the dragon") == "no: Mab has the cake"
+  expect verdict_on("Rufus found the key in the cave") == "no: the key is at the forest"
+  expect verdict_on("Rufus and Mab married. The dragon married Mab") == "no: Mab is already married"
+  expect verdict_on("The key ate the cake") == "no: the key is a thing, not a person"
+  expect verdict_on("She laughed") == "no: there's nobody for \"she\" to mean"
 }
 
 test "nothing happens in a ruined place, and the dead are given nothing" {
   ruined = each("The key melted in the forest", "Rufus took the key from the forest")
-  expect changes("Rufus burned the forest. {ruined}") == "no: the forest is gone for good"
+  expect verdict_on("Rufus burned the forest. {ruined}") == "no: the forest is gone for good"
 
   gift = each("a kiss", "the cave", "the cake")
-  expect changes("Rufus died. Mab gave Rufus {gift}") == "no: Rufus is gone for good"
-  expect changes("Mab died. Rufus took the cake from Mab")
+  expect verdict_on("Rufus died. Mab gave Rufus {gift}") == "no: Rufus is gone for good"
+  expect verdict_on("Mab died. Rufus took the cake from Mab")
     == "Rufus is at the castle; Mab is gone for good; Rufus has the cake"
 }
 
 test "a newcomer isn't drawn to an old cake by a new one" {
-  expect changes("Mab ate the cake. Rufus laughed. An elf hid a cake")
+  expect verdict_on("Mab ate the cake. Rufus laughed. An elf hid a cake")
     == "the elf is at the forest; the cake is at the forest"
 }
 
 test "what a clause skips over is filled in" {
-  outcome = told("Rufus ate the cake")
+  outcome = draft_of("Rufus ate the cake").close().outcome
   expect outcome.skipped.map(step => outcome.stage.narrate(step))
     == ["Rufus went to the castle", "Rufus took the cake"]
-  expect told("Mab ate the cake").skipped.is_empty()
+  expect draft_of("Mab ate the cake").close().outcome.skipped.is_empty()
 }
 
 test "a pronoun doesn't pass over the dead to someone else" {

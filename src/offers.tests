@@ -8,20 +8,20 @@ import ./telling { Telling }
 // Returns what the afterword would say of the story's offers. The partner says the words in
 // brackets.
 fn listed(story: Str, goal: Hope = :newcomer) -> Text {
-  var ledger = Offers.new(), scene = small_stage()
+  var ledger = Offers.new(), sentence = Draft.new(small_stage())
   for text in story.split('.') {
-    var words = List<Text>(), spoken = List<Size>()
-    for word in text.words() {
-      if word.starts_with("[") { spoken.push(words.size) }
-      words.push(word.trim_prefix("[").trim_suffix("]"))
+    var spoken = List<Size>()
+    for at, word in text.words().list() {
+      if word.starts_with("[") { spoken.push(at) }
+      sentence = sentence.with_word(word.trim_prefix("[").trim_suffix("]"))
     }
 
-    outcome = Draft.new(scene).finish(words).outcome
-    ledger.note_sentence(scene.world, outcome, goal, spoken)
-    scene = outcome.stage
+    outcome = sentence.close().outcome
+    ledger.note_sentence(sentence.stage().world, outcome, goal, spoken)
+    sentence = sentence.sequel(outcome.stage)
   }
 
-  ledger.all.map(offer => afterword.account_of(offer, scene)).join(" ")
+  ledger.all.map(offer => afterword.account_of(offer, sentence.stage())).join(" ")
 }
 
 test "a wish stays open until it happens or can't" {

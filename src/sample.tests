@@ -1,5 +1,5 @@
-// A small stage for the tests of other modules.
-import ./draft { Draft }
+// A small stage, and ways to tell stories on a stage, for the tests of other modules.
+import ./draft { Draft, Refusal }
 import ./lexicon { Name }
 import ./stage { Member, Stage }
 import ./world { Id }
@@ -26,32 +26,42 @@ pub fn small_stage() -> Stage {
   scene
 }
 
-// Any sentences before the last full stop are finished first.
-pub fn draft_of(text: Str) -> Draft {
-  var sentence = Draft.new(small_stage())
+// Any sentences before the last full stop are finished first, as they are in a game. `check` is
+// shown the sentence after each word, and may refuse that word.
+fn draft_from(start: Stage, text: Str, check: fn(Draft, Str) fails Refusal) -> Draft {
+  var sentence = Draft.new(start)
   for index, words in text.split('.').list() {
-    if index > 0 { sentence = Draft.new(sentence.close().outcome.stage) }
-    for word in words.words() { sentence = sentence.with_word(word) }
+    if index > 0 { sentence = sentence.sequel(sentence.close().outcome.stage) }
+    for word in words.words() {
+      sentence = sentence.with_word(word)
+      check(sentence, word)
+    }
   }
 
   sentence
 }
 
-// Returns the facts that the sentences change.
-pub fn changes_after(text: Str) -> Text {
-  before = small_stage().facts()
-  draft_of(text).close().outcome.stage.facts().filter(fact => not before.has(fact)).join("; ")
+// Returns the facts that the sentences change, or why one of them is refused.
+pub fn verdict_from(start: Stage, text: Str, check: fn(Draft, Str) fails Refusal) -> Text {
+  end = draft_from(start, text, check).close().outcome.stage catch refusal {
+    return if refusal is :impossible(reason) { "no: {reason}" } else { "no: {refusal}" }
+  }
+
+  before = start.facts()
+  end.facts().filter(fact => not before.has(fact)).join("; ")
+}
+
+// These three tell their text on the small stage.
+pub fn draft_of(text: Str) -> Draft {
+  draft_from(small_stage(), text, (_, _) => {})
+}
+
+pub fn verdict_on(text: Str) -> Text {
+  verdict_from(small_stage(), text, (_, _) => {})
 }
 
 // Returns the wishes that the last sentence tells.
 pub fn wishes_in(text: Str) -> Text {
   outcome = draft_of(text).close().outcome
   outcome.wishes.map(wish => outcome.stage.narrate(wish.event)).join("; ")
-}
-
-// Returns the facts that the sentences change, or why one of them is refused.
-pub fn verdict_on(text: Str) -> Text {
-  changes_after(text) catch refusal {
-    if refusal is :impossible(reason) { "no: {reason}" } else { "no: {refusal}" }
-  }
 }

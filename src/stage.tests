@@ -1,6 +1,4 @@
-import ./sample {
-  cake, castle, changes_after, draft_of, dragon, key, mab, rufus, small_stage, verdict_on,
-}
+import ./sample { cake, castle, draft_of, dragon, key, mab, rufus, small_stage, verdict_on }
 
 test "the facts say who is where and who has what" {
   expect small_stage().facts() == [
@@ -36,11 +34,11 @@ test "an event is told in words" {
 }
 
 test "two dead foxes are one fact, even while Rufus the fox lives" {
-  expect changes_after("A fox died. A fox died") == "the fox is gone for good"
+  expect verdict_on("A fox died. A fox died") == "the fox is gone for good"
 }
 
 test "two goats are told of in the plural" {
-  expect changes_after("Two goats went to the cave") == "the goats are at the cave"
+  expect verdict_on("Two goats went to the cave") == "the goats are at the cave"
 }
 
 test "every fact and objection agrees in number with whom it's about" {

@@ -2,7 +2,7 @@
 // added, moved or misspelled in the vocabulary is noticed.
 import ./endings
 import ./lexicon
-import ./sample { changes_after, draft_of, verdict_on, wishes_in }
+import ./sample { draft_of, verdict_on, wishes_in }
 import ./steering
 import ./world { Kind }
 
@@ -160,8 +160,8 @@ fn sense(action: Action) -> Sense {
 test "every verb means what it says, and nothing if it's denied" {
   Sense { sentence, changes, pasts } = sense(each(Action.all))
   for verb in pasts.words() {
-    expect (verb, changes_after(sentence.replace("VERB", verb))) == (verb, changes)
-    expect (verb, changes_after(sentence.replace("VERB", "never {verb}"))) == (verb, "")
+    expect (verb, verdict_on(sentence.replace("VERB", verb))) == (verb, changes)
+    expect (verb, verdict_on(sentence.replace("VERB", "never {verb}"))) == (verb, "")
   }
 }
 
@@ -181,7 +181,7 @@ test "a verb's stem means the same after \"did\", and nothing after the other he
     (stem, _) = forms.cut(':')
     for helper in sense(:might).pasts.words() {
       verb = "{helper} {stem}"
-      expect (verb, changes_after(sentence.replace("VERB", verb)))
+      expect (verb, verdict_on(sentence.replace("VERB", verb)))
         == (verb, if helper == "did" { changes } else { "" })
     }
   }
@@ -189,9 +189,9 @@ test "a verb's stem means the same after \"did\", and nothing after the other he
 
 test "whoever was dead is gone, but not whoever only seemed so" {
   fate = each(fates.words().list() + ["poisoned", "burned", "swallowed"])
-  expect changes_after("Rufus was {fate}") == "Rufus is gone for good"
+  expect verdict_on("Rufus was {fate}") == "Rufus is gone for good"
   doubt = each("was not", "was almost", "was nearly", "seemed", "looked", "felt", "did look")
-  expect changes_after("Rufus {doubt} {fate}") == ""
+  expect verdict_on("Rufus {doubt} {fate}") == ""
 }
 
 // These are listed by what they're done to in English, and not by their place in the vocabulary.
@@ -465,7 +465,7 @@ test "every verb can be wished for if the story keeps track of its deed, and no 
     stem = forms.cut(':').0
     if stem == "want" { continue }
     story = sense(action).sentence.replace("VERB", "wanted to {stem}")
-    expect (story, wishes_in(story), changes_after(story)) == (story, wish_for(action), "")
+    expect (story, wishes_in(story), verdict_on(story)) == (story, wish_for(action), "")
   }
 }
 
