@@ -1,12 +1,13 @@
 import ./dialog
 import ./plain { Facts, has_happened, reasons_against }
 import ./tame { Finished, Sitting, Step }
+import ./telling { type_line }
 
 test "each turn is shown as it was meant, and nothing of it before" (seed: u32) {
   var session = Game.new(seed), live = dialog.greeting(session), meant = List<Text>()
   for word in "Once a there a who loved it and the the went the to the ate".words() {
     count = session.tale.words.size
-    live += dialog.answer(edit session, dialog.read(word))
+    live += type_line(edit session, word)
     if session.tale.words.size > count { meant.push("[{session.tale.words[count + 1]}]") }
   }
 

@@ -1,23 +1,13 @@
 // These tests go by what's typed and printed. Seed 11's opening is told in cases.tests.
-import ./dialog
 import ./game { Game }
 import ./sample
+import ./telling { game_after, type_line }
 import ./vocabulary
 import ./wild
 
-fn Game.type_line(edit self, line: Str) -> List<Text> {
-  dialog.answer(edit self, dialog.read(line))
-}
-
-fn game_after(lines: Str, seed: Int = 11) -> Game {
-  var session = Game.new(seed)
-  for line in lines.words() { _ = session.type_line(line) }
-  session
-}
-
 // Reads the hint back from its lines.
 fn Game.ask(edit self) -> Hint {
-  lines = @type_line("/hint")
+  lines = type_line(edit self, "/hint")
   expect lines[0].starts_with("You could say ")
   expect lines[1..] is [] | ["Or end the sentence with a full stop."]
   parts = lines[0].split('"').list()
@@ -28,7 +18,7 @@ fn Game.ask(edit self) -> Hint {
 
 fn Game.accepts(self, line: Str) -> Bool {
   var later = copy self
-  _ = later.type_line(line)
+  _ = type_line(edit later, line)
   later.tale.text() != @tale.text()
 }
 
@@ -45,33 +35,34 @@ test "the first hint has three words that can begin the story" {
   given = session.ask()
   expect has_three_words(given) and not given.can_stop
   expect given.words.all(word => Game.new(11).accepts(word))
-  expect session.type_line("/HINT") == session.type_line("/hint")
+  shouted = type_line(edit session, "/HINT")
+  expect type_line(edit session, "/hint") == shouted
 }
 
 test "after a subject it has three verbs, and a refused line doesn't change them" {
-  var session = game_after("Then")
+  var session = game_after(11, "Then")
   expect session.tale.text() == "Then Rufus ..."
   given = session.ask()
   expect has_three_words(given) and not given.can_stop
   expect given.words.all(word => is_verb_in(word, :past))
-  expect session.type_line(".")
+  expect type_line(edit session, ".")
     == [`The sentence isn't whole yet. Try a verb in the past tense, such as "went" or "stole".`]
   expect session.ask() == given
 }
 
 test "a full stop is offered while the sentence is whole" {
-  var session = game_after("Rufus")
+  var session = game_after(11, "Rufus")
   expect session.tale.text() == "Rufus went ..."
   expect has_three_words(session.ask()) and session.ask().can_stop
 
-  _ = session.type_line(".")
+  _ = type_line(edit session, ".")
   given = session.ask()
   expect has_three_words(given) and not given.can_stop
   expect given.words.all(word => session.accepts(word))
 }
 
 test "after \"the\", those in the story come first" {
-  var session = game_after("Then feared")
+  var session = game_after(11, "Then feared")
   expect session.tale.text() == "Then Rufus feared the ..."
   given = session.ask()
   expect has_three_words(given)
@@ -175,7 +166,7 @@ fn Game.follow_hints(edit self, times: Int) -> Int {
   for _ in 0..times {
     given = @ask()
     before = @tale.text()
-    _ = @type_line(if given.can_stop { "." } else { given.words[0] })
+    _ = type_line(edit self, if given.can_stop { "." } else { given.words[0] })
     expect @tale.text() != before
   }
 
@@ -225,7 +216,10 @@ test "a wedding that the words have settled is finished plainly" {
 }
 
 fn Game.say_anything(edit self, edit rng: Rng) {
-  _ = @type_line("{wild.word(@stage(), edit rng)}{if rng.chance(0.15) { "." } else { "" }}")
+  _ = type_line(
+    edit self,
+    "{wild.word(@stage(), edit rng)}{if rng.chance(0.15) { "." } else { "" }}",
+  )
 }
 
 fn nouns_of(scene: stage.Stage) -> List<Text> {
@@ -248,7 +242,7 @@ test "the rules for hints hold against a wild player" (seed: u32) {
 
     // What a refusal asks for is what the hint has.
     var refused = copy session
-    advice = refused.type_line("whom")[0]
+    advice = type_line(edit refused, "whom")[0]
     if advice.contains("Try a verb") {
       tense: lexicon.Tense = if advice.contains("past tense") { :past } else { :stem }
       expect (story, given.words.filter(word => not is_verb_in(word, tense))) == (story, [])

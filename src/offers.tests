@@ -2,7 +2,7 @@ import random { Rng }
 import ./afterword
 import ./draft { Draft }
 import ./plain { Act, Facts, has_happened, reasons_against }
-import ./sample { draft_of, mab, rufus, small_stage, wishes_in }
+import ./sample { draft_of, filled, mab, rufus, small_stage, wishes_in }
 import ./telling { Telling }
 
 // Returns what the afterword would say of the story's offers. The partner says the words in
@@ -226,10 +226,6 @@ fn draw_cast(shape: Str, facts: Facts, may_be_new: Bool, edit rng: Rng) -> Map<T
   }
 
   cast
-}
-
-fn filled(shape: Str, cast: Map<Text, Text>) -> Text {
-  shape.words().map(word => cast.get(word) else "{word}").join(" ")
 }
 
 fn is_so(wish: Act, facts: Facts) -> Bool {

@@ -1,34 +1,32 @@
 // The player hands the partner a wish's verb. Seed 11's opening is told in cases.tests.
 import random { Rng }
 import ./afterword
-import ./dialog
-import ./game { Game }
 import ./opening { pick }
-import ./telling { Telling }
+import ./sample { filled }
+import ./telling { Telling, game_after, type_line }
 import ./world
 
-// Returns the answer to the last line, and the afterword.
-fn played(seed: Int, typed: Str) -> (List<Text>, List<Text>) {
-  var session = Game.new(seed), answer = List<Text>()
-  for line in typed.words() { answer = dialog.answer(edit session, dialog.read(line)) }
-  (answer, afterword.lines(session))
-}
-
 test "it names the bridegroom, though he's a journey away" {
-  (answer, notes) = played(11, "Then wanted marry Then married")
-  expect answer == [
+  var session = game_after(11, "Then wanted marry Then")
+  expect type_line(edit session, "married") == [
     "Me: Rufus        | Then Ivy married Rufus.",
     "                 |   (So first Ivy went to the cave.)",
     "                 |   (Now Rufus is at the cave, married to Ivy, and Ivy is at the cave, married to Rufus.)",
     "That's just what I was hoping for! Type /end to stop here, or go on: I have a new idea.",
   ]
 
-  expect notes.last() == "  Sentence 1, Rufus married Ivy: paid off in sentence 2."
+  expect afterword.lines(session).last()
+    == "  Sentence 1, Rufus married Ivy: paid off in sentence 2."
 }
 
 test "it takes the payoffs of seeds 22 and 26" {
-  expect played(22, "Then wanted marry Then married").0[0].ends_with("| Then Rufus married Mab.")
-  expect played(26, "Then wanted kill Then killed").0[0].ends_with("| Then Wanda killed Rufus.")
+  (seed, stem, past, sentence) = each(
+    (22, "marry", "married", "Then Rufus married Mab."),
+    (26, "kill", "killed", "Then Wanda killed Rufus."),
+  )
+
+  var session = game_after(seed, "Then wanted {stem} Then")
+  expect type_line(edit session, past)[0].ends_with("| {sentence}")
 }
 
 fn meant(past: Str, start: Str) -> Text {
@@ -59,7 +57,7 @@ test "it doesn't spoil the wedding to pay off a killing" {
 }
 
 test "it still doesn't jump over steps for its own plot" {
-  (_, notes) = played(11, "Then smashed")
+  notes = afterword.lines(game_after(11, "Then smashed"))
   expect notes.has("I wanted a story in which Rufus smashed the ring.")
   expect notes.any(line => line.contains("2. Then Rufus smashed [") and not line.contains("ring"))
 }
@@ -86,10 +84,6 @@ table Sort  | wished: Str          | told: Str            | verbs: Str {
 
 // `at` is the position of its offer, and `told` has a sentence for each who could be its doer.
 data Drawn { at: Size, sort: Sort, told: Map<Text, Text> }
-
-fn filled(shape: Str, cast: Map<Text, Text>) -> Text {
-  shape.words().map(word => cast.get(word) else "{word}").join(" ")
-}
 
 // Returns none if the wish is no offer.
 fn draw_wish(edit game: Telling, edit rng: Rng) -> Drawn? {

@@ -65,3 +65,8 @@ pub fn wishes_in(text: Str) -> Text {
   outcome = draft_of(text).close().outcome
   outcome.wishes.map(wish => outcome.stage.narrate(wish.event)).join("; ")
 }
+
+// Replaces each word of the shape that the cast has a label for.
+pub fn filled(shape: Str, cast: Map<Text, Text>) -> Text {
+  shape.words().map(word => cast.get(word) else "{word}").join(" ")
+}

@@ -1,10 +1,10 @@
 // A player who keeps to sentences that the plain reader can follow, for the tests of other modules.
 import random { Rng }
-import ./dialog
 import ./game { Game }
 import ./opening { pick }
 import ./plain { Facts }
 import ./stage { Stage, capitalized }
+import ./telling { type_line }
 
 const newcomers = "monk fox queen dragon pear cake sword key inn cave"
 
@@ -62,7 +62,7 @@ pub fn Sitting.new(seed: Int) -> Sitting {
 pub fn Sitting.step(edit self) -> Step? {
   typed = line(@session, @facts, bare(@sentence), edit @rng)
   was = copy @session
-  printed = dialog.answer(edit @session, dialog.read(typed))
+  printed = type_line(edit @session, typed)
   tale = @session.tale
   if tale.text() == was.tale.text() { return none }
 

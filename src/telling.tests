@@ -1,13 +1,18 @@
-// Tells whole sentences to a partner, for the tests of other modules.
+// Types lines to a game, or tells whole sentences to a partner, for the tests of other modules.
 import ./afterword
 import ./dialog
 import ./game { Game }
 import ./partner { Partner, Thought }
 
+// Returns the lines that answer it.
+pub fn type_line(edit session: Game, line: Str) -> List<Text> {
+  dialog.answer(edit session, dialog.read(line))
+}
+
 // Types each of the words on a line of its own.
 pub fn game_after(seed: Int, typed: Str) -> Game {
   var session = Game.new(seed)
-  for line in typed.words() { _ = dialog.answer(edit session, dialog.read(line)) }
+  for line in typed.words() { _ = type_line(edit session, line) }
   session
 }
 
