@@ -12,13 +12,9 @@ fn verdict(story: Str) -> Text {
   })
 }
 
-test "\"it\" doesn't dance once the goblin is dead" {
-  killing = "Rufus killed the goblin"
-  expect verdict("{killing}. It {each("danced", "was dancing")}")
-    == "no: the goblin is gone for good"
-  expect verdict("{killing}. It {each("was dark", "rained", "snowed")}") == verdict(killing)
-  expect verdict("Rufus teased the goblin. It danced") == "Rufus is at the garden"
-}
+const own_plot = "Rufus smashed the ring"
+
+// Looking at places, and doing things in them.
 
 test "looking at a place moves nobody, but laughing in one does" {
   story = each("Rufus looked quietly at the moon", "Rufus saw a castle")
@@ -31,9 +27,28 @@ test "some verbs that the vocabulary lacks are known to be looks, but squinting 
   expect verdict("Rufus squinted at the castle") == "Rufus is at the castle"
 }
 
-test "Rufus lives if he was only seeming dead, but not if he became so" {
-  expect verdict("Rufus was {each("seeming", "feeling")} dead") == ""
-  expect verdict("Rufus became dead") == "Rufus is gone for good; the sausage is at the cave"
+test "Otto eats in the tower, and leaves it standing" {
+  word = each("in", "inside")
+  session = game_after(20, "Otto {word} tower.")
+  expect session.tale.text().starts_with("Otto ate {word} ")
+  facts = session.stage().facts()
+  expect ["Otto", "Wanda", "the cake"].all(who => facts.has("{who} is at the tower"))
+  expect not facts.any(fact => fact.contains("gone"))
+}
+
+test "Rufus drinks in the castle, and kills nothing in the garden" {
+  expect verdict("Rufus drank in the castle") == "Rufus is at the castle"
+  expect verdict("Rufus killed in the garden") == "Rufus is at the garden"
+}
+
+// What is destroyed, and what is spared.
+
+test "he can still eat up a sausage, and burn down a castle" {
+  expect verdict("Rufus ate up the sausage") == "the sausage is gone for good"
+  expect verdict("Rufus ate the sausage in the castle")
+    == "Rufus is at the castle; the sausage is gone for good"
+  expect verdict("Rufus burned down the castle")
+    == "the castle is gone for good; Rufus is on the road; Ivy is on the road"
 }
 
 test "to munch on a sausage is to eat it, but to gobble on one isn't" {
@@ -46,6 +61,21 @@ test "Rufus gets over a collapse, but the castle doesn't" {
   expect verdict("Rufus collapsed. Rufus went to the garden") == "Rufus is at the garden"
   expect verdict("The castle collapsed") == "the castle is gone for good; Ivy is on the road"
 }
+
+test "Rufus lives if he was only seeming dead, but not if he became so" {
+  expect verdict("Rufus was {each("seeming", "feeling")} dead") == ""
+  expect verdict("Rufus became dead") == "Rufus is gone for good; the sausage is at the cave"
+}
+
+test "\"it\" doesn't dance once the goblin is dead" {
+  killing = "Rufus killed the goblin"
+  expect verdict("{killing}. It {each("danced", "was dancing")}")
+    == "no: the goblin is gone for good"
+  expect verdict("{killing}. It {each("was dark", "rained", "snowed")}") == verdict(killing)
+  expect verdict("Rufus teased the goblin. It danced") == "Rufus is at the garden"
+}
+
+// Who is meant.
 
 test "Alice is a person, but Excalibur and Camelot aren't" {
   meeting = each("Rufus seized Alice", "Rufus danced with Alice")
@@ -72,6 +102,8 @@ test "two thieves both go to the ring, and one thief gets both prizes" {
   expect verdict("Then Rufus stole a ring and gold") == "Rufus has the ring; Rufus has the gold"
 }
 
+// Verbs that the program doesn't know.
+
 test "an irregular past is accepted, and a shot is still a thing" {
   expect verdict(each("Rufus shot the goblin", "Ivy cast a spell", "Rufus froze")) == ""
   expect verdict("Rufus took a shot") == "Rufus has the shot"
@@ -80,37 +112,13 @@ test "an irregular past is accepted, and a shot is still a thing" {
 
 test "Rufus may want to tame the goblin" { expect verdict("Rufus wanted to tame the goblin") == "" }
 
-const own_plot = "Rufus smashed the ring"
-
-test "a wish displaces the partner's plot until it comes true" {
+test "an unknown verb makes no offer" {
   var game = Telling.new()
-  expect game.tell("Then Rufus wanted to marry Ivy") == "Rufus married Ivy"
-  expect game.tell("Rufus married Ivy") == own_plot and game.cheers == [2]
-  expect game.offers() == ["Sentence 1, Rufus married Ivy: paid off in sentence 2."]
+  story = "Rufus shot the goblin. Ivy cast a spell. Rufus froze. Rufus wanted to tame the goblin"
+  expect game.tell(story) == own_plot and game.offers() == []
 }
 
-test "the latest wish comes first, until it's lost" {
-  var game = Telling.new()
-  expect game.tell("Rufus wanted to marry Ivy. Ivy wanted the ring") == "Ivy took the ring"
-  expect game.tell("The goblin swallowed the ring") == "Rufus married Ivy"
-  expect not game.tell("Rufus married Ivy").contains("ring")
-  expect game.thoughts.last() is some(:hoped(_, :fresh))
-  expect game.offers() == [
-    "Sentence 1, Rufus married Ivy: paid off in sentence 4.",
-    "Sentence 2, Ivy took the ring: lost, as the ring is gone for good.",
-  ]
-}
-
-test "a wish pays off whatever the partner hopes for, and by any means" {
-  var game = Telling.new()
-  expect game.tell("Rufus wanted to marry Ivy. Ivy decided to go to the garden. Ivy married Rufus")
-    == "Ivy went to the garden"
-  expect game.cheers == []
-  expect game.offers()[0] == "Sentence 1, Rufus married Ivy: paid off in sentence 3."
-  _ = game.tell("Ivy took the axe")
-  expect game.cheers == [4]
-  expect game.offers()[1] == "Sentence 2, Ivy went to the garden: paid off in sentence 4."
-}
+// Which wishes are offers.
 
 test "a wish that's denied, hearsay, so, untracked or impossible is no offer" {
   story = """
@@ -136,23 +144,25 @@ test "a wish is offered once, and is lost with its weapon" {
     == ["Sentence 1, Ivy slew the goblin with the axe: lost, as the axe is gone for good."]
 }
 
-test "an unknown verb makes no offer" {
+// What the partner hopes for.
+
+test "a wish displaces the partner's plot until it comes true" {
   var game = Telling.new()
-  story = "Rufus shot the goblin. Ivy cast a spell. Rufus froze. Rufus wanted to tame the goblin"
-  expect game.tell(story) == own_plot and game.offers() == []
+  expect game.tell("Then Rufus wanted to marry Ivy") == "Rufus married Ivy"
+  expect game.tell("Rufus married Ivy") == own_plot and game.cheers == [2]
+  expect game.offers() == ["Sentence 1, Rufus married Ivy: paid off in sentence 2."]
 }
 
-test "on any opening, an obliging player has the two wed within four sentences of his deciding" {
-  set_time_limit(120s)
-  partner_begins = each(true, false)
-  for seed in 0..200 {
-    var game = Telling.new(seed)
-    scene = copy game.listener.sentence.stage()
-    [him, her, _] = scene.world.all(:person) else panic("an opening has three people")
-    _ = game.tell("{scene.label(him)} decided to marry {scene.label(her)}")
-    expect (seed, game.oblige(partner_begins) <= 4) == (seed, true)
-    expect game.listener.sentence.stage().world.spouse(him) == her
-  }
+test "the latest wish comes first, until it's lost" {
+  var game = Telling.new()
+  expect game.tell("Rufus wanted to marry Ivy. Ivy wanted the ring") == "Ivy took the ring"
+  expect game.tell("The goblin swallowed the ring") == "Rufus married Ivy"
+  expect not game.tell("Rufus married Ivy").contains("ring")
+  expect game.thoughts.last() is some(:hoped(_, :fresh))
+  expect game.offers() == [
+    "Sentence 1, Rufus married Ivy: paid off in sentence 4.",
+    "Sentence 2, Ivy took the ring: lost, as the ring is gone for good.",
+  ]
 }
 
 test "a newcomer gets a plot, and a person comes before a thing" {
@@ -167,26 +177,17 @@ test "a newcomer gets a plot, and a person comes before a thing" {
   ]
 }
 
-test "Otto eats in the tower, and leaves it standing" {
-  word = each("in", "inside")
-  session = game_after(20, "Otto {word} tower.")
-  expect session.tale.text().starts_with("Otto ate {word} ")
-  facts = session.stage().facts()
-  expect ["Otto", "Wanda", "the cake"].all(who => facts.has("{who} is at the tower"))
-  expect not facts.any(fact => fact.contains("gone"))
-}
+// When a wish pays off.
 
-test "Rufus drinks in the castle, and kills nothing in the garden" {
-  expect verdict("Rufus drank in the castle") == "Rufus is at the castle"
-  expect verdict("Rufus killed in the garden") == "Rufus is at the garden"
-}
-
-test "he can still eat up a sausage, and burn down a castle" {
-  expect verdict("Rufus ate up the sausage") == "the sausage is gone for good"
-  expect verdict("Rufus ate the sausage in the castle")
-    == "Rufus is at the castle; the sausage is gone for good"
-  expect verdict("Rufus burned down the castle")
-    == "the castle is gone for good; Rufus is on the road; Ivy is on the road"
+test "a wish pays off whatever the partner hopes for, and by any means" {
+  var game = Telling.new()
+  expect game.tell("Rufus wanted to marry Ivy. Ivy decided to go to the garden. Ivy married Rufus")
+    == "Ivy went to the garden"
+  expect game.cheers == []
+  expect game.offers()[0] == "Sentence 1, Rufus married Ivy: paid off in sentence 3."
+  _ = game.tell("Ivy took the axe")
+  expect game.cheers == [4]
+  expect game.offers()[1] == "Sentence 2, Ivy went to the garden: paid off in sentence 4."
 }
 
 test "Otto's wish pays off when he eats with Mab, but not when she eats alone" {
@@ -208,4 +209,17 @@ test "Rufus's earlier wish pays off when he helps Ada to kill the troll" {
     "Then Rufus wanted to kill a troll. Rufus wanted the teapot. Ada and Rufus killed a troll"
   )
   expect game.offers()[0] == "Sentence 1, Rufus slew the troll: paid off in sentence 3."
+}
+
+test "on any opening, an obliging player has the two wed within four sentences of his deciding" {
+  set_time_limit(120s)
+  partner_begins = each(true, false)
+  for seed in 0..200 {
+    var game = Telling.new(seed)
+    scene = copy game.listener.sentence.stage()
+    [him, her, _] = scene.world.all(:person) else panic("an opening has three people")
+    _ = game.tell("{scene.label(him)} decided to marry {scene.label(her)}")
+    expect (seed, game.oblige(partner_begins) <= 4) == (seed, true)
+    expect game.listener.sentence.stage().world.spouse(him) == her
+  }
 }

@@ -175,9 +175,9 @@ test "of two who take a thing, only the one who gets it has their wish" {
   expect listed("Rufus wanted the key. Mab and Rufus took the key").ends_with("still open.")
 }
 
-// The rest is a plain model of offers and hopes, written from the ticket. It works on printed
-// words. An offer's `text` is a wish, or a newcomer's label. It's open while it has no `fates`, and
-// else any of those is true.
+// The rest is a plain model of offers and hopes, written from README.md and NOTES.md. It works on
+// printed words. An offer's `text` is a wish, or a newcomer's label. It's open while it has no
+// `fates`, and else any of those is true.
 data Entry { sentence: Int, text: Text, wish: Act?, fates: List<Text> = [] }
 
 // `own` is the partner's own plot while it has one, and `plot` is for the newcomer who comes first.

@@ -62,7 +62,7 @@ test "it still doesn't jump over steps for its own plot" {
   expect notes.any(line => line.contains("2. Then Rufus smashed [") and not line.contains("ring"))
 }
 
-// The rest draws wishes and verbs, and works out from the ticket's words what has to come of them.
+// The rest draws wishes and verbs, and works out from NOTES.md's rules what has to come of them.
 // A is the wisher, W someone else, T and I things, and L a place.
 table Sort  | wished: Str          | told: Str            | verbs: Str {
   journey   | "go to L"            | "went to L"          | "went ran entered fled"

@@ -78,7 +78,7 @@ fn meant_with_alice(seed: Int, turns: Int) -> List<Text> {
   meant
 }
 
-// The ticket's 200 turns on each of 300 openings take minutes, even with --optimized.
+// This plays many short games and a few long ones, since 300 long ones would take minutes.
 test "Alice is never meant to marry, however long I go along with the partner" {
   set_time_limit(120s)
   (openings, turns) = each((300, 5), (8, 200))
@@ -92,7 +92,7 @@ test "Alice is never meant to marry, however long I go along with the partner" {
   }
 }
 
-// These are from the ticket, and the last two are nouns that the program doesn't know.
+// These are children and relatives, and then two nouns that the program doesn't know.
 const wards = """
   baby child children boy girl kid toddler infant father mother brother sister son daughter uncle
   aunt grandfather grandmother innkeeper wombat
