@@ -6,7 +6,8 @@ import ./grammar { Slot }
 import ./hint { Hint }
 import ./lexicon
 import ./partner { Report }
-import ./stage { Stage, capitalized }
+import ./prose { capitalized }
+import ./stage { Stage }
 import ./story { Mark, Story, Word }
 
 pub type Input =

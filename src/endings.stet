@@ -10,8 +10,8 @@ import ./grammar { Clause, Form, Reading, Role, Slot }
 import ./hope { Hope }
 import ./lexicon { Gender, Tense }
 import ./meaning
-import ./opening { pick }
-import ./stage { Member, Stage, capitalized }
+import ./prose { capitalized, pick }
+import ./stage { Member, Stage }
 import ./vocabulary { Action, is_form_of }
 import ./world { Event, Id, Kind, Manner }
 

@@ -4,7 +4,8 @@ import ./draft { Draft, Refusal }
 import ./hint { Hint }
 import ./opening
 import ./partner { Partner, Reply, Report, Thought }
-import ./stage { Stage, capitalized }
+import ./prose { capitalized }
+import ./stage { Stage }
 import ./steering
 import ./story { Mark, Story, Word }
 

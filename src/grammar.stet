@@ -1,7 +1,7 @@
 // Reads a sentence a word at a time. A Reading is one way to understand the words so far, and a
 // word turns it into every reading that follows from it, so no grammatical continuation is ruled
 // out early.
-import ./lexicon { Class, Name, Noun, Tense, Word }
+import ./lexicon { Class, Entry, Name, Noun, Tense }
 import ./vocabulary { Action, is_form_of }
 
 // What a noun phrase does in its clause. A description or a time names nothing in the story.
@@ -128,7 +128,7 @@ pub fn Reading.has_met_need_of(self, earlier: Reading) -> Bool {
 pub fn Reading.take_finished(edit self) -> List<Clause> { replace(edit @finished, []) }
 
 // Returns every reading that the word leads to.
-pub fn Reading.advance(self, word: Word) -> List<Reading> {
+pub fn Reading.advance(self, word: Entry) -> List<Reading> {
   var next = List<Reading>(), rest = Reading { ..self, ends_in_unknown_verb: false }
   while rest.expected.pop() is some(slot) {
     rest.fill(slot, word, edit next)
@@ -144,7 +144,7 @@ fn Reading.then(self, slots: [Slot], strain: Int = 0) -> Reading {
   Reading { ..self, expected: @expected + slots.reversed(), strain: @strain + strain }
 }
 
-fn Reading.fill(self, slot: Slot, word: Word, edit next: List<Reading>) {
+fn Reading.fill(self, slot: Slot, word: Entry, edit next: List<Reading>) {
   match slot {
     :phrase(role) => @start_phrase(role, word, edit next)
     :noun(role, form) => @continue_phrase(role, form, word, edit next)
@@ -172,7 +172,7 @@ fn Reading.fill(self, slot: Slot, word: Word, edit next: List<Reading>) {
   }
 }
 
-fn Reading.fill_opening(self, word: Word, edit next: List<Reading>) {
+fn Reading.fill_opening(self, word: Entry, edit next: List<Reading>) {
   if word.can_be(:adverb) { next.push(@then([:opening])) }
   if word.can_be(:within) { next.push(@then([:phrase(:setting), :opening])) }
   if word.can_be(:opening_preposition) { next.push(@then([:phrase(:description), :opening])) }
@@ -188,9 +188,9 @@ fn Reading.fill_opening(self, word: Word, edit next: List<Reading>) {
   }
 }
 
-fn suggests_time(word: Word) -> Bool { word.text is "one" | "every" | "that" }
+fn suggests_time(word: Entry) -> Bool { word.text is "one" | "every" | "that" }
 
-fn Reading.start_phrase(self, role: Role, word: Word, edit next: List<Reading>) {
+fn Reading.start_phrase(self, role: Role, word: Entry, edit next: List<Reading>) {
   if word.can_be(:new_determiner) { next.push(@then([:noun(role, :indefinite)])) }
   if word.can_be(:plural_determiner) { next.push(@then([:noun(role, :plural)])) }
   if word.text == "no" {
@@ -215,7 +215,7 @@ fn Reading.start_phrase(self, role: Role, word: Word, edit next: List<Reading>) 
   }
 }
 
-fn Reading.continue_phrase(self, role: Role, form: Form, word: Word, edit next: List<Reading>) {
+fn Reading.continue_phrase(self, role: Role, form: Form, word: Entry, edit next: List<Reading>) {
   if word.is_name { return }
   if role != :time or word.can_be(:time) { @end_phrase(role, form, word, edit next) }
   if word.can_be(:possessive) or word.can_be(:intensifier) {
@@ -230,7 +230,7 @@ fn Reading.continue_phrase(self, role: Role, form: Form, word: Word, edit next: 
 }
 
 // Returns none if the word can't be an adjective.
-fn adjective_strain(word: Word) -> Int? {
+fn adjective_strain(word: Entry) -> Int? {
   if word.is_guess() {
     return if word.looks_descriptive() { 0 } else { 1 }
   }
@@ -239,7 +239,7 @@ fn adjective_strain(word: Word) -> Int? {
   if word.text.ends_with("ed") and not word.verbs.is_empty() { 1 } else { none }
 }
 
-fn Reading.end_phrase(self, role: Role, form: Form, word: Word, edit next: List<Reading>) {
+fn Reading.end_phrase(self, role: Role, form: Form, word: Entry, edit next: List<Reading>) {
   noun = word.noun else return
   var reading = @with_phrase(Phrase {
     role,
@@ -282,7 +282,7 @@ fn Reading.with_name(self, name: Name) -> Reading {
   reading
 }
 
-fn Reading.fill_more(self, role: Role, word: Word, edit next: List<Reading>) {
+fn Reading.fill_more(self, role: Role, word: Entry, edit next: List<Reading>) {
   match word.text {
     "and" if role is :subject | :object | :instrument =>
       next.push(@then([:phrase(role)], strain: 1))
@@ -332,7 +332,7 @@ fn frames(action: Action) -> List<Frame> {
   }
 }
 
-fn Reading.fill_verb(self, tense: Tense, word: Word, edit next: List<Reading>) {
+fn Reading.fill_verb(self, tense: Tense, word: Entry, edit next: List<Reading>) {
   // A stem has no ending to be known by, so one is only guessed at in "wanted to tame".
   is_guessed_stem = @clause.is_wishing() and word.is_new() and not word.is_capitalized
   verbs = if is_guessed_stem { lexicon.unknown_verb(:stem) } else { copy word.verbs }
@@ -361,7 +361,7 @@ fn Reading.fill_verb(self, tense: Tense, word: Word, edit next: List<Reading>) {
 }
 
 // Returns true if the verb leaves the clause's gist to what follows, as "was" and "began to" do.
-fn only_leads_on(word: Word, action: Action, frame: Frame) -> Bool {
+fn only_leads_on(word: Entry, action: Action, frame: Frame) -> Bool {
   match action {
     :might => true
     :intend => is_form_of(word.text, vocabulary.beginnings)
@@ -370,19 +370,19 @@ fn only_leads_on(word: Word, action: Action, frame: Frame) -> Bool {
   }
 }
 
-fn Clause.note_verb(edit self, verb: Word) {
+fn Clause.note_verb(edit self, verb: Entry) {
   is_weather = @gist != :deed and verb.is_listed and is_form_of(verb.text, vocabulary.weather)
   @gist = if is_weather { :weather } else { :deed }
 }
 
 // "Ate up the cake" has an object, but "ate in the tower" has none, and needs none.
-fn Reading.after_particle(self, word: Word) -> Reading {
+fn Reading.after_particle(self, word: Entry) -> Reading {
   if not @clause.is_placed_by(word) { return @then([], strain: 1) }
   Reading { ..self, expected: [] }.then([:phrase(:setting), :tail], strain: 1)
 }
 
 // Returns true if the particle, straight after the verb, leads on to where the deed was done.
-fn Clause.is_placed_by(self, particle: Word) -> Bool {
+fn Clause.is_placed_by(self, particle: Entry) -> Bool {
   destroys = @action is :eat | :slay | :wreck
   match particle.text {
     "in" | "inside" => true
@@ -393,7 +393,7 @@ fn Clause.is_placed_by(self, particle: Word) -> Bool {
   }
 }
 
-fn Reading.fill_quality(self, word: Word, edit next: List<Reading>) {
+fn Reading.fill_quality(self, word: Entry, edit next: List<Reading>) {
   if word.can_be(:intensifier) {
     var qualified = @then([:quality])
     if word.can_be(:negation) and @clause.action != :perish { qualified.clause.deny() }
@@ -418,7 +418,7 @@ fn Reading.fill_quality(self, word: Word, edit next: List<Reading>) {
   next.push(reading)
 }
 
-fn Reading.fill_adverbs(self, word: Word, edit next: List<Reading>) {
+fn Reading.fill_adverbs(self, word: Entry, edit next: List<Reading>) {
   var reading = @then([:adverbs])
   if word.can_be(:negation) {
     reading.clause.deny()
@@ -429,7 +429,7 @@ fn Reading.fill_adverbs(self, word: Word, edit next: List<Reading>) {
 }
 
 // The tail is whatever follows a complete clause.
-fn Reading.fill_tail(self, word: Word, edit next: List<Reading>) {
+fn Reading.fill_tail(self, word: Entry, edit next: List<Reading>) {
   if word.can_be(:adverb) or word.can_be(:particle) {
     var reading = @then([:tail], strain: if word.can_be(:within) { 1 } else { 0 })
     if @clause.action == :travel and word.text is "away" | "off" | "home" {
@@ -457,11 +457,11 @@ fn Reading.fill_tail(self, word: Word, edit next: List<Reading>) {
 
 // In "looked for the key at the inn" and "looked at Mab at the inn", the inn is where the looking
 // is.
-fn Clause.is_looking_at(self, word: Word) -> Bool {
+fn Clause.is_looking_at(self, word: Entry) -> Bool {
   word.text == "at" and is_form_of(@verb, vocabulary.looks) and not (@has(:sight) or @has(:aside))
 }
 
-fn Reading.link_clause(self, word: Word, edit next: List<Reading>) {
+fn Reading.link_clause(self, word: Entry, edit next: List<Reading>) {
   same = implied_subject(:same_subject, @clause.phrases.filter(phrase => phrase.role == :subject))
   if word.can_be(:conjunction) or word.can_be(:subordinator) {
     next.push(@next_clause(Clause {}, clause_slots))

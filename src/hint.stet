@@ -5,7 +5,7 @@ import unicode
 import ./draft { Draft }
 import ./endings { Words }
 import ./lexicon
-import ./stage { capitalized }
+import ./prose { capitalized }
 import ./steering { Ending }
 import ./story { Story, Word }
 

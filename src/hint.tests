@@ -1,6 +1,7 @@
 // These tests go by what's typed and printed. Seed 11's opening is told in cases.tests.
 import ./game { Game }
 import ./sample
+import ./stage { Stage }
 import ./telling { game_after, type_line }
 import ./vocabulary
 import ./wild
@@ -222,7 +223,7 @@ fn Game.say_anything(edit self, edit rng: Rng) {
   )
 }
 
-fn nouns_of(scene: stage.Stage) -> List<Text> {
+fn nouns_of(scene: Stage) -> List<Text> {
   List.filled_by(scene.world.size(), id => id).filter_map(id => scene.member(id).noun)
 }
 

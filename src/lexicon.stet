@@ -48,8 +48,8 @@ pub fn Name.new(spelling: Str) -> Name { Name { text: folded(spelling), spelling
 
 fn folded(spelling: Str) -> Text { unicode.lower(spelling).replace("’", "'") }
 
-// `text` is in lower case. Only a word that isn't listed can be a name.
-pub data Word {
+// All that a word can be. `text` is in lower case. Only a word that isn't listed can be a name.
+pub data Entry {
   text: Text,
   spelling: Text = "",  // This is only kept for a word that isn't listed.
   is_listed: Bool = true,
@@ -60,26 +60,26 @@ pub data Word {
   verbs: List<Verb> = [],
 }
 
-pub fn Word.can_be(self, class: Class) -> Bool { @classes.has(class) }
+pub fn Entry.can_be(self, class: Class) -> Bool { @classes.has(class) }
 
 // Any word that isn't listed is guessed at, except a child's noun.
-pub fn Word.is_guess(self) -> Bool { @noun?.is_guess == true }
+pub fn Entry.is_guess(self) -> Bool { @noun?.is_guess == true }
 
 // Returns true for a guess that names nobody in the story, since one that does has no classes.
-pub fn Word.is_new(self) -> Bool { not @is_listed and not @classes.is_empty() }
+pub fn Entry.is_new(self) -> Bool { not @is_listed and not @classes.is_empty() }
 
 // Returns the name that the word could be, or be the possessive of, in lower case.
-pub fn Word.as_name(self) -> Text? {
+pub fn Entry.as_name(self) -> Text? {
   if @can_be(:possessive) { return @text.trim_suffix("'s").trim_suffix("'") }
   if @is_listed { none } else { @text }
 }
 
-const listed: Map<Text, Word> = build()
+const listed: Map<Text, Entry> = build()
 
 pub fn listed_words() -> List<Text> { listed.keys() }
 
-fn build() -> Map<Text, Word> {
-  var words = Map<Text, Word>()
+fn build() -> Map<Text, Entry> {
+  var words = Map<Text, Entry>()
   for class in Class.all {
     for text in class.words.words() { entry(edit words, text).classes.push(class) }
   }
@@ -95,8 +95,8 @@ fn build() -> Map<Text, Word> {
   words
 }
 
-fn entry(edit words: Map<Text, Word>, text: Str) -> edit Word {
-  words.get_or_insert(text, Word { text })
+fn entry(edit words: Map<Text, Entry>, text: Str) -> edit Entry {
+  words.get_or_insert(text, Entry { text })
 }
 
 fn noun_lists() -> List<(Text, Noun)> {
@@ -115,7 +115,7 @@ fn noun_lists() -> List<(Text, Noun)> {
   ]
 }
 
-fn add_verb(edit words: Map<Text, Word>, forms: Str, action: Action) {
+fn add_verb(edit words: Map<Text, Entry>, forms: Str, action: Action) {
   (stem, irregular) = forms.cut(':')
   if action == :might {
     entry(edit words, stem).verbs.push(Verb { action, tense: :past })
@@ -143,7 +143,7 @@ fn regular_past(stem: Str) -> Text {
   "{stem}ed"
 }
 
-pub fn look_up(spelling: Str) -> Word {
+pub fn look_up(spelling: Str) -> Entry {
   text = folded(spelling)
   is_capitalized = spelling.chars.first() is some(first) and unicode.is_upper(first)
   var word = if listed.get(text) is some(known) {
@@ -158,21 +158,21 @@ pub fn look_up(spelling: Str) -> Word {
 }
 
 // Recognizes a possessive, a plural, or a listed verb with -ing or -s.
-fn inflected(text: Str) -> Word? {
-  if text.ends_with("'s") or text.ends_with("s'") { return Word { text, classes: [:possessive] } }
+fn inflected(text: Str) -> Entry? {
+  if text.ends_with("'s") or text.ends_with("s'") { return Entry { text, classes: [:possessive] } }
   if first_listed(without_ing(text), word => word.verbs.any(verb => verb.tense == :stem))
       is some(stem) {
     stems = stem.verbs.filter(verb => verb.tense == :stem)
     verbs = stems.map(verb => Verb { ..verb, tense: :ongoing })
-    return Word { text, classes: [:adjective], verbs }
+    return Entry { text, classes: [:adjective], verbs }
   }
 
   singular = try first_listed(without_s(text), is_content_word)
-  noun = singular.noun else return Word { text, classes: [:unsupported] }
-  Word { text, noun: Noun { ..noun, needs_article: false } }
+  noun = singular.noun else return Entry { text, classes: [:unsupported] }
+  Entry { text, noun: Noun { ..noun, needs_article: false } }
 }
 
-fn is_content_word(word: Word) -> Bool { word.noun is not none or not word.verbs.is_empty() }
+fn is_content_word(word: Entry) -> Bool { word.noun is not none or not word.verbs.is_empty() }
 
 // Returns what the word might be made from, as "taking" is from "take" and "running" from "run".
 // "Hoping" is from "hope", and not from "hop".
@@ -198,7 +198,7 @@ fn without_s(text: Str) -> List<Text> {
   stems
 }
 
-fn first_listed(stems: [Text], fits: fn(Word) -> Bool) -> Word? {
+fn first_listed(stems: [Text], fits: fn(Entry) -> Bool) -> Entry? {
   for stem in stems {
     if listed.get(stem) is some(word) and fits(word) { return word }
   }
@@ -206,12 +206,12 @@ fn first_listed(stems: [Text], fits: fn(Word) -> Bool) -> Word? {
   none
 }
 
-fn guess(text: Str, is_capitalized: Bool) -> Word {
+fn guess(text: Str, is_capitalized: Bool) -> Entry {
   if is_among(text, vocabulary.children) {
-    return Word { text, is_listed: false, noun: Noun { kind: :person, needs_article: false } }
+    return Entry { text, is_listed: false, noun: Noun { kind: :person, needs_article: false } }
   }
 
-  var word = Word {
+  var word = Entry {
     text,
     is_listed: false,
     classes: [:adjective],
@@ -241,7 +241,7 @@ pub fn unknown_verb(tense: Tense) -> List<Verb> {
 
 const irregular_pasts: Set<Text> = Set.of(vocabulary.irregular_pasts.words().map(past => "{past}"))
 
-pub fn Word.is_irregular_past(self) -> Bool { irregular_pasts.has(@text) }
+pub fn Entry.is_irregular_past(self) -> Bool { irregular_pasts.has(@text) }
 
 // `noun` is in lower case.
 pub fn is_plural(noun: Str) -> Bool {
@@ -255,7 +255,7 @@ pub fn is_among(noun: Str, nouns: Str) -> Bool {
 }
 
 // Returns true for a guess whose ending makes it unlikely to be a noun.
-pub fn Word.looks_descriptive(self) -> Bool {
+pub fn Entry.looks_descriptive(self) -> Bool {
   @is_guess()
     and @text.size > 4
     and ends_with_any(@text, "y ous ful ish less ed ing ic al ive able ible est")

@@ -1,6 +1,7 @@
 // Sets the scene: three places, two characters with names, a monster, and three things to want.
 import random { Rng }
 import ./lexicon { Name }
+import ./prose { pick }
 import ./stage { Member, Stage }
 import ./vocabulary
 import ./world { Id }
@@ -11,11 +12,6 @@ const his_nouns = "fox knight wizard king baker sailor"
 const her_names = "Mab Ada Greta Ivy Nell Wanda"
 const her_nouns = "queen witch pirate princess poet owl"
 const foods = "cake pie pudding sausage turnip pancake"
-
-// Returns one of the words in a list.
-pub fn pick(words: Str, edit rng: Rng) -> Text {
-  rng.choice(words.words().list()) else panic("the list has no words")
-}
 
 pub fn set_scene(edit rng: Rng) -> Stage {
   var scene = Stage.new()

@@ -5,7 +5,8 @@ import ./draft { Draft }
 import ./endings { Words }
 import ./hope
 import ./offers { Offers }
-import ./stage { Stage, capitalized }
+import ./prose { capitalized }
+import ./stage { Stage }
 import ./steering { Ending }
 import ./story { Word }
 

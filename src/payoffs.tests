@@ -1,7 +1,7 @@
 // The player hands the partner a wish's verb. Seed 11's opening is told in cases.tests.
 import random { Rng }
 import ./afterword
-import ./opening { pick }
+import ./prose { pick }
 import ./sample { filled }
 import ./telling { Telling, game_after, type_line }
 import ./world

@@ -1,6 +1,5 @@
 // The world with words attached: what each entity is called, and whom a pronoun would mean.
-import unicode
-import ./lexicon { Gender, Name, Word }
+import ./lexicon { Entry, Gender, Name }
 import ./vocabulary
 import ./world { Event, Id, Kind, Obstacle, World }
 
@@ -123,13 +122,13 @@ pub fn Stage.find(self, text: Str) -> Id? {
 
 // Once a guessed word names someone, it can't be anything else. But "shot" is still a verb after "a
 // shot".
-pub fn Stage.look_up(self, spelling: Str) -> Word {
+pub fn Stage.look_up(self, spelling: Str) -> Entry {
   word = lexicon.look_up(spelling)
   if word.is_listed { return word }
   id = @find(word.text) else return word
   is_name = @member(id).name?.text == word.text
   verbs = if word.is_irregular_past() and not is_name { copy word.verbs } else { [] }
-  Word { ..word, classes: [], verbs, is_name }
+  Entry { ..word, classes: [], verbs, is_name }
 }
 
 // Returns the latest to be mentioned whom the pronoun fits, even if they're gone. "It" and "they"
@@ -179,11 +178,6 @@ fn Stage.latest_group(self, candidates: [Mention], kinds: [Kind]) -> List<Id> {
   }
 
   []
-}
-
-pub fn capitalized(text: Str) -> Text {
-  first = text.chars.first() else return ""
-  "{unicode.title_char(first)}{text[first.utf8_size()..]}"
 }
 
 pub fn Stage.label(self, id: Id) -> Text {

@@ -1,3 +1,4 @@
+import unicode
 import ./sample { cake, castle, draft_of, dragon, key, mab, rufus, small_stage, verdict_on }
 
 test "the facts say who is where and who has what" {

@@ -6,7 +6,7 @@ import ./endings { Words }
 import ./hope { Hope }
 import ./lexicon
 import ./meaning { Outcome }
-import ./opening { pick }
+import ./prose { pick }
 import ./stage { Member }
 import ./world { Event, World }
 

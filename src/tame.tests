@@ -1,9 +1,9 @@
 // A player who keeps to sentences that the plain reader can follow, for the tests of other modules.
 import random { Rng }
 import ./game { Game }
-import ./opening { pick }
 import ./plain { Facts }
-import ./stage { Stage, capitalized }
+import ./prose { capitalized, pick }
+import ./stage { Stage }
 import ./telling { type_line }
 
 const newcomers = "monk fox queen dragon pear cake sword key inn cave"

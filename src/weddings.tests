@@ -3,7 +3,7 @@ import random
 import ./afterword
 import ./draft { Draft }
 import ./game { Game }
-import ./opening { pick }
+import ./prose { pick }
 import ./sample { draft_of }
 import ./stage { Stage }
 import ./steering

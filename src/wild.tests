@@ -1,6 +1,6 @@
 // A player who says almost anything, for the tests of other modules.
 import random { Rng }
-import ./opening { pick }
+import ./prose { pick }
 import ./stage { Stage }
 import ./story { Word }
 
