@@ -12,7 +12,7 @@ import ./lexicon { Gender, Tense }
 import ./meaning
 import ./prose { capitalized, pick }
 import ./stage { Member, Stage }
-import ./vocabulary { Action, is_form_of }
+import ./vocabulary { Action, VerbGroup }
 import ./world { Event, Id, Kind, Manner }
 
 pub type Words = List<Text>
@@ -154,14 +154,14 @@ pub fn payoffs(sentence: Draft, said: [Text], spoken: [Size], wish: Event) -> Li
 
 // A verb is for a deed if the wish could have been told with it.
 fn is_cue_for(wish: Event, clause: Clause, scene: Stage) -> Bool {
-  is_delivery = clause.action == :give and is_form_of(clause.verb, vocabulary.deliveries)
+  is_delivery = clause.action == :give and clause.has_verb(:delivering)
   has_verb = match wish.deed {
     :go(_) => clause.action is :travel | :reach | :leave
       or (wish.tool is not none and (clause.action == :carry or is_delivery))
     :pick_up(_) => clause.action == :grab
     :give(_, _) => clause.action == :give
     :drop(_) => clause.action == :drop
-      or (clause.action == :leave and is_form_of(clause.verb, vocabulary.leavings))
+      or (clause.action == :leave and clause.has_verb(:leaving))
       or (wish.place is not none and is_delivery)
     :destroy(_, manner) => is_manner_of(manner, clause.action)
     :marry(_) => clause.action == :marry
@@ -506,7 +506,7 @@ fn Palette.nouns(
   if @notion(role, reading, scene) is some(notion) { offers.push(agreeing(previous, notion)) }
 
   // "The married baby" tells of no wedding, but it's no better than one.
-  if previous is "married" | "wed" | "wedded" and not @is_last_resort {
+  if VerbGroup.married.has(previous) and not @is_last_resort {
     offers.retain(words => words.all(word => Member { noun: word }.is_eligible()))
   }
 
@@ -520,7 +520,7 @@ fn Palette.new_noun(edit self, role: Role, reading: Reading, scene: Stage) -> Te
     :person if is_spouse => (strangers, spouses)
     :person => (strangers, vocabulary.folk)
     :place => (haunts, vocabulary.places)
-    :thing if reading.clause.verb is "drank" | "drink" | "gulped" => (drinks, snacks)
+    :thing if reading.clause.has_verb(:drinking) => (drinks, snacks)
     :thing if reading.clause.action == :eat => (snacks, vocabulary.foods)
     :thing => (trinkets, vocabulary.objects)
   }

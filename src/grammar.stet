@@ -2,7 +2,7 @@
 // word turns it into every reading that follows from it, so no grammatical continuation is ruled
 // out early.
 import ./lexicon { Class, Entry, Name, Noun, Tense }
-import ./vocabulary { Action, is_form_of }
+import ./vocabulary { Action, VerbGroup }
 
 // What a noun phrase does in its clause. A description or a time names nothing in the story.
 pub type Role =
@@ -64,15 +64,14 @@ fn Clause.deny(edit self) {
 
 pub fn Clause.has(self, role: Role) -> Bool { @phrases.any(phrase => phrase.role == role) }
 
+// Returns true if the latest verb is in the group.
+pub fn Clause.has_verb(self, group: VerbGroup) -> Bool { group.has(@verb) }
+
 // Returns true if the latest verb is one such as the "wanted" of "wanted to".
-fn Clause.is_wishing(self) -> Bool {
-  @action == :intend and is_form_of(@verb, vocabulary.wishings)
-}
+fn Clause.is_wishing(self) -> Bool { @action == :intend and @has_verb(:wishing) }
 
 // Returns true if the latest verb is the "wanted" of "wanted the ring".
-pub fn Clause.is_wanting(self) -> Bool {
-  @action == :ponder and @verb is "want" | "wanted" | "wanting"
-}
+pub fn Clause.is_wanting(self) -> Bool { @action == :ponder and @has_verb(:wanting) }
 
 // Something that a reading expects. An optional slot may be passed over.
 pub type Slot =
@@ -154,7 +153,7 @@ fn Reading.fill(self, slot: Slot, word: Entry, edit next: List<Reading>) {
     :verb(tense) => @fill_verb(tense, word, edit next)
     :quality => @fill_quality(word, edit next)
     :name => if not word.is_listed { next.push(@with_name(Name(word.spelling))) }
-    :existed => if word.text is "was" | "were" | "lived" | "came" { next.push(self) }
+    :existed => if VerbGroup.existing.has(word.text) { next.push(self) }
     :to => if word.text == "to" { next.push(self) }
     :from => if word.text == "from" { next.push(self) }
     :toward => if word.can_be(:toward) { next.push(self) }
@@ -364,14 +363,14 @@ fn Reading.fill_verb(self, tense: Tense, word: Entry, edit next: List<Reading>) 
 fn only_leads_on(word: Entry, action: Action, frame: Frame) -> Bool {
   match action {
     :might => true
-    :intend => is_form_of(word.text, vocabulary.beginnings)
-    :be => frame.slots.has(:quality) or not is_form_of(word.text, vocabulary.loose_links)
+    :intend => VerbGroup.beginning.has(word.text)
+    :be => frame.slots.has(:quality) or not VerbGroup.loose_link.has(word.text)
     else => false
   }
 }
 
 fn Clause.note_verb(edit self, verb: Entry) {
-  is_weather = @gist != :deed and verb.is_listed and is_form_of(verb.text, vocabulary.weather)
+  is_weather = @gist != :deed and verb.is_listed and VerbGroup.weather.has(verb.text)
   @gist = if is_weather { :weather } else { :deed }
 }
 
@@ -387,7 +386,7 @@ fn Clause.is_placed_by(self, particle: Entry) -> Bool {
   match particle.text {
     "in" | "inside" => true
     "over" | "around" | "along" | "outside" | "past" => destroys
-    "on" => destroys and not is_form_of(@verb, "munch")
+    "on" => destroys and not @has_verb(:munching)
     "off" => @action == :eat
     else => false
   }
@@ -402,9 +401,7 @@ fn Reading.fill_quality(self, word: Entry, edit next: List<Reading>) {
 
   var reading = @then([:more_qualities], strain: adjective_strain(word) else return)
   is_fatal = word.verbs.any(verb => verb.tense == :past and verb.action is :eat | :slay | :wreck)
-  only_seems = @clause.verb is "seemed" | "seem" | "looked" | "look" | "felt" | "feel" | "seeming"
-    | "looking" | "feeling"
-  if (word.can_be(:fate) or is_fatal) and not only_seems {
+  if (word.can_be(:fate) or is_fatal) and not @clause.has_verb(:seeming) {
     reading.clause.action = :perish
     reading.clause.gist = :deed
   }
@@ -458,7 +455,7 @@ fn Reading.fill_tail(self, word: Entry, edit next: List<Reading>) {
 // In "looked for the key at the inn" and "looked at Mab at the inn", the inn is where the looking
 // is.
 fn Clause.is_looking_at(self, word: Entry) -> Bool {
-  word.text == "at" and is_form_of(@verb, vocabulary.looks) and not (@has(:sight) or @has(:aside))
+  word.text == "at" and @has_verb(:looking) and not (@has(:sight) or @has(:aside))
 }
 
 fn Reading.link_clause(self, word: Entry, edit next: List<Reading>) {

@@ -2,7 +2,7 @@
 import ./grammar { Clause, Phrase, Role }
 import ./lexicon { Name }
 import ./stage { Member, Stage }
-import ./vocabulary { Action, is_form_of }
+import ./vocabulary { Action }
 import ./world { Deed, Event, Id, Kind, World }
 
 // Why a clause can't be true, in words for the player.
@@ -200,7 +200,7 @@ fn part_played(clause: Clause, role: Role, kind: Kind) -> Role {
 }
 
 fn is_sighting(clause: Clause) -> Bool {
-  clause.action is :greet | :handle and is_form_of(clause.verb, vocabulary.sightings)
+  clause.action is :greet | :handle and clause.has_verb(:sighting)
 }
 
 fn known(scene: Stage, clause: Clause, phrase: Phrase, parts: Parts) -> List<Id> {
@@ -273,16 +273,14 @@ fn suitable_kinds(clause: Clause, pronoun: Phrase) -> List<Kind> {
     :object => match clause.action {
       :slay | :marry => [:person, :thing]
       :leave => [:thing, :place, :person]
-      :wreck if is_form_of(clause.verb, vocabulary.razings) => [:thing, :place, :person]
-      :give | :drop if not is_several and not is_burial(clause) => [:thing]
+      :wreck if clause.has_verb(:razing) => [:thing, :place, :person]
+      :give | :drop if not is_several and not clause.has_verb(:burying) => [:thing]
       :give | :drop | :wreck | :eat | :grab | :carry => [:thing, :person]
       else => [:thing, :person, :place]
     }
     else => [:thing, :person, :place]
   }
 }
-
-fn is_burial(clause: Clause) -> Bool { is_form_of(clause.verb, "bury buried") }
 
 // Returns whom a name or a noun means, or none if it's someone new.
 fn named(scene: Stage, phrase: Phrase) -> Id? {
@@ -524,13 +522,13 @@ fn matters_who(clause: Clause, role: Role) -> Bool {
     :subject | :instrument => match clause.action {
       // One can jump or run on the spot, but not go.
       :travel | :reach | :pursue =>
-        clause.has(:goal) or clause.has(:setting) or is_form_of(clause.verb, "go went")
+        clause.has(:goal) or clause.has(:setting) or clause.has_verb(:going)
       :leave | :carry | :perish => true
       :marry => role == :subject
       :grab | :give | :drop | :eat | :slay | :wreck => role == :subject and clause.has(:object)
 
       // "Got the key" can also be read as a description.
-      :be => role == :subject and clause.gist == :deed and is_form_of(clause.verb, "get got")
+      :be => role == :subject and clause.gist == :deed and clause.has_verb(:getting)
       :collapse | :greet | :handle | :ponder | :intend | :emote | :say | :might => false
     }
     :goal | :source | :setting | :sight | :aside | :description | :time => false
@@ -573,7 +571,7 @@ fn deed_to(scene: Stage, clause: Clause, parts: Parts, meeting: Event) -> Event 
     :slay => :destroy(object, :slay)
     :wreck => :destroy(object, :wreck)
     :marry => :marry(object)
-    :drop if is_burial(clause) and scene.world.is_gone(object) => :linger
+    :drop if clause.has_verb(:burying) and scene.world.is_gone(object) => :linger
     :drop | :leave if kind == :thing => :drop(object)
     :drop => :linger  // One can lose or bury someone who is far away or dead.
     :grab | :carry if kind == :thing => :pick_up(object)

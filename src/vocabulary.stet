@@ -91,31 +91,67 @@ pub const irregular_pasts = """
   undid upset withdrew wove wrung
   """
 
-// Of the verbs that wreck, these can be done to a place.
-pub const razings = "burn destroy demolish ruin wreck"
+// The verbs that a rule singles out, where their action doesn't say enough.
+//
+// A form is a whole word, unless it ends in *, when it stands for every word that starts that way.
+// So "notice*" covers "noticed", and "noticeing" too, which the lexicon accepts. A start can take
+// in other verbs, as "go*" does "gobbled", so most rules ask for the action as well.
+pub table VerbGroup | forms: Str {
+  // Of the verbs that intend, these tell a wish, and the second lot only leads on to the next verb.
+  wishing           | "want* wish* long* hope* hoping decide* deciding plan* promise* promising"
+  beginning         | "begin* began start*"
 
-// One can do these to a place from afar, and the second lot "at" one.
-pub const sightings = "see saw watch notic spot admir"
-pub const looks = "look stare staring point gaze gazing glanc peer glare glaring"
+  // This is the verb of "wanted the ring". An unknown one such as "wantoned" has the same action.
+  wanting           | "want wanted wanting"
 
-// Of the verbs that intend, these tell a wish.
-pub const wishings = "want wish long hop decid plan promis"
+  // One can do these to a place from afar, and the second lot "at" one. Most of those aren't among
+  // the verbs above, so in all else they're guessed at.
+  sighting          | "see* saw watch* notice* noticing spot* admire* admiring"
+  looking           | "look* stare* staring* point* gaze* gazing* glanc* peer* glare* glaring*"
 
-// Of the verbs that give, these can also get a thing to a place.
-pub const deliveries = "bring brought send sent return"
+  // Of the verbs that travel, this one can't be done on the spot.
+  going             | "go* went"
 
-// Of the verbs that leave, these can put a thing down.
-pub const leavings = "leav left abandon"
+  // Of the verbs that give, these can also get a thing to a place.
+  delivering        | "bring* brought send* sent return*"
 
-// These verbs need nobody to do them.
-pub const weather = "rain snow"
-pub const beginnings = "begin began start"
+  // Of the verbs that leave, these can put a thing down.
+  leaving           | "leave* leaving left abandon*"
 
-// Before anything but an adjective, these do more than describe, as in "got the key".
-pub const loose_links = "get got grow grew feel felt look"
+  // Of the verbs that drop, this one can be done to what's gone.
+  burying           | "bury* buried"
 
-pub fn is_form_of(verb: Str, starts: Str) -> Bool {
-  starts.words().any(start => verb.starts_with(start))
+  // Of the verbs that eat, these call for a drink, and the second lot can be done "on" its food.
+  drinking          | "drink drank gulped"
+  munching          | "munch*"
+
+  // Of the verbs that wreck, these can be done to a place.
+  razing            | "burn* destroy* demolish* ruin* wreck*"
+
+  // These can also describe a noun, as in "the married king".
+  married           | "married wed wedded"
+
+  // These need nobody to do them.
+  weather           | "rain* snow*"
+
+  // These can follow the "there" that begins a clause.
+  existing          | "was were lived came"
+
+  // Whoever only does these before "dead" is alive.
+  seeming           | "seem seemed seeming look looked looking feel felt feeling"
+
+  // Before anything but an adjective, these do more than describe.
+  loose_link        | "get* got grow* grew feel* felt look*"
+
+  // Of those, this one can be a taking, as in "got the key".
+  getting           | "get* got"
+}
+
+// `verb` is in lower case.
+pub fn VerbGroup.has(self, verb: Str) -> Bool {
+  @forms.words().any(form => {
+    if form.strip_suffix("*") is some(start) { verb.starts_with(start) } else { verb == form }
+  })
 }
 
 pub const men = """

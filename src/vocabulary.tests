@@ -538,3 +538,9 @@ test "a particle that's part of the verb still leads to its object" {
   expect verdict_on("Mab {verb} the cake") == "the cake is gone for good"
   expect verdict_on("Mab handed over the cake to Rufus").contains("Rufus has the cake")
 }
+
+test "a verb group has its whole words, and every word that begins with one of its starts" {
+  expect VerbGroup.wanting.has("wanted") and not VerbGroup.wanting.has("wantoned")
+  expect VerbGroup.wishing.has(each("hope", "hoped", "hoping", "hopeing"))
+  expect not VerbGroup.looking.has(each("started", "starved", "overlooked", ""))
+}
