@@ -295,7 +295,7 @@ fn new_names(sentence: Draft) -> List<Text> {
   while names.size < name_choices {
     name = spare_names.words().get(number) else made_up_name(number)
     word = lexicon.look_up(name)
-    if not word.is_listed and not sentence.is_taken(word.text) { names.push(name) }
+    if not word.is_listed() and not sentence.is_taken(word.text) { names.push(name) }
     number += 1
   }
 

@@ -73,6 +73,6 @@ test "a made-up name is never made twice, and can't be taken for another kind of
   expect Set.of(names).size == names.size
   for name in names {
     word = lexicon.look_up(name)
-    expect (name, word.is_listed or word.can_be(:adverb), word.verbs) == (name, false, [])
+    expect (name, word.is_listed() or word.can_be(:adverb), word.verbs) == (name, false, [])
   }
 }

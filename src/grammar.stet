@@ -152,7 +152,7 @@ fn Reading.fill(self, slot: Slot, word: Entry, edit next: List<Reading>) {
     }
     :verb(tense) => @fill_verb(tense, word, edit next)
     :quality => @fill_quality(word, edit next)
-    :name => if not word.is_listed { next.push(@with_name(Name(word.spelling))) }
+    :name => if not word.is_listed() { next.push(@with_name(Name(word.spelling))) }
     :existed => if VerbGroup.existing.has(word.text) { next.push(self) }
     :to => if word.text == "to" { next.push(self) }
     :from => if word.text == "from" { next.push(self) }
@@ -252,7 +252,7 @@ fn Reading.end_phrase(self, role: Role, form: Form, word: Entry, edit next: List
 
   // A word that could be an adjective more likely is one, unless it's a name.
   is_name = form == :bare and word.is_capitalized and not word.can_be(:adverb)
-  if not is_name and (word.looks_descriptive() or (word.is_listed and word.can_be(:adjective))) {
+  if not is_name and (word.looks_descriptive() or (word.is_listed() and word.can_be(:adjective))) {
     reading.strain += 1
   }
 
@@ -333,13 +333,13 @@ fn frames(action: Action) -> List<Frame> {
 
 fn Reading.fill_verb(self, tense: Tense, word: Entry, edit next: List<Reading>) {
   // A stem has no ending to be known by, so one is only guessed at in "wanted to tame".
-  is_guessed_stem = @clause.is_wishing() and word.is_new() and not word.is_capitalized
+  is_guessed_stem = @clause.is_wishing() and word.familiarity == :new and not word.is_capitalized
   verbs = if is_guessed_stem { lexicon.unknown_verb(:stem) } else { copy word.verbs }
   for verb in verbs {
     if verb.tense != tense { continue }
     var reading = copy self
     if is_guessed_stem and word.can_be(:adverb) { reading.strain += 1 }
-    reading.ends_in_unknown_verb = not word.is_listed
+    reading.ends_in_unknown_verb = not word.is_listed()
     reading.clause.action = verb.action
     reading.clause.verb = word.text
     if verb.action == :intend or (verb.action == :might and word.text != "did") {
@@ -370,7 +370,7 @@ fn only_leads_on(word: Entry, action: Action, frame: Frame) -> Bool {
 }
 
 fn Clause.note_verb(edit self, verb: Entry) {
-  is_weather = @gist != :deed and verb.is_listed and VerbGroup.weather.has(verb.text)
+  is_weather = @gist != :deed and verb.is_listed() and VerbGroup.weather.has(verb.text)
   @gist = if is_weather { :weather } else { :deed }
 }
 
@@ -409,7 +409,7 @@ fn Reading.fill_quality(self, word: Entry, edit next: List<Reading>) {
   // "Was eating" is more likely a verb than a quality.
   if word.verbs.any(verb => verb.tense == :ongoing) {
     reading.strain += 1
-    if word.is_listed { reading.clause.note_verb(word) }
+    if word.is_listed() { reading.clause.note_verb(word) }
   }
 
   next.push(reading)

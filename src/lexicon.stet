@@ -48,11 +48,18 @@ pub fn Name.new(spelling: Str) -> Name { Name { text: folded(spelling), spelling
 
 fn folded(spelling: Str) -> Text { unicode.lower(spelling).replace("’", "'") }
 
-// All that a word can be. `text` is in lower case. Only a word that isn't listed can be a name.
+// How the program knows a word. Any that isn't listed can be a name.
+pub type Familiarity =
+  | listed      // It's in the vocabulary's lists, or is made from a word that is.
+  | child_noun  // Such as "toddler". It's always a person, but a goat can still be named Kid.
+  | new         // It's guessed at, and names nothing in the story.
+  | adopted     // It was new, but now names someone or something in the story.
+
+// All that a word can be. `text` is in lower case.
 pub data Entry {
   text: Text,
   spelling: Text = "",  // This is only kept for a word that isn't listed.
-  is_listed: Bool = true,
+  familiarity: Familiarity = :listed,
   is_capitalized: Bool = false,
   is_name: Bool = false,
   classes: List<Class> = [],
@@ -62,16 +69,26 @@ pub data Entry {
 
 pub fn Entry.can_be(self, class: Class) -> Bool { @classes.has(class) }
 
-// Any word that isn't listed is guessed at, except a child's noun.
-pub fn Entry.is_guess(self) -> Bool { @noun?.is_guess == true }
+pub fn Entry.is_listed(self) -> Bool { @familiarity == :listed }
 
-// Returns true for a guess that names nobody in the story, since one that does has no classes.
-pub fn Entry.is_new(self) -> Bool { not @is_listed and not @classes.is_empty() }
+pub fn Entry.is_guess(self) -> Bool { @familiarity is :new | :adopted }
+
+// Once a word that isn't listed names someone, it can't be anything else. But "shot" is still a
+// verb after "a shot".
+pub fn Entry.adopted(self, is_name: Bool) -> Entry {
+  Entry {
+    ..self,
+    familiarity: if @familiarity == :new { :adopted } else { @familiarity },
+    is_name,
+    classes: [],
+    verbs: if @is_irregular_past() and not is_name { copy @verbs } else { [] },
+  }
+}
 
 // Returns the name that the word could be, or be the possessive of, in lower case.
 pub fn Entry.as_name(self) -> Text? {
   if @can_be(:possessive) { return @text.trim_suffix("'s").trim_suffix("'") }
-  if @is_listed { none } else { @text }
+  if @is_listed() { none } else { @text }
 }
 
 const listed: Map<Text, Entry> = build()
@@ -149,10 +166,10 @@ pub fn look_up(spelling: Str) -> Entry {
   var word = if listed.get(text) is some(known) {
     known
   } else {
-    inflected(text) else guess(text, is_capitalized)
+    inflected(text) else child_noun(text) else guess(text, is_capitalized)
   }
 
-  if not word.is_listed { word.spelling = spelling }
+  if not word.is_listed() { word.spelling = spelling }
   word.is_capitalized = is_capitalized
   word
 }
@@ -206,14 +223,15 @@ fn first_listed(stems: [Text], fits: fn(Entry) -> Bool) -> Entry? {
   none
 }
 
-fn guess(text: Str, is_capitalized: Bool) -> Entry {
-  if is_among(text, vocabulary.children) {
-    return Entry { text, is_listed: false, noun: Noun { kind: :person, needs_article: false } }
-  }
+fn child_noun(text: Str) -> Entry? {
+  if not is_among(text, vocabulary.children) { return none }
+  Entry { text, familiarity: :child_noun, noun: Noun { kind: :person, needs_article: false } }
+}
 
+fn guess(text: Str, is_capitalized: Bool) -> Entry {
   var word = Entry {
     text,
-    is_listed: false,
+    familiarity: :new,
     classes: [:adjective],
     noun: Noun { is_guess: true, needs_article: false },
   }
@@ -241,7 +259,7 @@ pub fn unknown_verb(tense: Tense) -> List<Verb> {
 
 const irregular_pasts: Set<Text> = Set.of(vocabulary.irregular_pasts.words().map(past => "{past}"))
 
-pub fn Entry.is_irregular_past(self) -> Bool { irregular_pasts.has(@text) }
+fn Entry.is_irregular_past(self) -> Bool { irregular_pasts.has(@text) }
 
 // `noun` is in lower case.
 pub fn is_plural(noun: Str) -> Bool {

@@ -36,7 +36,7 @@ test "a new word is guessed from its shape" {
 test "any text can be looked up" (text: Text) { _ = look_up(text) }
 
 test "James isn't several jams, and planes aren't a verb" {
-  expect not look_up(each("James", "planes")).is_listed
+  expect not look_up(each("James", "planes")).is_listed()
 }
 
 fn with_s(text: Str) -> Text {
@@ -53,12 +53,12 @@ test "a new word that ends in s is only taken for a listed one if English spells
   stems = listed.keys().filter(text => is_content_word(listed[text]))
   true_forms = Set.of(stems.map(stem => with_s(stem)) + stems.map(stem => "{stem}s"))
   for stem in stems {
-    expect (stem, look_up(with_s(stem)).is_listed) == (stem, true)
+    expect (stem, look_up(with_s(stem)).is_listed()) == (stem, true)
 
     (start, last) = (stem.first_bytes(stem.size - 1), stem.last_bytes(1))
     for text in ["{stem}es", "{stem}{last}s", "{stem}{last}es", "{start}is", "{start}ies"] {
       if listed.has(text) or true_forms.has(text) { continue }
-      expect (text, look_up(text).is_listed) == (text, false)
+      expect (text, look_up(text).is_listed()) == (text, false)
     }
   }
 }

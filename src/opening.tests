@@ -9,7 +9,7 @@ test "everyone on the opening stage can be spoken of" (seed: u32) {
     noun = member.noun else panic("no noun")
     expect scene.find(noun) == id and lexicon.look_up(noun).noun?.kind == scene.world.kind(id)
     if member.name is some(name) {
-      expect scene.find(name.text) == id and not lexicon.look_up(name.text).is_listed
+      expect scene.find(name.text) == id and not lexicon.look_up(name.text).is_listed()
     }
   }
 }

@@ -33,7 +33,7 @@ pub fn Member.is_eligible(self) -> Bool {
   noun = @common_noun() else return false
   not @is_child()
     and not lexicon.is_among(noun, vocabulary.relatives)
-    and lexicon.look_up(noun).is_listed
+    and lexicon.look_up(noun).is_listed()
 }
 
 // `clause` is higher for a later clause.
@@ -120,15 +120,12 @@ pub fn Stage.find(self, text: Str) -> Id? {
   found.reversed().min_by(id => (@world.is_gone(id), @member(id).name is not none))
 }
 
-// Once a guessed word names someone, it can't be anything else. But "shot" is still a verb after "a
-// shot".
+// Says what a word can be, in this story.
 pub fn Stage.look_up(self, spelling: Str) -> Entry {
   word = lexicon.look_up(spelling)
-  if word.is_listed { return word }
+  if word.is_listed() { return word }
   id = @find(word.text) else return word
-  is_name = @member(id).name?.text == word.text
-  verbs = if word.is_irregular_past() and not is_name { copy word.verbs } else { [] }
-  Entry { ..word, classes: [], verbs, is_name }
+  word.adopted(is_name: @member(id).name?.text == word.text)
 }
 
 // Returns the latest to be mentioned whom the pronoun fits, even if they're gone. "It" and "they"

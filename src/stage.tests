@@ -102,3 +102,16 @@ test standing {
   "Rufus met a little GIRL"    => "child"
   "Kids laughed"               => "child"
 }
+
+fn familiarity_of(word: Str) -> lexicon.Familiarity {
+  draft_of("Rufus met a wombat and a toddler. ").stage().look_up(word).familiarity
+}
+
+test familiarity_of {
+  "foxes"   => :listed
+  "toddler" => :child_noun
+  "lasses"  => :child_noun
+  "quokka"  => :new
+  "wombat"  => :adopted
+  "Rufus"   => :adopted
+}
