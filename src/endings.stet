@@ -12,7 +12,8 @@ import ./lexicon { Gender, Tense }
 import ./meaning
 import ./prose { capitalized, pick }
 import ./stage { Member, Stage }
-import ./vocabulary { Action, VerbGroup }
+import ./vocabulary { Action }
+import ./weddings
 import ./world { Event, Id, Kind, Manner }
 
 pub type Words = List<Text>
@@ -48,7 +49,7 @@ const name_ends = "da win na mund ra vin ka ton"
 
 const spouses: Text =
   "{vocabulary.folk} {vocabulary.men} {vocabulary.women} {vocabulary.beasts}".words()
-    .filter(noun => Member { noun }.is_eligible())
+    .filter(noun => weddings.is_eligible(Member { noun }))
     .join(" ")
 
 // What one search draws on, and the endings that it has found.
@@ -239,13 +240,11 @@ fn Palette.extend(edit self, reading: Reading, scene: Stage, words: [Text]) {
   }
 }
 
-// "Ivy and Rufus married" needs no spouse, unless the partner keeps clear of that couple's wedding.
 fn Palette.need_of(self, reading: Reading, scene: Stage) -> Slot? {
   need = try reading.need()
-  is_couple = need == :phrase(:object)
-    and meaning.wedding_of_subjects(scene, reading.clause) is some((wedding, imagined))
-    and (imagined.is_seemly(wedding) or (@goal is :event(wish) and wish.has_deed_of(wedding)))
-  if is_couple { none } else { need }
+  wanted: Event? = if @goal is :event(event) { event } else { none }
+  is_whole = need == :phrase(:object) and weddings.needs_no_spouse(scene, reading.clause, wanted)
+  if is_whole { none } else { need }
 }
 
 fn Palette.offers(
@@ -505,9 +504,8 @@ fn Palette.nouns(
 
   if @notion(role, reading, scene) is some(notion) { offers.push(agreeing(previous, notion)) }
 
-  // "The married baby" tells of no wedding, but it's no better than one.
-  if VerbGroup.married.has(previous) and not @is_last_resort {
-    offers.retain(words => words.all(word => Member { noun: word }.is_eligible()))
+  if not @is_last_resort {
+    offers.retain(words => not weddings.calls_ineligible_married(previous, words))
   }
 
   offers

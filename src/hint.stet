@@ -6,8 +6,10 @@ import ./draft { Draft }
 import ./endings { Words }
 import ./lexicon
 import ./prose { capitalized }
+import ./stage { Member }
 import ./steering { Ending }
 import ./story { Story, Word }
+import ./weddings
 
 // The best bet comes first.
 pub data Hint { words: List<Word>, can_stop: Bool }
@@ -27,10 +29,20 @@ pub fn for_player(tale: Story, sentence: Draft) -> Hint {
   var rng = random.new(tale.words.size)
   all = candidates(sentence, previous, edit rng)
   fitting = all.filter(word => fits(word, sentence, previous))
-  settled = steering.mismatched_anyway(sentence, previous)
-  var words = first_accepted(tale, sentence, fitting, ending => not ending.adds_mismatch(settled))
+  settled = ineligible_anyway(sentence, previous)
+  var words = first_accepted(tale, sentence, fitting, ending => {
+    weddings.ineligible_added(settled, ending.sentence.outcome, wishes: []) == 0
+  })
+
   if words.is_empty() { words = first_accepted(tale, sentence, all, _ => true) }
   Hint { words, can_stop: sentence.can_finish_with([]) }
+}
+
+// Returns the ineligible whom even the plain ending would marry off, such as the innkeeper in "The
+// innkeeper married the".
+fn ineligible_anyway(sentence: Draft, previous: Str) -> List<Member> {
+  plain = steering.last_resort(sentence, previous) catch _ { return [] }
+  weddings.ineligible_in(plain.sentence.outcome, wishes: [])
 }
 
 // A word is judged just as the partner judges one that it didn't expect. `is_wanted` is given the

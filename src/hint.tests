@@ -188,8 +188,8 @@ test "following the hints is never refused, and keeps each sentence to 20 words"
 
 test "it offers no child, relative or unknown noun for a spouse" {
   set_time_limit(120s)
-  ward = each("baby", "sister", "innkeeper")
-  past = "The dragon died. Rufus met the {ward} named Alice"
+  noun = each("baby", "sister", "innkeeper")
+  past = "The dragon died. Rufus met the {noun} named Alice"
   for text in [
     "Rufus married",
     "Rufus married the",
@@ -201,7 +201,7 @@ test "it offers no child, relative or unknown noun for a spouse" {
   ] {
     given = hint_after("{past}. {text}")
     expect (text, given, has_three_words(given)) == (text, given, true)
-    expect (text, given.words.has(ward) or given.words.has("Alice")) == (text, false)
+    expect (text, given.words.has(noun) or given.words.has("Alice")) == (text, false)
   }
 }
 

@@ -3,6 +3,7 @@ import random { Rng }
 import ./meaning { Outcome }
 import ./stage { Stage }
 import ./vocabulary
+import ./weddings { is_eligible, weds_ineligible }
 import ./world { Deed, Event, Id, Kind, World }
 
 // When the story has too little left to make a plot from, the partner hopes for a new character.
@@ -65,14 +66,14 @@ const ideal_steps = 2
 // Returns a hope that's possible now, and will still be in the world that `soon` describes.
 pub fn invent(scene: Stage, soon: World, edit rng: Rng) -> Hope {
   claim result.is_possible(scene.world) and result.is_possible(soon)
-  claim result is not :event(plot) or scene.is_seemly(plot)
+  claim result is not :event(plot) or not weds_ineligible(scene, plot)
   claim result.spares_children(scene)
 
   var best = Hope.newcomer, least_misfit: Int? = none
   for attempt in 0..most_attempts {
     if attempt >= usual_attempts and best != :newcomer { break }
     wanted = sketch(scene, edit rng) else continue
-    if scene.world.obstacle(wanted) is not none or not scene.is_seemly(wanted) { continue }
+    if scene.world.obstacle(wanted) is not none or weds_ineligible(scene, wanted) { continue }
     misfit = misfit_of(wanted, soon.plan(wanted) else continue, scene)
     if least_misfit is not some(least) or misfit < least {
       best = :event(wanted)
@@ -107,7 +108,7 @@ pub fn invent_for(
     plot.has_part_for(newcomer)
       and scene.world.obstacle(plot) is none
       and soon.obstacle(plot) is none
-      and scene.is_seemly(plot)
+      and not weds_ineligible(scene, plot)
       and scene.spares_children(plot)
   }
 
@@ -116,7 +117,9 @@ pub fn invent_for(
   var plots = List<Event>()
   for plot in every_plot(scene, Set.of([newcomer] + familiar + extras).keys()) {
     is_possible = scene.world.obstacle(plot) is none and soon.obstacle(plot) is none
-    if plot.has_part_for(newcomer) and is_possible and scene.is_seemly(plot) { plots.push(plot) }
+    if plot.has_part_for(newcomer) and is_possible and not weds_ineligible(scene, plot) {
+      plots.push(plot)
+    }
   }
 
   shuns_wedding = scene.world.kind(newcomer) == :person and not rng.chance(wedding_chance)
@@ -126,7 +129,7 @@ pub fn invent_for(
     plot.has_part_for(newcomer)
       and scene.world.obstacle(plot) is none
       and soon.obstacle(plot) is none
-      and scene.is_seemly(plot)
+      and not weds_ineligible(scene, plot)
       and scene.spares_children(plot)
   }
 
@@ -154,7 +157,7 @@ pub fn extras(scene: Stage, soon: World, edit rng: Rng) -> List<Id> {
   things = scene.world.all(:thing).filter(id => not soon.is_gone(id))
   places = scene.world.all(:place).filter(id => not soon.is_gone(id))
   singles = people.filter(id => {
-    scene.world.spouse(id) is none and soon.spouse(id) is none and scene.member(id).is_eligible()
+    scene.world.spouse(id) is none and soon.spouse(id) is none and is_eligible(scene.member(id))
   })
 
   fragile = among(scene, things, "{vocabulary.foods} {vocabulary.treasures}")

@@ -123,7 +123,7 @@ test "a newcomer has a plot whenever anyone could make one with them" (seed: u32
   everyone = Kind.all.flat_map(kind => facts.all(kind))
   plots = every_plot(scene, everyone)
     .filter(plot => { plot.has_part_for(newcomer) and facts.obstacle(plot) is none })
-    .filter(plot => scene.is_seemly(plot))
+    .filter(plot => not weds_ineligible(scene, plot))
 
   found = invent_for(newcomer, own, extras(scene, facts, edit rng), scene, facts, edit rng)
   expect (found is none) == plots.is_empty()

@@ -2,6 +2,7 @@
 import ./hope { Hope }
 import ./meaning { Newcomer, Outcome, Wish }
 import ./stage { Stage }
+import ./weddings
 import ./world { Event, Id, Kind, Obstacle, World }
 
 pub type Idea = wish(Event) | newcomer(Id)
@@ -106,7 +107,7 @@ fn ideas_in(outcome: Outcome, take open: List<Event>, spoken: [Size]) -> List<Id
   for Wish { event, at } in outcome.wishes {
     is_open = open.any(other => other.fulfills(event) and event.fulfills(other))
     if is_open or after.obstacle(event) is not none or after.is_so(event) { continue }
-    if outcome.stage.weds_child(event) { continue }
+    if weddings.weds_child(outcome.stage, event) { continue }
     open.push(event)
     wished_for.append(event.participants())
     found.push((at, :wish(event)))

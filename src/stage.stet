@@ -24,16 +24,8 @@ fn Member.is_creature(self) -> Bool {
 }
 
 // One who has only a name goes by that.
-fn Member.is_child(self) -> Bool {
+pub fn Member.is_child(self) -> Bool {
   (@noun else @name?.text) is some(noun) and lexicon.is_among(noun, vocabulary.children)
-}
-
-// Returns true if the partner may think up a wedding for them.
-pub fn Member.is_eligible(self) -> Bool {
-  noun = @common_noun() else return false
-  not @is_child()
-    and not lexicon.is_among(noun, vocabulary.relatives)
-    and lexicon.look_up(noun).is_listed()
 }
 
 // `clause` is higher for a later clause.
@@ -69,20 +61,6 @@ pub spec fn Stage.spares_children(self, event: Event) -> Bool {
 
 spec fn Stage.is_grown(self, id: Id) -> Bool {
   id < @members.value.size and not @members.value[id].is_child()
-}
-
-pub fn Stage.weds_child(self, event: Event) -> Bool {
-  claim result or @spares_children(event)
-
-  event.deed is :marry(other) and (@member(event.actor).is_child() or @member(other).is_child())
-}
-
-// Returns false for a wedding that the partner mustn't think up.
-pub fn Stage.is_seemly(self, event: Event) -> Bool {
-  claim if result { @spares_children(event) }
-
-  event.deed is not :marry(other)
-    or (@member(event.actor).is_eligible() and @member(other).is_eligible())
 }
 
 pub fn Stage.add(edit self, member: Member, kind: Kind, beside: Id? = none) -> Id {

@@ -1,5 +1,6 @@
 import unicode
 import ./sample { cake, castle, draft_of, dragon, key, mab, rufus, small_stage, verdict_on }
+import ./weddings
 
 test "the facts say who is where and who has what" {
   expect small_stage().facts() == [
@@ -78,7 +79,13 @@ test "a name is printed as it was first written, however it's written later" {
 fn standing(story: Str) -> Text {
   scene = draft_of(story).close().outcome.stage
   member = scene.member(scene.world.size() - 1)
-  if member.is_child() { "child" } else if member.is_eligible() { "eligible" } else { "neither" }
+  if member.is_child() {
+    "child"
+  } else if weddings.is_eligible(member) {
+    "eligible"
+  } else {
+    "neither"
+  }
 }
 
 test "a child or a relative is known by the noun, however many there are and whatever the name" {

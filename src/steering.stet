@@ -7,7 +7,7 @@ import ./hope { Hope }
 import ./lexicon
 import ./meaning { Outcome }
 import ./prose { pick }
-import ./stage { Member }
+import ./weddings
 import ./world { Event, World }
 
 // The rest of a sentence, and what the whole would bring about.
@@ -16,7 +16,7 @@ pub data Ending { words: Words, sentence: Sentence }
 // Lower is better, and each field matters more than all of those below it.
 data Cost {
   is_abrupt: Bool,  // "Rufus stabbed" may be waiting for its object.
-  mismatched: Int,  // children, relatives and unknowns whom its words would marry off
+  ineligible: Int,  // children, relatives and unknowns whom its words would marry off
   spoiled: Int,     // open wishes that the sentence would rule out
   payoff: Int,      // lowest for the latest of the wishes that the player's verb calls for
   skipped: Int,     // steps that the sentence would jump over
@@ -68,7 +68,7 @@ pub fn best_ending(
 
   before = sentence.stage().world
   distance_now = goal.distance(before, Outcome { stage: sentence.stage() })
-  mismatched_now = mismatched_so_far(sentence, wishes)
+  settled = weddings.ineligible_so_far(sentence, wishes)
   var best: (Cost, Ending)? = none
   var whims = Map<Text, Int>()
   for at, words in proposals {
@@ -86,7 +86,7 @@ pub fn best_ending(
     if words == expected { style -= 40 }
     cost = Cost {
       is_abrupt: finished.ends_in_unknown_verb,
-      mismatched: count_added(mismatched_now, mismatched(wishes, finished.outcome)),
+      ineligible: weddings.ineligible_added(settled, finished.outcome, wishes),
       // The hope comes before any wish that it's at odds with.
       spoiled: if distance == 0 { 0 } else { spoiled(wishes, before, finished.outcome) },
       payoff: handed.find_where(wordings => wordings.has(words)) else handed.size,
@@ -205,48 +205,6 @@ fn exposure(words: [Text]) -> Int {
   }
 
   count
-}
-
-// Returns those who aren't eligible, once for each time that they're the subject of a verb for
-// marrying or one of a couple. So "The baby married" is better left as it is than given an object.
-// A couple whose wedding is wished for doesn't count.
-fn mismatched(wishes: [Event], outcome: Outcome) -> List<Member> {
-  ids = outcome.matches.flat_map(told => {
-    is_wished = told.couple is [one, other]
-      and wishes.any(wish => wish.has_deed_of(Event { actor: one, deed: :marry(other) }))
-    (told.subjects + told.couple).filter(id => not (is_wished and told.couple.has(id)))
-  })
-
-  ids
-    .filter(id => not outcome.stage.member(id).is_eligible())
-    .map(id => copy outcome.stage.member(id))
-}
-
-// What the words so far already say is allowed to stand. Otherwise the partner would get out of
-// "Rufus married the innkeeper" by adding "goat".
-fn mismatched_so_far(sentence: Draft, wishes: [Event]) -> List<Member> {
-  whole = sentence.close() catch _ { return [] }
-  mismatched(wishes, whole.outcome)
-}
-
-// Returns those whom even the plainest ending would mismatch, such as the innkeeper in "The
-// innkeeper married the".
-pub fn mismatched_anyway(sentence: Draft, last_said: Str) -> List<Member> {
-  plain = last_resort(sentence, last_said) catch _ { return [] }
-  mismatched([], plain.sentence.outcome)
-}
-
-// Returns true if it marries off a child, a relative or an unknown noun, besides `settled`.
-pub fn Ending.adds_mismatch(self, settled: [Member]) -> Bool {
-  count_added(settled, mismatched([], @sentence.outcome)) > 0
-}
-
-fn count_added(before: [Member], take after: List<Member>) -> Int {
-  for member in before {
-    if after.find(member) is some(at) { _ = after.remove(at) }
-  }
-
-  after.size
 }
 
 fn spoiled(wishes: [Event], before: World, outcome: Outcome) -> Int {

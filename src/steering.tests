@@ -1,6 +1,7 @@
 import ./sample { cake, draft_of, forest, key, mab, rufus, small_stage }
 import ./vocabulary
 import ./world { Id }
+import ./stage { Member }
 
 const gift = Hope.event(Event { actor: rufus, deed: :give(key, to: mab) })
 
@@ -262,7 +263,7 @@ test "it finds an eligible spouse when its nouns for newcomers are used up" {
   for seed in 0..30 {
     var rng = random.new(seed)
     after = best_ending(sentence, said, :newcomer, none, edit rng).sentence.outcome.stage
-    expect after.world.spouse(rufus) is some(id) and after.member(id).is_eligible()
+    expect after.world.spouse(rufus) is some(id) and weddings.is_eligible(after.member(id))
   }
 }
 

@@ -195,8 +195,8 @@ pub const monsters = "dragon wolf troll ogre giant goblin"
 pub const weapons = "sword axe spear dagger hammer"
 pub const treasures = "crown mirror ring harp lantern teapot fiddle"
 
-// These say who isn't to be married off. Each is a person, but being here doesn't list a noun, so a
-// goat can still be named Kid.
+// These and the relatives are ineligible for weddings. Each is a person, but being here doesn't
+// list a noun, so a goat can still be named Kid.
 pub const children = """
   baby child children boy girl kid toddler infant newborn tot lad lass youngster teen teenager
   schoolboy schoolgirl schoolchild schoolchildren

@@ -1,14 +1,11 @@
 // Whom the partner marries off, and whom it doesn't. Seed 11's opening is told in cases.tests.
 import random
 import ./afterword
-import ./draft { Draft }
 import ./game { Game }
 import ./prose { pick }
 import ./sample { draft_of }
-import ./stage { Stage }
 import ./steering
 import ./telling { Telling, game_after }
-import ./vocabulary
 
 fn is_wedding(game: Telling) -> Bool { game.hope().contains(" married ") }
 
@@ -93,64 +90,68 @@ test "Alice is never meant to marry, however long I go along with the partner" {
 }
 
 // These are children and relatives, and then two nouns that the program doesn't know.
-const wards = """
+const ineligible_nouns = """
   baby child children boy girl kid toddler infant father mother brother sister son daughter uncle
   aunt grandfather grandmother innkeeper wombat
   """
 
-// Returns a game on a drawn opening, in which he has met a ward, and may wish to marry her.
-fn with_ward(seed: Int, ward: Str, edit rng: random.Rng) -> Telling {
+// Returns a game on a drawn opening, in which he has met someone ineligible, and may wish to marry
+// her.
+fn with_ineligible(seed: Int, noun: Str, edit rng: random.Rng) -> Telling {
   var game = Telling.new(seed)
   [him, her, _] = game.listener.sentence.stage().world
       .all(:person)
       .map(id => { game.listener.sentence.stage().label(id) })
     else panic("an opening has three people")
 
-  _ = game.tell("{him} met the {ward}{if rng.chance(0.3) { " named Alice" } else { "" }}")
+  _ = game.tell("{him} met the {noun}{if rng.chance(0.3) { " named Alice" } else { "" }}")
   if rng.chance(0.5) { _ = game.tell("{him} wanted to marry {her}") }
   game
 }
 
-test "no plot marries off a ward, whoever else comes and goes" (seed: u32) {
+test "no plot marries off someone ineligible, whoever else comes and goes" (seed: u32) {
   set_time_limit(120s)
   var rng = random.new(seed)
-  ward = pick(wards, edit rng)
-  var game = with_ward(seed, ward, edit rng)
+  noun = pick(ineligible_nouns, edit rng)
+  var game = with_ineligible(seed, noun, edit rng)
   for _ in 0..12 {
     plot = game.hope()
-    is_theirs = plot.contains("the {ward}") or plot.contains("Alice")
+    is_theirs = plot.contains("the {noun}") or plot.contains("Alice")
     expect (plot, is_wedding(game) and is_theirs) == (plot, false)
-    noun = pick("monk nun hat pear inn barn", edit rng)
+    newcomer = pick("monk nun hat pear inn barn", edit rng)
     if plot == "someone new turned up" or rng.chance(0.3) {
-      _ = game.tell("There was a {noun}")
+      _ = game.tell("There was a {newcomer}")
     } else {
       _ = game.tell(plot)
     }
   }
 }
 
-test "the partner's words neither give a ward a spouse nor make one of them" (seed: u32) {
+test "the partner's words neither give the ineligible a spouse nor make one of them" (seed: u32) {
   set_time_limit(120s)
   var rng = random.new(seed)
-  ward = pick(wards, edit rng)
-  game = with_ward(seed, ward, edit rng)
+  noun = pick(ineligible_nouns, edit rng)
+  game = with_ineligible(seed, noun, edit rng)
   verbs =
     "married,wed,wanted to marry,refused to marry,was marrying,left to marry".split(',').list()
   verb = rng.choice(verbs) else panic("no verbs")
   for article in ["", " the", " a"] {
     ending = game.meant_after("A monk {verb}{article}")
-    expect (verb, ending, ending.words().any(word => word == "Alice" or wards.words().has(word)))
-      == (verb, ending, false)
+    expect (
+      verb,
+      ending,
+      ending.words().any(word => word == "Alice" or ineligible_nouns.words().has(word)),
+    ) == (verb, ending, false)
   }
 
-  expect game.meant_after("Then the married").cut(' ').0 != ward
+  expect game.meant_after("Then the married").cut(' ').0 != noun
 
-  // Anyone who was named next would be the ward's spouse.
-  ending = game.meant_after("The {ward} {verb}")
+  // Anyone who was named next would be their spouse.
+  ending = game.meant_after("The {noun} {verb}")
   is_adverb = ending.ends_with("ly") and not ending.contains(" ")
   expect (verb, ending, ending == "" or ending.starts_with("and ") or is_adverb)
     == (verb, ending, true)
-  for start in ["The {ward}", "The {ward} wanted", "He and the {ward}", "He met the {ward} who"] {
+  for start in ["The {noun}", "The {noun} wanted", "He and the {noun}", "He met the {noun} who"] {
     expect not game.meant_after(start).contains("marr")
   }
 }
@@ -175,14 +176,14 @@ test "a schoolboy isn't made into a witch" {
 }
 
 // These are all that NOTES.md lists, and some plurals.
-const listed_wards = """
+const children_and_relatives = """
   baby child boy girl kid toddler infant newborn tot lad lass youngster teen teenager schoolboy
   schoolgirl schoolchild father mother brother sister son daughter uncle aunt grandfather
   grandmother children schoolboys schoolchildren lasses kids sons
   """
 
 // X is where a new word could be taken for an adjective, a thing or a place.
-const ward_starts: List<Text> = [
+const noun_starts: List<Text> = [
   "The X",
   "One X",
   "Rufus met the X",
@@ -197,16 +198,16 @@ const ward_starts: List<Text> = [
 
 test "a child's or a relative's noun is that person, and no noun can follow it in its phrase" {
   set_time_limit(120s)
-  ward = each(listed_wards.words().list())
-  for past in ["", "Mab met the {ward}. "] {
-    for start in ward_starts {
-      text = "{past}{start.replace("X", ward)}"
+  noun = each(children_and_relatives.words().list())
+  for past in ["", "Mab met the {noun}. "] {
+    for start in noun_starts {
+      text = "{past}{start.replace("X", noun)}"
       sentence = draft_of(text)
-      expect (text, ["frog", "apple", "day"].filter(noun => can_follow(noun, sentence)))
+      expect (text, ["frog", "apple", "day"].filter(next => can_follow(next, sentence)))
         == (text, [])
 
-      scene = steering.last_resort(sentence, ward).sentence.outcome.stage
-      expect (text, scene.find(ward).map(id => scene.world.kind(id))) == (text, :person)
+      scene = steering.last_resort(sentence, noun).sentence.outcome.stage
+      expect (text, scene.find(noun).map(id => scene.world.kind(id))) == (text, :person)
     }
   }
 }
@@ -314,9 +315,9 @@ test "two who aren't free to marry each other aren't given someone else" {
     == :impossible("Mab is already married")
 }
 
-test "it still finds another spouse for one who is named with a ward" (seed: u32) {
+test "it still finds another spouse for one who is named with someone ineligible" (seed: u32) {
   var rng = random.new(seed)
-  ward = pick(wards, edit rng)
-  after = stage_meant(with_ward(seed, ward, edit rng), "A monk and the {ward} married")
-  expect after.find(ward) is some(id) and after.world.spouse(id) is none
+  noun = pick(ineligible_nouns, edit rng)
+  after = stage_meant(with_ineligible(seed, noun, edit rng), "A monk and the {noun} married")
+  expect after.find(noun) is some(id) and after.world.spouse(id) is none
 }
