@@ -10,6 +10,7 @@ import ./grammar { Clause, Form, Reading, Role, Slot }
 import ./hope { Hope }
 import ./lexicon { Gender, Tense }
 import ./meaning
+import ./names
 import ./prose { capitalized, pick }
 import ./stage { Member, Stage }
 import ./vocabulary { Action }
@@ -43,9 +44,6 @@ const haunts = "meadow village barn cellar lake hill island orchard attic inn"
 const moods = "hungry lonely curious afraid jealous sleepy happy"
 const conditions = "dark cold quiet late"
 const notions = "shadow cloud star storm window"
-const spare_names = "Pip Boris Zelda Mungo Tilda Quill Orla Fergus"
-const name_starts = "Bel Cor Dar Fen Gil Hal Jor Kel Lin Mar Nor Pel Ros Tam Vel Wil"
-const name_ends = "da win na mund ra vin ka ton"
 
 const spouses: Text =
   "{vocabulary.folk} {vocabulary.men} {vocabulary.women} {vocabulary.beasts}".words()
@@ -275,7 +273,7 @@ fn Palette.offers(
     :verb(tense) => @verb_offers(tense, reading, scene)
     :quality if meaning.has_gone_it(scene, reading.clause) => [[pick(conditions, edit @rng)]]
     :quality => [[pick(moods, edit @rng)]]
-    :name => new_names(@sentence).map(name => [name])
+    :name => names.new_names(@sentence).map(name => [name])
     :existed => [["was"]]
     :to | :toward => [["to"]]
     :from => [["from"]]
@@ -283,33 +281,6 @@ fn Palette.offers(
     :connective | :opening | :adverbs | :particle | :more(_) | :more_qualities | :tail => {
       panic("an optional slot is never needed")
     }
-  }
-}
-
-// How many names the partner, or a hint, has to choose from.
-const name_choices = 8
-
-fn new_names(sentence: Draft) -> List<Text> {
-  var names = List<Text>(), number = 0
-  while names.size < name_choices {
-    name = spare_names.words().get(number) else made_up_name(number)
-    word = lexicon.look_up(name)
-    if not word.is_listed() and not sentence.is_taken(word.text) { names.push(name) }
-    number += 1
-  }
-
-  names
-}
-
-// Each number has a different name, so they never run out.
-fn made_up_name(number: Size) -> Text {
-  starts = name_starts.words().list()
-  ends = name_ends.words().list()
-  var name: Text = starts[number % starts.size], rest = number / starts.size
-  loop {
-    name.add(ends[rest % ends.size])
-    rest /= ends.size
-    if rest == 0 { return name }
   }
 }
 

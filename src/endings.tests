@@ -67,12 +67,3 @@ test "the partner spells a name as it was first written" {
   endings = last_resorts(sentence, "Then")
   expect ["McCoy", "d'Arcy"].all(name => endings.any(words => words.has(name)))
 }
-
-test "a made-up name is never made twice, and can't be taken for another kind of word" {
-  names = List.filled_by(3000, number => made_up_name(number))
-  expect Set.of(names).size == names.size
-  for name in names {
-    word = lexicon.look_up(name)
-    expect (name, word.is_listed() or word.can_be(:adverb), word.verbs) == (name, false, [])
-  }
-}

@@ -55,6 +55,15 @@ test "thirty characters get thirty names, though some of them die" {
   expect game.listener.sentence.stage().world.all(:person).size == 3 + 20
 }
 
+test "a made-up name is never made twice, and can't be taken for another kind of word" {
+  names = List.filled_by(3000, number => made_up_name(number))
+  expect Set.of(names).size == names.size
+  for name in names {
+    word = lexicon.look_up(name)
+    expect (name, word.is_listed() or word.can_be(:adverb), word.verbs) == (name, false, [])
+  }
+}
+
 // NAME is put to use in each, whether or not the story keeps track of its owner.
 const uses: List<Text> = [
   "NAME laughed",
