@@ -22,7 +22,7 @@ pub fn lines(session: Game) -> List<Text> {
   var turn = 0, has_planned = false
   for note in session.diary {
     match note.thought {
-      :hoped(wish, origin) => {
+      :hoped(hope, origin) => {
         shown.push("")
         match origin {
           :fresh => {}
@@ -30,7 +30,7 @@ pub fn lines(session: Game) -> List<Text> {
           :offered(idea) => shown.push("You offered: {idea.narrate(session.stage())}.")
         }
 
-        shown.push("I wanted a story in which {wish}.")
+        shown.push("I wanted a story in which {hope}.")
         has_planned = false
       }
       :planned(steps) => {

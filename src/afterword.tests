@@ -18,9 +18,9 @@ test "each turn is shown as it was meant, and nothing of it before" (seed: u32) 
     expect line.contains(" {index + 1}. ") and line.contains(meant[index])
   }
 
-  :hoped(wish, _) = session.diary[0].thought else panic("a game begins with a hope")
-  expect shown.has("I wanted a story in which {wish}.")
-  expect not live.any(line => line.contains(wish))
+  :hoped(hope, _) = session.diary[0].thought else panic("a game begins with a hope")
+  expect shown.has("I wanted a story in which {hope}.")
+  expect not live.any(line => line.contains(hope))
 }
 
 test "a game with no words has nothing to show" {
@@ -39,10 +39,10 @@ fn notes_of(session: Game) -> List<Text> {
 // Reads the afterword as the player would, and checks each line against what was seen in the game.
 data Audit {
   unread: List<Text> = [],
-  wish: Text = "",
+  hope: Text = "",
   is_own: Bool = true,
   set_aside: List<Text> = [],  // its own plots
-  plan: List<Text>? = none,    // the latest for this wish
+  plan: List<Text>? = none,    // the latest for this hope
   turn: Int = 0,
   kinds_seen: Set<Text> = Set(),
 }
@@ -55,13 +55,13 @@ fn Audit.take_line(edit self, opening: Str) -> Text? {
   rest.first_bytes(rest.size - 1)
 }
 
-fn Audit.take_wish(edit self) {
+fn Audit.take_hope(edit self) {
   offer = @take_line("You offered: ")
   is_resumed = offer is none and @take_line("Back to my own idea") is not none
-  @wish = @take_line("I wanted a story in which ") else panic("a new hope is missing")
-  expect offer is not some(text) or @wish.contains(text)
+  @hope = @take_line("I wanted a story in which ") else panic("a new hope is missing")
+  expect offer is not some(text) or @hope.contains(text)
   if is_resumed {
-    _ = @set_aside.remove(@set_aside.find(@wish) else panic("never set aside: {@wish}"))
+    _ = @set_aside.remove(@set_aside.find(@hope) else panic("never set aside: {@hope}"))
   }
 
   @is_own = offer is none
@@ -73,17 +73,17 @@ fn Audit.take_wish(edit self) {
 fn Audit.check_verdict(edit self, ended: Finished) {
   came_true = @take_line("  It came true") is not none
   reason = if came_true { none } else { @take_line("  I had to give that up: ") }
-  if ended.was_read and ended.before.wanted(@wish) is some(wanted) {
+  if ended.was_read and ended.before.wanted(@hope) is some(wanted) {
     reasons = reasons_against(wanted, ended.after)
-    expect (ended.text, @wish, came_true) == (ended.text, @wish, has_happened(wanted, ended.after))
+    expect (ended.text, @hope, came_true) == (ended.text, @hope, has_happened(wanted, ended.after))
     expect if reason is some(given) { reasons.has(given) } else { came_true or reasons.is_empty() }
   }
 
   if came_true or reason is not none {
-    @take_wish()
+    @take_hope()
   } else if @take_line("  I set that aside for your offer") is not none {
-    if @is_own { @set_aside.push(@wish) }
-    @take_wish()
+    if @is_own { @set_aside.push(@hope) }
+    @take_hope()
     expect not @is_own
   }
 }
@@ -91,13 +91,13 @@ fn Audit.check_verdict(edit self, ended: Finished) {
 // A hope is only dropped early if it's still possible, and the intended sentence rules it out.
 fn Audit.check_foresight(edit self, facts: Facts, intended: Str) {
   reason = @take_line("  I gave that up, as I saw the sentence heading here: ") else return
-  wanted = facts.wanted(@wish) else panic("a newcomer is always possible")
+  wanted = facts.wanted(@hope) else panic("a new character is always possible")
   expect reasons_against(wanted, Facts { ..facts, lost: [] }) == []
   if facts.after(tame.bare(intended)) is some(soon) {
     expect reasons_against(wanted, soon).has(reason) and not has_happened(wanted, soon)
   }
 
-  @take_wish()
+  @take_hope()
 }
 
 // The plan that stands, whether or not it's new, can be carried out from here with no step missing
@@ -108,11 +108,11 @@ fn Audit.check_plan(edit self, facts: Facts) {
     @plan = steps.filter(step => step != "nothing more to arrange")
   }
 
-  steps = @plan else panic("there's no plan for {@wish}")
-  wanted = facts.wanted(@wish) else return
+  steps = @plan else panic("there's no plan for {@hope}")
+  wanted = facts.wanted(@hope) else return
   expect reasons_against(wanted, Facts { ..facts, lost: [] }) == []
   var imagined = copy facts
-  for step in steps + [@wish] {
+  for step in steps + [@hope] {
     next = imagined.after(step) else panic("can't do this: {step}")
     expect (step, next.skipped) == (step, []) and next.lines() != imagined.lines()
     imagined = next
@@ -132,7 +132,7 @@ fn Audit.check_turn(edit self, step: Step, word: Str, rest: [Text]) {
   expect @unread.remove(0) == "{"{@turn}".pad_start(6)}. {shown}."
 
   // It didn't mean to spoil its own plot.
-  if step.facts.wanted(@wish) is some(wanted)
+  if step.facts.wanted(@hope) is some(wanted)
       and step.facts.after(tame.bare(intended)) is some(soon) {
     expect has_happened(wanted, soon) or reasons_against(wanted, soon) == []
   }
@@ -151,8 +151,8 @@ fn audit_game(seed: Int) -> Audit {
     was_fulfilled = audit.unread.count(line => line == "  It came true!")
     expect step.printed.count(line => line.contains("what I was hoping for")) == was_fulfilled
 
-    if earlier.is_empty() { audit.take_wish() }
-    expect audit.wish == hope
+    if earlier.is_empty() { audit.take_hope() }
+    expect audit.hope == hope
     if step.first is some(ended) {
       audit.check_foresight(ended.before, ended.text)
       audit.check_verdict(ended)
@@ -161,7 +161,7 @@ fn audit_game(seed: Int) -> Audit {
     improviser = sitting.session.improviser
     if step.word is some(word) { audit.check_turn(step, word, improviser.expected else []) }
     if step.second is some(ended) { audit.check_verdict(ended) }
-    expect audit.unread == [] and audit.wish == improviser.aim.hope.narrate(sitting.session.stage())
+    expect audit.unread == [] and audit.hope == improviser.aim.hope.narrate(sitting.session.stage())
   }
 
   audit

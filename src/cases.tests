@@ -8,7 +8,7 @@ import ./telling { Telling, game_after }
 // Each word has to be accepted in its turn, as it does in a game.
 fn verdict(story: Str) -> Text {
   sample.verdict_from(Game.new(11).stage(), story, (sentence, word) => {
-    _ = steering.last_resort(sentence, word)
+    _ = steering.plain_ending(sentence, word)
   })
 }
 

@@ -7,7 +7,6 @@ import random { Rng }
 import unicode
 import ./draft { Draft }
 import ./grammar { Clause, Form, Reading, Role, Slot }
-import ./hope { Hope }
 import ./lexicon { Gender, Tense }
 import ./meaning
 import ./names
@@ -55,7 +54,7 @@ type Palette {
   sentence: read Draft,
   focus: List<Id>,
   verbs: List<Stock>,
-  goal: Hope = :newcomer,
+  wanted: Event? = none,
   last_said: Text,
   rng: Rng,
   is_last_resort: Bool = false,  // It also offers what the partner would rather not say.
@@ -70,7 +69,7 @@ pub fn propose(
   sentence: Draft,
   last_said: Str,
   lead: [Text],
-  goal: Hope,
+  wanted: Event?,
   edit rng: Rng,
 ) -> List<Words> {
   var led = copy sentence
@@ -80,9 +79,9 @@ pub fn propose(
 
   var palette = Palette {
     sentence,
-    focus: focus_of(sentence.stage(), goal, edit rng),
-    verbs: verbs_for(goal),
-    goal,
+    focus: focus_of(sentence.stage(), wanted, edit rng),
+    verbs: verbs_for(wanted),
+    wanted,
     last_said,
     rng: random.new(rng.next()),
     least_strain: led.strain(),
@@ -99,7 +98,7 @@ pub fn last_resorts(sentence: Draft, last_said: Str) -> List<Words> {
   var palette = Palette {
     sentence,
     focus: [],
-    verbs: verbs_for(:newcomer),
+    verbs: verbs_for(none),
     last_said,
     rng: random.new(0),
     is_last_resort: true,
@@ -131,7 +130,7 @@ pub fn payoffs(sentence: Draft, said: [Text], spoken: [Size], wish: Event) -> Li
       sentence,
       focus: surroundings(scene, wish),
       verbs: [],
-      goal: :event(wish),
+      wanted: wish,
       last_said: said.last() else "",
       rng: random.new(0),
       is_payoff: true,
@@ -189,8 +188,8 @@ fn surroundings(scene: Stage, event: Event) -> List<Id> {
 }
 
 // Returns the hope's surroundings, and one bystander of each kind.
-fn focus_of(scene: Stage, goal: Hope, edit rng: Rng) -> List<Id> {
-  var focus: List<Id> = if goal is :event(wanted) { surroundings(scene, wanted) } else { [] }
+fn focus_of(scene: Stage, wanted: Event?, edit rng: Rng) -> List<Id> {
+  var focus: List<Id> = if wanted is some(event) { surroundings(scene, event) } else { [] }
   for kind in Kind.all {
     bystanders = scene.world.all(kind).filter(id => not focus.has(id))
     if rng.choice(bystanders) is some(id) { focus.push(id) }
@@ -199,10 +198,10 @@ fn focus_of(scene: Stage, goal: Hope, edit rng: Rng) -> List<Id> {
   focus
 }
 
-fn verbs_for(goal: Hope) -> List<Stock> {
+fn verbs_for(wanted: Event?) -> List<Stock> {
   var verbs: List<Stock> = [:travel, :grab, :give, :greet]
-  if goal is :event(wanted) {
-    match wanted.deed {
+  if wanted is some(event) {
+    match event.deed {
       :drop(_) => verbs.push(:drop)
       :destroy(_, :eat) => verbs.push(:eat)
       :destroy(_, :slay) => verbs.push(:slay)
@@ -240,8 +239,7 @@ fn Palette.extend(edit self, reading: Reading, scene: Stage, words: [Text]) {
 
 fn Palette.need_of(self, reading: Reading, scene: Stage) -> Slot? {
   need = try reading.need()
-  wanted: Event? = if @goal is :event(event) { event } else { none }
-  is_whole = need == :phrase(:object) and weddings.needs_no_spouse(scene, reading.clause, wanted)
+  is_whole = need == :phrase(:object) and weddings.needs_no_spouse(scene, reading.clause, @wanted)
   if is_whole { none } else { need }
 }
 
@@ -294,7 +292,7 @@ fn Palette.wished_offers(
   words: [Text],
   previous: Str,
 ) -> List<Words> {
-  :event(wish) = @goal else panic("a payoff is for a wish")
+  wish = @wanted else panic("a payoff is for a wish")
   id = wished_for(role, wish, reading, scene) else return []
   if need is :noun(_, _) {
     return [agreeing(previous, scene.member(id).common_noun() else return [])]
@@ -378,7 +376,7 @@ fn Palette.candidates(self, role: Role, reading: Reading, scene: Stage) -> List<
 
 // Returns whom or what the hope would do away with, if the role is theirs in just such a deed.
 fn Palette.victim_in(self, role: Role, reading: Reading) -> Id? {
-  :event(wanted) = @goal else return none
+  wanted = try @wanted
   :destroy(victim, manner) = wanted.deed else return none
   if role == :object and is_manner_of(manner, reading.clause.action) { victim } else { none }
 }
@@ -433,7 +431,7 @@ fn Palette.phrases(
     offers.push(if can_be_it(id, role, scene, words) { ["it"] } else { @naming(id, scene, words) })
   }
 
-  if @victim_in(role, reading) is some(id) and @goal is :event(wanted) and wanted.actor == id {
+  if @victim_in(role, reading) is some(id) and @wanted?.actor == id {
     offers.push([reflexive(scene.member(id).gender)])
   }
 

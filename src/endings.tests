@@ -3,7 +3,7 @@ import ./world { Event }
 
 fn proposed(text: Str, seed: Int = 1) -> List<Words> {
   var rng = random.new(seed)
-  gift = Hope.event(Event { actor: rufus, deed: :give(key, to: mab) })
+  gift = Event { actor: rufus, deed: :give(key, to: mab) }
   propose(draft_of(text), text.words().last() else "", [], gift, edit rng)
 }
 

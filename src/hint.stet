@@ -41,7 +41,7 @@ pub fn for_player(tale: Story, sentence: Draft) -> Hint {
 // Returns the ineligible whom even the plain ending would marry off, such as the innkeeper in "The
 // innkeeper married the".
 fn ineligible_anyway(sentence: Draft, previous: Str) -> List<Member> {
-  plain = steering.last_resort(sentence, previous) catch _ { return [] }
+  plain = steering.plain_ending(sentence, previous) catch _ { return [] }
   weddings.ineligible_in(plain.sentence.outcome, wishes: [])
 }
 
@@ -58,7 +58,7 @@ fn first_accepted(
   var accepted = List<Word>()
   for word in words {
     written: Text = if tale.is_mid_sentence() { word } else { capitalized(word) }
-    ending = steering.last_resort(sentence.with_word(written), written) catch _ { continue }
+    ending = steering.plain_ending(sentence.with_word(written), written) catch _ { continue }
     if is_wanted(ending) { accepted.push(word) }
     if accepted.size == most_words { break }
   }
@@ -167,7 +167,7 @@ fn proposed(sentence: Draft, previous: Str, edit rng: Rng) -> List<Text> {
   var ranked = List<(Cost, Text)>()
   for round in 0..rounds {
     for lead in leads {
-      for words in endings.propose(sentence, previous, lead, :newcomer, edit rng) {
+      for words in endings.propose(sentence, previous, lead, none, edit rng) {
         first = words.first() else continue
         if words.size > 1 and is_mere_adjective(first) { continue }
         finished = sentence.finish(words) catch _ { continue }

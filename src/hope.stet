@@ -7,7 +7,11 @@ import ./weddings { is_eligible, weds_ineligible }
 import ./world { Deed, Event, Id, Kind, World }
 
 // When the story has too little left to make a plot from, the partner hopes for a new character.
-pub type Hope = event(Event) | newcomer
+pub type Hope = event(Event) | new_character
+
+pub fn Hope.wanted(self) -> Event? {
+  if self is :event(wanted) { wanted } else { none }
+}
 
 pub fn Hope.is_possible(self, facts: World) -> Bool {
   self is not :event(wanted) or facts.obstacle(wanted) is none
@@ -23,7 +27,7 @@ pub fn Hope.came_true(self, before: World, outcome: Outcome) -> Bool {
   match self {
     :event(wanted) => outcome.events.any(told => told.fulfills(wanted))
       or outcome.implied.any(told => told.fulfills(wanted))
-    :newcomer => after.all(:person).any(id => id >= before.size())
+    :new_character => after.all(:person).any(id => id >= before.size())
   }
 }
 
@@ -43,7 +47,7 @@ pub fn Hope.narrate(self, scene: Stage) -> Text {
 }
 
 pub fn Hope.explain_loss(self, scene: Stage) -> Text {
-  :event(wanted) = self else panic("a newcomer is always possible")
+  :event(wanted) = self else panic("a new character is always possible")
   scene.explain(scene.world.obstacle(wanted) else panic("the hope is still possible"))
 }
 
@@ -69,9 +73,9 @@ pub fn invent(scene: Stage, soon: World, edit rng: Rng) -> Hope {
   claim result is not :event(plot) or not weds_ineligible(scene, plot)
   claim result.spares_children(scene)
 
-  var best = Hope.newcomer, least_misfit: Int? = none
+  var best = Hope.new_character, least_misfit: Int? = none
   for attempt in 0..most_attempts {
-    if attempt >= usual_attempts and best != :newcomer { break }
+    if attempt >= usual_attempts and best != :new_character { break }
     wanted = sketch(scene, edit rng) else continue
     if scene.world.obstacle(wanted) is not none or weds_ineligible(scene, wanted) { continue }
     misfit = misfit_of(wanted, soon.plan(wanted) else continue, scene)

@@ -50,11 +50,11 @@ test "a run of bad luck doesn't make it give up on plots" {
   expect invent(small_stage(), soon, edit rng) is :event(_)
 }
 
-test "with nobody left, the hope is for a newcomer" {
+test "with nobody left, the hope is for a new character" {
   var rng = random.new(1)
   scene = draft_of("Rufus and Mab and the dragon died").close().outcome.stage
-  expect invent(scene, scene.world, edit rng) == :newcomer
-  expect Hope.newcomer.came_true(small_stage().world, draft_of("A monk sang").close().outcome)
+  expect invent(scene, scene.world, edit rng) == :new_character
+  expect Hope.new_character.came_true(small_stage().world, draft_of("A monk sang").close().outcome)
 }
 
 test "a hope to go somewhere comes true however one gets there, even in passing" {

@@ -7,7 +7,7 @@ import ./telling { Telling }
 
 // Returns what the afterword would say of the story's offers. The partner says the words in
 // brackets.
-fn listed(story: Str, goal: Hope = :newcomer) -> Text {
+fn listed(story: Str, goal: Hope = :new_character) -> Text {
   var ledger = Offers.new(), sentence = Draft.new(small_stage())
   for text in story.split('.') {
     var spoken = List<Size>()

@@ -67,7 +67,7 @@ test "it goes on when everyone is dead" (seed: u32) {
   var listener = after_hearing("Rufus and Mab and the dragon died", seed)
   var thoughts = List<Thought>()
   _ = listener.end_sentence(edit thoughts)
-  expect listener.aim.hope == :newcomer
+  expect listener.aim.hope == :new_character
   expect listener.reply(edit thoughts) succeeds
 }
 

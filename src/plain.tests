@@ -300,7 +300,7 @@ fn Facts.destroy(edit self, label: Str) {
   @lost.push(label)
 }
 
-// Returns the event that a hope tells, or none if the hope is only for a newcomer.
+// Returns the event that a hope tells, or none if the hope is only for a new character.
 pub fn Facts.wanted(self, hope: Str) -> Act? {
   if hope == "someone new turned up" { return none }
   (verb, phrases) = parse(@clauses(hope)[0]) else panic("can't read the hope {hope}")

@@ -54,13 +54,13 @@ pub fn best_ending(
     refusal(sentence, last) is none
   }
 
-  // The search that isn't told the hope has the first say on a surprise.
-  if expected is none and said.last() is some(last) { _ = last_resort(sentence, last) }
+  // The plain search isn't told the hope, and has the first say on a surprise.
+  if expected is none and said.last() is some(last) { _ = plain_ending(sentence, last) }
 
   var proposals = List<Words>()
   if expected is some(words) { proposals.push(words) }
   for lead in leads(sentence, said, edit rng) {
-    proposals.append(endings.propose(sentence, said.last() else "", lead, goal, edit rng))
+    proposals.append(endings.propose(sentence, said.last() else "", lead, goal.wanted(), edit rng))
   }
 
   handed = payoffs(sentence, said, spoken, wishes)
@@ -104,7 +104,7 @@ pub fn best_ending(
     }
   }
 
-  if best is some((_, ending)) { ending } else { last_resort(sentence, said.last() else "") }
+  if best is some((_, ending)) { ending } else { plain_ending(sentence, said.last() else "") }
 }
 
 // Returns the shortest endings that carry out each wish whose verb the player has said, with the
@@ -129,9 +129,9 @@ fn payoffs(sentence: Draft, said: [Text], spoken: [Size], wishes: [Event]) -> Li
   found
 }
 
-// Returns the first ending that it can find, or fails with the reason to give the player. It isn't
-// told the hope.
-pub fn last_resort(sentence: Draft, last_said: Str) -> Ending {
+// Returns the first of the plain search's endings that's possible, or fails with the reason to give
+// the player. It isn't told the hope.
+pub fn plain_ending(sentence: Draft, last_said: Str) -> Ending {
   claim if succeeds { identical(result.sentence, sentence.finish(result.words)) }
   claim if sentence.can_finish_with([]) { succeeds }
 
@@ -149,9 +149,9 @@ pub fn last_resort(sentence: Draft, last_said: Str) -> Ending {
   fail first_reason
 }
 
-// Returns why the last resort finds no ending, or none if it finds one. This is for claims.
+// Returns why the plain search finds no ending, or none if it finds one. This is for claims.
 pub fn refusal(sentence: Draft, last_said: Str) -> Refusal? {
-  _ = last_resort(sentence, last_said) catch reason { return reason }
+  _ = plain_ending(sentence, last_said) catch reason { return reason }
   none
 }
 

@@ -143,7 +143,7 @@ test "no word of a possible sentence is refused, whoever says it" (seed: u32) {
       var sentence = copy start
       for word in words {
         sentence = sentence.with_word(word)
-        _ = last_resort(sentence, word) catch refusal {
+        _ = plain_ending(sentence, word) catch refusal {
           panic("\"{word}\" is refused in \"{past}{words.join(" ")}\": {refusal}")
         }
       }
@@ -262,7 +262,7 @@ test "it finds an eligible spouse when its nouns for newcomers are used up" {
   for word in said { sentence = sentence.with_word(word) }
   for seed in 0..30 {
     var rng = random.new(seed)
-    after = best_ending(sentence, said, :newcomer, none, edit rng).sentence.outcome.stage
+    after = best_ending(sentence, said, :new_character, none, edit rng).sentence.outcome.stage
     expect after.world.spouse(rufus) is some(id) and weddings.is_eligible(after.member(id))
   }
 }

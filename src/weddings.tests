@@ -206,7 +206,7 @@ test "a child's or a relative's noun is that person, and no noun can follow it i
       expect (text, ["frog", "apple", "day"].filter(next => can_follow(next, sentence)))
         == (text, [])
 
-      scene = steering.last_resort(sentence, noun).sentence.outcome.stage
+      scene = steering.plain_ending(sentence, noun).sentence.outcome.stage
       expect (text, scene.find(noun).map(id => scene.world.kind(id))) == (text, :person)
     }
   }
