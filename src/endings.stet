@@ -1,47 +1,19 @@
 // Proposes ways to finish a sentence, for each of its readings. These are only proposals: whether
 // one is possible, and what it brings about, is for the Draft to say.
-//
-// Trying every entity in every role would take too long in a large story. So each role is offered
-// to those in focus, and to a newcomer, about whom the story has ruled nothing out.
 import random { Rng }
 import unicode
 import ./draft { Draft }
 import ./grammar { Clause, Form, Reading, Role, Slot }
-import ./lexicon { Gender, Tense }
+import ./lexicon { Tense }
 import ./meaning
 import ./names
-import ./prose { capitalized, pick }
+import ./prose { pick }
 import ./stage { Member, Stage }
 import ./vocabulary { Action }
 import ./weddings
+import ./wordings { Gap, Stock, Words, agreeing, everyday_verbs, indefinite, reflexive, strangers }
 import ./world { Event, Id, Kind, Manner }
 
-pub type Words = List<Text>
-
-// The partner's own choice of words, in the past tense and as stems.
-table Stock | past: Str                         | stem: Str {
-  travel    | "went ran hurried crept wandered marched tiptoed" | "go run sneak"
-  grab      | "took grabbed snatched seized"    | "take steal"
-  give      | "gave handed offered"             | "give"
-  greet     | "greeted tickled hugged teased thanked frightened" | "hug trick thank"
-  emote     | "laughed sneezed sighed danced whistled yawned wept" | "sing dance sleep"
-  inanimate | "glowed trembled sparkled waited" | "glow sparkle"
-  weather   | "rained snowed"                   | "rain snow"
-  be        | "was"                             | "be"
-  drop      | "hid buried dropped"              | "hide bury"
-  eat       | "ate devoured gobbled"            | "eat"
-  slay      | "slew vanquished"                 | "slay"
-  wreck     | "smashed shattered"               | "smash"
-  marry     | "married"                         | "marry"
-}
-
-const strangers = "stranger monk goat jester ghost tailor frog beggar owl elf otter astronaut"
-const trinkets = "rose feather spoon map hat candle letter boot pearl umbrella egg apple"
-const snacks = "pear biscuit pickle muffin mushroom sandwich apple onion egg"
-const drinks = "potion"
-const haunts = "meadow village barn cellar lake hill island orchard attic inn"
-const moods = "hungry lonely curious afraid jealous sleepy happy"
-const conditions = "dark cold quiet late"
 const notions = "shadow cloud star storm window"
 
 const spouses: Text =
@@ -199,7 +171,7 @@ fn focus_of(scene: Stage, wanted: Event?, edit rng: Rng) -> List<Id> {
 }
 
 fn verbs_for(wanted: Event?) -> List<Stock> {
-  var verbs: List<Stock> = [:travel, :grab, :give, :greet]
+  var verbs: List<Stock> = everyday_verbs
   if wanted is some(event) {
     match event.deed {
       :drop(_) => verbs.push(:drop)
@@ -214,7 +186,7 @@ fn verbs_for(wanted: Event?) -> List<Stock> {
   verbs + [:emote]
 }
 
-// Each offer fills a slot that has to be filled, and none of the partner's verbs opens another
+// Each wording fills a slot that has to be filled, and none of the partner's verbs opens another
 // clause, so this only goes a few levels deep.
 fn Palette.extend(edit self, reading: Reading, scene: Stage, words: [Text]) {
   need = @need_of(reading, scene) else {
@@ -222,18 +194,26 @@ fn Palette.extend(edit self, reading: Reading, scene: Stage, words: [Text]) {
     return
   }
 
-  for offer in @offers(need, reading, scene, words) {
+  gap = Gap {
+    reading,
+    scene,
+    previous: unicode.lower(words.last() else @last_said),
+    is_own_turn: words.size % 2 == 0,
+    is_plainest: reading.strain <= @least_strain,
+  }
+
+  for wording in @wordings(need, gap) {
     var readings: List<Reading> = [reading]
-    for word in offer {
+    for word in wording {
       readings = readings.flat_map(each => each.advance(scene.look_up(word)))
     }
 
-    // "The night" might be read as when, and not who, and would then be offered again without end.
+    // "The night" might be read as when, and not who, and would then be tried again without end.
     filled = readings.filter(each => {
       each.has_met_need_of(reading) and each.need() is not (:noun(_, _) | :head(_, _))
     })
 
-    if filled.min_by(each => each.strain) is some(next) { @extend(next, scene, words + offer) }
+    if filled.min_by(each => each.strain) is some(next) { @extend(next, scene, words + wording) }
   }
 }
 
@@ -243,34 +223,24 @@ fn Palette.need_of(self, reading: Reading, scene: Stage) -> Slot? {
   if is_whole { none } else { need }
 }
 
-fn Palette.offers(
-  edit self,
-  need: Slot,
-  reading: Reading,
-  scene: Stage,
-  words: [Text],
-) -> List<Words> {
-  previous = unicode.lower(words.last() else @last_said)
+fn Palette.wordings(edit self, need: Slot, gap: Gap) -> List<Words> {
   match need {
     :phrase(role) | :noun(role, _) if @is_payoff and role is :object | :goal | :receiver => {
-      @wished_offers(need, role, reading, scene, words, previous)
+      @wished_wordings(need, role, gap)
     }
-    :phrase(:description) | :phrase(:time) => [description(reading, scene, previous, edit @rng)]
-    :phrase(role) => @phrases(role, reading, scene, words)
+    :phrase(:description) | :phrase(:time) => [gap.description(edit @rng)]
+    :phrase(role) => @phrases(role, gap)
     // Making "was dancing" into "was dancing goats" would be dodging the player's word.
-    :noun(:description, :plural) if reading.strain > @least_strain => []
-    :noun(role, :plural) => {
-      nouns = plurals(kind_for(role, reading)).words().list()
-      nouns.first_items(if @is_last_resort { nouns.size } else { 1 }).map(noun => [noun])
-    }
+    :noun(:description, :plural) if not gap.is_plainest => []
+    :noun(role, :plural) if @is_last_resort => gap.plurals(role)
+    :noun(role, :plural) => [gap.plurals(role)[0]]
     :noun(:time, _) => [[pick("day night morning", edit @rng)]]
-    :noun(:description, _) => [agreeing(previous, description_noun(reading, scene, edit @rng))]
-    :noun(role, _) => @nouns(role, reading, scene, previous)
+    :noun(:description, _) => [agreeing(gap.previous, gap.description_noun(edit @rng))]
+    :noun(role, _) => @nouns(role, gap)
     :head(_, _) => []  // Making "the cake" into "the cake shop" would be dodging the player's word.
     :verb(:ongoing) => [[pick("waiting dreaming singing", edit @rng)]]
-    :verb(tense) => @verb_offers(tense, reading, scene)
-    :quality if meaning.has_gone_it(scene, reading.clause) => [[pick(conditions, edit @rng)]]
-    :quality => [[pick(moods, edit @rng)]]
+    :verb(tense) => @verb_wordings(tense, gap)
+    :quality => [[gap.quality(edit @rng)]]
     :name => names.new_names(@sentence).map(name => [name])
     :existed => [["was"]]
     :to | :toward => [["to"]]
@@ -283,37 +253,26 @@ fn Palette.offers(
 }
 
 // In a payoff, only the one whom the wish names will do.
-fn Palette.wished_offers(
-  self,
-  need: Slot,
-  role: Role,
-  reading: Reading,
-  scene: Stage,
-  words: [Text],
-  previous: Str,
-) -> List<Words> {
+fn Palette.wished_wordings(self, need: Slot, role: Role, gap: Gap) -> List<Words> {
   wish = @wanted else panic("a payoff is for a wish")
-  id = wished_for(role, wish, reading, scene) else return []
-  if need is :noun(_, _) {
-    return [agreeing(previous, scene.member(id).common_noun() else return [])]
-  }
-
+  id = wished_for(role, wish, gap) else return []
+  if need is :noun(_, _) { return gap.known_nouns([id]) }
   if id == wish.actor and role == :object and wish.deed is :destroy(_, _) {
-    return [[reflexive(scene.member(id).gender)]]
+    return [[reflexive(gap.scene.member(id).gender)]]
   }
 
   // "It" may turn out to mean something else, and "gave the goblin it" is bad English.
-  var offers: List<Words> = [@naming(id, scene, words)]
-  if can_be_it(id, role, scene, words) and not reading.clause.has(:receiver) { offers.push(["it"]) }
-  offers
+  var found: List<Words> = [gap.naming(id)]
+  if gap.can_be_it(id, role) and not gap.reading.clause.has(:receiver) { found.push(["it"]) }
+  found
 }
 
-fn wished_for(role: Role, wish: Event, reading: Reading, scene: Stage) -> Id? {
+fn wished_for(role: Role, wish: Event, gap: Gap) -> Id? {
   // A thing is brought to a place, but a place isn't brought a thing.
-  is_destination = role == :goal or (role == :receiver and reading.clause.has(:object))
+  is_destination = role == :goal or (role == :receiver and gap.reading.clause.has(:object))
   match wish.deed {
     :go(_) if role == :object => wish.tool
-    :marry(other) if role == :object and is_in_clause(other, reading, scene) => wish.actor
+    :marry(other) if role == :object and gap.is_in_clause(other) => wish.actor
     _ if role == :object => wish.deed.object()
     :give(_, to) if role == :receiver => to
     :go(to) if is_destination => to
@@ -322,239 +281,80 @@ fn wished_for(role: Role, wish: Event, reading: Reading, scene: Stage) -> Id? {
   }
 }
 
-fn Palette.verb_offers(edit self, tense: Tense, reading: Reading, scene: Stage) -> List<Words> {
-  is_inanimate = reading.clause.phrases.last() is some(subject)
-    and not subject.noun.is_guess
-    and subject.form is :definite | :indefinite | :plural | :bare | :denied
-    and subject.noun.kind != :person
+fn Palette.verb_wordings(edit self, tense: Tense, gap: Gap) -> List<Words> {
+  is_inanimate = gap.has_inanimate_subject()
   var stocks: List<Stock> = if is_inanimate { [:inanimate] } else { copy @verbs }
   if is_inanimate and @is_last_resort { stocks.push(:greet) }  // This brings a newcomer to life.
-  if meaning.has_gone_it(scene, reading.clause) { stocks += [:weather, :be] }
-  var offers = List<Words>()
-  for stock in stocks {
-    offers.push([pick(if tense == :past { stock.past } else { stock.stem }, edit @rng)])
-  }
-
-  offers
+  gap.verbs(stocks, tense, edit @rng)
 }
 
-pub fn kind_for(role: Role, reading: Reading) -> Kind {
-  meaning.likely_kind(role, reading.clause.action)
-}
-
-// Returns those in focus who suit the role.
-fn Palette.candidates(self, role: Role, reading: Reading, scene: Stage) -> List<Id> {
-  facts = scene.world
-  kind = kind_for(role, reading)
-
-  // The only way to name somewhere on the road is by who or what is there.
-  var ids =
-    @focus.filter(id => facts.kind(id) == kind or (role == :goal and facts.spot(id) is none))
-
-  // One can wish to eat a goblin or wreck a castle, though that's usually done to things.
-  if @victim_in(role, reading) is some(id) { ids.push_unique(id) }
-
-  // A thing can only be taken from where it is.
-  if role is :source | :setting {
-    for phrase in reading.clause.phrases {
-      named = if phrase.text == "it" {
-        scene.antecedents("it", [], [:thing]).first()
-      } else {
-        scene.find(phrase.text)
-      }
-
-      id = named else continue
-      if facts.kind(id) != :thing { continue }
-      holder = if role == :source { facts.holder(id) } else { none }
-      if (holder else facts.spot(id)) is some(there) { ids.push_unique(there) }
-    }
-  }
-
-  // Nobody hugs themselves, or gives the key to the key.
-  ids.filter(id => not facts.is_gone(id) and not is_in_clause(id, reading, scene))
+// One can wish to eat a goblin or wreck a castle, though that's usually done to things.
+fn Palette.candidates(self, role: Role, gap: Gap) -> List<Id> {
+  var ids = gap.candidates(role, @focus)
+  if @victim_in(role, gap) is some(id) and gap.is_available(id) { ids.push_unique(id) }
+  ids
 }
 
 // Returns whom or what the hope would do away with, if the role is theirs in just such a deed.
-fn Palette.victim_in(self, role: Role, reading: Reading) -> Id? {
+fn Palette.victim_in(self, role: Role, gap: Gap) -> Id? {
   wanted = try @wanted
   :destroy(victim, manner) = wanted.deed else return none
-  if role == :object and is_manner_of(manner, reading.clause.action) { victim } else { none }
+  if role == :object and is_manner_of(manner, gap.reading.clause.action) { victim } else { none }
 }
 
-table reflexive(gender: Gender) -> Str {
-  :male   => "himself"
-  :female => "herself"
-  :either => "itself"
-}
-
-fn is_in_clause(id: Id, reading: Reading, scene: Stage) -> Bool {
-  reading.clause.phrases.any(phrase => match phrase.form {
-    :same_subject => scene.subjects.has(id)
-    :last_named => scene.last_named == id
-    :pronoun => scene.antecedents(phrase.text, []).has(id)
-    else => scene.find(phrase.text) == id
-  })
-}
-
-// Where there's a choice, the word that says who is meant falls on the partner's turn.
-fn Palette.naming(self, id: Id, scene: Stage, words: [Text]) -> Words {
-  member = scene.member(id)
-  if member.name is some(name) and (is_own_turn(words) or member.common_noun() is none) {
-    // A first word is tried with the capital that it will get, which can make it another word.
-    is_first = words.is_empty() and @last_said == ""
-    return [if is_first { capitalized(name.spelling) } else { name.spelling }]
+fn Palette.phrases(edit self, role: Role, gap: Gap) -> List<Words> {
+  var found = gap.known_phrases(role, @candidates(role, gap))
+  if @victim_in(role, gap) is some(id) and @wanted?.actor == id {
+    found.push([reflexive(gap.scene.member(id).gender)])
   }
 
-  if member.common_noun() is some(noun) and scene.find(noun) == id { return ["the", noun] }
-  [scene.label(id)]
-}
-
-fn is_own_turn(words: [Text]) -> Bool { words.size % 2 == 0 }
-
-fn can_be_it(id: Id, role: Role, scene: Stage, words: [Text]) -> Bool {
-  is_own_turn(words)
-    and scene.member(id).name is none
-    and role == :object
-    and scene.was_just_named(id)
-    and scene.world.kind(id) == :thing
-}
-
-fn Palette.phrases(
-  edit self,
-  role: Role,
-  reading: Reading,
-  scene: Stage,
-  words: [Text],
-) -> List<Words> {
-  var offers = List<Words>()
-  for id in @candidates(role, reading, scene) {
-    offers.push(if can_be_it(id, role, scene, words) { ["it"] } else { @naming(id, scene, words) })
-  }
-
-  if @victim_in(role, reading) is some(id) and @wanted?.actor == id {
-    offers.push([reflexive(scene.member(id).gender)])
-  }
-
-  // "An" would leave the player with few words to choose from.
-  offers.push(["a"] + agreeing("a", @new_noun(role, reading, scene)))
-  if @notion(role, reading, scene) is some(noun) { offers.push(["a", noun]) }
-  offers
+  found.push(indefinite(@new_noun(role, gap)))
+  if @notion(role, gap) is some(noun) { found.push(["a", noun]) }
+  found
 }
 
 // No noun may say where a thing is, as when it lies on the road. But the story doesn't keep track
 // of notions, so anything can be in a shadow, or be taken from one.
-fn Palette.notion(self, role: Role, reading: Reading, scene: Stage) -> Text? {
-  is_somewhere = role is :source | :setting
-  if not @is_last_resort or not is_somewhere or reading.strain > @least_strain { return none }
-  try notions.words().first_where(noun => scene.find(noun) is none)
+fn Palette.notion(self, role: Role, gap: Gap) -> Text? {
+  if not @is_last_resort or role is not (:source | :setting) or not gap.is_plainest { return none }
+  try notions.words().first_where(noun => gap.scene.find(noun) is none)
 }
 
-fn Palette.nouns(
-  edit self,
-  role: Role,
-  reading: Reading,
-  scene: Stage,
-  previous: Str,
-) -> List<Words> {
-  var offers = List<Words>()
+fn Palette.nouns(edit self, role: Role, gap: Gap) -> List<Words> {
+  var found = List<Words>()
 
   // After "a", the player expects something new.
-  if previous is not ("a" | "an" | "another") or @is_last_resort or @is_payoff or @rng.chance(0.5) {
-    for id in @candidates(role, reading, scene) {
-      if scene.member(id).common_noun() is some(noun) { offers.push(agreeing(previous, noun)) }
-    }
+  expects_new = gap.previous is "a" | "an" | "another"
+  if not expects_new or @is_last_resort or @is_payoff or @rng.chance(0.5) {
+    found = gap.known_nouns(@candidates(role, gap))
   }
 
-  noun = @new_noun(role, reading, scene)
-  offers.push(agreeing(previous, noun))
-  if previous is "a" | "the" {
-    offers.push([pick("tiny rusty suspicious purple famous", edit @rng), noun])
-  }
-
-  if @notion(role, reading, scene) is some(notion) { offers.push(agreeing(previous, notion)) }
-
+  noun = @new_noun(role, gap)
+  found += gap.plain_and_colorful(noun, edit @rng)
+  if @notion(role, gap) is some(notion) { found.push(agreeing(gap.previous, notion)) }
   if not @is_last_resort {
-    offers.retain(words => not weddings.calls_ineligible_married(previous, words))
+    found.retain(words => not weddings.calls_ineligible_married(gap.previous, words))
   }
 
-  offers
+  found
 }
 
-// Returns a noun that the story hasn't used, for as long as the vocabulary has one.
-fn Palette.new_noun(edit self, role: Role, reading: Reading, scene: Stage) -> Text {
-  is_spouse = role == :object and reading.clause.action == :marry and not @is_last_resort
-  (favorites, others) = match kind_for(role, reading) {
-    :person if is_spouse => (strangers, spouses)
-    :person => (strangers, vocabulary.folk)
-    :place => (haunts, vocabulary.places)
-    :thing if reading.clause.has_verb(:drinking) => (drinks, snacks)
-    :thing if reading.clause.action == :eat => (snacks, vocabulary.foods)
-    :thing => (trinkets, vocabulary.objects)
-  }
+fn Palette.new_noun(edit self, role: Role, gap: Gap) -> Text {
+  is_spouse = role == :object and gap.reading.clause.action == :marry and not @is_last_resort
+  if is_spouse { spouse_noun(gap, edit @rng) } else { gap.new_noun(role, edit @rng) }
+}
 
-  for list in [favorites, others] {
-    var nouns = list.words().list()
-    @rng.shuffle(edit nouns)
-
-    // The frog in "A frog married the" isn't on the stage yet, but can't marry itself.
-    if is_spouse {
-      nouns.retain(noun => reading.clause.phrases.all(phrase => phrase.text != noun))
-    }
-
-    if nouns.first_where(noun => scene.find(noun) is none) is some(noun) { return noun }
-  }
-
-  if is_spouse
-      and spouses.words().first_where(noun => is_free(noun, reading, scene)) is some(noun) {
+// Returns the noun of someone eligible: a newcomer if it can, or else someone who's free to marry.
+fn spouse_noun(gap: Gap, edit rng: Rng) -> Text {
+  // The frog in "A frog married the" isn't on the stage yet, but can't marry itself.
+  in_clause = gap.reading.clause.phrases.map(phrase => phrase.text)
+  if gap.unused_noun([strangers, spouses], except: in_clause, edit rng) is some(noun) {
     return noun
   }
 
-  // "A pear" is a new one if the last is gone, and otherwise is that one.
-  pick(favorites, edit @rng)
-}
+  free = spouses.words().first_where(noun => {
+    gap.scene.find(noun) is some(id) and gap.scene.world.spouse(id) is none and gap.is_available(id)
+  })
 
-// Returns true if the noun means someone whom the clause's subject could marry.
-fn is_free(noun: Str, reading: Reading, scene: Stage) -> Bool {
-  scene.find(noun) is some(id)
-    and not scene.world.is_gone(id)
-    and scene.world.spouse(id) is none
-    and not is_in_clause(id, reading, scene)
-}
-
-fn starts_with_vowel(word: Str) -> Bool { word.get(0) is 'a' | 'e' | 'i' | 'o' | 'u' }
-
-// An article that's been said can't change, so an adjective goes between it and a noun that doesn't
-// suit it.
-pub fn agreeing(previous: Str, noun: Str) -> Words {
-  match (previous, starts_with_vowel(noun)) {
-    ("a", true) => ["little", noun]
-    ("an", false) => ["old", noun]
-    else => [noun]
-  }
-}
-
-table plurals(kind: Kind) -> Str {
-  :person => "goats monks owls frogs tailors otters"
-  :thing  => "apples spoons candles pearls feathers maps"
-  :place  => "hills meadows islands lakes barns orchards"
-}
-
-fn description(reading: Reading, scene: Stage, previous: Str, edit rng: Rng) -> Words {
-  match previous {
-    "upon" => ["a", "time"]
-    "of" => [pick("gold cheese magic sorrow", edit rng)]
-    else => ["a", description_noun(reading, scene, edit rng)]
-  }
-}
-
-fn description_noun(reading: Reading, scene: Stage, edit rng: Rng) -> Text {
-  if reading.clause.verb == "" {
-    subject = reading.clause.phrases.last() else return pick("storm feast nap", edit rng)
-
-    // As in "Rufus the fox".
-    id = scene.find(subject.text) else return "hero"
-    return scene.member(id).common_noun() else "hero"
-  }
-
-  pick(if reading.clause.action == :be { "thief poet hero" } else { "secret song" }, edit rng)
+  free else pick(strangers, edit rng)
 }

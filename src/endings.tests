@@ -26,8 +26,8 @@ test "a thing is taken from whoever has it" {
 test "someone is described as what they are" { expect joined("Rufus the")[0].starts_with("fox") }
 
 test "an article is never left beside a noun that doesn't suit it" (seed: u32) {
-  expect proposed("Rufus found a", seed).all(words => not starts_with_vowel(words[0]))
-  expect proposed("Rufus found an", seed).all(words => starts_with_vowel(words[0]))
+  expect proposed("Rufus found a", seed).all(words => not wordings.starts_with_vowel(words[0]))
+  expect proposed("Rufus found an", seed).all(words => wordings.starts_with_vowel(words[0]))
 }
 
 test "every part of the grammar can be finished" (seed: u32) {

@@ -3,13 +3,15 @@
 import random { Rng }
 import unicode
 import ./draft { Draft }
-import ./endings { Words }
+import ./endings
 import ./lexicon
+import ./meaning
 import ./prose { capitalized }
 import ./stage { Member }
 import ./steering { Ending }
 import ./story { Story, Word }
 import ./weddings
+import ./wordings { Words }
 
 // The best bet comes first.
 pub data Hint { words: List<Word>, can_stop: Bool }
@@ -79,7 +81,7 @@ fn fits(word: Str, sentence: Draft, previous: Str) -> Bool {
     return sentence.stage().look_up(word).verbs.any(verb => verb.tense == tense)
   }
 
-  endings.agreeing(previous, word).size == 1
+  wordings.agreeing(previous, word).size == 1
 }
 
 // These are the least like padding of the words that no ending begins with.
@@ -116,7 +118,7 @@ fn known_words(sentence: Draft) -> Map<Text, Standing> {
     facts = scene.world
     ids = List.filled_by(facts.size(), id => id).sorted_by(id => {
       is_suitable = reading.need() is some(:phrase(role) | :noun(role, _))
-        and facts.kind(id) == endings.kind_for(role, reading)
+        and facts.kind(id) == meaning.likely_kind(role, reading.clause.action)
       member = scene.member(id)
       is_repeat = reading.clause.phrases.any(
         phrase => member.noun == phrase.text or member.name?.text == phrase.text

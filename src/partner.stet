@@ -2,13 +2,13 @@
 import random { Rng }
 import ./agenda { Agenda, Aim, Origin }
 import ./draft { Draft }
-import ./endings { Words }
 import ./hope
 import ./offers { Offers }
 import ./prose { capitalized }
 import ./stage { Stage }
 import ./steering { Ending }
 import ./story { Word }
+import ./wordings { Words }
 
 // What a finished sentence did. The player is told all of this at once.
 pub data Report { skipped: List<Text>, changes: List<Text>, fulfilled_hope: Text? }

@@ -2,12 +2,13 @@
 import random { Rng }
 import unicode
 import ./draft { Draft, Refusal, Sentence }
-import ./endings { Words }
+import ./endings
 import ./hope { Hope }
 import ./lexicon
 import ./meaning { Outcome }
 import ./prose { pick }
 import ./weddings
+import ./wordings { Words }
 import ./world { Event, World }
 
 // The rest of a sentence, and what the whole would bring about.
@@ -64,7 +65,7 @@ pub fn best_ending(
   }
 
   handed = payoffs(sentence, said, spoken, wishes)
-  for wordings in handed { proposals.extend(wordings) }
+  for shortest in handed { proposals.extend(shortest) }
 
   before = sentence.stage().world
   distance_now = goal.distance(before, Outcome { stage: sentence.stage() })
@@ -89,7 +90,7 @@ pub fn best_ending(
       ineligible: weddings.ineligible_added(settled, finished.outcome, wishes),
       // The hope comes before any wish that it's at odds with.
       spoiled: if distance == 0 { 0 } else { spoiled(wishes, before, finished.outcome) },
-      payoff: handed.find_where(wordings => wordings.has(words)) else handed.size,
+      payoff: handed.find_where(shortest => shortest.has(words)) else handed.size,
       skipped: finished.outcome.skipped.size,
       idle: finished.outcome.idle_count,
       strain: finished.strain,
