@@ -1,10 +1,11 @@
+import ./plain_search
 import ./sample { draft_of, key, mab, rufus }
-import ./world { Event }
+import ./usual_search
 
 fn proposed(text: Str, seed: Int = 1) -> List<Words> {
   var rng = random.new(seed)
   gift = Event { actor: rufus, deed: :give(key, to: mab) }
-  propose(draft_of(text), text.words().last() else "", [], gift, edit rng)
+  usual_search.propose(draft_of(text), text.words().last() else "", [], gift, edit rng)
 }
 
 fn joined(text: Str) -> List<Text> { proposed(text).map(words => words.join(" ")) }
@@ -64,6 +65,6 @@ test "every part of the grammar can be finished" (seed: u32) {
 
 test "the partner spells a name as it was first written" {
   sentence = draft_of("Rufus and Mab and the dragon died. McCoy and d'Arcy sang. Then")
-  endings = last_resorts(sentence, "Then")
+  endings = plain_search.propose(sentence, "Then")
   expect ["McCoy", "d'Arcy"].all(name => endings.any(words => words.has(name)))
 }

@@ -3,13 +3,13 @@
 import random { Rng }
 import unicode
 import ./draft { Draft }
-import ./endings
 import ./lexicon
 import ./meaning
 import ./prose { capitalized }
 import ./stage { Member }
 import ./steering { Ending }
 import ./story { Story, Word }
+import ./usual_search
 import ./weddings
 import ./wordings { Words }
 
@@ -169,7 +169,7 @@ fn proposed(sentence: Draft, previous: Str, edit rng: Rng) -> List<Text> {
   var ranked = List<(Cost, Text)>()
   for round in 0..rounds {
     for lead in leads {
-      for words in endings.propose(sentence, previous, lead, none, edit rng) {
+      for words in usual_search.propose(sentence, previous, lead, wanted: none, edit rng) {
         first = words.first() else continue
         if words.size > 1 and is_mere_adjective(first) { continue }
         finished = sentence.finish(words) catch _ { continue }

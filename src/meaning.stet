@@ -3,7 +3,7 @@ import ./grammar { Clause, Phrase, Role }
 import ./lexicon { Name }
 import ./stage { Member, Stage }
 import ./vocabulary { Action }
-import ./world { Deed, Event, Id, Kind, World }
+import ./world { Deed, Event, Id, Kind, Manner, World }
 
 // Why a clause can't be true, in words for the player.
 pub data Objection { reason: Text }
@@ -46,6 +46,22 @@ fn Parts.first_of_kind(self, role: Role, kind: Kind, facts: World) -> Id? {
 // Returns the subjects, and whoever is with them.
 fn Parts.party(self, facts: World) -> List<Id> {
   @all(:subject) + @all(:instrument).filter(id => facts.kind(id) == :person)
+}
+
+// Who acts in a clause, where and with what. With a deed, it makes an event.
+data Doing { actor: Id, place: Id?, tool: Id? }
+
+// Of several subjects, places or tools, the first counts. This returns none if there's no subject.
+fn Parts.doing(self, facts: World) -> Doing? {
+  Doing {
+    actor: try @first(:subject),
+    place: @first_of_kind(:setting, :place, facts),
+    tool: @first_of_kind(:instrument, :thing, facts),
+  }
+}
+
+fn Doing.event(self, deed: Deed) -> Event {
+  Event { actor: @actor, deed, place: @place, tool: @tool }
 }
 
 // If this fails, the outcome is half changed and has to be dropped.
@@ -105,7 +121,7 @@ fn retellings(facts: World, told: Event, parts: Parts) -> List<Event> {
   named_tools = parts.all(:instrument).filter(id => facts.kind(id) == :thing)
   parts.party(facts).filter_map(doer => share_of(doer, told)).flat_map(share => {
     tools = if told.tool is none { facts.in_hand(share.actor) } else { copy named_tools }
-    [share] + tools.map(tool => Event { ..share, tool })
+    with_each(tools, share)
   })
 }
 
@@ -131,12 +147,12 @@ fn Outcome.apply(edit self, event: Event) {
   }
 
   arrival = Event { actor, deed: :go(@stage.world.spot(actor) else return) }
-  @implied.push(arrival)
-  @implied.append(with_each_tool(@stage.world, arrival))
+  @implied.append(with_each(@stage.world.in_hand(actor), arrival))
 }
 
-fn with_each_tool(facts: World, event: Event) -> List<Event> {
-  facts.in_hand(event.actor).map(tool => Event { ..event, tool })
+// Returns the event as it is, and then with each of the tools.
+fn with_each(tools: [Id], event: Event) -> List<Event> {
+  [event] + tools.map(tool => Event { ..event, tool })
 }
 
 // Where a newcomer starts out depends on the roles before it in this order.
@@ -379,85 +395,80 @@ pub fn likely_kind(role: Role, action: Action) -> Kind {
   }
 }
 
+// Returns what the clause tells, in order. This fails if it can't be true, whoever went where
+// first.
 fn events_of(scene: Stage, clause: Clause, parts: Parts) -> List<Event> {
-  facts = scene.world
-  subjects = parts.all(:subject)
-
   // Anything can be said of the dead, but they can't so much as wish.
   if clause.is_hearsay { return [] }
-  if not clause.is_real { return subjects.map(actor => Event { actor, deed: :linger }) }
+  if not clause.is_real {
+    return parts.all(:subject).map(actor => Event { actor, deed: :linger })
+  }
+
   check_no_crowd(clause)
   check_none_gone(scene, clause, parts)
-  actor = subjects.first() else return []
-  if is_sighting(clause) and parts.first(:sight) is not none and facts.kind(actor) != :person {
-    fail Objection { reason: scene.explain(:not_a(actor, :person)) }
-  }
+  check_looker(scene, clause, parts)
 
-  var locations = parts.all(:setting)
-  if clause.action is :travel | :leave { locations += parts.all(:source) + parts.all(:object) }
-  place = locations.first_where(id => facts.kind(id) == :place)
-  tool = parts.first_of_kind(:instrument, :thing, facts)
+  facts = scene.world
+  var doing = parts.doing(facts) else return []
+  doing.place = doing.place else departure(facts, clause, parts)
   party = parts.party(facts)
-
   if shared_deed(scene, clause.action, parts) is some(deed) {
-    var events = List<Event>()
-    for member in party {
-      if facts.kind(member) != :person {
-        if facts.kind(member) == :thing and place is some(there) {
-          check_is_at(scene, member, there)
-        }
-
-        events.push(Event { actor: member, deed })
-      } else {
-        // In "jumped in the lake", the lake is where the jump ends.
-        start = if deed.object() == place { none } else { place }
-        events.push(Event {
-          actor: member,
-          deed: if clause.action == :collapse { :linger } else { deed },
-          place: start,
-          tool: if member == actor { tool } else { none },
-        })
-      }
-    }
-
-    return events
+    return party.map(member => member_event(scene, clause, doing, member, deed))
   }
 
-  var events = List<Event>()
-  objects = objects_of(clause, parts, party)
-  for object in objects {
-    event = deed_to(scene, clause, parts, Event { actor, deed: :meet(object), place, tool })
+  companions = party[1..].map(other => Event { actor: other, deed: :meet(doing.actor) })
+  object_events(scene, clause, parts, doing) + companions + deliveries(facts, clause, parts)
+}
+
+// Returns the place that a journey is said to start from.
+fn departure(facts: World, clause: Clause, parts: Parts) -> Id? {
+  if clause.action is not (:travel | :leave) { return none }
+  parts.first_of_kind(:source, :place, facts) else parts.first_of_kind(:object, :place, facts)
+}
+
+// Returns one member's part in a deed that the whole party shares.
+fn member_event(scene: Stage, clause: Clause, doing: Doing, member: Id, deed: Deed) -> Event {
+  kind = scene.world.kind(member)
+  if kind == :thing and doing.place is some(there) { check_is_at(scene, member, there) }
+  if kind != :person { return Event { actor: member, deed } }
+  Event {
+    actor: member,
+    deed: if clause.action == :collapse { :linger } else { deed },
+    // In "jumped in the lake", the lake is where the jump ends.
+    place: if deed.object() == doing.place { none } else { doing.place },
+    tool: if member == doing.actor { doing.tool } else { none },
+  }
+}
+
+// Returns what the actor does to each object. With no object, they're still where the clause says.
+fn object_events(scene: Stage, clause: Clause, parts: Parts, doing: Doing) -> List<Event> {
+  objects = objects_of(scene.world, clause, parts)
+  if objects.is_empty() { return [doing.event(:linger)] }
+  objects.map(object => {
+    event = deed_to(scene, clause, parts, doing, object)
     if event.deed is :pick_up(thing) {
       for source in parts.all(:source) { check_is_at(scene, thing, source) }
-      if place is some(there) { check_is_at(scene, thing, there) }
+      if doing.place is some(there) { check_is_at(scene, thing, there) }
     }
 
-    events.push(event)
-  }
+    event
+  })
+}
 
-  if objects.is_empty() { events.push(Event { actor, deed: :linger, place, tool }) }
-  for companion in party[1..] { events.push(Event { actor: companion, deed: :meet(actor) }) }
-
-  // As in "took the key to the cave" or "brought Mab to the cave".
-  led = objects.filter(id => facts.kind(id) == :person)
-  destination = if clause.action == :give and not led.is_empty() {
-    Role.receiver
-  } else {
-    Role.goal
-  }
-
-  if parts.first(destination) is some(goal) {
-    for traveler in party + led { events.push(Event { actor: traveler, deed: :go(goal) }) }
-  }
-
-  events
+// Returns the journeys in "took the key to the cave" or "brought Mab to the cave".
+fn deliveries(facts: World, clause: Clause, parts: Parts) -> List<Event> {
+  led = objects_of(facts, clause, parts).filter(id => facts.kind(id) == :person)
+  destination: Role = if clause.action == :give and not led.is_empty() { :receiver } else { :goal }
+  goal = parts.first(destination) else return []
+  (parts.party(facts) + led).map(traveler => Event { actor: traveler, deed: :go(goal) })
 }
 
 // In "Rufus and Mab married", Mab is the object.
-fn objects_of(clause: Clause, parts: Parts, party: [Id]) -> List<Id> {
+fn objects_of(facts: World, clause: Clause, parts: Parts) -> List<Id> {
   objects = parts.all(:object)
-  is_mutual = clause.action == :marry and objects.is_empty() and party.size > 1
-  if is_mutual { copy party[1..] } else { objects }
+  if clause.action != :marry or not objects.is_empty() { return objects }
+  party = parts.party(facts)
+  if party.size > 1 { copy party[1..] } else { [] }
 }
 
 // If the clause is about marrying, and has just two subjects and no spouse so far, this returns
@@ -472,7 +483,7 @@ pub fn wedding_of_subjects(scene: Stage, clause: Clause) -> (Event, Stage)? {
 
 fn match_of(scene: Stage, clause: Clause, parts: Parts) -> Match {
   subjects = parts.all(:subject)
-  spouses = objects_of(clause, parts, parts.party(scene.world))
+  spouses = objects_of(scene.world, clause, parts)
   if spouses.is_empty() { return Match { subjects, couple: [] } }
   Match { subjects, couple: subjects.first_items(1) + spouses }
 }
@@ -481,27 +492,22 @@ fn match_of(scene: Stage, clause: Clause, parts: Parts) -> Match {
 // deed. It may be impossible.
 fn wish_of(scene: Stage, clause: Clause, parts: Parts) -> Event? {
   facts = scene.world
-  actor = try parts.first(:subject)
-  tool = parts.first_of_kind(:instrument, :thing, facts)
+  var doing = try parts.doing(facts)
+  actor = doing.actor
   if clause.action == :carry and parts.first_of_kind(:goal, :place, facts) is some(goal) {
     return Event { actor, deed: :go(goal), tool: parts.first_of_kind(:object, :thing, facts) }
   }
 
   if not clause.is_wanting() and shared_deed(scene, clause.action, parts) is some(deed) {
     is_journey = deed is :go(to) and facts.kind(to) == :place
-    return if is_journey { Event { actor, deed, tool } } else { none }
+    return if is_journey { Event { actor, deed, tool: doing.tool } } else { none }
   }
 
-  object = try objects_of(clause, parts, parts.party(facts)).first()
+  object = try objects_of(facts, clause, parts).first()
 
   // What's done to a place is done there, whatever it's said to be in.
-  place = if facts.kind(object) == :place {
-    none
-  } else {
-    parts.first_of_kind(:setting, :place, facts)
-  }
-
-  event = deed_to(scene, clause, parts, Event { actor, deed: :meet(object), place, tool })
+  if facts.kind(object) == :place { doing.place = none }
+  event = deed_to(scene, clause, parts, doing, object)
   if event.deed is :go(_) | :meet(_) | :linger { none } else { event }
 }
 
@@ -548,6 +554,16 @@ fn check_none_gone(scene: Stage, clause: Clause, parts: Parts) {
   }
 }
 
+// Only a person can look at a place.
+fn check_looker(scene: Stage, clause: Clause, parts: Parts) {
+  looker = parts.first(:subject) else return
+  if is_sighting(clause)
+      and parts.first(:sight) is not none
+      and scene.world.kind(looker) != :person {
+    fail Objection { reason: scene.explain(:not_a(looker, :person)) }
+  }
+}
+
 // Returns the deed if it's one that each of a party does, such as leaving.
 fn shared_deed(scene: Stage, action: Action, parts: Parts) -> Deed? {
   match action {
@@ -562,9 +578,13 @@ fn shared_deed(scene: Stage, action: Action, parts: Parts) -> Deed? {
   }
 }
 
-// Turns a meeting with the clause's object into what the action does to it.
-fn deed_to(scene: Stage, clause: Clause, parts: Parts, meeting: Event) -> Event {
-  object = meeting.deed.object() else panic("a meeting has an object")
+// Returns true if the action destroys in that manner.
+pub fn is_manner_of(manner: Manner, action: Action) -> Bool {
+  (manner, action) is (:eat, :eat) | (:slay, :slay) | (:wreck, :wreck)
+}
+
+// Returns what the clause's action does to one of its objects.
+fn deed_to(scene: Stage, clause: Clause, parts: Parts, doing: Doing, object: Id) -> Event {
   kind = scene.world.kind(object)
   deed: Deed = match clause.action {
     :eat => :destroy(object, :eat)
@@ -577,16 +597,14 @@ fn deed_to(scene: Stage, clause: Clause, parts: Parts, meeting: Event) -> Event 
     :grab | :carry if kind == :thing => :pick_up(object)
     :ponder if clause.is_wanting() => :pick_up(object)
     :give if kind == :thing and parts.first(:receiver) is some(to) => {
-      if scene.world.kind(to) == :place {
-        return Event { ..meeting, deed: :drop(object), place: to }
-      }
+      if scene.world.kind(to) == :place { return Event { ..doing.event(:drop(object)), place: to } }
 
       :give(object, to)
     }
-    else => if kind == :place { :go(object) } else { meeting.deed }
+    else => if kind == :place { :go(object) } else { :meet(object) }
   }
 
-  Event { ..meeting, deed }
+  doing.event(deed)
 }
 
 // A thing can't have gone anywhere by itself, so it has to be where the clause says it is.

@@ -2,11 +2,13 @@
 import random { Rng }
 import unicode
 import ./draft { Draft, Refusal, Sentence }
-import ./endings
 import ./hope { Hope }
 import ./lexicon
 import ./meaning { Outcome }
+import ./payoff_search
+import ./plain_search
 import ./prose { pick }
+import ./usual_search
 import ./weddings
 import ./wordings { Words }
 import ./world { Event, World }
@@ -61,7 +63,9 @@ pub fn best_ending(
   var proposals = List<Words>()
   if expected is some(words) { proposals.push(words) }
   for lead in leads(sentence, said, edit rng) {
-    proposals.append(endings.propose(sentence, said.last() else "", lead, goal.wanted(), edit rng))
+    proposals.append(
+      usual_search.propose(sentence, said.last() else "", lead, goal.wanted(), edit rng)
+    )
   }
 
   handed = payoffs(sentence, said, spoken, wishes)
@@ -115,7 +119,7 @@ fn payoffs(sentence: Draft, said: [Text], spoken: [Size], wishes: [Event]) -> Li
   var found = List<List<Words>>()
   for wish in reverse wishes {
     var shortest = List<Words>(), is_harmless = false
-    for words in endings.payoffs(sentence, said, spoken, wish) {
+    for words in payoff_search.propose(sentence, said, spoken, wish) {
       if shortest.any(earlier => earlier.size < words.size) { break }
       finished = sentence.finish(words) catch _ { continue }
       if not Hope.event(wish).came_true(before, finished.outcome) { continue }
@@ -137,7 +141,7 @@ pub fn plain_ending(sentence: Draft, last_said: Str) -> Ending {
   claim if sentence.can_finish_with([]) { succeeds }
 
   var proposals: List<Words> = [[]], first_reason = Refusal.ungrammatical
-  proposals.append(endings.last_resorts(sentence, last_said))
+  proposals.append(plain_search.propose(sentence, last_said))
   for words in proposals {
     finished = sentence.finish(words) catch reason {
       if first_reason == :ungrammatical and reason is :impossible(_) { first_reason = reason }

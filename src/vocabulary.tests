@@ -1,7 +1,7 @@
 // What each verb is taken to mean. The past tenses are written out here, so that a verb which is
 // added, moved or misspelled in the vocabulary is noticed.
-import ./endings
 import ./lexicon
+import ./plain_search
 import ./sample { draft_of, verdict_on, wishes_in }
 import ./steering
 import ./world { Kind }
@@ -375,8 +375,8 @@ test "a word such as \"someone\" never gets \"the\", from the remarks or from th
 
   for start in ["", "Then", "The", "A monk gave the key to", "A monk kissed the", "{who} the"] {
     sentence = draft_of("{who} ate Rufus and Mab and the dragon. {start}")
-    offered = endings.last_resorts(sentence, start.words().last() else "")
-    texts = offered.map(words => "{start} {words.join(" ")}".lower_ascii())
+    proposed = plain_search.propose(sentence, start.words().last() else "")
+    texts = proposed.map(words => "{start} {words.join(" ")}".lower_ascii())
     expect (start, texts.filter(text => text.contains("the {who}"))) == (start, [])
   }
 }

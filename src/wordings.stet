@@ -140,7 +140,7 @@ pub fn Gap.unused_noun(self, lists: [Str], except: [Text], edit rng: Rng) -> Tex
 pub fn indefinite(noun: Str) -> Words { ["a"] + agreeing("a", noun) }
 
 // Returns the rest of a phrase that has begun, both without an adjective and with one.
-pub fn Gap.plain_and_colorful(self, noun: Str, edit rng: Rng) -> List<Words> {
+pub fn Gap.noun_wordings(self, noun: Str, edit rng: Rng) -> List<Words> {
   var wordings: List<Words> = [agreeing(@previous, noun)]
   if @previous is "a" | "the" {
     wordings.push([pick("tiny rusty suspicious purple famous", edit rng), noun])
