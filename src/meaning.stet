@@ -416,8 +416,11 @@ fn events_of(scene: Stage, clause: Clause, parts: Parts) -> List<Event> {
     return party.map(member => member_event(scene, clause, doing, member, deed))
   }
 
+  objects = objects_of(facts, clause, parts)
   companions = party[1..].map(other => Event { actor: other, deed: :meet(doing.actor) })
-  object_events(scene, clause, parts, doing) + companions + deliveries(facts, clause, parts)
+  object_events(scene, clause, parts, doing, objects)
+    + companions
+    + deliveries(facts, clause, parts, objects)
 }
 
 // Returns the place that a journey is said to start from.
@@ -441,8 +444,13 @@ fn member_event(scene: Stage, clause: Clause, doing: Doing, member: Id, deed: De
 }
 
 // Returns what the actor does to each object. With no object, they're still where the clause says.
-fn object_events(scene: Stage, clause: Clause, parts: Parts, doing: Doing) -> List<Event> {
-  objects = objects_of(scene.world, clause, parts)
+fn object_events(
+  scene: Stage,
+  clause: Clause,
+  parts: Parts,
+  doing: Doing,
+  objects: [Id],
+) -> List<Event> {
   if objects.is_empty() { return [doing.event(:linger)] }
   objects.map(object => {
     event = deed_to(scene, clause, parts, doing, object)
@@ -456,8 +464,8 @@ fn object_events(scene: Stage, clause: Clause, parts: Parts, doing: Doing) -> Li
 }
 
 // Returns the journeys in "took the key to the cave" or "brought Mab to the cave".
-fn deliveries(facts: World, clause: Clause, parts: Parts) -> List<Event> {
-  led = objects_of(facts, clause, parts).filter(id => facts.kind(id) == :person)
+fn deliveries(facts: World, clause: Clause, parts: Parts, objects: [Id]) -> List<Event> {
+  led = objects.filter(id => facts.kind(id) == :person)
   destination: Role = if clause.action == :give and not led.is_empty() { :receiver } else { :goal }
   goal = parts.first(destination) else return []
   (parts.party(facts) + led).map(traveler => Event { actor: traveler, deed: :go(goal) })

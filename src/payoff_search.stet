@@ -83,7 +83,7 @@ PayoffSearch is Search {
   }
 
   fn plurals(self, role: Role, gap: Gap) -> List<Words> {
-    if is_wished(role) { @wished_nouns(role, gap) } else { [gap.plurals(role)[0]] }
+    if is_wished(role) { @wished_nouns(role, gap) } else { [gap.first_plural(role)] }
   }
 
   // The verb has already been said.

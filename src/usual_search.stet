@@ -89,7 +89,7 @@ UsualSearch is Search {
     found
   }
 
-  fn plurals(self, role: Role, gap: Gap) -> List<Words> { [gap.plurals(role)[0]] }
+  fn plurals(self, role: Role, gap: Gap) -> List<Words> { [gap.first_plural(role)] }
 
   fn verbs(self, tense: Tense, gap: Gap, edit rng: Rng) -> List<Words> {
     gap.verbs(if gap.has_inanimate_subject() { [:inanimate] } else { @stocks }, tense, edit rng)

@@ -147,9 +147,13 @@ pub table VerbGroup | forms: Str {
   getting           | "get* got"
 }
 
+// Each group's forms are split up once, as the program is built.
+const group_forms: List<List<Text>> =
+  VerbGroup.all.map(group => group.forms.words().map(form => "{form}"))
+
 // `verb` is in lower case.
 pub fn VerbGroup.has(self, verb: Str) -> Bool {
-  @forms.words().any(form => {
+  group_forms[Int(self)].any(form => {
     if form.strip_suffix("*") is some(start) { verb.starts_with(start) } else { verb == form }
   })
 }

@@ -161,10 +161,12 @@ pub fn agreeing(previous: Str, noun: Str) -> Words {
   }
 }
 
-// Returns a few plurals that suit the role, with the best first.
+// Returns a few plurals that suit the role.
 pub fn Gap.plurals(self, role: Role) -> List<Words> {
   plural_nouns(@kind_for(role)).words().map(noun => [noun])
 }
+
+pub fn Gap.first_plural(self, role: Role) -> Words { [plural_nouns(@kind_for(role)).cut(' ').0] }
 
 table plural_nouns(kind: Kind) -> Str {
   :person => "goats monks owls frogs tailors otters"
