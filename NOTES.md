@@ -92,8 +92,9 @@
   where they would go somewhere, take, give, put down or be given something, marry, destroy or die.
   Anything else that they do changes nothing, even "Everyone laughed in the garden". "They" never
   means them.
-- A thing can only be taken from where it is, or from whoever has it. Notions such as a shadow aren't
-  kept track of, so the partner falls back on one when no noun says where a thing is.
+- A thing goes with its holder, and can only be taken from where it is, or from whoever has it.
+  Notions such as a shadow aren't kept track of, so the partner falls back on one when no noun says
+  where a thing is.
 - To see, watch, notice, spot or admire a place, or to look, stare, point, gaze, glance, peer or glare
   at one, moves nobody. A destroyed place can't be looked at. To see a person or a thing, one has to
   be there. "In the forest" still says where the looker is, even in "saw a cottage in the forest".
@@ -154,8 +155,8 @@
 - After two subjects and a verb for marrying, it names no spouse, even in a wish or a denial, and even
   if their wedding rules out a wish. So "Ivy and Rufus married" is refused if either has a spouse.
   It may name one if either is ineligible, unless an open wish is for that couple.
-- An eligible newcomer's plot has at most a 30% chance of being a wedding, unless no other plot is as
-  close to the partner's own.
+- An eligible new person's plot has at most a 30% chance of being a wedding, unless no other plot is
+  as close to the partner's own.
 
 ### Hints
 - A hint has three different words, or as many as it can find. Asking again gives the same answer.

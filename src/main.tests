@@ -84,7 +84,8 @@ test "a wrong option is reported" with scenarios {
 
 test "the README's game" with scenarios {
   with_tool(() => {
-    played = run_command("--seed 11", input: "Then\nwent\nthe\nThe\nswallowed\nring.\n/end\n")
+    input = "Then\nwent\nthe\nThe\nswallowed\n/hint\nring.\n/end\n"
+    played = run_command("--seed 11", input)
     expect played.exit_code == 0 and played.stderr == ""
     expect played.stdout.contains("""
       Me: Rufus        | Then Rufus
@@ -93,6 +94,7 @@ test "the README's game" with scenarios {
                        |   (Now Rufus is at the garden.)
       Me: goblin       | The goblin
       Me: a            | The goblin swallowed a
+      You could say "mushroom", "ring" or "pickle".
                        | The goblin swallowed a ring.
                        |   (Now the ring is gone for good.)
       Me: Suddenly     | Suddenly
@@ -108,6 +110,25 @@ test "the README's game" with scenarios {
            5. The goblin swallowed [a] little onion.
         I had to give that up: the ring is gone for good.
       """)
+  })
+}
+
+test "the README's offer" with scenarios {
+  with_tool(() => {
+    output = run_command("--seed 11", input: "Then\nwanted\nmarry\nThen\nmarried\n/end\n").stdout
+    expect output.contains("""
+      Me: Rufus        | Then Rufus
+      Me: to           | Then Rufus wanted to
+      Me: Ivy          | Then Rufus wanted to marry Ivy.
+      Me: Ivy          | Then Ivy
+      Me: Rufus        | Then Ivy married Rufus.
+                       |   (So first Ivy went to the cave.)
+                       |   (Now Rufus is at the cave, married to Ivy, and Ivy is at the cave, married to Rufus.)
+      That's just what I was hoping for! Type /end to stop here, or go on: I have a new idea.
+      """)
+    expect output.contains(
+      "YOUR OFFERS\n\n  Sentence 1, Rufus married Ivy: paid off in sentence 2.\n"
+    )
   })
 }
 
